@@ -1,0 +1,26 @@
+// How long it takes to get around the neighborhood, at normal riding speed.
+
+// Blocks are numbered from 0.
+pub type Block = u32
+
+pub const depot_block: Block = 0
+
+pub data TravelTimes {
+  // `rides[a][b]` is the ride from block a to block b. The way back may take another time, and a
+  // ride by way of a third block may be quicker.
+  rides: List<List<Duration>>,
+  // The time that a rider spends at each door.
+  handover: Duration,
+}
+
+pub fn TravelTimes.is_valid(self) -> Bool {
+  @has(depot_block)
+    and @handover >= 0s
+    and @rides.all(row => row.size == @rides.size and row.all(ride => ride >= 0s))
+}
+
+pub fn TravelTimes.has(self, block: Block) -> Bool { block < @rides.size }
+
+pub fn TravelTimes.ride(self, from: Block, to: Block) -> Duration {
+  @rides.get(from)?.get(to) else panic("a block is checked when its order comes in")
+}

@@ -1,0 +1,67 @@
+// One trip from the depot and back, and the rules for changing it.
+
+import ./orders { Bag, Load }
+import ./travel { TravelTimes, depot_block }
+
+pub type RiderId = distinct Int
+pub data Rider { id: RiderId, capacity: Load }
+
+pub data Stop { bag: Bag, arrives_at: Moment }
+pub data Trip { rider: Rider, leaves_at: Moment, stops: List<Stop>, back_at: Moment }
+
+pub fn Rider.can_carry(self, bags: [Bag]) -> Bool {
+  bags.sum(bag => i128(bag.order.load.grams)) <= @capacity.grams
+    and bags.sum(bag => i128(bag.order.load.milliliters)) <= @capacity.milliliters
+}
+
+// Returns the trip that delivers the bags in this order, and leaves once they're all ready and
+// the rider is free. Returns none if they're too much for the rider.
+pub fn Trip.of(rider: Rider, bags: [Bag], free_at: Moment, times: TravelTimes) -> Trip? {
+  if not rider.can_carry(bags) { return none }
+
+  var leaves_at = free_at
+  for bag in bags { leaves_at = max(leaves_at, bag.ready_at) }
+
+  var stops = List<Stop>(), block = depot_block, sets_off_at = leaves_at
+  for bag in bags {
+    arrives_at = sets_off_at + times.ride(block, bag.order.block)
+    stops.push(Stop { bag, arrives_at })
+    block = bag.order.block
+    sets_off_at = arrives_at + times.handover
+  }
+
+  Trip { rider, leaves_at, stops, back_at: sets_off_at + times.ride(block, depot_block) }
+}
+
+pub fn Trip.bags(self) -> List<Bag> { @stops.map(stop => stop.bag) }
+
+// Returns the trip with the bag as its stop at `position`, or none if that would overload the
+// rider or make one of its other orders late.
+pub fn Trip.joined_by(self, bag: Bag, position: Size, times: TravelTimes) -> Trip? {
+  require position <= @stops.size
+
+  var bags = @bags()
+  bags.insert(position, bag)
+  joined = try Trip.of(@rider, bags, @leaves_at, times)
+  for at, stop in @stops {
+    moved = joined.stops[if at < position { at } else { at + 1 }]
+    if not stop.can_move_to(moved.arrives_at) { return none }
+  }
+
+  joined
+}
+
+// Returns the trip held until `time`, or none if that would make one of its orders late.
+pub fn Trip.held_until(self, time: Moment, times: TravelTimes) -> Trip? {
+  held = try Trip.of(@rider, @bags(), max(@leaves_at, time), times)
+  for at, stop in @stops {
+    if not stop.can_move_to(held.stops[at].arrives_at) { return none }
+  }
+
+  held
+}
+
+// An order can be delayed up to its deadline, and not at all if it's already past it.
+pub fn Stop.can_move_to(self, arrival: Moment) -> Bool {
+  arrival <= max(@arrives_at, @bag.order.promised_by)
+}
