@@ -35,6 +35,8 @@ pub fn Trip.of(rider: Rider, bags: [Bag], free_at: Moment, times: TravelTimes) -
 
 pub fn Trip.bags(self) -> List<Bag> { @stops.map(stop => stop.bag) }
 
+pub fn Trip.duration(self) -> Duration { @back_at - @leaves_at }
+
 // Returns the trip with the bag as its stop at `position`, or none if that would overload the
 // rider or make one of its other orders late.
 pub fn Trip.joined_by(self, bag: Bag, position: Size, times: TravelTimes) -> Trip? {

@@ -1,0 +1,115 @@
+// Decides which trip each order goes on.
+//
+// Orders are placed one at a time, first come, first served. Each takes the best place that makes
+// none of those before it late, either on the trip that it joins or on that rider's later trips.
+
+import ./orders { Bag }
+import ./shifts { Shift }
+import ./travel { TravelTimes, depot_block }
+import ./trips { Trip }
+
+pub data Settings {
+  // How long a rider who could leave may be kept waiting for another order.
+  max_wait: Duration,
+  // An order is nearby if it adds no more than this much riding to a trip.
+  max_detour: Duration,
+}
+
+pub fn Settings.is_valid(self) -> Bool { @max_wait >= 0s and @max_detour >= 0s }
+
+pub data Planner { now: Moment, times: read TravelTimes, settings: Settings }
+
+// A place for a bag: as the stop at `position` of `trip`, which would be at `slot` in a shift.
+data Offer { shift: Size, slot: Size, is_new_trip: Bool, trip: Trip, position: Size }
+
+// Puts the bag on a trip, unless it's too much for every rider.
+pub fn Planner.place(self, edit shifts: [Shift], bag: Bag) {
+  var offers = List<Offer>()
+  for index, shift in shifts {
+    offers.append(@joins(index, shift, bag))
+    offers.append(@new_trips(index, shift, bag))
+  }
+
+  // A new trip at the end of a shift delays nobody, so some offer is taken if there are any.
+  offers.sort_by(offer => @rank(offer, shifts[offer.shift]))
+  for offer in offers {
+    end = if offer.is_new_trip { offer.slot } else { offer.slot + 1 }
+    if shifts[offer.shift].with_trip(offer.trip, offer.slot, end, @times) is some(changed) {
+      shifts[offer.shift] = changed
+      return
+    }
+  }
+}
+
+fn Planner.joins(self, index: Size, shift: Shift, bag: Bag) -> List<Offer> {
+  var offers = List<Offer>()
+  for slot, planned in shift.trips {
+    if not @can_wait(planned, bag, shift.free_for(slot)) { continue }
+
+    // Later positions come first, so that a tie leaves the earlier orders in front.
+    for position in reverse 0..planned.stops.size + 1 {
+      if not @is_nearby(planned, bag, position) { continue }
+      trip = planned.joined_by(bag, position, @times) else continue
+      offers.push(Offer { shift: index, slot, is_new_trip: false, trip, position })
+    }
+  }
+
+  offers
+}
+
+fn Planner.new_trips(self, index: Size, shift: Shift, bag: Bag) -> List<Offer> {
+  var offers = List<Offer>()
+  for slot in 0..shift.trips.size + 1 {
+    trip = Trip.of(shift.rider, [bag], max(shift.free_for(slot), @now), @times) else break
+    offers.push(Offer { shift: index, slot, is_new_trip: true, trip, position: 0 })
+  }
+
+  offers
+}
+
+fn Planner.is_nearby(self, trip: Trip, bag: Bag, position: Size) -> Bool {
+  from = trip.stops.get(position - 1)?.bag.order.block else depot_block
+  to = trip.stops.get(position)?.bag.order.block else depot_block
+  by_way_of_bag = @times.ride(from, bag.order.block) + @times.ride(bag.order.block, to)
+  by_way_of_bag - @times.ride(from, to) <= @settings.max_detour
+}
+
+fn Planner.can_wait(self, trip: Trip, bag: Bag, rider_free_at: Moment) -> Bool {
+  if bag.ready_at <= trip.leaves_at { return true }
+
+  // The wait counts from the first bag and not from now, or a run of orders could hold it forever.
+  waited_since = bag.ready_at - @settings.max_wait
+  is_short = trip.stops.all(stop => max(stop.bag.ready_at, rider_free_at) >= waited_since)
+
+  // The bag may never come, so the others have to be on time without it too.
+  is_short and trip.held_until(bag.ready_at, @times) is not none
+}
+
+// The lowest rank is the best, and the first field that differs decides.
+data Rank {
+  lateness: Duration,
+  // A new trip that takes the place of an earlier order's, without getting the rider away sooner.
+  cuts_in: Bool,
+  // When it leaves, with `max_wait` added to a new trip, since sharing one is worth that wait.
+  leaves_at: Moment,
+  // How much longer the rider is out.
+  added_time: Duration,
+  // A loop often takes as long either way round, and then this puts the nearer door first.
+  last_door_after: Duration,
+}
+
+Rank is Ordered
+
+fn Planner.rank(self, offer: Offer, shift: Shift) -> Rank {
+  trip = offer.trip
+  stop = trip.stops[offer.position]
+  in_slot = shift.trips.get(offer.slot)
+  Rank {
+    lateness: max(stop.arrives_at - stop.bag.order.promised_by, 0s),
+    cuts_in: offer.is_new_trip and in_slot is some(next) and trip.leaves_at >= next.leaves_at,
+    leaves_at: trip.leaves_at + if offer.is_new_trip { @settings.max_wait } else { 0s },
+    added_time: trip.duration()
+      - if offer.is_new_trip { 0s } else { shift.trips[offer.slot].duration() },
+    last_door_after: trip.stops[trip.stops.size - 1].arrives_at - trip.leaves_at,
+  }
+}
