@@ -1,0 +1,111 @@
+import ./src/samples { describe, load, minute, order, rider, street }
+
+const usual = Settings { max_wait: 2m, max_detour: 2m }
+
+fn depot_with(riders: [Rider]) -> Depot {
+  var depot = Depot.new(usual, street())
+  for one in riders { depot.add_rider(one, minute(0)) }
+  depot
+}
+
+fn Depot.add_packed(edit self, contents: Order, at: Int = 0) {
+  @add_order(contents, minute(at))
+  @bag_packed(contents.id, contents.load, minute(at))
+}
+
+fn Depot.leaving_at(edit self, now: Int) -> List<Text> {
+  @decide(minute(now)).leaving.map(describe)
+}
+
+test "a rider waits for a nearby bag, and leaves as soon as it's packed" {
+  var depot = depot_with([rider(1)])
+  depot.add_packed(order(1, block: 2, due: 10))
+  depot.add_order(order(2, block: 3, due: 10), minute(2))
+  decision = depot.decide(minute(0))
+  expect decision.leaving == []
+  expect decision.planned.map(describe) == ["r1 leaves 2: #1 at 4, #2 at 6"]
+
+  depot.bag_packed(OrderId(2), load(1), minute(1))
+  expect depot.leaving_at(1) == ["r1 leaves 1: #1 at 3, #2 at 5"]
+  expect depot.decide(minute(1)) == Decision {}
+}
+
+test "a bag that weighs more than its estimate comes off a trip that it would overload" {
+  var depot = depot_with([rider(1)])
+  depot.add_packed(order(1, block: 2, due: 20, kilos: 6))
+  depot.add_order(order(2, block: 2, due: 20, kilos: 4), minute(2))
+  expect depot.leaving_at(0) == []
+  depot.bag_packed(OrderId(2), load(5), minute(1))
+  expect depot.leaving_at(1) == ["r1 leaves 1: #1 at 3"]
+}
+
+test "an order that has left can't be changed or sent again" {
+  var depot = depot_with([rider(1), rider(2)])
+  depot.add_packed(order(1, block: 2, due: 10))
+  expect depot.leaving_at(0) == ["r1 leaves 0: #1 at 2"]
+  if each(false, true) { depot.rider_returned(RiderId(1), minute(5)) }
+  if each(false, true) { depot.remove_rider(RiderId(1)) }
+
+  expect depot.add_order(order(1, block: 2, due: 10), minute(5)) fails :duplicate_order
+  expect depot.bag_packed(OrderId(1), load(1), minute(5)) fails :order_has_left
+  expect depot.cancel_order(OrderId(1)) fails :order_has_left
+  expect depot.decide(minute(5)) == Decision {}
+}
+
+test "a rider doesn't leave again until they're reported back" {
+  var depot = depot_with([rider(1)])
+  depot.add_packed(order(1, block: 2, due: 10))
+  expect depot.leaving_at(0).size == 1
+  depot.add_packed(order(2, block: 2, due: 30), at: 1)
+  expect depot.decide(minute(5)).planned.map(describe) == ["r1 leaves 5: #2 at 7"]
+  expect depot.decide(minute(7)).planned.map(describe) == ["r1 leaves 9: #2 at 11"]
+  depot.rider_expected(RiderId(1), minute(12))
+  expect depot.decide(minute(7)).planned.map(describe) == ["r1 leaves 12: #2 at 14"]
+  depot.rider_returned(RiderId(1), minute(8))
+  expect depot.leaving_at(8) == ["r1 leaves 8: #2 at 10"]
+}
+
+test "a rider stops waiting for an order that's canceled" {
+  var depot = depot_with([rider(1)])
+  depot.add_packed(order(1, block: 2, due: 10))
+  depot.add_order(order(2, block: 3, due: 10), minute(2))
+  expect depot.leaving_at(0) == []
+  depot.cancel_order(OrderId(2))
+  expect depot.leaving_at(0) == ["r1 leaves 0: #1 at 2"]
+}
+
+test "the smaller rider goes first, and then the one who has waited longest" {
+  var depot = depot_with([rider(1, kilos: 20)])
+  depot.add_rider(rider(2), minute(2))
+  depot.add_rider(rider(3), minute(1))
+  depot.add_packed(order(1, block: 2, due: 10))
+  expect depot.leaving_at(2) == ["r3 leaves 2: #1 at 4"]
+}
+
+test "new travel times apply to the orders that are waiting" {
+  var depot = depot_with([rider(1)]), flooded = street()
+  depot.add_packed(order(1, block: 2, due: 10))
+  expect depot.set_travel_times(TravelTimes { rides: [[0s]], handover: 0s }) fails :unknown_block
+  expect depot.set_travel_times(TravelTimes { ..flooded, handover: -1s }) fails :bad_travel_times
+  flooded.rides[0][2] = 7m
+  depot.set_travel_times(flooded)
+  expect depot.leaving_at(0) == ["r1 leaves 0: #1 at 7"]
+}
+
+test "reports that make no sense are refused" {
+  expect Depot.new(Settings { ..usual, max_wait: -1s }, street()) fails :bad_settings
+  expect Depot.new(Settings { ..usual, max_detour: -1s }, street()) fails :bad_settings
+  expect Depot.new(usual, TravelTimes { rides: [], handover: 0s }) fails :bad_travel_times
+
+  var depot = depot_with([rider(1)])
+  depot.add_packed(order(1, block: 2, due: 10))
+  expect depot.add_order(order(1, block: 3, due: 10), minute(0)) fails :duplicate_order
+  expect depot.add_order(order(2, block: 11, due: 10), minute(0)) fails :unknown_block
+  expect depot.bag_packed(OrderId(2), load(1), minute(0)) fails :unknown_order
+  expect depot.cancel_order(OrderId(2)) fails :unknown_order
+  expect depot.add_rider(rider(1), minute(0)) fails :duplicate_rider
+  expect depot.remove_rider(RiderId(2)) fails :unknown_rider
+  expect depot.rider_returned(RiderId(2), minute(0)) fails :unknown_rider
+  expect depot.rider_returned(RiderId(1), minute(0)) fails :rider_not_away
+  expect depot.rider_expected(RiderId(1), minute(0)) fails :rider_not_away
+}
