@@ -16,6 +16,7 @@ pub type Refusal =
   | duplicate_order
   | unknown_order
   | order_has_left
+  | already_packed
   | duplicate_rider
   | unknown_rider
   | rider_not_away
@@ -60,19 +61,39 @@ export fn Depot.add_order(edit self, order: Order, ready_by: Moment) fails Refus
   @waiting[order.id] = Bag { order, ready_at: ready_by, is_packed: false }
 }
 
-// Reports that an order's bag is packed, and what it really holds.
+// Reports packing progress, as a new estimate of when a bag will be ready.
+export fn Depot.bag_expected(edit self, id: OrderId, ready_by: Moment) fails Refusal {
+  bag = @waiting_bag(id)
+  if bag.is_packed { fail :already_packed }
+  @update_bag(Bag { ..bag, ready_at: ready_by })
+}
+
+// Reports that an order's bag is packed, and what it really holds. A second report only corrects
+// the load.
 export fn Depot.bag_packed(edit self, id: OrderId, load: Load, now: Moment) fails Refusal {
   bag = @waiting_bag(id)
-  @waiting[id] = Bag {
+  @update_bag(Bag {
     order: Order { ..bag.order, load },
     ready_at: if bag.is_packed { bag.ready_at } else { now },
     is_packed: true,
-  }
+  })
 }
+
+// A bag that's later than it was expected goes to the back of the line, so that its delay isn't
+// passed on to the orders that were planned around it.
+fn Depot.update_bag(edit self, bag: Bag) {
+  require @waiting.has(bag.order.id)
+
+  if bag.ready_at > @waiting[bag.order.id].ready_at { @leave_line(bag.order.id) }
+  @waiting[bag.order.id] = bag
+}
+
+// `swap_remove` would let the last order jump the line.
+fn Depot.leave_line(edit self, id: OrderId) { @waiting.retain((other, _) => other != id) }
 
 export fn Depot.cancel_order(edit self, id: OrderId) fails Refusal {
   _ = @waiting_bag(id)
-  @waiting.retain((other, _) => other != id)
+  @leave_line(id)
 }
 
 fn Depot.waiting_bag(self, id: OrderId) -> Bag fails Refusal {
@@ -125,7 +146,10 @@ export fn Depot.decide(edit self, now: Moment) -> Decision {
 fn Depot.plan(self, now: Moment) -> List<Trip> {
   planner = Planner { now, times: @times, settings: @settings }
   var shifts = @roster(now)
-  for _, bag in @waiting { planner.place(edit shifts, bag) }
+  for _, bag in @waiting {
+    if not bag.is_slow(now) { planner.place(edit shifts, bag) }
+  }
+
   shifts.flat_map(shift => shift.trips).sorted_by(trip => trip.leaves_at)
 }
 
@@ -160,8 +184,7 @@ fn Depot.send(edit self, trip: Trip) {
   }
 
   for stop in trip.stops {
-    id = stop.bag.order.id
-    @waiting.retain((other, _) => other != id)
-    @sent[id] = trip.rider.id
+    @leave_line(stop.bag.order.id)
+    @sent[stop.bag.order.id] = trip.rider.id
   }
 }

@@ -109,3 +109,47 @@ test "reports that make no sense are refused" {
   expect depot.rider_returned(RiderId(1), minute(0)) fails :rider_not_away
   expect depot.rider_expected(RiderId(1), minute(0)) fails :rider_not_away
 }
+
+// Order 1 came first, and should be packed by minute 2. The rider waits for it with order 2.
+fn depot_waiting_for_a_bag() -> Depot {
+  var depot = depot_with([rider(1)])
+  depot.add_order(order(1, block: 3, due: 10), minute(2))
+  depot.add_packed(order(2, block: 2, due: 4))
+  _ = depot.decide(minute(0))
+  depot
+}
+
+test "a trip breaks up when a bag is slow, and the bag follows once it's packed" {
+  var depot = depot_waiting_for_a_bag()
+  expect depot.decide(minute(1)).planned.map(describe) == ["r1 leaves 2: #2 at 4, #1 at 6"]
+  expect depot.leaving_at(2) == ["r1 leaves 2: #2 at 4"]
+  depot.bag_packed(OrderId(1), load(1), minute(4))
+  depot.rider_returned(RiderId(1), minute(7))
+  expect depot.leaving_at(7) == ["r1 leaves 7: #1 at 10"]
+}
+
+test "a trip breaks up as soon as the packers say that a bag will be slow" {
+  var depot = depot_waiting_for_a_bag()
+  depot.bag_expected(OrderId(1), minute(each(3, 9)))
+  expect depot.leaving_at(1) == ["r1 leaves 1: #2 at 3"]
+}
+
+test "a slow bag rejoins its trip if it's packed before the rider is back" {
+  var depot = depot_with([rider(1)])
+  depot.add_packed(order(1, block: 2, due: 10))
+  expect depot.leaving_at(0).size == 1
+  depot.add_order(order(2, block: 3, due: 10), minute(2))
+  depot.add_packed(order(3, block: 2, due: 10))
+  expect depot.decide(minute(3)).planned.map(describe) == ["r1 leaves 5: #3 at 7"]
+  depot.bag_packed(OrderId(2), load(1), minute(4))
+  expect depot.decide(minute(4)).planned.map(describe) == ["r1 leaves 5: #3 at 7, #2 at 9"]
+}
+
+test "a packed bag can be weighed again, but doesn't go back to being packed" {
+  var depot = depot_with([rider(1)])
+  depot.add_packed(order(1, block: 2, due: 10, kilos: 11))
+  expect depot.leaving_at(0) == []
+  expect depot.bag_expected(OrderId(1), minute(5)) fails :already_packed
+  depot.bag_packed(OrderId(1), load(10), minute(1))
+  expect depot.leaving_at(1) == ["r1 leaves 1: #1 at 3"]
+}

@@ -21,3 +21,6 @@ pub data Bag {
   ready_at: Moment,
   is_packed: Bool,
 }
+
+// Nobody waits for a slow bag, since there's no telling when it will come.
+pub fn Bag.is_slow(self, now: Moment) -> Bool { not @is_packed and now >= @ready_at }
