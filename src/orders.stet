@@ -13,6 +13,8 @@ pub data Order {
   // This is an estimate until the bag is packed.
   load: Load,
   promised_by: Moment,
+  // How long its frozen goods last once they're packed, if it has any.
+  stays_frozen_for: Duration? = none,
 }
 
 pub data Bag {
@@ -24,3 +26,11 @@ pub data Bag {
 
 // Nobody waits for a slow bag, since there's no telling when it will come.
 pub fn Bag.is_slow(self, now: Moment) -> Bool { not @is_packed and now >= @ready_at }
+
+pub fn Bag.thaws_at(self) -> Moment? { @order.stays_frozen_for.map(time => @ready_at + time) }
+
+// The latest arrival that's both on time and still frozen.
+pub fn Bag.deadline(self) -> Moment {
+  thaws_at = @thaws_at() else return @order.promised_by
+  min(thaws_at, @order.promised_by)
+}

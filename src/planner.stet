@@ -105,7 +105,7 @@ fn Planner.rank(self, offer: Offer, shift: Shift) -> Rank {
   stop = trip.stops[offer.position]
   in_slot = shift.trips.get(offer.slot)
   Rank {
-    lateness: max(stop.arrives_at - stop.bag.order.promised_by, 0s),
+    lateness: max(stop.arrives_at - stop.bag.deadline(), 0s),
     cuts_in: offer.is_new_trip and in_slot is some(next) and trip.leaves_at >= next.leaves_at,
     leaves_at: trip.leaves_at + if offer.is_new_trip { @settings.max_wait } else { 0s },
     added_time: trip.duration()

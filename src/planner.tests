@@ -1,4 +1,4 @@
-import ./samples { describe, minute, order, packed, packing, rider, street }
+import ./samples { describe, frozen, minute, order, packed, packing, rider, street }
 
 fn shift(id: Int, free: Int = 0, kilos: u32 = 10) -> Shift {
   Shift { rider: rider(id, kilos), free_at: minute(free) }
@@ -90,4 +90,17 @@ test "a heavy order waits for a rider who can carry it, and is left out if there
   bags = [packed(order(1, block: 2, due: 20, kilos: 15))]
   expect plan([shift(1), shift(2, free: 6, kilos: 20)], bags) == ["r2 leaves 6: #1 at 8"]
   expect plan([shift(1)], bags) == [] and plan([], bags) == []
+}
+
+test "frozen goods are delivered first if they'd thaw otherwise" {
+  bags = [packed(frozen(order(1, block: 4, due: 20), 4m)), packed(order(2, block: 3, due: 20))]
+  expect plan([shift(1)], bags) == ["r1 leaves 0: #1 at 4, #2 at 6"]
+  expect plan([shift(1)], bags.reversed()) == ["r1 leaves 0: #1 at 4, #2 at 6"]
+}
+
+test "frozen goods wait for another order only while they stay frozen and on time" {
+  other = packing(order(2, block: 3, due: 20), ready: 2)
+  expect plan([shift(1)], [packed(frozen(order(1, block: 2, due: 20), 4m)), other]).size == 1
+  expect plan([shift(1)], [packed(frozen(order(1, block: 2, due: 20), 3m)), other]).size == 2
+  expect plan([shift(1)], [packed(frozen(order(1, block: 2, due: 3), 1h)), other]).size == 2
 }

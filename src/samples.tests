@@ -25,6 +25,10 @@ pub fn order(id: Int, block: Block, due: Int, kilos: u32 = 1, liters: u32 = 1) -
   Order { id: OrderId(id), block, load: load(kilos, liters), promised_by: minute(due) }
 }
 
+pub fn frozen(contents: Order, lasts: Duration) -> Order {
+  Order { ..contents, stays_frozen_for: lasts }
+}
+
 // A bag that was packed at minute 0.
 pub fn packed(contents: Order) -> Bag {
   Bag { order: contents, ready_at: minute(0), is_packed: true }

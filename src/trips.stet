@@ -65,5 +65,5 @@ pub fn Trip.held_until(self, time: Moment, times: TravelTimes) -> Trip? {
 
 // An order can be delayed up to its deadline, and not at all if it's already past it.
 pub fn Stop.can_move_to(self, arrival: Moment) -> Bool {
-  arrival <= max(@arrives_at, @bag.order.promised_by)
+  arrival <= max(@arrives_at, @bag.deadline())
 }
