@@ -2,6 +2,7 @@
 //
 // The caller keeps the clock. It reports what happens to a Depot, and then calls `decide`.
 
+import ./src/flags { Flag }
 import ./src/orders { Bag, Load, Order, OrderId }
 import ./src/planner { Planner, Settings }
 import ./src/shifts { Shift }
@@ -26,6 +27,8 @@ pub data Decision {
   leaving: List<Trip> = [],
   // These trips wait for a bag or for their rider, and a later decision may change them.
   planned: List<Trip> = [],
+  // What's wrong with the orders that leave now or are still waiting.
+  flags: List<Flag> = [],
 }
 
 // `free_at` is when the rider got to the depot or, if they're away, when they should be back.
@@ -140,7 +143,29 @@ export fn Depot.decide(edit self, now: Moment) -> Decision {
     }
   }
 
+  decision.flags = @flags_for(decision, now)
   decision
+}
+
+fn Depot.flags_for(self, decision: Decision, now: Moment) -> List<Flag> {
+  var raised = List<Flag>()
+  for stop in decision.leaving.flat_map(trip => trip.stops) {
+    raised.append(flags.for_arrival(stop.bag, stop.arrives_at, stop.arrives_at))
+  }
+
+  planner = Planner { now, times: @times, settings: @settings }
+  roster = @roster(now)
+  planned = decision.planned.flat_map(trip => trip.stops)
+  for stop in planned {
+    raised.append(flags.for_arrival(stop.bag, stop.arrives_at, planner.best_case(roster, stop.bag)))
+  }
+
+  for id, bag in @waiting {
+    if planned.any(stop => stop.bag.order.id == id) { continue }
+    raised.append(flags.for_unplanned(bag, planner.best_case(roster, bag), now))
+  }
+
+  raised
 }
 
 fn Depot.plan(self, now: Moment) -> List<Trip> {

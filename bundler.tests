@@ -1,4 +1,4 @@
-import ./src/samples { describe, load, minute, order, rider, street }
+import ./src/samples { describe, frozen, load, minute, order, rider, street }
 
 const usual = Settings { max_wait: 2m, max_detour: 2m }
 
@@ -152,4 +152,46 @@ test "a packed bag can be weighed again, but doesn't go back to being packed" {
   expect depot.bag_expected(OrderId(1), minute(5)) fails :already_packed
   depot.bag_packed(OrderId(1), load(10), minute(1))
   expect depot.leaving_at(1) == ["r1 leaves 1: #1 at 3"]
+}
+
+fn Depot.flags_at(edit self, now: Int) -> List<Text> {
+  @decide(minute(now)).flags.map(flag => "#{Int(flag.order)} {flag.concern.name}")
+}
+
+test "an order that leaves late or will thaw is flagged, and one that's on the dot isn't" {
+  var depot = depot_with([rider(1), rider(2), rider(3)])
+  depot.add_packed(frozen(order(1, block: 5, due: 5), 5m))
+  depot.add_packed(order(2, block: 5, due: 4))
+  depot.add_packed(frozen(order(3, block: 5, due: 5), 4m))
+  expect depot.flags_at(0) == ["#2 promise_lost", "#3 will_thaw"]
+  expect depot.decide(minute(0)) == Decision {}
+}
+
+test "a promise is only at risk while the next rider could still keep it" {
+  var depot = depot_with([rider(1)])
+  depot.add_packed(order(1, block: 2, due: 10))
+  expect depot.flags_at(0) == []
+  depot.add_packed(order(2, block: 2, due: 7))
+  depot.add_packed(order(3, block: 7, due: 7))
+  depot.add_packed(order(4, block: 7, due: 6))
+  expect depot.flags_at(1).sorted() == ["#3 promise_at_risk", "#4 promise_lost"]
+  depot.rider_returned(RiderId(1), minute(5))
+  expect depot.flags_at(5).sorted() == ["#3 promise_lost", "#4 promise_lost"]
+}
+
+test "a slow bag is flagged, and so is its promise once there's no time left to ride" {
+  var depot = depot_with([rider(1)])
+  depot.add_order(frozen(order(1, block: 3, due: 10), 3m), minute(2))
+  expect depot.flags_at(1) == []
+  expect depot.flags_at(7) == ["#1 slow_bag"]
+  expect depot.flags_at(8) == ["#1 slow_bag", "#1 promise_lost"]
+}
+
+test "an order that nobody can carry is flagged until somebody can" {
+  var depot = depot_with([rider(1)])
+  depot.add_packed(frozen(order(1, block: 3, due: 10, kilos: 15), 5m))
+  expect depot.flags_at(0) == ["#1 no_rider"]
+  expect depot.flags_at(3) == ["#1 no_rider", "#1 will_thaw"]
+  depot.add_rider(rider(2, kilos: 15), minute(3))
+  expect depot.flags_at(3) == ["#1 will_thaw"]
 }

@@ -41,6 +41,14 @@ pub fn Planner.place(self, edit shifts: [Shift], bag: Bag) {
   }
 }
 
+// Returns when the bag would arrive if the first rider who can carry it took it straight there.
+// If there's no such rider, this supposes that one is found at once.
+pub fn Planner.best_case(self, shifts: [Shift], bag: Bag) -> Moment {
+  able = shifts.filter(shift => shift.rider.can_carry([bag]))
+  free_at = able.min_by(shift => shift.free_at)?.free_at else @now
+  max(@now, max(free_at, bag.ready_at)) + @times.ride(depot_block, bag.order.block)
+}
+
 fn Planner.joins(self, index: Size, shift: Shift, bag: Bag) -> List<Offer> {
   var offers = List<Offer>()
   for slot, planned in shift.trips {
