@@ -1,0 +1,182 @@
+// Runs random days at a depot, and audits each decision against the test's own records. The audit
+// uses none of the library's helpers.
+
+import random
+import /bundler { Decision, Depot }
+import /src/flags { Concern, Flag }
+import /src/orders { Bag, Load, Order, OrderId }
+import /src/planner { Settings }
+import /src/samples { load, minute }
+import /src/travel { TravelTimes }
+import /src/trips { Rider, RiderId, Trip }
+
+const block_count = 6
+const tick = 30s
+
+type Day {
+  rng: random.Rng,
+  depot: Depot,
+  times: TravelTimes,
+  now: Moment = minute(0),
+  last_id: Int = 0,
+  waiting: Map<OrderId, Bag> = Map(),
+  capacities: Map<RiderId, Load> = Map(),
+  back_at: Map<RiderId, Moment> = Map(),
+}
+
+fn Day.new(seed: u32) -> Day {
+  var rng = random.new(seed)
+  times = random_times(edit rng)
+  settings = Settings { max_wait: rng.below(6) * tick, max_detour: rng.below(12) * tick }
+  Day { rng, depot: Depot.new(settings, times), times }
+}
+
+// Whole ticks make ties common. Rides may be instant, differ each way, or have shortcuts.
+fn random_times(edit rng: random.Rng) -> TravelTimes {
+  rides = List.filled_by(block_count, _ => List.filled_by(block_count, _ => rng.below(10) * tick))
+  TravelTimes { rides, handover: rng.below(3) * tick }
+}
+
+fn Day.random_load(edit self, most: Int) -> Load {
+  kilos = 1 + @rng.below(most)
+  load(u32(kilos), u32(1 + @rng.below(most)))
+}
+
+fn Day.add_order(edit self) {
+  @last_id += 1
+  order = Order {
+    id: OrderId(@last_id),
+    block: u32(@rng.below(block_count)),
+    load: @random_load(6),
+    promised_by: @now + @rng.below(40) * tick,
+    stays_frozen_for: if @rng.below(4) == 0 { @rng.below(24) * tick } else { none },
+  }
+
+  ready_at = @now + (1 + @rng.below(8)) * tick
+  @depot.add_order(order, ready_at)
+  @waiting[order.id] = Bag { order, ready_at, is_packed: false }
+}
+
+fn Day.pack(edit self, id: OrderId, weighed: Load) {
+  @depot.bag_packed(id, weighed, @now)
+  @waiting[id] = Bag {
+    order: Order { ..@waiting[id].order, load: weighed },
+    ready_at: @now,
+    is_packed: true,
+  }
+}
+
+fn Day.add_rider(edit self) {
+  @last_id += 1
+  rider = Rider { id: RiderId(@last_id), capacity: @random_load(20) }
+  @depot.add_rider(rider, @now)
+  @capacities[rider.id] = rider.capacity
+}
+
+fn Day.bring_back(edit self, id: RiderId) {
+  @depot.rider_returned(id, @now)
+  @back_at.swap_remove(id)
+}
+
+fn Day.do_anything(edit self) {
+  unpacked = @rng.choice(@waiting.filter((_, bag) => not bag.is_packed).keys())
+  away = @rng.choice(@back_at.keys())
+  estimate = @now + (@rng.below(12) - 2) * tick
+  match @rng.below(24) {
+    0..=5 => @add_order()
+    6..=12 => if unpacked is some(id) { @pack(id, @random_load(8)) }
+    13..=17 => if away is some(id) { @bring_back(id) }
+    18 => if away is some(id) { @depot.rider_expected(id, estimate) }
+    19 => if unpacked is some(id) {
+      @depot.bag_expected(id, estimate)
+      @waiting[id].ready_at = estimate
+    }
+    20 => if @rng.choice(@waiting.keys()) is some(id) {
+      @depot.cancel_order(id)
+      @waiting.swap_remove(id)
+    }
+    21 => @add_rider()
+    22 => if @rng.choice(@capacities.keys()) is some(id) {
+      @depot.remove_rider(id)
+      @capacities.swap_remove(id)
+      @back_at.swap_remove(id)
+    }
+    else => {
+      @times = random_times(edit @rng)
+      @depot.set_travel_times(@times)
+    }
+  }
+}
+
+fn Day.decide(edit self) -> Decision {
+  decision = @depot.decide(@now)
+  trips = decision.leaving + decision.planned
+  var busy_until = Map<RiderId, Moment>()
+  for trip in trips {
+    expect trip.leaves_at >= (busy_until.get(trip.rider.id) else @now)
+    busy_until[trip.rider.id] = trip.back_at
+    @audit_trip(trip)
+  }
+
+  @audit_flags(trips, decision.flags)
+  for trip in decision.leaving {
+    expect trip.leaves_at == @now and not @back_at.has(trip.rider.id)
+    @back_at[trip.rider.id] = trip.back_at
+    for stop in trip.stops {
+      expect @waiting.swap_remove(stop.bag.order.id) is some(bag) and bag.is_packed
+    }
+  }
+
+  decision
+}
+
+fn Day.audit_trip(self, trip: Trip) {
+  var grams = 0, milliliters = 0, clock = trip.leaves_at, block = 0
+  for stop in trip.stops {
+    order = stop.bag.order
+    expect @waiting.get(order.id) == stop.bag and stop.bag.ready_at <= trip.leaves_at
+    grams += order.load.grams
+    milliliters += order.load.milliliters
+    clock += @times.rides[block][order.block]
+    expect stop.arrives_at == clock
+    clock += @times.handover
+    block = order.block
+  }
+
+  capacity = @capacities[trip.rider.id]
+  expect 0 < grams <= capacity.grams and milliliters <= capacity.milliliters
+  expect trip.back_at == clock + @times.rides[block][0]
+}
+
+fn Day.audit_flags(self, trips: [Trip], raised: [Flag]) {
+  expect raised.all(flag => @waiting.has(flag.order))
+  stops = trips.flat_map(trip => trip.stops)
+  for id, bag in @waiting {
+    concerns = raised.filter(flag => flag.order == id).map(flag => flag.concern)
+    arrivals = stops.filter(stop => stop.bag.order.id == id).map(stop => stop.arrives_at)
+    is_slow = not bag.is_packed and bag.ready_at <= @now
+    needed = bag.order.load
+    fits = @capacities.any(
+      (_, most) => needed.grams <= most.grams and needed.milliliters <= most.milliliters
+    )
+    expect arrivals.size == if fits and not is_slow { 1 } else { 0 }
+    expect concerns.has(:slow_bag) == is_slow
+    expect concerns.has(:no_rider) == not (is_slow or fits)
+    for arrival in arrivals {
+      warnings = concerns.count(concern => concern is :promise_lost | :promise_at_risk)
+      expect warnings == if arrival > bag.order.promised_by { 1 } else { 0 }
+      thaws = bag.order.stays_frozen_for is some(time) and arrival - bag.ready_at > time
+      expect concerns.has(:will_thaw) == thaws
+    }
+  }
+}
+
+test "every decision keeps the rules, whatever happens" (seed: u32) {
+  var day = Day.new(seed)
+  for _ in 0..3 { day.add_rider() }
+  for _ in 0..120 {
+    day.do_anything()
+    if day.rng.below(3) > 0 { _ = day.decide() }
+    day.now += day.rng.below(3) * tick
+  }
+}
