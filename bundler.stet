@@ -5,6 +5,7 @@
 import ./src/flags { Flag }
 import ./src/orders { Bag, Load, Order, OrderId }
 import ./src/planner { Planner, Settings }
+import ./src/replanning
 import ./src/shifts { Shift }
 import ./src/travel { TravelTimes }
 import ./src/trips { Rider, RiderId, Trip }
@@ -42,6 +43,7 @@ pub type Depot {
   waiting: Map<OrderId, Bag> = Map(),
   // Who left with each order. It's kept for good, so a repeated report can't send an order twice.
   sent: Map<OrderId, RiderId> = Map(),
+  last_plan: List<Trip> = [],
 }
 
 export fn Depot.new(settings: Settings, times: TravelTimes) -> Depot fails Refusal {
@@ -143,6 +145,7 @@ export fn Depot.decide(edit self, now: Moment) -> Decision {
     }
   }
 
+  @last_plan = decision.planned
   decision.flags = @flags_for(decision, now)
   decision
 }
@@ -170,11 +173,7 @@ fn Depot.flags_for(self, decision: Decision, now: Moment) -> List<Flag> {
 
 fn Depot.plan(self, now: Moment) -> List<Trip> {
   planner = Planner { now, times: @times, settings: @settings }
-  var shifts = @roster(now)
-  for _, bag in @waiting {
-    if not bag.is_slow(now) { planner.place(edit shifts, bag) }
-  }
-
+  shifts = replanning.plan(planner, @roster(now), @waiting, @last_plan)
   shifts.flat_map(shift => shift.trips).sorted_by(trip => trip.leaves_at)
 }
 

@@ -195,3 +195,18 @@ test "an order that nobody can carry is flagged until somebody can" {
   depot.add_rider(rider(2, kilos: 15), minute(3))
   expect depot.flags_at(3) == ["#1 will_thaw"]
 }
+
+test "a bag that's packed early doesn't cost another order its promise" {
+  var depot = depot_with([rider(1)])
+  depot.add_packed(order(1, block: 2, due: 10))
+  expect depot.leaving_at(0).size == 1
+  depot.add_packed(order(2, block: 2, due: 12))
+  depot.add_order(order(3, block: 1, due: 30), minute(10))
+  depot.add_packed(order(4, block: 7, due: 7))
+  on_time: List<Text> = ["r1 leaves 5: #4 at 7", "r1 leaves 10: #2 at 12", "r1 leaves 15: #3 at 16"]
+  expect depot.decide(minute(1)).planned.map(describe) == on_time
+
+  // A fresh plan would put order 3 in front of order 2, which then couldn't wait for order 4.
+  depot.bag_packed(OrderId(3), load(1), minute(2))
+  expect depot.decide(minute(2)).planned.map(describe) == on_time
+}

@@ -1,7 +1,7 @@
 // The trips that are planned for one rider.
 
 import ./travel { TravelTimes }
-import ./trips { Rider, Trip }
+import ./trips { Rider, Stop, Trip }
 
 pub data Shift {
   rider: Rider,
@@ -9,6 +9,8 @@ pub data Shift {
   free_at: Moment,
   trips: List<Trip> = [],
 }
+
+pub fn Shift.stops(self) -> List<Stop> { @trips.flat_map(trip => trip.stops) }
 
 // Returns when the rider is at the depot for the trip at `slot`.
 pub fn Shift.free_for(self, slot: Size) -> Moment {

@@ -63,6 +63,8 @@ pub fn Trip.held_until(self, time: Moment, times: TravelTimes) -> Trip? {
   held
 }
 
+pub fn Stop.is_on_time(self) -> Bool { @arrives_at <= @bag.deadline() }
+
 // An order can be delayed up to its deadline, and not at all if it's already past it.
 pub fn Stop.can_move_to(self, arrival: Moment) -> Bool {
   arrival <= max(@arrives_at, @bag.deadline())

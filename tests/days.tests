@@ -180,3 +180,35 @@ test "every decision keeps the rules, whatever happens" (seed: u32) {
     day.now += day.rng.below(3) * tick
   }
 }
+
+test "an order that's planned on time stays on time, while packers and riders are punctual" (
+  seed: u32,
+) {
+  var day = Day.new(seed), assured = Set<OrderId>()
+  for _ in 0..3 { day.add_rider() }
+  for _ in 0..80 {
+    if day.rng.below(2) == 0 { day.add_order() }
+    for id, bag in copy day.waiting {
+      // Frozen goods that are packed early would also thaw early.
+      is_early = bag.order.stays_frozen_for is none and day.rng.below(6) == 0
+      if not bag.is_packed and (is_early or bag.ready_at <= day.now) {
+        day.pack(id, bag.order.load)
+      }
+    }
+
+    // A trip that takes no time brings its rider back within the same tick.
+    loop {
+      for id, back_at in copy day.back_at {
+        if back_at <= day.now or day.rng.below(20) == 0 { day.bring_back(id) }
+      }
+
+      decision = day.decide()
+      flagged = Set.of(decision.flags.map(flag => flag.order))
+      expect not flagged.has_any(assured)
+      assured.extend(day.waiting.keys().filter(id => not flagged.has(id)))
+      if decision.leaving.is_empty() { break }
+    }
+
+    day.now += tick
+  }
+}
