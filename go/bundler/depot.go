@@ -1,0 +1,195 @@
+package bundler
+
+// #cgo LDFLAGS: ${SRCDIR}/lib/libbundler.a
+// #include <stdlib.h>
+// #include "lib/bundler.h"
+//
+// typedef struct { bundler_Heap heap; bundler_Depot depot; } State;
+import "C"
+
+import (
+	_ "embed"
+	"fmt"
+	"runtime"
+	"sync"
+	"time"
+	"unsafe"
+)
+
+// Embedding the archive makes Go's build cache notice when it's rebuilt.
+//
+//go:embed lib/libbundler.a
+var _ string
+
+// Depot holds one depot's orders and riders. Any number of goroutines may use it at once.
+type Depot struct {
+	mu sync.Mutex
+	c  *C.State // It's in C's memory, since the library keeps pointers to it. Nil once closed.
+}
+
+type (
+	status  = C.bundler_TryStatus
+	outcome = C.bundler_NothingOrRefusal
+)
+
+// New returns a depot with no orders or riders. Close it to free its memory.
+func New(settings Settings, times TravelTimes) (*Depot, error) {
+	var pins runtime.Pinner
+	defer pins.Unpin()
+
+	d := &Depot{c: (*C.State)(C.calloc(1, C.sizeof_State))}
+	err := d.locked(func() error {
+		var out C.bundler_DepotOrRefusal
+		ended := C.bundler_try_Depot_new(&d.c.heap, cSettings(settings), cTravelTimes(times, &pins), &out)
+		if err := d.check(ended); err != nil {
+			return err
+		}
+		if out.kind != C.bundler_DepotOrRefusal_ok {
+			d.free()
+			return goRefusal(unsafe.Pointer(&out.anon0))
+		}
+		d.c.depot = *(*C.bundler_Depot)(unsafe.Pointer(&out.anon0))
+		return nil
+	})
+	if err != nil {
+		return nil, err
+	}
+	return d, nil
+}
+
+// Close frees the depot. Later calls return ErrClosed.
+func (d *Depot) Close() error {
+	return d.locked(func() error { d.free(); return nil })
+}
+
+// SetTravelTimes replaces the travel times, which have to cover every waiting order's block.
+func (d *Depot) SetTravelTimes(times TravelTimes) error {
+	var pins runtime.Pinner
+	defer pins.Unpin()
+	return d.report(func(out *outcome) status {
+		return C.bundler_try_Depot_set_travel_times(&d.c.heap, &d.c.depot, cTravelTimes(times, &pins), out)
+	})
+}
+
+// AddOrder reports a new order. Its bag counts as slow if it isn't packed by readyBy.
+func (d *Depot) AddOrder(order Order, readyBy time.Time) error {
+	return d.report(func(out *outcome) status {
+		return C.bundler_try_Depot_add_order(&d.c.heap, &d.c.depot, cOrder(order), cMoment(readyBy), out)
+	}, order.PromisedBy, readyBy)
+}
+
+// BagExpected reports packing progress, as a new estimate of when a bag will be ready.
+func (d *Depot) BagExpected(id OrderID, readyBy time.Time) error {
+	return d.report(func(out *outcome) status {
+		return C.bundler_try_Depot_bag_expected(&d.c.heap, &d.c.depot, C.int64_t(id), cMoment(readyBy), out)
+	}, readyBy)
+}
+
+// BagPacked reports that a bag is packed, and what it really holds. A second report only corrects
+// the load.
+func (d *Depot) BagPacked(id OrderID, load Load, now time.Time) error {
+	return d.report(func(out *outcome) status {
+		return C.bundler_try_Depot_bag_packed(&d.c.heap, &d.c.depot, C.int64_t(id), cLoad(load), cMoment(now), out)
+	}, now)
+}
+
+// CancelOrder forgets an order that hasn't left.
+func (d *Depot) CancelOrder(id OrderID) error {
+	return d.report(func(out *outcome) status {
+		return C.bundler_try_Depot_cancel_order(&d.c.heap, &d.c.depot, C.int64_t(id), out)
+	})
+}
+
+// AddRider reports that a rider has come on duty, and is at the depot.
+func (d *Depot) AddRider(id RiderID, capacity Load, now time.Time) error {
+	rider := C.bundler_Rider{id: C.int64_t(id), capacity: *cLoad(capacity)}
+	return d.report(func(out *outcome) status {
+		return C.bundler_try_Depot_add_rider(&d.c.heap, &d.c.depot, &rider, cMoment(now), out)
+	}, now)
+}
+
+// RemoveRider gives a rider no more trips. Any orders that they've left with stay theirs.
+func (d *Depot) RemoveRider(id RiderID) error {
+	return d.report(func(out *outcome) status {
+		return C.bundler_try_Depot_remove_rider(&d.c.heap, &d.c.depot, C.int64_t(id), out)
+	})
+}
+
+// RiderExpected reports a new estimate of when a rider who's away will be back.
+func (d *Depot) RiderExpected(id RiderID, backAt time.Time) error {
+	return d.report(func(out *outcome) status {
+		return C.bundler_try_Depot_rider_expected(&d.c.heap, &d.c.depot, C.int64_t(id), cMoment(backAt), out)
+	}, backAt)
+}
+
+// RiderReturned reports that a rider is back at the depot.
+func (d *Depot) RiderReturned(id RiderID, now time.Time) error {
+	return d.report(func(out *outcome) status {
+		return C.bundler_try_Depot_rider_returned(&d.c.heap, &d.c.depot, C.int64_t(id), cMoment(now), out)
+	}, now)
+}
+
+// Decide plans every waiting order, and sends off the riders who should leave now. Each departure
+// is returned only once, so the caller has to act on it. Call it after reports, and every second.
+func (d *Depot) Decide(now time.Time) (Decision, error) {
+	if !isMoment(now) {
+		return Decision{}, ErrBadTime
+	}
+	var decision Decision
+	err := d.locked(func() error {
+		var out C.bundler_Decision
+		if err := d.check(C.bundler_try_Depot_decide(&d.c.heap, &d.c.depot, cMoment(now), &out)); err != nil {
+			return err
+		}
+		decision = goDecision(out)
+		return d.check(C.bundler_try_drop_Decision(&d.c.heap, &out))
+	})
+	return decision, err
+}
+
+// report makes a call that the library may refuse, after checking the times that it passes.
+func (d *Depot) report(call func(*outcome) status, times ...time.Time) error {
+	for _, t := range times {
+		if !isMoment(t) {
+			return ErrBadTime
+		}
+	}
+	return d.locked(func() error {
+		var out outcome
+		if err := d.check(call(&out)); err != nil {
+			return err
+		}
+		if out.kind != C.bundler_NothingOrRefusal_ok {
+			return goRefusal(unsafe.Pointer(&out.anon0))
+		}
+		return nil
+	})
+}
+
+// locked runs work alone, and on one thread, since that's where the reason for a stop is kept.
+func (d *Depot) locked(work func() error) error {
+	d.mu.Lock()
+	defer d.mu.Unlock()
+	if d.c == nil {
+		return ErrClosed
+	}
+	runtime.LockOSThread()
+	defer runtime.UnlockOSThread()
+	return work()
+}
+
+// check closes the depot if a call was stopped, because the library has then freed all it held.
+func (d *Depot) check(ended status) error {
+	if ended == C.bundler_RETURNED {
+		return nil
+	}
+	reason := C.GoString(C.bundler_stopped())
+	d.free()
+	return fmt.Errorf("%w after a fault: %s", ErrClosed, reason)
+}
+
+func (d *Depot) free() {
+	C.bundler_free_heap(&d.c.heap)
+	C.free(unsafe.Pointer(d.c))
+	d.c = nil
+}

@@ -1,0 +1,157 @@
+package bundler
+
+import (
+	"errors"
+	"reflect"
+	"sync"
+	"testing"
+	"time"
+)
+
+var (
+	settings = Settings{MaxWait: 2 * time.Minute, MaxDetour: 3 * time.Minute}
+	oneBag   = Load{Grams: 4000, Milliliters: 9000}
+	twoBags  = Load{Grams: 8000, Milliliters: 40000}
+	times    = TravelTimes{
+		Rides: [][]time.Duration{
+			{0, 2 * time.Minute, 5 * time.Minute},
+			{2 * time.Minute, 0, time.Minute},
+			{4 * time.Minute, time.Minute, 0},
+		},
+		Handover: time.Minute,
+	}
+)
+
+func minute(n int) time.Time { return time.Date(2027, 1, 8, 18, n, 0, 0, time.UTC) }
+
+func expect(t testing.TB, got, want error) {
+	t.Helper()
+	if !errors.Is(got, want) {
+		t.Errorf("got error %v, want %v", got, want)
+	}
+}
+
+func expectDecision(t *testing.T, depot *Depot, now time.Time, want Decision) {
+	t.Helper()
+	got, err := depot.Decide(now)
+	if err != nil || !reflect.DeepEqual(got, want) {
+		t.Errorf("got %+v, %v\nwant %+v", got, err, want)
+	}
+}
+
+func depotWithRider(t *testing.T) *Depot {
+	depot, err := New(settings, times)
+	if err != nil {
+		t.Fatal(err)
+	}
+	t.Cleanup(func() { depot.Close() })
+	expect(t, depot.AddRider(7, twoBags, minute(0)), nil)
+	return depot
+}
+
+func TestRiderWaitsAndThenLeavesWithoutASlowBag(t *testing.T) {
+	depot := depotWithRider(t)
+	expect(t, depot.AddOrder(Order{ID: 1, Block: 1, Load: oneBag, PromisedBy: minute(9)}, minute(0)), nil)
+	expect(t, depot.AddOrder(Order{ID: 2, Block: 2, Load: oneBag, PromisedBy: minute(9)}, minute(1)), nil)
+	expect(t, depot.BagPacked(1, oneBag, minute(0)), nil)
+	expect(t, depot.BagExpected(2, minute(2)), nil)
+
+	first := Stop{Order: 1, Block: 1, IsPacked: true, ArrivesAt: minute(4)}
+	second := Stop{Order: 2, Block: 2, ArrivesAt: minute(6)}
+	expectDecision(t, depot, minute(0), Decision{
+		Planned: []Trip{{Rider: 7, LeavesAt: minute(2), Stops: []Stop{first, second}, BackAt: minute(11)}},
+	})
+	expectDecision(t, depot, minute(2), Decision{
+		Leaving: []Trip{{Rider: 7, LeavesAt: minute(2), Stops: []Stop{first}, BackAt: minute(7)}},
+		Flags:   []Flag{{2, SlowBag}, {2, PromiseLost}},
+	})
+	expect(t, depot.CancelOrder(1), ErrOrderHasLeft)
+	expect(t, depot.RiderExpected(7, minute(4)), nil)
+	expectDecision(t, depot, minute(3), Decision{Flags: []Flag{{2, SlowBag}}})
+}
+
+func TestFrozenOrderWithNoRiderThawsInTheRain(t *testing.T) {
+	depot := depotWithRider(t)
+	kulfi := Order{ID: 1, PromisedBy: minute(30), StaysFrozenFor: 5 * time.Minute}
+	expect(t, depot.AddOrder(kulfi, minute(1)), nil)
+	expect(t, depot.RemoveRider(7), nil)
+	expectDecision(t, depot, minute(0), Decision{Flags: []Flag{{1, NoRider}}})
+	expect(t, depot.SetTravelTimes(TravelTimes{Rides: [][]time.Duration{{6 * time.Minute}}}), nil)
+	expectDecision(t, depot, minute(0), Decision{Flags: []Flag{{1, NoRider}, {1, WillThaw}}})
+}
+
+func TestRefusalsLeaveTheDepotUsable(t *testing.T) {
+	_, err := New(Settings{MaxWait: -time.Second}, times)
+	expect(t, err, ErrBadSettings)
+
+	depot := depotWithRider(t)
+	farOff := minute(0).AddDate(1_000_000, 0, 0)
+	_, err = depot.Decide(farOff)
+	expect(t, err, ErrBadTime)
+	expect(t, depot.AddOrder(Order{ID: 1, PromisedBy: farOff}, minute(1)), ErrBadTime)
+	expect(t, depot.SetTravelTimes(TravelTimes{}), ErrBadTravelTimes)
+	expect(t, depot.SetTravelTimes(TravelTimes{Rides: [][]time.Duration{nil}}), ErrBadTravelTimes)
+	expect(t, depot.AddOrder(Order{ID: 1, Block: 3}, minute(1)), ErrUnknownBlock)
+	expect(t, depot.CancelOrder(1), ErrUnknownOrder)
+	expect(t, depot.AddOrder(Order{ID: 1}, minute(1)), nil)
+	expect(t, depot.AddOrder(Order{ID: 1}, minute(1)), ErrDuplicateOrder)
+	expect(t, depot.BagPacked(1, oneBag, minute(1)), nil)
+	expect(t, depot.BagExpected(1, minute(2)), ErrAlreadyPacked)
+	expect(t, depot.AddRider(7, twoBags, minute(1)), ErrDuplicateRider)
+	expect(t, depot.RemoveRider(8), ErrUnknownRider)
+	expect(t, depot.RiderReturned(7, minute(1)), ErrRiderNotAway)
+	expect(t, depot.Close(), nil)
+	expect(t, depot.CancelOrder(1), ErrClosed)
+}
+
+func TestGoroutinesRacingOnTheSameOrdersSendEachOnce(t *testing.T) {
+	const orders = 100
+	depot := depotWithRider(t)
+	expect(t, depot.AddRider(8, twoBags, minute(0)), nil)
+
+	var mu sync.Mutex
+	timesSent := map[OrderID]int{}
+	dispatch := func() (anyLeft bool) {
+		decision, err := depot.Decide(minute(0))
+		expect(t, err, nil)
+		mu.Lock()
+		defer mu.Unlock()
+		for _, trip := range decision.Leaving {
+			if len(trip.Stops) > 2 {
+				t.Errorf("overloaded: %+v", trip)
+			}
+			for _, stop := range trip.Stops {
+				timesSent[stop.Order]++
+			}
+			expect(t, depot.RiderReturned(trip.Rider, minute(0)), nil)
+		}
+		return len(decision.Leaving) > 0
+	}
+
+	var callers sync.WaitGroup
+	for range 8 {
+		callers.Add(1)
+		go func() {
+			defer callers.Done()
+			for id := range OrderID(orders) {
+				order := Order{ID: id, Block: 1, Load: oneBag, PromisedBy: minute(30)}
+				if err := depot.AddOrder(order, minute(1)); err != nil {
+					expect(t, err, ErrDuplicateOrder)
+				}
+				if err := depot.BagPacked(id, oneBag, minute(0)); err != nil {
+					expect(t, err, ErrOrderHasLeft)
+				}
+				dispatch()
+			}
+		}()
+	}
+	callers.Wait()
+	for dispatch() {
+	}
+
+	for id := range OrderID(orders) {
+		if timesSent[id] != 1 {
+			t.Errorf("order %d was sent %d times", id, timesSent[id])
+		}
+	}
+}

@@ -1,0 +1,2 @@
+#include "lib/bundler_rt.c"
+#include "lib/bundler_try.c"

@@ -1,0 +1,3 @@
+module grocery
+
+go 1.24
