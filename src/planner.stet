@@ -95,7 +95,9 @@ fn Planner.can_wait(self, trip: Trip, bag: Bag, rider_free_at: Moment) -> Bool {
 
 // The lowest rank is the best, and the first field that differs decides.
 data Rank {
-  lateness: Duration,
+  misses: Int,
+  // A late order's lateness plus the rider's time, so that a backlog doesn't go out one by one.
+  time_lost: Duration,
   // A new trip that takes the place of an earlier order's, without getting the rider away sooner.
   cuts_in: Bool,
   // When it leaves, with `max_wait` added to a new trip, since sharing one is worth that wait.
@@ -112,12 +114,20 @@ fn Planner.rank(self, offer: Offer, shift: Shift) -> Rank {
   trip = offer.trip
   stop = trip.stops[offer.position]
   in_slot = shift.trips.get(offer.slot)
+  time_before = if in_slot is some(joined) and not offer.is_new_trip {
+    joined.duration()
+  } else {
+    0s
+  }
+
+  added_time = trip.duration() - time_before
+  lateness = stop.arrives_at - stop.bag.deadline()
   Rank {
-    lateness: max(stop.arrives_at - stop.bag.deadline(), 0s),
+    misses: stop.misses(),
+    time_lost: if lateness > 0s { lateness + added_time } else { 0s },
     cuts_in: offer.is_new_trip and in_slot is some(next) and trip.leaves_at >= next.leaves_at,
     leaves_at: trip.leaves_at + if offer.is_new_trip { @settings.max_wait } else { 0s },
-    added_time: trip.duration()
-      - if offer.is_new_trip { 0s } else { shift.trips[offer.slot].duration() },
+    added_time,
     last_door_after: trip.stops[trip.stops.size - 1].arrives_at - trip.leaves_at,
   }
 }

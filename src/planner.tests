@@ -104,3 +104,11 @@ test "frozen goods wait for another order only while they stay frozen and on tim
   expect plan([shift(1)], [packed(frozen(order(1, block: 2, due: 20), 3m)), other]).size == 2
   expect plan([shift(1)], [packed(frozen(order(1, block: 2, due: 3), 1h)), other]).size == 2
 }
+
+test "orders that are late anyway share a trip, unless that would thaw one" {
+  first = packed(order(1, block: 4, due: 1))
+  second = order(2, block: 4, due: 1)
+  expect plan([shift(1), shift(2)], [first, packed(second)]) == ["r1 leaves 0: #1 at 4, #2 at 5"]
+  expect plan([shift(1), shift(2)], [first, packed(frozen(second, 4m))])
+    == ["r1 leaves 0: #1 at 4", "r2 leaves 0: #2 at 4"]
+}

@@ -1,13 +1,13 @@
 // Makes a whole plan, without going back on the last one.
 //
 // Starting afresh makes the best use of news, such as a rider who's back early. But orders are
-// placed greedily, so even good news can shuffle them in a way that makes one late. The last plan
-// is therefore carried forward as well, and stands unless the fresh one keeps all that it keeps.
+// placed greedily, so even good news can shuffle them in a way that makes one late. So while the
+// last plan still holds, a fresh one replaces it only if that makes none of its orders late.
 
 import ./orders { Bag, OrderId }
 import ./planner { Planner }
 import ./shifts { Shift }
-import ./trips { Trip }
+import ./trips { Stop, Trip }
 
 // Returns the riders' shifts, given their empty ones, the line of orders and the last plan.
 pub fn plan(
@@ -17,9 +17,13 @@ pub fn plan(
   last: [Trip],
 ) -> List<Shift> {
   fresh = completed(planner, roster, line)
-  carried =
-    completed(planner, roster.map(shift => carried_forward(planner, shift, line, last)), line)
-  if orders_on_time(fresh).has_all(orders_on_time(carried)) { fresh } else { carried }
+  var begun = List<Shift>()
+  for shift in roster {
+    begun.push(carried_forward(planner, shift, line, last) else return fresh)
+  }
+
+  carried = completed(planner, begun, line)
+  if is_no_worse(fresh, carried) { fresh } else { carried }
 }
 
 // Returns the shifts with the rest of the line added, apart from its slow bags.
@@ -33,16 +37,25 @@ fn completed(planner: Planner, begun: [Shift], line: Map<OrderId, Bag>) -> List<
   all
 }
 
-// Returns the shift with those of its rider's last trips that still keep their promises.
-fn carried_forward(planner: Planner, empty: Shift, line: Map<OrderId, Bag>, last: [Trip]) -> Shift {
+// Returns the shift with its rider's trips from the last plan, or none if they no longer hold.
+// Keeping just the trips that do would let newer orders pass a late one again and again.
+fn carried_forward(
+  planner: Planner,
+  empty: Shift,
+  line: Map<OrderId, Bag>,
+  last: [Trip],
+) -> Shift? {
   var shift = copy empty
   for earlier in last {
     if earlier.rider.id != shift.rider.id { continue }
 
     bags = earlier.stops.filter_map(stop => unless_delayed(stop.bag, line, planner.now))
+    if bags.is_empty() { continue }
+
     free_at = max(shift.free_for(shift.trips.size), planner.now)
-    trip = Trip.of(shift.rider, bags, free_at, planner.times) else continue
-    if is_worth_keeping(earlier, trip) { shift.trips.push(trip) }
+    trip = try Trip.of(shift.rider, bags, free_at, planner.times)
+    if trip.stops.any(stop => has_slipped(stop, earlier)) { return none }
+    shift.trips.push(trip)
   }
 
   shift
@@ -54,14 +67,18 @@ fn unless_delayed(planned: Bag, line: Map<OrderId, Bag>, now: Moment) -> Bag? {
   if bag.is_slow(now) or bag.ready_at > planned.ready_at { none } else { bag }
 }
 
-// A trip that has only late orders, or a newly late one, is dropped so that they can do better.
-fn is_worth_keeping(earlier: Trip, trip: Trip) -> Bool {
-  were_late = earlier.stops.filter(stop => not stop.is_on_time()).map(stop => stop.bag.order.id)
-  trip.stops.any(stop => stop.is_on_time())
-    and trip.stops.all(stop => stop.is_on_time() or were_late.has(stop.bag.order.id))
+fn has_slipped(stop: Stop, earlier: Trip) -> Bool {
+  stop.misses() > 0
+    and earlier.stops.any(
+      was => was.bag.order.id == stop.bag.order.id and was.arrives_at < stop.arrives_at
+    )
 }
 
-fn orders_on_time(all: [Shift]) -> Set<OrderId> {
-  stops = all.flat_map(shift => shift.stops())
-  Set.of(stops.filter(stop => stop.is_on_time()).map(stop => stop.bag.order.id))
+fn is_no_worse(fresh: [Shift], carried: [Shift]) -> Bool {
+  before = misses_by_order(carried)
+  misses_by_order(fresh).all((id, misses) => before.get(id) is some(allowed) and misses <= allowed)
+}
+
+fn misses_by_order(all: [Shift]) -> Map<OrderId, Int> {
+  Map.of(all.flat_map(shift => shift.stops()), stop => (stop.bag.order.id, stop.misses()))
 }

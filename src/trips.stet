@@ -63,7 +63,11 @@ pub fn Trip.held_until(self, time: Moment, times: TravelTimes) -> Trip? {
   held
 }
 
-pub fn Stop.is_on_time(self) -> Bool { @arrives_at <= @bag.deadline() }
+// Counts a broken promise and thawed goods apart, since one may be avoided when the other can't.
+pub fn Stop.misses(self) -> Int {
+  thaws = @bag.thaws_at() is some(thaws_at) and @arrives_at > thaws_at
+  [@arrives_at > @bag.order.promised_by, thaws].count(is_missed => is_missed)
+}
 
 // An order can be delayed up to its deadline, and not at all if it's already past it.
 pub fn Stop.can_move_to(self, arrival: Moment) -> Bool {
