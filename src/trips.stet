@@ -1,6 +1,7 @@
 // One trip from the depot and back, and the rules for changing it.
 
 import ./orders { Bag, Load }
+import ./rules { harms_nobody, is_at_normal_speed, is_unharmed, is_within_limits }
 import ./travel { TravelTimes, depot_block }
 
 pub type RiderId = distinct Int
@@ -17,6 +18,16 @@ pub fn Rider.can_carry(self, bags: [Bag]) -> Bool {
 // Returns the trip that delivers the bags in this order, and leaves once they're all ready and
 // the rider is free. Returns none if they're too much for the rider.
 pub fn Trip.of(rider: Rider, bags: [Bag], free_at: Moment, times: TravelTimes) -> Trip? {
+  claim (result is not none)
+    == (bags.sum(bag => bag.order.load.grams) <= rider.capacity.grams
+      and bags.sum(bag => bag.order.load.milliliters) <= rider.capacity.milliliters)
+  claim if result is some(trip) {
+    trip.rider == rider
+      and trip.stops.map(stop => stop.bag) == bags
+      and is_within_limits(trip)
+      and is_at_normal_speed(trip.leaves_at, trip.stops, times)
+  }
+
   if not rider.can_carry(bags) { return none }
 
   var leaves_at = free_at
@@ -42,6 +53,12 @@ pub fn Trip.duration(self) -> Duration { @back_at - @leaves_at }
 pub fn Trip.joined_by(self, bag: Bag, position: Size, times: TravelTimes) -> Trip? {
   require position <= @stops.size
 
+  claim if result is some(trip) {
+    harms_nobody(self, trip)
+      and trip.stops.size == @stops.size + 1
+      and trip.stops[position].bag == bag
+  }
+
   var bags = @bags()
   bags.insert(position, bag)
   joined = try Trip.of(@rider, bags, @leaves_at, times)
@@ -55,6 +72,8 @@ pub fn Trip.joined_by(self, bag: Bag, position: Size, times: TravelTimes) -> Tri
 
 // Returns the trip held until `time`, or none if that would make one of its orders late.
 pub fn Trip.held_until(self, time: Moment, times: TravelTimes) -> Trip? {
+  claim if result is some(trip) { harms_nobody(self, trip) }
+
   held = try Trip.of(@rider, @bags(), max(@leaves_at, time), times)
   for at, stop in @stops {
     if not stop.can_move_to(held.stops[at].arrives_at) { return none }

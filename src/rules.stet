@@ -1,0 +1,43 @@
+// The terms that the claims use. They're written apart from the code and call none of it, so that
+// one slip can't change both.
+
+import ./travel { Block, TravelTimes }
+import ./trips { Stop, Trip }
+
+pub spec fn is_within_limits(trip: Trip) -> Bool {
+  trip.stops.sum(stop => stop.bag.order.load.grams) <= trip.rider.capacity.grams
+    and trip.stops.sum(stop => stop.bag.order.load.milliliters) <= trip.rider.capacity.milliliters
+}
+
+// Each door is reached at normal riding speed, after a full handover at the one before.
+pub spec fn is_at_normal_speed(leaves_at: Moment, stops: [Stop], times: TravelTimes) -> Bool {
+  every at, stop in stops {
+    stop.arrives_at
+      == if at == 0 {
+        leaves_at + ride(times, 0, stop.bag.order.block)
+      } else {
+        stops[at - 1].arrives_at
+          + times.handover
+          + ride(times, stops[at - 1].bag.order.block, stop.bag.order.block)
+      }
+  }
+}
+
+spec fn ride(times: TravelTimes, from: Block, to: Block) -> Duration {
+  times.rides.get(from)?.get(to) else 0s
+}
+
+// The order arrives no later than it would have, or else it's still on time and frozen.
+pub spec fn is_unharmed(before: Stop, after: Stop) -> Bool {
+  bag = before.bag
+  thaws = bag.order.stays_frozen_for is some(time) and after.arrives_at - bag.ready_at > time
+  is_on_time = after.arrives_at <= bag.order.promised_by and not thaws
+  after.bag == bag and (after.arrives_at <= before.arrives_at or is_on_time)
+}
+
+// Every order of the first trip is on the second, unharmed.
+pub spec fn harms_nobody(before: Trip, after: Trip) -> Bool {
+  every was in before.stops {
+    any stop in after.stops { is_unharmed(was, stop) }
+  }
+}
