@@ -6,6 +6,7 @@ import ./src/flags { Flag }
 import ./src/orders { Bag, Load, Order, OrderId }
 import ./src/planner { Planner, Settings }
 import ./src/replanning
+import ./src/rules { is_sound }
 import ./src/shifts { Shift }
 import ./src/travel { TravelTimes }
 import ./src/trips { Rider, RiderId, Trip }
@@ -45,6 +46,7 @@ pub type Depot {
   sent: Map<OrderId, RiderId> = Map(),
   last_plan: List<Trip> = [],
 }
+  claim every id, bag in @waiting { bag.order.id == id }
 
 export fn Depot.new(settings: Settings, times: TravelTimes) -> Depot fails Refusal {
   if not settings.is_valid() { fail :bad_settings }
@@ -135,6 +137,8 @@ fn Depot.away_rider(self, id: RiderId) -> OnDuty fails Refusal {
 
 // Plans every waiting order, and sends off the riders who should leave now.
 export fn Depot.decide(edit self, now: Moment) -> Decision {
+  claim every trip in result.leaving + result.planned { (old self).is_true_to_reports(trip) }
+
   var decision = Decision {}
   for trip in @plan(now) {
     if @can_leave(trip, now) {
@@ -156,7 +160,7 @@ fn Depot.flags_for(self, decision: Decision, now: Moment) -> List<Flag> {
     raised.append(flags.for_arrival(stop.bag, stop.arrives_at, stop.arrives_at))
   }
 
-  planner = Planner { now, times: @times, settings: @settings }
+  planner = @planner(now)
   roster = @roster(now)
   planned = decision.planned.flat_map(trip => trip.stops)
   for stop in planned {
@@ -172,14 +176,27 @@ fn Depot.flags_for(self, decision: Decision, now: Moment) -> List<Flag> {
 }
 
 fn Depot.plan(self, now: Moment) -> List<Trip> {
-  planner = Planner { now, times: @times, settings: @settings }
-  shifts = replanning.plan(planner, @roster(now), @waiting, @last_plan)
+  claim every trip in result { @is_true_to_reports(trip) }
+
+  shifts = replanning.plan(@planner(now), @roster(now), @last_plan)
   shifts.flat_map(shift => shift.trips).sorted_by(trip => trip.leaves_at)
+}
+
+fn Depot.planner(self, now: Moment) -> Planner {
+  Planner { now, line: @waiting, times: @times, settings: @settings }
+}
+
+spec fn Depot.is_true_to_reports(self, trip: Trip) -> Bool {
+  is_sound(trip, @waiting, @times) and @riders.get(trip.rider.id)?.capacity == trip.rider.capacity
 }
 
 // Returns an empty shift for each rider, in the order that settles ties. The smaller of two riders
 // comes first, which keeps the other free for a heavy order.
 fn Depot.roster(self, now: Moment) -> List<Shift> {
+  claim every shift in result {
+    shift.trips.is_empty() and @riders.get(shift.rider.id)?.capacity == shift.rider.capacity
+  }
+
   @riders.entry_list()
     .sorted_by(entry => (entry.value.is_away, entry.value.capacity.grams, entry.value.free_at))
     .map(entry => Shift {

@@ -3,7 +3,8 @@
 // Orders are placed one at a time, first come, first served. Each takes the best place that makes
 // none of those before it late, either on the trip that it joins or on that rider's later trips.
 
-import ./orders { Bag }
+import ./orders { Bag, OrderId }
+import ./rules { harms_no_trip, harms_nobody, is_sound, is_sound_shift }
 import ./shifts { Shift }
 import ./travel { TravelTimes, depot_block }
 import ./trips { Trip }
@@ -17,28 +18,72 @@ pub data Settings {
 
 pub fn Settings.is_valid(self) -> Bool { @max_wait >= 0s and @max_detour >= 0s }
 
-pub data Planner { now: Moment, times: read TravelTimes, settings: Settings }
+pub data Planner {
+  now: Moment,
+  line: read Map<OrderId, Bag>,
+  times: read TravelTimes,
+  settings: Settings,
+}
 
 // A place for a bag: as the stop at `position` of `trip`, which would be at `slot` in a shift.
 data Offer { shift: Size, slot: Size, is_new_trip: Bool, trip: Trip, position: Size }
 
 // Puts the bag on a trip, unless it's too much for every rider.
 pub fn Planner.place(self, edit shifts: [Shift], bag: Bag) {
-  var offers = List<Offer>()
-  for index, shift in shifts {
-    offers.append(@joins(index, shift, bag))
-    offers.append(@new_trips(index, shift, bag))
-  }
+  proved require @line.get(bag.order.id) == bag
+  proved require every shift in shifts { is_sound_shift(shift, @line, @times) }
+
+  claim every at, was in old shifts { harms_no_trip(was.trips, shifts[at].trips) }
+  claim every at, was in old shifts { shifts[at].rider == was.rider }
+  claim every shift in shifts { is_sound_shift(shift, @line, @times) }
 
   // A new trip at the end of a shift delays nobody, so some offer is taken if there are any.
-  offers.sort_by(offer => @rank(offer, shifts[offer.shift]))
-  for offer in offers {
-    end = if offer.is_new_trip { offer.slot } else { offer.slot + 1 }
-    if shifts[offer.shift].with_trip(offer.trip, offer.slot, end, @times) is some(changed) {
+  for offer in @best_offers_first(shifts, bag) {
+    if @accept(offer, shifts[offer.shift]) is some(changed) {
       shifts[offer.shift] = changed
       return
     }
   }
+}
+
+// Returns the shift with the offer's trip in it, unless that would make a later trip late.
+fn Planner.accept(self, offer: Offer, shift: Shift) -> Shift? {
+  proved require @is_fair(offer, shift), is_sound_shift(shift, @line, @times)
+
+  claim if result is some(changed) {
+    changed.rider == shift.rider
+      and harms_no_trip(shift.trips, changed.trips)
+      and is_sound_shift(changed, @line, @times)
+  }
+
+  end = if offer.is_new_trip { offer.slot } else { offer.slot + 1 }
+  prove harms_no_trip(shift.trips[offer.slot..end], [offer.trip]) by {
+    prove [offer.trip][0] == offer.trip
+  }
+
+  shift.with_trip(offer.trip, offer.slot, end, @times)
+}
+
+fn Planner.best_offers_first(self, shifts: [Shift], bag: Bag) -> List<Offer> {
+  proved require @line.get(bag.order.id) == bag
+  proved require every shift in shifts { is_sound_shift(shift, @line, @times) }
+
+  claim every offer in result {
+    offer.shift < shifts.size and @is_fair(offer, shifts[offer.shift])
+  }
+
+  var offers = List<Offer>()
+  for index, shift in shifts {
+    invariant every offer in offers {
+      offer.shift < shifts.size and @is_fair(offer, shifts[offer.shift])
+    }
+
+    offers.append(@joins(index, shift, bag))
+    offers.append(@new_trips(index, shift, bag))
+  }
+
+  offers.sort_by(offer => @rank(offer, shifts[offer.shift]))
+  offers
 }
 
 // Returns when the bag would arrive if the first rider who can carry it took it straight there.
@@ -49,7 +94,22 @@ pub fn Planner.best_case(self, shifts: [Shift], bag: Bag) -> Moment {
   max(@now, max(free_at, bag.ready_at)) + @times.ride(depot_block, bag.order.block)
 }
 
+spec fn Planner.is_fair(self, offer: Offer, shift: Shift) -> Bool {
+  offer.trip.rider == shift.rider
+    and is_sound(offer.trip, @line, @times)
+    and offer.position < offer.trip.stops.size
+    and if offer.is_new_trip {
+      offer.slot <= shift.trips.size
+    } else {
+      offer.slot < shift.trips.size and harms_nobody(shift.trips[offer.slot], offer.trip)
+    }
+}
+
 fn Planner.joins(self, index: Size, shift: Shift, bag: Bag) -> List<Offer> {
+  proved require @line.get(bag.order.id) == bag, is_sound_shift(shift, @line, @times)
+
+  claim every offer in result { offer.shift == index and @is_fair(offer, shift) }
+
   var offers = List<Offer>()
   for slot, planned in shift.trips {
     if not @can_wait(planned, bag, shift.free_for(slot)) { continue }
@@ -66,6 +126,10 @@ fn Planner.joins(self, index: Size, shift: Shift, bag: Bag) -> List<Offer> {
 }
 
 fn Planner.new_trips(self, index: Size, shift: Shift, bag: Bag) -> List<Offer> {
+  proved require @line.get(bag.order.id) == bag
+
+  claim every offer in result { offer.shift == index and @is_fair(offer, shift) }
+
   var offers = List<Offer>()
   for slot in 0..shift.trips.size + 1 {
     trip = Trip.of(shift.rider, [bag], max(shift.free_for(slot), @now), @times) else break

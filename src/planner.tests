@@ -5,7 +5,14 @@ fn shift(id: Int, free: Int = 0, kilos: u32 = 10) -> Shift {
 }
 
 fn plan(roster: [Shift], bags: [Bag], now: Int = 0, times: TravelTimes = street()) -> List<Text> {
-  planner = Planner { now: minute(now), times, settings: Settings { max_wait: 2m, max_detour: 2m } }
+  line = Map.of(bags, bag => (bag.order.id, bag))
+  planner = Planner {
+    now: minute(now),
+    line,
+    times,
+    settings: Settings { max_wait: 2m, max_detour: 2m },
+  }
+
   var shifts = copy roster
   for bag in bags { planner.place(edit shifts, bag) }
   shifts.flat_map(planned => planned.trips.map(describe))

@@ -6,31 +6,39 @@
 
 import ./orders { Bag, OrderId }
 import ./planner { Planner }
+import ./rules { is_sound_shift }
 import ./shifts { Shift }
 import ./trips { Stop, Trip }
 
-// Returns the riders' shifts, given their empty ones, the line of orders and the last plan.
-pub fn plan(
-  planner: Planner,
-  roster: [Shift],
-  line: Map<OrderId, Bag>,
-  last: [Trip],
-) -> List<Shift> {
-  fresh = completed(planner, roster, line)
+// Returns the riders' shifts, given their empty ones and the last plan.
+pub fn plan(planner: Planner, roster: [Shift], last: [Trip]) -> List<Shift> {
+  proved require every id, bag in planner.line { bag.order.id == id }
+  proved require every shift in roster { shift.trips.is_empty() }
+
+  claim result.map(shift => shift.rider) == roster.map(shift => shift.rider)
+  claim every shift in result { is_sound_shift(shift, planner.line, planner.times) }
+
+  fresh = completed(planner, roster)
   var begun = List<Shift>()
   for shift in roster {
-    begun.push(carried_forward(planner, shift, line, last) else return fresh)
+    begun.push(carried_forward(planner, shift, last) else return fresh)
   }
 
-  carried = completed(planner, begun, line)
+  carried = completed(planner, begun)
   if is_no_worse(fresh, carried) { fresh } else { carried }
 }
 
 // Returns the shifts with the rest of the line added, apart from its slow bags.
-fn completed(planner: Planner, begun: [Shift], line: Map<OrderId, Bag>) -> List<Shift> {
+fn completed(planner: Planner, begun: [Shift]) -> List<Shift> {
+  proved require every id, bag in planner.line { bag.order.id == id }
+  proved require every shift in begun { is_sound_shift(shift, planner.line, planner.times) }
+
+  claim result.map(shift => shift.rider) == begun.map(shift => shift.rider)
+  claim every shift in result { is_sound_shift(shift, planner.line, planner.times) }
+
   placed = Set.of(begun.flat_map(shift => shift.stops()).map(stop => stop.bag.order.id))
   var all = copy begun
-  for id, bag in line {
+  for id, bag in planner.line {
     if not placed.has(id) and not bag.is_slow(planner.now) { planner.place(edit all, bag) }
   }
 
@@ -39,17 +47,19 @@ fn completed(planner: Planner, begun: [Shift], line: Map<OrderId, Bag>) -> List<
 
 // Returns the shift with its rider's trips from the last plan, or none if they no longer hold.
 // Keeping just the trips that do would let newer orders pass a late one again and again.
-fn carried_forward(
-  planner: Planner,
-  empty: Shift,
-  line: Map<OrderId, Bag>,
-  last: [Trip],
-) -> Shift? {
+fn carried_forward(planner: Planner, empty: Shift, last: [Trip]) -> Shift? {
+  proved require every id, bag in planner.line { bag.order.id == id }
+  proved require empty.trips.is_empty()
+
+  claim if result is some(carried) {
+    carried.rider == empty.rider and is_sound_shift(carried, planner.line, planner.times)
+  }
+
   var shift = copy empty
   for earlier in last {
     if earlier.rider.id != shift.rider.id { continue }
 
-    bags = earlier.stops.filter_map(stop => unless_delayed(stop.bag, line, planner.now))
+    bags = earlier.stops.filter_map(stop => unless_delayed(planner, stop.bag))
     if bags.is_empty() { continue }
 
     free_at = max(shift.free_for(shift.trips.size), planner.now)
@@ -62,9 +72,9 @@ fn carried_forward(
 }
 
 // Returns the bag as it is now, unless it's canceled or later than the plan expected.
-fn unless_delayed(planned: Bag, line: Map<OrderId, Bag>, now: Moment) -> Bag? {
-  bag = try line.get(planned.order.id)
-  if bag.is_slow(now) or bag.ready_at > planned.ready_at { none } else { bag }
+fn unless_delayed(planner: Planner, planned: Bag) -> Bag? {
+  bag = try planner.line.get(planned.order.id)
+  if bag.is_slow(planner.now) or bag.ready_at > planned.ready_at { none } else { bag }
 }
 
 fn has_slipped(stop: Stop, earlier: Trip) -> Bool {

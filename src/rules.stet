@@ -1,6 +1,8 @@
 // The terms that the claims use. They're written apart from the code and call none of it, so that
 // one slip can't change both.
 
+import ./orders { Bag, OrderId }
+import ./shifts { Shift }
 import ./travel { Block, TravelTimes }
 import ./trips { Stop, Trip }
 
@@ -40,4 +42,21 @@ pub spec fn harms_nobody(before: Trip, after: Trip) -> Bool {
   every was in before.stops {
     any stop in after.stops { is_unharmed(was, stop) }
   }
+}
+
+pub spec fn harms_no_trip(before: [Trip], after: [Trip]) -> Bool {
+  every was in before {
+    any trip in after { harms_nobody(was, trip) }
+  }
+}
+
+// The trip fits its rider and is timed right, and its bags are as they were last reported.
+pub spec fn is_sound(trip: Trip, line: Map<OrderId, Bag>, times: TravelTimes) -> Bool {
+  is_within_limits(trip)
+    and is_at_normal_speed(trip.leaves_at, trip.stops, times)
+    and every stop in trip.stops { line.get(stop.bag.order.id) == stop.bag }
+}
+
+pub spec fn is_sound_shift(shift: Shift, line: Map<OrderId, Bag>, times: TravelTimes) -> Bool {
+  every trip in shift.trips { trip.rider == shift.rider and is_sound(trip, line, times) }
 }

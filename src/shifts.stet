@@ -1,5 +1,7 @@
 // The trips that are planned for one rider.
 
+import ./orders { Bag, OrderId }
+import ./rules { harms_no_trip, is_sound, is_sound_shift }
 import ./travel { TravelTimes }
 import ./trips { Rider, Stop, Trip }
 
@@ -23,6 +25,20 @@ pub fn Shift.free_for(self, slot: Size) -> Moment {
 // the rider is back for them. Returns none if that would make one of their orders late.
 pub fn Shift.with_trip(self, trip: Trip, start: Size, end: Size, times: TravelTimes) -> Shift? {
   require start <= end <= @trips.size
+
+  claim if result is some(shift) {
+    shift.rider == @rider
+      and if harms_no_trip(@trips[start..end], [trip]) { harms_no_trip(@trips, shift.trips) }
+  }
+
+  claim every line: Map<OrderId, Bag> {
+    if result is some(shift)
+        and is_sound_shift(self, line, times)
+        and trip.rider == @rider
+        and is_sound(trip, line, times) {
+      is_sound_shift(shift, line, times)
+    }
+  }
 
   var trips = copy @trips[..start], back_at = trip.back_at
   trips.push(trip)

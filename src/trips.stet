@@ -1,7 +1,7 @@
 // One trip from the depot and back, and the rules for changing it.
 
 import ./orders { Bag, Load }
-import ./rules { harms_nobody, is_at_normal_speed, is_unharmed, is_within_limits }
+import ./rules { harms_nobody, is_at_normal_speed, is_within_limits }
 import ./travel { TravelTimes, depot_block }
 
 pub type RiderId = distinct Int
@@ -59,6 +59,15 @@ pub fn Trip.joined_by(self, bag: Bag, position: Size, times: TravelTimes) -> Tri
       and trip.stops[position].bag == bag
   }
 
+  claim if result is some(trip) {
+    trip.rider == @rider
+      and is_within_limits(trip)
+      and is_at_normal_speed(trip.leaves_at, trip.stops, times)
+      and every stop in trip.stops {
+        stop.bag == bag or any was in @stops { was.bag == stop.bag }
+      }
+  }
+
   var bags = @bags()
   bags.insert(position, bag)
   joined = try Trip.of(@rider, bags, @leaves_at, times)
@@ -73,6 +82,15 @@ pub fn Trip.joined_by(self, bag: Bag, position: Size, times: TravelTimes) -> Tri
 // Returns the trip held until `time`, or none if that would make one of its orders late.
 pub fn Trip.held_until(self, time: Moment, times: TravelTimes) -> Trip? {
   claim if result is some(trip) { harms_nobody(self, trip) }
+
+  claim if result is some(trip) {
+    trip.rider == @rider
+      and is_within_limits(trip)
+      and is_at_normal_speed(trip.leaves_at, trip.stops, times)
+      and every stop in trip.stops {
+        any was in @stops { was.bag == stop.bag }
+      }
+  }
 
   held = try Trip.of(@rider, @bags(), max(@leaves_at, time), times)
   for at, stop in @stops {
