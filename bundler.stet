@@ -2,11 +2,14 @@
 //
 // The caller keeps the clock. It reports what happens to a Depot, and then calls `decide`.
 
+// A panic would cost the caller its Depot.
+must only panic explicitly
+
 import ./src/flags { Flag }
 import ./src/orders { Bag, Load, Order, OrderId }
 import ./src/planner { Planner, Settings }
 import ./src/replanning
-import ./src/rules { is_sound }
+import ./src/rules { carries, is_packed, is_sound }
 import ./src/shifts { Shift }
 import ./src/travel { TravelTimes }
 import ./src/trips { Rider, RiderId, Trip }
@@ -47,6 +50,14 @@ pub type Depot {
   last_plan: List<Trip> = [],
 }
   claim every id, bag in @waiting { bag.order.id == id }
+  claim every method {
+    if fails { identical(self, old self) }
+  }
+  // An order that has left is never in line again, and stays with its rider.
+  claim every id, _ in @waiting { not @sent.has(id) }
+  claim every method {
+    every id, rider in old @sent { @sent.get(id) == rider }
+  }
 
 export fn Depot.new(settings: Settings, times: TravelTimes) -> Depot fails Refusal {
   if not settings.is_valid() { fail :bad_settings }
@@ -63,6 +74,8 @@ export fn Depot.set_travel_times(edit self, times: TravelTimes) fails Refusal {
 
 // Reports a new order, whose bag should be packed before `ready_by`.
 export fn Depot.add_order(edit self, order: Order, ready_by: Moment) fails Refusal {
+  claim if succeeds { @waiting.get(order.id)?.order == order }
+
   if @waiting.has(order.id) or @sent.has(order.id) { fail :duplicate_order }
   if not @times.has(order.block) { fail :unknown_block }
   @waiting[order.id] = Bag { order, ready_at: ready_by, is_packed: false }
@@ -78,6 +91,8 @@ export fn Depot.bag_expected(edit self, id: OrderId, ready_by: Moment) fails Ref
 // Reports that an order's bag is packed, and what it really holds. A second report only corrects
 // the load.
 export fn Depot.bag_packed(edit self, id: OrderId, load: Load, now: Moment) fails Refusal {
+  claim if succeeds { @waiting.get(id)?.order.load == load }
+
   bag = @waiting_bag(id)
   @update_bag(Bag {
     order: Order { ..bag.order, load },
@@ -110,6 +125,8 @@ fn Depot.waiting_bag(self, id: OrderId) -> Bag fails Refusal {
 
 // Reports that a rider has come on duty, and is at the depot.
 export fn Depot.add_rider(edit self, rider: Rider, now: Moment) fails Refusal {
+  claim if succeeds { @riders.get(rider.id)?.capacity == rider.capacity }
+
   if @riders.has(rider.id) { fail :duplicate_rider }
   @riders[rider.id] = OnDuty { capacity: rider.capacity, is_away: false, free_at: now }
 }
@@ -139,8 +156,28 @@ fn Depot.away_rider(self, id: RiderId) -> OnDuty fails Refusal {
 export fn Depot.decide(edit self, now: Moment) -> Decision {
   claim every trip in result.leaving + result.planned { (old self).is_true_to_reports(trip) }
 
+  // An order that left earlier is on no trip.
+  claim every trip in result.leaving + result.planned {
+    every stop in trip.stops { not (old @sent).has(stop.bag.order.id) }
+  }
+
+  // Whoever leaves was at the depot, and is now away with packed bags that are theirs for good.
+  claim every trip in result.leaving { (old @riders).get(trip.rider.id)?.is_away == false }
+  claim every trip in result.leaving { is_packed(trip) }
+  claim every trip in result.leaving { @has_sent(trip) }
+
+  // An order only drops out of the line by leaving.
+  claim every id, bag in old @waiting {
+    @waiting.get(id) == bag or any trip in result.leaving { carries(trip, id) }
+  }
+
   var decision = Decision {}
   for trip in @plan(now) {
+    invariant every left in decision.leaving { @has_sent(left) }
+    invariant every left in decision.leaving { is_packed(left) }
+    invariant every left in decision.leaving { (old @riders).get(left.rider.id)?.is_away == false }
+    invariant every id, duty in @riders { duty.is_away or (old @riders).get(id) == duty }
+
     if @can_leave(trip, now) {
       @send(trip)
       decision.leaving.push(trip)
@@ -217,7 +254,19 @@ fn Depot.can_leave(self, trip: Trip, now: Moment) -> Bool {
     and trip.stops.all(stop => stop.bag.is_packed)
 }
 
+spec fn Depot.has_sent(self, trip: Trip) -> Bool {
+  @riders.get(trip.rider.id)?.is_away == true
+    and every stop in trip.stops { @sent.get(stop.bag.order.id) == trip.rider.id }
+}
+
 fn Depot.send(edit self, trip: Trip) {
+  claim @has_sent(trip)
+  claim every id: RiderId {
+    id == trip.rider.id or @riders.get(id) == (old @riders).get(id)
+  }
+
+  claim every id, bag in old @waiting { @waiting.get(id) == bag or carries(trip, id) }
+
   @riders[trip.rider.id] = OnDuty {
     capacity: trip.rider.capacity,
     is_away: true,
@@ -225,6 +274,7 @@ fn Depot.send(edit self, trip: Trip) {
   }
 
   for stop in trip.stops {
+    if not @waiting.has(stop.bag.order.id) { panic("a plan has each order only once") }
     @leave_line(stop.bag.order.id)
     @sent[stop.bag.order.id] = trip.rider.id
   }

@@ -25,8 +25,8 @@ pub data Planner {
   settings: Settings,
 }
 
-// A place for a bag: as the stop at `position` of `trip`, which would be at `slot` in a shift.
-data Offer { shift: Size, slot: Size, is_new_trip: Bool, trip: Trip, position: Size }
+// A place for a bag: on `trip`, which would be at `slot` in a shift.
+data Offer { shift: Size, slot: Size, is_new_trip: Bool, trip: Trip, rank: Rank }
 
 // Puts the bag on a trip, unless it's too much for every rider.
 pub fn Planner.place(self, edit shifts: [Shift], bag: Bag) {
@@ -82,7 +82,7 @@ fn Planner.best_offers_first(self, shifts: [Shift], bag: Bag) -> List<Offer> {
     offers.append(@new_trips(index, shift, bag))
   }
 
-  offers.sort_by(offer => @rank(offer, shifts[offer.shift]))
+  offers.sort_by(offer => offer.rank)
   offers
 }
 
@@ -97,7 +97,6 @@ pub fn Planner.best_case(self, shifts: [Shift], bag: Bag) -> Moment {
 spec fn Planner.is_fair(self, offer: Offer, shift: Shift) -> Bool {
   offer.trip.rider == shift.rider
     and is_sound(offer.trip, @line, @times)
-    and offer.position < offer.trip.stops.size
     and if offer.is_new_trip {
       offer.slot <= shift.trips.size
     } else {
@@ -118,7 +117,8 @@ fn Planner.joins(self, index: Size, shift: Shift, bag: Bag) -> List<Offer> {
     for position in reverse 0..planned.stops.size + 1 {
       if not @is_nearby(planned, bag, position) { continue }
       trip = planned.joined_by(bag, position, @times) else continue
-      offers.push(Offer { shift: index, slot, is_new_trip: false, trip, position })
+      rank = Rank.of(trip, position, added_time: trip.duration() - planned.duration())
+      offers.push(Offer { shift: index, slot, is_new_trip: false, trip, rank })
     }
   }
 
@@ -133,7 +133,13 @@ fn Planner.new_trips(self, index: Size, shift: Shift, bag: Bag) -> List<Offer> {
   var offers = List<Offer>()
   for slot in 0..shift.trips.size + 1 {
     trip = Trip.of(shift.rider, [bag], max(shift.free_for(slot), @now), @times) else break
-    offers.push(Offer { shift: index, slot, is_new_trip: true, trip, position: 0 })
+    rank = Rank {
+      ..Rank.of(trip, 0, added_time: trip.duration()),
+      cuts_in: shift.trips.get(slot) is some(next) and trip.leaves_at >= next.leaves_at,
+      leaves_at: trip.leaves_at + @settings.max_wait,
+    }
+
+    offers.push(Offer { shift: index, slot, is_new_trip: true, trip, rank })
   }
 
   offers
@@ -174,23 +180,17 @@ data Rank {
 
 Rank is Ordered
 
-fn Planner.rank(self, offer: Offer, shift: Shift) -> Rank {
-  trip = offer.trip
-  stop = trip.stops[offer.position]
-  in_slot = shift.trips.get(offer.slot)
-  time_before = if in_slot is some(joined) and not offer.is_new_trip {
-    joined.duration()
-  } else {
-    0s
-  }
+// Ranks the stop at `position` of a trip.
+fn Rank.of(trip: Trip, position: Size, added_time: Duration) -> Rank {
+  require position < trip.stops.size
 
-  added_time = trip.duration() - time_before
+  stop = trip.stops[position]
   lateness = stop.arrives_at - stop.bag.deadline()
   Rank {
     misses: stop.misses(),
     time_lost: if lateness > 0s { lateness + added_time } else { 0s },
-    cuts_in: offer.is_new_trip and in_slot is some(next) and trip.leaves_at >= next.leaves_at,
-    leaves_at: trip.leaves_at + if offer.is_new_trip { @settings.max_wait } else { 0s },
+    cuts_in: false,
+    leaves_at: trip.leaves_at,
     added_time,
     last_door_after: trip.stops[trip.stops.size - 1].arrives_at - trip.leaves_at,
   }

@@ -60,3 +60,11 @@ pub spec fn is_sound(trip: Trip, line: Map<OrderId, Bag>, times: TravelTimes) ->
 pub spec fn is_sound_shift(shift: Shift, line: Map<OrderId, Bag>, times: TravelTimes) -> Bool {
   every trip in shift.trips { trip.rider == shift.rider and is_sound(trip, line, times) }
 }
+
+pub spec fn carries(trip: Trip, id: OrderId) -> Bool {
+  any stop in trip.stops { stop.bag.order.id == id }
+}
+
+pub spec fn is_packed(trip: Trip) -> Bool {
+  every stop in trip.stops { stop.bag.is_packed }
+}
