@@ -74,6 +74,8 @@ export fn Depot.set_travel_times(edit self, times: TravelTimes) fails Refusal {
 
 // Reports a new order, whose bag should be packed before `ready_by`.
 export fn Depot.add_order(edit self, order: Order, ready_by: Moment) fails Refusal {
+  claim fails
+    == ((old @waiting).has(order.id) or @sent.has(order.id) or order.block >= @times.rides.size)
   claim if succeeds { @waiting.get(order.id)?.order == order }
 
   if @waiting.has(order.id) or @sent.has(order.id) { fail :duplicate_order }
@@ -91,6 +93,7 @@ export fn Depot.bag_expected(edit self, id: OrderId, ready_by: Moment) fails Ref
 // Reports that an order's bag is packed, and what it really holds. A second report only corrects
 // the load.
 export fn Depot.bag_packed(edit self, id: OrderId, load: Load, now: Moment) fails Refusal {
+  claim succeeds == (old @waiting).has(id)
   claim if succeeds { @waiting.get(id)?.order.load == load }
 
   bag = @waiting_bag(id)
@@ -125,6 +128,7 @@ fn Depot.waiting_bag(self, id: OrderId) -> Bag fails Refusal {
 
 // Reports that a rider has come on duty, and is at the depot.
 export fn Depot.add_rider(edit self, rider: Rider, now: Moment) fails Refusal {
+  claim fails == (old @riders).has(rider.id)
   claim if succeeds { @riders.get(rider.id)?.capacity == rider.capacity }
 
   if @riders.has(rider.id) { fail :duplicate_rider }

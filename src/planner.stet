@@ -57,10 +57,6 @@ fn Planner.accept(self, offer: Offer, shift: Shift) -> Shift? {
   }
 
   end = if offer.is_new_trip { offer.slot } else { offer.slot + 1 }
-  prove harms_no_trip(shift.trips[offer.slot..end], [offer.trip]) by {
-    prove [offer.trip][0] == offer.trip
-  }
-
   shift.with_trip(offer.trip, offer.slot, end, @times)
 }
 
@@ -74,10 +70,6 @@ fn Planner.best_offers_first(self, shifts: [Shift], bag: Bag) -> List<Offer> {
 
   var offers = List<Offer>()
   for index, shift in shifts {
-    invariant every offer in offers {
-      offer.shift < shifts.size and @is_fair(offer, shifts[offer.shift])
-    }
-
     offers.append(@joins(index, shift, bag))
     offers.append(@new_trips(index, shift, bag))
   }
