@@ -210,3 +210,12 @@ test "a bag that's packed early doesn't cost another order its promise" {
   depot.bag_packed(OrderId(3), load(1), minute(2))
   expect depot.decide(minute(2)).planned.map(describe) == on_time
 }
+
+test "a rider isn't held for a bag that's too late anyway, at the cost of a newer promise" {
+  var depot = depot_with([rider(1)])
+  depot.add_order(order(1, block: 3, due: 6), minute(2))
+  depot.bag_expected(OrderId(1), minute(4))
+  expect depot.leaving_at(0) == []
+  depot.add_packed(order(2, block: 2, due: 5), at: 1)
+  expect depot.leaving_at(1) == ["r1 leaves 1: #2 at 3"]
+}

@@ -8,6 +8,7 @@ import ./orders { Bag, OrderId }
 import ./planner { Planner }
 import ./rules { is_sound_shift }
 import ./shifts { Shift }
+import ./travel { depot_block }
 import ./trips { Stop, Trip }
 
 // Returns the riders' shifts, given their empty ones and the last plan.
@@ -38,11 +39,18 @@ fn completed(planner: Planner, begun: [Shift]) -> List<Shift> {
 
   placed = Set.of(begun.flat_map(shift => shift.stops()).map(stop => stop.bag.order.id))
   var all = copy begun
-  for id, bag in planner.line {
-    if not placed.has(id) and not bag.is_slow(planner.now) { planner.place(edit all, bag) }
+  for bag in planner.line.values().sorted_by(waiting => goes_last(planner, waiting)) {
+    if placed.has(bag.order.id) or bag.is_slow(planner.now) { continue }
+    planner.place(edit all, bag)
   }
 
   all
+}
+
+// A bag that won't be packed in time for its own promise mustn't hold a rider back from others.
+fn goes_last(planner: Planner, bag: Bag) -> Bool {
+  ride = planner.times.ride(depot_block, bag.order.block)
+  not bag.is_packed and bag.ready_at + ride > bag.order.promised_by
 }
 
 // Returns the shift with its rider's trips from the last plan, or none if they no longer hold.
