@@ -17,3 +17,20 @@
 5. Nobody is told to leave unless they're at the depot and all their bags are packed.
 6. My order is never forgotten: until it leaves or is canceled, it's on one trip or it's flagged.
 7. If my order is going to be late, the dispatcher is told.
+
+## Other rules
+- Orders are served first come, first served. A newer one goes ahead only if that makes nobody late.
+  So in a long rush many orders are somewhat late, and none is given up to save the others.
+- A bag that's packed or re-estimated later than expected goes to the back of the line. An unpacked
+  bag that can't make its own promise is planned last.
+- An order that can't be on time is still sent, and so are goods that will thaw. They're flagged.
+- Each decision plans afresh, but keeps the last plan if that still holds and the fresh one would
+  break a promise or thaw something. An order that's late in both may move either way.
+- `MaxWait` counts from when the rider could first have left with a bag of that trip. A rider may
+  also be kept for an earlier order that's being packed, if another trip first would make it late.
+- A rider who's overdue is assumed to need as long again, until the service reports otherwise.
+- A tie goes to a rider at the depot, then to the lower weight limit, then to the longest wait.
+- A promise is met if the rider reaches the block at or before its time. It's lost if the order leaves
+  too late, or if even the first rider who can carry it couldn't get it there by riding straight.
+- The id of an order that has left can never be used again, so a redelivery needs a new one. A
+  canceled order's id can.

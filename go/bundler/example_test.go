@@ -1,0 +1,48 @@
+package bundler_test
+
+import (
+	"fmt"
+	"log"
+	"time"
+
+	"grocery/bundler"
+)
+
+func must(err error) {
+	if err != nil {
+		log.Fatal(err)
+	}
+}
+
+func Example() {
+	const m = time.Minute
+	depot, err := bundler.New(
+		bundler.Settings{MaxWait: 2 * m, MaxDetour: 3 * m},
+		bundler.TravelTimes{Rides: [][]time.Duration{{0, 4 * m}, {4 * m, 0}}, Handover: m},
+	)
+	must(err)
+	defer depot.Close()
+
+	now := time.Now()
+	bag := bundler.Load{Grams: 3000, Milliliters: 8000}
+	must(depot.AddRider(7, bundler.Load{Grams: 12_000, Milliliters: 45_000}, now))
+	for _, id := range []bundler.OrderID{1, 2} {
+		order := bundler.Order{ID: id, Block: 1, Load: bag, PromisedBy: now.Add(10 * m)}
+		must(depot.AddOrder(order, now.Add(m)))
+	}
+
+	for _, id := range []bundler.OrderID{1, 2} {
+		must(depot.BagPacked(id, bag, now))
+		decision, err := depot.Decide(now)
+		must(err)
+		for _, trip := range decision.Planned {
+			fmt.Println("rider", trip.Rider, "waits")
+		}
+		for _, trip := range decision.Leaving {
+			fmt.Println("rider", trip.Rider, "leaves with", len(trip.Stops), "orders")
+		}
+	}
+	// Output:
+	// rider 7 waits
+	// rider 7 leaves with 2 orders
+}
