@@ -2,6 +2,7 @@
 // uses none of the library's helpers.
 
 import random
+import ./assurances { Outlook }
 import /bundler { Decision, Depot }
 import /src/flags { Concern, Flag }
 import /src/orders { Bag, Load, Order, OrderId }
@@ -16,19 +17,22 @@ const tick = 30s
 type Day {
   rng: random.Rng,
   depot: Depot,
+  max_wait: Duration,
   times: TravelTimes,
   now: Moment = minute(0),
   last_id: Int = 0,
   waiting: Map<OrderId, Bag> = Map(),
   capacities: Map<RiderId, Load> = Map(),
   back_at: Map<RiderId, Moment> = Map(),
+  at_depot_since: Map<RiderId, Moment> = Map(),
+  last_plan: List<Trip> = [],
 }
 
 fn Day.new(seed: u32) -> Day {
   var rng = random.new(seed)
   times = random_times(edit rng)
   settings = Settings { max_wait: rng.below(6) * tick, max_detour: rng.below(12) * tick }
-  Day { rng, depot: Depot.new(settings, times), times }
+  Day { rng, depot: Depot.new(settings, times), max_wait: settings.max_wait, times }
 }
 
 // Whole ticks make ties common. Rides may be instant, differ each way, or have shortcuts.
@@ -44,8 +48,12 @@ fn Day.random_load(edit self, most: Int) -> Load {
 
 fn Day.add_order(edit self) {
   @last_id += 1
+  @add_order_as(OrderId(@last_id))
+}
+
+fn Day.add_order_as(edit self, id: OrderId) {
   order = Order {
-    id: OrderId(@last_id),
+    id,
     block: u32(@rng.below(block_count)),
     load: @random_load(6),
     promised_by: @now + @rng.below(40) * tick,
@@ -61,21 +69,50 @@ fn Day.pack(edit self, id: OrderId, weighed: Load) {
   @depot.bag_packed(id, weighed, @now)
   @waiting[id] = Bag {
     order: Order { ..@waiting[id].order, load: weighed },
-    ready_at: @now,
+    ready_at: if @waiting[id].is_packed { @waiting[id].ready_at } else { @now },
     is_packed: true,
   }
 }
 
+fn Day.expect_bag(edit self, id: OrderId, estimate: Moment) {
+  @depot.bag_expected(id, estimate)
+  @waiting[id].ready_at = estimate
+}
+
+fn Day.cancel(edit self, id: OrderId) {
+  @depot.cancel_order(id)
+  @waiting.swap_remove(id)
+  for edit trip in @last_plan { trip.stops.retain(stop => stop.bag.order.id != id) }
+}
+
 fn Day.add_rider(edit self) {
   @last_id += 1
-  rider = Rider { id: RiderId(@last_id), capacity: @random_load(20) }
+  @add_rider_as(RiderId(@last_id))
+}
+
+fn Day.add_rider_as(edit self, id: RiderId) {
+  rider = Rider { id, capacity: @random_load(20) }
   @depot.add_rider(rider, @now)
   @capacities[rider.id] = rider.capacity
+  @at_depot_since[rider.id] = @now
+}
+
+fn Day.remove_rider(edit self, id: RiderId) {
+  @depot.remove_rider(id)
+  @capacities.swap_remove(id)
+  @back_at.swap_remove(id)
+  @last_plan.retain(trip => trip.rider.id != id)
+}
+
+fn Day.expect_rider(edit self, id: RiderId, estimate: Moment) {
+  @depot.rider_expected(id, estimate)
+  @back_at[id] = estimate
 }
 
 fn Day.bring_back(edit self, id: RiderId) {
   @depot.rider_returned(id, @now)
   @back_at.swap_remove(id)
+  @at_depot_since[id] = @now
 }
 
 fn Day.do_anything(edit self) {
@@ -86,24 +123,38 @@ fn Day.do_anything(edit self) {
     0..=5 => @add_order()
     6..=12 => if unpacked is some(id) { @pack(id, @random_load(8)) }
     13..=17 => if away is some(id) { @bring_back(id) }
-    18 => if away is some(id) { @depot.rider_expected(id, estimate) }
-    19 => if unpacked is some(id) {
-      @depot.bag_expected(id, estimate)
-      @waiting[id].ready_at = estimate
-    }
-    20 => if @rng.choice(@waiting.keys()) is some(id) {
-      @depot.cancel_order(id)
-      @waiting.swap_remove(id)
-    }
+    18 => if away is some(id) { @expect_rider(id, estimate) }
+    19 => if unpacked is some(id) { @expect_bag(id, estimate) }
+    20 => if @rng.choice(@waiting.keys()) is some(id) { @cancel(id) }
     21 => @add_rider()
-    22 => if @rng.choice(@capacities.keys()) is some(id) {
-      @depot.remove_rider(id)
-      @capacities.swap_remove(id)
-      @back_at.swap_remove(id)
-    }
+    22 => if @rng.choice(@capacities.keys()) is some(id) { @remove_rider(id) }
     else => {
       @times = random_times(edit @rng)
       @depot.set_travel_times(@times)
+    }
+  }
+}
+
+// Reports something that may upset the last plan. Delays are mostly small, since a large one leaves
+// nobody on time.
+fn Day.upset_plan(edit self) {
+  trip = @rng.choice(@last_plan) else return
+  stop = @rng.choice(trip.stops) else return
+  id = stop.bag.order.id
+  delay = (1 + @rng.below(6)) * if @rng.below(2) == 0 { 5s } else { tick }
+  match @rng.below(16) {
+    0..=7 => if not @waiting[id].is_packed { @expect_bag(id, @waiting[id].ready_at + delay) }
+    8..=11 => if @back_at.get(trip.rider.id) is some(due) {
+      @expect_rider(trip.rider.id, due + delay)
+    }
+    12 | 13 => @pack(id, @random_load(8))
+    14 => {
+      @cancel(id)
+      @add_order_as(id)
+    }
+    else => {
+      @remove_rider(trip.rider.id)
+      @add_rider_as(trip.rider.id)
     }
   }
 }
@@ -119,6 +170,8 @@ fn Day.decide(edit self) -> Decision {
   }
 
   @audit_flags(trips, decision.flags)
+  for id, capacity in @capacities { expect @outlook(Rider { id, capacity }).is_honored_by(trips) }
+  @last_plan = decision.planned
   for trip in decision.leaving {
     expect trip.leaves_at == @now and not @back_at.has(trip.rider.id)
     @back_at[trip.rider.id] = trip.back_at
@@ -128,6 +181,21 @@ fn Day.decide(edit self) -> Decision {
   }
 
   decision
+}
+
+fn Day.outlook(self, rider: Rider) -> Outlook {
+  Outlook {
+    rider,
+    routes: @last_plan.filter(trip => trip.rider.id == rider.id).map(trip => trip.stops),
+    free_at: match @back_at.get(rider.id) {
+      some(due) => max(due, @now + (@now - due))
+      none => @at_depot_since[rider.id]
+    },
+    now: @now,
+    waiting: @waiting,
+    times: @times,
+    max_wait: @max_wait,
+  }
 }
 
 fn Day.audit_trip(self, trip: Trip) {
@@ -178,6 +246,26 @@ test "every decision keeps the rules, whatever happens" (seed: u32) {
     day.do_anything()
     if day.rng.below(3) > 0 { _ = day.decide() }
     day.now += day.rng.below(3) * tick
+  }
+}
+
+test "no order takes away another's promise or frozen goods, whatever is delayed" (seed: u32) {
+  var day = Day.new(seed)
+  for _ in 0..3 { day.add_rider() }
+  for _ in 0..60 {
+    if day.waiting.size < 12 and day.rng.below(3) > 0 { day.add_order() }
+    for id, bag in copy day.waiting {
+      is_done = not bag.is_packed and bag.ready_at <= day.now and day.rng.below(4) > 0
+      if is_done { day.pack(id, bag.order.load) }
+    }
+
+    for id, back_at in copy day.back_at {
+      if back_at <= day.now and day.rng.below(2) == 0 { day.bring_back(id) }
+    }
+
+    for _ in 0..day.rng.below(5) { day.upset_plan() }
+    _ = day.decide()
+    day.now += day.rng.below(2) * tick
   }
 }
 
