@@ -1,31 +1,42 @@
 # Notes
 
 ## Open questions
-- **May an order that's already late be delayed further by one that joins its trip?** The spec only
-  forbids making an order late. We say no: it's not delayed at all.
-- **When does a rider count as having left?** The spec doesn't have the service report departures,
-  so a rider has left as soon as the library says "leave now".
-- **Can an order have several bags?** We treat an order as one bag, which is never split. If it has
-  more, the service reports their total when the last one is packed.
-- **When do frozen goods start to thaw?** We assume when they're packed, and not when they leave.
+- **If several bags could be blamed for breaking up a trip, which loses its place?** We take off the
+  one whose load grew most, or else the one that's ready last, and then see if the rest can stay.
+- **Does a delay "make another order late" if that was late anyway?** We say no, whether it was late
+  in the last plan, or would be from its rider's delay or its own. The delayed bag keeps its place.
 
 ## Rules that must always hold
-1. My order is never made late, at normal riding speed, by another that joins its trip.
+1. My order is never made late, at normal riding speed, by another that joins its trip. If it's
+   already late, that doesn't delay it at all.
 2. My frozen goods never thaw because another order joined their trip.
 3. A rider is never given more than their weight limit, or more than fits in their bag space.
 4. Once a rider has left with my order, it's never given to anyone else, or sent again.
 5. Nobody is told to leave unless they're at the depot and all their bags are packed.
 6. My order is never forgotten: until it leaves or is canceled, it's on one trip or it's flagged.
 7. If my order is going to be late, the dispatcher is told.
+8. If my order's trip would still bring it on time and frozen, no other order takes that away,
+   whatever else is delayed.
+9. A late order still goes out, and isn't passed again and again by newer ones.
 
 ## Other rules
+- An order is one bag, which is never split. If it has more, the service reports their total when the
+  last one is packed. Frozen goods start to thaw when they're packed.
+- A rider has left as soon as the library says "leave now".
+- Each decision retimes the last one's trips, with the same riders and stops. An order that was on
+  time and still would be stays on time, on that trip or another, and likewise for staying frozen.
+  This outranks first come, first served, and a delayed bag's going to the back of the line.
+- A bag loses its place, and that protection, if it's slow, if its new load overloads the rider, if
+  its rider is removed, or if its delay would pass the longest wait or make another order late or
+  thaw. An order that's canceled and added again is a new one.
 - Orders are served first come, first served. A newer one goes ahead only if that makes nobody late.
   So in a long rush many orders are somewhat late, and none is given up to save the others.
 - A bag that's packed or re-estimated later than expected goes to the back of the line. An unpacked
   bag that can't make its own promise is planned last.
 - An order that can't be on time is still sent, and so are goods that will thaw. They're flagged.
-- Each decision plans afresh, but keeps the last plan if that still holds and the fresh one would
-  break a promise or thaw something. An order that's late in both may move either way.
+- Each decision plans afresh, but keeps the retimed plan if the fresh one would break a promise or
+  thaw something. An order that's late in both may move either way. When the retimed plan is kept, a
+  late order that the fresh one would bring sooner may move up, and picks before new orders do.
 - `MaxWait` counts from when the rider could first have left with a bag of that trip. A rider may
   also be kept for an earlier order that's being packed, if another trip first would make it late.
 - A rider who's overdue is assumed to need as long again, until the service reports otherwise.

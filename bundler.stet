@@ -105,7 +105,7 @@ export fn Depot.bag_packed(edit self, id: OrderId, load: Load, now: Moment) fail
 }
 
 // A bag that's later than it was expected goes to the back of the line, so that its delay isn't
-// passed on to the orders that were planned around it.
+// passed on to the orders that were planned around it. It may still keep its place on a trip.
 fn Depot.update_bag(edit self, bag: Bag) {
   require @waiting.has(bag.order.id)
 
@@ -119,6 +119,9 @@ fn Depot.leave_line(edit self, id: OrderId) { @waiting.retain((other, _) => othe
 export fn Depot.cancel_order(edit self, id: OrderId) fails Refusal {
   _ = @waiting_bag(id)
   @leave_line(id)
+
+  // Another order may get this id before the next decision, and mustn't get its place too.
+  for edit trip in @last_plan { trip.stops.retain(stop => stop.bag.order.id != id) }
 }
 
 fn Depot.waiting_bag(self, id: OrderId) -> Bag fails Refusal {
@@ -139,6 +142,7 @@ export fn Depot.add_rider(edit self, rider: Rider, now: Moment) fails Refusal {
 export fn Depot.remove_rider(edit self, id: RiderId) fails Refusal {
   if not @riders.has(id) { fail :unknown_rider }
   @riders.retain((other, _) => other != id)
+  @last_plan.retain(trip => trip.rider.id != id)
 }
 
 // Reports a new estimate of when a rider who's away will be back.

@@ -147,12 +147,14 @@ fn Planner.is_nearby(self, trip: Trip, bag: Bag, position: Size) -> Bool {
 fn Planner.can_wait(self, trip: Trip, bag: Bag, rider_free_at: Moment) -> Bool {
   if bag.ready_at <= trip.leaves_at { return true }
 
-  // The wait counts from the first bag and not from now, or a run of orders could hold it forever.
-  waited_since = bag.ready_at - @settings.max_wait
-  is_short = trip.stops.all(stop => max(stop.bag.ready_at, rider_free_at) >= waited_since)
-
   // The bag may never come, so the others have to be on time without it too.
-  is_short and trip.held_until(bag.ready_at, @times) is not none
+  @is_short_wait(trip, bag, rider_free_at) and trip.held_until(bag.ready_at, @times) is not none
+}
+
+// The wait counts from the first bag and not from now, or a run of orders could hold it forever.
+pub fn Planner.is_short_wait(self, trip: Trip, bag: Bag, rider_free_at: Moment) -> Bool {
+  waited_since = bag.ready_at - @settings.max_wait
+  trip.stops.all(stop => max(stop.bag.ready_at, rider_free_at) >= waited_since)
 }
 
 // The lowest rank is the best, and the first field that differs decides.

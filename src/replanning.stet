@@ -1,11 +1,13 @@
 // Makes a whole plan, without going back on the last one.
 //
 // Starting afresh makes the best use of news, such as a rider who's back early. But orders are
-// placed greedily, so even good news can shuffle them in a way that makes one late. So while the
-// last plan still holds, a fresh one replaces it only if that makes none of its orders late.
+// placed greedily, so even good news can shuffle them in a way that makes one late. So the last
+// plan is always carried forward, and a fresh one replaces it only if that makes no order late and
+// thaws none.
 
 import ./orders { Bag, OrderId }
 import ./planner { Planner }
+import ./retiming { LastPlan }
 import ./rules { is_sound_shift }
 import ./shifts { Shift }
 import ./travel { depot_block }
@@ -19,14 +21,56 @@ pub fn plan(planner: Planner, roster: [Shift], last: [Trip]) -> List<Shift> {
   claim result.map(shift => shift.rider) == roster.map(shift => shift.rider)
   claim every shift in result { is_sound_shift(shift, planner.line, planner.times) }
 
+  last_plan = LastPlan.of(last)
   fresh = completed(planner, roster)
-  var begun = List<Shift>()
-  for shift in roster {
-    begun.push(carried_forward(planner, shift, last) else return fresh)
+  retimed = roster.map(shift => last_plan.retimed(planner, shift))
+  carried = completed(planner, reconsidered(planner, last_plan, retimed, fresh))
+  if is_no_worse(fresh, carried) { fresh } else { carried }
+}
+
+// Returns the shifts with some bags moved, where that makes no order late and thaws none.
+//
+// A delayed bag gives up its place if it doesn't need it. An order that's late or thawing, and that
+// the fresh plan would bring sooner, moves if there's a sooner place. It picks before new orders
+// do, or they'd pass it for as long as its rider was away.
+fn reconsidered(planner: Planner, last: LastPlan, retimed: [Shift], fresh: [Shift]) -> List<Shift> {
+  stops = stops_by_order(retimed)
+  var all = copy retimed
+  for bag in in_turn(planner) {
+    stop = stops.get(bag.order.id) else continue
+    is_delayed = last.is_delayed(bag)
+    is_behind = stop.misses() > 0 and brings_sooner(fresh, all, bag)
+    if not (is_delayed or is_behind) { continue }
+
+    moved = placed_again(planner, all, bag)
+    if (is_delayed or brings_sooner(moved, all, bag)) and is_no_worse(moved, all) { all = moved }
   }
 
-  carried = completed(planner, begun)
-  if is_no_worse(fresh, carried) { fresh } else { carried }
+  all
+}
+
+fn placed_again(planner: Planner, shifts: [Shift], bag: Bag) -> List<Shift> {
+  var all = copy shifts
+  for edit shift in all {
+    if shift.arrival_of(bag.order.id) is not none {
+      shift = shift.without(bag.order.id, planner.now, planner.times)
+    }
+  }
+
+  planner.place(edit all, bag)
+  all
+}
+
+fn brings_sooner(changed: [Shift], shifts: [Shift], bag: Bag) -> Bool {
+  arrival_of(bag, changed) < arrival_of(bag, shifts)
+}
+
+fn arrival_of(bag: Bag, all: [Shift]) -> Moment {
+  for shift in all {
+    if shift.arrival_of(bag.order.id) is some(arrival) { return arrival }
+  }
+
+  panic("a bag that's on a trip in one plan is on a trip in the others")
 }
 
 // Returns the shifts with the rest of the line added, apart from its slow bags.
@@ -39,12 +83,16 @@ fn completed(planner: Planner, begun: [Shift]) -> List<Shift> {
 
   placed = Set.of(begun.flat_map(shift => shift.stops()).map(stop => stop.bag.order.id))
   var all = copy begun
-  for bag in planner.line.values().sorted_by(waiting => goes_last(planner, waiting)) {
+  for bag in in_turn(planner) {
     if placed.has(bag.order.id) or bag.is_slow(planner.now) { continue }
     planner.place(edit all, bag)
   }
 
   all
+}
+
+fn in_turn(planner: Planner) -> List<Bag> {
+  planner.line.values().sorted_by(bag => goes_last(planner, bag))
 }
 
 // A bag that won't be packed in time for its own promise mustn't hold a rider back from others.
@@ -53,50 +101,13 @@ fn goes_last(planner: Planner, bag: Bag) -> Bool {
   not bag.is_packed and bag.ready_at + ride > bag.order.promised_by
 }
 
-// Returns the shift with its rider's trips from the last plan, or none if they no longer hold.
-// Keeping just the trips that do would let newer orders pass a late one again and again.
-fn carried_forward(planner: Planner, empty: Shift, last: [Trip]) -> Shift? {
-  proved require every id, bag in planner.line { bag.order.id == id }
-  proved require empty.trips.is_empty()
-
-  claim if result is some(carried) {
-    carried.rider == empty.rider and is_sound_shift(carried, planner.line, planner.times)
-  }
-
-  var shift = copy empty
-  for earlier in last {
-    if earlier.rider.id != shift.rider.id { continue }
-
-    bags = earlier.stops.filter_map(stop => unless_delayed(planner, stop.bag))
-    if bags.is_empty() { continue }
-
-    free_at = max(shift.free_for(shift.trips.size), planner.now)
-    trip = try Trip.of(shift.rider, bags, free_at, planner.times)
-    if trip.stops.any(stop => has_slipped(stop, earlier)) { return none }
-    shift.trips.push(trip)
-  }
-
-  shift
+fn is_no_worse(changed: [Shift], shifts: [Shift]) -> Bool {
+  after = stops_by_order(changed)
+  shifts
+    .flat_map(shift => shift.stops())
+    .all(was => after.get(was.bag.order.id) is some(stop) and stop.misses() <= was.misses())
 }
 
-// Returns the bag as it is now, unless it's canceled or later than the plan expected.
-fn unless_delayed(planner: Planner, planned: Bag) -> Bag? {
-  bag = try planner.line.get(planned.order.id)
-  if bag.is_slow(planner.now) or bag.ready_at > planned.ready_at { none } else { bag }
-}
-
-fn has_slipped(stop: Stop, earlier: Trip) -> Bool {
-  stop.misses() > 0
-    and earlier.stops.any(
-      was => was.bag.order.id == stop.bag.order.id and was.arrives_at < stop.arrives_at
-    )
-}
-
-fn is_no_worse(fresh: [Shift], carried: [Shift]) -> Bool {
-  before = misses_by_order(carried)
-  misses_by_order(fresh).all((id, misses) => before.get(id) is some(allowed) and misses <= allowed)
-}
-
-fn misses_by_order(all: [Shift]) -> Map<OrderId, Int> {
-  Map.of(all.flat_map(shift => shift.stops()), stop => (stop.bag.order.id, stop.misses()))
+fn stops_by_order(all: [Shift]) -> Map<OrderId, Stop> {
+  Map.of(all.flat_map(shift => shift.stops()), stop => (stop.bag.order.id, stop))
 }

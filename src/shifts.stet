@@ -14,11 +14,37 @@ pub data Shift {
 
 pub fn Shift.stops(self) -> List<Stop> { @trips.flat_map(trip => trip.stops) }
 
+pub fn Shift.arrival_of(self, id: OrderId) -> Moment? {
+  for trip in @trips {
+    if trip.stops.first_where(stop => stop.bag.order.id == id) is some(stop) {
+      return stop.arrives_at
+    }
+  }
+
+  none
+}
+
 // Returns when the rider is at the depot for the trip at `slot`.
 pub fn Shift.free_for(self, slot: Size) -> Moment {
   require slot <= @trips.size
 
   if slot == 0 { @free_at } else { @trips[slot - 1].back_at }
+}
+
+// Returns the shift with a trip for each list of bags, which leaves as soon as it can.
+pub fn Shift.with_routes(self, routes: [List<Bag>], now: Moment, times: TravelTimes) -> Shift {
+  var shift = Shift { rider: @rider, free_at: @free_at }
+  for bags in routes {
+    if bags.is_empty() { continue }
+    free_at = max(shift.free_for(shift.trips.size), now)
+    shift.trips.push(Trip.of(@rider, bags, free_at, times) else panic("each route fits its rider"))
+  }
+
+  shift
+}
+
+pub fn Shift.without(self, id: OrderId, now: Moment, times: TravelTimes) -> Shift {
+  @with_routes(@trips.map(trip => trip.bags().filter(bag => bag.order.id != id)), now, times)
 }
 
 // Returns the shift with `trip` in place of `trips[start..end]`, and the later trips held until

@@ -100,11 +100,16 @@ pub fn Trip.held_until(self, time: Moment, times: TravelTimes) -> Trip? {
   held
 }
 
-// Counts a broken promise and thawed goods apart, since one may be avoided when the other can't.
-pub fn Stop.misses(self) -> Int {
-  thaws = @bag.thaws_at() is some(thaws_at) and @arrives_at > thaws_at
-  [@arrives_at > @bag.order.promised_by, thaws].count(is_missed => is_missed)
+pub fn Stop.moved_by(self, time: Duration) -> Stop {
+  Stop { ..self, arrives_at: @arrives_at + time }
 }
+
+pub fn Stop.is_late(self) -> Bool { @arrives_at > @bag.order.promised_by }
+
+pub fn Stop.thaws(self) -> Bool { @bag.thaws_at() is some(thaws_at) and @arrives_at > thaws_at }
+
+// Counts a broken promise and thawed goods apart, since one may be avoided when the other can't.
+pub fn Stop.misses(self) -> Int { [@is_late(), @thaws()].count(is_missed => is_missed) }
 
 // An order can be delayed up to its deadline, and not at all if it's already past it.
 pub fn Stop.can_move_to(self, arrival: Moment) -> Bool {

@@ -25,6 +25,9 @@ fn order(id: Int, block: Block, due: Duration) -> Order {
   Order { id: OrderId(id), block, load: load(1), promised_by: at(due) }
 }
 
+// A rider can carry only one of these at a time.
+fn heavy(id: Int, due: Duration) -> Order { Order { ..order(id, block: 1, due), load: load(7) } }
+
 fn add_packed(edit depot: Depot, contents: Order, now: Duration) {
   depot.add_order(contents, at(now))
   depot.bag_packed(contents.id, contents.load, at(now))
@@ -106,4 +109,99 @@ test "a bag loses its place if its delay passes the longest wait" {
   expect decision.leaving.map(describe) == ["r1 leaves 0:10: #1 at 4:10"]
   expect decision.planned.map(describe) == ["r1 leaves 9:10: #2 at 13:10"]
   expect flags(decision) == []
+}
+
+test "an order that's canceled and added again doesn't get the old one's place" {
+  var depot = depot_with(riders: 1)
+  depot.add_order(order(1, block: 1, due: 5m), at(1m))
+  depot.add_order(order(2, block: 1, due: 6m), at(1m))
+  expect depot.decide(at(0m)).planned.map(describe) == ["r1 leaves 1:00: #1 at 5:00, #2 at 6:00"]
+  depot.cancel_order(OrderId(1))
+  depot.add_order(order(1, block: 2, due: 5m), at(1m))
+  expect depot.decide(at(10s)).planned.map(describe) == ["r1 leaves 1:00: #2 at 5:00, #1 at 7:00"]
+}
+
+test "a delayed bag gives up a place that it doesn't need, even when the last plan is kept" {
+  var depot = depot_with(riders: 1)
+  depot.add_order(heavy(1, due: 6m), at(1m))
+  depot.add_order(heavy(2, due: 60m), at(2m))
+  depot.add_order(heavy(3, due: 60m), at(2m))
+  expect depot.decide(at(0m)).planned.map(trip => Int(trip.stops[0].bag.order.id)) == [1, 2, 3]
+
+  // A fresh plan would give order 1's place to order 4.
+  depot.add_order(heavy(4, due: 6m), at(1m))
+  depot.bag_expected(OrderId(1), at(1m + 5s))
+  depot.bag_expected(OrderId(2), at(40m))
+  expect depot.decide(at(10s)).planned.map(describe) == [
+    "r1 leaves 1:05: #1 at 5:05",
+    "r1 leaves 10:05: #4 at 14:05",
+    "r1 leaves 19:05: #3 at 23:05",
+    "r1 leaves 40:00: #2 at 44:00",
+  ]
+}
+
+// Orders 1 to 3 are planned to leave together at 1:00, and each is only just on time.
+fn depot_with_a_tight_trip(kilos: u32 = 1) -> Depot {
+  var depot = depot_with(riders: 1)
+  for id in 1..=3 {
+    contents = order(id, block: 1, due: (4 + id) * 1m + 10s)
+    depot.add_order(Order { ..contents, load: load(kilos) }, at(1m))
+  }
+
+  expect depot.decide(at(0m)).planned.map(describe)
+    == ["r1 leaves 1:00: #1 at 5:00, #2 at 6:00, #3 at 7:00"]
+  depot
+}
+
+test "of two delayed bags, only the one that would make others late loses its place" {
+  var depot = depot_with_a_tight_trip()
+  depot.bag_expected(OrderId(2), at(1m + 30s))
+  depot.bag_expected(OrderId(1), at(1m + 5s))
+  expect depot.decide(at(10s)).planned.map(describe)
+    == ["r1 leaves 1:05: #1 at 5:05, #3 at 6:05", "r1 leaves 11:05: #2 at 15:05"]
+}
+
+test "of two bags that weigh more than expected, the one that overloads the rider loses its place" {
+  var depot = depot_with_a_tight_trip(kilos: 3)
+  depot.bag_packed(OrderId(1), load(7), at(10s))
+  depot.bag_packed(OrderId(2), load(4), at(10s))
+  expect depot.decide(at(10s)).planned.map(describe)
+    == ["r1 leaves 1:00: #2 at 5:00, #3 at 6:00", "r1 leaves 11:00: #1 at 15:00"]
+}
+
+type Holdup = unreported | reported
+
+// Rider 1 never comes back. Whenever rider 2 leaves, a new order comes in that's only on time if it
+// goes next.
+fn orders_that_pass_a_late_one(holdup: Holdup) -> List<Int> {
+  var depot = depot_with(riders: 2), passed_by = List<Int>()
+  add_packed(edit depot, heavy(1, due: 15m), 0m)
+  add_packed(edit depot, heavy(2, due: 15m), 0m)
+  expect depot.decide(at(0m)).leaving.size == 2
+  add_packed(edit depot, heavy(3, due: 13m + 30s), 0m)
+  add_packed(edit depot, heavy(4, due: 13m + 30s), 0m)
+  _ = depot.decide(at(0m))
+  depot.rider_expected(RiderId(1), at(10m))
+
+  for minutes in 1..=90 {
+    now = minutes * 1m
+    if holdup == :reported { depot.rider_expected(RiderId(1), at(3h)) }
+    if minutes % 9 == 0 { depot.rider_returned(RiderId(2), at(now)) }
+    for stop in depot.decide(at(now)).leaving.flat_map(trip => trip.stops) {
+      id = Int(stop.bag.order.id)
+      if id == 3 { return passed_by }
+      passed_by.push(id)
+      add_packed(edit depot, heavy(id + 1, due: now + 13m + 30s), now)
+      _ = depot.decide(at(now))
+    }
+  }
+
+  panic("order 3 never left, and was passed by {passed_by}")
+}
+
+test "a late order isn't passed again and again while its rider is held up" {
+  expect orders_that_pass_a_late_one(:reported) == [4]
+
+  // It waits until its rider is overdue by as long as it would take to get a place with rider 2.
+  expect orders_that_pass_a_late_one(:unreported) == [4, 5, 6]
 }
