@@ -39,7 +39,9 @@
   late order that the fresh one would bring sooner may move up, and picks before new orders do.
 - `MaxWait` counts from when the rider could first have left with a bag of that trip. A rider may
   also be kept for an earlier order that's being packed, if another trip first would make it late.
-- A rider who's overdue is assumed to need as long again, until the service reports otherwise.
+- A rider who's overdue is assumed to need as long again, until the service reports otherwise. If
+  their return keeps being put off, late orders choose a rider as though the first estimate stood and
+  they were overdue. Planned times still follow the latest estimate.
 - A tie goes to a rider at the depot, then to the lower weight limit, then to the longest wait.
 - A promise is met if the rider reaches the block at or before its time. It's lost if the order leaves
   too late, or if even the first rider who can carry it couldn't get it there by riding straight.

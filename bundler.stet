@@ -36,8 +36,14 @@ pub data Decision {
   flags: List<Flag> = [],
 }
 
-// `free_at` is when the rider got to the depot or, if they're away, when they should be back.
-data OnDuty { capacity: Load, is_away: Bool, free_at: Moment }
+data OnDuty {
+  capacity: Load,
+  is_away: Bool,
+  // When the rider got to the depot or, if they're away, when they should be back.
+  free_at: Moment,
+  // The first time that the service gave for their return from this trip.
+  first_estimate: Moment? = none,
+}
 
 pub type Depot {
   settings: Settings,
@@ -147,11 +153,16 @@ export fn Depot.remove_rider(edit self, id: RiderId) fails Refusal {
 
 // Reports a new estimate of when a rider who's away will be back.
 export fn Depot.rider_expected(edit self, id: RiderId, back_at: Moment) fails Refusal {
-  @riders[id] = OnDuty { ..@away_rider(id), free_at: back_at }
+  duty = @away_rider(id)
+  @riders[id] = OnDuty {
+    ..duty,
+    free_at: back_at,
+    first_estimate: duty.first_estimate else back_at,
+  }
 }
 
 export fn Depot.rider_returned(edit self, id: RiderId, now: Moment) fails Refusal {
-  @riders[id] = OnDuty { ..@away_rider(id), is_away: false, free_at: now }
+  @riders[id] = OnDuty { ..@away_rider(id), is_away: false, free_at: now, first_estimate: none }
 }
 
 fn Depot.away_rider(self, id: RiderId) -> OnDuty fails Refusal {
@@ -247,12 +258,20 @@ fn Depot.roster(self, now: Moment) -> List<Shift> {
     .map(entry => Shift {
       rider: Rider { id: entry.key, capacity: entry.value.capacity },
       free_at: entry.value.likely_free_at(now),
+      doubt: entry.value.doubt(now),
     })
 }
 
 // A rider who's overdue is assumed to need as long again, so orders soon stop waiting for them.
 fn OnDuty.likely_free_at(self, now: Moment) -> Moment {
   if @is_away and @free_at < now { now + (now - @free_at) } else { @free_at }
+}
+
+// Late orders assume the same of a rider whose return keeps being put off. Otherwise one who's
+// always five minutes away would keep them waiting while newer orders took every other rider.
+fn OnDuty.doubt(self, now: Moment) -> Duration {
+  first = @first_estimate else return 0s
+  if first < now { max(now + (now - first) - @likely_free_at(now), 0s) } else { 0s }
 }
 
 fn Depot.can_leave(self, trip: Trip, now: Moment) -> Bool {

@@ -109,7 +109,7 @@ fn Planner.joins(self, index: Size, shift: Shift, bag: Bag) -> List<Offer> {
     for position in reverse 0..planned.stops.size + 1 {
       if not @is_nearby(planned, bag, position) { continue }
       trip = planned.joined_by(bag, position, @times) else continue
-      rank = Rank.of(trip, position, added_time: trip.duration() - planned.duration())
+      rank = Rank.of(trip, position, shift.doubt, added_time: trip.duration() - planned.duration())
       offers.push(Offer { shift: index, slot, is_new_trip: false, trip, rank })
     }
   }
@@ -126,7 +126,7 @@ fn Planner.new_trips(self, index: Size, shift: Shift, bag: Bag) -> List<Offer> {
   for slot in 0..shift.trips.size + 1 {
     trip = Trip.of(shift.rider, [bag], max(shift.free_for(slot), @now), @times) else break
     rank = Rank {
-      ..Rank.of(trip, 0, added_time: trip.duration()),
+      ..Rank.of(trip, 0, shift.doubt, added_time: trip.duration()),
       cuts_in: shift.trips.get(slot) is some(next) and trip.leaves_at >= next.leaves_at,
       leaves_at: trip.leaves_at + @settings.max_wait,
     }
@@ -175,14 +175,14 @@ data Rank {
 Rank is Ordered
 
 // Ranks the stop at `position` of a trip.
-fn Rank.of(trip: Trip, position: Size, added_time: Duration) -> Rank {
+fn Rank.of(trip: Trip, position: Size, doubt: Duration, added_time: Duration) -> Rank {
   require position < trip.stops.size
 
   stop = trip.stops[position]
   lateness = stop.arrives_at - stop.bag.deadline()
   Rank {
     misses: stop.misses(),
-    time_lost: if lateness > 0s { lateness + added_time } else { 0s },
+    time_lost: if lateness > 0s { lateness + doubt + added_time } else { 0s },
     cuts_in: false,
     leaves_at: trip.leaves_at,
     added_time,

@@ -62,12 +62,12 @@ fn placed_again(planner: Planner, shifts: [Shift], bag: Bag) -> List<Shift> {
 }
 
 fn brings_sooner(changed: [Shift], shifts: [Shift], bag: Bag) -> Bool {
-  arrival_of(bag, changed) < arrival_of(bag, shifts)
+  likely_arrival(bag, changed) < likely_arrival(bag, shifts)
 }
 
-fn arrival_of(bag: Bag, all: [Shift]) -> Moment {
+fn likely_arrival(bag: Bag, all: [Shift]) -> Moment {
   for shift in all {
-    if shift.arrival_of(bag.order.id) is some(arrival) { return arrival }
+    if shift.arrival_of(bag.order.id) is some(arrival) { return arrival + shift.doubt }
   }
 
   panic("a bag that's on a trip in one plan is on a trip in the others")

@@ -9,6 +9,8 @@ pub data Shift {
   rider: Rider,
   // When the rider got to the depot, or else when they should.
   free_at: Moment,
+  // How much longer than that they may well be. It only affects where late orders go.
+  doubt: Duration = 0s,
   trips: List<Trip> = [],
 }
 
@@ -33,7 +35,7 @@ pub fn Shift.free_for(self, slot: Size) -> Moment {
 
 // Returns the shift with a trip for each list of bags, which leaves as soon as it can.
 pub fn Shift.with_routes(self, routes: [List<Bag>], now: Moment, times: TravelTimes) -> Shift {
-  var shift = Shift { rider: @rider, free_at: @free_at }
+  var shift = Shift { rider: @rider, free_at: @free_at, doubt: @doubt }
   for bags in routes {
     if bags.is_empty() { continue }
     free_at = max(shift.free_for(shift.trips.size), now)
@@ -74,5 +76,5 @@ pub fn Shift.with_trip(self, trip: Trip, start: Size, end: Size, times: TravelTi
     trips.push(held)
   }
 
-  Shift { rider: @rider, free_at: @free_at, trips }
+  Shift { rider: @rider, free_at: @free_at, doubt: @doubt, trips }
 }

@@ -169,7 +169,7 @@ test "of two bags that weigh more than expected, the one that overloads the ride
     == ["r1 leaves 1:00: #2 at 5:00, #3 at 6:00", "r1 leaves 11:00: #1 at 15:00"]
 }
 
-type Holdup = unreported | reported
+type Holdup = unreported | reported | always_away(Duration)
 
 // Rider 1 never comes back. Whenever rider 2 leaves, a new order comes in that's only on time if it
 // goes next.
@@ -186,6 +186,7 @@ fn orders_that_pass_a_late_one(holdup: Holdup) -> List<Int> {
   for minutes in 1..=90 {
     now = minutes * 1m
     if holdup == :reported { depot.rider_expected(RiderId(1), at(3h)) }
+    if holdup is :always_away(time) { depot.rider_expected(RiderId(1), at(max(now + time, 10m))) }
     if minutes % 9 == 0 { depot.rider_returned(RiderId(2), at(now)) }
     for stop in depot.decide(at(now)).leaving.flat_map(trip => trip.stops) {
       id = Int(stop.bag.order.id)
@@ -204,4 +205,8 @@ test "a late order isn't passed again and again while its rider is held up" {
 
   // It waits until its rider is overdue by as long as it would take to get a place with rider 2.
   expect orders_that_pass_a_late_one(:unreported) == [4, 5, 6]
+}
+
+test "a rider who's always nearly back keeps a late order no longer than one who's overdue" {
+  expect orders_that_pass_a_late_one(:always_away(each(1..=20) * 1m)).size <= 3
 }
