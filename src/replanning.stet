@@ -34,6 +34,12 @@ pub fn plan(planner: Planner, roster: [Shift], last: [Trip]) -> List<Shift> {
 // the fresh plan would bring sooner, moves if there's a sooner place. It picks before new orders
 // do, or they'd pass it for as long as its rider was away.
 fn reconsidered(planner: Planner, last: LastPlan, retimed: [Shift], fresh: [Shift]) -> List<Shift> {
+  proved require every id, bag in planner.line { bag.order.id == id }
+  proved require every shift in retimed { is_sound_shift(shift, planner.line, planner.times) }
+
+  claim result.map(shift => shift.rider) == retimed.map(shift => shift.rider)
+  claim every shift in result { is_sound_shift(shift, planner.line, planner.times) }
+
   stops = stops_by_order(retimed)
   var all = copy retimed
   for bag in in_turn(planner) {
@@ -50,6 +56,12 @@ fn reconsidered(planner: Planner, last: LastPlan, retimed: [Shift], fresh: [Shif
 }
 
 fn placed_again(planner: Planner, shifts: [Shift], bag: Bag) -> List<Shift> {
+  proved require planner.line.get(bag.order.id) == bag
+  proved require every shift in shifts { is_sound_shift(shift, planner.line, planner.times) }
+
+  claim result.map(shift => shift.rider) == shifts.map(shift => shift.rider)
+  claim every shift in result { is_sound_shift(shift, planner.line, planner.times) }
+
   var all = copy shifts
   for edit shift in all {
     if shift.arrival_of(bag.order.id) is not none {

@@ -6,7 +6,7 @@
 
 import ./orders { Bag, OrderId }
 import ./planner { Planner }
-import ./rules { is_sound_shift }
+import ./rules { is_as_reported, is_sound_shift }
 import ./shifts { Shift }
 import ./trips { Stop, Trip }
 
@@ -42,6 +42,10 @@ fn LastPlan.stop_of(self, bag: Bag) -> Stop {
 
 // Returns the trip's bags as they are now, apart from those that are slow or overload the rider.
 fn LastPlan.bags_that_fit(self, planner: Planner, trip: Trip) -> List<Bag> {
+  proved require every id, bag in planner.line { bag.order.id == id }
+
+  claim is_as_reported(result, planner.line)
+
   var bags = trip.stops.filter_map(stop => planner.line.get(stop.bag.order.id))
   bags.retain(bag => not bag.is_slow(planner.now))
   while not trip.rider.can_carry(bags) {

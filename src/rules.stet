@@ -57,6 +57,10 @@ pub spec fn is_sound(trip: Trip, line: Map<OrderId, Bag>, times: TravelTimes) ->
     and every stop in trip.stops { line.get(stop.bag.order.id) == stop.bag }
 }
 
+pub spec fn is_as_reported(bags: [Bag], line: Map<OrderId, Bag>) -> Bool {
+  every bag in bags { line.get(bag.order.id) == bag }
+}
+
 pub spec fn is_sound_shift(shift: Shift, line: Map<OrderId, Bag>, times: TravelTimes) -> Bool {
   every trip in shift.trips { trip.rider == shift.rider and is_sound(trip, line, times) }
 }

@@ -1,7 +1,7 @@
 // The trips that are planned for one rider.
 
 import ./orders { Bag, OrderId }
-import ./rules { harms_no_trip, is_sound, is_sound_shift }
+import ./rules { harms_no_trip, is_as_reported, is_sound, is_sound_shift }
 import ./travel { TravelTimes }
 import ./trips { Rider, Stop, Trip }
 
@@ -35,6 +35,11 @@ pub fn Shift.free_for(self, slot: Size) -> Moment {
 
 // Returns the shift with a trip for each list of bags, which leaves as soon as it can.
 pub fn Shift.with_routes(self, routes: [List<Bag>], now: Moment, times: TravelTimes) -> Shift {
+  claim result.rider == @rider
+  claim every line: Map<OrderId, Bag> {
+    if every bags in routes { is_as_reported(bags, line) } { is_sound_shift(result, line, times) }
+  }
+
   var shift = Shift { rider: @rider, free_at: @free_at, doubt: @doubt }
   for bags in routes {
     if bags.is_empty() { continue }
@@ -46,6 +51,11 @@ pub fn Shift.with_routes(self, routes: [List<Bag>], now: Moment, times: TravelTi
 }
 
 pub fn Shift.without(self, id: OrderId, now: Moment, times: TravelTimes) -> Shift {
+  claim result.rider == @rider
+  claim every line: Map<OrderId, Bag> {
+    if is_sound_shift(self, line, times) { is_sound_shift(result, line, times) }
+  }
+
   @with_routes(@trips.map(trip => trip.bags().filter(bag => bag.order.id != id)), now, times)
 }
 
