@@ -9,7 +9,8 @@ import ./src/flags { Flag }
 import ./src/orders { Bag, Load, Order, OrderId }
 import ./src/planner { Planner, Settings }
 import ./src/replanning
-import ./src/rules { carries, is_packed, is_sound }
+import ./src/retiming { LastPlan }
+import ./src/rules { carries, honors, is_packed, is_sound }
 import ./src/shifts { Shift }
 import ./src/travel { TravelTimes }
 import ./src/trips { Rider, RiderId, Trip }
@@ -175,6 +176,9 @@ fn Depot.away_rider(self, id: RiderId) -> OnDuty fails Refusal {
 export fn Depot.decide(edit self, now: Moment) -> Decision {
   claim every trip in result.leaving + result.planned { (old self).is_true_to_reports(trip) }
 
+  // If an order's last trip, retimed, would bring it on time or frozen, so does this decision.
+  claim (old self).honors_last_plan(result.leaving + result.planned, now)
+
   // An order that left earlier is on no trip.
   claim every trip in result.leaving + result.planned {
     every stop in trip.stops { not (old @sent).has(stop.bag.order.id) }
@@ -191,7 +195,9 @@ export fn Depot.decide(edit self, now: Moment) -> Decision {
   }
 
   var decision = Decision {}
-  for trip in @plan(now) {
+  trips = @plan(now)
+  for at, trip in trips {
+    invariant every done in trips[..at] { decision.leaving.has(done) or decision.planned.has(done) }
     invariant every left in decision.leaving { @has_sent(left) }
     invariant every left in decision.leaving { is_packed(left) }
     invariant every left in decision.leaving { (old @riders).get(left.rider.id)?.is_away == false }
@@ -205,6 +211,7 @@ export fn Depot.decide(edit self, now: Moment) -> Decision {
     }
   }
 
+  prove every trip in trips { (decision.leaving + decision.planned).has(trip) }
   @last_plan = decision.planned
   decision.flags = @flags_for(decision, now)
   decision
@@ -233,6 +240,7 @@ fn Depot.flags_for(self, decision: Decision, now: Moment) -> List<Flag> {
 
 fn Depot.plan(self, now: Moment) -> List<Trip> {
   claim every trip in result { @is_true_to_reports(trip) }
+  claim @honors_last_plan(result, now)
 
   shifts = replanning.plan(@planner(now), @roster(now), @last_plan)
   shifts.flat_map(shift => shift.trips).sorted_by(trip => trip.leaves_at)
@@ -240,6 +248,14 @@ fn Depot.plan(self, now: Moment) -> List<Trip> {
 
 fn Depot.planner(self, now: Moment) -> Planner {
   Planner { now, line: @waiting, times: @times, settings: @settings }
+}
+
+spec fn Depot.honors_last_plan(self, trips: [Trip], now: Moment) -> Bool {
+  every shift in LastPlan.of(@last_plan).retimed(@planner(now), @roster(now)) {
+    every trip in shift.trips {
+      every was in trip.stops { honors(trips, was) }
+    }
+  }
 }
 
 spec fn Depot.is_true_to_reports(self, trip: Trip) -> Bool {

@@ -8,7 +8,7 @@
 import ./orders { Bag, OrderId }
 import ./planner { Planner }
 import ./retiming { LastPlan }
-import ./rules { is_sound_shift }
+import ./rules { is_sound_shift, lets_nobody_down }
 import ./shifts { Shift }
 import ./travel { depot_block }
 import ./trips { Stop, Trip }
@@ -20,10 +20,11 @@ pub fn plan(planner: Planner, roster: [Shift], last: [Trip]) -> List<Shift> {
 
   claim result.map(shift => shift.rider) == roster.map(shift => shift.rider)
   claim every shift in result { is_sound_shift(shift, planner.line, planner.times) }
+  claim lets_nobody_down(LastPlan.of(last).retimed(planner, roster), result)
 
   last_plan = LastPlan.of(last)
   fresh = completed(planner, roster)
-  retimed = roster.map(shift => last_plan.retimed(planner, shift))
+  retimed = last_plan.retimed(planner, roster)
   carried = completed(planner, reconsidered(planner, last_plan, retimed, fresh))
   if is_no_worse(fresh, carried) { fresh } else { carried }
 }
@@ -39,6 +40,7 @@ fn reconsidered(planner: Planner, last: LastPlan, retimed: [Shift], fresh: [Shif
 
   claim result.map(shift => shift.rider) == retimed.map(shift => shift.rider)
   claim every shift in result { is_sound_shift(shift, planner.line, planner.times) }
+  claim lets_nobody_down(retimed, result)
 
   stops = stops_by_order(retimed)
   var all = copy retimed
@@ -92,6 +94,7 @@ fn completed(planner: Planner, begun: [Shift]) -> List<Shift> {
 
   claim result.map(shift => shift.rider) == begun.map(shift => shift.rider)
   claim every shift in result { is_sound_shift(shift, planner.line, planner.times) }
+  claim lets_nobody_down(begun, result)
 
   placed = Set.of(begun.flat_map(shift => shift.stops()).map(stop => stop.bag.order.id))
   var all = copy begun
@@ -114,12 +117,24 @@ fn goes_last(planner: Planner, bag: Bag) -> Bool {
 }
 
 fn is_no_worse(changed: [Shift], shifts: [Shift]) -> Bool {
+  claim if result { lets_nobody_down(shifts, changed) }
+
   after = stops_by_order(changed)
-  shifts
-    .flat_map(shift => shift.stops())
-    .all(was => after.get(was.bag.order.id) is some(stop) and stop.misses() <= was.misses())
+  shifts.all(
+    shift => shift.trips.all(
+      trip => trip.stops.all(
+        was => after.get(was.bag.order.id) is some(stop) and stop.is_no_worse_than(was)
+      )
+    )
+  )
 }
 
 fn stops_by_order(all: [Shift]) -> Map<OrderId, Stop> {
+  claim every _, stop in result {
+    any shift in all {
+      any trip in shift.trips { trip.stops.has(stop) }
+    }
+  }
+
   Map.of(all.flat_map(shift => shift.stops()), stop => (stop.bag.order.id, stop))
 }

@@ -17,8 +17,17 @@ pub fn LastPlan.of(trips: [Trip]) -> LastPlan {
   LastPlan { trips, stops }
 }
 
-// Returns the shift with its rider's trips from the last plan.
-pub fn LastPlan.retimed(self, planner: Planner, empty: Shift) -> Shift {
+// Returns the riders' shifts with their trips from the last plan.
+pub fn LastPlan.retimed(self, planner: Planner, roster: [Shift]) -> List<Shift> {
+  proved require every id, bag in planner.line { bag.order.id == id }
+
+  claim result.map(shift => shift.rider) == roster.map(shift => shift.rider)
+  claim every shift in result { is_sound_shift(shift, planner.line, planner.times) }
+
+  roster.map(empty => @retimed_shift(planner, empty))
+}
+
+fn LastPlan.retimed_shift(self, planner: Planner, empty: Shift) -> Shift {
   proved require every id, bag in planner.line { bag.order.id == id }
 
   claim result.rider == empty.rider and is_sound_shift(result, planner.line, planner.times)

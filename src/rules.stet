@@ -50,6 +50,33 @@ pub spec fn harms_no_trip(before: [Trip], after: [Trip]) -> Bool {
   }
 }
 
+// The order is on time if it was before, and frozen if it was before.
+pub spec fn is_as_good(before: Stop, after: Stop) -> Bool {
+  bag = before.bag
+  after.bag == bag
+    and (before.arrives_at > bag.order.promised_by or after.arrives_at <= bag.order.promised_by)
+    and if bag.order.stays_frozen_for is some(time) {
+      before.arrives_at - bag.ready_at > time or after.arrives_at - bag.ready_at <= time
+    }
+}
+
+pub spec fn honors(trips: [Trip], was: Stop) -> Bool {
+  any trip in trips {
+    any stop in trip.stops { is_as_good(was, stop) }
+  }
+}
+
+// Every order of the first shifts has as good a place in the second, with any rider.
+pub spec fn lets_nobody_down(before: [Shift], after: [Shift]) -> Bool {
+  every earlier in before {
+    every trip in earlier.trips {
+      every was in trip.stops {
+        any shift in after { honors(shift.trips, was) }
+      }
+    }
+  }
+}
+
 // The trip fits its rider and is timed right, and its bags are as they were last reported.
 pub spec fn is_sound(trip: Trip, line: Map<OrderId, Bag>, times: TravelTimes) -> Bool {
   is_within_limits(trip)

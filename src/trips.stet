@@ -1,7 +1,7 @@
 // One trip from the depot and back, and the rules for changing it.
 
 import ./orders { Bag, Load }
-import ./rules { harms_nobody, is_at_normal_speed, is_within_limits }
+import ./rules { harms_nobody, is_as_good, is_at_normal_speed, is_within_limits }
 import ./travel { TravelTimes, depot_block }
 
 pub type RiderId = distinct Int
@@ -110,6 +110,12 @@ pub fn Stop.thaws(self) -> Bool { @bag.thaws_at() is some(thaws_at) and @arrives
 
 // Counts a broken promise and thawed goods apart, since one may be avoided when the other can't.
 pub fn Stop.misses(self) -> Int { [@is_late(), @thaws()].count(is_missed => is_missed) }
+
+pub fn Stop.is_no_worse_than(self, was: Stop) -> Bool {
+  claim if result { is_as_good(was, self) }
+
+  @bag == was.bag and @misses() <= was.misses()
+}
 
 // An order can be delayed up to its deadline, and not at all if it's already past it.
 pub fn Stop.can_move_to(self, arrival: Moment) -> Bool {
