@@ -65,7 +65,7 @@ fn LastPlan.bags_that_fit(self, planner: Planner, trip: Trip) -> List<Bag> {
       if is_heavy { Int(load.grams) - was.grams } else { Int(load.milliliters) - was.milliliters }
     })
 
-    bags.remove(grew_most else panic("a rider can carry no bags"))
+    bags.remove(grew_most else panic("an empty trip fits any rider"))
   }
 
   bags

@@ -111,6 +111,17 @@ test "a bag loses its place if its delay passes the longest wait" {
   expect flags(decision) == []
 }
 
+test "a delayed bag keeps its place up to the longest wait, and no longer" {
+  var depot = depot_with(riders: 1)
+  add_packed(edit depot, order(1, block: 1, due: 7m), 0m)
+  depot.add_order(order(2, block: 2, due: 9m), at(1m))
+  _ = depot.decide(at(0m))
+  depot.bag_expected(OrderId(2), at(2m))
+  expect depot.decide(at(10s)).planned.map(describe) == ["r1 leaves 2:00: #1 at 6:00, #2 at 8:00"]
+  depot.bag_expected(OrderId(2), at(2m + 1s))
+  expect depot.decide(at(20s)).leaving.map(describe) == ["r1 leaves 0:20: #1 at 4:20"]
+}
+
 test "an order that's canceled and added again doesn't get the old one's place" {
   var depot = depot_with(riders: 1)
   depot.add_order(order(1, block: 1, due: 5m), at(1m))
@@ -169,18 +180,43 @@ test "of two bags that weigh more than expected, the one that overloads the ride
     == ["r1 leaves 1:00: #2 at 5:00, #3 at 6:00", "r1 leaves 11:00: #1 at 15:00"]
 }
 
+// As in `depot_with_riders_away`, but no two orders can share a trip.
+fn depot_with_heavy_orders() -> Depot {
+  var depot = depot_with(riders: 2)
+  for id in 1..=4 { add_packed(edit depot, heavy(id, due: 13m + 30s), 0m) }
+  expect depot.decide(at(0m)).planned.map(describe)
+    == ["r1 leaves 9:00: #3 at 13:00", "r2 leaves 9:00: #4 at 13:00"]
+  depot
+}
+
+test "a late order that can't move up doesn't fall behind a newer one" {
+  var depot = depot_with_heavy_orders()
+  depot.remove_rider(RiderId(1))
+  add_packed(edit depot, heavy(5, due: 14m), 1m)
+  for now in [1m, 2m] {
+    expect depot.decide(at(now)).planned.map(describe) == [
+      "r2 leaves 9:00: #4 at 13:00",
+      "r2 leaves 18:00: #3 at 22:00",
+      "r2 leaves 27:00: #5 at 31:00",
+    ]
+  }
+}
+
+test "a rider whose return was put off takes a late order as soon as they're back" {
+  var depot = depot_with_heavy_orders()
+  depot.cancel_order(OrderId(4))
+  depot.rider_expected(RiderId(1), at(10m))
+  depot.rider_expected(RiderId(2), at(32m))
+  depot.rider_returned(RiderId(1), at(30m))
+  expect depot.decide(at(30m)).leaving.map(describe) == ["r1 leaves 30:00: #3 at 34:00"]
+}
+
 type Holdup = unreported | reported | always_away(Duration)
 
 // Rider 1 never comes back. Whenever rider 2 leaves, a new order comes in that's only on time if it
 // goes next.
 fn orders_that_pass_a_late_one(holdup: Holdup) -> List<Int> {
-  var depot = depot_with(riders: 2), passed_by = List<Int>()
-  add_packed(edit depot, heavy(1, due: 15m), 0m)
-  add_packed(edit depot, heavy(2, due: 15m), 0m)
-  expect depot.decide(at(0m)).leaving.size == 2
-  add_packed(edit depot, heavy(3, due: 13m + 30s), 0m)
-  add_packed(edit depot, heavy(4, due: 13m + 30s), 0m)
-  _ = depot.decide(at(0m))
+  var depot = depot_with_heavy_orders(), passed_by = List<Int>()
   depot.rider_expected(RiderId(1), at(10m))
 
   for minutes in 1..=90 {

@@ -46,6 +46,42 @@ func TestEveryOrderOfALargeBacklogIsPlanned(t *testing.T) {
 	}
 }
 
+func TestALargeBacklogKeepsItsPromisesWhenOtherRidersAreDelayed(t *testing.T) {
+	const delayed = 25
+	depot := backlog(t, 1000)
+	before, err := depot.Decide(minute(0))
+	expect(t, err, nil)
+	for id := range RiderID(delayed) {
+		expect(t, depot.RiderExpected(id, minute(60)), nil)
+	}
+	after, err := depot.Decide(minute(0))
+	expect(t, err, nil)
+
+	wasLate, isLate, assured := flagged(before), flagged(after), 0
+	for _, trip := range before.Planned {
+		for _, stop := range trip.Stops {
+			if trip.Rider < delayed || wasLate[stop.Order] {
+				continue
+			}
+			assured++
+			if isLate[stop.Order] {
+				t.Errorf("order %d is late, though rider %d wasn't delayed", stop.Order, trip.Rider)
+			}
+		}
+	}
+	if assured == 0 {
+		t.Error("no order was planned on time")
+	}
+}
+
+func flagged(decision Decision) map[OrderID]bool {
+	orders := map[OrderID]bool{}
+	for _, raised := range decision.Flags {
+		orders[raised.Order] = true
+	}
+	return orders
+}
+
 func BenchmarkDecide(b *testing.B) {
 	for _, orders := range []int{50, 200, 1000} {
 		b.Run(fmt.Sprint(orders), func(b *testing.B) {
