@@ -60,7 +60,8 @@ for _, id := range []bundler.OrderID{1, 2} {
 
 Call `Decide` after reports, and every second or so. It returns:
 - **`Leaving`:** the riders who go now. This is final, and is returned only once.
-- **`Planned`:** the trips that wait for a bag or a rider. These may still change.
+- **`Planned`:** the trips that wait for a bag or a rider. These may still change, but an order
+  whose trip would still bring it on time and frozen stays so. NOTES.md says when a bag loses its place.
 - **`Flags`:** slow bags, orders that nobody can carry, promises at risk or lost, and goods that will
   thaw. A flag is repeated for as long as it holds, until its order has left.
 
@@ -69,22 +70,25 @@ wait until the last moment that keeps its promises.
 
 A `Depot` is safe for concurrent use. It saves nothing, so after a restart, report again only the
 orders that haven't left, and add each rider when they're next at the depot. With 50 riders, `Decide`
-takes about 0.5 ms for 50 waiting orders, 3 ms for 200 and 65 ms for 1,000. It remembers every order
-that has left, in about 40 bytes each.
+takes about 0.5 ms for 50 waiting orders, 3 ms for 200 and 65 ms for 1,000, and up to twice that
+while much of the plan is delayed. It remembers every order that has left, in about 40 bytes each.
 
 ## What's proved
 These hold for every call that returns. src/rules.stet defines their terms.
 - Placing an order never makes an order that's already on a trip late, thaws it, or delays it if it's
   past either limit. Every arrival is worked out from the travel times, with a handover at each door.
+- If the last decision's trips, once retimed, would bring an order on time, so does the new decision.
+  The same goes for staying frozen. The retiming, and which bags lose their place in it, is only tested.
 - No trip is over its rider's weight limit or bag space, going by the loads that the depot has on
   record. Adding an order or a rider, or packing a bag, records the numbers that were given.
 - An order that has left stays with its rider, can't be added again, and is on no later decision's trips.
 - A rider who's told to leave was on record as being at the depot, with every bag packed.
 - `Decide` takes an order out of the line only by sending it, and a refused call changes nothing.
 
-**Checked on every call:** one decision never sends an order twice, and every block has travel times.
+**Checked on every call:** one decision never sends an order twice, every block has travel times, a
+retimed trip fits its rider, and an order that's being moved is on a trip in the plans that are compared.
 Only a bug could fail these. That would close the depot, and return an error that wraps `ErrClosed`.
 
 **Only tested:** that orders get planned and riders leave at all; the choice of trips, stop order and
-waits; breaking up trips; the flags; that an order stays on time from one plan to the next while
-packers and riders are punctual; and all the Go code. The planner is greedy, so a better plan may exist.
+waits; breaking up trips; the flags; that a late order isn't passed again and again; and all the Go
+code. The planner is greedy, so a better plan may exist.
