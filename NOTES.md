@@ -5,6 +5,8 @@
   one whose load grew most, or else the one that's ready last, and then see if the rest can stay.
 - **Does a delay "make another order late" if that was late anyway?** We say no, whether it was late
   in the last plan, or would be from its rider's delay or its own. The delayed bag keeps its place.
+- **May an order that's already late get later from one decision to the next?** We say yes, when a
+  fresh plan is taken. One that's placed after it never delays it, but only on-time arrivals are kept.
 
 ## Rules that must always hold
 1. My order is never made late, at normal riding speed, by another that joins its trip. If it's
