@@ -3,6 +3,7 @@
 
 import random
 import ./assurances { Outlook }
+import ./passing { Departure }
 import /bundler { Decision, Depot }
 import /src/flags { Concern, Flag }
 import /src/orders { Bag, Load, Order, OrderId }
@@ -21,6 +22,7 @@ type Day {
   times: TravelTimes,
   now: Moment = minute(0),
   last_id: Int = 0,
+  // The line, from the oldest order to the newest.
   waiting: Map<OrderId, Bag> = Map(),
   capacities: Map<RiderId, Load> = Map(),
   back_at: Map<RiderId, Moment> = Map(),
@@ -67,21 +69,28 @@ fn Day.add_order_as(edit self, id: OrderId) {
 
 fn Day.pack(edit self, id: OrderId, weighed: Load) {
   @depot.bag_packed(id, weighed, @now)
-  @waiting[id] = Bag {
+  @update(Bag {
     order: Order { ..@waiting[id].order, load: weighed },
     ready_at: if @waiting[id].is_packed { @waiting[id].ready_at } else { @now },
     is_packed: true,
-  }
+  })
 }
 
 fn Day.expect_bag(edit self, id: OrderId, estimate: Moment) {
   @depot.bag_expected(id, estimate)
-  @waiting[id].ready_at = estimate
+  @update(Bag { ..@waiting[id], ready_at: estimate })
 }
+
+fn Day.update(edit self, bag: Bag) {
+  if bag.ready_at > @waiting[bag.order.id].ready_at { @leave_line(bag.order.id) }
+  @waiting[bag.order.id] = bag
+}
+
+fn Day.leave_line(edit self, id: OrderId) { @waiting.retain((other, _) => other != id) }
 
 fn Day.cancel(edit self, id: OrderId) {
   @depot.cancel_order(id)
-  @waiting.swap_remove(id)
+  @leave_line(id)
   for edit trip in @last_plan { trip.stops.retain(stop => stop.bag.order.id != id) }
 }
 
@@ -171,12 +180,18 @@ fn Day.decide(edit self) -> Decision {
 
   @audit_flags(trips, decision.flags)
   for id, capacity in @capacities { expect @outlook(Rider { id, capacity }).is_honored_by(trips) }
+  for trip in decision.leaving {
+    departure = Departure { trip, planned: decision.planned, line: @waiting.keys(), times: @times }
+    expect departure.wrongly_passed() == []
+  }
+
   @last_plan = decision.planned
   for trip in decision.leaving {
     expect trip.leaves_at == @now and not @back_at.has(trip.rider.id)
     @back_at[trip.rider.id] = trip.back_at
     for stop in trip.stops {
-      expect @waiting.swap_remove(stop.bag.order.id) is some(bag) and bag.is_packed
+      expect @waiting.get(stop.bag.order.id) is some(bag) and bag.is_packed
+      @leave_line(stop.bag.order.id)
     }
   }
 
@@ -266,6 +281,32 @@ test "no order takes away another's promise or frozen goods, whatever is delayed
     for _ in 0..day.rng.below(5) { day.upset_plan() }
     _ = day.decide()
     day.now += day.rng.below(2) * tick
+  }
+}
+
+test "late orders keep their turn in a rush, whoever is removed or held up" (seed: u32) {
+  var day = Day.new(seed)
+  for _ in 0..4 { day.add_rider() }
+  for _ in 0..40 {
+    for _ in 0..3 {
+      if day.waiting.size < 16 { day.add_order() }
+    }
+
+    for id, bag in copy day.waiting {
+      if not bag.is_packed and bag.ready_at <= day.now { day.pack(id, bag.order.load) }
+    }
+
+    for id, back_at in copy day.back_at {
+      if back_at <= day.now and day.rng.below(4) > 0 { day.bring_back(id) }
+    }
+
+    day.upset_plan()
+    if day.rng.below(4) == 0 and day.rng.choice(day.back_at.keys()) is some(id) {
+      day.expect_rider(id, day.now + day.rng.below(40) * tick)
+    }
+
+    _ = day.decide()
+    day.now += day.rng.below(4) * tick
   }
 }
 
