@@ -14,6 +14,7 @@ import ./src/rules { carries, honors, is_packed, is_sound }
 import ./src/shifts { Shift }
 import ./src/travel { TravelTimes }
 import ./src/trips { Rider, RiderId, Trip }
+import ./src/turns
 
 // Why a call was refused. A refused call changes nothing.
 pub type Refusal =
@@ -242,7 +243,8 @@ fn Depot.plan(self, now: Moment) -> List<Trip> {
   claim every trip in result { @is_true_to_reports(trip) }
   claim @honors_last_plan(result, now)
 
-  shifts = replanning.plan(@planner(now), @roster(now), @last_plan)
+  planner = @planner(now)
+  shifts = turns.enforced(planner, replanning.plan(planner, @roster(now), @last_plan))
   shifts.flat_map(shift => shift.trips).sorted_by(trip => trip.leaves_at)
 }
 
@@ -273,6 +275,7 @@ fn Depot.roster(self, now: Moment) -> List<Shift> {
     .sorted_by(entry => (entry.value.is_away, entry.value.capacity.grams, entry.value.free_at))
     .map(entry => Shift {
       rider: Rider { id: entry.key, capacity: entry.value.capacity },
+      is_away: entry.value.is_away,
       free_at: entry.value.likely_free_at(now),
       doubt: entry.value.doubt(now),
     })

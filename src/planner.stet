@@ -23,6 +23,8 @@ pub data Planner {
   line: read Map<OrderId, Bag>,
   times: read TravelTimes,
   settings: Settings,
+  // A trip that's ready to leave may be joined, but it isn't held and no other goes in front of it.
+  keeps_departures: Bool = false,
 }
 
 // A place for a bag: on `trip`, which would be at `slot` in a shift.
@@ -103,6 +105,7 @@ fn Planner.joins(self, index: Size, shift: Shift, bag: Bag) -> List<Offer> {
 
   var offers = List<Offer>()
   for slot, planned in shift.trips {
+    if @must_leave(shift, slot) and bag.ready_at > @now { continue }
     if not @can_wait(planned, bag, shift.free_for(slot)) { continue }
 
     // Later positions come first, so that a tie leaves the earlier orders in front.
@@ -124,6 +127,7 @@ fn Planner.new_trips(self, index: Size, shift: Shift, bag: Bag) -> List<Offer> {
 
   var offers = List<Offer>()
   for slot in 0..shift.trips.size + 1 {
+    if @must_leave(shift, slot) { continue }
     trip = Trip.of(shift.rider, [bag], max(shift.free_for(slot), @now), @times) else break
     rank = Rank {
       ..Rank.of(trip, 0, shift.doubt, added_time: trip.duration()),
@@ -135,6 +139,10 @@ fn Planner.new_trips(self, index: Size, shift: Shift, bag: Bag) -> List<Offer> {
   }
 
   offers
+}
+
+fn Planner.must_leave(self, shift: Shift, slot: Size) -> Bool {
+  @keeps_departures and shift.leaves_now(slot, @now)
 }
 
 fn Planner.is_nearby(self, trip: Trip, bag: Bag, position: Size) -> Bool {

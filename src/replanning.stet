@@ -88,7 +88,7 @@ fn likely_arrival(bag: Bag, all: [Shift]) -> Moment {
 }
 
 // Returns the shifts with the rest of the line added, apart from its slow bags.
-fn completed(planner: Planner, begun: [Shift]) -> List<Shift> {
+pub fn completed(planner: Planner, begun: [Shift]) -> List<Shift> {
   proved require every id, bag in planner.line { bag.order.id == id }
   proved require every shift in begun { is_sound_shift(shift, planner.line, planner.times) }
 
@@ -116,7 +116,7 @@ fn goes_last(planner: Planner, bag: Bag) -> Bool {
   not bag.is_packed and bag.ready_at + ride > bag.order.promised_by
 }
 
-fn is_no_worse(changed: [Shift], shifts: [Shift]) -> Bool {
+pub fn is_no_worse(changed: [Shift], shifts: [Shift]) -> Bool {
   claim if result { lets_nobody_down(shifts, changed) }
 
   after = stops_by_order(changed)

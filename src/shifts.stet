@@ -7,6 +7,7 @@ import ./trips { Rider, Stop, Trip }
 
 pub data Shift {
   rider: Rider,
+  is_away: Bool = false,
   // When the rider got to the depot, or else when they should.
   free_at: Moment,
   // How much longer than that they may well be. It only affects where late orders go.
@@ -33,6 +34,11 @@ pub fn Shift.free_for(self, slot: Size) -> Moment {
   if slot == 0 { @free_at } else { @trips[slot - 1].back_at }
 }
 
+// Says whether there's a trip at `slot` that leaves now. No plan has a slow bag, so it's packed.
+pub fn Shift.leaves_now(self, slot: Size, now: Moment) -> Bool {
+  slot == 0 and not @is_away and @trips.first() is some(trip) and trip.leaves_at <= now
+}
+
 // Returns the shift with a trip for each list of bags, which leaves as soon as it can.
 pub fn Shift.with_routes(self, routes: [List<Bag>], now: Moment, times: TravelTimes) -> Shift {
   claim result.rider == @rider
@@ -40,7 +46,7 @@ pub fn Shift.with_routes(self, routes: [List<Bag>], now: Moment, times: TravelTi
     if every bags in routes { is_as_reported(bags, line) } { is_sound_shift(result, line, times) }
   }
 
-  var shift = Shift { rider: @rider, free_at: @free_at, doubt: @doubt }
+  var shift = Shift { rider: @rider, is_away: @is_away, free_at: @free_at, doubt: @doubt }
   for bags in routes {
     if bags.is_empty() { continue }
     free_at = max(shift.free_for(shift.trips.size), now)
@@ -86,5 +92,5 @@ pub fn Shift.with_trip(self, trip: Trip, start: Size, end: Size, times: TravelTi
     trips.push(held)
   }
 
-  Shift { rider: @rider, free_at: @free_at, doubt: @doubt, trips }
+  Shift { rider: @rider, is_away: @is_away, free_at: @free_at, doubt: @doubt, trips }
 }

@@ -48,6 +48,8 @@ pub fn Trip.bags(self) -> List<Bag> { @stops.map(stop => stop.bag) }
 
 pub fn Trip.duration(self) -> Duration { @back_at - @leaves_at }
 
+pub fn Trip.saves_something(self) -> Bool { @stops.any(stop => stop.is_saved()) }
+
 // Returns the trip with the bag as its stop at `position`, or none if that would overload the
 // rider or make one of its other orders late.
 pub fn Trip.joined_by(self, bag: Bag, position: Size, times: TravelTimes) -> Trip? {
@@ -107,6 +109,11 @@ pub fn Stop.moved_by(self, time: Duration) -> Stop {
 pub fn Stop.is_late(self) -> Bool { @arrives_at > @bag.order.promised_by }
 
 pub fn Stop.thaws(self) -> Bool { @bag.thaws_at() is some(thaws_at) and @arrives_at > thaws_at }
+
+// Says whether the order has something left to lose: its promise, or goods that are still frozen.
+pub fn Stop.is_saved(self) -> Bool {
+  not @is_late() or (@bag.thaws_at() is not none and not @thaws())
+}
 
 // Counts a broken promise and thawed goods apart, since one may be avoided when the other can't.
 pub fn Stop.misses(self) -> Int { [@is_late(), @thaws()].count(is_missed => is_missed) }

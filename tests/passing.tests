@@ -19,7 +19,8 @@ pub data Departure {
 pub fn Departure.wrongly_passed(self) -> List<OrderId> {
   if @trip.stops.any(is_saved) { return [] }
 
-  @planned.flat_map(trip => trip.stops)
+  @planned
+    .flat_map(trip => trip.stops)
     .filter(stop => @has_the_turn(stop) and @is_harmless_to_take(stop.bag))
     .map(stop => stop.bag.order.id)
 }

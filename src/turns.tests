@@ -1,0 +1,128 @@
+import ./orders { Order }
+import ./planner { Settings }
+import ./samples { describe, frozen, minute, order, packed, packing, rider, street }
+import ./travel { TravelTimes }
+
+// A rider, who's at the depot or else is due back, and the orders on each of their trips.
+data Round { trips: List<List<Int>>, due_back: Int? = none, kilos: u32 = 10, doubt: Duration = 0s }
+
+// Keeps turns at minute 0. The riders are numbered from 1, and `bags` is the line.
+fn in_turn(bags: [Bag], rounds: [Round], times: TravelTimes = street()) -> List<Text> {
+  line = Map.of(bags, bag => (bag.order.id, bag))
+  var plan = List<Shift>()
+  for at, round in rounds {
+    empty = Shift {
+      rider: rider(at + 1, round.kilos),
+      is_away: round.due_back is not none,
+      free_at: minute(round.due_back else 0),
+      doubt: round.doubt,
+    }
+
+    routes = round.trips.map(ids => ids.map(id => line[OrderId(id)]))
+    plan.push(empty.with_routes(routes, minute(0), times))
+  }
+
+  settings = Settings { max_wait: 2m, max_detour: 2m }
+  enforced(Planner { now: minute(0), line, times, settings }, plan)
+    .flat_map(shift => shift.trips.map(describe))
+}
+
+// A rider can carry only one of these at a time. It's late unless it's given a promise.
+fn heavy(id: Int, block: u32 = 2, due: Int = 0) -> Order { order(id, block, due, kilos: 6) }
+
+test "the oldest late order goes first, and the others follow in turn" {
+  bags = [1, 2, 3].map(id => packed(heavy(id)))
+  expect in_turn(bags, [Round { trips: [[3], [2], [1]] }])
+    == ["r1 leaves 0: #1 at 2", "r1 leaves 5: #2 at 7", "r1 leaves 10: #3 at 12"]
+}
+
+test "older means ahead in the line, whatever the ids" {
+  expect in_turn([packed(heavy(2)), packed(heavy(1))], [Round { trips: [[1], [2]] }])[0]
+    == "r1 leaves 0: #2 at 2"
+}
+
+test "a trip leaves if any order on it is older than the one that it passes" {
+  bags = [packed(order(1, block: 2, due: 0)), packed(heavy(2)), packed(heavy(3))]
+  expect in_turn(bags, [Round { trips: [[3, 1], [2]] }])[0] == "r1 leaves 0: #3 at 2, #1 at 3"
+}
+
+test "a late trip may pass an order if its goods are still frozen, but not once they'd thaw" {
+  rounds = [Round { trips: [[2], [1]] }]
+  expect in_turn([packed(heavy(1)), packed(frozen(heavy(2), 2m))], rounds)[0]
+    == "r1 leaves 0: #2 at 2"
+  expect in_turn([packed(heavy(1)), packed(frozen(heavy(2), 2m - 1s))], rounds)[0]
+    == "r1 leaves 0: #1 at 2"
+}
+
+test "an older order that's on time, unpacked or too heavy doesn't keep a rider from leaving" {
+  older = each(
+    packed(heavy(1, due: 7)),
+    packing(heavy(1), ready: 1),
+    Bag { ..packed(heavy(1)), ready_at: minute(1) },
+    packed(order(1, block: 2, due: 0, kilos: 11)),
+  )
+  rounds = [Round { trips: [[2]] }, Round { trips: [[1]], due_back: 5, kilos: 20 }]
+  expect in_turn([older, packed(heavy(2))], rounds)
+    == ["r1 leaves 0: #2 at 2", "r2 leaves 5: #1 at 7"]
+}
+
+test "an older order stays with a rider who's due now, unless their return keeps being put off" {
+  bags = [packed(heavy(1)), packed(heavy(2))]
+  due_now = Round { trips: [[1]], due_back: 0 }
+  expect in_turn(bags, [Round { trips: [[2]] }, due_now])[0] == "r1 leaves 0: #2 at 2"
+  expect in_turn(bags, [Round { trips: [[2]] }, Round { ..due_now, doubt: 1m }])[0]
+    == "r1 leaves 0: #1 at 2"
+}
+
+test "an older order that leaves with another rider isn't left behind" {
+  bags = [packed(heavy(1)), packed(heavy(2)), packed(order(3, block: 1, due: 9))]
+  expect in_turn(bags, [Round { trips: [[2]] }, Round { trips: [[3, 1]] }])
+    == ["r1 leaves 0: #2 at 2", "r2 leaves 0: #3 at 1, #1 at 3"]
+}
+
+test "an order that's put back takes its own turn with another rider who's leaving" {
+  bags = [packed(order(1, block: 2, due: 0, kilos: 15)), packed(heavy(2)), packed(heavy(3))]
+  expect in_turn(bags, [Round { trips: [[3]] }, Round { trips: [[2], [1]], kilos: 15 }])
+    == ["r1 leaves 0: #2 at 2", "r1 leaves 5: #3 at 7", "r2 leaves 0: #1 at 2"]
+}
+
+test "nearby late orders still share the older one's trip" {
+  bags = [packed(heavy(1)), packed(order(2, block: 3, due: 0)), packed(heavy(3, block: 7))]
+  expect in_turn(bags, [Round { trips: [[3]] }, Round { trips: [[1, 2]], due_back: 30 }])
+    == ["r1 leaves 0: #1 at 2, #2 at 4", "r1 leaves 8: #3 at 10"]
+}
+
+test "an older order that's on time once it's taken isn't then held or passed" {
+  bags = [
+    packed(heavy(1, due: 20)),
+    packed(heavy(2)),
+    packing(order(3, block: 2, due: 0), ready: 1),
+  ]
+  expect in_turn(bags, [Round { trips: [[2], [3]] }, Round { trips: [[1]], due_back: 30 }])
+    == ["r1 leaves 0: #1 at 2", "r1 leaves 5: #2 at 7, #3 at 8"]
+}
+
+test "a late trip goes behind an order that the older one's longer trip would otherwise make late" {
+  bags = [packed(heavy(1, block: 4)), packed(heavy(2)), packed(heavy(3)), packed(heavy(4, due: 12))]
+  expect in_turn(bags, [Round { trips: [[2], [3], [4], [1]] }]) == [
+    "r1 leaves 0: #1 at 4",
+    "r1 leaves 9: #4 at 11",
+    "r1 leaves 14: #2 at 16",
+    "r1 leaves 19: #3 at 21",
+  ]
+}
+
+test "if the oldest order would make another late or thaw it, the next oldest goes" {
+  assured = each(heavy(4, due: 7), frozen(heavy(4), 7m))
+  bags = [packed(heavy(1, block: 3)), packed(heavy(2)), packed(heavy(3)), packed(assured)]
+  expect in_turn(bags, [Round { trips: [[3], [4], [1], [2]] }])[..2]
+    == ["r1 leaves 0: #2 at 2", "r1 leaves 5: #4 at 7"]
+}
+
+test "an older order stays on its trip if it's the shortcut that keeps another on time" {
+  var times = street()
+  times.rides[0][3] = 9m
+  bags = [packed(heavy(1)), packed(heavy(2, block: 7)), packed(order(3, block: 3, due: 5))]
+  rounds = [Round { trips: [[2]], kilos: 6 }, Round { trips: [[1, 3]], due_back: 1 }]
+  expect in_turn(bags, rounds, times) == ["r1 leaves 0: #2 at 2", "r2 leaves 1: #1 at 3, #3 at 5"]
+}
