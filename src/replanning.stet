@@ -129,7 +129,7 @@ pub fn is_no_worse(changed: [Shift], shifts: [Shift]) -> Bool {
   )
 }
 
-fn stops_by_order(all: [Shift]) -> Map<OrderId, Stop> {
+pub fn stops_by_order(all: [Shift]) -> Map<OrderId, Stop> {
   claim every _, stop in result {
     any shift in all {
       any trip in shift.trips { trip.stops.has(stop) }

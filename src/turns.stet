@@ -6,7 +6,7 @@
 
 import ./orders { Bag, OrderId }
 import ./planner { Planner }
-import ./replanning { completed, is_no_worse }
+import ./replanning { completed, is_no_worse, stops_by_order }
 import ./rules { is_sound_shift, lets_nobody_down }
 import ./shifts { Shift }
 import ./travel { depot_block }
@@ -78,25 +78,61 @@ fn passed_by(planner: Planner, all: [Shift], trip: Trip) -> List<Bag> {
 }
 
 // Returns the plan in which this rider leaves with the bag, unless that would harm another order.
-// The trips that save nothing make way, on this shift and the bag's, and their orders go back in
-// turn.
 fn leaving_with(planner: Planner, all: [Shift], index: Size, bag: Bag) -> List<Shift>? {
   require index < all.size
 
-  var cleared = copy all
+  var cleared = all.map(shift => making_way(planner, shift, bag, takes_it: false))
+  cleared[index] = making_way(planner, all[index], bag, takes_it: true)
+  var begun = try with_saved_orders(planner, cleared, all)
+
+  // Only the riders whose trips had to change have their late orders planned again.
   for at, shift in all {
-    if at != index and shift.arrival_of(bag.order.id) is none { continue }
-
-    var routes: List<List<Bag>> = if at == index { [[bag]] } else { [] }
-    for slot, trip in shift.trips {
-      if trip.saves_something() or (at != index and shift.leaves_now(slot, planner.now)) {
-        routes.push(trip.bags().filter(other => other.order.id != bag.order.id))
-      }
-    }
-
-    cleared[at] = shift.with_routes(routes, planner.now, planner.times)
+    is_involved = at == index or shift.arrival_of(bag.order.id) is not none
+    if not is_involved and begun[at] == cleared[at] { begun[at] = shift }
   }
 
-  changed = completed(planner, cleared)
+  changed = completed(planner, begun)
   if is_no_worse(changed, all) { changed } else { none }
+}
+
+// Returns the shift with the bag as its departure if the rider takes it, and otherwise without it.
+// Of the trips that wait, this keeps only those that save something and lose nothing by the change.
+fn making_way(planner: Planner, shift: Shift, bag: Bag, takes_it: Bool) -> Shift {
+  var kept = shift.with_routes(if takes_it { [[bag]] } else { [] }, planner.now, planner.times)
+  for slot, trip in shift.trips {
+    if shift.leaves_now(slot, planner.now) {
+      if not takes_it { kept.trips.push(trip) }
+      continue
+    }
+
+    if not trip.saves_something() { continue }
+
+    others = trip.stops.filter(stop => stop.bag.order.id != bag.order.id)
+    free_at = max(kept.free_for(kept.trips.size), planner.now)
+    moved = Trip.of(shift.rider, others.map(stop => stop.bag), free_at, planner.times)
+      else panic("a trip's bags fit its rider")
+    is_unharmed = every at, was in others { moved.stops[at].is_no_worse_than(was) }
+    if is_unharmed and moved.saves_something() { kept.trips.push(moved) }
+  }
+
+  kept
+}
+
+// Places the orders that were on time or frozen in `all` and are missing from `cleared`. Returns
+// none if one of them can't be so again.
+fn with_saved_orders(planner: Planner, cleared: [Shift], all: [Shift]) -> List<Shift>? {
+  placed = stops_by_order(cleared)
+  var shifts = copy cleared
+  for shift in all {
+    for trip in shift.trips {
+      for was in trip.stops {
+        if not was.is_saved() or placed.has(was.bag.order.id) { continue }
+        planner.place(edit shifts, was.bag)
+        stop = try stops_by_order(shifts).get(was.bag.order.id)
+        if not stop.is_no_worse_than(was) { return none }
+      }
+    }
+  }
+
+  shifts
 }

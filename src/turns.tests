@@ -112,6 +112,37 @@ test "a late trip goes behind an order that the older one's longer trip would ot
   ]
 }
 
+test "a late order comes off an on-time order's trip, if that lets an older one go first" {
+  bags = [
+    packed(heavy(1, block: 8)),
+    packed(heavy(2)),
+    packed(order(3, block: 1, due: 0)),
+    packed(heavy(4, due: 9)),
+  ]
+
+  expect in_turn(bags, [Round { trips: [[2], [3, 4], [1]] }])
+    == ["r1 leaves 0: #1 at 3", "r1 leaves 7: #4 at 9", "r1 leaves 12: #2 at 14, #3 at 16"]
+}
+
+test "an on-time order changes rider to let an older one go first, if it stays on time" {
+  bags = [packed(heavy(1, block: 3)), packed(heavy(2)), packed(heavy(3)), packed(heavy(4, due: 7))]
+  first = Round { trips: [[2], [4], [1]] }
+  expect in_turn(bags, [first, Round { trips: [[3]], due_back: 5 }]) == [
+    "r1 leaves 0: #1 at 3",
+    "r1 leaves 7: #2 at 9",
+    "r2 leaves 5: #4 at 7",
+    "r2 leaves 10: #3 at 12",
+  ]
+  expect in_turn(bags, [first, Round { trips: [[3]], due_back: 6 }])[..2]
+    == ["r1 leaves 0: #2 at 2", "r1 leaves 5: #4 at 7"]
+}
+
+test "the trips of a rider who isn't needed for the change stay as they are" {
+  bags = [1, 2, 3, 4].map(id => packed(heavy(id)))
+  rounds = [Round { trips: [[2], [1]] }, Round { trips: [[4], [3]], due_back: 30 }]
+  expect in_turn(bags, rounds)[2..] == ["r2 leaves 30: #4 at 32", "r2 leaves 35: #3 at 37"]
+}
+
 test "if the oldest order would make another late or thaw it, the next oldest goes" {
   assured = each(heavy(4, due: 7), frozen(heavy(4), 7m))
   bags = [packed(heavy(1, block: 3)), packed(heavy(2)), packed(heavy(3)), packed(assured)]
