@@ -45,36 +45,50 @@ fn with_older_order(planner: Planner, all: [Shift], index: Size) -> List<Shift>?
   trip = all[index].trips[0]
   if trip.saves_something() { return none }
 
-  for bag in passed_by(planner, all, trip) {
-    if leaving_with(planner, all, index, bag) is some(changed) { return changed }
+  // A backlog may have hundreds to try. If one can't go though no saved order shares its trip, the
+  // rider would be away too long, and so they would with another like it that's as far or further.
+  var too_long: Duration? = none
+  for passed in passed_by(planner, all, trip) {
+    block = passed.bag.order.block
+    length = planner.times.ride(depot_block, block) + planner.times.ride(block, depot_block)
+    if not passed.is_on_saving_trip and too_long is some(limit) and length >= limit { continue }
+    if leaving_with(planner, all, index, passed.bag) is some(changed) { return changed }
+    if not passed.is_on_saving_trip { too_long = length }
   }
 
   none
 }
 
+data Passed { bag: Bag, is_on_saving_trip: Bool }
+
 // Returns the older late orders that the trip leaves behind, and that its rider could bring sooner.
-fn passed_by(planner: Planner, all: [Shift], trip: Trip) -> List<Bag> {
-  var could_gain = Set<OrderId>()
+fn passed_by(planner: Planner, all: [Shift], trip: Trip) -> List<Passed> {
+  var could_gain = Map<OrderId, Passed>()
   for shift in all {
     for slot, later in shift.trips {
       if shift.leaves_now(slot, planner.now) { continue }
       for stop in later.stops {
         if_taken = planner.now + planner.times.ride(depot_block, stop.bag.order.block)
         if stop.is_late() and if_taken < stop.arrives_at + shift.doubt {
-          could_gain.add(stop.bag.order.id)
+          could_gain[stop.bag.order.id] = Passed {
+            bag: stop.bag,
+            is_on_saving_trip: later.saves_something(),
+          }
         }
       }
     }
   }
 
-  var passed = List<Bag>()
+  var older = List<Passed>()
   for id, bag in planner.line {
     if trip.stops.any(stop => stop.bag.order.id == id) { break }
     is_ready = bag.is_packed and bag.ready_at <= planner.now
-    if could_gain.has(id) and is_ready and trip.rider.can_carry([bag]) { passed.push(bag) }
+    if is_ready and trip.rider.can_carry([bag]) and could_gain.get(id) is some(passed) {
+      older.push(passed)
+    }
   }
 
-  passed
+  older
 }
 
 // Returns the plan in which this rider leaves with the bag, unless that would harm another order.

@@ -157,3 +157,12 @@ test "an older order stays on its trip if it's the shortcut that keeps another o
   rounds = [Round { trips: [[2]], kilos: 6 }, Round { trips: [[1, 3]], due_back: 1 }]
   expect in_turn(bags, rounds, times) == ["r1 leaves 0: #2 at 2", "r2 leaves 1: #1 at 3, #3 at 5"]
 }
+
+test "an order that has to stay on its trip doesn't rule out the next oldest" {
+  var times = street()
+  times.rides[0][3] = 9m
+  late = [heavy(1), heavy(2, block: 7), heavy(3, block: 7)].map(packed)
+  rounds = [Round { trips: [[3], [2]], kilos: 6 }, Round { trips: [[1, 4]], due_back: 1 }]
+  expect in_turn(late + [packed(order(4, block: 3, due: 5))], rounds, times)[0]
+    == "r1 leaves 0: #2 at 2"
+}

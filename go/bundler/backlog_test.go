@@ -74,6 +74,67 @@ func TestALargeBacklogKeepsItsPromisesWhenOtherRidersAreDelayed(t *testing.T) {
 	}
 }
 
+// Each rider has a late trip and then a tight promise, and 900 older orders are late too. Those in
+// block 1 are as near as the rest, and those in block 2 would take the rider away for too long.
+func TestALargeBacklogOfLateOrdersKeepsItsTurn(t *testing.T) {
+	const riders, m = 50, time.Minute
+	rides := [][]time.Duration{{0, 4 * m, 8 * m}, {4 * m, 0, 8 * m}, {8 * m, 8 * m, 0}}
+	depot, err := New(settings, TravelTimes{Rides: rides, Handover: m})
+	if err != nil {
+		t.Fatal(err)
+	}
+	defer depot.Close()
+
+	var next OrderID
+	add := func(count int, block Block, grams uint32, due int) (first OrderID) {
+		for first = next; next < first+OrderID(count); next++ {
+			order := Order{ID: next, Block: block, PromisedBy: minute(due)}
+			expect(t, depot.AddOrder(order, minute(0)), nil)
+			expect(t, depot.BagPacked(next, Load{Grams: grams}, minute(0)), nil)
+		}
+		return first
+	}
+	decide := func(now int) Decision {
+		decision, err := depot.Decide(minute(now))
+		expect(t, err, nil)
+		return decision
+	}
+
+	for id := range RiderID(riders) {
+		expect(t, depot.AddRider(id, Load{Grams: 12_000}, minute(0)), nil)
+	}
+	add(riders, 1, 10_000, 5)
+	decide(0)
+
+	// The older orders are planned last, since nobody can carry them until they're weighed again.
+	far := add(890, 2, 15_000, 1)
+	near := add(10, 1, 15_000, 1)
+	newer := add(riders, 1, 10_000, 12)
+	tight := add(riders, 1, 10_000, 22)
+	decide(1)
+	for id := far; id < newer; id++ {
+		expect(t, depot.BagPacked(id, Load{Grams: 10_000}, minute(1)), nil)
+	}
+	for id := range RiderID(riders) {
+		expect(t, depot.RiderReturned(id, minute(9)), nil)
+	}
+
+	decision := decide(9)
+	if len(decision.Leaving) != riders {
+		t.Errorf("%d riders left", len(decision.Leaving))
+	}
+	for _, trip := range decision.Leaving {
+		if id := trip.Stops[0].Order; id < near || id >= near+riders {
+			t.Errorf("order %d left out of turn", id)
+		}
+	}
+	for id := range flagged(decision) {
+		if id >= tight {
+			t.Errorf("order %d was made late", id)
+		}
+	}
+}
+
 func flagged(decision Decision) map[OrderID]bool {
 	orders := map[OrderID]bool{}
 	for _, raised := range decision.Flags {
