@@ -40,13 +40,21 @@ pub fn enforced(planner: Planner, plan: [Shift]) -> List<Shift> {
 // Returns the plan with the oldest order that should replace this rider's departure, if any should.
 fn with_older_order(planner: Planner, all: [Shift], index: Size) -> List<Shift>? {
   require index < all.size
+  proved require every id, bag in planner.line { bag.order.id == id }
+  proved require every shift in all { is_sound_shift(shift, planner.line, planner.times) }
+
+  claim if result is some(changed) {
+    changed.map(shift => shift.rider) == all.map(shift => shift.rider)
+      and lets_nobody_down(all, changed)
+      and every shift in changed { is_sound_shift(shift, planner.line, planner.times) }
+  }
 
   if not all[index].leaves_now(0, planner.now) { return none }
   trip = all[index].trips[0]
   if trip.saves_something() { return none }
 
-  // A backlog may have hundreds to try. If one can't go though no saved order shares its trip, the
-  // rider would be away too long, and so they would with another like it that's as far or further.
+  // A backlog may have hundreds to try. If one from a trip that saves nothing can't go, that's
+  // because the rider would be away too long, which rules out any such order that's as far.
   var too_long: Duration? = none
   for passed in passed_by(planner, all, trip) {
     block = passed.bag.order.block
@@ -63,17 +71,19 @@ data Passed { bag: Bag, is_on_saving_trip: Bool }
 
 // Returns the older late orders that the trip leaves behind, and that its rider could bring sooner.
 fn passed_by(planner: Planner, all: [Shift], trip: Trip) -> List<Passed> {
-  var could_gain = Map<OrderId, Passed>()
+  proved require every id, bag in planner.line { bag.order.id == id }
+
+  claim every passed in result { planner.line.get(passed.bag.order.id) == passed.bag }
+
+  // For each order that would gain, whether its own trip saves something.
+  var could_gain = Map<OrderId, Bool>()
   for shift in all {
     for slot, later in shift.trips {
       if shift.leaves_now(slot, planner.now) { continue }
       for stop in later.stops {
         if_taken = planner.now + planner.times.ride(depot_block, stop.bag.order.block)
         if stop.is_late() and if_taken < stop.arrives_at + shift.doubt {
-          could_gain[stop.bag.order.id] = Passed {
-            bag: stop.bag,
-            is_on_saving_trip: later.saves_something(),
-          }
+          could_gain[stop.bag.order.id] = later.saves_something()
         }
       }
     }
@@ -82,9 +92,9 @@ fn passed_by(planner: Planner, all: [Shift], trip: Trip) -> List<Passed> {
   var older = List<Passed>()
   for id, bag in planner.line {
     if trip.stops.any(stop => stop.bag.order.id == id) { break }
-    is_ready = bag.is_packed and bag.ready_at <= planner.now
-    if is_ready and trip.rider.can_carry([bag]) and could_gain.get(id) is some(passed) {
-      older.push(passed)
+    is_on_saving_trip = could_gain.get(id) else continue
+    if bag.is_packed and bag.ready_at <= planner.now and trip.rider.can_carry([bag]) {
+      older.push(Passed { bag, is_on_saving_trip })
     }
   }
 
@@ -94,6 +104,15 @@ fn passed_by(planner: Planner, all: [Shift], trip: Trip) -> List<Passed> {
 // Returns the plan in which this rider leaves with the bag, unless that would harm another order.
 fn leaving_with(planner: Planner, all: [Shift], index: Size, bag: Bag) -> List<Shift>? {
   require index < all.size
+  proved require planner.line.get(bag.order.id) == bag
+  proved require every id, waiting in planner.line { waiting.order.id == id }
+  proved require every shift in all { is_sound_shift(shift, planner.line, planner.times) }
+
+  claim if result is some(changed) {
+    changed.map(shift => shift.rider) == all.map(shift => shift.rider)
+      and lets_nobody_down(all, changed)
+      and every shift in changed { is_sound_shift(shift, planner.line, planner.times) }
+  }
 
   var cleared = all.map(shift => making_way(planner, shift, bag, takes_it: false))
   cleared[index] = making_way(planner, all[index], bag, takes_it: true)
@@ -112,6 +131,11 @@ fn leaving_with(planner: Planner, all: [Shift], index: Size, bag: Bag) -> List<S
 // Returns the shift with the bag as its departure if the rider takes it, and otherwise without it.
 // Of the trips that wait, this keeps only those that save something and lose nothing by the change.
 fn making_way(planner: Planner, shift: Shift, bag: Bag, takes_it: Bool) -> Shift {
+  proved require planner.line.get(bag.order.id) == bag
+  proved require is_sound_shift(shift, planner.line, planner.times)
+
+  claim result.rider == shift.rider and is_sound_shift(result, planner.line, planner.times)
+
   var kept = shift.with_routes(if takes_it { [[bag]] } else { [] }, planner.now, planner.times)
   for slot, trip in shift.trips {
     if shift.leaves_now(slot, planner.now) {
@@ -135,6 +159,14 @@ fn making_way(planner: Planner, shift: Shift, bag: Bag, takes_it: Bool) -> Shift
 // Places the orders that were on time or frozen in `all` and are missing from `cleared`. Returns
 // none if one of them can't be so again.
 fn with_saved_orders(planner: Planner, cleared: [Shift], all: [Shift]) -> List<Shift>? {
+  proved require every shift in cleared { is_sound_shift(shift, planner.line, planner.times) }
+  proved require every shift in all { is_sound_shift(shift, planner.line, planner.times) }
+
+  claim if result is some(shifts) {
+    shifts.map(shift => shift.rider) == cleared.map(shift => shift.rider)
+      and every shift in shifts { is_sound_shift(shift, planner.line, planner.times) }
+  }
+
   placed = stops_by_order(cleared)
   var shifts = copy cleared
   for shift in all {
