@@ -1,13 +1,15 @@
+import random
 import ./orders { Order }
 import ./planner { Settings }
 import ./samples { describe, frozen, minute, order, packed, packing, rider, street }
 import ./travel { TravelTimes }
+import /tests/passing { Departure }
 
 // A rider, who's at the depot or else is due back, and the orders on each of their trips.
 data Round { trips: List<List<Int>>, due_back: Int? = none, kilos: u32 = 10, doubt: Duration = 0s }
 
-// Keeps turns at minute 0. The riders are numbered from 1, and `bags` is the line.
-fn in_turn(bags: [Bag], rounds: [Round], times: TravelTimes = street()) -> List<Text> {
+// The riders are numbered from 1.
+fn plan_of(bags: [Bag], rounds: [Round], times: TravelTimes) -> List<Shift> {
   line = Map.of(bags, bag => (bag.order.id, bag))
   var plan = List<Shift>()
   for at, round in rounds {
@@ -22,9 +24,18 @@ fn in_turn(bags: [Bag], rounds: [Round], times: TravelTimes = street()) -> List<
     plan.push(empty.with_routes(routes, minute(0), times))
   }
 
+  plan
+}
+
+// Keeps turns at minute 0, where `bags` is the line.
+fn with_turns(bags: [Bag], plan: [Shift], times: TravelTimes) -> List<Shift> {
+  line = Map.of(bags, bag => (bag.order.id, bag))
   settings = Settings { max_wait: 2m, max_detour: 2m }
   enforced(Planner { now: minute(0), line, times, settings }, plan)
-    .flat_map(shift => shift.trips.map(describe))
+}
+
+fn in_turn(bags: [Bag], rounds: [Round], times: TravelTimes = street()) -> List<Text> {
+  with_turns(bags, plan_of(bags, rounds, times), times).flat_map(shift => shift.trips.map(describe))
 }
 
 // A rider can carry only one of these at a time. It's late unless it's given a promise.
@@ -165,4 +176,49 @@ test "an order that has to stay on its trip doesn't rule out the next oldest" {
   rounds = [Round { trips: [[3], [2]], kilos: 6 }, Round { trips: [[1, 4]], due_back: 1 }]
   expect in_turn(late + [packed(order(4, block: 3, due: 5))], rounds, times)[0]
     == "r1 leaves 0: #2 at 2"
+}
+
+// Most of these are late. Any two of them fit any rider.
+fn random_bag(edit rng: random.Rng, id: Int) -> Bag {
+  due = if rng.below(3) == 0 { rng.below(25) } else { 0 }
+  var contents = order(id, block: u32(rng.below(5)), due, kilos: u32(3 + rng.below(3)))
+  if rng.below(6) == 0 { contents = frozen(contents, rng.below(20) * 1m) }
+  if rng.below(5) == 0 { packing(contents, ready: 1 + rng.below(3)) } else { packed(contents) }
+}
+
+// Deals the orders out in any order, one or two to a trip.
+fn random_rounds(edit rng: random.Rng, bags: [Bag]) -> List<Round> {
+  var ids = bags.map(bag => Int(bag.order.id))
+  rng.shuffle(edit ids)
+  ids.chunks(5).map(share => Round {
+    trips: share.chunks(1 + rng.below(2)).map(trip => copy trip),
+    due_back: if rng.below(3) == 0 { rng.below(8) } else { none },
+  })
+}
+
+fn departure_of(shift: Shift) -> Trip? {
+  if shift.is_away { none } else { shift.trips.first_where(trip => trip.leaves_at == minute(0)) }
+}
+
+test "turns are kept on any plan, and every rider who was to leave still does" (seed: u32) {
+  var rng = random.new(seed)
+  for _ in 0..10 {
+    rides = List.filled_by(5, _ => List.filled_by(5, _ => rng.below(5) * 1m))
+    times = TravelTimes { rides, handover: rng.below(2) * 1m }
+    bags = List.filled_by(1 + rng.below(16), id => random_bag(edit rng, id))
+    before = plan_of(bags, random_rounds(edit rng, bags), times)
+    after = with_turns(bags, before, times)
+
+    line = bags.map(bag => bag.order.id)
+    expect after.flat_map(shift => shift.stops()).map(stop => stop.bag.order.id).sorted() == line
+    planned =
+      after.flat_map(shift => shift.trips[if departure_of(shift) is none { 0 } else { 1 }..])
+    for at, shift in after {
+      if departure_of(shift) is some(trip) {
+        expect Departure { trip, planned, line, times }.wrongly_passed() == []
+      } else {
+        expect departure_of(before[at]) is none
+      }
+    }
+  }
 }

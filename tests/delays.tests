@@ -211,13 +211,14 @@ test "a rider whose return was put off takes a late order as soon as they're bac
   expect depot.decide(at(30m)).leaving.map(describe) == ["r1 leaves 30:00: #3 at 34:00"]
 }
 
-type Holdup = unreported | reported | always_away(Duration)
+type Holdup = unreported | reported | removed | always_away(Duration)
 
 // Rider 1 never comes back. Whenever rider 2 leaves, a new order comes in that's only on time if it
 // goes next.
 fn orders_that_pass_a_late_one(holdup: Holdup) -> List<Int> {
   var depot = depot_with_heavy_orders(), passed_by = List<Int>()
   depot.rider_expected(RiderId(1), at(10m))
+  if holdup == :removed { depot.remove_rider(RiderId(1)) }
 
   for minutes in 1..=90 {
     now = minutes * 1m
@@ -237,7 +238,7 @@ fn orders_that_pass_a_late_one(holdup: Holdup) -> List<Int> {
 }
 
 test "a late order isn't passed again and again while its rider is held up" {
-  expect orders_that_pass_a_late_one(:reported) == [4]
+  expect orders_that_pass_a_late_one(each(:reported, :removed)) == [4]
 
   // It waits until its rider is overdue by as long as it would take to get a place with rider 2.
   expect orders_that_pass_a_late_one(:unreported) == [4, 5, 6]
