@@ -178,6 +178,11 @@ test "an order that has to stay on its trip doesn't rule out the next oldest" {
     == "r1 leaves 0: #2 at 2"
 }
 
+test "an order that's too far doesn't rule out the one that it would have thawed" {
+  bags = [heavy(1, block: 3), frozen(heavy(2, block: 3), 8m), heavy(3)].map(packed)
+  expect in_turn(bags, [Round { trips: [[3], [2], [1]] }])[0] == "r1 leaves 0: #2 at 3"
+}
+
 // Most of these are late. Any two of them fit any rider.
 fn random_bag(edit rng: random.Rng, id: Int) -> Bag {
   due = if rng.below(3) == 0 { rng.below(25) } else { 0 }
