@@ -1,12 +1,11 @@
 # Notes
 
 ## Open questions
-- **If several bags could be blamed for breaking up a trip, which loses its place?** We take off the
-  one whose load grew most, or else the one that's ready last, and then see if the rest can stay.
-- **Does a delay "make another order late" if that was late anyway?** We say no, whether it was late
-  in the last plan, or would be from its rider's delay or its own. The delayed bag keeps its place.
-- **May an order that's already late get later from one decision to the next?** We say yes, when a
-  fresh plan is taken. One that's placed after it never delays it, but only on-time arrivals are kept.
+- **How far must we look before saying that an older late order "would make another late"?** We put
+  back the trips that save nothing, and seek a new place, with any rider, for the orders on a trip that
+  would suffer. We don't reshuffle other on-time orders to make room, so a way may exist that we miss.
+- **Should a rider wait for an unpacked late bag while an older late order could go?** The rule on
+  turns is about leaving, so we say that they may. The older order takes its turn when the wait ends.
 
 ## Rules that must always hold
 1. My order is never made late, at normal riding speed, by another that joins its trip. If it's
@@ -19,7 +18,8 @@
 7. If my order is going to be late, the dispatcher is told.
 8. If my order's trip would still bring it on time and frozen, no other order takes that away,
    whatever else is delayed.
-9. A late order still goes out, and isn't passed again and again by newer ones.
+9. If my order is late, it still goes out. A newer trip goes ahead of it only to keep somebody's
+   promise or frozen goods, or when that rider couldn't bring mine sooner.
 
 ## Other rules
 - An order is one bag, which is never split. If it has more, the service reports their total when the
@@ -31,6 +31,10 @@
 - A bag loses its place, and that protection, if it's slow, if its new load overloads the rider, if
   its rider is removed, or if its delay would pass the longest wait or make another order late or
   thaw. An order that's canceled and added again is a new one.
+- If several bags could be blamed for breaking up a trip, the one whose load grew most comes off, or
+  else the one that's ready last. The rest stay if they then can.
+- A delay doesn't "make another order late" if that was late in the last plan, or would be from its
+  rider's delay or its own. The delayed bag keeps its place.
 - Orders are served first come, first served. A newer one goes ahead only if that makes nobody late.
   So in a long rush many orders are somewhat late, and none is given up to save the others.
 - A bag that's packed or re-estimated later than expected goes to the back of the line. An unpacked
@@ -39,6 +43,14 @@
 - Each decision plans afresh, but keeps the retimed plan if the fresh one would break a promise or
   thaw something. An order that's late in both may move either way. When the retimed plan is kept, a
   late order that the fresh one would bring sooner may move up, and picks before new orders do.
+- A trip saves nothing if all its orders are late and it brings no frozen goods still frozen. It
+  doesn't leave while a late order waits that's ahead of all of them in the line, is packed, fits the
+  rider, and would arrive sooner if they took it now. The rider leaves at once with the oldest such
+  order that makes no other late or thaw, or with the trip if there's none.
+- When an older order goes instead, the trips that save nothing are planned again in turn, for the
+  riders concerned. Nearby orders may join it, but no rider who's leaving is held for them.
+- A late order may get later when a fresh plan is taken, or so that an older late one can go first.
+  One that's placed after it never delays it.
 - `MaxWait` counts from when the rider could first have left with a bag of that trip. A rider may
   also be kept for an earlier order that's being packed, if another trip first would make it late.
 - A rider who's overdue is assumed to need as long again, until the service reports otherwise. If

@@ -68,10 +68,23 @@ Call `Decide` after reports, and every second or so. It returns:
 Leave a little slack in what you pass. A bag is slow as soon as its estimate runs out, and a trip may
 wait until the last moment that keeps its promises.
 
+### Late orders and stuck riders
+Late orders keep their turn among themselves. A newer trip leaves ahead of one only to keep somebody's
+promise or frozen goods, or when that rider couldn't bring it sooner. The turn is applied as a rider
+leaves, so until then `Planned` may show late orders out of turn.
+
+There's no limit on how many trips that keep a promise may pass a late order. It can be passed several
+times while its overdue rider still looks its soonest way out, since a rider who's overdue is only
+assumed to need as long again. So if a rider is stuck, call `RiderExpected` with a realistic time, or
+`RemoveRider`, and `AddRider` once they're back. The next `Decide` then looks for other places for their
+waiting orders. Any that they've left with stay theirs.
+
+### Running it
 A `Depot` is safe for concurrent use. It saves nothing, so after a restart, report again only the
 orders that haven't left, and add each rider when they're next at the depot. With 50 riders, `Decide`
 takes about 0.5 ms for 50 waiting orders, 3 ms for 200 and 65 ms for 1,000, and up to twice that
-while much of the plan is delayed. It remembers every order that has left, in about 40 bytes each.
+while much of the plan is delayed, or when many riders leave at once with late orders out of turn.
+It remembers every order that has left, in about 40 bytes each.
 
 ## What's proved
 These hold for every call that returns. src/rules.stet defines their terms.
@@ -90,5 +103,6 @@ retimed trip fits its rider, and an order that's being moved is on a trip in the
 Only a bug could fail these. That would close the depot, and return an error that wraps `ErrClosed`.
 
 **Only tested:** that orders get planned and riders leave at all; the choice of trips, stop order and
-waits; breaking up trips; the flags; that a late order isn't passed again and again; and all the Go
-code. The planner is greedy, so a better plan may exist.
+waits; breaking up trips; the flags; that late orders keep their turn, with no rider left idle for it;
+how long one waits for a stuck rider; and all the Go code. The planner is greedy, so a better plan may
+exist.
