@@ -108,11 +108,16 @@ fn Planner.joins(self, index: Size, shift: Shift, bag: Bag) -> List<Offer> {
     if @must_leave(shift, slot) and bag.ready_at > @now { continue }
     if not @can_wait(planned, bag, shift.free_for(slot)) { continue }
 
+    // The trip may be the one that keeps the bag waiting. Past the longest wait it gets no credit
+    // for being shared, so the bag only joins if it can't go sooner alone.
+    is_long_wait = planned.leaves_at > @wait_ends_at(bag, shift.free_for(slot))
+
     // Later positions come first, so that a tie leaves the earlier orders in front.
     for position in reverse 0..planned.stops.size + 1 {
       if not @is_nearby(planned, bag, position) { continue }
       trip = planned.joined_by(bag, position, @times) else continue
-      rank = Rank.of(trip, position, shift.doubt, added_time: trip.duration() - planned.duration())
+      added_time = trip.duration() - planned.duration()
+      rank = @rank(trip, position, shift.doubt, added_time, is_shared: not is_long_wait)
       offers.push(Offer { shift: index, slot, is_new_trip: false, trip, rank })
     }
   }
@@ -130,9 +135,8 @@ fn Planner.new_trips(self, index: Size, shift: Shift, bag: Bag) -> List<Offer> {
     if @must_leave(shift, slot) { continue }
     trip = Trip.of(shift.rider, [bag], max(shift.free_for(slot), @now), @times) else break
     rank = Rank {
-      ..Rank.of(trip, 0, shift.doubt, added_time: trip.duration()),
+      ..@rank(trip, 0, shift.doubt, added_time: trip.duration(), is_shared: false),
       cuts_in: shift.trips.get(slot) is some(next) and trip.leaves_at >= next.leaves_at,
-      leaves_at: trip.leaves_at + @settings.max_wait,
     }
 
     offers.push(Offer { shift: index, slot, is_new_trip: true, trip, rank })
@@ -165,6 +169,11 @@ pub fn Planner.is_short_wait(self, trip: Trip, bag: Bag, rider_free_at: Moment) 
   trip.stops.all(stop => max(stop.bag.ready_at, rider_free_at) >= waited_since)
 }
 
+// Returns the latest that a rider should leave with the bag, if they're waiting for another.
+pub fn Planner.wait_ends_at(self, bag: Bag, rider_free_at: Moment) -> Moment {
+  max(@now, max(bag.ready_at, rider_free_at) + @settings.max_wait)
+}
+
 // The lowest rank is the best, and the first field that differs decides.
 data Rank {
   misses: Int,
@@ -172,7 +181,7 @@ data Rank {
   time_lost: Duration,
   // A new trip that takes the place of an earlier order's, without getting the rider away sooner.
   cuts_in: Bool,
-  // When it leaves, with `max_wait` added to a new trip, since sharing one is worth that wait.
+  // When it leaves, with `max_wait` added unless it's shared, since sharing is worth that wait.
   leaves_at: Moment,
   // How much longer the rider is out.
   added_time: Duration,
@@ -183,16 +192,24 @@ data Rank {
 Rank is Ordered
 
 // Ranks the stop at `position` of a trip.
-fn Rank.of(trip: Trip, position: Size, doubt: Duration, added_time: Duration) -> Rank {
+fn Planner.rank(
+  self,
+  trip: Trip,
+  position: Size,
+  doubt: Duration,
+  added_time: Duration,
+  is_shared: Bool,
+) -> Rank {
   require position < trip.stops.size
 
   stop = trip.stops[position]
   lateness = stop.arrives_at - stop.bag.deadline()
+  riders_time = if is_shared { added_time } else { @times.round_trip(stop.bag.order.block) }
   Rank {
     misses: stop.misses(),
-    time_lost: if lateness > 0s { lateness + doubt + added_time } else { 0s },
+    time_lost: if lateness > 0s { lateness + doubt + riders_time } else { 0s },
     cuts_in: false,
-    leaves_at: trip.leaves_at,
+    leaves_at: if is_shared { trip.leaves_at } else { trip.leaves_at + @settings.max_wait },
     added_time,
     last_door_after: trip.stops[trip.stops.size - 1].arrives_at - trip.leaves_at,
   }

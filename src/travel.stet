@@ -24,3 +24,8 @@ pub fn TravelTimes.has(self, block: Block) -> Bool { block < @rides.size }
 pub fn TravelTimes.ride(self, from: Block, to: Block) -> Duration {
   @rides.get(from)?.get(to) else panic("a block is checked when its order comes in")
 }
+
+// How long a rider is out for one order.
+pub fn TravelTimes.round_trip(self, block: Block) -> Duration {
+  @ride(depot_block, block) + @handover + @ride(block, depot_block)
+}

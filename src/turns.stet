@@ -57,8 +57,7 @@ fn with_older_order(planner: Planner, all: [Shift], index: Size) -> List<Shift>?
   // because the rider would be away too long, which rules out any such order that's as far.
   var too_long: Duration? = none
   for passed in passed_by(planner, all, trip) {
-    block = passed.bag.order.block
-    length = planner.times.ride(depot_block, block) + planner.times.ride(block, depot_block)
+    length = planner.times.round_trip(passed.bag.order.block)
     if not passed.is_on_saving_trip and too_long is some(limit) and length >= limit { continue }
     if leaving_with(planner, all, index, passed.bag) is some(changed) { return changed }
     if not passed.is_on_saving_trip { too_long = length }

@@ -1,0 +1,75 @@
+// How long a rider who could leave is kept for a bag that's being packed.
+
+import /bundler { Depot }
+import /src/orders { Order }
+import /src/planner { Settings }
+import /src/samples { describe, frozen, minute, order, rider }
+import /src/travel { TravelTimes }
+
+// The longest wait is 2 minutes, and block 1 is 4 minutes from the depot.
+fn depot_with(riders: Int) -> Depot {
+  times = TravelTimes { rides: [[0m, 4m], [4m, 0m]], handover: 1m }
+  var depot = Depot.new(Settings { max_wait: 2m, max_detour: 3m }, times)
+  for id in 1..=riders { depot.add_rider(rider(id), minute(0)) }
+  depot
+}
+
+fn add_packed(edit depot: Depot, contents: Order, at: Int = 0) {
+  depot.add_order(contents, minute(at))
+  depot.bag_packed(contents.id, contents.load, minute(at))
+}
+
+// Even if it leaves at minute 0, this order is late or thaws, by a second.
+fn just_missed(id: Int) -> Order {
+  each(
+    Order { ..order(id, block: 1, due: 0), promised_by: minute(4) - 1s },
+    frozen(order(id, block: 1, due: 60), 4m - 1s),
+  )
+}
+
+test "an order that's late or thawing anyway isn't held past the longest wait" {
+  var depot = depot_with(riders: each(1, 2))
+  depot.add_order(order(1, block: 1, due: 60), minute(7))
+  add_packed(edit depot, just_missed(2))
+  expect depot.decide(minute(0)).leaving.map(describe) == ["r1 leaves 0: #2 at 4"]
+}
+
+test "an order that's on time isn't held past the longest wait" {
+  var depot = depot_with(riders: 2)
+  depot.add_order(order(1, block: 1, due: 60), minute(7))
+  add_packed(edit depot, order(2, block: 1, due: each(4, 60)))
+  expect depot.decide(minute(0)).leaving.map(describe) == ["r1 leaves 0: #2 at 4"]
+}
+
+test "an order waits for an earlier one up to the longest wait, counted from its packing" {
+  contents = each(order(2, block: 1, due: 60), order(2, block: 1, due: 0))
+  extra = each(0s, 1us)
+  var depot = depot_with(riders: 2)
+  depot.add_order(order(1, block: 1, due: 60), minute(2) + extra)
+  add_packed(edit depot, contents)
+  expect depot.decide(minute(each(0, 1))).leaving.size == if extra == 0s { 0 } else { 1 }
+}
+
+test "a long wait isn't planned for an order that's still being packed" {
+  var depot = depot_with(riders: 1)
+  depot.add_order(order(1, block: 1, due: 60), minute(7))
+  depot.add_order(frozen(order(2, block: 1, due: 60), 3m), minute(1))
+  expect depot.decide(minute(0)).planned.map(describe)
+    == ["r1 leaves 1: #2 at 5", "r1 leaves 10: #1 at 14"]
+}
+
+test "an order shares a long wait if going first would make the other late" {
+  var depot = depot_with(riders: 1)
+  depot.add_order(order(1, block: 1, due: 11), minute(7))
+  add_packed(edit depot, just_missed(2))
+  expect depot.decide(minute(0)).planned.map(describe) == ["r1 leaves 7: #1 at 11, #2 at 12"]
+}
+
+test "a second rider takes an order that can't go ahead of the first one's" {
+  var depot = depot_with(riders: 2)
+  depot.add_order(order(1, block: 1, due: 11), minute(7))
+  add_packed(edit depot, just_missed(2))
+  decision = depot.decide(minute(0))
+  expect decision.leaving.map(describe) == ["r2 leaves 0: #2 at 4"]
+  expect decision.planned.map(describe) == ["r1 leaves 7: #1 at 11"]
+}
