@@ -1,11 +1,17 @@
 # Notes
 
 ## Open questions
+- **May a rider be kept past `MaxWait` for a newer order?** The rule used to name only an earlier one,
+  but the planner has always done it for any order that would otherwise be late or thaw. We kept that,
+  since a promise matters more than a wait. An order that's late anyway no longer keeps a rider.
+- **Should `MaxWait` also limit how long a bag waits for a rider who's away?** We say no. A late order
+  may share that rider's next trip while another rider is idle, if that costs less time in all.
 - **How far must we look before saying that an older late order "would make another late"?** We put
   back the trips that save nothing, and seek a new place, with any rider, for the orders on a trip that
   would suffer. We don't reshuffle other on-time orders to make room, so a way may exist that we miss.
 - **Should a rider wait for an unpacked late bag while an older late order could go?** The rule on
-  turns is about leaving, so we say that they may. The older order takes its turn when the wait ends.
+  turns is about leaving, so we say that they may, within rule 10. The older order takes its turn
+  when the wait ends.
 
 ## Rules that must always hold
 1. My order is never made late, at normal riding speed, by another that joins its trip. If it's
@@ -20,6 +26,8 @@
    whatever else is delayed.
 9. If my order is late, it still goes out. A newer trip goes ahead of it only to keep somebody's
    promise or frozen goods, or when that rider couldn't bring mine sooner.
+10. If my bag is packed and its rider is at the depot, it isn't kept past `MaxWait` for another bag,
+    unless leaving with it now would make some order late or thaw it.
 
 ## Other rules
 - An order is one bag, which is never split. If it has more, the service reports their total when the
@@ -49,10 +57,12 @@
   order that makes no other late or thaw, or with the trip if there's none.
 - When an older order goes instead, the trips that save nothing are planned again in turn, for the
   riders concerned. Nearby orders may join it, but no rider who's leaving is held for them.
-- A late order may get later when a fresh plan is taken, or so that an older late one can go first.
-  One that's placed after it never delays it.
-- `MaxWait` counts from when the rider could first have left with a bag of that trip. A rider may
-  also be kept for an earlier order that's being packed, if another trip first would make it late.
+- A late order may get later when a fresh plan is taken, so that an older late one can go first, or
+  to end a wait that's too long. One that's placed after it never delays it.
+- `MaxWait` counts from when the rider could first have left with any bag that's planned for them. A
+  wait that would pass it ends at once, and doesn't run to the limit.
+- When a wait is ended, the first overdue bag that can go leaves, with the other packed bags of its
+  trip if they can. Its own rider takes it ahead of their other trips, or else an idle rider does.
 - A rider who's overdue is assumed to need as long again, until the service reports otherwise. If
   their return keeps being put off, late orders choose a rider as though the first estimate stood and
   they were overdue. Planned times still follow the latest estimate.

@@ -14,7 +14,7 @@ import ./src/rules { carries, honors, is_packed, is_sound }
 import ./src/shifts { Shift }
 import ./src/travel { TravelTimes }
 import ./src/trips { Rider, RiderId, Trip }
-import ./src/turns
+import ./src/waits
 
 // Why a call was refused. A refused call changes nothing.
 pub type Refusal =
@@ -244,7 +244,7 @@ fn Depot.plan(self, now: Moment) -> List<Trip> {
   claim @honors_last_plan(result, now)
 
   planner = @planner(now)
-  shifts = turns.enforced(planner, replanning.plan(planner, @roster(now), @last_plan))
+  shifts = waits.enforced(planner, replanning.plan(planner, @roster(now), @last_plan))
   shifts.flat_map(shift => shift.trips).sorted_by(trip => trip.leaves_at)
 }
 

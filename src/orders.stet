@@ -27,6 +27,8 @@ pub data Bag {
 // Nobody waits for a slow bag, since there's no telling when it will come.
 pub fn Bag.is_slow(self, now: Moment) -> Bool { not @is_packed and now >= @ready_at }
 
+pub fn Bag.is_ready(self, now: Moment) -> Bool { @is_packed and @ready_at <= now }
+
 pub fn Bag.thaws_at(self) -> Moment? { @order.stays_frozen_for.map(time => @ready_at + time) }
 
 // The latest arrival that's both on time and still frozen.

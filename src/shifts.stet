@@ -34,6 +34,10 @@ pub fn Shift.free_for(self, slot: Size) -> Moment {
   if slot == 0 { @free_at } else { @trips[slot - 1].back_at }
 }
 
+pub fn Shift.is_at_depot(self, now: Moment) -> Bool { not @is_away and @free_at <= now }
+
+pub fn Shift.is_idle(self, now: Moment) -> Bool { @is_at_depot(now) and @trips.is_empty() }
+
 // Says whether there's a trip at `slot` that leaves now. No plan has a slow bag, so it's packed.
 pub fn Shift.leaves_now(self, slot: Size, now: Moment) -> Bool {
   slot == 0 and not @is_away and @trips.first() is some(trip) and trip.leaves_at <= now
@@ -62,7 +66,11 @@ pub fn Shift.without(self, id: OrderId, now: Moment, times: TravelTimes) -> Shif
     if is_sound_shift(self, line, times) { is_sound_shift(result, line, times) }
   }
 
-  @with_routes(@trips.map(trip => trip.bags().filter(bag => bag.order.id != id)), now, times)
+  @with_routes(@routes_without([id]), now, times)
+}
+
+pub fn Shift.routes_without(self, ids: [OrderId]) -> List<List<Bag>> {
+  @trips.map(trip => trip.bags().filter(bag => not ids.has(bag.order.id)))
 }
 
 // Returns the shift with `trip` in place of `trips[start..end]`, and the later trips held until

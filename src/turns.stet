@@ -92,7 +92,7 @@ fn passed_by(planner: Planner, all: [Shift], trip: Trip) -> List<Passed> {
   for id, bag in planner.line {
     if trip.stops.any(stop => stop.bag.order.id == id) { break }
     is_on_saving_trip = could_gain.get(id) else continue
-    if bag.is_packed and bag.ready_at <= planner.now and trip.rider.can_carry([bag]) {
+    if bag.is_ready(planner.now) and trip.rider.can_carry([bag]) {
       older.push(Passed { bag, is_on_saving_trip })
     }
   }

@@ -3,6 +3,7 @@
 
 import random
 import ./assurances { Outlook }
+import ./holding { Forecourt, Standing }
 import ./passing { Departure }
 import /bundler { Decision, Depot }
 import /src/flags { Concern, Flag }
@@ -195,7 +196,18 @@ fn Day.decide(edit self) -> Decision {
     }
   }
 
+  expect @forecourt().wrongly_held() == []
   decision
+}
+
+fn Day.forecourt(self) -> Forecourt {
+  riders = @capacities.filter((id, _) => not @back_at.has(id)).map((id, capacity) => Standing {
+    rider: Rider { id, capacity },
+    since: @at_depot_since[id],
+    trips: @last_plan.filter(trip => trip.rider.id == id),
+  })
+
+  Forecourt { riders, now: @now, times: @times, max_wait: @max_wait }
 }
 
 fn Day.outlook(self, rider: Rider) -> Outlook {

@@ -1,10 +1,11 @@
 // How long a rider who could leave is kept for a bag that's being packed.
 
 import /bundler { Depot }
-import /src/orders { Order }
+import /src/orders { Order, OrderId }
 import /src/planner { Settings }
-import /src/samples { describe, frozen, minute, order, rider }
+import /src/samples { describe, frozen, load, minute, order, rider }
 import /src/travel { TravelTimes }
+import /src/trips { RiderId }
 
 // The longest wait is 2 minutes, and block 1 is 4 minutes from the depot.
 fn depot_with(riders: Int) -> Depot {
@@ -72,4 +73,38 @@ test "a second rider takes an order that can't go ahead of the first one's" {
   decision = depot.decide(minute(0))
   expect decision.leaving.map(describe) == ["r2 leaves 0: #2 at 4"]
   expect decision.planned.map(describe) == ["r1 leaves 7: #1 at 11"]
+}
+
+test "a rider isn't kept past the longest wait for a bag that's late anyway" {
+  var depot = depot_with(riders: 1)
+  add_packed(edit depot, order(1, block: 1, due: 60))
+  depot.add_order(order(2, block: 1, due: 5), minute(3))
+  expect depot.decide(minute(0)).leaving.map(describe) == ["r1 leaves 0: #1 at 4"]
+}
+
+test "a rider is kept past the longest wait for a newer order that would otherwise be late" {
+  var depot = depot_with(riders: 1)
+  add_packed(edit depot, order(1, block: 1, due: 60))
+  depot.add_order(order(2, block: 1, due: 7), minute(3))
+  expect depot.decide(minute(0)).planned.map(describe)
+    == ["r1 leaves 3: #2 at 7", "r1 leaves 12: #1 at 16"]
+}
+
+test "a rider who's back early doesn't wait for the bag that they were to be back for" {
+  var depot = depot_with(riders: 1)
+  add_packed(edit depot, order(1, block: 1, due: 60))
+  expect depot.decide(minute(0)).leaving.size == 1
+  add_packed(edit depot, order(2, block: 1, due: 60))
+  depot.add_order(order(3, block: 1, due: 60), minute(10))
+  depot.add_order(order(4, block: 1, due: 34, kilos: 10), minute(29))
+  expect depot.decide(minute(1)).planned.map(describe)
+    == ["r1 leaves 10: #2 at 14, #3 at 15", "r1 leaves 29: #4 at 33"]
+
+  // A fresh plan would give order 4's place to order 5, so the last one is carried forward.
+  depot.add_order(order(5, block: 1, due: 34, kilos: 10), minute(29))
+  depot.bag_expected(OrderId(4), minute(30))
+  depot.rider_returned(RiderId(1), minute(7))
+  decision = depot.decide(minute(7))
+  expect decision.leaving.map(describe) == ["r1 leaves 7: #2 at 11"]
+  expect decision.planned.map(describe)[..2] == ["r1 leaves 16: #3 at 20", "r1 leaves 30: #4 at 34"]
 }
