@@ -94,6 +94,8 @@ These hold for every call that returns. src/rules.stet defines their terms.
   The same goes for staying frozen. The retiming, and which bags lose their place in it, is only tested.
 - No trip is over its rider's weight limit or bag space, going by the loads that the depot has on
   record. Adding an order or a rider, or packing a bag, records the numbers that were given.
+- Every plan could be ridden. No trip is empty, has a slow bag, or leaves in the past or before its
+  rider and bags are expected. Its time of return is right, and a rider's trips never overlap.
 - An order that has left stays with its rider, can't be added again, and is on no later decision's trips.
 - A rider who's told to leave was on record as being at the depot, with every bag packed.
 - `Decide` takes an order out of the line only by sending it, and a refused call changes nothing.

@@ -6,14 +6,18 @@
 must only panic explicitly
 
 import ./src/flags { Flag }
+import ./src/lemmas
 import ./src/orders { Bag, Load, Order, OrderId }
 import ./src/planner { Planner, Settings }
 import ./src/replanning
 import ./src/retiming { LastPlan }
-import ./src/rules { carries, honors, is_packed, is_sound }
+import ./src/rules {
+  carries, has_each_rider_once, honors, is_packed, is_sound, lets_nobody_down, never_overlap,
+  takes_no_negative_time,
+}
 import ./src/shifts { Shift }
 import ./src/travel { TravelTimes }
-import ./src/trips { Rider, RiderId, Trip }
+import ./src/trips { Rider, RiderId, Stop, Trip }
 import ./src/waits
 
 // Why a call was refused. A refused call changes nothing.
@@ -58,6 +62,7 @@ pub type Depot {
   last_plan: List<Trip> = [],
 }
   claim every id, bag in @waiting { bag.order.id == id }
+  claim takes_no_negative_time(@times)
   claim every method {
     if fails { identical(self, old self) }
   }
@@ -175,7 +180,9 @@ fn Depot.away_rider(self, id: RiderId) -> OnDuty fails Refusal {
 
 // Plans every waiting order, and sends off the riders who should leave now.
 export fn Depot.decide(edit self, now: Moment) -> Decision {
-  claim every trip in result.leaving + result.planned { (old self).is_true_to_reports(trip) }
+  // The plan could be ridden, going by what's been reported.
+  claim every trip in result.leaving + result.planned { (old self).is_true_to_reports(trip, now) }
+  claim never_overlap(result.leaving + result.planned)
 
   // If an order's last trip, retimed, would bring it on time or frozen, so does this decision.
   claim (old self).honors_last_plan(result.leaving + result.planned, now)
@@ -187,7 +194,7 @@ export fn Depot.decide(edit self, now: Moment) -> Decision {
 
   // Whoever leaves was at the depot, and is now away with packed bags that are theirs for good.
   claim every trip in result.leaving { (old @riders).get(trip.rider.id)?.is_away == false }
-  claim every trip in result.leaving { is_packed(trip) }
+  claim every trip in result.leaving { is_packed(trip) and trip.leaves_at == now }
   claim every trip in result.leaving { @has_sent(trip) }
 
   // An order only drops out of the line by leaving.
@@ -200,7 +207,7 @@ export fn Depot.decide(edit self, now: Moment) -> Decision {
   for at, trip in trips {
     invariant every done in trips[..at] { decision.leaving.has(done) or decision.planned.has(done) }
     invariant every left in decision.leaving { @has_sent(left) }
-    invariant every left in decision.leaving { is_packed(left) }
+    invariant every left in decision.leaving { is_packed(left) and left.leaves_at == now }
     invariant every left in decision.leaving { (old @riders).get(left.rider.id)?.is_away == false }
     invariant every id, duty in @riders { duty.is_away or (old @riders).get(id) == duty }
 
@@ -212,6 +219,7 @@ export fn Depot.decide(edit self, now: Moment) -> Decision {
     }
   }
 
+  prove every trip in decision.leaving + decision.planned { trips.has(trip) }
   prove every trip in trips { (decision.leaving + decision.planned).has(trip) }
   @last_plan = decision.planned
   decision.flags = @flags_for(decision, now)
@@ -240,11 +248,28 @@ fn Depot.flags_for(self, decision: Decision, now: Moment) -> List<Flag> {
 }
 
 fn Depot.plan(self, now: Moment) -> List<Trip> {
-  claim every trip in result { @is_true_to_reports(trip) }
+  claim every trip in result { @is_true_to_reports(trip, now) }
+  claim never_overlap(result)
   claim @honors_last_plan(result, now)
 
   planner = @planner(now)
   shifts = waits.enforced(planner, replanning.plan(planner, @roster(now), @last_plan))
+  proof lemmas.shifts_never_overlap(shifts, @waiting, now, @times)
+  prove lets_nobody_down(LastPlan.of(@last_plan).retimed(planner, @roster(now)), shifts)
+  by_departure(shifts)
+}
+
+fn by_departure(shifts: [Shift]) -> List<Trip> {
+  claim every trip in result {
+    any shift in shifts { shift.trips.has(trip) }
+  }
+
+  claim every shift in shifts {
+    every was: Stop {
+      if honors(shift.trips, was) { honors(result, was) }
+    }
+  }
+
   shifts.flat_map(shift => shift.trips).sorted_by(trip => trip.leaves_at)
 }
 
@@ -260,16 +285,27 @@ spec fn Depot.honors_last_plan(self, trips: [Trip], now: Moment) -> Bool {
   }
 }
 
-spec fn Depot.is_true_to_reports(self, trip: Trip) -> Bool {
-  is_sound(trip, @waiting, @times) and @riders.get(trip.rider.id)?.capacity == trip.rider.capacity
+spec fn Depot.is_true_to_reports(self, trip: Trip, now: Moment) -> Bool {
+  is_sound(trip, @waiting, now, @times)
+    and @riders.get(trip.rider.id) is some(duty)
+    and trip.rider.capacity == duty.capacity
+    and trip.leaves_at >= duty.free_at
+}
+
+// The shift's rider is as reported, and is assumed to need as long again if they're overdue.
+spec fn Depot.is_on_duty(self, shift: Shift, now: Moment) -> Bool {
+  @riders.get(shift.rider.id) is some(duty)
+    and shift.rider.capacity == duty.capacity
+    and shift.is_away == duty.is_away
+    and shift.free_at
+      == if duty.is_away { max(duty.free_at, now + (now - duty.free_at)) } else { duty.free_at }
 }
 
 // Returns an empty shift for each rider, in the order that settles ties. The smaller of two riders
 // comes first, which keeps the other free for a heavy order.
 fn Depot.roster(self, now: Moment) -> List<Shift> {
-  claim every shift in result {
-    shift.trips.is_empty() and @riders.get(shift.rider.id)?.capacity == shift.rider.capacity
-  }
+  claim every shift in result { shift.trips.is_empty() and @is_on_duty(shift, now) }
+  claim has_each_rider_once(result)
 
   @riders.entry_list()
     .sorted_by(entry => (entry.value.is_away, entry.value.capacity.grams, entry.value.free_at))
@@ -302,6 +338,7 @@ fn Depot.can_leave(self, trip: Trip, now: Moment) -> Bool {
 
 spec fn Depot.has_sent(self, trip: Trip) -> Bool {
   @riders.get(trip.rider.id)?.is_away == true
+    and @riders.get(trip.rider.id)?.free_at == trip.back_at
     and every stop in trip.stops { @sent.get(stop.bag.order.id) == trip.rider.id }
 }
 

@@ -4,7 +4,10 @@
 // none of those before it late, either on the trip that it joins or on that rider's later trips.
 
 import ./orders { Bag, OrderId }
-import ./rules { harms_no_trip, harms_nobody, is_sound, is_sound_shift }
+import ./rules {
+  harms_no_trip, harms_nobody, has_same_riders, is_expected, is_same_rider, is_sound,
+  is_sound_shift,
+}
 import ./shifts { Shift }
 import ./travel { TravelTimes, depot_block }
 import ./trips { Trip }
@@ -27,17 +30,27 @@ pub data Planner {
   keeps_departures: Bool = false,
 }
 
+pub spec fn Planner.expects(self, bag: Bag) -> Bool { is_expected(bag, @line, @now) }
+
+pub spec fn Planner.is_sound(self, shift: Shift) -> Bool {
+  is_sound_shift(shift, @line, @now, @times)
+}
+
+pub spec fn Planner.is_sound_plan(self, shifts: [Shift]) -> Bool {
+  every shift in shifts { @is_sound(shift) }
+}
+
 // A place for a bag: on `trip`, which would be at `slot` in a shift.
 data Offer { shift: Size, slot: Size, is_new_trip: Bool, trip: Trip, rank: Rank }
 
 // Puts the bag on a trip, unless it's too much for every rider.
 pub fn Planner.place(self, edit shifts: [Shift], bag: Bag) {
-  proved require @line.get(bag.order.id) == bag
-  proved require every shift in shifts { is_sound_shift(shift, @line, @times) }
+  proved require @expects(bag)
+  proved require @is_sound_plan(shifts)
 
   claim every at, was in old shifts { harms_no_trip(was.trips, shifts[at].trips) }
-  claim every at, was in old shifts { shifts[at].rider == was.rider }
-  claim every shift in shifts { is_sound_shift(shift, @line, @times) }
+  claim has_same_riders(old shifts, shifts)
+  claim @is_sound_plan(shifts)
 
   // A new trip at the end of a shift delays nobody, so some offer is taken if there are any.
   for offer in @best_offers_first(shifts, bag) {
@@ -50,12 +63,12 @@ pub fn Planner.place(self, edit shifts: [Shift], bag: Bag) {
 
 // Returns the shift with the offer's trip in it, unless that would make a later trip late.
 fn Planner.accept(self, offer: Offer, shift: Shift) -> Shift? {
-  proved require @is_fair(offer, shift), is_sound_shift(shift, @line, @times)
+  proved require @is_fair(offer, shift), @is_sound(shift)
 
   claim if result is some(changed) {
-    changed.rider == shift.rider
+    is_same_rider(shift, changed)
       and harms_no_trip(shift.trips, changed.trips)
-      and is_sound_shift(changed, @line, @times)
+      and @is_sound(changed)
   }
 
   end = if offer.is_new_trip { offer.slot } else { offer.slot + 1 }
@@ -63,8 +76,8 @@ fn Planner.accept(self, offer: Offer, shift: Shift) -> Shift? {
 }
 
 fn Planner.best_offers_first(self, shifts: [Shift], bag: Bag) -> List<Offer> {
-  proved require @line.get(bag.order.id) == bag
-  proved require every shift in shifts { is_sound_shift(shift, @line, @times) }
+  proved require @expects(bag)
+  proved require @is_sound_plan(shifts)
 
   claim every offer in result {
     offer.shift < shifts.size and @is_fair(offer, shifts[offer.shift])
@@ -90,16 +103,16 @@ pub fn Planner.best_case(self, shifts: [Shift], bag: Bag) -> Moment {
 
 spec fn Planner.is_fair(self, offer: Offer, shift: Shift) -> Bool {
   offer.trip.rider == shift.rider
-    and is_sound(offer.trip, @line, @times)
-    and if offer.is_new_trip {
-      offer.slot <= shift.trips.size
-    } else {
+    and is_sound(offer.trip, @line, @now, @times)
+    and offer.slot <= shift.trips.size
+    and offer.trip.leaves_at >= shift.free_for(offer.slot)
+    and if not offer.is_new_trip {
       offer.slot < shift.trips.size and harms_nobody(shift.trips[offer.slot], offer.trip)
     }
 }
 
 fn Planner.joins(self, index: Size, shift: Shift, bag: Bag) -> List<Offer> {
-  proved require @line.get(bag.order.id) == bag, is_sound_shift(shift, @line, @times)
+  proved require @expects(bag), @is_sound(shift)
 
   claim every offer in result { offer.shift == index and @is_fair(offer, shift) }
 
@@ -126,7 +139,7 @@ fn Planner.joins(self, index: Size, shift: Shift, bag: Bag) -> List<Offer> {
 }
 
 fn Planner.new_trips(self, index: Size, shift: Shift, bag: Bag) -> List<Offer> {
-  proved require @line.get(bag.order.id) == bag
+  proved require @expects(bag)
 
   claim every offer in result { offer.shift == index and @is_fair(offer, shift) }
 

@@ -8,7 +8,7 @@
 import ./orders { Bag, OrderId }
 import ./planner { Planner }
 import ./retiming { LastPlan }
-import ./rules { is_sound_shift, lets_nobody_down }
+import ./rules { has_same_riders, lets_nobody_down }
 import ./shifts { Shift }
 import ./travel { depot_block }
 import ./trips { Stop, Trip }
@@ -18,8 +18,8 @@ pub fn plan(planner: Planner, roster: [Shift], last: [Trip]) -> List<Shift> {
   proved require every id, bag in planner.line { bag.order.id == id }
   proved require every shift in roster { shift.trips.is_empty() }
 
-  claim result.map(shift => shift.rider) == roster.map(shift => shift.rider)
-  claim every shift in result { is_sound_shift(shift, planner.line, planner.times) }
+  claim has_same_riders(roster, result)
+  claim planner.is_sound_plan(result)
   claim lets_nobody_down(LastPlan.of(last).retimed(planner, roster), result)
 
   last_plan = LastPlan.of(last)
@@ -36,10 +36,10 @@ pub fn plan(planner: Planner, roster: [Shift], last: [Trip]) -> List<Shift> {
 // do, or they'd pass it for as long as its rider was away.
 fn reconsidered(planner: Planner, last: LastPlan, retimed: [Shift], fresh: [Shift]) -> List<Shift> {
   proved require every id, bag in planner.line { bag.order.id == id }
-  proved require every shift in retimed { is_sound_shift(shift, planner.line, planner.times) }
+  proved require planner.is_sound_plan(retimed)
 
-  claim result.map(shift => shift.rider) == retimed.map(shift => shift.rider)
-  claim every shift in result { is_sound_shift(shift, planner.line, planner.times) }
+  claim has_same_riders(retimed, result)
+  claim planner.is_sound_plan(result)
   claim lets_nobody_down(retimed, result)
 
   stops = stops_by_order(retimed)
@@ -58,11 +58,11 @@ fn reconsidered(planner: Planner, last: LastPlan, retimed: [Shift], fresh: [Shif
 }
 
 fn placed_again(planner: Planner, shifts: [Shift], bag: Bag) -> List<Shift> {
-  proved require planner.line.get(bag.order.id) == bag
-  proved require every shift in shifts { is_sound_shift(shift, planner.line, planner.times) }
+  proved require planner.expects(bag)
+  proved require planner.is_sound_plan(shifts)
 
-  claim result.map(shift => shift.rider) == shifts.map(shift => shift.rider)
-  claim every shift in result { is_sound_shift(shift, planner.line, planner.times) }
+  claim has_same_riders(shifts, result)
+  claim planner.is_sound_plan(result)
 
   var all = copy shifts
   for edit shift in all {
@@ -90,10 +90,10 @@ fn likely_arrival(bag: Bag, all: [Shift]) -> Moment {
 // Returns the shifts with the rest of the line added, apart from its slow bags.
 pub fn completed(planner: Planner, begun: [Shift]) -> List<Shift> {
   proved require every id, bag in planner.line { bag.order.id == id }
-  proved require every shift in begun { is_sound_shift(shift, planner.line, planner.times) }
+  proved require planner.is_sound_plan(begun)
 
-  claim result.map(shift => shift.rider) == begun.map(shift => shift.rider)
-  claim every shift in result { is_sound_shift(shift, planner.line, planner.times) }
+  claim has_same_riders(begun, result)
+  claim planner.is_sound_plan(result)
   claim lets_nobody_down(begun, result)
 
   placed = Set.of(begun.flat_map(shift => shift.stops()).map(stop => stop.bag.order.id))

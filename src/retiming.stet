@@ -6,7 +6,7 @@
 
 import ./orders { Bag, OrderId }
 import ./planner { Planner }
-import ./rules { is_as_reported, is_sound_shift }
+import ./rules { are_expected, has_same_riders, is_same_rider }
 import ./shifts { Shift }
 import ./trips { Stop, Trip }
 
@@ -21,8 +21,8 @@ pub fn LastPlan.of(trips: [Trip]) -> LastPlan {
 pub fn LastPlan.retimed(self, planner: Planner, roster: [Shift]) -> List<Shift> {
   proved require every id, bag in planner.line { bag.order.id == id }
 
-  claim result.map(shift => shift.rider) == roster.map(shift => shift.rider)
-  claim every shift in result { is_sound_shift(shift, planner.line, planner.times) }
+  claim has_same_riders(roster, result)
+  claim planner.is_sound_plan(result)
 
   roster.map(empty => @retimed_shift(planner, empty))
 }
@@ -30,7 +30,7 @@ pub fn LastPlan.retimed(self, planner: Planner, roster: [Shift]) -> List<Shift> 
 fn LastPlan.retimed_shift(self, planner: Planner, empty: Shift) -> Shift {
   proved require every id, bag in planner.line { bag.order.id == id }
 
-  claim result.rider == empty.rider and is_sound_shift(result, planner.line, planner.times)
+  claim is_same_rider(empty, result) and planner.is_sound(result)
 
   routes = @trips
     .filter(trip => trip.rider.id == empty.rider.id)
@@ -53,7 +53,7 @@ fn LastPlan.stop_of(self, bag: Bag) -> Stop {
 fn LastPlan.bags_that_fit(self, planner: Planner, trip: Trip) -> List<Bag> {
   proved require every id, bag in planner.line { bag.order.id == id }
 
-  claim is_as_reported(result, planner.line)
+  claim are_expected(result, planner.line, planner.now)
 
   var bags = trip.stops.filter_map(stop => planner.line.get(stop.bag.order.id))
   bags.retain(bag => not bag.is_slow(planner.now))

@@ -25,6 +25,26 @@ pub spec fn is_at_normal_speed(leaves_at: Moment, stops: [Stop], times: TravelTi
   }
 }
 
+// The rider rides straight back after the last handover.
+pub spec fn is_back_at_normal_speed(trip: Trip, times: TravelTimes) -> Bool {
+  trip.stops.last() is some(last)
+    and trip.back_at == last.arrives_at + times.handover + ride(times, last.bag.order.block, 0)
+}
+
+pub spec fn takes_no_negative_time(times: TravelTimes) -> Bool {
+  times.handover >= 0s and every row in times.rides {
+    every time in row { time >= 0s }
+  }
+}
+
+// A rider could ride the trip as it's written, if they were at the depot when it leaves.
+pub spec fn can_be_ridden(trip: Trip, times: TravelTimes) -> Bool {
+  is_within_limits(trip)
+    and is_at_normal_speed(trip.leaves_at, trip.stops, times)
+    and is_back_at_normal_speed(trip, times)
+    and every stop in trip.stops { stop.bag.ready_at <= trip.leaves_at }
+}
+
 spec fn ride(times: TravelTimes, from: Block, to: Block) -> Duration {
   times.rides.get(from)?.get(to) else 0s
 }
@@ -77,19 +97,63 @@ pub spec fn lets_nobody_down(before: [Shift], after: [Shift]) -> Bool {
   }
 }
 
-// The trip fits its rider and is timed right, and its bags are as they were last reported.
-pub spec fn is_sound(trip: Trip, line: Map<OrderId, Bag>, times: TravelTimes) -> Bool {
-  is_within_limits(trip)
-    and is_at_normal_speed(trip.leaves_at, trip.stops, times)
-    and every stop in trip.stops { line.get(stop.bag.order.id) == stop.bag }
+pub spec fn is_overdue(bag: Bag, now: Moment) -> Bool { not bag.is_packed and bag.ready_at <= now }
+
+// The bag is as it was last reported, and is either packed or still expected.
+pub spec fn is_expected(bag: Bag, line: Map<OrderId, Bag>, now: Moment) -> Bool {
+  line.get(bag.order.id) == bag and not is_overdue(bag, now)
 }
 
-pub spec fn is_as_reported(bags: [Bag], line: Map<OrderId, Bag>) -> Bool {
-  every bag in bags { line.get(bag.order.id) == bag }
+pub spec fn are_expected(bags: [Bag], line: Map<OrderId, Bag>, now: Moment) -> Bool {
+  every bag in bags { is_expected(bag, line, now) }
 }
 
-pub spec fn is_sound_shift(shift: Shift, line: Map<OrderId, Bag>, times: TravelTimes) -> Bool {
-  every trip in shift.trips { trip.rider == shift.rider and is_sound(trip, line, times) }
+pub spec fn is_sound(trip: Trip, line: Map<OrderId, Bag>, now: Moment, times: TravelTimes) -> Bool {
+  can_be_ridden(trip, times)
+    and trip.leaves_at >= now
+    and every stop in trip.stops { is_expected(stop.bag, line, now) }
+}
+
+// Each trip leaves once its rider is back from the one before.
+pub spec fn are_in_sequence(trips: [Trip], free_at: Moment) -> Bool {
+  every at, trip in trips {
+    trip.leaves_at >= if at == 0 { free_at } else { trips[at - 1].back_at }
+  }
+}
+
+pub spec fn is_sound_shift(
+  shift: Shift,
+  line: Map<OrderId, Bag>,
+  now: Moment,
+  times: TravelTimes,
+) -> Bool {
+  are_in_sequence(shift.trips, shift.free_at) and every trip in shift.trips {
+    trip.rider == shift.rider and is_sound(trip, line, now, times)
+  }
+}
+
+// No rider is on two trips at once.
+pub spec fn never_overlap(trips: [Trip]) -> Bool {
+  every one in trips {
+    every other in trips {
+      if one.rider.id == other.rider.id and one != other {
+        one.back_at <= other.leaves_at or other.back_at <= one.leaves_at
+      }
+    }
+  }
+}
+
+// The shifts differ only in their trips.
+pub spec fn is_same_rider(one: Shift, other: Shift) -> Bool {
+  one.rider == other.rider and one.is_away == other.is_away and one.free_at == other.free_at
+}
+
+pub spec fn has_same_riders(before: [Shift], after: [Shift]) -> Bool {
+  after.size == before.size and every at in 0..before.size { is_same_rider(before[at], after[at]) }
+}
+
+pub spec fn has_each_rider_once(shifts: [Shift]) -> Bool {
+  shifts.all_distinct(shift => shift.rider.id)
 }
 
 pub spec fn carries(trip: Trip, id: OrderId) -> Bool {

@@ -1,7 +1,7 @@
 // The trips that are planned for one rider.
 
 import ./orders { Bag, OrderId }
-import ./rules { harms_no_trip, is_as_reported, is_sound, is_sound_shift }
+import ./rules { are_expected, harms_no_trip, is_same_rider, is_sound, is_sound_shift }
 import ./travel { TravelTimes }
 import ./trips { Rider, Stop, Trip }
 
@@ -45,9 +45,11 @@ pub fn Shift.leaves_now(self, slot: Size, now: Moment) -> Bool {
 
 // Returns the shift with a trip for each list of bags, which leaves as soon as it can.
 pub fn Shift.with_routes(self, routes: [List<Bag>], now: Moment, times: TravelTimes) -> Shift {
-  claim result.rider == @rider
+  claim is_same_rider(self, result) and result.trips.size <= routes.size
   claim every line: Map<OrderId, Bag> {
-    if every bags in routes { is_as_reported(bags, line) } { is_sound_shift(result, line, times) }
+    if every bags in routes { are_expected(bags, line, now) } {
+      is_sound_shift(result, line, now, times)
+    }
   }
 
   var shift = Shift { rider: @rider, is_away: @is_away, free_at: @free_at, doubt: @doubt }
@@ -61,9 +63,9 @@ pub fn Shift.with_routes(self, routes: [List<Bag>], now: Moment, times: TravelTi
 }
 
 pub fn Shift.without(self, id: OrderId, now: Moment, times: TravelTimes) -> Shift {
-  claim result.rider == @rider
+  claim is_same_rider(self, result)
   claim every line: Map<OrderId, Bag> {
-    if is_sound_shift(self, line, times) { is_sound_shift(result, line, times) }
+    if is_sound_shift(self, line, now, times) { is_sound_shift(result, line, now, times) }
   }
 
   @with_routes(@routes_without([id]), now, times)
@@ -79,22 +81,31 @@ pub fn Shift.with_trip(self, trip: Trip, start: Size, end: Size, times: TravelTi
   require start <= end <= @trips.size
 
   claim if result is some(shift) {
-    shift.rider == @rider
+    is_same_rider(self, shift)
       and if harms_no_trip(@trips[start..end], [trip]) { harms_no_trip(@trips, shift.trips) }
   }
 
   claim every line: Map<OrderId, Bag> {
-    if result is some(shift)
-        and is_sound_shift(self, line, times)
-        and trip.rider == @rider
-        and is_sound(trip, line, times) {
-      is_sound_shift(shift, line, times)
+    every now: Moment {
+      if result is some(shift)
+          and is_sound_shift(self, line, now, times)
+          and trip.rider == @rider
+          and trip.leaves_at >= @free_for(start)
+          and is_sound(trip, line, now, times) {
+        is_sound_shift(shift, line, now, times)
+      }
     }
   }
 
   var trips = copy @trips[..start], back_at = trip.back_at
   trips.push(trip)
-  for later in @trips[end..] {
+  for at, later in @trips[end..] {
+    invariant trips.size == start + 1 + at and back_at == trips[start + at].back_at
+    invariant trips[..start] == @trips[..start] and trips[start] == trip
+    invariant every done in start + 1..trips.size {
+      trips[done].leaves_at >= trips[done - 1].back_at
+    }
+
     held = try later.held_until(back_at, times)
     back_at = held.back_at
     trips.push(held)

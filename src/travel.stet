@@ -1,5 +1,7 @@
 // How long it takes to get around the neighborhood, at normal riding speed.
 
+import ./rules { takes_no_negative_time }
+
 // Blocks are numbered from 0.
 pub type Block = u32
 
@@ -14,6 +16,8 @@ pub data TravelTimes {
 }
 
 pub fn TravelTimes.is_valid(self) -> Bool {
+  claim if result { takes_no_negative_time(self) }
+
   @has(depot_block)
     and @handover >= 0s
     and @rides.all(row => row.size == @rides.size and row.all(ride => ride >= 0s))

@@ -1,7 +1,7 @@
 // One trip from the depot and back, and the rules for changing it.
 
 import ./orders { Bag, Load }
-import ./rules { harms_nobody, is_as_good, is_at_normal_speed, is_within_limits }
+import ./rules { can_be_ridden, harms_nobody, is_as_good }
 import ./travel { TravelTimes, depot_block }
 
 pub type RiderId = distinct Int
@@ -24,8 +24,8 @@ pub fn Trip.of(rider: Rider, bags: [Bag], free_at: Moment, times: TravelTimes) -
   claim if result is some(trip) {
     trip.rider == rider
       and trip.stops.map(stop => stop.bag) == bags
-      and is_within_limits(trip)
-      and is_at_normal_speed(trip.leaves_at, trip.stops, times)
+      and trip.leaves_at >= free_at
+      and (bags.is_empty() or can_be_ridden(trip, times))
   }
 
   if not rider.can_carry(bags) { return none }
@@ -63,8 +63,8 @@ pub fn Trip.joined_by(self, bag: Bag, position: Size, times: TravelTimes) -> Tri
 
   claim if result is some(trip) {
     trip.rider == @rider
-      and is_within_limits(trip)
-      and is_at_normal_speed(trip.leaves_at, trip.stops, times)
+      and trip.leaves_at >= @leaves_at
+      and can_be_ridden(trip, times)
       and every stop in trip.stops {
         stop.bag == bag or any was in @stops { was.bag == stop.bag }
       }
@@ -87,8 +87,8 @@ pub fn Trip.held_until(self, time: Moment, times: TravelTimes) -> Trip? {
 
   claim if result is some(trip) {
     trip.rider == @rider
-      and is_within_limits(trip)
-      and is_at_normal_speed(trip.leaves_at, trip.stops, times)
+      and trip.leaves_at >= max(@leaves_at, time)
+      and (@stops.is_empty() or can_be_ridden(trip, times))
       and every stop in trip.stops {
         any was in @stops { was.bag == stop.bag }
       }

@@ -7,7 +7,7 @@
 import ./orders { Bag, OrderId }
 import ./planner { Planner }
 import ./replanning { completed, is_no_worse, stops_by_order }
-import ./rules { is_sound_shift, lets_nobody_down }
+import ./rules { has_same_riders, is_same_rider, lets_nobody_down }
 import ./shifts { Shift }
 import ./travel { depot_block }
 import ./trips { Trip }
@@ -16,10 +16,10 @@ import ./trips { Trip }
 // wherever that makes no order late and thaws none.
 pub fn enforced(planner: Planner, plan: [Shift]) -> List<Shift> {
   proved require every id, bag in planner.line { bag.order.id == id }
-  proved require every shift in plan { is_sound_shift(shift, planner.line, planner.times) }
+  proved require planner.is_sound_plan(plan)
 
-  claim result.map(shift => shift.rider) == plan.map(shift => shift.rider)
-  claim every shift in result { is_sound_shift(shift, planner.line, planner.times) }
+  claim has_same_riders(plan, result)
+  claim planner.is_sound_plan(result)
   claim lets_nobody_down(plan, result)
 
   // One change may call for another. This ends, since each gets an order away that's older than
@@ -41,12 +41,12 @@ pub fn enforced(planner: Planner, plan: [Shift]) -> List<Shift> {
 fn with_older_order(planner: Planner, all: [Shift], index: Size) -> List<Shift>? {
   require index < all.size
   proved require every id, bag in planner.line { bag.order.id == id }
-  proved require every shift in all { is_sound_shift(shift, planner.line, planner.times) }
+  proved require planner.is_sound_plan(all)
 
   claim if result is some(changed) {
-    changed.map(shift => shift.rider) == all.map(shift => shift.rider)
+    has_same_riders(all, changed)
       and lets_nobody_down(all, changed)
-      and every shift in changed { is_sound_shift(shift, planner.line, planner.times) }
+      and planner.is_sound_plan(changed)
   }
 
   if not all[index].leaves_now(0, planner.now) { return none }
@@ -72,7 +72,7 @@ data Passed { bag: Bag, is_on_saving_trip: Bool }
 fn passed_by(planner: Planner, all: [Shift], trip: Trip) -> List<Passed> {
   proved require every id, bag in planner.line { bag.order.id == id }
 
-  claim every passed in result { planner.line.get(passed.bag.order.id) == passed.bag }
+  claim every passed in result { planner.expects(passed.bag) }
 
   // For each order that would gain, whether its own trip saves something.
   var could_gain = Map<OrderId, Bool>()
@@ -103,14 +103,14 @@ fn passed_by(planner: Planner, all: [Shift], trip: Trip) -> List<Passed> {
 // Returns the plan in which this rider leaves with the bag, unless that would harm another order.
 fn leaving_with(planner: Planner, all: [Shift], index: Size, bag: Bag) -> List<Shift>? {
   require index < all.size
-  proved require planner.line.get(bag.order.id) == bag
+  proved require planner.expects(bag)
   proved require every id, waiting in planner.line { waiting.order.id == id }
-  proved require every shift in all { is_sound_shift(shift, planner.line, planner.times) }
+  proved require planner.is_sound_plan(all)
 
   claim if result is some(changed) {
-    changed.map(shift => shift.rider) == all.map(shift => shift.rider)
+    has_same_riders(all, changed)
       and lets_nobody_down(all, changed)
-      and every shift in changed { is_sound_shift(shift, planner.line, planner.times) }
+      and planner.is_sound_plan(changed)
   }
 
   var cleared = all.map(shift => making_way(planner, shift, bag, takes_it: false))
@@ -130,13 +130,15 @@ fn leaving_with(planner: Planner, all: [Shift], index: Size, bag: Bag) -> List<S
 // Returns the shift with the bag as its departure if the rider takes it, and otherwise without it.
 // Of the trips that wait, this keeps only those that save something and lose nothing by the change.
 fn making_way(planner: Planner, shift: Shift, bag: Bag, takes_it: Bool) -> Shift {
-  proved require planner.line.get(bag.order.id) == bag
-  proved require is_sound_shift(shift, planner.line, planner.times)
+  proved require planner.expects(bag)
+  proved require planner.is_sound(shift)
 
-  claim result.rider == shift.rider and is_sound_shift(result, planner.line, planner.times)
+  claim is_same_rider(shift, result) and planner.is_sound(result)
 
   var kept = shift.with_routes(if takes_it { [[bag]] } else { [] }, planner.now, planner.times)
   for slot, trip in shift.trips {
+    invariant slot > 0 or takes_it or kept.trips.is_empty()
+
     if shift.leaves_now(slot, planner.now) {
       if not takes_it { kept.trips.push(trip) }
       continue
@@ -158,12 +160,11 @@ fn making_way(planner: Planner, shift: Shift, bag: Bag, takes_it: Bool) -> Shift
 // Places the orders that were on time or frozen in `all` and are missing from `cleared`. Returns
 // none if one of them can't be so again.
 fn with_saved_orders(planner: Planner, cleared: [Shift], all: [Shift]) -> List<Shift>? {
-  proved require every shift in cleared { is_sound_shift(shift, planner.line, planner.times) }
-  proved require every shift in all { is_sound_shift(shift, planner.line, planner.times) }
+  proved require planner.is_sound_plan(cleared)
+  proved require planner.is_sound_plan(all)
 
   claim if result is some(shifts) {
-    shifts.map(shift => shift.rider) == cleared.map(shift => shift.rider)
-      and every shift in shifts { is_sound_shift(shift, planner.line, planner.times) }
+    has_same_riders(cleared, shifts) and planner.is_sound_plan(shifts)
   }
 
   placed = stops_by_order(cleared)

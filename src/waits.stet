@@ -7,17 +7,17 @@
 import ./orders { Bag }
 import ./planner { Planner }
 import ./replanning { is_no_worse }
-import ./rules { is_as_reported, is_sound_shift, lets_nobody_down }
+import ./rules { are_expected, has_same_riders, lets_nobody_down }
 import ./shifts { Shift }
 import ./turns
 
 // Returns the plan with late orders in turn, and no wait that's too long and could be ended.
 pub fn enforced(planner: Planner, plan: [Shift]) -> List<Shift> {
   proved require every id, bag in planner.line { bag.order.id == id }
-  proved require every shift in plan { is_sound_shift(shift, planner.line, planner.times) }
+  proved require planner.is_sound_plan(plan)
 
-  claim result.map(shift => shift.rider) == plan.map(shift => shift.rider)
-  claim every shift in result { is_sound_shift(shift, planner.line, planner.times) }
+  claim has_same_riders(plan, result)
+  claim planner.is_sound_plan(result)
   claim lets_nobody_down(plan, result)
 
   // A new departure may be out of turn, and putting that right may start another wait. This ends,
@@ -39,12 +39,12 @@ pub fn enforced(planner: Planner, plan: [Shift]) -> List<Shift> {
 // and can go. The other packed bags of its trip go too, if they can.
 fn with_wait_ended(planner: Planner, all: [Shift], index: Size) -> List<Shift>? {
   require index < all.size
-  proved require every shift in all { is_sound_shift(shift, planner.line, planner.times) }
+  proved require planner.is_sound_plan(all)
 
   claim if result is some(changed) {
-    changed.map(shift => shift.rider) == all.map(shift => shift.rider)
+    has_same_riders(all, changed)
       and lets_nobody_down(all, changed)
-      and every shift in changed { is_sound_shift(shift, planner.line, planner.times) }
+      and planner.is_sound_plan(changed)
   }
 
   shift = all[index]
@@ -67,13 +67,13 @@ fn with_wait_ended(planner: Planner, all: [Shift], index: Size) -> List<Shift>? 
 // Returns none if either way would make an order late or thaw it.
 fn with_departure(planner: Planner, all: [Shift], index: Size, route: List<Bag>) -> List<Shift>? {
   require index < all.size
-  proved require is_as_reported(route, planner.line)
-  proved require every shift in all { is_sound_shift(shift, planner.line, planner.times) }
+  proved require are_expected(route, planner.line, planner.now)
+  proved require planner.is_sound_plan(all)
 
   claim if result is some(changed) {
-    changed.map(shift => shift.rider) == all.map(shift => shift.rider)
+    has_same_riders(all, changed)
       and lets_nobody_down(all, changed)
-      and every shift in changed { is_sound_shift(shift, planner.line, planner.times) }
+      and planner.is_sound_plan(changed)
   }
 
   shift = all[index]
