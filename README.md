@@ -96,15 +96,16 @@ These hold for every call that returns. src/rules.stet defines their terms.
   record. Adding an order or a rider, or packing a bag, records the numbers that were given.
 - Every plan could be ridden. No trip is empty, has a slow bag, or leaves in the past or before its
   rider and bags are expected. Its time of return is right, and a rider's trips never overlap.
+- A waiting order is on exactly one trip, unless its bag is slow or no rider on duty can carry it.
 - An order that has left stays with its rider, can't be added again, and is on no later decision's trips.
 - A rider who's told to leave was on record as being at the depot, with every bag packed.
 - `Decide` takes an order out of the line only by sending it, and a refused call changes nothing.
 
-**Checked on every call:** one decision never sends an order twice, every block has travel times, a
+**Checked on every call:** every block has travel times, a
 retimed trip fits its rider, and an order that's being moved is on a trip in the plans that are compared.
 Only a bug could fail these. That would close the depot, and return an error that wraps `ErrClosed`.
 
-**Only tested:** that orders get planned and riders leave at all; the choice of trips, stop order and
+**Only tested:** that riders leave at all; the choice of trips, stop order and
 waits; breaking up trips; the flags; that late orders keep their turn, with no rider left idle for it;
 how long one waits for a stuck rider; and all the Go code. The planner is greedy, so a better plan may
 exist.

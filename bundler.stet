@@ -12,8 +12,9 @@ import ./src/planner { Planner, Settings }
 import ./src/replanning
 import ./src/retiming { LastPlan }
 import ./src/rules {
-  carries, has_each_rider_once, honors, is_packed, is_sound, lets_nobody_down, never_overlap,
-  takes_no_negative_time,
+  carries, fits, has_each_order_once, is_overdue, has_no_repeats, is_planned, leaves_nobody_out,
+  places, visits, has_each_rider_once, honors, is_packed, is_sound, is_sound_shift,
+  lets_nobody_down, never_overlap, takes_no_negative_time,
 }
 import ./src/shifts { Shift }
 import ./src/travel { TravelTimes }
@@ -63,6 +64,7 @@ pub type Depot {
 }
   claim every id, bag in @waiting { bag.order.id == id }
   claim takes_no_negative_time(@times)
+  claim has_each_order_once(@last_plan)
   claim every method {
     if fails { identical(self, old self) }
   }
@@ -184,6 +186,8 @@ export fn Depot.decide(edit self, now: Moment) -> Decision {
   claim every trip in result.leaving + result.planned { (old self).is_true_to_reports(trip, now) }
   claim never_overlap(result.leaving + result.planned)
 
+  claim (old self).plans_each_order_once(result.leaving + result.planned, now)
+
   // If an order's last trip, retimed, would bring it on time or frozen, so does this decision.
   claim (old self).honors_last_plan(result.leaving + result.planned, now)
 
@@ -206,6 +210,10 @@ export fn Depot.decide(edit self, now: Moment) -> Decision {
   trips = @plan(now)
   for at, trip in trips {
     invariant every done in trips[..at] { decision.leaving.has(done) or decision.planned.has(done) }
+    invariant every id: OrderId {
+      places(decision.leaving, id) + places(decision.planned, id) == places(trips[..at], id)
+    }
+
     invariant every left in decision.leaving { @has_sent(left) }
     invariant every left in decision.leaving { is_packed(left) and left.leaves_at == now }
     invariant every left in decision.leaving { (old @riders).get(left.rider.id)?.is_away == false }
@@ -250,16 +258,31 @@ fn Depot.flags_for(self, decision: Decision, now: Moment) -> List<Flag> {
 fn Depot.plan(self, now: Moment) -> List<Trip> {
   claim every trip in result { @is_true_to_reports(trip, now) }
   claim never_overlap(result)
+  claim @plans_each_order_once(result, now)
   claim @honors_last_plan(result, now)
 
-  planner = @planner(now)
-  shifts = waits.enforced(planner, replanning.plan(planner, @roster(now), @last_plan))
+  shifts = @shifts(now)
   proof lemmas.shifts_never_overlap(shifts, @waiting, now, @times)
-  prove lets_nobody_down(LastPlan.of(@last_plan).retimed(planner, @roster(now)), shifts)
   by_departure(shifts)
 }
 
+fn Depot.shifts(self, now: Moment) -> List<Shift> {
+  claim @is_whole_roster(result, now) and has_no_repeats(result)
+  claim every shift in result { is_sound_shift(shift, @waiting, now, @times) }
+  claim leaves_nobody_out(result, @waiting, now)
+  claim lets_nobody_down(LastPlan.of(@last_plan).retimed(@planner(now), @roster(now)), result)
+
+  planner = @planner(now)
+  proposed = replanning.plan(planner, @roster(now), @last_plan)
+  shifts = waits.enforced(planner, proposed)
+  proof lemmas.nobody_drops_out(proposed, shifts)
+  shifts
+}
+
 fn by_departure(shifts: [Shift]) -> List<Trip> {
+  proved require has_no_repeats(shifts)
+
+  claim every id: OrderId { places(result, id) == Int(is_planned(shifts, id)) }
   claim every trip in result {
     any shift in shifts { shift.trips.has(trip) }
   }
@@ -268,6 +291,12 @@ fn by_departure(shifts: [Shift]) -> List<Trip> {
     every was: Stop {
       if honors(shift.trips, was) { honors(result, was) }
     }
+  }
+
+  prove every id: OrderId {
+    places(shifts.flat_map(shift => shift.trips), id) == Int(is_planned(shifts, id))
+  } by {
+    lemmas.places_add_up(shifts, id)
   }
 
   shifts.flat_map(shift => shift.trips).sorted_by(trip => trip.leaves_at)
@@ -285,11 +314,31 @@ spec fn Depot.honors_last_plan(self, trips: [Trip], now: Moment) -> Bool {
   }
 }
 
+// A waiting order is on exactly one trip, unless its bag is overdue or is too much for every rider.
+spec fn Depot.plans_each_order_once(self, trips: [Trip], now: Moment) -> Bool {
+  has_each_order_once(trips) and every id, bag in @waiting {
+    is_overdue(bag, now) or not @has_rider_for(bag) or places(trips, id) == 1
+  }
+}
+
+spec fn Depot.has_rider_for(self, bag: Bag) -> Bool {
+  any id, duty in @riders { fits(bag, Rider { id, capacity: duty.capacity }) }
+}
+
 spec fn Depot.is_true_to_reports(self, trip: Trip, now: Moment) -> Bool {
   is_sound(trip, @waiting, now, @times)
     and @riders.get(trip.rider.id) is some(duty)
     and trip.rider.capacity == duty.capacity
     and trip.leaves_at >= duty.free_at
+}
+
+// There's one shift for each rider who's on duty.
+spec fn Depot.is_whole_roster(self, shifts: [Shift], now: Moment) -> Bool {
+  has_each_rider_once(shifts)
+    and (every shift in shifts { @is_on_duty(shift, now) })
+    and every id, _ in @riders {
+      any shift in shifts { shift.rider.id == id }
+    }
 }
 
 // The shift's rider is as reported, and is assumed to need as long again if they're overdue.
@@ -304,8 +353,7 @@ spec fn Depot.is_on_duty(self, shift: Shift, now: Moment) -> Bool {
 // Returns an empty shift for each rider, in the order that settles ties. The smaller of two riders
 // comes first, which keeps the other free for a heavy order.
 fn Depot.roster(self, now: Moment) -> List<Shift> {
-  claim every shift in result { shift.trips.is_empty() and @is_on_duty(shift, now) }
-  claim has_each_rider_once(result)
+  claim @is_whole_roster(result, now) and every shift in result { shift.trips.is_empty() }
 
   @riders.entry_list()
     .sorted_by(entry => (entry.value.is_away, entry.value.capacity.grams, entry.value.free_at))

@@ -3,13 +3,14 @@
 import ./orders { Bag, OrderId }
 import ./rules {
   are_in_sequence, can_be_ridden, has_each_rider_once, is_sound_shift, never_overlap,
-  takes_no_negative_time,
+  has_no_repeats, places, trips_of, is_planned, lets_nobody_down, carries, harms_no_trip, honors,
+  are_staying, visits, copies, has_each_order_once, takes_no_negative_time,
 }
 import ./shifts { Shift }
 import ./travel { TravelTimes }
-import ./trips { Trip }
+import ./trips { RiderId, Stop, Trip }
 
-proof fn trip_runs_forward(trip: Trip, times: TravelTimes) {
+pub proof fn trip_runs_forward(trip: Trip, times: TravelTimes) {
   require takes_no_negative_time(times), can_be_ridden(trip, times)
 
   claim trip.leaves_at <= trip.back_at
@@ -50,4 +51,79 @@ pub proof fn shifts_never_overlap(
 
     trips_follow_each_other(shift.trips, shift.free_at)
   }
+}
+
+pub proof fn riders_share_out_places(trips: [Trip], one: RiderId, other: RiderId, id: OrderId) {
+  claim places(trips_of(one, trips), id) <= places(trips, id)
+  claim one == other
+    or places(trips_of(one, trips), id) + places(trips_of(other, trips), id) <= places(trips, id)
+}
+
+pub proof fn nobody_drops_out(before: [Shift], after: [Shift]) {
+  require lets_nobody_down(before, after)
+
+  claim every id: OrderId {
+    if is_planned(before, id) { is_planned(after, id) }
+  }
+}
+
+pub proof fn places_add_up(shifts: [Shift], id: OrderId) {
+  require every at, shift in shifts {
+    places(shift.trips, id) <= 1 and every other_at, other in shifts {
+      other_at == at or places(shift.trips, id) == 0 or places(other.trips, id) == 0
+    }
+  }
+
+  claim places(shifts.flat_map(shift => shift.trips), id) == Int(is_planned(shifts, id))
+}
+
+// A trip that sets off no later, with the same bags, gets everywhere no later.
+pub proof fn sooner_throughout(sooner: Trip, trip: Trip, times: TravelTimes) {
+  require can_be_ridden(sooner, times), can_be_ridden(trip, times)
+  require sooner.leaves_at <= trip.leaves_at, sooner.stops.size == trip.stops.size
+  require every at in 0..trip.stops.size { sooner.stops[at].bag == trip.stops[at].bag }
+
+  claim every at in 0..trip.stops.size { sooner.stops[at].arrives_at <= trip.stops[at].arrives_at }
+  claim sooner.back_at <= trip.back_at
+}
+
+pub proof fn looking_up_repeats_nothing(stops: [Stop], line: Map<OrderId, Bag>) {
+  require every id, bag in line { bag.order.id == id }
+
+  claim every id: OrderId {
+    copies(stops.filter_map(stop => line.get(stop.bag.order.id)), id)
+      <= stops.count(stop => stop.bag.order.id == id)
+  }
+}
+
+pub proof fn is_on_no_departure(shifts: [Shift], index: Int, slot: Int, id: OrderId, now: Moment) {
+  require has_no_repeats(shifts), 0 <= index < shifts.size, 0 <= slot < shifts[index].trips.size
+  require carries(shifts[index].trips[slot], id)
+  require slot > 0 or shifts[index].is_away or shifts[index].trips[0].leaves_at > now
+
+  claim are_staying(shifts, id, now)
+
+  spec trips = shifts[index].trips
+  prove places(trips, id) == places(trips[..slot], id) + places(trips[slot..], id)
+  prove places(trips[slot..], id) > 0
+  prove slot == 0 or not carries(trips[..slot][0], id)
+}
+
+pub proof fn same_plan_lets_nobody_down(shifts: [Shift]) { claim lets_nobody_down(shifts, shifts) }
+
+pub proof fn harming_no_trip_honors_all(before: [Trip], after: [Trip]) {
+  require harms_no_trip(before, after)
+
+  claim every trip in before {
+    every was in trip.stops { honors(after, was) }
+  }
+}
+
+pub proof fn one_shift_changes(shifts: [Shift], index: Int, changed: Shift) {
+  require 0 <= index < shifts.size
+  require every trip in shifts[index].trips {
+    every was in trip.stops { honors(changed.trips, was) }
+  }
+
+  claim lets_nobody_down(shifts, shifts.with_item_at(index, changed))
 }

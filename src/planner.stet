@@ -3,9 +3,11 @@
 // Orders are placed one at a time, first come, first served. Each takes the best place that makes
 // none of those before it late, either on the trip that it joins or on that rider's later trips.
 
+import ./lemmas
 import ./orders { Bag, OrderId }
 import ./rules {
-  harms_no_trip, harms_nobody, has_same_riders, is_expected, is_same_rider, is_sound,
+  fits, harms_no_trip, harms_nobody, has_no_repeats, is_planned, lets_nobody_down, places,
+  takes_no_negative_time, visits, has_same_riders, is_expected, is_same_rider, is_sound,
   is_sound_shift,
 }
 import ./shifts { Shift }
@@ -30,6 +32,10 @@ pub data Planner {
   keeps_departures: Bool = false,
 }
 
+pub spec fn Planner.is_valid(self) -> Bool {
+  takes_no_negative_time(@times) and every id, bag in @line { bag.order.id == id }
+}
+
 pub spec fn Planner.expects(self, bag: Bag) -> Bool { is_expected(bag, @line, @now) }
 
 pub spec fn Planner.is_sound(self, shift: Shift) -> Bool {
@@ -37,7 +43,7 @@ pub spec fn Planner.is_sound(self, shift: Shift) -> Bool {
 }
 
 pub spec fn Planner.is_sound_plan(self, shifts: [Shift]) -> Bool {
-  every shift in shifts { @is_sound(shift) }
+  has_no_repeats(shifts) and every shift in shifts { @is_sound(shift) }
 }
 
 // A place for a bag: on `trip`, which would be at `slot` in a shift.
@@ -46,15 +52,26 @@ data Offer { shift: Size, slot: Size, is_new_trip: Bool, trip: Trip, rank: Rank 
 // Puts the bag on a trip, unless it's too much for every rider.
 pub fn Planner.place(self, edit shifts: [Shift], bag: Bag) {
   proved require @expects(bag)
-  proved require @is_sound_plan(shifts)
+  proved require @is_sound_plan(shifts), not is_planned(shifts, bag.order.id)
 
   claim every at, was in old shifts { harms_no_trip(was.trips, shifts[at].trips) }
+  claim lets_nobody_down(old shifts, shifts)
   claim has_same_riders(old shifts, shifts)
   claim @is_sound_plan(shifts)
+  claim if any shift in old shifts { fits(bag, shift.rider) } { is_planned(shifts, bag.order.id) }
+  claim every id: OrderId {
+    every at, was in old shifts {
+      id == bag.order.id or places(shifts[at].trips, id) == places(was.trips, id)
+    }
+  }
+
+  proof lemmas.same_plan_lets_nobody_down(shifts)
 
   // A new trip at the end of a shift delays nobody, so some offer is taken if there are any.
   for offer in @best_offers_first(shifts, bag) {
     if @accept(offer, shifts[offer.shift]) is some(changed) {
+      proof lemmas.harming_no_trip_honors_all(shifts[offer.shift].trips, changed.trips)
+      proof lemmas.one_shift_changes(shifts, offer.shift, changed)
       shifts[offer.shift] = changed
       return
     }
@@ -71,6 +88,13 @@ fn Planner.accept(self, offer: Offer, shift: Shift) -> Shift? {
       and @is_sound(changed)
   }
 
+  claim if offer.slot == shift.trips.size { result is not none }
+  claim if result is some(changed) {
+    every id: OrderId {
+      places(changed.trips, id) == places(shift.trips, id) + added(offer, shift, id)
+    }
+  }
+
   end = if offer.is_new_trip { offer.slot } else { offer.slot + 1 }
   shift.with_trip(offer.trip, offer.slot, end, @times)
 }
@@ -80,7 +104,13 @@ fn Planner.best_offers_first(self, shifts: [Shift], bag: Bag) -> List<Offer> {
   proved require @is_sound_plan(shifts)
 
   claim every offer in result {
-    offer.shift < shifts.size and @is_fair(offer, shifts[offer.shift])
+    offer.shift < shifts.size and @is_fair_for(offer, shifts[offer.shift], bag)
+  }
+
+  claim every at, shift in shifts {
+    if fits(bag, shift.rider) {
+      any offer in result { offer.shift == at and offer.slot == shift.trips.size }
+    }
   }
 
   var offers = List<Offer>()
@@ -111,10 +141,25 @@ spec fn Planner.is_fair(self, offer: Offer, shift: Shift) -> Bool {
     }
 }
 
+// How many places the order would gain by the offer.
+spec fn added(offer: Offer, shift: Shift, id: OrderId) -> Int {
+  visits(offer.trip, id)
+    - if not offer.is_new_trip and shift.trips.get(offer.slot) is some(was) {
+      visits(was, id)
+    } else {
+      0
+    }
+}
+
+spec fn Planner.is_fair_for(self, offer: Offer, shift: Shift, bag: Bag) -> Bool {
+  @is_fair(offer, shift)
+    and every id: OrderId { added(offer, shift, id) == Int(id == bag.order.id) }
+}
+
 fn Planner.joins(self, index: Size, shift: Shift, bag: Bag) -> List<Offer> {
   proved require @expects(bag), @is_sound(shift)
 
-  claim every offer in result { offer.shift == index and @is_fair(offer, shift) }
+  claim every offer in result { offer.shift == index and @is_fair_for(offer, shift, bag) }
 
   var offers = List<Offer>()
   for slot, planned in shift.trips {
@@ -141,7 +186,10 @@ fn Planner.joins(self, index: Size, shift: Shift, bag: Bag) -> List<Offer> {
 fn Planner.new_trips(self, index: Size, shift: Shift, bag: Bag) -> List<Offer> {
   proved require @expects(bag)
 
-  claim every offer in result { offer.shift == index and @is_fair(offer, shift) }
+  claim every offer in result { offer.shift == index and @is_fair_for(offer, shift, bag) }
+  claim if fits(bag, shift.rider) {
+    any offer in result { offer.slot == shift.trips.size }
+  }
 
   var offers = List<Offer>()
   for slot in 0..shift.trips.size + 1 {

@@ -8,18 +8,23 @@
 import ./orders { Bag, OrderId }
 import ./planner { Planner }
 import ./retiming { LastPlan }
-import ./rules { has_same_riders, lets_nobody_down }
+import ./rules {
+  copies, has_each_order_once, has_each_rider_once, has_same_riders, is_planned, leaves_nobody_out,
+  places, fits, is_overdue, lets_nobody_down,
+}
 import ./shifts { Shift }
 import ./travel { depot_block }
 import ./trips { Stop, Trip }
 
 // Returns the riders' shifts, given their empty ones and the last plan.
 pub fn plan(planner: Planner, roster: [Shift], last: [Trip]) -> List<Shift> {
-  proved require every id, bag in planner.line { bag.order.id == id }
+  proved require planner.is_valid()
   proved require every shift in roster { shift.trips.is_empty() }
+  proved require has_each_rider_once(roster), has_each_order_once(last)
 
   claim has_same_riders(roster, result)
   claim planner.is_sound_plan(result)
+  claim leaves_nobody_out(result, planner.line, planner.now)
   claim lets_nobody_down(LastPlan.of(last).retimed(planner, roster), result)
 
   last_plan = LastPlan.of(last)
@@ -35,7 +40,7 @@ pub fn plan(planner: Planner, roster: [Shift], last: [Trip]) -> List<Shift> {
 // the fresh plan would bring sooner, moves if there's a sooner place. It picks before new orders
 // do, or they'd pass it for as long as its rider was away.
 fn reconsidered(planner: Planner, last: LastPlan, retimed: [Shift], fresh: [Shift]) -> List<Shift> {
-  proved require every id, bag in planner.line { bag.order.id == id }
+  proved require planner.is_valid()
   proved require planner.is_sound_plan(retimed)
 
   claim has_same_riders(retimed, result)
@@ -65,7 +70,14 @@ fn placed_again(planner: Planner, shifts: [Shift], bag: Bag) -> List<Shift> {
   claim planner.is_sound_plan(result)
 
   var all = copy shifts
-  for edit shift in all {
+  for at, edit shift in all {
+    invariant every id: OrderId {
+      every other in 0..all.size {
+        places(all[other].trips, id)
+          == if other < at and id == bag.order.id { 0 } else { places(shifts[other].trips, id) }
+      }
+    }
+
     if shift.arrival_of(bag.order.id) is not none {
       shift = shift.without(bag.order.id, planner.now, planner.times)
     }
@@ -89,16 +101,28 @@ fn likely_arrival(bag: Bag, all: [Shift]) -> Moment {
 
 // Returns the shifts with the rest of the line added, apart from its slow bags.
 pub fn completed(planner: Planner, begun: [Shift]) -> List<Shift> {
-  proved require every id, bag in planner.line { bag.order.id == id }
+  proved require planner.is_valid()
   proved require planner.is_sound_plan(begun)
 
   claim has_same_riders(begun, result)
   claim planner.is_sound_plan(result)
   claim lets_nobody_down(begun, result)
+  claim leaves_nobody_out(result, planner.line, planner.now)
 
-  placed = Set.of(begun.flat_map(shift => shift.stops()).map(stop => stop.bag.order.id))
+  placed = stops_by_order(begun)
   var all = copy begun
-  for bag in in_turn(planner) {
+  bags = in_turn(planner)
+  for at, bag in bags {
+    invariant every later in at..bags.size {
+      is_planned(all, bags[later].order.id) == placed.has(bags[later].order.id)
+    }
+
+    invariant every done in bags[..at] {
+      if not is_overdue(done, planner.now) and any shift in begun { fits(done, shift.rider) } {
+        is_planned(all, done.order.id)
+      }
+    }
+
     if placed.has(bag.order.id) or bag.is_slow(planner.now) { continue }
     planner.place(edit all, bag)
   }
@@ -107,6 +131,12 @@ pub fn completed(planner: Planner, begun: [Shift]) -> List<Shift> {
 }
 
 fn in_turn(planner: Planner) -> List<Bag> {
+  proved require planner.is_valid()
+
+  claim result.all_distinct(bag => bag.order.id)
+  claim every bag in result { planner.line.get(bag.order.id) == bag }
+  claim every _, bag in planner.line { result.has(bag) }
+
   planner.line.values().sorted_by(bag => goes_last(planner, bag))
 }
 
@@ -130,11 +160,29 @@ pub fn is_no_worse(changed: [Shift], shifts: [Shift]) -> Bool {
 }
 
 pub fn stops_by_order(all: [Shift]) -> Map<OrderId, Stop> {
+  claim every id: OrderId { result.has(id) == is_planned(all, id) }
+  claim every id, stop in result { stop.bag.order.id == id }
   claim every _, stop in result {
     any shift in all {
       any trip in shift.trips { trip.stops.has(stop) }
     }
   }
 
-  Map.of(all.flat_map(shift => shift.stops()), stop => (stop.bag.order.id, stop))
+  Map.of(stops_of(all), stop => (stop.bag.order.id, stop))
+}
+
+fn stops_of(all: [Shift]) -> List<Stop> {
+  claim every stop in result {
+    any shift in all {
+      any trip in shift.trips { trip.stops.has(stop) }
+    }
+  }
+
+  claim every shift in all {
+    every trip in shift.trips {
+      every stop in trip.stops { result.has(stop) }
+    }
+  }
+
+  all.flat_map(shift => shift.stops())
 }

@@ -4,13 +4,17 @@
 // passes the longest wait or makes another order late or thaw. Bags are taken off one at a time,
 // since that may be enough to let the others stay.
 
+import ./lemmas
 import ./orders { Bag, OrderId }
 import ./planner { Planner }
-import ./rules { are_expected, has_same_riders, is_same_rider }
+import ./rules {
+  are_expected, copies, has_each_order_once, has_each_rider_once, has_same_riders, is_same_rider,
+  places, trips_of, visits,
+}
 import ./shifts { Shift }
 import ./trips { Stop, Trip }
 
-pub type LastPlan { trips: [Trip], stops: Map<OrderId, Stop> }
+pub type LastPlan { pub readonly trips: [Trip], stops: Map<OrderId, Stop> }
 
 pub fn LastPlan.of(trips: [Trip]) -> LastPlan {
   stops = Map.of(trips.flat_map(trip => trip.stops), stop => (stop.bag.order.id, stop))
@@ -19,18 +23,34 @@ pub fn LastPlan.of(trips: [Trip]) -> LastPlan {
 
 // Returns the riders' shifts with their trips from the last plan.
 pub fn LastPlan.retimed(self, planner: Planner, roster: [Shift]) -> List<Shift> {
-  proved require every id, bag in planner.line { bag.order.id == id }
+  proved require planner.is_valid(), has_each_rider_once(roster), has_each_order_once(@trips)
 
   claim has_same_riders(roster, result)
   claim planner.is_sound_plan(result)
+
+  prove every id: OrderId {
+    every one in roster {
+      every other in roster {
+        mine = places(trips_of(one.rider.id, @trips), id)
+        mine <= 1
+          and (one.rider.id == other.rider.id
+            or mine + places(trips_of(other.rider.id, @trips), id) <= 1)
+      }
+    }
+  } by {
+    lemmas.riders_share_out_places(@trips, one.rider.id, other.rider.id, id)
+  }
 
   roster.map(empty => @retimed_shift(planner, empty))
 }
 
 fn LastPlan.retimed_shift(self, planner: Planner, empty: Shift) -> Shift {
-  proved require every id, bag in planner.line { bag.order.id == id }
+  proved require planner.is_valid()
 
   claim is_same_rider(empty, result) and planner.is_sound(result)
+  claim every id: OrderId {
+    places(result.trips, id) <= places(trips_of(empty.rider.id, @trips), id)
+  }
 
   routes = @trips
     .filter(trip => trip.rider.id == empty.rider.id)
@@ -51,13 +71,17 @@ fn LastPlan.stop_of(self, bag: Bag) -> Stop {
 
 // Returns the trip's bags as they are now, apart from those that are slow or overload the rider.
 fn LastPlan.bags_that_fit(self, planner: Planner, trip: Trip) -> List<Bag> {
-  proved require every id, bag in planner.line { bag.order.id == id }
+  proved require planner.is_valid()
 
   claim are_expected(result, planner.line, planner.now)
+  claim every id: OrderId { copies(result, id) <= visits(trip, id) }
 
   var bags = trip.stops.filter_map(stop => planner.line.get(stop.bag.order.id))
+  proof lemmas.looking_up_repeats_nothing(trip.stops, planner.line)
   bags.retain(bag => not bag.is_slow(planner.now))
   while not trip.rider.can_carry(bags) {
+    invariant every id: OrderId { copies(bags, id) <= visits(trip, id) }
+
     is_heavy = bags.sum(bag => i128(bag.order.load.grams)) > trip.rider.capacity.grams
     grew_most = bags.find_max_by(bag => {
       load = bag.order.load

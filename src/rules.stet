@@ -4,7 +4,7 @@
 import ./orders { Bag, OrderId }
 import ./shifts { Shift }
 import ./travel { Block, TravelTimes }
-import ./trips { Stop, Trip }
+import ./trips { Rider, RiderId, Stop, Trip }
 
 pub spec fn is_within_limits(trip: Trip) -> Bool {
   trip.stops.sum(stop => stop.bag.order.load.grams) <= trip.rider.capacity.grams
@@ -88,12 +88,20 @@ pub spec fn honors(trips: [Trip], was: Stop) -> Bool {
 
 // Every order of the first shifts has as good a place in the second, with any rider.
 pub spec fn lets_nobody_down(before: [Shift], after: [Shift]) -> Bool {
+  opaque
   every earlier in before {
     every trip in earlier.trips {
       every was in trip.stops {
         any shift in after { honors(shift.trips, was) }
       }
     }
+  }
+}
+
+proof fn letting_nobody_down_adds_up(first: [Shift], second: [Shift], third: [Shift]) {
+  about lets_nobody_down(first, second), lets_nobody_down(second, third)
+  claim if lets_nobody_down(first, second) and lets_nobody_down(second, third) {
+    lets_nobody_down(first, third)
   }
 }
 
@@ -158,6 +166,70 @@ pub spec fn has_each_rider_once(shifts: [Shift]) -> Bool {
 
 pub spec fn carries(trip: Trip, id: OrderId) -> Bool {
   any stop in trip.stops { stop.bag.order.id == id }
+}
+
+pub spec fn fits(bag: Bag, rider: Rider) -> Bool {
+  bag.order.load.grams <= rider.capacity.grams
+    and bag.order.load.milliliters <= rider.capacity.milliliters
+}
+
+// How many of these bags are the order's.
+pub spec fn copies(bags: [Bag], id: OrderId) -> Int { bags.count(bag => bag.order.id == id) }
+
+// How many of the trip's stops are for the order.
+pub spec fn visits(trip: Trip, id: OrderId) -> Int {
+  claim result >= 0 and (result > 0) == carries(trip, id)
+
+  trip.stops.count(stop => stop.bag.order.id == id)
+}
+
+// How many places the order has on these trips.
+pub spec fn places(trips: [Trip], id: OrderId) -> Int {
+  claim result >= 0 and (result > 0) == any trip in trips { carries(trip, id) }
+
+  trips.sum(trip => visits(trip, id))
+}
+
+pub spec fn has_each_order_once(trips: [Trip]) -> Bool {
+  every id: OrderId { places(trips, id) <= 1 }
+}
+
+pub spec fn trips_of(rider: RiderId, trips: [Trip]) -> [Trip] {
+  trips.filter(trip => trip.rider.id == rider)
+}
+
+pub spec fn is_planned(shifts: [Shift], id: OrderId) -> Bool {
+  any shift in shifts { places(shift.trips, id) > 0 }
+}
+
+// Every order has a place, unless its bag is overdue or is too much for every rider.
+pub spec fn leaves_nobody_out(shifts: [Shift], line: Map<OrderId, Bag>, now: Moment) -> Bool {
+  every id, bag in line {
+    if not is_overdue(bag, now) and any shift in shifts { fits(bag, shift.rider) } {
+      is_planned(shifts, id)
+    }
+  }
+}
+
+// The order isn't on a trip that's about to leave.
+pub spec fn is_staying(shift: Shift, id: OrderId, now: Moment) -> Bool {
+  shift.is_away
+    or if shift.trips.first() is some(trip) { trip.leaves_at > now or visits(trip, id) == 0 }
+}
+
+pub spec fn are_staying(shifts: [Shift], id: OrderId, now: Moment) -> Bool {
+  every shift in shifts { is_staying(shift, id, now) }
+}
+
+// No order has two places, either with one rider or with two.
+pub spec fn has_no_repeats(shifts: [Shift]) -> Bool {
+  every id: OrderId {
+    every at, shift in shifts {
+      places(shift.trips, id) <= 1 and every other_at, other in shifts {
+        other_at == at or places(shift.trips, id) == 0 or places(other.trips, id) == 0
+      }
+    }
+  }
 }
 
 pub spec fn is_packed(trip: Trip) -> Bool {

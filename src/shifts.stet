@@ -1,7 +1,9 @@
 // The trips that are planned for one rider.
 
 import ./orders { Bag, OrderId }
-import ./rules { are_expected, harms_no_trip, is_same_rider, is_sound, is_sound_shift }
+import ./rules {
+  are_expected, copies, harms_no_trip, is_same_rider, is_sound, is_sound_shift, places, visits,
+}
 import ./travel { TravelTimes }
 import ./trips { Rider, Stop, Trip }
 
@@ -18,6 +20,8 @@ pub data Shift {
 pub fn Shift.stops(self) -> List<Stop> { @trips.flat_map(trip => trip.stops) }
 
 pub fn Shift.arrival_of(self, id: OrderId) -> Moment? {
+  claim (result is none) == (places(@trips, id) == 0)
+
   for trip in @trips {
     if trip.stops.first_where(stop => stop.bag.order.id == id) is some(stop) {
       return stop.arrives_at
@@ -52,6 +56,10 @@ pub fn Shift.with_routes(self, routes: [List<Bag>], now: Moment, times: TravelTi
     }
   }
 
+  claim every id: OrderId {
+    places(result.trips, id) == routes.sum(bags => copies(bags, id))
+  }
+
   var shift = Shift { rider: @rider, is_away: @is_away, free_at: @free_at, doubt: @doubt }
   for bags in routes {
     if bags.is_empty() { continue }
@@ -68,10 +76,26 @@ pub fn Shift.without(self, id: OrderId, now: Moment, times: TravelTimes) -> Shif
     if is_sound_shift(self, line, now, times) { is_sound_shift(result, line, now, times) }
   }
 
+  claim every other: OrderId {
+    places(result.trips, other) == if other == id { 0 } else { places(@trips, other) }
+  }
+
   @with_routes(@routes_without([id]), now, times)
 }
 
 pub fn Shift.routes_without(self, ids: [OrderId]) -> List<List<Bag>> {
+  claim every bags in result {
+    every bag in bags {
+      any trip in @trips {
+        any stop in trip.stops { stop.bag == bag }
+      }
+    }
+  }
+
+  claim every id: OrderId {
+    result.sum(bags => copies(bags, id)) == if ids.has(id) { 0 } else { places(@trips, id) }
+  }
+
   @trips.map(trip => trip.bags().filter(bag => not ids.has(bag.order.id)))
 }
 
@@ -97,6 +121,14 @@ pub fn Shift.with_trip(self, trip: Trip, start: Size, end: Size, times: TravelTi
     }
   }
 
+  claim if end == @trips.size { result is not none }
+  claim if result is some(shift) {
+    every id: OrderId {
+      places(shift.trips, id)
+        == places(@trips, id) - places(@trips[start..end], id) + visits(trip, id)
+    }
+  }
+
   var trips = copy @trips[..start], back_at = trip.back_at
   trips.push(trip)
   for at, later in @trips[end..] {
@@ -104,6 +136,11 @@ pub fn Shift.with_trip(self, trip: Trip, start: Size, end: Size, times: TravelTi
     invariant trips[..start] == @trips[..start] and trips[start] == trip
     invariant every done in start + 1..trips.size {
       trips[done].leaves_at >= trips[done - 1].back_at
+    }
+
+    invariant every id: OrderId {
+      places(trips, id)
+        == places(@trips[..start], id) + visits(trip, id) + places(@trips[end..end + at], id)
     }
 
     held = try later.held_until(back_at, times)

@@ -1,7 +1,7 @@
 // One trip from the depot and back, and the rules for changing it.
 
-import ./orders { Bag, Load }
-import ./rules { can_be_ridden, harms_nobody, is_as_good }
+import ./orders { Bag, Load, OrderId }
+import ./rules { can_be_ridden, copies, harms_nobody, is_as_good, visits }
 import ./travel { TravelTimes, depot_block }
 
 pub type RiderId = distinct Int
@@ -28,6 +28,14 @@ pub fn Trip.of(rider: Rider, bags: [Bag], free_at: Moment, times: TravelTimes) -
       and (bags.is_empty() or can_be_ridden(trip, times))
   }
 
+  claim if result is some(trip) {
+    trip.leaves_at == free_at or any bag in bags { trip.leaves_at == bag.ready_at }
+  }
+
+  claim if result is some(trip) {
+    every id: OrderId { visits(trip, id) == copies(bags, id) }
+  }
+
   if not rider.can_carry(bags) { return none }
 
   var leaves_at = free_at
@@ -44,7 +52,11 @@ pub fn Trip.of(rider: Rider, bags: [Bag], free_at: Moment, times: TravelTimes) -
   Trip { rider, leaves_at, stops, back_at: sets_off_at + times.ride(block, depot_block) }
 }
 
-pub fn Trip.bags(self) -> List<Bag> { @stops.map(stop => stop.bag) }
+pub fn Trip.bags(self) -> List<Bag> {
+  claim every id: OrderId { copies(result, id) == visits(self, id) }
+
+  @stops.map(stop => stop.bag)
+}
 
 pub fn Trip.duration(self) -> Duration { @back_at - @leaves_at }
 
@@ -70,6 +82,12 @@ pub fn Trip.joined_by(self, bag: Bag, position: Size, times: TravelTimes) -> Tri
       }
   }
 
+  claim if result is some(trip) {
+    every id: OrderId {
+      visits(trip, id) == visits(self, id) + Int(id == bag.order.id)
+    }
+  }
+
   var bags = @bags()
   bags.insert(position, bag)
   joined = try Trip.of(@rider, bags, @leaves_at, times)
@@ -92,6 +110,10 @@ pub fn Trip.held_until(self, time: Moment, times: TravelTimes) -> Trip? {
       and every stop in trip.stops {
         any was in @stops { was.bag == stop.bag }
       }
+  }
+
+  claim if result is some(trip) {
+    every id: OrderId { visits(trip, id) == visits(self, id) }
   }
 
   held = try Trip.of(@rider, @bags(), max(@leaves_at, time), times)

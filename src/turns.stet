@@ -4,10 +4,14 @@
 // behind newer ones that are late too. That's put right when a rider is about to leave, whichever
 // way the plan was made.
 
+import ./lemmas
 import ./orders { Bag, OrderId }
 import ./planner { Planner }
 import ./replanning { completed, is_no_worse, stops_by_order }
-import ./rules { has_same_riders, is_same_rider, lets_nobody_down }
+import ./rules {
+  has_same_riders, is_same_rider, is_planned, is_staying, are_staying, places, visits, copies,
+  has_each_order_once, lets_nobody_down,
+}
 import ./shifts { Shift }
 import ./travel { depot_block }
 import ./trips { Trip }
@@ -15,7 +19,7 @@ import ./trips { Trip }
 // Returns the plan with an older late order in place of each departure that saves nothing,
 // wherever that makes no order late and thaws none.
 pub fn enforced(planner: Planner, plan: [Shift]) -> List<Shift> {
-  proved require every id, bag in planner.line { bag.order.id == id }
+  proved require planner.is_valid()
   proved require planner.is_sound_plan(plan)
 
   claim has_same_riders(plan, result)
@@ -40,7 +44,7 @@ pub fn enforced(planner: Planner, plan: [Shift]) -> List<Shift> {
 // Returns the plan with the oldest order that should replace this rider's departure, if any should.
 fn with_older_order(planner: Planner, all: [Shift], index: Size) -> List<Shift>? {
   require index < all.size
-  proved require every id, bag in planner.line { bag.order.id == id }
+  proved require planner.is_valid()
   proved require planner.is_sound_plan(all)
 
   claim if result is some(changed) {
@@ -70,16 +74,25 @@ data Passed { bag: Bag, is_on_saving_trip: Bool }
 
 // Returns the older late orders that the trip leaves behind, and that its rider could bring sooner.
 fn passed_by(planner: Planner, all: [Shift], trip: Trip) -> List<Passed> {
-  proved require every id, bag in planner.line { bag.order.id == id }
+  proved require planner.is_valid(), planner.is_sound_plan(all)
 
-  claim every passed in result { planner.expects(passed.bag) }
+  claim every passed in result {
+    planner.expects(passed.bag) and are_staying(all, passed.bag.order.id, planner.now)
+  }
 
   // For each order that would gain, whether its own trip saves something.
   var could_gain = Map<OrderId, Bool>()
-  for shift in all {
+  for index, shift in all {
+    invariant every id, _ in could_gain { are_staying(all, id, planner.now) }
+
     for slot, later in shift.trips {
+      invariant every id, _ in could_gain { are_staying(all, id, planner.now) }
+
       if shift.leaves_now(slot, planner.now) { continue }
       for stop in later.stops {
+        invariant every id, _ in could_gain { are_staying(all, id, planner.now) }
+
+        proof lemmas.is_on_no_departure(all, index, slot, stop.bag.order.id, planner.now)
         if_taken = planner.now + planner.times.ride(depot_block, stop.bag.order.block)
         if stop.is_late() and if_taken < stop.arrives_at + shift.doubt {
           could_gain[stop.bag.order.id] = later.saves_something()
@@ -103,8 +116,8 @@ fn passed_by(planner: Planner, all: [Shift], trip: Trip) -> List<Passed> {
 // Returns the plan in which this rider leaves with the bag, unless that would harm another order.
 fn leaving_with(planner: Planner, all: [Shift], index: Size, bag: Bag) -> List<Shift>? {
   require index < all.size
-  proved require planner.expects(bag)
-  proved require every id, waiting in planner.line { waiting.order.id == id }
+  proved require planner.expects(bag), are_staying(all, bag.order.id, planner.now)
+  proved require planner.is_valid()
   proved require planner.is_sound_plan(all)
 
   claim if result is some(changed) {
@@ -119,6 +132,17 @@ fn leaving_with(planner: Planner, all: [Shift], index: Size, bag: Bag) -> List<S
 
   // Only the riders whose trips had to change have their late orders planned again.
   for at, shift in all {
+    invariant planner.is_sound_plan(begun) and has_same_riders(all, begun)
+    invariant every id: OrderId {
+      every later in at..all.size {
+        if later != index
+            and places(all[later].trips, bag.order.id) == 0
+            and places(all[later].trips, id) > 0 {
+          every other in 0..all.size { other == later or places(begun[other].trips, id) == 0 }
+        }
+      }
+    }
+
     is_involved = at == index or shift.arrival_of(bag.order.id) is not none
     if not is_involved and begun[at] == cleared[at] { begun[at] = shift }
   }
@@ -130,14 +154,43 @@ fn leaving_with(planner: Planner, all: [Shift], index: Size, bag: Bag) -> List<S
 // Returns the shift with the bag as its departure if the rider takes it, and otherwise without it.
 // Of the trips that wait, this keeps only those that save something and lose nothing by the change.
 fn making_way(planner: Planner, shift: Shift, bag: Bag, takes_it: Bool) -> Shift {
-  proved require planner.expects(bag)
-  proved require planner.is_sound(shift)
+  proved require planner.is_valid(), planner.expects(bag), planner.is_sound(shift)
+  proved require is_staying(shift, bag.order.id, planner.now)
 
   claim is_same_rider(shift, result) and planner.is_sound(result)
+  claim places(result.trips, bag.order.id) == Int(takes_it)
+  claim every id: OrderId {
+    id == bag.order.id or places(result.trips, id) <= places(shift.trips, id)
+  }
 
+  // The trips of a rider who has nothing to do with the bag only get earlier.
+  claim if not takes_it and places(shift.trips, bag.order.id) == 0 {
+    every trip in shift.trips {
+      every was in trip.stops {
+        if was.is_saved() { places(result.trips, was.bag.order.id) > 0 }
+      }
+    }
+  }
+
+  spec is_spared = not takes_it and places(shift.trips, bag.order.id) == 0
   var kept = shift.with_routes(if takes_it { [[bag]] } else { [] }, planner.now, planner.times)
   for slot, trip in shift.trips {
     invariant slot > 0 or takes_it or kept.trips.is_empty()
+    invariant places(kept.trips, bag.order.id) == Int(takes_it)
+    invariant every id: OrderId {
+      id == bag.order.id or places(kept.trips, id) <= places(shift.trips[..slot], id)
+    }
+
+    invariant if is_spared { kept.free_for(kept.trips.size) <= shift.free_for(slot) }
+    invariant if is_spared {
+      every done in shift.trips[..slot] {
+        every was in done.stops {
+          if was.is_saved() { places(kept.trips, was.bag.order.id) > 0 }
+        }
+      }
+    }
+
+    proof lemmas.trip_runs_forward(trip, planner.times)
 
     if shift.leaves_now(slot, planner.now) {
       if not takes_it { kept.trips.push(trip) }
@@ -150,11 +203,29 @@ fn making_way(planner: Planner, shift: Shift, bag: Bag, takes_it: Bool) -> Shift
     free_at = max(kept.free_for(kept.trips.size), planner.now)
     moved = Trip.of(shift.rider, others.map(stop => stop.bag), free_at, planner.times)
       else panic("a trip's bags fit its rider")
+    prove every id: OrderId {
+      visits(moved, id) == if id == bag.order.id { 0 } else { visits(trip, id) }
+    }
+
+    prove if is_spared { others == trip.stops and moved.leaves_at <= trip.leaves_at }
+    proof {
+      if is_spared { lemmas.sooner_throughout(moved, trip, planner.times) }
+    }
+
     is_unharmed = every at, was in others { moved.stops[at].is_no_worse_than(was) }
+    prove if is_spared { is_unharmed and moved.saves_something() }
     if is_unharmed and moved.saves_something() { kept.trips.push(moved) }
   }
 
   kept
+}
+
+spec fn is_saved_in(all: [Shift], id: OrderId) -> Bool {
+  any shift in all {
+    any trip in shift.trips {
+      any was in trip.stops { was.bag.order.id == id and was.is_saved() }
+    }
+  }
 }
 
 // Places the orders that were on time or frozen in `all` and are missing from `cleared`. Returns
@@ -167,14 +238,29 @@ fn with_saved_orders(planner: Planner, cleared: [Shift], all: [Shift]) -> List<S
     has_same_riders(cleared, shifts) and planner.is_sound_plan(shifts)
   }
 
-  placed = stops_by_order(cleared)
-  var shifts = copy cleared
+  claim if result is some(shifts) {
+    every id: OrderId {
+      every at in 0..shifts.size {
+        places(shifts[at].trips, id) == places(cleared[at].trips, id)
+          or (is_saved_in(all, id) and not is_planned(cleared, id))
+      }
+    }
+  }
+
+  var shifts = copy cleared, placed = stops_by_order(cleared)
   for shift in all {
+    invariant every id: OrderId { placed.has(id) == is_planned(shifts, id) }
+
     for trip in shift.trips {
+      invariant every id: OrderId { placed.has(id) == is_planned(shifts, id) }
+
       for was in trip.stops {
+        invariant every id: OrderId { placed.has(id) == is_planned(shifts, id) }
+
         if not was.is_saved() or placed.has(was.bag.order.id) { continue }
         planner.place(edit shifts, was.bag)
-        stop = try stops_by_order(shifts).get(was.bag.order.id)
+        placed = stops_by_order(shifts)
+        stop = try placed.get(was.bag.order.id)
         if not stop.is_no_worse_than(was) { return none }
       }
     }

@@ -4,16 +4,18 @@
 // have one because its rider is back early, or a bag was packed early. So every rider who's kept at
 // the depot is looked at, whichever way the plan was made.
 
-import ./orders { Bag }
+import ./orders { Bag, OrderId }
 import ./planner { Planner }
 import ./replanning { is_no_worse }
-import ./rules { are_expected, has_same_riders, lets_nobody_down }
+import ./rules {
+  are_expected, copies, leaves_nobody_out, places, visits, has_same_riders, lets_nobody_down,
+}
 import ./shifts { Shift }
 import ./turns
 
 // Returns the plan with late orders in turn, and no wait that's too long and could be ended.
 pub fn enforced(planner: Planner, plan: [Shift]) -> List<Shift> {
-  proved require every id, bag in planner.line { bag.order.id == id }
+  proved require planner.is_valid()
   proved require planner.is_sound_plan(plan)
 
   claim has_same_riders(plan, result)
@@ -53,6 +55,10 @@ fn with_wait_ended(planner: Planner, all: [Shift], index: Size) -> List<Shift>? 
   leaves_at = try shift.trips.first()?.leaves_at
   for trip in shift.trips {
     packed = trip.bags().filter(bag => bag.is_ready(planner.now))
+    prove every id: OrderId {
+      copies(packed, id) <= visits(trip, id) <= places(shift.trips, id)
+    }
+
     for bag in packed {
       if leaves_at <= planner.wait_ends_at(bag, shift.free_at) { continue }
       if with_departure(planner, all, index, packed) is some(changed) { return changed }
@@ -67,7 +73,8 @@ fn with_wait_ended(planner: Planner, all: [Shift], index: Size) -> List<Shift>? 
 // Returns none if either way would make an order late or thaw it.
 fn with_departure(planner: Planner, all: [Shift], index: Size, route: List<Bag>) -> List<Shift>? {
   require index < all.size
-  proved require are_expected(route, planner.line, planner.now)
+  proved require are_expected(route, planner.line, planner.now), not route.is_empty()
+  proved require every id: OrderId { copies(route, id) <= places(all[index].trips, id) }
   proved require planner.is_sound_plan(all)
 
   claim if result is some(changed) {
@@ -78,12 +85,21 @@ fn with_departure(planner: Planner, all: [Shift], index: Size, route: List<Bag>)
 
   shift = all[index]
   rest = shift.routes_without(route.map(bag => bag.order.id))
+  prove every id: OrderId {
+    route.map(bag => bag.order.id).has(id) == (copies(route, id) > 0)
+  }
+
   ahead = shift.with_routes([route] + rest, planner.now, planner.times)
+  prove every id: OrderId { places(ahead.trips, id) <= places(shift.trips, id) }
   if is_no_worse([ahead], [shift]) { return replaced(all, index, ahead) }
 
   idle = try all.find_where(other => other.is_idle(planner.now) and other.rider.can_carry(route))
   leaving = all[idle].with_routes([route], planner.now, planner.times)
   staying = shift.with_routes(rest, planner.now, planner.times)
+  prove every id: OrderId {
+    places(leaving.trips, id) + places(staying.trips, id) <= places(shift.trips, id)
+  }
+
   if not is_no_worse([leaving, staying], [shift]) { return none }
   replaced(replaced(all, index, staying), idle, leaving)
 }
