@@ -97,6 +97,8 @@ These hold for every call that returns. src/rules.stet defines their terms.
 - Every plan could be ridden. No trip is empty, has a slow bag, or leaves in the past or before its
   rider and bags are expected. Its time of return is right, and a rider's trips never overlap.
 - A waiting order is on exactly one trip, unless its bag is slow or no rider on duty can carry it.
+- An order is flagged if it will be late, will thaw or is on no trip. One that's on a trip gets no
+  flag that's untrue of its arrival. Whether a promise is lost or only at risk is only tested.
 - An order that has left stays with its rider, can't be added again, and is on no later decision's trips.
 - A rider who's told to leave was on record as being at the depot, with every bag packed.
 - `Decide` takes an order out of the line only by sending it, and a refused call changes nothing.
@@ -106,6 +108,6 @@ retimed trip fits its rider, and an order that's being moved is on a trip in the
 Only a bug could fail these. That would close the depot, and return an error that wraps `ErrClosed`.
 
 **Only tested:** that riders leave at all; the choice of trips, stop order and
-waits; breaking up trips; the flags; that late orders keep their turn, with no rider left idle for it;
+waits; breaking up trips; that late orders keep their turn, with no rider left idle for it;
 how long one waits for a stuck rider; and all the Go code. The planner is greedy, so a better plan may
 exist.

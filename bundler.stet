@@ -12,9 +12,9 @@ import ./src/planner { Planner, Settings }
 import ./src/replanning
 import ./src/retiming { LastPlan }
 import ./src/rules {
-  carries, fits, has_each_order_once, is_overdue, has_no_repeats, is_planned, leaves_nobody_out,
-  places, visits, has_each_rider_once, honors, is_packed, is_sound, is_sound_shift,
-  lets_nobody_down, never_overlap, takes_no_negative_time,
+  carries, explains_absence, is_true_of, warns_of, fits, has_each_order_once, is_overdue,
+  has_no_repeats, is_planned, leaves_nobody_out, places, visits, has_each_rider_once, honors,
+  is_packed, is_sound, is_sound_shift, lets_nobody_down, never_overlap, takes_no_negative_time,
 }
 import ./src/shifts { Shift }
 import ./src/travel { TravelTimes }
@@ -188,6 +188,9 @@ export fn Depot.decide(edit self, now: Moment) -> Decision {
 
   claim (old self).plans_each_order_once(result.leaving + result.planned, now)
 
+  // An order that will be late, will thaw or is on no trip is flagged, and no other is.
+  claim (old self).is_flagged_rightly(result.leaving + result.planned, result.flags, now)
+
   // If an order's last trip, retimed, would bring it on time or frozen, so does this decision.
   claim (old self).honors_last_plan(result.leaving + result.planned, now)
 
@@ -214,6 +217,11 @@ export fn Depot.decide(edit self, now: Moment) -> Decision {
       places(decision.leaving, id) + places(decision.planned, id) == places(trips[..at], id)
     }
 
+    invariant every id, bag in old @waiting {
+      @waiting.get(id) == if places(decision.leaving, id) == 0 { bag } else { none }
+    }
+
+    invariant every id, _ in @waiting { (old @waiting).has(id) }
     invariant every left in decision.leaving { @has_sent(left) }
     invariant every left in decision.leaving { is_packed(left) and left.leaves_at == now }
     invariant every left in decision.leaving { (old @riders).get(left.rider.id)?.is_away == false }
@@ -229,30 +237,35 @@ export fn Depot.decide(edit self, now: Moment) -> Decision {
 
   prove every trip in decision.leaving + decision.planned { trips.has(trip) }
   prove every trip in trips { (decision.leaving + decision.planned).has(trip) }
+  prove every id: OrderId {
+    places(decision.leaving + decision.planned, id)
+      == places(decision.leaving, id) + places(decision.planned, id)
+  }
+
   @last_plan = decision.planned
   decision.flags = @flags_for(decision, now)
   decision
 }
 
 fn Depot.flags_for(self, decision: Decision, now: Moment) -> List<Flag> {
-  var raised = List<Flag>()
-  for stop in decision.leaving.flat_map(trip => trip.stops) {
-    raised.append(flags.for_arrival(stop.bag, stop.arrives_at, stop.arrives_at))
+  claim every trip in decision.leaving + decision.planned {
+    every stop in trip.stops { warns_of(result, stop.bag, stop.arrives_at) }
+  }
+
+  claim every id, bag in @waiting {
+    places(decision.planned, id) > 0 or explains_absence(result, bag, now, @times)
+  }
+
+  claim every flag in result {
+    is_true_of(flag, decision.leaving + decision.planned)
+      or (@waiting.has(flag.order) and places(decision.planned, flag.order) == 0)
   }
 
   planner = @planner(now)
   roster = @roster(now)
-  planned = decision.planned.flat_map(trip => trip.stops)
-  for stop in planned {
-    raised.append(flags.for_arrival(stop.bag, stop.arrives_at, planner.best_case(roster, stop.bag)))
-  }
-
-  for id, bag in @waiting {
-    if planned.any(stop => stop.bag.order.id == id) { continue }
-    raised.append(flags.for_unplanned(bag, planner.best_case(roster, bag), now))
-  }
-
-  raised
+  flags.for_trips(decision.leaving, stop => stop.arrives_at)
+    + flags.for_trips(decision.planned, stop => planner.best_case(roster, stop.bag))
+    + flags.for_those_left_out(planner, roster, decision.planned)
 }
 
 fn Depot.plan(self, now: Moment) -> List<Trip> {
@@ -319,6 +332,18 @@ spec fn Depot.plans_each_order_once(self, trips: [Trip], now: Moment) -> Bool {
   has_each_order_once(trips) and every id, bag in @waiting {
     is_overdue(bag, now) or not @has_rider_for(bag) or places(trips, id) == 1
   }
+}
+
+spec fn Depot.is_flagged_rightly(self, trips: [Trip], raised: [Flag], now: Moment) -> Bool {
+  (every trip in trips {
+    every stop in trip.stops { warns_of(raised, stop.bag, stop.arrives_at) }
+  })
+    and (every id, bag in @waiting {
+      places(trips, id) > 0 or explains_absence(raised, bag, now, @times)
+    })
+    and every flag in raised {
+      is_true_of(flag, trips) or (@waiting.has(flag.order) and places(trips, flag.order) == 0)
+    }
 }
 
 spec fn Depot.has_rider_for(self, bag: Bag) -> Bool {
@@ -397,6 +422,7 @@ fn Depot.send(edit self, trip: Trip) {
   }
 
   claim every id, bag in old @waiting { @waiting.get(id) == bag or carries(trip, id) }
+  claim every id, bag in @waiting { (old @waiting).get(id) == bag }
 
   @riders[trip.rider.id] = OnDuty {
     capacity: trip.rider.capacity,

@@ -1,6 +1,12 @@
 // What the dispatcher should be told about an order.
 
 import ./orders { Bag, OrderId }
+import ./planner { Planner }
+import ./shifts { Shift }
+import ./trips { Stop, Trip }
+import ./rules {
+  explains_absence, is_true_of, places, is_flagged, is_late_at, is_overdue, is_true_at, warns_of,
+}
 
 pub type Concern =
   // It's on no trip, since its bag is overdue.
@@ -16,8 +22,63 @@ pub type Concern =
 
 pub data Flag { order: OrderId, concern: Concern }
 
+// Flags the orders on these trips, given when each could arrive if it went first.
+pub fn for_trips(trips: [Trip], best_case: fn(Stop) -> Moment) -> List<Flag> {
+  claim every trip in trips {
+    every stop in trip.stops { warns_of(result, stop.bag, stop.arrives_at) }
+  }
+
+  claim every flag in result { is_true_of(flag, trips) }
+
+  var flags = List<Flag>()
+  for slot, trip in trips {
+    invariant every done in trips[..slot] {
+      every stop in done.stops { warns_of(flags, stop.bag, stop.arrives_at) }
+    }
+
+    invariant every flag in flags { is_true_of(flag, trips) }
+
+    for at, stop in trip.stops {
+      invariant every done in trips[..slot] {
+        every passed in done.stops { warns_of(flags, passed.bag, passed.arrives_at) }
+      }
+
+      invariant every passed in trip.stops[..at] { warns_of(flags, passed.bag, passed.arrives_at) }
+      invariant every flag in flags { is_true_of(flag, trips) }
+
+      flags.append(for_arrival(stop.bag, stop.arrives_at, best_case(stop)))
+    }
+  }
+
+  flags
+}
+
+// Flags the orders in line that are on none of these trips.
+pub fn for_those_left_out(planner: Planner, roster: [Shift], trips: [Trip]) -> List<Flag> {
+  proved require planner.is_valid()
+
+  claim every id, bag in planner.line {
+    places(trips, id) > 0 or explains_absence(result, bag, planner.now, planner.times)
+  }
+
+  claim every flag in result {
+    planner.line.has(flag.order) and places(trips, flag.order) == 0
+  }
+
+  var flags = List<Flag>()
+  for id, bag in planner.line {
+    if trips.any(trip => trip.stops.any(stop => stop.bag.order.id == id)) { continue }
+    flags.append(for_unplanned(bag, planner.best_case(roster, bag), planner.now))
+  }
+
+  flags
+}
+
 // Flags an order that will arrive at `arrival`, and could arrive by `best_case` if it went first.
-pub fn for_arrival(bag: Bag, arrival: Moment, best_case: Moment) -> List<Flag> {
+fn for_arrival(bag: Bag, arrival: Moment, best_case: Moment) -> List<Flag> {
+  claim warns_of(result, bag, arrival) and every flag in result { is_true_at(flag, bag, arrival) }
+  claim is_flagged(result, bag, :promise_lost) == is_late_at(bag, min(arrival, best_case))
+
   var flags = List<Flag>()
   if arrival > bag.order.promised_by {
     is_lost = best_case > bag.order.promised_by
@@ -35,7 +96,12 @@ pub fn for_arrival(bag: Bag, arrival: Moment, best_case: Moment) -> List<Flag> {
 }
 
 // Flags an order that's on no trip.
-pub fn for_unplanned(bag: Bag, best_case: Moment, now: Moment) -> List<Flag> {
+fn for_unplanned(bag: Bag, best_case: Moment, now: Moment) -> List<Flag> {
+  claim is_flagged(result, bag, :slow_bag) == is_overdue(bag, now)
+  claim is_flagged(result, bag, :no_rider) == not is_overdue(bag, now)
+  claim is_flagged(result, bag, :promise_lost) == is_late_at(bag, best_case)
+  claim every flag in result { flag.order == bag.order.id }
+
   is_slow = bag.is_slow(now)
   reason = Flag { order: bag.order.id, concern: if is_slow { :slow_bag } else { :no_rider } }
 

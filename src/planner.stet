@@ -6,7 +6,7 @@
 import ./lemmas
 import ./orders { Bag, OrderId }
 import ./rules {
-  fits, harms_no_trip, harms_nobody, has_no_repeats, is_planned, lets_nobody_down, places,
+  fits, harms_no_trip, harms_nobody, has_no_repeats, is_planned, ride, lets_nobody_down, places,
   takes_no_negative_time, visits, has_same_riders, is_expected, is_same_rider, is_sound,
   is_sound_shift,
 }
@@ -126,6 +126,8 @@ fn Planner.best_offers_first(self, shifts: [Shift], bag: Bag) -> List<Offer> {
 // Returns when the bag would arrive if the first rider who can carry it took it straight there.
 // If there's no such rider, this supposes that one is found at once.
 pub fn Planner.best_case(self, shifts: [Shift], bag: Bag) -> Moment {
+  claim result >= max(@now, bag.ready_at) + ride(@times, 0, bag.order.block)
+
   able = shifts.filter(shift => shift.rider.can_carry([bag]))
   free_at = able.min_by(shift => shift.free_at)?.free_at else @now
   max(@now, max(free_at, bag.ready_at)) + @times.ride(depot_block, bag.order.block)

@@ -1,6 +1,7 @@
 // The terms that the claims use. They're written apart from the code and call none of it, so that
 // one slip can't change both.
 
+import ./flags { Concern, Flag }
 import ./orders { Bag, OrderId }
 import ./shifts { Shift }
 import ./travel { Block, TravelTimes }
@@ -45,7 +46,7 @@ pub spec fn can_be_ridden(trip: Trip, times: TravelTimes) -> Bool {
     and every stop in trip.stops { stop.bag.ready_at <= trip.leaves_at }
 }
 
-spec fn ride(times: TravelTimes, from: Block, to: Block) -> Duration {
+pub spec fn ride(times: TravelTimes, from: Block, to: Block) -> Duration {
   times.rides.get(from)?.get(to) else 0s
 }
 
@@ -234,4 +235,44 @@ pub spec fn has_no_repeats(shifts: [Shift]) -> Bool {
 
 pub spec fn is_packed(trip: Trip) -> Bool {
   every stop in trip.stops { stop.bag.is_packed }
+}
+
+pub spec fn is_late_at(bag: Bag, arrival: Moment) -> Bool { arrival > bag.order.promised_by }
+
+pub spec fn has_thawed_at(bag: Bag, arrival: Moment) -> Bool {
+  bag.order.stays_frozen_for is some(time) and arrival > bag.ready_at + time
+}
+
+pub spec fn is_flagged(flags: [Flag], bag: Bag, concern: Concern) -> Bool {
+  any flag in flags { flag.order == bag.order.id and flag.concern == concern }
+}
+
+// The dispatcher is told if an order that arrives then is late, and if it has thawed.
+pub spec fn warns_of(flags: [Flag], bag: Bag, arrival: Moment) -> Bool {
+  is_told = is_flagged(flags, bag, :promise_lost) or is_flagged(flags, bag, :promise_at_risk)
+  (is_told or not is_late_at(bag, arrival))
+    and (is_flagged(flags, bag, :will_thaw) or not has_thawed_at(bag, arrival))
+}
+
+// The dispatcher is told why the order is on no trip, and if even a rider who took it straight
+// there would be too late.
+pub spec fn explains_absence(flags: [Flag], bag: Bag, now: Moment, times: TravelTimes) -> Bool {
+  soonest = max(now, bag.ready_at) + ride(times, 0, bag.order.block)
+  is_flagged(flags, bag, if is_overdue(bag, now) { :slow_bag } else { :no_rider })
+    and (is_flagged(flags, bag, :promise_lost) or not is_late_at(bag, soonest))
+}
+
+// The flag is about this order, and is true if it arrives then.
+pub spec fn is_true_at(flag: Flag, bag: Bag, arrival: Moment) -> Bool {
+  flag.order == bag.order.id and match flag.concern {
+    :promise_at_risk | :promise_lost => is_late_at(bag, arrival)
+    :will_thaw => has_thawed_at(bag, arrival)
+    :slow_bag | :no_rider => false
+  }
+}
+
+pub spec fn is_true_of(flag: Flag, trips: [Trip]) -> Bool {
+  any trip in trips {
+    any stop in trip.stops { is_true_at(flag, stop.bag, stop.arrives_at) }
+  }
 }

@@ -197,6 +197,7 @@ fn Day.decide(edit self) -> Decision {
   }
 
   expect @forecourt().wrongly_held() == []
+  @audit_lost_promises(decision)
   decision
 }
 
@@ -210,14 +211,16 @@ fn Day.forecourt(self) -> Forecourt {
   Forecourt { riders, now: @now, times: @times, max_wait: @max_wait }
 }
 
+fn Day.free_at(self, id: RiderId) -> Moment {
+  due = @back_at.get(id) else return @at_depot_since[id]
+  max(due, @now + (@now - due))
+}
+
 fn Day.outlook(self, rider: Rider) -> Outlook {
   Outlook {
     rider,
     routes: @last_plan.filter(trip => trip.rider.id == rider.id).map(trip => trip.stops),
-    free_at: match @back_at.get(rider.id) {
-      some(due) => max(due, @now + (@now - due))
-      none => @at_depot_since[rider.id]
-    },
+    free_at: @free_at(rider.id),
     now: @now,
     waiting: @waiting,
     times: @times,
@@ -250,10 +253,7 @@ fn Day.audit_flags(self, trips: [Trip], raised: [Flag]) {
     concerns = raised.filter(flag => flag.order == id).map(flag => flag.concern)
     arrivals = stops.filter(stop => stop.bag.order.id == id).map(stop => stop.arrives_at)
     is_slow = not bag.is_packed and bag.ready_at <= @now
-    needed = bag.order.load
-    fits = @capacities.any(
-      (_, most) => needed.grams <= most.grams and needed.milliliters <= most.milliliters
-    )
+    fits = not @riders_for(bag).is_empty()
     expect arrivals.size == if fits and not is_slow { 1 } else { 0 }
     expect concerns.has(:slow_bag) == is_slow
     expect concerns.has(:no_rider) == not (is_slow or fits)
@@ -263,6 +263,29 @@ fn Day.audit_flags(self, trips: [Trip], raised: [Flag]) {
       thaws = bag.order.stays_frozen_for is some(time) and arrival - bag.ready_at > time
       expect concerns.has(:will_thaw) == thaws
     }
+  }
+}
+
+fn Day.riders_for(self, bag: Bag) -> List<RiderId> {
+  needed = bag.order.load
+  @capacities
+    .filter((_, most) => needed.grams <= most.grams and needed.milliliters <= most.milliliters)
+    .keys()
+}
+
+// Audits which promises are called lost, once the riders who were told to have left.
+fn Day.audit_lost_promises(self, decision: Decision) {
+  lost = decision.flags.filter(flag => flag.concern == :promise_lost).map(flag => flag.order)
+  for stop in decision.leaving.flat_map(trip => trip.stops) {
+    expect lost.has(stop.bag.order.id) == (stop.arrives_at > stop.bag.order.promised_by)
+  }
+
+  planned = decision.planned.flat_map(trip => trip.stops)
+  for id, bag in @waiting {
+    first_rider_at = @riders_for(bag).map(rider => @free_at(rider)).min() else @now
+    straight = max(@now, max(first_rider_at, bag.ready_at)) + @times.rides[0][bag.order.block]
+    arrival = planned.first_where(stop => stop.bag == bag)?.arrives_at else straight
+    expect lost.has(id) == (min(straight, arrival) > bag.order.promised_by)
   }
 }
 
