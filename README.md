@@ -87,11 +87,15 @@ while much of the plan is delayed, or when many riders leave at once with late o
 It remembers every order that has left, in about 40 bytes each.
 
 ## What's proved
-These hold for every call that returns. src/rules.stet defines their terms.
+These hold for every call that returns. src/rules.stet and src/carryover.stet define their terms.
 - Placing an order never makes an order that's already on a trip late, thaws it, or delays it if it's
   past either limit. Every arrival is worked out from the travel times, with a handover at each door.
 - If the last decision's trips, once retimed, would bring an order on time, so does the new decision.
-  The same goes for staying frozen. The retiming, and which bags lose their place in it, is only tested.
+  The same goes for staying frozen. Retimed trips have the same riders and stops, and leave as soon as
+  they can. No bag's delay makes another order on them late or thaw.
+- A bag only comes off a retimed trip if it's slow, if the trip overloads its rider, or if it's delayed
+  and either the wait is too long or an order on that trip or a later one is newly late or thawed.
+  Which bag is blamed, and that it stays if the harm isn't its doing, is only tested.
 - No trip is over its rider's weight limit or bag space, going by the loads that the depot has on
   record. Adding an order or a rider, or packing a bag, records the numbers that were given.
 - Every plan could be ridden. No trip is empty, has a slow bag, or leaves in the past or before its

@@ -5,20 +5,20 @@
 // A panic would cost the caller its Depot.
 must only panic explicitly
 
+import ./src/carryover { is_carried_over }
 import ./src/flags { Flag }
 import ./src/lemmas
 import ./src/orders { Bag, Load, Order, OrderId }
 import ./src/planner { Planner, Settings }
 import ./src/replanning
-import ./src/retiming { LastPlan }
 import ./src/rules {
-  carries, explains_absence, is_true_of, warns_of, fits, has_each_order_once, is_overdue,
-  has_no_repeats, is_planned, leaves_nobody_out, places, visits, has_each_rider_once, honors,
-  is_packed, is_sound, is_sound_shift, lets_nobody_down, never_overlap, takes_no_negative_time,
+  carries, explains_absence, fits, has_each_order_once, has_each_rider_once, has_no_repeats,
+  honors_all, is_overdue, is_packed, is_planned, is_sound, is_sound_shift, is_true_of,
+  leaves_nobody_out, lets_nobody_down, never_overlap, places, takes_no_negative_time, warns_of,
 }
 import ./src/shifts { Shift }
 import ./src/travel { TravelTimes }
-import ./src/trips { Rider, RiderId, Stop, Trip }
+import ./src/trips { Rider, RiderId, Trip }
 import ./src/waits
 
 // Why a call was refused. A refused call changes nothing.
@@ -65,6 +65,8 @@ pub type Depot {
   claim every id, bag in @waiting { bag.order.id == id }
   claim takes_no_negative_time(@times)
   claim has_each_order_once(@last_plan)
+  // The last plan is kept for the next decision.
+  claim every method except [decide, cancel_order, remove_rider] { @last_plan == old @last_plan }
   claim every method {
     if fails { identical(self, old self) }
   }
@@ -132,6 +134,13 @@ fn Depot.update_bag(edit self, bag: Bag) {
 fn Depot.leave_line(edit self, id: OrderId) { @waiting.retain((other, _) => other != id) }
 
 export fn Depot.cancel_order(edit self, id: OrderId) fails Refusal {
+  claim if succeeds {
+    @last_plan == (old @last_plan).map(trip => Trip {
+      ..trip,
+      stops: trip.stops.filter(stop => stop.bag.order.id != id),
+    })
+  }
+
   _ = @waiting_bag(id)
   @leave_line(id)
 
@@ -155,6 +164,10 @@ export fn Depot.add_rider(edit self, rider: Rider, now: Moment) fails Refusal {
 
 // Gives a rider no more trips. Any orders that they've left with stay theirs.
 export fn Depot.remove_rider(edit self, id: RiderId) fails Refusal {
+  claim if succeeds {
+    @last_plan == (old @last_plan).filter(trip => trip.rider.id != id)
+  }
+
   if not @riders.has(id) { fail :unknown_rider }
   @riders.retain((other, _) => other != id)
   @last_plan.retain(trip => trip.rider.id != id)
@@ -193,6 +206,7 @@ export fn Depot.decide(edit self, now: Moment) -> Decision {
 
   // If an order's last trip, retimed, would bring it on time or frozen, so does this decision.
   claim (old self).honors_last_plan(result.leaving + result.planned, now)
+  claim @last_plan == result.planned
 
   // An order that left earlier is on no trip.
   claim every trip in result.leaving + result.planned {
@@ -283,7 +297,9 @@ fn Depot.shifts(self, now: Moment) -> List<Shift> {
   claim @is_whole_roster(result, now) and has_no_repeats(result)
   claim every shift in result { is_sound_shift(shift, @waiting, now, @times) }
   claim leaves_nobody_out(result, @waiting, now)
-  claim lets_nobody_down(LastPlan.of(@last_plan).retimed(@planner(now), @roster(now)), result)
+  claim any retimed: List<Shift> {
+    @is_last_plan_retimed(retimed, now) and lets_nobody_down(retimed, result)
+  }
 
   planner = @planner(now)
   proposed = replanning.plan(planner, @roster(now), @last_plan)
@@ -300,10 +316,8 @@ fn by_departure(shifts: [Shift]) -> List<Trip> {
     any shift in shifts { shift.trips.has(trip) }
   }
 
-  claim every shift in shifts {
-    every was: Stop {
-      if honors(shift.trips, was) { honors(result, was) }
-    }
+  claim every before: List<Shift> {
+    if lets_nobody_down(before, shifts) { honors_all(result, before) }
   }
 
   prove every id: OrderId {
@@ -320,11 +334,17 @@ fn Depot.planner(self, now: Moment) -> Planner {
 }
 
 spec fn Depot.honors_last_plan(self, trips: [Trip], now: Moment) -> Bool {
-  every shift in LastPlan.of(@last_plan).retimed(@planner(now), @roster(now)) {
-    every trip in shift.trips {
-      every was in trip.stops { honors(trips, was) }
-    }
+  any retimed: List<Shift> {
+    @is_last_plan_retimed(retimed, now) and honors_all(trips, retimed)
   }
+}
+
+spec fn Depot.is_last_plan_retimed(self, shifts: [Shift], now: Moment) -> Bool {
+  @is_whole_roster(shifts, now) and is_carried_over(shifts, @last_plan, @facts(now))
+}
+
+spec fn Depot.facts(self, now: Moment) -> Planner {
+  Planner { now, line: @waiting, times: @times, settings: @settings }
 }
 
 // A waiting order is on exactly one trip, unless its bag is overdue or is too much for every rider.

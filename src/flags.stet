@@ -2,11 +2,11 @@
 
 import ./orders { Bag, OrderId }
 import ./planner { Planner }
+import ./rules {
+  explains_absence, is_flagged, is_late_at, is_overdue, is_true_at, is_true_of, places, warns_of,
+}
 import ./shifts { Shift }
 import ./trips { Stop, Trip }
-import ./rules {
-  explains_absence, is_true_of, places, is_flagged, is_late_at, is_overdue, is_true_at, warns_of,
-}
 
 pub type Concern =
   // It's on no trip, since its bag is overdue.

@@ -2,9 +2,9 @@
 
 import ./orders { Bag, OrderId }
 import ./rules {
-  are_in_sequence, can_be_ridden, has_each_rider_once, is_sound_shift, never_overlap,
-  has_no_repeats, places, trips_of, is_planned, lets_nobody_down, carries, harms_no_trip, honors,
-  are_staying, visits, copies, has_each_order_once, takes_no_negative_time,
+  are_in_sequence, are_staying, can_be_ridden, carries, copies, harms_no_trip, has_each_order_once,
+  has_each_rider_once, has_no_repeats, honors, is_planned, is_sound_shift, lets_nobody_down,
+  never_overlap, places, runs_forward, takes_no_negative_time, trips_of, visits,
 }
 import ./shifts { Shift }
 import ./travel { TravelTimes }
@@ -13,7 +13,7 @@ import ./trips { RiderId, Stop, Trip }
 pub proof fn trip_runs_forward(trip: Trip, times: TravelTimes) {
   require takes_no_negative_time(times), can_be_ridden(trip, times)
 
-  claim trip.leaves_at <= trip.back_at
+  claim runs_forward(trip)
 
   prove every at in 0..trip.stops.size { trip.leaves_at <= trip.stops[at].arrives_at }
 }
@@ -126,4 +126,61 @@ pub proof fn one_shift_changes(shifts: [Shift], index: Int, changed: Shift) {
   }
 
   claim lets_nobody_down(shifts, shifts.with_item_at(index, changed))
+}
+
+pub proof fn an_order_has_one_stop(trips: [Trip]) {
+  require has_each_order_once(trips)
+
+  claim every trip in trips {
+    every other_trip in trips {
+      every stop in trip.stops {
+        every other in other_trip.stops { stop.bag.order.id != other.bag.order.id or stop == other }
+      }
+    }
+  }
+
+  prove every slot in 0..trips.size {
+    every later in slot + 1..trips.size {
+      every id: OrderId {
+        visits(trips[slot], id) + visits(trips[later], id) <= places(trips, id)
+      }
+    }
+  } by {
+    prove places(trips, id) == places(trips[..later], id) + places(trips[later..], id)
+  }
+
+  prove every slot, trip in trips {
+    every stop in trip.stops {
+      every later in slot + 1..trips.size { not carries(trips[later], stop.bag.order.id) }
+    }
+  } by {
+    id = stop.bag.order.id
+    prove visits(trip, id) > 0 and visits(trips[later], id) == 0
+  }
+
+  prove every trip in trips {
+    every at in 0..trip.stops.size {
+      every before in 0..at {
+        trip.stops[before].bag.order.id != trip.stops[at].bag.order.id
+      }
+    }
+  } by {
+    id = trip.stops[at].bag.order.id
+    prove visits(trip, id) <= places(trips, id)
+    two_visits(trip, before, at, id)
+  }
+}
+
+proof fn two_visits(trip: Trip, first: Int, second: Int, id: OrderId) {
+  require 0 <= first < second < trip.stops.size
+
+  claim if trip.stops[first].bag.order.id == id and trip.stops[second].bag.order.id == id {
+    visits(trip, id) >= 2
+  }
+
+  prove trip.stops == trip.stops[..second] + trip.stops[second..]
+
+  count_join(trip.stops[..second], trip.stops[second..], stop => stop.bag.order.id == id)
+  prove trip.stops[..second][first] == trip.stops[first]
+    and trip.stops[second..][0] == trip.stops[second]
 }

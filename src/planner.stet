@@ -6,9 +6,9 @@
 import ./lemmas
 import ./orders { Bag, OrderId }
 import ./rules {
-  fits, harms_no_trip, harms_nobody, has_no_repeats, is_planned, ride, lets_nobody_down, places,
-  takes_no_negative_time, visits, has_same_riders, is_expected, is_same_rider, is_sound,
-  is_sound_shift,
+  fits, harms_no_trip, harms_nobody, has_no_repeats, has_same_riders, is_expected, is_planned,
+  is_same_rider, is_sound, is_sound_shift, lets_nobody_down, places, ride, takes_no_negative_time,
+  visits,
 }
 import ./shifts { Shift }
 import ./travel { TravelTimes, depot_block }

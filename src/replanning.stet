@@ -5,12 +5,13 @@
 // plan is always carried forward, and a fresh one replaces it only if that makes no order late and
 // thaws none.
 
+import ./carryover { is_carried_over }
 import ./orders { Bag, OrderId }
 import ./planner { Planner }
 import ./retiming { LastPlan }
 import ./rules {
-  copies, has_each_order_once, has_each_rider_once, has_same_riders, is_planned, leaves_nobody_out,
-  places, fits, is_overdue, lets_nobody_down,
+  fits, has_each_order_once, has_each_rider_once, has_same_riders, is_overdue, is_planned,
+  leaves_nobody_out, lets_nobody_down, places,
 }
 import ./shifts { Shift }
 import ./travel { depot_block }
@@ -25,7 +26,11 @@ pub fn plan(planner: Planner, roster: [Shift], last: [Trip]) -> List<Shift> {
   claim has_same_riders(roster, result)
   claim planner.is_sound_plan(result)
   claim leaves_nobody_out(result, planner.line, planner.now)
-  claim lets_nobody_down(LastPlan.of(last).retimed(planner, roster), result)
+  claim any retimed: List<Shift> {
+    has_same_riders(roster, retimed)
+      and is_carried_over(retimed, last, planner)
+      and lets_nobody_down(retimed, result)
+  }
 
   last_plan = LastPlan.of(last)
   fresh = completed(planner, roster)

@@ -4,19 +4,36 @@
 // passes the longest wait or makes another order late or thaw. Bags are taken off one at a time,
 // since that may be enough to let the others stay.
 
+part proofs/retiming
+
+import ./carryover {
+  Losses, are_excused, are_possible_without_delays, cannot_wait_for, is_any_let_down,
+  is_carried_over, is_delayed, is_long_wait, is_newly_late, is_newly_thawed, is_retiming, is_spared,
+  may_come_off, passes_on_no_delay, routes_of, without,
+}
 import ./lemmas
 import ./orders { Bag, OrderId }
 import ./planner { Planner }
 import ./rules {
-  are_expected, copies, has_each_order_once, has_each_rider_once, has_same_riders, is_same_rider,
-  places, trips_of, visits,
+  are_expected, are_in_sequence, are_within_limits, free_for, has_each_order_once,
+  has_each_rider_once, has_same_riders, has_thawed_at, is_late_at, is_prompt, is_same_rider, places,
+  runs_forward, trips_of,
 }
 import ./shifts { Shift }
-import ./trips { Stop, Trip }
+import ./trips { Rider, Stop, Trip }
 
 pub type LastPlan { pub readonly trips: [Trip], stops: Map<OrderId, Stop> }
+  claim every id, was in @stops {
+    was.bag.order.id == id and any trip in @trips { trip.stops.has(was) }
+  }
+  claim every trip in @trips {
+    every was in trip.stops { @stops.get(was.bag.order.id) == was }
+  }
 
 pub fn LastPlan.of(trips: [Trip]) -> LastPlan {
+  proved require has_each_order_once(trips)
+
+  proof lemmas.an_order_has_one_stop(trips)
   stops = Map.of(trips.flat_map(trip => trip.stops), stop => (stop.bag.order.id, stop))
   LastPlan { trips, stops }
 }
@@ -27,6 +44,7 @@ pub fn LastPlan.retimed(self, planner: Planner, roster: [Shift]) -> List<Shift> 
 
   claim has_same_riders(roster, result)
   claim planner.is_sound_plan(result)
+  claim is_carried_over(result, @trips, planner)
 
   prove every id: OrderId {
     every one in roster {
@@ -52,15 +70,33 @@ fn LastPlan.retimed_shift(self, planner: Planner, empty: Shift) -> Shift {
     places(result.trips, id) <= places(trips_of(empty.rider.id, @trips), id)
   }
 
-  routes = @trips
-    .filter(trip => trip.rider.id == empty.rider.id)
-    .map(trip => @bags_that_fit(planner, trip))
-  var shift = empty.with_routes(routes, planner.now, planner.times)
-  while @too_delayed(planner, shift) is some(id) {
-    shift = shift.without(id, planner.now, planner.times)
-  }
+  claim is_retiming(result, @trips, planner) and passes_on_no_delay(result, @trips, planner.now)
 
-  shift
+  var routes = @routes_for(planner, empty.rider)
+  spec first = routes
+  spec var lost: [OrderId] = []
+  loop {
+    invariant routes == without(first, lost) and are_excused(lost, first, empty, @trips, planner)
+    invariant every bags in routes { are_expected(bags, planner.line, planner.now) }
+
+    id = @too_heavy(empty.rider, routes) else {
+      shift = empty.with_routes(routes, planner.now, planner.times)
+      proof carryover.is_retimed(Losses { ids: lost }, first, empty, shift, @trips, planner)
+      prove every other: OrderId {
+        places(shift.trips, other) <= places(trips_of(empty.rider.id, @trips), other)
+      } by {
+        carryover.taking_off_repeats_nothing(first, lost, other)
+        carryover.routes_repeat_nothing(trips_of(empty.rider.id, @trips), planner, other)
+      }
+
+      @too_delayed(planner, shift) else return shift
+    }
+
+    prove may_come_off(id, routes, empty, @trips, planner)
+    proof carryover.one_more_comes_off(lost, id, first, empty, @trips, planner)
+    routes = routes.map(bags => bags.filter(bag => bag.order.id != id))
+    spec lost = lost + [id]
+  }
 }
 
 pub fn LastPlan.is_delayed(self, bag: Bag) -> Bool { bag.ready_at > @stop_of(bag).bag.ready_at }
@@ -69,57 +105,92 @@ fn LastPlan.stop_of(self, bag: Bag) -> Stop {
   @stops.get(bag.order.id) else panic("the bag was in the last plan")
 }
 
-// Returns the trip's bags as they are now, apart from those that are slow or overload the rider.
-fn LastPlan.bags_that_fit(self, planner: Planner, trip: Trip) -> List<Bag> {
+// Returns the bags of the rider's trips as they are now, apart from those that are slow.
+fn LastPlan.routes_for(self, planner: Planner, rider: Rider) -> List<List<Bag>> {
   proved require planner.is_valid()
 
-  claim are_expected(result, planner.line, planner.now)
-  claim every id: OrderId { copies(result, id) <= visits(trip, id) }
+  claim result == routes_of(trips_of(rider.id, @trips), planner)
+  claim every bags in result { are_expected(bags, planner.line, planner.now) }
 
-  var bags = trip.stops.filter_map(stop => planner.line.get(stop.bag.order.id))
-  proof lemmas.looking_up_repeats_nothing(trip.stops, planner.line)
-  bags.retain(bag => not bag.is_slow(planner.now))
-  while not trip.rider.can_carry(bags) {
-    invariant every id: OrderId { copies(bags, id) <= visits(trip, id) }
+  @trips.filter(trip => trip.rider.id == rider.id).map(trip => {
+    bags = trip.stops.filter_map(stop => planner.line.get(stop.bag.order.id))
+    bags.filter(bag => not bag.is_slow(planner.now))
+  })
+}
 
-    is_heavy = bags.sum(bag => i128(bag.order.load.grams)) > trip.rider.capacity.grams
-    grew_most = bags.find_max_by(bag => {
-      load = bag.order.load
-      was = @stop_of(bag).bag.order.load
-      if is_heavy { Int(load.grams) - was.grams } else { Int(load.milliliters) - was.milliliters }
-    })
-
-    bags.remove(grew_most else panic("an empty trip fits any rider"))
+// Returns the bag whose load grew most, from a route that's too much for the rider.
+fn LastPlan.too_heavy(self, rider: Rider, routes: [List<Bag>]) -> OrderId? {
+  claim if result is some(id) {
+    any bags in routes {
+      not are_within_limits(bags, rider) and any bag in bags { bag.order.id == id }
+    }
   }
 
-  bags
+  bags = try routes.first_where(route => not rider.can_carry(route))
+  is_heavy = bags.sum(bag => i128(bag.order.load.grams)) > rider.capacity.grams
+  grew_most = bags.max_by(bag => {
+    load = bag.order.load
+    was = @stop_of(bag).bag.order.load
+    if is_heavy { Int(load.grams) - was.grams } else { Int(load.milliliters) - was.milliliters }
+  })
+
+  grew_most?.order.id else panic("an empty trip fits any rider")
 }
 
 // Returns a bag that its trip can't wait for. The last trip is looked at first, so that no bag
 // loses its place for the sake of an order that then loses its own.
 fn LastPlan.too_delayed(self, planner: Planner, shift: Shift) -> OrderId? {
+  proved require planner.is_valid(), planner.is_sound(shift), is_prompt(shift, planner.now)
+
+  claim if result is some(id) { cannot_wait_for(id, shift, @trips, planner) }
+  claim if result is none { passes_on_no_delay(shift, @trips, planner.now) }
+
+  prove every trip in shift.trips { runs_forward(trip) } by {
+    lemmas.trip_runs_forward(trip, planner.times)
+  }
+
   undelayed = @without_delays(shift, planner.now)
   for slot, trip in reverse shift.trips {
+    invariant every later in slot..undelayed.size {
+      @is_harmless_if_held_by_a_bag(shift.trips[later], undelayed, later)
+    }
+
     last = trip.stops.max_by(stop => stop.bag.ready_at) else continue
     if last.bag.ready_at <= undelayed[slot].leaves_at { continue }
 
     is_short = planner.is_short_wait(trip, last.bag, shift.free_for(slot))
-    if not is_short or @wait_harms(undelayed[slot..], last.bag.ready_at) {
+    if not is_short or @wait_harms(undelayed, slot, last.bag.ready_at) {
+      prove is_delayed(last.bag, @trips)
+      prove is_short or is_long_wait(last.bag, trip, free_for(shift, slot), planner)
+      proof harm_is_real(self, shift, undelayed, slot, last.bag.ready_at, planner.now)
       return last.bag.order.id
     }
   }
 
+  proof no_delay_is_passed_on(self, shift, undelayed, planner.now)
   none
 }
 
 // Returns the trips as they'd run if no bag were later than the last plan expected.
 fn LastPlan.without_delays(self, shift: Shift, now: Moment) -> List<Trip> {
+  proved require is_orderly(shift, now)
+
   claim result.size == shift.trips.size
+  claim every slot in 0..result.size { @is_undelayed(result, shift, slot, now) }
 
   var trips = List<Trip>(), free_at = max(shift.free_at, now)
-  for trip in shift.trips {
+  for slot, trip in shift.trips {
+    invariant trips.size == slot
+      and every done in 0..slot { @is_undelayed(trips, shift, done, now) }
+    invariant free_at == if slot == 0 { max(shift.free_at, now) } else { trips[slot - 1].back_at }
+
     var leaves_at = free_at
-    for stop in trip.stops {
+    for at, stop in trip.stops {
+      invariant free_at <= leaves_at <= trip.leaves_at
+      invariant every done in trip.stops[..at] { @undelayed_at(done.bag) <= leaves_at }
+      invariant leaves_at == free_at
+        or any done in trip.stops { @undelayed_at(done.bag) == leaves_at }
+
       leaves_at = max(leaves_at, min(stop.bag.ready_at, @stop_of(stop.bag).bag.ready_at))
     }
 
@@ -131,14 +202,23 @@ fn LastPlan.without_delays(self, shift: Shift, now: Moment) -> List<Trip> {
   trips
 }
 
-// Says whether holding the first of these trips would make an order on any of them late, or thaw
+// Says whether holding the trip at `first` would make an order on it or a later one late, or thaw
 // it. That doesn't count if it was so in the last plan, or would be by its own bag's delay.
-fn LastPlan.wait_harms(self, undelayed: [Trip], until: Moment) -> Bool {
+fn LastPlan.wait_harms(self, undelayed: [Trip], first: Size, until: Moment) -> Bool {
+  require first <= undelayed.size
+
+  claim result == @harms(undelayed, first, until)
+
   var free_at = until
-  for trip in undelayed {
+  for slot in first..undelayed.size {
+    invariant @harms(undelayed, first, until) == @harms(undelayed, slot, free_at)
+
+    trip = undelayed[slot]
     wait = free_at - trip.leaves_at
     if wait <= 0s { break }
-    for stop in trip.stops {
+    for at, stop in trip.stops {
+      invariant every done in trip.stops[..at] { not @is_harmed(done, trip.leaves_at, wait) }
+
       was = @stop_of(stop.bag)
       anyway = stop.moved_by(max(stop.bag.ready_at - trip.leaves_at, 0s))
       held = stop.moved_by(wait)

@@ -12,6 +12,11 @@ pub spec fn is_within_limits(trip: Trip) -> Bool {
     and trip.stops.sum(stop => stop.bag.order.load.milliliters) <= trip.rider.capacity.milliliters
 }
 
+pub spec fn are_within_limits(bags: [Bag], rider: Rider) -> Bool {
+  bags.sum(bag => bag.order.load.grams) <= rider.capacity.grams
+    and bags.sum(bag => bag.order.load.milliliters) <= rider.capacity.milliliters
+}
+
 // Each door is reached at normal riding speed, after a full handover at the one before.
 pub spec fn is_at_normal_speed(leaves_at: Moment, stops: [Stop], times: TravelTimes) -> Bool {
   every at, stop in stops {
@@ -44,6 +49,10 @@ pub spec fn can_be_ridden(trip: Trip, times: TravelTimes) -> Bool {
     and is_at_normal_speed(trip.leaves_at, trip.stops, times)
     and is_back_at_normal_speed(trip, times)
     and every stop in trip.stops { stop.bag.ready_at <= trip.leaves_at }
+}
+
+pub spec fn runs_forward(trip: Trip) -> Bool {
+  trip.leaves_at <= trip.back_at and every stop in trip.stops { trip.leaves_at <= stop.arrives_at }
 }
 
 pub spec fn ride(times: TravelTimes, from: Block, to: Block) -> Duration {
@@ -84,6 +93,14 @@ pub spec fn is_as_good(before: Stop, after: Stop) -> Bool {
 pub spec fn honors(trips: [Trip], was: Stop) -> Bool {
   any trip in trips {
     any stop in trip.stops { is_as_good(was, stop) }
+  }
+}
+
+pub spec fn honors_all(trips: [Trip], shifts: [Shift]) -> Bool {
+  every shift in shifts {
+    every trip in shift.trips {
+      every was in trip.stops { honors(trips, was) }
+    }
   }
 }
 
@@ -139,6 +156,34 @@ pub spec fn is_sound_shift(
   are_in_sequence(shift.trips, shift.free_at) and every trip in shift.trips {
     trip.rider == shift.rider and is_sound(trip, line, now, times)
   }
+}
+
+// Returns when the rider is at the depot for the trip at `slot`.
+pub spec fn free_for(shift: Shift, slot: Int) -> Moment {
+  shift.trips.get(slot - 1)?.back_at else shift.free_at
+}
+
+// Each trip leaves as soon as its rider and its bags are ready.
+pub spec fn is_prompt(shift: Shift, now: Moment) -> Bool {
+  every slot, trip in shift.trips {
+    trip.leaves_at <= max(now, free_for(shift, slot))
+      or any stop in trip.stops { trip.leaves_at <= stop.bag.ready_at }
+  }
+}
+
+pub spec fn follows(trips: [Trip], routes: [List<Bag>]) -> Bool {
+  trips.map(trip => trip.stops.map(stop => stop.bag)) == routes.filter(bags => not bags.is_empty())
+}
+
+// The rider rides these routes one after another, as soon as they can. That fixes every time.
+pub spec fn is_timetable(
+  shift: Shift,
+  routes: [List<Bag>],
+  line: Map<OrderId, Bag>,
+  now: Moment,
+  times: TravelTimes,
+) -> Bool {
+  follows(shift.trips, routes) and is_prompt(shift, now) and is_sound_shift(shift, line, now, times)
 }
 
 // No rider is on two trips at once.

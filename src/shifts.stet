@@ -2,7 +2,8 @@
 
 import ./orders { Bag, OrderId }
 import ./rules {
-  are_expected, copies, harms_no_trip, is_same_rider, is_sound, is_sound_shift, places, visits,
+  are_expected, copies, follows, harms_no_trip, is_prompt, is_same_rider, is_sound, is_sound_shift,
+  places, visits,
 }
 import ./travel { TravelTimes }
 import ./trips { Rider, Stop, Trip }
@@ -60,8 +61,13 @@ pub fn Shift.with_routes(self, routes: [List<Bag>], now: Moment, times: TravelTi
     places(result.trips, id) == routes.sum(bags => copies(bags, id))
   }
 
+  claim follows(result.trips, routes) and is_prompt(result, now)
+
   var shift = Shift { rider: @rider, is_away: @is_away, free_at: @free_at, doubt: @doubt }
-  for bags in routes {
+  for at, bags in routes {
+    invariant follows(shift.trips, routes[..at])
+    invariant is_prompt(shift, now)
+
     if bags.is_empty() { continue }
     free_at = max(shift.free_for(shift.trips.size), now)
     shift.trips.push(Trip.of(@rider, bags, free_at, times) else panic("each route fits its rider"))

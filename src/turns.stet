@@ -9,8 +9,8 @@ import ./orders { Bag, OrderId }
 import ./planner { Planner }
 import ./replanning { completed, is_no_worse, stops_by_order }
 import ./rules {
-  has_same_riders, is_same_rider, is_planned, is_staying, are_staying, places, visits, copies,
-  has_each_order_once, lets_nobody_down,
+  are_staying, has_same_riders, is_planned, is_same_rider, is_staying, lets_nobody_down, places,
+  visits,
 }
 import ./shifts { Shift }
 import ./travel { depot_block }

@@ -7,9 +7,7 @@
 import ./orders { Bag, OrderId }
 import ./planner { Planner }
 import ./replanning { is_no_worse }
-import ./rules {
-  are_expected, copies, leaves_nobody_out, places, visits, has_same_riders, lets_nobody_down,
-}
+import ./rules { are_expected, copies, has_same_riders, lets_nobody_down, places, visits }
 import ./shifts { Shift }
 import ./turns
 

@@ -1,0 +1,178 @@
+// The terms for what one decision owes the next. Like those in rules.stet, they call none of the
+// code, and a Planner only stands for what's been reported.
+
+part proofs/carryover
+
+import ./lemmas
+import ./orders { Bag, OrderId }
+import ./planner { Planner }
+import ./rules {
+  are_within_limits, copies, free_for, has_thawed_at, is_late_at, is_overdue, is_same_rider,
+  is_timetable, places, trips_of, visits,
+}
+import ./shifts { Shift }
+import ./trips { Stop, Trip }
+
+// The orders that lose their place, in the order that they're taken off.
+pub spec data Losses { ids: List<OrderId> }
+
+// These shifts are the last plan, brought up to date.
+pub spec fn is_carried_over(shifts: [Shift], last: [Trip], facts: Planner) -> Bool {
+  every shift in shifts {
+    is_retiming(shift, last, facts) and passes_on_no_delay(shift, last, facts.now)
+  }
+}
+
+// The shift has its rider's trips from the last plan, with the same stops in the same order. A bag
+// is only missing if it's overdue, or had to come off what was left.
+pub spec fn is_retiming(shift: Shift, last: [Trip], facts: Planner) -> Bool {
+  opaque
+  any losses: Losses {
+    routes = routes_of(trips_of(shift.rider.id, last), facts)
+    are_excused(losses.ids, routes, shift, last, facts)
+      and is_timetable(shift, without(routes, losses.ids), facts.line, facts.now, facts.times)
+  }
+}
+
+// Returns the trips' bags as they are now, apart from those that are overdue.
+pub spec fn routes_of(trips: [Trip], facts: Planner) -> [List<Bag>] {
+  trips.map(
+    trip => trip.stops
+      .filter_map(stop => facts.line.get(stop.bag.order.id))
+      .filter(bag => not is_overdue(bag, facts.now))
+  )
+}
+
+pub spec fn without(routes: [List<Bag>], ids: [OrderId]) -> [List<Bag>] {
+  routes.map(bags => bags.filter(bag => not ids.has(bag.order.id)))
+}
+
+pub spec fn are_excused(
+  ids: [OrderId],
+  routes: [List<Bag>],
+  rider: Shift,
+  last: [Trip],
+  facts: Planner,
+) -> Bool {
+  every at, id in ids {
+    may_come_off(id, without(routes, ids[..at]), rider, last, facts)
+  }
+}
+
+// The order's trip is too much for the rider, or can't wait for its bag.
+pub spec fn may_come_off(
+  id: OrderId,
+  routes: [List<Bag>],
+  rider: Shift,
+  last: [Trip],
+  facts: Planner,
+) -> Bool {
+  opaque
+  is_overloaded = any bags in routes {
+    not are_within_limits(bags, rider.rider) and any bag in bags { bag.order.id == id }
+  }
+
+  is_overloaded or any timed: Shift {
+    is_same_rider(rider, timed)
+      and is_timetable(timed, routes, facts.line, facts.now, facts.times)
+      and cannot_wait_for(id, timed, last, facts)
+  }
+}
+
+// The bag is later than the last plan expected. With it, either its trip passes the longest wait,
+// or an order on that trip or a later one is newly late or thawed.
+pub spec fn cannot_wait_for(id: OrderId, shift: Shift, last: [Trip], facts: Planner) -> Bool {
+  any slot, trip in shift.trips {
+    any stop in trip.stops {
+      stop.bag.order.id == id
+        and is_delayed(stop.bag, last)
+        and (is_long_wait(stop.bag, trip, free_for(shift, slot), facts)
+          or is_any_let_down(shift.trips, slot, last))
+    }
+  }
+}
+
+pub spec fn is_delayed(bag: Bag, last: [Trip]) -> Bool {
+  any trip in last {
+    any was in trip.stops {
+      was.bag.order.id == bag.order.id and was.bag.ready_at < bag.ready_at
+    }
+  }
+}
+
+pub spec fn is_long_wait(awaited: Bag, trip: Trip, free_at: Moment, facts: Planner) -> Bool {
+  any stop in trip.stops {
+    awaited.ready_at - max(stop.bag.ready_at, free_at) > facts.settings.max_wait
+  }
+}
+
+pub spec fn is_any_let_down(trips: [Trip], from: Int, last: [Trip]) -> Bool {
+  any slot, trip in trips {
+    slot >= from
+      and any stop in trip.stops { is_newly_late(stop, last) or is_newly_thawed(stop, last) }
+  }
+}
+
+// No order is let down that would have been fine if no bag but its own had been delayed.
+pub spec fn passes_on_no_delay(shift: Shift, last: [Trip], now: Moment) -> Bool {
+  opaque
+  every departures: List<Moment> {
+    if are_possible_without_delays(departures, shift, last, now) {
+      every slot, trip in shift.trips {
+        every stop in trip.stops { is_spared(stop, trip, departures[slot], last) }
+      }
+    }
+  }
+}
+
+// If the order is newly late or thawed, it would be even if its trip could leave at `departure`.
+pub spec fn is_spared(stop: Stop, trip: Trip, departure: Moment, last: [Trip]) -> Bool {
+  possible = max(departure, stop.bag.ready_at) + (stop.arrives_at - trip.leaves_at)
+  (is_late_at(stop.bag, possible) or not is_newly_late(stop, last))
+    and (has_thawed_at(stop.bag, possible) or not is_newly_thawed(stop, last))
+}
+
+// The trips could leave at these times, if no bag were later than the last plan expected.
+pub spec fn are_possible_without_delays(
+  departures: [Moment],
+  shift: Shift,
+  last: [Trip],
+  now: Moment,
+) -> Bool {
+  trips = shift.trips
+  departures.size == trips.size and every slot, leaves_at in departures {
+    free_at = if slot == 0 {
+      max(shift.free_at, now)
+    } else {
+      departures[slot - 1] + (trips[slot - 1].back_at - trips[slot - 1].leaves_at)
+    }
+
+    leaves_at >= free_at and every stop in trips[slot].stops {
+      stop.bag.ready_at <= leaves_at or was_expected_by(leaves_at, stop.bag, last)
+    }
+  }
+}
+
+pub spec fn was_expected_by(time: Moment, bag: Bag, last: [Trip]) -> Bool {
+  any trip in last {
+    any was in trip.stops {
+      was.bag.order.id == bag.order.id and was.bag.ready_at <= time
+    }
+  }
+}
+
+pub spec fn is_newly_late(stop: Stop, last: [Trip]) -> Bool {
+  is_late_at(stop.bag, stop.arrives_at) and any trip in last {
+    any was in trip.stops {
+      was.bag.order.id == stop.bag.order.id and not is_late_at(was.bag, was.arrives_at)
+    }
+  }
+}
+
+pub spec fn is_newly_thawed(stop: Stop, last: [Trip]) -> Bool {
+  has_thawed_at(stop.bag, stop.arrives_at) and any trip in last {
+    any was in trip.stops {
+      was.bag.order.id == stop.bag.order.id and not has_thawed_at(was.bag, was.arrives_at)
+    }
+  }
+}
