@@ -87,7 +87,8 @@ while much of the plan is delayed, or when many riders leave at once with late o
 It remembers every order that has left, in about 40 bytes each.
 
 ## What's proved
-These hold for every call that returns. src/rules.stet and src/carryover.stet define their terms.
+These hold for every call that returns. Their terms are in src/rules.stet, src/carryover.stet and
+src/longest_wait.stet.
 - Placing an order never makes an order that's already on a trip late, thaws it, or delays it if it's
   past either limit. Every arrival is worked out from the travel times, with a handover at each door.
 - If the last decision's trips, once retimed, would bring an order on time, so does the new decision.
@@ -104,6 +105,8 @@ These hold for every call that returns. src/rules.stet and src/carryover.stet de
 - An order is flagged if it will be late, will thaw or is on no trip. One that's on a trip gets no
   flag that's untrue of its arrival. Whether a promise is lost or only at risk is only tested.
 - An order that has left stays with its rider, can't be added again, and is on no later decision's trips.
+- A packed bag whose rider is at the depot isn't kept past `MaxWait`, unless an order would be made
+  late or thaw if that rider took it first, and also if an idle one did. A trip that's due leaves.
 - A rider who's told to leave was on record as being at the depot, with every bag packed.
 - `Decide` takes an order out of the line only by sending it, and a refused call changes nothing.
 

@@ -8,13 +8,15 @@ must only panic explicitly
 import ./src/carryover { is_carried_over }
 import ./src/flags { Flag }
 import ./src/lemmas
+import ./src/longest_wait { keeps_longest_wait }
 import ./src/orders { Bag, Load, Order, OrderId }
 import ./src/planner { Planner, Settings }
 import ./src/replanning
 import ./src/rules {
   carries, explains_absence, fits, has_each_order_once, has_each_rider_once, has_no_repeats,
-  honors_all, is_overdue, is_packed, is_planned, is_sound, is_sound_shift, is_true_of,
-  leaves_nobody_out, lets_nobody_down, never_overlap, places, takes_no_negative_time, warns_of,
+  has_same_trips, honors_all, is_overdue, is_packed, is_planned, is_sound, is_sound_shift,
+  is_true_of, leaves_nobody_out, lets_nobody_down, never_overlap, places, takes_no_negative_time,
+  warns_of,
 }
 import ./src/shifts { Shift }
 import ./src/travel { TravelTimes }
@@ -208,6 +210,13 @@ export fn Depot.decide(edit self, now: Moment) -> Decision {
   claim (old self).honors_last_plan(result.leaving + result.planned, now)
   claim @last_plan == result.planned
 
+  // A rider at the depot isn't kept past the longest wait with a packed bag that could go, and
+  // leaves when their trip is due.
+  claim (old self).ends_long_waits(result.leaving + result.planned, now)
+  claim every trip in result.planned {
+    trip.leaves_at > now or @riders.get(trip.rider.id)?.is_away == true
+  }
+
   // An order that left earlier is on no trip.
   claim every trip in result.leaving + result.planned {
     every stop in trip.stops { not (old @sent).has(stop.bag.order.id) }
@@ -236,6 +245,11 @@ export fn Depot.decide(edit self, now: Moment) -> Decision {
     }
 
     invariant every id, _ in @waiting { (old @waiting).has(id) }
+    invariant every kept in decision.planned {
+      kept.leaves_at > now or @riders.get(kept.rider.id)?.is_away == true
+    }
+
+    invariant every id, _ in old @riders { @riders.has(id) }
     invariant every left in decision.leaving { @has_sent(left) }
     invariant every left in decision.leaving { is_packed(left) and left.leaves_at == now }
     invariant every left in decision.leaving { (old @riders).get(left.rider.id)?.is_away == false }
@@ -287,6 +301,7 @@ fn Depot.plan(self, now: Moment) -> List<Trip> {
   claim never_overlap(result)
   claim @plans_each_order_once(result, now)
   claim @honors_last_plan(result, now)
+  claim @ends_long_waits(result, now)
 
   shifts = @shifts(now)
   proof lemmas.shifts_never_overlap(shifts, @waiting, now, @times)
@@ -297,6 +312,7 @@ fn Depot.shifts(self, now: Moment) -> List<Shift> {
   claim @is_whole_roster(result, now) and has_no_repeats(result)
   claim every shift in result { is_sound_shift(shift, @waiting, now, @times) }
   claim leaves_nobody_out(result, @waiting, now)
+  claim keeps_longest_wait(result, @facts(now))
   claim any retimed: List<Shift> {
     @is_last_plan_retimed(retimed, now) and lets_nobody_down(retimed, result)
   }
@@ -312,9 +328,7 @@ fn by_departure(shifts: [Shift]) -> List<Trip> {
   proved require has_no_repeats(shifts)
 
   claim every id: OrderId { places(result, id) == Int(is_planned(shifts, id)) }
-  claim every trip in result {
-    any shift in shifts { shift.trips.has(trip) }
-  }
+  claim has_same_trips(shifts, result)
 
   claim every before: List<Shift> {
     if lets_nobody_down(before, shifts) { honors_all(result, before) }
@@ -341,6 +355,19 @@ spec fn Depot.honors_last_plan(self, trips: [Trip], now: Moment) -> Bool {
 
 spec fn Depot.is_last_plan_retimed(self, shifts: [Shift], now: Moment) -> Bool {
   @is_whole_roster(shifts, now) and is_carried_over(shifts, @last_plan, @facts(now))
+}
+
+spec fn Depot.ends_long_waits(self, trips: [Trip], now: Moment) -> Bool {
+  any shifts: List<Shift> {
+    @are_by_rider(shifts, trips, now) and keeps_longest_wait(shifts, @facts(now))
+  }
+}
+
+// The shifts have just these trips, each rider's in the order that they're ridden.
+spec fn Depot.are_by_rider(self, shifts: [Shift], trips: [Trip], now: Moment) -> Bool {
+  @is_whole_roster(shifts, now)
+    and has_same_trips(shifts, trips)
+    and every shift in shifts { is_sound_shift(shift, @waiting, now, @times) }
 }
 
 spec fn Depot.facts(self, now: Moment) -> Planner {

@@ -184,3 +184,22 @@ proof fn two_visits(trip: Trip, first: Int, second: Int, id: OrderId) {
   prove trip.stops[..second][first] == trip.stops[first]
     and trip.stops[second..][0] == trip.stops[second]
 }
+
+// The orders of the shift at `index` go to one shift, or are shared with a rider who had none.
+pub proof fn one_shift_is_shared_out(
+  shifts: [Shift],
+  index: Int,
+  kept: Shift,
+  other: Int,
+  given: Shift,
+) {
+  require 0 <= index < shifts.size, 0 <= other < shifts.size
+  require if other == index { given == kept } else { shifts[other].trips.is_empty() }
+  require lets_nobody_down([shifts[index]], if other == index { [kept] } else { [given, kept] })
+
+  claim lets_nobody_down(shifts, shifts.with_item_at(index, kept).with_item_at(other, given))
+
+  after = shifts.with_item_at(index, kept).with_item_at(other, given)
+  prove after[index] == kept and after[other] == given
+  prove every at in 0..shifts.size { at == index or at == other or after[at] == shifts[at] }
+}

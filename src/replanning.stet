@@ -10,8 +10,8 @@ import ./orders { Bag, OrderId }
 import ./planner { Planner }
 import ./retiming { LastPlan }
 import ./rules {
-  fits, has_each_order_once, has_each_rider_once, has_same_riders, is_overdue, is_planned,
-  leaves_nobody_out, lets_nobody_down, places,
+  are_as_reported, fits, has_each_order_once, has_each_rider_once, has_same_riders, is_overdue,
+  is_planned, leaves_nobody_out, lets_nobody_down, makes_any_worse, places,
 }
 import ./shifts { Shift }
 import ./travel { depot_block }
@@ -153,8 +153,23 @@ fn goes_last(planner: Planner, bag: Bag) -> Bool {
 
 pub fn is_no_worse(changed: [Shift], shifts: [Shift]) -> Bool {
   claim if result { lets_nobody_down(shifts, changed) }
+  claim every line: Map<OrderId, Bag> {
+    if are_as_reported(shifts, line)
+        and are_as_reported(changed, line)
+        and (every id: OrderId {
+          if is_planned(shifts, id) { is_planned(changed, id) }
+        }) {
+      result or makes_any_worse(shifts, changed)
+    }
+  }
 
   after = stops_by_order(changed)
+  prove every shift in shifts {
+    every trip in shift.trips {
+      every was in trip.stops { is_planned(shifts, was.bag.order.id) }
+    }
+  }
+
   shifts.all(
     shift => shift.trips.all(
       trip => trip.stops.all(

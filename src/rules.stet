@@ -175,6 +175,10 @@ pub spec fn follows(trips: [Trip], routes: [List<Bag>]) -> Bool {
   trips.map(trip => trip.stops.map(stop => stop.bag)) == routes.filter(bags => not bags.is_empty())
 }
 
+pub spec fn other_routes(shift: Shift, ids: [OrderId]) -> [List<Bag>] {
+  shift.trips.map(trip => trip.stops.map(stop => stop.bag).filter(bag => not ids.has(bag.order.id)))
+}
+
 // The rider rides these routes one after another, as soon as they can. That fixes every time.
 pub spec fn is_timetable(
   shift: Shift,
@@ -184,6 +188,15 @@ pub spec fn is_timetable(
   times: TravelTimes,
 ) -> Bool {
   follows(shift.trips, routes) and is_prompt(shift, now) and is_sound_shift(shift, line, now, times)
+}
+
+pub spec fn has_same_trips(shifts: [Shift], trips: [Trip]) -> Bool {
+  (every trip in trips {
+    any shift in shifts { shift.trips.has(trip) }
+  })
+    and every shift in shifts {
+      every trip in shift.trips { trips.has(trip) }
+    }
 }
 
 // No rider is on two trips at once.
@@ -319,5 +332,35 @@ pub spec fn is_true_at(flag: Flag, bag: Bag, arrival: Moment) -> Bool {
 pub spec fn is_true_of(flag: Flag, trips: [Trip]) -> Bool {
   any trip in trips {
     any stop in trip.stops { is_true_at(flag, stop.bag, stop.arrives_at) }
+  }
+}
+
+// Some order is late or thawed in the second shifts, and wasn't in the first.
+pub spec fn makes_any_worse(before: [Shift], after: [Shift]) -> Bool {
+  any earlier in before {
+    any trip in earlier.trips {
+      any was in trip.stops { is_worse_in(after, was) }
+    }
+  }
+}
+
+pub spec fn is_worse_in(shifts: [Shift], was: Stop) -> Bool {
+  any shift in shifts {
+    any trip in shift.trips {
+      any stop in trip.stops { stop.bag == was.bag and is_worse(was, stop) }
+    }
+  }
+}
+
+pub spec fn is_worse(was: Stop, stop: Stop) -> Bool {
+  (is_late_at(stop.bag, stop.arrives_at) and not is_late_at(was.bag, was.arrives_at))
+    or (has_thawed_at(stop.bag, stop.arrives_at) and not has_thawed_at(was.bag, was.arrives_at))
+}
+
+pub spec fn are_as_reported(shifts: [Shift], line: Map<OrderId, Bag>) -> Bool {
+  every shift in shifts {
+    every trip in shift.trips {
+      every stop in trip.stops { line.get(stop.bag.order.id) == stop.bag }
+    }
   }
 }

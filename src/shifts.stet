@@ -3,7 +3,7 @@
 import ./orders { Bag, OrderId }
 import ./rules {
   are_expected, copies, follows, harms_no_trip, is_prompt, is_same_rider, is_sound, is_sound_shift,
-  places, visits,
+  other_routes, places, visits,
 }
 import ./travel { TravelTimes }
 import ./trips { Rider, Stop, Trip }
@@ -90,6 +90,7 @@ pub fn Shift.without(self, id: OrderId, now: Moment, times: TravelTimes) -> Shif
 }
 
 pub fn Shift.routes_without(self, ids: [OrderId]) -> List<List<Bag>> {
+  claim result == other_routes(self, ids)
   claim every bags in result {
     every bag in bags {
       any trip in @trips {

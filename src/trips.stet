@@ -1,7 +1,7 @@
 // One trip from the depot and back, and the rules for changing it.
 
 import ./orders { Bag, Load, OrderId }
-import ./rules { can_be_ridden, copies, harms_nobody, is_as_good, visits }
+import ./rules { can_be_ridden, copies, harms_nobody, is_as_good, is_worse, visits }
 import ./travel { TravelTimes, depot_block }
 
 pub type RiderId = distinct Int
@@ -142,6 +142,7 @@ pub fn Stop.misses(self) -> Int { [@is_late(), @thaws()].count(is_missed => is_m
 
 pub fn Stop.is_no_worse_than(self, was: Stop) -> Bool {
   claim if result { is_as_good(was, self) }
+  claim result or @bag != was.bag or is_worse(was, self)
 
   @bag == was.bag and @misses() <= was.misses()
 }

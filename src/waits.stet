@@ -4,10 +4,18 @@
 // have one because its rider is back early, or a bag was packed early. So every rider who's kept at
 // the depot is looked at, whichever way the plan was made.
 
+import ./lemmas
+import ./longest_wait {
+  cannot_go, cannot_hand_over, could_take, harms_to_go_first, has_no_needless_wait,
+  is_kept_too_long, keeps_longest_wait, rides,
+}
 import ./orders { Bag, OrderId }
 import ./planner { Planner }
 import ./replanning { is_no_worse }
-import ./rules { are_expected, copies, has_same_riders, lets_nobody_down, places, visits }
+import ./rules {
+  are_as_reported, are_expected, copies, has_each_order_once, has_same_riders, is_planned,
+  lets_nobody_down, other_routes, places, visits,
+}
 import ./shifts { Shift }
 import ./turns
 
@@ -19,14 +27,22 @@ pub fn enforced(planner: Planner, plan: [Shift]) -> List<Shift> {
   claim has_same_riders(plan, result)
   claim planner.is_sound_plan(result)
   claim lets_nobody_down(plan, result)
+  claim keeps_longest_wait(result, planner)
 
   // A new departure may be out of turn, and putting that right may start another wait. This ends,
   // since each wait that's ended gets one more rider away, and turns keep nobody back.
   var all = copy plan, is_settled = false
   while not is_settled {
+    invariant if is_settled { keeps_longest_wait(all, planner) }
+
     all = turns.enforced(planner, all)
     is_settled = true
     for index in 0..plan.size {
+      invariant all.size == plan.size
+      invariant if is_settled {
+        every done in 0..index { has_no_needless_wait(all[done], all, planner) }
+      }
+
       all = with_wait_ended(planner, all, index) else continue
       is_settled = false
     }
@@ -47,17 +63,33 @@ fn with_wait_ended(planner: Planner, all: [Shift], index: Size) -> List<Shift>? 
       and planner.is_sound_plan(changed)
   }
 
+  claim if result is none { has_no_needless_wait(all[index], all, planner) }
+
   shift = all[index]
   if not shift.is_at_depot(planner.now) { return none }
 
   leaves_at = try shift.trips.first()?.leaves_at
-  for trip in shift.trips {
+  for slot, trip in shift.trips {
+    invariant every done in shift.trips[..slot] {
+      every stop in done.stops {
+        if is_kept_too_long(stop.bag, shift, planner) { cannot_go(stop.bag, shift, all, planner) }
+      }
+    }
+
     packed = trip.bags().filter(bag => bag.is_ready(planner.now))
     prove every id: OrderId {
       copies(packed, id) <= visits(trip, id) <= places(shift.trips, id)
     }
 
-    for bag in packed {
+    prove every stop in trip.stops {
+      if is_kept_too_long(stop.bag, shift, planner) { packed.has(stop.bag) }
+    }
+
+    for at, bag in packed {
+      invariant every done in packed[..at] {
+        if is_kept_too_long(done, shift, planner) { cannot_go(done, shift, all, planner) }
+      }
+
       if leaves_at <= planner.wait_ends_at(bag, shift.free_at) { continue }
       if with_departure(planner, all, index, packed) is some(changed) { return changed }
       if with_departure(planner, all, index, [bag]) is some(changed) { return changed }
@@ -71,9 +103,7 @@ fn with_wait_ended(planner: Planner, all: [Shift], index: Size) -> List<Shift>? 
 // Returns none if either way would make an order late or thaw it.
 fn with_departure(planner: Planner, all: [Shift], index: Size, route: List<Bag>) -> List<Shift>? {
   require index < all.size
-  proved require are_expected(route, planner.line, planner.now), not route.is_empty()
-  proved require every id: OrderId { copies(route, id) <= places(all[index].trips, id) }
-  proved require planner.is_sound_plan(all)
+  proved require planner.is_sound_plan(all), is_part_of(route, all[index], planner)
 
   claim if result is some(changed) {
     has_same_riders(all, changed)
@@ -81,30 +111,94 @@ fn with_departure(planner: Planner, all: [Shift], index: Size, route: List<Bag>)
       and planner.is_sound_plan(changed)
   }
 
-  shift = all[index]
-  rest = shift.routes_without(route.map(bag => bag.order.id))
-  prove every id: OrderId {
-    route.map(bag => bag.order.id).has(id) == (copies(route, id) > 0)
+  claim if result is none and route.size == 1 { cannot_go(route[0], all[index], all, planner) }
+
+  prove if route.size == 1 { route == [route[0]] }
+  going_first(planner, all, index, route) else handed_over(planner, all, index, route)
+}
+
+fn going_first(planner: Planner, all: [Shift], index: Size, route: List<Bag>) -> List<Shift>? {
+  require index < all.size
+  proved require planner.is_sound_plan(all), is_part_of(route, all[index], planner)
+
+  claim if result is some(changed) {
+    has_same_riders(all, changed)
+      and lets_nobody_down(all, changed)
+      and planner.is_sound_plan(changed)
   }
 
-  ahead = shift.with_routes([route] + rest, planner.now, planner.times)
-  prove every id: OrderId { places(ahead.trips, id) <= places(shift.trips, id) }
-  if is_no_worse([ahead], [shift]) { return replaced(all, index, ahead) }
+  claim if result is none { harms_to_go_first(route, all[index], planner) }
+
+  shift = all[index]
+  routes = [route] + rest_of(planner, shift, route)
+  ahead = shift.with_routes(routes, planner.now, planner.times)
+  prove every id: OrderId { places(ahead.trips, id) == places(shift.trips, id) }
+  prove are_as_reported([shift], planner.line) and are_as_reported([ahead], planner.line)
+  prove rides(ahead, shift, routes, planner)
+  if not is_no_worse([ahead], [shift]) { return none }
+
+  proof lemmas.one_shift_is_shared_out(all, index, ahead, index, ahead)
+  var changed = copy all
+  changed[index] = ahead
+  changed
+}
+
+fn handed_over(planner: Planner, all: [Shift], index: Size, route: List<Bag>) -> List<Shift>? {
+  require index < all.size
+  proved require planner.is_sound_plan(all), is_part_of(route, all[index], planner)
+
+  claim if result is some(changed) {
+    has_same_riders(all, changed)
+      and lets_nobody_down(all, changed)
+      and planner.is_sound_plan(changed)
+  }
+
+  claim if result is none { cannot_hand_over(route, all[index], all, planner) }
 
   idle = try all.find_where(other => other.is_idle(planner.now) and other.rider.can_carry(route))
+  shift = all[index]
+  rest = rest_of(planner, shift, route)
   leaving = all[idle].with_routes([route], planner.now, planner.times)
   staying = shift.with_routes(rest, planner.now, planner.times)
   prove every id: OrderId {
-    places(leaving.trips, id) + places(staying.trips, id) <= places(shift.trips, id)
+    places(leaving.trips, id) + places(staying.trips, id) == places(shift.trips, id)
   }
 
+  prove are_as_reported([shift], planner.line) and are_as_reported([leaving, staying], planner.line)
+  prove every id: OrderId {
+    if is_planned([shift], id) { is_planned([leaving, staying], id) }
+  }
+
+  prove rides(leaving, all[idle], [route], planner) and rides(staying, shift, rest, planner)
+  prove could_take(all[idle], route, planner)
   if not is_no_worse([leaving, staying], [shift]) { return none }
-  replaced(replaced(all, index, staying), idle, leaving)
+
+  prove idle != index by { prove copies(route, route[0].order.id) > 0 }
+  proof lemmas.one_shift_is_shared_out(all, index, staying, idle, leaving)
+  var changed = copy all
+  changed[index] = staying
+  changed[idle] = leaving
+  changed
 }
 
-fn replaced(take all: List<Shift>, index: Size, shift: Shift) -> List<Shift> {
-  require index < all.size
+fn rest_of(planner: Planner, shift: Shift, route: [Bag]) -> List<List<Bag>> {
+  proved require planner.is_sound(shift),
+    is_part_of(route, shift, planner),
+    has_each_order_once(shift.trips)
 
-  all[index] = shift
-  all
+  claim result == other_routes(shift, route.map(bag => bag.order.id))
+  claim every bags in result { are_expected(bags, planner.line, planner.now) }
+  claim every id: OrderId {
+    copies(route, id) + result.sum(bags => copies(bags, id)) == places(shift.trips, id)
+  }
+
+  ids = route.map(bag => bag.order.id)
+  prove every id: OrderId { ids.has(id) == (copies(route, id) > 0) }
+  shift.routes_without(ids)
+}
+
+spec fn is_part_of(route: [Bag], shift: Shift, planner: Planner) -> Bool {
+  not route.is_empty()
+    and are_expected(route, planner.line, planner.now)
+    and every id: OrderId { copies(route, id) <= places(shift.trips, id) }
 }

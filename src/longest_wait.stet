@@ -1,0 +1,70 @@
+// The terms for the rule on the longest wait. Like those in rules.stet, they call none of the code,
+// and a Planner only stands for what's been reported.
+
+import ./orders { Bag }
+import ./planner { Planner }
+import ./rules { are_within_limits, is_same_rider, is_timetable, makes_any_worse, other_routes }
+import ./shifts { Shift }
+
+// No packed bag is kept at the depot past the longest wait, unless it can't go now.
+pub spec fn keeps_longest_wait(shifts: [Shift], facts: Planner) -> Bool {
+  every shift in shifts { has_no_needless_wait(shift, shifts, facts) }
+}
+
+pub spec fn has_no_needless_wait(shift: Shift, all: [Shift], facts: Planner) -> Bool {
+  every trip in shift.trips {
+    every stop in trip.stops {
+      if is_kept_too_long(stop.bag, shift, facts) { cannot_go(stop.bag, shift, all, facts) }
+    }
+  }
+}
+
+// The rider and the bag are both ready, and the rider isn't to leave until the wait has run out.
+pub spec fn is_kept_too_long(bag: Bag, shift: Shift, facts: Planner) -> Bool {
+  could_leave_at = max(bag.ready_at, shift.free_at)
+  bag.is_packed
+    and not shift.is_away
+    and shift.trips.first() is some(next)
+    and could_leave_at <= facts.now < next.leaves_at
+    and next.leaves_at - could_leave_at > facts.settings.max_wait
+}
+
+// It would make an order late or thaw it if the rider took the bag first, or if an idle one did.
+pub spec fn cannot_go(bag: Bag, shift: Shift, all: [Shift], facts: Planner) -> Bool {
+  opaque
+  harms_to_go_first([bag], shift, facts) and cannot_hand_over([bag], shift, all, facts)
+}
+
+pub spec fn harms_to_go_first(route: List<Bag>, shift: Shift, facts: Planner) -> Bool {
+  rest = other_routes(shift, route.map(bag => bag.order.id))
+  any ahead: Shift {
+    rides(ahead, shift, [route] + rest, facts) and makes_any_worse([shift], [ahead])
+  }
+}
+
+// Every idle rider would leave at once, so it makes no difference which of them takes the route.
+pub spec fn cannot_hand_over(route: List<Bag>, shift: Shift, all: [Shift], facts: Planner) -> Bool {
+  rest = other_routes(shift, route.map(bag => bag.order.id))
+  if any idle in all { could_take(idle, route, facts) } {
+    any idle in all {
+      could_take(idle, route, facts) and any leaving: Shift {
+        any staying: Shift {
+          rides(leaving, idle, [route], facts)
+            and rides(staying, shift, rest, facts)
+            and makes_any_worse([shift], [leaving, staying])
+        }
+      }
+    }
+  }
+}
+
+pub spec fn could_take(idle: Shift, route: [Bag], facts: Planner) -> Bool {
+  idle.trips.is_empty()
+    and not idle.is_away
+    and idle.free_at <= facts.now
+    and are_within_limits(route, idle.rider)
+}
+
+pub spec fn rides(shift: Shift, rider: Shift, routes: [List<Bag>], facts: Planner) -> Bool {
+  is_same_rider(rider, shift) and is_timetable(shift, routes, facts.line, facts.now, facts.times)
+}
