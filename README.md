@@ -97,8 +97,9 @@ src/longest_wait.stet.
 - A bag only comes off a retimed trip if it's slow, if the trip overloads its rider, or if it's delayed
   and either the wait is too long or an order on that trip or a later one is newly late or thawed.
   Which bag is blamed, and that it stays if the harm isn't its doing, is only tested.
-- No trip is over its rider's weight limit or bag space, going by the loads that the depot has on
-  record. Adding an order or a rider, or packing a bag, records the numbers that were given.
+- No trip is over its rider's weight limit or bag space.
+- Each report records the loads and times that were given, and changes no other order or rider. One
+  about a bag or a rider is only refused if it's about the wrong one, or comes at the wrong stage.
 - Every plan could be ridden. No trip is empty, has a slow bag, or leaves in the past or before its
   rider and bags are expected. Its time of return is right, and a rider's trips never overlap.
 - A waiting order is on exactly one trip, unless its bag is slow or no rider on duty can carry it.

@@ -67,6 +67,15 @@ pub type Depot {
   claim every id, bag in @waiting { bag.order.id == id }
   claim takes_no_negative_time(@times)
   claim has_each_order_once(@last_plan)
+  claim every method { @settings == old @settings }
+  claim every method except [set_travel_times] { @times == old @times }
+  // No other call changes an order or a rider.
+  claim every pub method except [add_order, bag_expected, bag_packed, cancel_order, decide] {
+    identical(@waiting, old @waiting)
+  }
+  claim every pub method except [add_rider, remove_rider, rider_expected, rider_returned, decide] {
+    identical(@riders, old @riders)
+  }
   // The last plan is kept for the next decision.
   claim every method except [decide, cancel_order, remove_rider] { @last_plan == old @last_plan }
   claim every method {
@@ -79,6 +88,8 @@ pub type Depot {
   }
 
 export fn Depot.new(settings: Settings, times: TravelTimes) -> Depot fails Refusal {
+  claim if succeeds { result.settings == settings and result.times == times }
+
   if not settings.is_valid() { fail :bad_settings }
   if not times.is_valid() { fail :bad_travel_times }
   Depot { settings, times }
@@ -86,6 +97,8 @@ export fn Depot.new(settings: Settings, times: TravelTimes) -> Depot fails Refus
 
 // Replaces the travel times, which have to cover every waiting order's block.
 export fn Depot.set_travel_times(edit self, times: TravelTimes) fails Refusal {
+  claim if succeeds { @times == times }
+
   if not times.is_valid() { fail :bad_travel_times }
   if not @waiting.all((_, bag) => times.has(bag.order.block)) { fail :unknown_block }
   @times = times
@@ -95,7 +108,11 @@ export fn Depot.set_travel_times(edit self, times: TravelTimes) fails Refusal {
 export fn Depot.add_order(edit self, order: Order, ready_by: Moment) fails Refusal {
   claim fails
     == ((old @waiting).has(order.id) or @sent.has(order.id) or order.block >= @times.rides.size)
-  claim if succeeds { @waiting.get(order.id)?.order == order }
+  claim if succeeds {
+    @waiting.get(order.id) == Bag { order, ready_at: ready_by, is_packed: false }
+  }
+
+  claim @has_other_orders_of(old self, order.id)
 
   if @waiting.has(order.id) or @sent.has(order.id) { fail :duplicate_order }
   if not @times.has(order.block) { fail :unknown_block }
@@ -104,6 +121,13 @@ export fn Depot.add_order(edit self, order: Order, ready_by: Moment) fails Refus
 
 // Reports packing progress, as a new estimate of when a bag will be ready.
 export fn Depot.bag_expected(edit self, id: OrderId, ready_by: Moment) fails Refusal {
+  claim succeeds == ((old @waiting).get(id)?.is_packed == false)
+  claim if succeeds {
+    @waiting.get(id) == Bag { ..(old @waiting)[id], ready_at: ready_by }
+  }
+
+  claim @has_other_orders_of(old self, id)
+
   bag = @waiting_bag(id)
   if bag.is_packed { fail :already_packed }
   @update_bag(Bag { ..bag, ready_at: ready_by })
@@ -113,7 +137,14 @@ export fn Depot.bag_expected(edit self, id: OrderId, ready_by: Moment) fails Ref
 // the load.
 export fn Depot.bag_packed(edit self, id: OrderId, load: Load, now: Moment) fails Refusal {
   claim succeeds == (old @waiting).has(id)
-  claim if succeeds { @waiting.get(id)?.order.load == load }
+  claim if (old @waiting).get(id) is some(was) {
+    @waiting.get(id) is some(bag)
+      and bag.order == Order { ..was.order, load }
+      and bag.is_packed
+      and bag.ready_at == if was.is_packed { was.ready_at } else { now }
+  }
+
+  claim @has_other_orders_of(old self, id)
 
   bag = @waiting_bag(id)
   @update_bag(Bag {
@@ -136,6 +167,8 @@ fn Depot.update_bag(edit self, bag: Bag) {
 fn Depot.leave_line(edit self, id: OrderId) { @waiting.retain((other, _) => other != id) }
 
 export fn Depot.cancel_order(edit self, id: OrderId) fails Refusal {
+  claim succeeds == (old @waiting).has(id) and not @waiting.has(id)
+  claim @has_other_orders_of(old self, id)
   claim if succeeds {
     @last_plan == (old @last_plan).map(trip => Trip {
       ..trip,
@@ -150,6 +183,12 @@ export fn Depot.cancel_order(edit self, id: OrderId) fails Refusal {
   for edit trip in @last_plan { trip.stops.retain(stop => stop.bag.order.id != id) }
 }
 
+spec fn Depot.has_other_orders_of(self, before: Depot, id: OrderId) -> Bool {
+  every other: OrderId {
+    other == id or @waiting.get(other) == before.waiting.get(other)
+  }
+}
+
 fn Depot.waiting_bag(self, id: OrderId) -> Bag fails Refusal {
   if @sent.has(id) { fail :order_has_left }
   @waiting.get(id) else fail :unknown_order
@@ -158,7 +197,8 @@ fn Depot.waiting_bag(self, id: OrderId) -> Bag fails Refusal {
 // Reports that a rider has come on duty, and is at the depot.
 export fn Depot.add_rider(edit self, rider: Rider, now: Moment) fails Refusal {
   claim fails == (old @riders).has(rider.id)
-  claim if succeeds { @riders.get(rider.id)?.capacity == rider.capacity }
+  claim if succeeds { @has_rider(rider, is_away: false, free_at: now) }
+  claim @has_other_riders_of(old self, rider.id)
 
   if @riders.has(rider.id) { fail :duplicate_rider }
   @riders[rider.id] = OnDuty { capacity: rider.capacity, is_away: false, free_at: now }
@@ -166,6 +206,8 @@ export fn Depot.add_rider(edit self, rider: Rider, now: Moment) fails Refusal {
 
 // Gives a rider no more trips. Any orders that they've left with stay theirs.
 export fn Depot.remove_rider(edit self, id: RiderId) fails Refusal {
+  claim succeeds == (old @riders).has(id) and not @riders.has(id)
+  claim @has_other_riders_of(old self, id)
   claim if succeeds {
     @last_plan == (old @last_plan).filter(trip => trip.rider.id != id)
   }
@@ -177,6 +219,13 @@ export fn Depot.remove_rider(edit self, id: RiderId) fails Refusal {
 
 // Reports a new estimate of when a rider who's away will be back.
 export fn Depot.rider_expected(edit self, id: RiderId, back_at: Moment) fails Refusal {
+  claim succeeds == ((old @riders).get(id)?.is_away == true)
+  claim if succeeds {
+    @has_rider(Rider { id, capacity: (old @riders)[id].capacity }, is_away: true, free_at: back_at)
+  }
+
+  claim @has_other_riders_of(old self, id)
+
   duty = @away_rider(id)
   @riders[id] = OnDuty {
     ..duty,
@@ -186,7 +235,27 @@ export fn Depot.rider_expected(edit self, id: RiderId, back_at: Moment) fails Re
 }
 
 export fn Depot.rider_returned(edit self, id: RiderId, now: Moment) fails Refusal {
+  claim succeeds == ((old @riders).get(id)?.is_away == true)
+  claim if succeeds {
+    @has_rider(Rider { id, capacity: (old @riders)[id].capacity }, is_away: false, free_at: now)
+  }
+
+  claim @has_other_riders_of(old self, id)
+
   @riders[id] = OnDuty { ..@away_rider(id), is_away: false, free_at: now, first_estimate: none }
+}
+
+spec fn Depot.has_rider(self, rider: Rider, is_away: Bool, free_at: Moment) -> Bool {
+  @riders.get(rider.id) is some(duty)
+    and duty.capacity == rider.capacity
+    and duty.is_away == is_away
+    and duty.free_at == free_at
+}
+
+spec fn Depot.has_other_riders_of(self, before: Depot, id: RiderId) -> Bool {
+  every other: RiderId {
+    other == id or @riders.get(other) == before.riders.get(other)
+  }
 }
 
 fn Depot.away_rider(self, id: RiderId) -> OnDuty fails Refusal {
@@ -232,6 +301,13 @@ export fn Depot.decide(edit self, now: Moment) -> Decision {
     @waiting.get(id) == bag or any trip in result.leaving { carries(trip, id) }
   }
 
+  claim every id, bag in @waiting { (old @waiting).get(id) == bag }
+
+  // A rider's record only changes by their leaving.
+  claim every id: RiderId {
+    @riders.get(id) == (old @riders).get(id) or any trip in result.leaving { trip.rider.id == id }
+  }
+
   var decision = Decision {}
   trips = @plan(now)
   for at, trip in trips {
@@ -249,7 +325,11 @@ export fn Depot.decide(edit self, now: Moment) -> Decision {
       kept.leaves_at > now or @riders.get(kept.rider.id)?.is_away == true
     }
 
-    invariant every id, _ in old @riders { @riders.has(id) }
+    invariant every id: RiderId {
+      @riders.get(id) == (old @riders).get(id)
+        or any left in decision.leaving { left.rider.id == id }
+    }
+
     invariant every left in decision.leaving { @has_sent(left) }
     invariant every left in decision.leaving { is_packed(left) and left.leaves_at == now }
     invariant every left in decision.leaving { (old @riders).get(left.rider.id)?.is_away == false }
@@ -457,8 +537,7 @@ fn Depot.can_leave(self, trip: Trip, now: Moment) -> Bool {
 }
 
 spec fn Depot.has_sent(self, trip: Trip) -> Bool {
-  @riders.get(trip.rider.id)?.is_away == true
-    and @riders.get(trip.rider.id)?.free_at == trip.back_at
+  @has_rider(trip.rider, is_away: true, free_at: trip.back_at)
     and every stop in trip.stops { @sent.get(stop.bag.order.id) == trip.rider.id }
 }
 
