@@ -135,6 +135,35 @@ func TestALargeBacklogOfLateOrdersKeepsItsTurn(t *testing.T) {
 	}
 }
 
+// Each rider is planned for an order that's minutes from being packed, and 950 others are packed.
+func TestALargeBacklogIsOnlyKeptWaitingToSaveAPromise(t *testing.T) {
+	const riders, m = 50, time.Minute
+	rides := [][]time.Duration{{0, 4 * m}, {4 * m, 0}}
+	for due, wantLeaving := range map[int]int{7: 0, 6: riders} {
+		depot, err := New(settings, TravelTimes{Rides: rides, Handover: m})
+		if err != nil {
+			t.Fatal(err)
+		}
+		defer depot.Close()
+
+		for id := range RiderID(riders) {
+			expect(t, depot.AddRider(id, Load{Grams: 12_000}, minute(0)), nil)
+			awaited := Order{ID: OrderID(id), Block: 1, Load: Load{Grams: 12_000}, PromisedBy: minute(due)}
+			expect(t, depot.AddOrder(awaited, minute(3)), nil)
+		}
+		for id := OrderID(riders); id < 1000; id++ {
+			expect(t, depot.AddOrder(Order{ID: id, Block: 1, PromisedBy: minute(600)}, minute(0)), nil)
+			expect(t, depot.BagPacked(id, Load{Grams: 4000}, minute(0)), nil)
+		}
+
+		decision, err := depot.Decide(minute(0))
+		expect(t, err, nil)
+		if len(decision.Leaving) != wantLeaving {
+			t.Errorf("%d riders left when the awaited orders were due at %d", len(decision.Leaving), due)
+		}
+	}
+}
+
 func flagged(decision Decision) map[OrderID]bool {
 	orders := map[OrderID]bool{}
 	for _, raised := range decision.Flags {
