@@ -219,3 +219,44 @@ test "a rider isn't held for a bag that's too late anyway, at the cost of a newe
   depot.add_packed(order(2, block: 2, due: 5), at: 1)
   expect depot.leaving_at(1) == ["r1 leaves 1: #2 at 3"]
 }
+
+test "a rider isn't held even briefly for a bag that's too late anyway, at a promise's cost" {
+  var depot = depot_with([rider(1)])
+  depot.add_order(order(1, block: 3, due: 4), minute(2))
+  depot.add_packed(order(2, block: 7, due: 2))
+  expect depot.leaving_at(0) == ["r1 leaves 0: #2 at 2"]
+}
+
+test "a packed order that's late anyway isn't given up to save a newer one" {
+  var depot = depot_with([rider(1)])
+  depot.add_packed(order(1, block: 3, due: 2))
+  depot.add_packed(order(2, block: 7, due: 2))
+  expect depot.leaving_at(0) == ["r1 leaves 0: #1 at 3"]
+}
+
+test "an order shares a trip up to the longest detour, whatever the longest wait" {
+  max_detour = each(2m, 2m - 1us)
+  var depot = Depot.new(Settings { max_wait: each(0m, 9m), max_detour }, street())
+  depot.add_rider(rider(1), minute(0))
+  depot.add_packed(order(1, block: 2, due: 20))
+  depot.add_packed(order(2, block: 3, due: 20))
+  expect depot.decide(minute(0)).leaving[0].stops.size == if max_detour == 2m { 2 } else { 1 }
+}
+
+test "an order that's on time for a rider who's away goes sooner if another comes on duty" {
+  var depot = depot_with([rider(1)])
+  depot.add_packed(order(1, block: 2, due: 20))
+  expect depot.leaving_at(0).size == 1
+  depot.add_packed(order(2, block: 2, due: 20))
+  expect depot.leaving_at(1) == []
+  depot.add_rider(rider(2), minute(2))
+  expect depot.leaving_at(2) == ["r2 leaves 2: #2 at 4"]
+}
+
+test "a rider at the depot goes before a smaller one who's due back now" {
+  var depot = depot_with([rider(1), rider(2, kilos: 20)])
+  depot.add_packed(order(1, block: 2, due: 20))
+  expect depot.leaving_at(0) == ["r1 leaves 0: #1 at 2"]
+  depot.add_packed(order(2, block: 2, due: 20), at: 5)
+  expect depot.leaving_at(5) == ["r2 leaves 5: #2 at 7"]
+}

@@ -119,3 +119,9 @@ test "orders that are late anyway share a trip, unless that would thaw one" {
   expect plan([shift(1), shift(2)], [first, packed(frozen(second, 4m))])
     == ["r1 leaves 0: #1 at 4", "r2 leaves 0: #2 at 4"]
 }
+
+test "a late order doesn't join a trip that would keep it past the longest wait" {
+  bags = [packing(order(1, block: 4, due: 60), ready: 5), packed(order(2, block: 4, due: 1))]
+  expect plan([shift(1)], bags) == ["r1 leaves 0: #2 at 4", "r1 leaves 9: #1 at 13"]
+  expect plan([shift(1, free: 3)], bags) == ["r1 leaves 5: #2 at 9, #1 at 10"]
+}

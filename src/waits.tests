@@ -60,3 +60,9 @@ test "when a wait ends, the oldest late order takes its turn" {
   awaited = packing(loose(3).order, ready: 30)
   expect enforced_at(0, [[late[1], awaited], [late[0]]])[0] == "r1 leaves 0: #1 at 2"
 }
+
+test "a bag stays with its own rider if they can take it, even when another is idle" {
+  idle = Shift { rider: rider(2), free_at: minute(0) }
+  expect enforced_at(0, [[loose(1), packing(loose(2).order, ready: 9)]], [idle])
+    == ["r1 leaves 0: #1 at 2", "r1 leaves 9: #2 at 11"]
+}

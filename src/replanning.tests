@@ -1,0 +1,32 @@
+import ./planner { Settings }
+import ./samples { describe, minute, order, packed, rider, street }
+
+fn away(id: Int, back: Int, kilos: u32 = 10) -> Shift {
+  Shift { rider: rider(id, kilos), is_away: true, free_at: minute(back) }
+}
+
+fn trips_for(shift: Shift, routes: [List<Bag>]) -> List<Trip> {
+  shift.with_routes(routes, minute(0), street()).trips
+}
+
+// Plans at minute 0. Two more orders fight over a rider of their own, and a fresh plan would let
+// one of them down, so the last plan is carried forward.
+fn carried_forward(bags: [Bag], roster: [Shift], last: [Trip]) -> List<Text> {
+  rivals = [8, 9].map(id => packed(order(id, block: 5, due: 95, kilos: 20)))
+  truck = away(9, back: 90, kilos: 20)
+  line = Map.of(rivals + bags, bag => (bag.order.id, bag))
+  times = street()
+  settings = Settings { max_wait: 2m, max_detour: 2m }
+  planner = Planner { now: minute(0), line, times, settings }
+  shifts = plan(planner, roster + [truck], last + trips_for(truck, [[rivals[1]]]))
+  shifts[..roster.size].flat_map(shift => shift.trips.map(describe))
+}
+
+test "a late order moves off a carried trip if its rider's return keeps being put off" {
+  late = packed(order(1, block: 2, due: 0))
+  last = trips_for(away(1, back: 5), [[late]])
+  expect carried_forward([late], [away(1, back: 5), away(2, back: 10)], last)
+    == ["r1 leaves 5: #1 at 7"]
+  expect carried_forward([late], [Shift { ..away(1, back: 5), doubt: 6m }, away(2, back: 10)], last)
+    == ["r2 leaves 10: #1 at 12"]
+}
