@@ -14,9 +14,9 @@ import ./src/planner { Planner, Settings }
 import ./src/replanning
 import ./src/rules {
   carries, explains_absence, fits, has_each_order_once, has_each_rider_once, has_no_repeats,
-  has_same_trips, honors_all, is_overdue, is_packed, is_planned, is_sound, is_sound_shift,
-  is_true_of, leaves_nobody_out, lets_nobody_down, never_overlap, places, takes_no_negative_time,
-  warns_of,
+  has_same_riders, has_same_trips, honors_all, is_overdue, is_packed, is_planned, is_sound,
+  is_sound_shift, is_true_of, leaves_nobody_out, lets_nobody_down, never_overlap, places,
+  takes_no_negative_time, warns_of,
 }
 import ./src/shifts { Shift }
 import ./src/travel { TravelTimes }
@@ -332,8 +332,6 @@ export fn Depot.decide(edit self, now: Moment) -> Decision {
 
     invariant every left in decision.leaving { @has_sent(left) }
     invariant every left in decision.leaving { is_packed(left) and left.leaves_at == now }
-    invariant every left in decision.leaving { (old @riders).get(left.rider.id)?.is_away == false }
-    invariant every id, duty in @riders { duty.is_away or (old @riders).get(id) == duty }
 
     if @can_leave(trip, now) {
       @send(trip)
@@ -398,7 +396,15 @@ fn Depot.shifts(self, now: Moment) -> List<Shift> {
   }
 
   planner = @planner(now)
-  proposed = replanning.plan(planner, @roster(now), @last_plan)
+  roster = @roster(now)
+
+  // Each later step keeps the riders as they are. Without these two, the proof is slow.
+  prove identical(planner, @facts(now))
+  prove every other: List<Shift> {
+    if has_same_riders(roster, other) { @is_whole_roster(other, now) }
+  }
+
+  proposed = replanning.plan(planner, roster, @last_plan)
   shifts = waits.enforced(planner, proposed)
   proof lemmas.nobody_drops_out(proposed, shifts)
   shifts

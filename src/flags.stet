@@ -32,19 +32,12 @@ pub fn for_trips(trips: [Trip], best_case: fn(Stop) -> Moment) -> List<Flag> {
 
   var flags = List<Flag>()
   for slot, trip in trips {
-    invariant every done in trips[..slot] {
-      every stop in done.stops { warns_of(flags, stop.bag, stop.arrives_at) }
-    }
-
     invariant every flag in flags { is_true_of(flag, trips) }
 
-    for at, stop in trip.stops {
+    for stop in trip.stops {
       invariant every done in trips[..slot] {
         every passed in done.stops { warns_of(flags, passed.bag, passed.arrives_at) }
       }
-
-      invariant every passed in trip.stops[..at] { warns_of(flags, passed.bag, passed.arrives_at) }
-      invariant every flag in flags { is_true_of(flag, trips) }
 
       flags.append(for_arrival(stop.bag, stop.arrives_at, best_case(stop)))
     }

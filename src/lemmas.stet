@@ -105,8 +105,6 @@ pub proof fn is_on_no_departure(shifts: [Shift], index: Int, slot: Int, id: Orde
 
   spec trips = shifts[index].trips
   prove places(trips, id) == places(trips[..slot], id) + places(trips[slot..], id)
-  prove places(trips[slot..], id) > 0
-  prove slot == 0 or not carries(trips[..slot][0], id)
 }
 
 pub proof fn same_plan_lets_nobody_down(shifts: [Shift]) { claim lets_nobody_down(shifts, shifts) }
@@ -145,8 +143,6 @@ pub proof fn an_order_has_one_stop(trips: [Trip]) {
         visits(trips[slot], id) + visits(trips[later], id) <= places(trips, id)
       }
     }
-  } by {
-    prove places(trips, id) == places(trips[..later], id) + places(trips[later..], id)
   }
 
   prove every slot, trip in trips {
@@ -167,22 +163,7 @@ pub proof fn an_order_has_one_stop(trips: [Trip]) {
   } by {
     id = trip.stops[at].bag.order.id
     prove visits(trip, id) <= places(trips, id)
-    two_visits(trip, before, at, id)
   }
-}
-
-proof fn two_visits(trip: Trip, first: Int, second: Int, id: OrderId) {
-  require 0 <= first < second < trip.stops.size
-
-  claim if trip.stops[first].bag.order.id == id and trip.stops[second].bag.order.id == id {
-    visits(trip, id) >= 2
-  }
-
-  prove trip.stops == trip.stops[..second] + trip.stops[second..]
-
-  count_join(trip.stops[..second], trip.stops[second..], stop => stop.bag.order.id == id)
-  prove trip.stops[..second][first] == trip.stops[first]
-    and trip.stops[second..][0] == trip.stops[second]
 }
 
 // The orders of the shift at `index` go to one shift, or are shared with a rider who had none.
@@ -198,8 +179,4 @@ pub proof fn one_shift_is_shared_out(
   require lets_nobody_down([shifts[index]], if other == index { [kept] } else { [given, kept] })
 
   claim lets_nobody_down(shifts, shifts.with_item_at(index, kept).with_item_at(other, given))
-
-  after = shifts.with_item_at(index, kept).with_item_at(other, given)
-  prove after[index] == kept and after[other] == given
-  prove every at in 0..shifts.size { at == index or at == other or after[at] == shifts[at] }
 }

@@ -11,7 +11,7 @@ import ./planner { Planner }
 import ./retiming { LastPlan }
 import ./rules {
   are_as_reported, fits, has_each_order_once, has_each_rider_once, has_same_riders, is_overdue,
-  is_planned, leaves_nobody_out, lets_nobody_down, makes_any_worse, places,
+  is_planned, leaves_nobody_out, lets_nobody_down, makes_any_worse,
 }
 import ./shifts { Shift }
 import ./travel { depot_block }
@@ -75,14 +75,7 @@ fn placed_again(planner: Planner, shifts: [Shift], bag: Bag) -> List<Shift> {
   claim planner.is_sound_plan(result)
 
   var all = copy shifts
-  for at, edit shift in all {
-    invariant every id: OrderId {
-      every other in 0..all.size {
-        places(all[other].trips, id)
-          == if other < at and id == bag.order.id { 0 } else { places(shifts[other].trips, id) }
-      }
-    }
-
+  for edit shift in all {
     if shift.arrival_of(bag.order.id) is not none {
       shift = shift.without(bag.order.id, planner.now, planner.times)
     }

@@ -8,8 +8,8 @@ part proofs/retiming
 
 import ./carryover {
   Losses, are_excused, are_possible_without_delays, cannot_wait_for, is_any_let_down,
-  is_carried_over, is_delayed, is_long_wait, is_newly_late, is_newly_thawed, is_retiming, is_spared,
-  may_come_off, passes_on_no_delay, routes_of, without,
+  is_carried_over, is_delayed, is_long_wait, is_retiming, is_spared, may_come_off,
+  passes_on_no_delay, routes_of, without,
 }
 import ./lemmas
 import ./orders { Bag, OrderId }
@@ -151,6 +151,7 @@ fn LastPlan.too_delayed(self, planner: Planner, shift: Shift) -> OrderId? {
 
   undelayed = @without_delays(shift, planner.now)
   for slot, trip in reverse shift.trips {
+    // That's enough, since a trip is only ever held by one of its bags or by the trip before.
     invariant every later in slot..undelayed.size {
       @is_harmless_if_held_by_a_bag(shift.trips[later], undelayed, later)
     }

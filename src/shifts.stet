@@ -64,10 +64,7 @@ pub fn Shift.with_routes(self, routes: [List<Bag>], now: Moment, times: TravelTi
   claim follows(result.trips, routes) and is_prompt(result, now)
 
   var shift = Shift { rider: @rider, is_away: @is_away, free_at: @free_at, doubt: @doubt }
-  for at, bags in routes {
-    invariant follows(shift.trips, routes[..at])
-    invariant is_prompt(shift, now)
-
+  for bags in routes {
     if bags.is_empty() { continue }
     free_at = max(shift.free_for(shift.trips.size), now)
     shift.trips.push(Trip.of(@rider, bags, free_at, times) else panic("each route fits its rider"))
@@ -140,10 +137,6 @@ pub fn Shift.with_trip(self, trip: Trip, start: Size, end: Size, times: TravelTi
   trips.push(trip)
   for at, later in @trips[end..] {
     invariant trips.size == start + 1 + at and back_at == trips[start + at].back_at
-    invariant trips[..start] == @trips[..start] and trips[start] == trip
-    invariant every done in start + 1..trips.size {
-      trips[done].leaves_at >= trips[done - 1].back_at
-    }
 
     invariant every id: OrderId {
       places(trips, id)

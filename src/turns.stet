@@ -86,12 +86,8 @@ fn passed_by(planner: Planner, all: [Shift], trip: Trip) -> List<Passed> {
     invariant every id, _ in could_gain { are_staying(all, id, planner.now) }
 
     for slot, later in shift.trips {
-      invariant every id, _ in could_gain { are_staying(all, id, planner.now) }
-
       if shift.leaves_now(slot, planner.now) { continue }
       for stop in later.stops {
-        invariant every id, _ in could_gain { are_staying(all, id, planner.now) }
-
         proof lemmas.is_on_no_departure(all, index, slot, stop.bag.order.id, planner.now)
         if_taken = planner.now + planner.times.ride(depot_block, stop.bag.order.block)
         if stop.is_late() and if_taken < stop.arrives_at + shift.doubt {
@@ -176,7 +172,6 @@ fn making_way(planner: Planner, shift: Shift, bag: Bag, takes_it: Bool) -> Shift
   var kept = shift.with_routes(if takes_it { [[bag]] } else { [] }, planner.now, planner.times)
   for slot, trip in shift.trips {
     invariant slot > 0 or takes_it or kept.trips.is_empty()
-    invariant places(kept.trips, bag.order.id) == Int(takes_it)
     invariant every id: OrderId {
       id == bag.order.id or places(kept.trips, id) <= places(shift.trips[..slot], id)
     }
@@ -207,13 +202,11 @@ fn making_way(planner: Planner, shift: Shift, bag: Bag, takes_it: Bool) -> Shift
       visits(moved, id) == if id == bag.order.id { 0 } else { visits(trip, id) }
     }
 
-    prove if is_spared { others == trip.stops and moved.leaves_at <= trip.leaves_at }
     proof {
       if is_spared { lemmas.sooner_throughout(moved, trip, planner.times) }
     }
 
     is_unharmed = every at, was in others { moved.stops[at].is_no_worse_than(was) }
-    prove if is_spared { is_unharmed and moved.saves_something() }
     if is_unharmed and moved.saves_something() { kept.trips.push(moved) }
   }
 
@@ -252,11 +245,7 @@ fn with_saved_orders(planner: Planner, cleared: [Shift], all: [Shift]) -> List<S
     invariant every id: OrderId { placed.has(id) == is_planned(shifts, id) }
 
     for trip in shift.trips {
-      invariant every id: OrderId { placed.has(id) == is_planned(shifts, id) }
-
       for was in trip.stops {
-        invariant every id: OrderId { placed.has(id) == is_planned(shifts, id) }
-
         if not was.is_saved() or placed.has(was.bag.order.id) { continue }
         planner.place(edit shifts, was.bag)
         placed = stops_by_order(shifts)

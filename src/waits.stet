@@ -33,12 +33,9 @@ pub fn enforced(planner: Planner, plan: [Shift]) -> List<Shift> {
   // since each wait that's ended gets one more rider away, and turns keep nobody back.
   var all = copy plan, is_settled = false
   while not is_settled {
-    invariant if is_settled { keeps_longest_wait(all, planner) }
-
     all = turns.enforced(planner, all)
     is_settled = true
     for index in 0..plan.size {
-      invariant all.size == plan.size
       invariant if is_settled {
         every done in 0..index { has_no_needless_wait(all[done], all, planner) }
       }
@@ -113,7 +110,6 @@ fn with_departure(planner: Planner, all: [Shift], index: Size, route: List<Bag>)
 
   claim if result is none and route.size == 1 { cannot_go(route[0], all[index], all, planner) }
 
-  prove if route.size == 1 { route == [route[0]] }
   going_first(planner, all, index, route) else handed_over(planner, all, index, route)
 }
 
@@ -193,7 +189,6 @@ fn rest_of(planner: Planner, shift: Shift, route: [Bag]) -> List<List<Bag>> {
   }
 
   ids = route.map(bag => bag.order.id)
-  prove every id: OrderId { ids.has(id) == (copies(route, id) > 0) }
   shift.routes_without(ids)
 }
 

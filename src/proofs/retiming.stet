@@ -88,15 +88,7 @@ proof fn harm_is_real(
 
   trip = undelayed[slot]
   wait = until - trip.leaves_at
-  prove last.is_undelayed(undelayed, shift, slot, now)
   if wait > 0s {
-    prove every at, stop in trip.stops {
-      actual = shift.trips[slot].stops[at]
-      if last.is_harmed(stop, trip.leaves_at, wait) {
-        is_newly_late(actual, last.trips) or is_newly_thawed(actual, last.trips)
-      }
-    }
-
     if slot + 1 < undelayed.size {
       harm_is_real(last, shift, undelayed, slot + 1, trip.back_at + wait, now)
     }
@@ -116,12 +108,7 @@ proof fn no_wait_harms(last: LastPlan, shift: Shift, undelayed: [Trip], slot: In
 
   claim not last.harms(undelayed, slot, shift.trips[slot].leaves_at)
 
-  prove last.is_undelayed(undelayed, shift, slot, now)
-
-  if slot > 0 {
-    no_wait_harms(last, shift, undelayed, slot - 1, now)
-    prove last.is_undelayed(undelayed, shift, slot - 1, now)
-  }
+  if slot > 0 { no_wait_harms(last, shift, undelayed, slot - 1, now) }
 }
 
 proof fn undelayed_is_soonest(
@@ -139,12 +126,8 @@ proof fn undelayed_is_soonest(
 
   claim undelayed[slot].leaves_at <= departures[slot]
 
-  prove last.is_undelayed(undelayed, shift, slot, now)
-  prove every stop in shift.trips[slot].stops { last.undelayed_at(stop.bag) <= departures[slot] }
-
   if slot > 0 {
     undelayed_is_soonest(last, shift, undelayed, departures, slot - 1, now)
-    prove last.is_undelayed(undelayed, shift, slot - 1, now)
   }
 }
 
@@ -178,7 +161,6 @@ proof fn no_delay_is_passed_on(last: LastPlan, shift: Shift, undelayed: [Trip], 
   } by {
     undelayed_is_soonest(last, shift, undelayed, departures, slot, now)
     no_wait_harms(last, shift, undelayed, slot, now)
-    prove last.is_undelayed(undelayed, shift, slot, now)
     stop_is_spared(last, undelayed[slot], trip, at, departures[slot])
   }
 }
