@@ -61,8 +61,8 @@
   to end a wait that's too long. One that's placed after it never delays it.
 - `MaxWait` counts from when the rider could first have left with any bag that's planned for them. A
   wait that would pass it ends at once, and doesn't run to the limit.
-- When a wait is ended, the first overdue bag that can go leaves, with the other packed bags of its
-  trip if they can. Its own rider takes it ahead of their other trips, or else an idle rider does.
+- When a wait is ended, the first packed bag in the rider's plan that can go leaves, with the others
+  of its trip if they can. Its own rider takes it ahead of their other trips, or else an idle one does.
 - A rider who's overdue is assumed to need as long again, until the service reports otherwise. If
   their return keeps being put off, late orders choose a rider as though the first estimate stood and
   they were overdue. Planned times still follow the latest estimate.

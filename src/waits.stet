@@ -48,8 +48,8 @@ pub fn enforced(planner: Planner, plan: [Shift]) -> List<Shift> {
   all
 }
 
-// Returns the plan with a departure for the first of this rider's bags that's been kept too long
-// and can go. The other packed bags of its trip go too, if they can.
+// If this rider is kept too long, returns the plan with a departure for the first of their bags
+// that can go. The other packed bags of its trip go too, if they can.
 fn with_wait_ended(planner: Planner, all: [Shift], index: Size) -> List<Shift>? {
   require index < all.size
   proved require planner.is_sound_plan(all)
@@ -63,9 +63,8 @@ fn with_wait_ended(planner: Planner, all: [Shift], index: Size) -> List<Shift>? 
   claim if result is none { has_no_needless_wait(all[index], all, planner) }
 
   shift = all[index]
-  if not shift.is_at_depot(planner.now) { return none }
+  if not waits_too_long(planner, shift) { return none }
 
-  leaves_at = try shift.trips.first()?.leaves_at
   for slot, trip in shift.trips {
     invariant every done in shift.trips[..slot] {
       every stop in done.stops {
@@ -82,18 +81,29 @@ fn with_wait_ended(planner: Planner, all: [Shift], index: Size) -> List<Shift>? 
       if is_kept_too_long(stop.bag, shift, planner) { packed.has(stop.bag) }
     }
 
+    if packed.size > 1 and with_departure(planner, all, index, packed) is some(changed) {
+      return changed
+    }
+
     for at, bag in packed {
       invariant every done in packed[..at] {
         if is_kept_too_long(done, shift, planner) { cannot_go(done, shift, all, planner) }
       }
 
-      if leaves_at <= planner.wait_ends_at(bag, shift.free_at) { continue }
-      if with_departure(planner, all, index, packed) is some(changed) { return changed }
       if with_departure(planner, all, index, [bag]) is some(changed) { return changed }
     }
   }
 
   none
+}
+
+fn waits_too_long(planner: Planner, shift: Shift) -> Bool {
+  if not shift.is_at_depot(planner.now) { return false }
+
+  leaves_at = shift.trips.first()?.leaves_at else return false
+  shift.trips.any(trip => trip.stops.any(stop => {
+    stop.bag.is_ready(planner.now) and leaves_at > planner.wait_ends_at(stop.bag, shift.free_at)
+  }))
 }
 
 // Returns the plan in which these bags leave now, with their own rider or else with an idle one.
@@ -177,6 +187,7 @@ fn handed_over(planner: Planner, all: [Shift], index: Size, route: List<Bag>) ->
   changed
 }
 
+// Returns the shift's routes without these bags.
 fn rest_of(planner: Planner, shift: Shift, route: [Bag]) -> List<List<Bag>> {
   proved require planner.is_sound(shift),
     is_part_of(route, shift, planner),
@@ -188,8 +199,7 @@ fn rest_of(planner: Planner, shift: Shift, route: [Bag]) -> List<List<Bag>> {
     copies(route, id) + result.sum(bags => copies(bags, id)) == places(shift.trips, id)
   }
 
-  ids = route.map(bag => bag.order.id)
-  shift.routes_without(ids)
+  shift.routes_without(route.map(bag => bag.order.id))
 }
 
 spec fn is_part_of(route: [Bag], shift: Shift, planner: Planner) -> Bool {

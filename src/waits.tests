@@ -66,3 +66,9 @@ test "a bag stays with its own rider if they can take it, even when another is i
   expect enforced_at(0, [[loose(1), packing(loose(2).order, ready: 9)]], [idle])
     == ["r1 leaves 0: #1 at 2", "r1 leaves 9: #2 at 11"]
 }
+
+test "the bag that has waited too long doesn't pass a late one that's packed and planned first" {
+  late = Bag { ..packed(order(1, block: 2, due: 0)), ready_at: minute(1) }
+  routes: List<List<Bag>> = [[late, packing(loose(2).order, ready: 3)], [loose(3)]]
+  expect enforced_at(1, routes)[0] == "r1 leaves 1: #1 at 3"
+}
