@@ -5,6 +5,8 @@
 // A panic would cost the caller its Depot.
 must only panic explicitly
 
+part src/depot_rules
+
 import ./src/carryover { is_carried_over }
 import ./src/flags { Flag }
 import ./src/lemmas
@@ -183,12 +185,6 @@ export fn Depot.cancel_order(edit self, id: OrderId) fails Refusal {
   for edit trip in @last_plan { trip.stops.retain(stop => stop.bag.order.id != id) }
 }
 
-spec fn Depot.has_other_orders_of(self, before: Depot, id: OrderId) -> Bool {
-  every other: OrderId {
-    other == id or @waiting.get(other) == before.waiting.get(other)
-  }
-}
-
 fn Depot.waiting_bag(self, id: OrderId) -> Bag fails Refusal {
   if @sent.has(id) { fail :order_has_left }
   @waiting.get(id) else fail :unknown_order
@@ -243,19 +239,6 @@ export fn Depot.rider_returned(edit self, id: RiderId, now: Moment) fails Refusa
   claim @has_other_riders_of(old self, id)
 
   @riders[id] = OnDuty { ..@away_rider(id), is_away: false, free_at: now, first_estimate: none }
-}
-
-spec fn Depot.has_rider(self, rider: Rider, is_away: Bool, free_at: Moment) -> Bool {
-  @riders.get(rider.id) is some(duty)
-    and duty.capacity == rider.capacity
-    and duty.is_away == is_away
-    and duty.free_at == free_at
-}
-
-spec fn Depot.has_other_riders_of(self, before: Depot, id: RiderId) -> Bool {
-  every other: RiderId {
-    other == id or @riders.get(other) == before.riders.get(other)
-  }
 }
 
 fn Depot.away_rider(self, id: RiderId) -> OnDuty fails Refusal {
@@ -433,81 +416,6 @@ fn Depot.planner(self, now: Moment) -> Planner {
   Planner { now, line: @waiting, times: @times, settings: @settings }
 }
 
-spec fn Depot.honors_last_plan(self, trips: [Trip], now: Moment) -> Bool {
-  any retimed: List<Shift> {
-    @is_last_plan_retimed(retimed, now) and honors_all(trips, retimed)
-  }
-}
-
-spec fn Depot.is_last_plan_retimed(self, shifts: [Shift], now: Moment) -> Bool {
-  @is_whole_roster(shifts, now) and is_carried_over(shifts, @last_plan, @facts(now))
-}
-
-spec fn Depot.ends_long_waits(self, trips: [Trip], now: Moment) -> Bool {
-  any shifts: List<Shift> {
-    @are_by_rider(shifts, trips, now) and keeps_longest_wait(shifts, @facts(now))
-  }
-}
-
-// The shifts have just these trips, each rider's in the order that they're ridden.
-spec fn Depot.are_by_rider(self, shifts: [Shift], trips: [Trip], now: Moment) -> Bool {
-  @is_whole_roster(shifts, now)
-    and has_same_trips(shifts, trips)
-    and every shift in shifts { is_sound_shift(shift, @waiting, now, @times) }
-}
-
-spec fn Depot.facts(self, now: Moment) -> Planner {
-  Planner { now, line: @waiting, times: @times, settings: @settings }
-}
-
-// A waiting order is on exactly one trip, unless its bag is overdue or is too much for every rider.
-spec fn Depot.plans_each_order_once(self, trips: [Trip], now: Moment) -> Bool {
-  has_each_order_once(trips) and every id, bag in @waiting {
-    is_overdue(bag, now) or not @has_rider_for(bag) or places(trips, id) == 1
-  }
-}
-
-spec fn Depot.is_flagged_rightly(self, trips: [Trip], raised: [Flag], now: Moment) -> Bool {
-  (every trip in trips {
-    every stop in trip.stops { warns_of(raised, stop.bag, stop.arrives_at) }
-  })
-    and (every id, bag in @waiting {
-      places(trips, id) > 0 or explains_absence(raised, bag, now, @times)
-    })
-    and every flag in raised {
-      is_true_of(flag, trips) or (@waiting.has(flag.order) and places(trips, flag.order) == 0)
-    }
-}
-
-spec fn Depot.has_rider_for(self, bag: Bag) -> Bool {
-  any id, duty in @riders { fits(bag, Rider { id, capacity: duty.capacity }) }
-}
-
-spec fn Depot.is_true_to_reports(self, trip: Trip, now: Moment) -> Bool {
-  is_sound(trip, @waiting, now, @times)
-    and @riders.get(trip.rider.id) is some(duty)
-    and trip.rider.capacity == duty.capacity
-    and trip.leaves_at >= duty.free_at
-}
-
-// There's one shift for each rider who's on duty.
-spec fn Depot.is_whole_roster(self, shifts: [Shift], now: Moment) -> Bool {
-  has_each_rider_once(shifts)
-    and (every shift in shifts { @is_on_duty(shift, now) })
-    and every id, _ in @riders {
-      any shift in shifts { shift.rider.id == id }
-    }
-}
-
-// The shift's rider is as reported, and is assumed to need as long again if they're overdue.
-spec fn Depot.is_on_duty(self, shift: Shift, now: Moment) -> Bool {
-  @riders.get(shift.rider.id) is some(duty)
-    and shift.rider.capacity == duty.capacity
-    and shift.is_away == duty.is_away
-    and shift.free_at
-      == if duty.is_away { max(duty.free_at, now + (now - duty.free_at)) } else { duty.free_at }
-}
-
 // Returns an empty shift for each rider, in the order that settles ties. The smaller of two riders
 // comes first, which keeps the other free for a heavy order.
 fn Depot.roster(self, now: Moment) -> List<Shift> {
@@ -540,11 +448,6 @@ fn Depot.can_leave(self, trip: Trip, now: Moment) -> Bool {
     and @riders.get(trip.rider.id) is some(duty)
     and not duty.is_away
     and trip.stops.all(stop => stop.bag.is_packed)
-}
-
-spec fn Depot.has_sent(self, trip: Trip) -> Bool {
-  @has_rider(trip.rider, is_away: true, free_at: trip.back_at)
-    and every stop in trip.stops { @sent.get(stop.bag.order.id) == trip.rider.id }
 }
 
 fn Depot.send(edit self, trip: Trip) {
