@@ -3,7 +3,8 @@
 ## Open questions
 - **May a rider be kept past `MaxWait` for a newer order?** The rule used to name only an earlier one,
   but the planner has always done it for any order that would otherwise be late or thaw. We kept that,
-  since a promise matters more than a wait. An order that's late anyway no longer keeps a rider.
+  since a promise matters more than a wait. An unpacked order that's late anyway doesn't keep a
+  rider past it, so that order can get later.
 - **Should `MaxWait` also limit how long a bag waits for a rider who's away?** We say no. A late order
   may share that rider's next trip while another rider is idle, if that costs less time in all.
 - **How far must we look before saying that an older late order "would make another late"?** We put
@@ -26,8 +27,8 @@
    whatever else is delayed.
 9. If my order is late, it still goes out. A newer trip goes ahead of it only to keep somebody's
    promise or frozen goods, or when that rider couldn't bring mine sooner.
-10. If my bag is packed and its rider is at the depot, it isn't kept past `MaxWait` for another bag,
-    unless leaving with it now would make some order late or thaw it.
+10. If my bag is packed and its rider is at the depot, they aren't kept there past `MaxWait`, unless
+    sending it now would make some order late or thaw it.
 
 ## Other rules
 - An order is one bag, which is never split. If it has more, the service reports their total when the

@@ -68,6 +68,9 @@ Call `Decide` after reports, and every second or so. It returns:
 Leave a little slack in what you pass. A bag is slow as soon as its estimate runs out, and a trip may
 wait until the last moment that keeps its promises.
 
+A rider at the depot with a packed bag waits no more than `MaxWait` for another, unless leaving would
+make some order late or thaw it. Until they're there and the bag is packed, `Planned` may show longer.
+
 ### Late orders and stuck riders
 Late orders keep their turn among themselves. A newer trip leaves ahead of one only to keep somebody's
 promise or frozen goods, or when that rider couldn't bring it sooner. The turn is applied as a rider
@@ -87,35 +90,47 @@ while much of the plan is delayed, or when many riders leave at once with late o
 It remembers every order that has left, in about 40 bytes each.
 
 ## What's proved
-These hold for every call that returns. Their terms are in src/rules.stet, src/carryover.stet and
-src/longest_wait.stet.
+These hold for every call that returns, going by what's been reported. Their terms are in src/:
+rules.stet, depot_rules.stet, carryover.stet and longest_wait.stet.
+
+**Each decision**
+- The plan could be ridden. No trip is empty, has a slow bag, or leaves in the past or before its rider
+  and bags are expected. Its arrivals and its return follow from the travel times, with a handover at
+  each door, and a rider's trips never overlap.
+- No trip is over its rider's weight limit or bag space.
+- A waiting order is on exactly one trip, unless its bag is slow or no rider on duty can carry it. Then
+  it's flagged with that reason, and as lost if even riding straight there would be too late.
+- An order on a trip is flagged as late exactly when it will be, and likewise for thawing. Whether its
+  promise is called lost or at risk is only tested.
 - Placing an order never makes an order that's already on a trip late, thaws it, or delays it if it's
-  past either limit. Every arrival is worked out from the travel times, with a handover at each door.
+  past either limit.
+- A rider at the depot isn't kept past `MaxWait` while a bag that's planned for them is packed, unless
+  taking it first would make some order late or thaw it, and no idle rider could take it harmlessly.
+  Which bags leave when such a wait is ended is only tested.
+- A rider who's told to leave was at the depot, with every bag packed. One who's at the depot is told
+  to as soon as their trip is due.
+
+**From one decision to the next**
 - If the last decision's trips, once retimed, would bring an order on time, so does the new decision.
   The same goes for staying frozen. Retimed trips have the same riders and stops, and leave as soon as
-  they can. No bag's delay makes another order on them late or thaw.
+  they can. On them, no order that was on time or frozen loses that by waiting for another's delay.
 - A bag only comes off a retimed trip if it's slow, if the trip overloads its rider, or if it's delayed
   and either the wait is too long or an order on that trip or a later one is newly late or thawed.
   Which bag is blamed, and that it stays if the harm isn't its doing, is only tested.
-- No trip is over its rider's weight limit or bag space.
-- Each report records the loads and times that were given, and changes no other order or rider. One
-  about a bag or a rider is only refused if it's about the wrong one, or comes at the wrong stage.
-- Every plan could be ridden. No trip is empty, has a slow bag, or leaves in the past or before its
-  rider and bags are expected. Its time of return is right, and a rider's trips never overlap.
-- A waiting order is on exactly one trip, unless its bag is slow or no rider on duty can carry it.
-- An order is flagged if it will be late, will thaw or is on no trip. One that's on a trip gets no
-  flag that's untrue of its arrival. Whether a promise is lost or only at risk is only tested.
 - An order that has left stays with its rider, can't be added again, and is on no later decision's trips.
-- A packed bag whose rider is at the depot isn't kept past `MaxWait`, unless an order would be made
-  late or thaw if that rider took it first, and also if an idle one did. A trip that's due leaves.
-- A rider who's told to leave was on record as being at the depot, with every bag packed.
-- `Decide` takes an order out of the line only by sending it, and a refused call changes nothing.
+- An order only drops out of the line by leaving or being canceled.
 
-**Checked on every call:** every block has travel times, a
-retimed trip fits its rider, and an order that's being moved is on a trip in the plans that are compared.
-Only a bug could fail these. That would close the depot, and return an error that wraps `ErrClosed`.
+**Reports**
+- Each report records the loads and times that were given, and changes no other order or rider. Its
+  effect on the order of the line is only tested.
+- A report on an order or a rider is only refused for a wrong id or block, or for coming at the wrong
+  stage. A refused call changes nothing.
 
-**Only tested:** that riders leave at all; the choice of trips, stop order and
-waits; breaking up trips; that late orders keep their turn, with no rider left idle for it;
-how long one waits for a stuck rider; and all the Go code. The planner is greedy, so a better plan may
-exist.
+**Checked on every call:** every block has travel times, the bags of a rebuilt trip fit its rider, a
+retimed bag was in the last plan, and an order that's being moved is on a trip in the plans that are
+compared. Only a bug could fail these. That would close the depot, and return an error that wraps
+`ErrClosed`.
+
+**Only tested:** that `Decide` always returns; the choice of riders, trips, stop order and short waits;
+the longest detour; that late orders keep their turn, with no rider left idle for it; how long one
+waits for a stuck rider; and all the Go code. The planner is greedy, so a better plan may exist.
