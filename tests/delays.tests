@@ -122,6 +122,21 @@ test "a delayed bag keeps its place up to the longest wait, and no longer" {
   expect depot.decide(at(20s)).leaving.map(describe) == ["r1 leaves 0:20: #1 at 4:20"]
 }
 
+test "a delayed bag keeps its promise if a newer order had already joined it for a long wait" {
+  var depot = depot_with(riders: 1)
+  depot.add_order(order(1, block: 1, due: 11m + 30s), at(7m))
+  add_packed(edit depot, order(2, block: 1, due: 3m), 0m)
+  expect depot.decide(at(0m)).planned.map(describe) == ["r1 leaves 7:00: #1 at 11:00, #2 at 12:00"]
+  depot.bag_expected(OrderId(1), at(7m + 5s))
+  decision = depot.decide(at(5m))
+  expect decision.planned.map(describe) == ["r1 leaves 7:05: #1 at 11:05, #2 at 12:05"]
+  expect flags(decision) == ["#2 promise_lost"]
+
+  // The wait ends once it saves nothing.
+  depot.bag_expected(OrderId(1), at(7m + 31s))
+  expect depot.decide(at(6m)).leaving.map(describe) == ["r1 leaves 6:00: #2 at 10:00"]
+}
+
 test "an order that's canceled and added again doesn't get the old one's place" {
   var depot = depot_with(riders: 1)
   depot.add_order(order(1, block: 1, due: 5m), at(1m))
