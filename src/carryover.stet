@@ -79,14 +79,14 @@ pub spec fn may_come_off(
   }
 }
 
-// The bag is later than the last plan expected. With it, either its trip passes the longest wait,
+// The bag is later than the last plan expected. Either that takes its trip past the longest wait,
 // or an order on that trip or a later one is newly late or thawed.
 pub spec fn cannot_wait_for(id: OrderId, shift: Shift, last: [Trip], facts: Planner) -> Bool {
   any slot, trip in shift.trips {
     any stop in trip.stops {
       stop.bag.order.id == id
         and is_delayed(stop.bag, last)
-        and (is_long_wait(stop.bag, trip, free_for(shift, slot), facts)
+        and (is_newly_long_wait(stop.bag, trip, free_for(shift, slot), last, facts)
           or is_any_let_down(shift.trips, slot, last))
     }
   }
@@ -100,7 +100,22 @@ pub spec fn is_delayed(bag: Bag, last: [Trip]) -> Bool {
   }
 }
 
-pub spec fn is_long_wait(awaited: Bag, trip: Trip, free_at: Moment, facts: Planner) -> Bool {
+// The wait for the bag is too long, and wouldn't be if it came when the last plan expected.
+pub spec fn is_newly_long_wait(
+  awaited: Bag,
+  trip: Trip,
+  free_at: Moment,
+  last: [Trip],
+  facts: Planner,
+) -> Bool {
+  is_long_wait(awaited, trip, free_at, facts) and any earlier in last {
+    any was in earlier.stops {
+      was.bag.order.id == awaited.order.id and not is_long_wait(was.bag, trip, free_at, facts)
+    }
+  }
+}
+
+spec fn is_long_wait(awaited: Bag, trip: Trip, free_at: Moment, facts: Planner) -> Bool {
   any stop in trip.stops {
     awaited.ready_at - max(stop.bag.ready_at, free_at) > facts.settings.max_wait
   }

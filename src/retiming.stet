@@ -8,7 +8,7 @@ part proofs/retiming
 
 import ./carryover {
   Losses, are_excused, are_possible_without_delays, cannot_wait_for, is_any_let_down,
-  is_carried_over, is_delayed, is_long_wait, is_retiming, is_spared, may_come_off,
+  is_carried_over, is_delayed, is_newly_long_wait, is_retiming, is_spared, may_come_off,
   passes_on_no_delay, routes_of, without,
 }
 import ./lemmas
@@ -162,7 +162,7 @@ fn LastPlan.too_delayed(self, planner: Planner, shift: Shift) -> OrderId? {
     is_short = planner.is_short_wait(trip, last.bag, shift.free_for(slot))
     if not is_short or @wait_harms(undelayed, slot, last.bag.ready_at) {
       prove is_delayed(last.bag, @trips)
-      prove is_short or is_long_wait(last.bag, trip, free_for(shift, slot), planner)
+      prove is_short or is_newly_long_wait(last.bag, trip, free_for(shift, slot), @trips, planner)
       proof harm_is_real(self, shift, undelayed, slot, last.bag.ready_at, planner.now)
       return last.bag.order.id
     }

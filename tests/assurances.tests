@@ -78,11 +78,15 @@ fn Outlook.overloads(self, route: [Stop], was: Stop) -> Bool {
     or (is_bulky and load.milliliters > was.bag.order.load.milliliters)
 }
 
+// A wait that would be too long with no delays isn't the fault of any.
 fn Outlook.passes_longest_wait(self, slot: Size, was: Stop) -> Bool {
-  ready_at = @bag(was).ready_at
+  route = @routes[slot]
   rider_free_at = @timetable(@ids()).rider_free_at[slot]
-  ready_at > @timetable([]).leaves_at[slot]
-    and @routes[slot].any(other => ready_at - max(@bag(other).ready_at, rider_free_at) > @max_wait)
+  waiting_since = route.map(other => max(@bag(other).ready_at, rider_free_at)).min()
+    else panic("the bag is on this route")
+  limit = waiting_since + @max_wait
+  @bag(was).ready_at > max(@timetable([]).leaves_at[slot], limit)
+    and route.all(other => min(@bag(other).ready_at, other.bag.ready_at) <= limit)
 }
 
 fn Outlook.delay_harms(self, was: Stop) -> Bool {
