@@ -39,7 +39,8 @@
   This outranks first come, first served, and a delayed bag's going to the back of the line.
 - A bag loses its place, and that protection, if it's slow, if its new load overloads the rider, if
   its rider is removed, or if its delay would pass the longest wait or make another order late or
-  thaw. An order that's canceled and added again is a new one.
+  thaw. A delay isn't blamed for a wait that would be too long without it. An order that's canceled
+  and added again is a new one.
 - If several bags could be blamed for breaking up a trip, the one whose load grew most comes off, or
   else the one that's ready last. The rest stay if they then can.
 - A delay doesn't "make another order late" if that was late in the last plan, or would be from its

@@ -115,8 +115,8 @@ rules.stet, depot_rules.stet, carryover.stet and longest_wait.stet.
   The same goes for staying frozen. Retimed trips have the same riders and stops, and leave as soon as
   they can. On them, no order that was on time or frozen loses that by waiting for another's delay.
 - A bag only comes off a retimed trip if it's slow, if the trip overloads its rider, or if it's delayed
-  and either the wait is too long or an order on that trip or a later one is newly late or thawed.
-  Which bag is blamed, and that it stays if the harm isn't its doing, is only tested.
+  and either that makes the wait too long or an order on that trip or a later one is newly late or
+  thawed. Which bag is blamed, and that it stays if the harm isn't its doing, is only tested.
 - An order that has left stays with its rider, can't be added again, and is on no later decision's trips.
 - An order only drops out of the line by leaving or being canceled.
 

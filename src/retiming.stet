@@ -159,10 +159,9 @@ fn LastPlan.too_delayed(self, planner: Planner, shift: Shift) -> OrderId? {
     last = trip.stops.max_by(stop => stop.bag.ready_at) else continue
     if last.bag.ready_at <= undelayed[slot].leaves_at { continue }
 
-    is_short = planner.is_short_wait(trip, last.bag, shift.free_for(slot))
-    if not is_short or @wait_harms(undelayed, slot, last.bag.ready_at) {
+    is_too_long = @passes_longest_wait(planner, trip, last.bag, shift.free_for(slot))
+    if is_too_long or @wait_harms(undelayed, slot, last.bag.ready_at) {
       prove is_delayed(last.bag, @trips)
-      prove is_short or is_newly_long_wait(last.bag, trip, free_for(shift, slot), @trips, planner)
       proof harm_is_real(self, shift, undelayed, slot, last.bag.ready_at, planner.now)
       return last.bag.order.id
     }
@@ -170,6 +169,25 @@ fn LastPlan.too_delayed(self, planner: Planner, shift: Shift) -> OrderId? {
 
   proof no_delay_is_passed_on(self, shift, undelayed, planner.now)
   none
+}
+
+// Says whether the wait for the bag is too long because of a delay. One that was too long already
+// may be for this bag's sake, and `waits.enforced` ends it if it isn't.
+fn LastPlan.passes_longest_wait(
+  self,
+  planner: Planner,
+  trip: Trip,
+  awaited: Bag,
+  rider_free_at: Moment,
+) -> Bool {
+  claim if result and trip.stops.any(stop => stop.bag == awaited) {
+    is_newly_long_wait(awaited, trip, rider_free_at, @trips, planner)
+  }
+
+  not planner.is_short_wait(trip, awaited, rider_free_at) and trip.stops.all(stop => {
+    planner.is_short_wait(trip, stop.bag, rider_free_at)
+      or planner.is_short_wait(trip, @stop_of(stop.bag).bag, rider_free_at)
+  })
 }
 
 // Returns the trips as they'd run if no bag were later than the last plan expected.
