@@ -1,0 +1,53 @@
+// What a rider who's standing at the depot takes from other riders.
+
+import /bundler { Depot }
+import /src/orders { Order, OrderId }
+import /src/planner { Settings }
+import /src/samples { describe, frozen, minute, order, rider }
+import /src/travel { TravelTimes }
+import /src/trips { RiderId }
+
+// Rider 1 can carry 12 kg, and rider 2 can carry 10. The longest wait is 2 minutes, and a trip to
+// block 1 takes 4 minutes to get there and 9 in all.
+fn depot_with_two_riders() -> Depot {
+  times = TravelTimes { rides: [[0m, 4m], [4m, 0m]], handover: 1m }
+  var depot = Depot.new(Settings { max_wait: 2m, max_detour: 3m }, times)
+  depot.add_rider(rider(1, kilos: 12), minute(0))
+  depot.add_rider(rider(2), minute(0))
+  depot
+}
+
+// A rider can carry only one of these at a time.
+fn heavy(id: Int, due: Int, kilos: u32 = 10) -> Order { order(id, block: 1, due, kilos) }
+
+fn add_packed(edit depot: Depot, contents: Order) {
+  depot.add_order(contents, minute(0))
+  depot.bag_packed(contents.id, contents.load, minute(0))
+}
+
+// Both riders are due back at minute 9, to bring orders 3 and 4 at minute 13. A fresh plan would
+// give order 5's place to order 6, so the last one is carried forward.
+fn depot_with_a_carried_plan(fourth: Order) -> Depot {
+  var depot = depot_with_two_riders()
+  for contents in [heavy(1, due: 4), heavy(2, due: 4), heavy(3, due: 13), fourth] {
+    add_packed(edit depot, contents)
+  }
+
+  for id in 5..=6 { depot.add_order(heavy(id, due: 35, kilos: 12), minute(30)) }
+  expect depot.decide(minute(0)).planned.map(describe)[..2]
+    == ["r2 leaves 9: #3 at 13", "r1 leaves 9: #4 at 13"]
+  depot.bag_expected(OrderId(5), minute(31))
+  depot
+}
+
+test "a rider doesn't stand idle while an order that they could save is planned late or to thaw" {
+  var depot = depot_with_a_carried_plan(each(heavy(4, due: 10), frozen(heavy(4, due: 13), 10m)))
+  depot.add_rider(rider(3), minute(2))
+  expect depot.decide(minute(2)).leaving.map(describe) == ["r3 leaves 2: #4 at 6"]
+}
+
+test "a rider doesn't stand idle while an order that's late anyway waits for a trip of its own" {
+  var depot = depot_with_a_carried_plan(heavy(4, due: 5))
+  depot.add_rider(rider(3), minute(2))
+  expect depot.decide(minute(2)).leaving.map(describe) == ["r3 leaves 2: #4 at 6"]
+}
