@@ -10,7 +10,7 @@ part src/depot_rules
 import ./src/carryover { is_carried_over }
 import ./src/flags { Flag }
 import ./src/lemmas
-import ./src/longest_wait { keeps_longest_wait }
+import ./src/longest_wait { keeps_longest_wait, wastes_no_rider }
 import ./src/orders { Bag, Load, Order, OrderId }
 import ./src/planner { Planner, Settings }
 import ./src/replanning
@@ -262,9 +262,9 @@ export fn Depot.decide(edit self, now: Moment) -> Decision {
   claim (old self).honors_last_plan(result.leaving + result.planned, now)
   claim @last_plan == result.planned
 
-  // A rider at the depot isn't kept past the longest wait with a packed bag that could go, and
-  // leaves when their trip is due.
-  claim (old self).ends_long_waits(result.leaving + result.planned, now)
+  // A rider at the depot isn't kept past the longest wait with a packed bag that could go, or
+  // left idle while a late order needs them, and leaves when their trip is due.
+  claim (old self).ends_needless_waits(result.leaving + result.planned, now)
   claim every trip in result.planned {
     trip.leaves_at > now or @riders.get(trip.rider.id)?.is_away == true
   }
@@ -362,7 +362,7 @@ fn Depot.plan(self, now: Moment) -> List<Trip> {
   claim never_overlap(result)
   claim @plans_each_order_once(result, now)
   claim @honors_last_plan(result, now)
-  claim @ends_long_waits(result, now)
+  claim @ends_needless_waits(result, now)
 
   shifts = @shifts(now)
   proof lemmas.shifts_never_overlap(shifts, @waiting, now, @times)
@@ -373,7 +373,7 @@ fn Depot.shifts(self, now: Moment) -> List<Shift> {
   claim @is_whole_roster(result, now) and has_no_repeats(result)
   claim every shift in result { is_sound_shift(shift, @waiting, now, @times) }
   claim leaves_nobody_out(result, @waiting, now)
-  claim keeps_longest_wait(result, @facts(now))
+  claim keeps_longest_wait(result, @facts(now)) and wastes_no_rider(result, @facts(now))
   claim any retimed: List<Shift> {
     @is_last_plan_retimed(retimed, now) and lets_nobody_down(retimed, result)
   }

@@ -31,9 +31,11 @@ spec fn Depot.is_last_plan_retimed(self, shifts: [Shift], now: Moment) -> Bool {
   @is_whole_roster(shifts, now) and is_carried_over(shifts, @last_plan, @facts(now))
 }
 
-spec fn Depot.ends_long_waits(self, trips: [Trip], now: Moment) -> Bool {
+spec fn Depot.ends_needless_waits(self, trips: [Trip], now: Moment) -> Bool {
   any shifts: List<Shift> {
-    @are_by_rider(shifts, trips, now) and keeps_longest_wait(shifts, @facts(now))
+    @are_by_rider(shifts, trips, now)
+      and keeps_longest_wait(shifts, @facts(now))
+      and wastes_no_rider(shifts, @facts(now))
   }
 }
 

@@ -1,10 +1,14 @@
-// The terms for the rule on the longest wait. Like those in rules.stet, they call none of the code,
-// and a Planner only stands for what's been reported.
+// The terms for the rules on how long a packed bag waits. Like those in rules.stet, they call none
+// of the code, and a Planner only stands for what's been reported.
 
 import ./orders { Bag }
 import ./planner { Planner }
-import ./rules { are_within_limits, is_same_rider, is_timetable, makes_any_worse, other_routes }
+import ./rules {
+  are_within_limits, has_thawed_at, is_late_at, ride, is_same_rider, is_timetable, makes_any_worse,
+  other_routes,
+}
 import ./shifts { Shift }
+import ./trips { Stop, Trip }
 
 // No packed bag is kept at the depot past the longest wait, unless it can't go now.
 pub spec fn keeps_longest_wait(shifts: [Shift], facts: Planner) -> Bool {
@@ -27,6 +31,30 @@ pub spec fn is_kept_too_long(bag: Bag, shift: Shift, facts: Planner) -> Bool {
     and shift.trips.first() is some(next)
     and could_leave_at <= facts.now < next.leaves_at
     and next.leaves_at - could_leave_at > facts.settings.max_wait
+}
+
+// No rider is left idle who could take a packed bag that needs one, and harm nobody.
+pub spec fn wastes_no_rider(shifts: [Shift], facts: Planner) -> Bool {
+  every shift in shifts {
+    every trip in shift.trips {
+      every stop in trip.stops {
+        if needs_a_rider(stop, trip, facts) { cannot_hand_over([stop.bag], shift, shifts, facts) }
+      }
+    }
+  }
+}
+
+// The bag is packed, and will be late or thaw. Leaving now would save it from that, or would bring
+// it sooner than a trip that it has to itself.
+pub spec fn needs_a_rider(stop: Stop, trip: Trip, facts: Planner) -> Bool {
+  bag = stop.bag
+  if_taken = facts.now + ride(facts.times, 0, bag.order.block)
+  gains_alone = trip.stops.size == 1 and if_taken < stop.arrives_at
+  bag.is_packed
+    and bag.ready_at <= facts.now
+    and ((is_late_at(bag, stop.arrives_at) and (gains_alone or not is_late_at(bag, if_taken)))
+      or (has_thawed_at(bag, stop.arrives_at)
+        and (gains_alone or not has_thawed_at(bag, if_taken))))
 }
 
 // It would make an order late or thaw it if the rider took the bag first, or if an idle one did.

@@ -7,7 +7,7 @@
 import ./lemmas
 import ./longest_wait {
   cannot_go, cannot_hand_over, could_take, harms_to_go_first, has_no_needless_wait,
-  is_kept_too_long, keeps_longest_wait, rides,
+  is_kept_too_long, keeps_longest_wait, rides, wastes_no_rider,
 }
 import ./orders { Bag, OrderId }
 import ./planner { Planner }
@@ -28,6 +28,7 @@ pub fn enforced(planner: Planner, plan: [Shift]) -> List<Shift> {
   claim planner.is_sound_plan(result)
   claim lets_nobody_down(plan, result)
   claim keeps_longest_wait(result, planner)
+  claim wastes_no_rider(result, planner)
 
   // A new departure may be out of turn, and putting that right may start another wait. This ends,
   // since each wait that's ended gets one more rider away, and turns keep nobody back.

@@ -196,7 +196,13 @@ fn Day.decide(edit self) -> Decision {
     }
   }
 
-  expect @forecourt().wrongly_held() == []
+  forecourt = @forecourt()
+  expect forecourt.wrongly_held() == []
+  for id, _ in @capacities {
+    own = decision.planned.filter(trip => trip.rider.id == id)
+    expect forecourt.wrongly_left(own, @free_at(id)) == []
+  }
+
   @audit_lost_promises(decision)
   decision
 }

@@ -1,7 +1,8 @@
-// A slow model of the longest wait, which uses none of the library's helpers.
+// A slow model of when a packed bag has to leave, which uses none of the library's helpers.
 //
-// A packed bag isn't kept past the longest wait for a rider who's at the depot, if they or an idle
-// rider could leave with it now and make no order late or thaw.
+// It isn't kept past the longest wait for a rider who's at the depot, if they or an idle rider
+// could leave with it now and make no order late or thaw. Nor is it left to be late or thaw, if an
+// idle rider could save it, or could bring it sooner than a trip that it has to itself.
 
 import /src/orders { Bag, OrderId }
 import /src/travel { TravelTimes }
@@ -21,6 +22,37 @@ pub fn Forecourt.wrongly_held(self) -> List<OrderId> {
   })
 }
 
+// Returns the orders on one rider's trips that an idle rider should have left with.
+pub fn Forecourt.wrongly_left(self, trips: [Trip], free_at: Moment) -> List<OrderId> {
+  trips
+    .flat_map(trip => trip.stops.filter(stop => {
+      others = trips.map(planned => planned.stops.filter(other => other != stop))
+      stop.bag.is_packed
+        and @is_worth_a_trip(stop, is_alone: trip.stops.size == 1)
+        and @has_idle_rider_for(stop.bag)
+        and @is_harmless([[stop]], @now)
+        and @is_harmless(others, max(free_at, @now))
+    }))
+    .map(stop => stop.bag.order.id)
+}
+
+fn Forecourt.is_worth_a_trip(self, stop: Stop, is_alone: Bool) -> Bool {
+  order = stop.bag.order
+  if_taken = @now + @times.rides[0][order.block]
+  thaws_at = order.stays_frozen_for.map(time => stop.bag.ready_at + time) else order.promised_by
+  [order.promised_by, thaws_at].any(limit => {
+    limit < stop.arrives_at and if_taken < stop.arrives_at and (if_taken <= limit or is_alone)
+  })
+}
+
+fn Forecourt.has_idle_rider_for(self, bag: Bag) -> Bool {
+  @riders.any(idle => {
+    idle.trips.is_empty()
+      and bag.order.load.grams <= idle.rider.capacity.grams
+      and bag.order.load.milliliters <= idle.rider.capacity.milliliters
+  })
+}
+
 fn Forecourt.is_held_too_long(self, kept: Standing, bag: Bag) -> Bool {
   leaves_at = kept.trips[0].leaves_at
   bag.is_packed
@@ -32,19 +64,13 @@ fn Forecourt.is_held_too_long(self, kept: Standing, bag: Bag) -> Bool {
 fn Forecourt.could_go(self, kept: Standing, bag: Bag) -> Bool {
   alone = kept.trips.flat_map(trip => trip.stops).filter(stop => stop.bag == bag)
   others = kept.trips.map(trip => trip.stops.filter(stop => stop.bag != bag))
-  has_idle_rider = @riders.any(idle => {
-    idle.trips.is_empty()
-      and bag.order.load.grams <= idle.rider.capacity.grams
-      and bag.order.load.milliliters <= idle.rider.capacity.milliliters
-  })
-
-  @is_harmless([alone] + others)
-    or (has_idle_rider and @is_harmless([alone]) and @is_harmless(others))
+  @is_harmless([alone] + others, @now)
+    or (@has_idle_rider_for(bag) and @is_harmless([alone], @now) and @is_harmless(others, @now))
 }
 
-// Says whether one rider could ride these routes, from now, and let no order down.
-fn Forecourt.is_harmless(self, routes: [List<Stop>]) -> Bool {
-  var clock = @now
+// Says whether one rider could ride these routes, from `start`, and let no order down.
+fn Forecourt.is_harmless(self, routes: [List<Stop>], start: Moment) -> Bool {
+  var clock = start
   for route in routes {
     if route.is_empty() { continue }
     for was in route { clock = max(clock, was.bag.ready_at) }
