@@ -107,6 +107,8 @@ rules.stet, depot_rules.stet, carryover.stet and longest_wait.stet.
 - A rider at the depot isn't kept past `MaxWait` while a bag that's planned for them is packed, unless
   taking it first would make some order late or thaw it, and no idle rider could take it harmlessly.
   Which bags leave when such a wait is ended is only tested.
+- No rider is left idle who could save a packed order's promise or frozen goods by leaving with it
+  now, and harm no other.
 - A rider who's told to leave was at the depot, with every bag packed. One who's at the depot is told
   to as soon as their trip is due.
 

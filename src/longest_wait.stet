@@ -47,6 +47,7 @@ pub spec fn wastes_no_rider(shifts: [Shift], facts: Planner) -> Bool {
 // The bag is packed, and will be late or thaw. Leaving now would save it from that, or would bring
 // it sooner than a trip that it has to itself.
 pub spec fn needs_a_rider(stop: Stop, trip: Trip, facts: Planner) -> Bool {
+  opaque
   bag = stop.bag
   if_taken = facts.now + ride(facts.times, 0, bag.order.block)
   gains_alone = trip.stops.size == 1 and if_taken < stop.arrives_at
@@ -72,6 +73,7 @@ pub spec fn harms_to_go_first(route: List<Bag>, shift: Shift, facts: Planner) ->
 
 // Every idle rider would leave at once, so it makes no difference which of them takes the route.
 pub spec fn cannot_hand_over(route: List<Bag>, shift: Shift, all: [Shift], facts: Planner) -> Bool {
+  opaque
   rest = other_routes(shift, route.map(bag => bag.order.id))
   if any idle in all { could_take(idle, route, facts) } {
     any idle in all {

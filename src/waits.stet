@@ -1,13 +1,14 @@
-// Ends a wait that passes the longest one, unless that would make an order late or thaw it.
+// Ends a packed bag's wait if it passes the longest one, or if the order is late and a rider is
+// idle, unless that would make an order late or thaw it.
 //
 // Placing an order isn't the only way to come by such a wait. A plan that's carried forward may
-// have one because its rider is back early, or a bag was packed early. So every rider who's kept at
-// the depot is looked at, whichever way the plan was made.
+// have one because a rider is back early, or a bag was packed early. So every rider who's at the
+// depot is looked at, whichever way the plan was made.
 
 import ./lemmas
 import ./longest_wait {
   cannot_go, cannot_hand_over, could_take, harms_to_go_first, has_no_needless_wait,
-  is_kept_too_long, keeps_longest_wait, rides, wastes_no_rider,
+  is_kept_too_long, keeps_longest_wait, needs_a_rider, rides, wastes_no_rider,
 }
 import ./orders { Bag, OrderId }
 import ./planner { Planner }
@@ -17,9 +18,11 @@ import ./rules {
   lets_nobody_down, other_routes, places, visits,
 }
 import ./shifts { Shift }
+import ./travel { depot_block }
+import ./trips { Stop, Trip }
 import ./turns
 
-// Returns the plan with late orders in turn, and no wait that's too long and could be ended.
+// Returns the plan with late orders in turn, and no needless wait.
 pub fn enforced(planner: Planner, plan: [Shift]) -> List<Shift> {
   proved require planner.is_valid()
   proved require planner.is_sound_plan(plan)
@@ -36,9 +39,15 @@ pub fn enforced(planner: Planner, plan: [Shift]) -> List<Shift> {
   while not is_settled {
     all = turns.enforced(planner, all)
     is_settled = true
+    loop {
+      all = with_late_order_taken(planner, all) else break
+      is_settled = false
+    }
+
     for index in 0..plan.size {
       invariant if is_settled {
-        every done in 0..index { has_no_needless_wait(all[done], all, planner) }
+        wastes_no_rider(all, planner)
+          and every done in 0..index { has_no_needless_wait(all[done], all, planner) }
       }
 
       all = with_wait_ended(planner, all, index) else continue
@@ -47,6 +56,68 @@ pub fn enforced(planner: Planner, plan: [Shift]) -> List<Shift> {
   }
 
   all
+}
+
+// Returns the plan in which an idle rider leaves with the oldest order that needs one, if any can.
+fn with_late_order_taken(planner: Planner, all: [Shift]) -> List<Shift>? {
+  proved require planner.is_valid()
+  proved require planner.is_sound_plan(all)
+
+  claim if result is some(changed) {
+    has_same_riders(all, changed)
+      and lets_nobody_down(all, changed)
+      and planner.is_sound_plan(changed)
+  }
+
+  claim if result is none { wastes_no_rider(all, planner) }
+
+  in_need = orders_in_need(planner, all)
+  for id, bag in planner.line {
+    invariant every done, index in in_need {
+      _rest.has(done) or cannot_hand_over([planner.line[done]], all[index], all, planner)
+    }
+
+    index = in_need.get(id) else continue
+    if handed_over(planner, all, index, [bag]) is some(changed) { return changed }
+  }
+
+  none
+}
+
+// Returns the orders that need a rider now, with the shift that each is in.
+fn orders_in_need(planner: Planner, all: [Shift]) -> Map<OrderId, Size> {
+  proved require planner.is_sound_plan(all)
+
+  claim every id, index in result { index < all.size and places(all[index].trips, id) > 0 }
+  claim every index, shift in all {
+    every trip in shift.trips {
+      every stop in trip.stops {
+        if needs_a_rider(stop, trip, planner) { result.get(stop.bag.order.id) == index }
+      }
+    }
+  }
+
+  var in_need = Map<OrderId, Size>()
+  for index, shift in all {
+    for trip in shift.trips {
+      for stop in trip.stops {
+        if is_in_need(planner, stop, trip) { in_need[stop.bag.order.id] = index }
+      }
+    }
+  }
+
+  in_need
+}
+
+// An order that's late anyway may share a later trip, if that costs less time in all.
+fn is_in_need(planner: Planner, stop: Stop, trip: Trip) -> Bool {
+  claim result == needs_a_rider(stop, trip, planner)
+
+  if stop.misses() == 0 or not stop.bag.is_ready(planner.now) { return false }
+
+  ride = planner.times.ride(depot_block, stop.bag.order.block)
+  taken = Stop { ..stop, arrives_at: planner.now + ride }
+  taken.misses() < stop.misses() or (trip.stops.size == 1 and taken.arrives_at < stop.arrives_at)
 }
 
 // If this rider is kept too long, returns the plan with a departure for the first of their bags
