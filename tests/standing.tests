@@ -3,9 +3,9 @@
 import /bundler { Depot }
 import /src/orders { Order, OrderId }
 import /src/planner { Settings }
-import /src/samples { describe, frozen, minute, order, rider }
+import /src/samples { describe, frozen, load, minute, order, rider }
 import /src/travel { TravelTimes }
-import /src/trips { RiderId }
+import /src/trips { Rider, RiderId }
 
 // Rider 1 can carry 12 kg, and rider 2 can carry 10. The longest wait is 2 minutes, and a trip to
 // block 1 takes 4 minutes to get there and 9 in all.
@@ -49,5 +49,22 @@ test "a rider doesn't stand idle while an order that they could save is planned 
 test "a rider doesn't stand idle while an order that's late anyway waits for a trip of its own" {
   var depot = depot_with_a_carried_plan(heavy(4, due: 5))
   depot.add_rider(rider(3), minute(2))
+  expect depot.decide(minute(2)).leaving.map(describe) == ["r3 leaves 2: #4 at 6"]
+}
+
+test "a bag isn't kept past the longest wait if another rider would be back for their next trip" {
+  ready = each(8, 9)
+  var depot = depot_with_two_riders()
+  add_packed(edit depot, heavy(1, due: 60))
+  depot.add_order(heavy(2, due: ready + 4, kilos: 12), minute(ready))
+  depot.add_order(heavy(3, due: 11), minute(7))
+  expect depot.decide(minute(0)).leaving.map(describe)
+    == if ready == 9 { ["r1 leaves 0: #1 at 4"] } else { [] }
+}
+
+test "a late order is saved by a rider who'd be back for their next trip" {
+  var depot = depot_with_a_carried_plan(heavy(4, due: 10))
+  depot.add_rider(Rider { id: RiderId(3), capacity: load(10, liters: 90) }, minute(2))
+  depot.add_order(order(7, block: 1, due: 24, liters: 90), minute(20))
   expect depot.decide(minute(2)).leaving.map(describe) == ["r3 leaves 2: #4 at 6"]
 }
