@@ -4,8 +4,7 @@
 import ./orders { Bag }
 import ./planner { Planner }
 import ./rules {
-  are_within_limits, has_thawed_at, is_late_at, ride, is_same_rider, is_timetable, makes_any_worse,
-  other_routes,
+  fits, has_thawed_at, is_late_at, ride, is_same_rider, is_timetable, makes_any_worse, other_routes,
 }
 import ./shifts { Shift }
 import ./trips { Stop, Trip }
@@ -33,12 +32,12 @@ pub spec fn is_kept_too_long(bag: Bag, shift: Shift, facts: Planner) -> Bool {
     and next.leaves_at - could_leave_at > facts.settings.max_wait
 }
 
-// No rider is left idle who could take a packed bag that needs one, and harm nobody.
+// No rider is left standing who could take a packed bag that needs one, and harm nobody.
 pub spec fn wastes_no_rider(shifts: [Shift], facts: Planner) -> Bool {
   every shift in shifts {
     every trip in shift.trips {
       every stop in trip.stops {
-        if needs_a_rider(stop, trip, facts) { cannot_hand_over([stop.bag], shift, shifts, facts) }
+        if needs_a_rider(stop, trip, facts) { cannot_hand_over(stop.bag, shift, shifts, facts) }
       }
     }
   }
@@ -58,10 +57,10 @@ pub spec fn needs_a_rider(stop: Stop, trip: Trip, facts: Planner) -> Bool {
         and (gains_alone or not has_thawed_at(bag, if_taken))))
 }
 
-// It would make an order late or thaw it if the rider took the bag first, or if an idle one did.
+// It would make an order late or thaw it if the rider took the bag first, or if a spare one did.
 pub spec fn cannot_go(bag: Bag, shift: Shift, all: [Shift], facts: Planner) -> Bool {
   opaque
-  harms_to_go_first([bag], shift, facts) and cannot_hand_over([bag], shift, all, facts)
+  harms_to_go_first([bag], shift, facts) and cannot_hand_over(bag, shift, all, facts)
 }
 
 pub spec fn harms_to_go_first(route: List<Bag>, shift: Shift, facts: Planner) -> Bool {
@@ -71,15 +70,16 @@ pub spec fn harms_to_go_first(route: List<Bag>, shift: Shift, facts: Planner) ->
   }
 }
 
-// Every idle rider would leave at once, so it makes no difference which of them takes the route.
-pub spec fn cannot_hand_over(route: List<Bag>, shift: Shift, all: [Shift], facts: Planner) -> Bool {
+// Every spare rider would leave at once, and keep their own trips as they are. So it makes no
+// difference which of them takes the bag.
+pub spec fn cannot_hand_over(bag: Bag, shift: Shift, all: [Shift], facts: Planner) -> Bool {
   opaque
-  rest = other_routes(shift, route.map(bag => bag.order.id))
-  if any idle in all { could_take(idle, route, facts) } {
-    any idle in all {
-      could_take(idle, route, facts) and any leaving: Shift {
+  rest = other_routes(shift, [bag.order.id])
+  if any spare in all { could_take(spare, bag, shift, facts) } {
+    any spare in all {
+      could_take(spare, bag, shift, facts) and any leaving: Shift {
         any staying: Shift {
-          rides(leaving, idle, [route], facts)
+          rides(leaving, spare, [[bag]], facts)
             and rides(staying, shift, rest, facts)
             and makes_any_worse([shift], [leaving, staying])
         }
@@ -88,11 +88,18 @@ pub spec fn cannot_hand_over(route: List<Bag>, shift: Shift, all: [Shift], facts
   }
 }
 
-pub spec fn could_take(idle: Shift, route: [Bag], facts: Planner) -> Bool {
-  idle.trips.is_empty()
-    and not idle.is_away
-    and idle.free_at <= facts.now
-    and are_within_limits(route, idle.rider)
+// This other rider is standing at the depot, and would be back for any trip of their own.
+pub spec fn could_take(spare: Shift, bag: Bag, own: Shift, facts: Planner) -> Bool {
+  block = bag.order.block
+  at_door = facts.now + ride(facts.times, 0, block)
+  back_at = at_door + facts.times.handover + ride(facts.times, block, 0)
+  spare.rider.id != own.rider.id
+    and not spare.is_away
+    and spare.free_at <= facts.now
+    and fits(bag, spare.rider)
+    and if spare.trips.first() is some(next) {
+      facts.now < next.leaves_at and back_at <= next.leaves_at
+    }
 }
 
 pub spec fn rides(shift: Shift, rider: Shift, routes: [List<Bag>], facts: Planner) -> Bool {

@@ -7,8 +7,8 @@
 
 import ./lemmas
 import ./longest_wait {
-  cannot_go, cannot_hand_over, could_take, harms_to_go_first, has_no_needless_wait,
-  is_kept_too_long, keeps_longest_wait, needs_a_rider, rides, wastes_no_rider,
+  cannot_go, cannot_hand_over, harms_to_go_first, has_no_needless_wait, is_kept_too_long,
+  keeps_longest_wait, needs_a_rider, rides, wastes_no_rider,
 }
 import ./orders { Bag, OrderId }
 import ./planner { Planner }
@@ -74,7 +74,7 @@ fn with_late_order_taken(planner: Planner, all: [Shift]) -> List<Shift>? {
   in_need = orders_in_need(planner, all)
   for id, bag in planner.line {
     invariant every done, index in in_need {
-      _rest.has(done) or cannot_hand_over([planner.line[done]], all[index], all, planner)
+      _rest.has(done) or cannot_hand_over(planner.line[done], all[index], all, planner)
     }
 
     index = in_need.get(id) else continue
@@ -231,7 +231,9 @@ fn handed_over(planner: Planner, all: [Shift], index: Size, route: List<Bag>) ->
       and planner.is_sound_plan(changed)
   }
 
-  claim if result is none { cannot_hand_over(route, all[index], all, planner) }
+  claim if result is none and route.size == 1 {
+    cannot_hand_over(route[0], all[index], all, planner)
+  }
 
   idle = try all.find_where(other => other.is_idle(planner.now) and other.rider.can_carry(route))
   shift = all[index]
@@ -248,7 +250,6 @@ fn handed_over(planner: Planner, all: [Shift], index: Size, route: List<Bag>) ->
   }
 
   prove rides(leaving, all[idle], [route], planner) and rides(staying, shift, rest, planner)
-  prove could_take(all[idle], route, planner)
   if not is_no_worse([leaving, staying], [shift]) { return none }
 
   prove idle != index by { prove copies(route, route[0].order.id) > 0 }

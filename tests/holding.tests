@@ -1,8 +1,8 @@
 // A slow model of when a packed bag has to leave, which uses none of the library's helpers.
 //
-// It isn't kept past the longest wait for a rider who's at the depot, if they or an idle rider
-// could leave with it now and make no order late or thaw. Nor is it left to be late or thaw, if an
-// idle rider could save it, or could bring it sooner than a trip that it has to itself.
+// It isn't kept past the longest wait for a rider who's at the depot, if they or a spare rider
+// could leave with it now and make no order late or thaw. Nor is it left to be late or thaw, if a
+// spare rider could save it, or could bring it sooner than a trip that it has to itself.
 
 import /src/orders { Bag, OrderId }
 import /src/travel { TravelTimes }
@@ -22,14 +22,14 @@ pub fn Forecourt.wrongly_held(self) -> List<OrderId> {
   })
 }
 
-// Returns the orders on one rider's trips that an idle rider should have left with.
+// Returns the orders on one rider's trips that a spare rider should have left with.
 pub fn Forecourt.wrongly_left(self, trips: [Trip], free_at: Moment) -> List<OrderId> {
   trips
     .flat_map(trip => trip.stops.filter(stop => {
       others = trips.map(planned => planned.stops.filter(other => other != stop))
       stop.bag.is_packed
         and @is_worth_a_trip(stop, is_alone: trip.stops.size == 1)
-        and @has_idle_rider_for(stop.bag)
+        and @has_spare_rider_for(stop.bag, trip.rider)
         and @is_harmless([[stop]], @now)
         and @is_harmless(others, max(free_at, @now))
     }))
@@ -45,11 +45,15 @@ fn Forecourt.is_worth_a_trip(self, stop: Stop, is_alone: Bool) -> Bool {
   })
 }
 
-fn Forecourt.has_idle_rider_for(self, bag: Bag) -> Bool {
-  @riders.any(idle => {
-    idle.trips.is_empty()
-      and bag.order.load.grams <= idle.rider.capacity.grams
-      and bag.order.load.milliliters <= idle.rider.capacity.milliliters
+// Another rider is here, can carry the bag, and would be back for any trip of their own.
+fn Forecourt.has_spare_rider_for(self, bag: Bag, own: Rider) -> Bool {
+  block = bag.order.block
+  back_at = @now + @times.rides[0][block] + @times.handover + @times.rides[block][0]
+  @riders.any(spare => {
+    spare.rider != own
+      and spare.trips.all(trip => back_at <= trip.leaves_at)
+      and bag.order.load.grams <= spare.rider.capacity.grams
+      and bag.order.load.milliliters <= spare.rider.capacity.milliliters
   })
 }
 
@@ -65,7 +69,9 @@ fn Forecourt.could_go(self, kept: Standing, bag: Bag) -> Bool {
   alone = kept.trips.flat_map(trip => trip.stops).filter(stop => stop.bag == bag)
   others = kept.trips.map(trip => trip.stops.filter(stop => stop.bag != bag))
   @is_harmless([alone] + others, @now)
-    or (@has_idle_rider_for(bag) and @is_harmless([alone], @now) and @is_harmless(others, @now))
+    or (@has_spare_rider_for(bag, kept.rider)
+      and @is_harmless([alone], @now)
+      and @is_harmless(others, @now))
 }
 
 // Says whether one rider could ride these routes, from `start`, and let no order down.
