@@ -29,8 +29,8 @@
    promise or frozen goods, or when that rider couldn't bring mine sooner.
 10. If my bag is packed and its rider is at the depot, they aren't kept there past `MaxWait`, unless
     sending it now would make some order late or thaw it.
-11. If my bag is packed and is planned to be late or thaw, no rider who could save it stands idle,
-    unless sending it would make another order late or thaw.
+11. If my bag is packed and is planned to be late or thaw, no spare rider who could save it stays at
+    the depot, unless sending it would make another order late or thaw.
 
 ## Other rules
 - An order is one bag, which is never split. If it has more, the service reports their total when the
@@ -66,9 +66,10 @@
 - `MaxWait` counts from when the rider could first have left with any bag that's planned for them. A
   wait that would pass it ends at once, and doesn't run to the limit.
 - When a wait is ended, the first packed bag in the rider's plan that can go leaves, with the others
-  of its trip if they can. Its own rider takes it ahead of their other trips, or else an idle one does.
-- An idle rider takes the oldest packed order that they'd save from being late or thawing, or that's
-  late anyway and waits for a trip of its own.
+  of its trip if they can. Its own rider takes it ahead of their other trips, or else a spare one does.
+- A spare rider is at the depot, and would be back for any trip of their own. They take the oldest
+  packed order that they'd save from being late or thawing, or that's late anyway and waits for a
+  trip of its own.
 - A rider who's overdue is assumed to need as long again, until the service reports otherwise. If
   their return keeps being put off, late orders choose a rider as though the first estimate stood and
   they were overdue. Planned times still follow the latest estimate.

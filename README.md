@@ -105,10 +105,10 @@ rules.stet, depot_rules.stet, carryover.stet and longest_wait.stet.
 - Placing an order never makes an order that's already on a trip late, thaws it, or delays it if it's
   past either limit.
 - A rider at the depot isn't kept past `MaxWait` while a bag that's planned for them is packed, unless
-  taking it first would make some order late or thaw it, and no idle rider could take it harmlessly.
-  Which bags leave when such a wait is ended is only tested.
-- No rider is left idle who could save a packed order's promise or frozen goods by leaving with it
-  now, and harm no other.
+  taking it first would make some order late or thaw it, and no spare rider could take it harmlessly.
+  A spare rider is another one at the depot, who'd be back for any trip of their own.
+- No spare rider stays at the depot who could save a packed order's promise or frozen goods by leaving
+  with it now, and harm no other. Which bags leave, here and when a wait is ended, is only tested.
 - A rider who's told to leave was at the depot, with every bag packed. One who's at the depot is told
   to as soon as their trip is due.
 

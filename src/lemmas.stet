@@ -166,17 +166,24 @@ pub proof fn an_order_has_one_stop(trips: [Trip]) {
   }
 }
 
-// The orders of the shift at `index` go to one shift, or are shared with a rider who had none.
+pub proof fn one_shift_is_replaced(shifts: [Shift], index: Int, changed: Shift) {
+  require 0 <= index < shifts.size, lets_nobody_down([shifts[index]], [changed])
+
+  claim lets_nobody_down(shifts, shifts.with_item_at(index, changed))
+}
+
+// Some orders of the shift at `index` are given to another rider, who keeps their own trips too.
 pub proof fn one_shift_is_shared_out(
   shifts: [Shift],
   index: Int,
   kept: Shift,
   other: Int,
   given: Shift,
+  taker: Shift,
 ) {
-  require 0 <= index < shifts.size, 0 <= other < shifts.size
-  require if other == index { given == kept } else { shifts[other].trips.is_empty() }
-  require lets_nobody_down([shifts[index]], if other == index { [kept] } else { [given, kept] })
+  require 0 <= index < shifts.size, 0 <= other < shifts.size, other != index
+  require lets_nobody_down([shifts[index]], [given, kept])
+  require taker.trips == given.trips + shifts[other].trips
 
-  claim lets_nobody_down(shifts, shifts.with_item_at(index, kept).with_item_at(other, given))
+  claim lets_nobody_down(shifts, shifts.with_item_at(index, kept).with_item_at(other, taker))
 }

@@ -1,5 +1,5 @@
 // Ends a packed bag's wait if it passes the longest one, or if the order is late and a rider is
-// idle, unless that would make an order late or thaw it.
+// spare, unless that would make an order late or thaw it.
 //
 // Placing an order isn't the only way to come by such a wait. A plan that's carried forward may
 // have one because a rider is back early, or a bag was packed early. So every rider who's at the
@@ -58,7 +58,7 @@ pub fn enforced(planner: Planner, plan: [Shift]) -> List<Shift> {
   all
 }
 
-// Returns the plan in which an idle rider leaves with the oldest order that needs one, if any can.
+// Returns the plan in which a spare rider leaves with the oldest order that needs one, if any can.
 fn with_late_order_taken(planner: Planner, all: [Shift]) -> List<Shift>? {
   proved require planner.is_valid()
   proved require planner.is_sound_plan(all)
@@ -88,7 +88,13 @@ fn with_late_order_taken(planner: Planner, all: [Shift]) -> List<Shift>? {
 fn orders_in_need(planner: Planner, all: [Shift]) -> Map<OrderId, Size> {
   proved require planner.is_sound_plan(all)
 
-  claim every id, index in result { index < all.size and places(all[index].trips, id) > 0 }
+  claim every id, index in result {
+    index < all.size
+      and places(all[index].trips, id) > 0
+      and planner.line.get(id) is some(bag)
+      and bag.ready_at <= planner.now
+  }
+
   claim every index, shift in all {
     every trip in shift.trips {
       every stop in trip.stops {
@@ -178,7 +184,7 @@ fn waits_too_long(planner: Planner, shift: Shift) -> Bool {
   }))
 }
 
-// Returns the plan in which these bags leave now, with their own rider or else with an idle one.
+// Returns the plan in which these bags leave now, with their own rider or else with a spare one.
 // Returns none if either way would make an order late or thaw it.
 fn with_departure(planner: Planner, all: [Shift], index: Size, route: List<Bag>) -> List<Shift>? {
   require index < all.size
@@ -215,7 +221,7 @@ fn going_first(planner: Planner, all: [Shift], index: Size, route: List<Bag>) ->
   prove rides(ahead, shift, routes, planner)
   if not is_no_worse([ahead], [shift]) { return none }
 
-  proof lemmas.one_shift_is_shared_out(all, index, ahead, index, ahead)
+  proof lemmas.one_shift_is_replaced(all, index, ahead)
   var changed = copy all
   changed[index] = ahead
   changed
@@ -235,10 +241,12 @@ fn handed_over(planner: Planner, all: [Shift], index: Size, route: List<Bag>) ->
     cannot_hand_over(route[0], all[index], all, planner)
   }
 
-  idle = try all.find_where(other => other.is_idle(planner.now) and other.rider.can_carry(route))
   shift = all[index]
+  spare = try all.find_where(
+    other => other.rider.id != shift.rider.id and has_time_for(planner, other, route)
+  )
   rest = rest_of(planner, shift, route)
-  leaving = all[idle].with_routes([route], planner.now, planner.times)
+  leaving = all[spare].with_routes([route], planner.now, planner.times)
   staying = shift.with_routes(rest, planner.now, planner.times)
   prove every id: OrderId {
     places(leaving.trips, id) + places(staying.trips, id) == places(shift.trips, id)
@@ -249,15 +257,30 @@ fn handed_over(planner: Planner, all: [Shift], index: Size, route: List<Bag>) ->
     if is_planned([shift], id) { is_planned([leaving, staying], id) }
   }
 
-  prove rides(leaving, all[idle], [route], planner) and rides(staying, shift, rest, planner)
+  prove rides(leaving, all[spare], [route], planner) and rides(staying, shift, rest, planner)
   if not is_no_worse([leaving, staying], [shift]) { return none }
 
-  prove idle != index by { prove copies(route, route[0].order.id) > 0 }
-  proof lemmas.one_shift_is_shared_out(all, index, staying, idle, leaving)
+  spec given = leaving
+  taker = Shift { ..leaving, trips: leaving.trips + all[spare].trips }
+  prove planner.is_sound(taker)
+  prove every id: OrderId {
+    places(taker.trips, id) == places(given.trips, id) + places(all[spare].trips, id)
+  }
+
+  proof lemmas.one_shift_is_shared_out(all, index, staying, spare, given, taker)
   var changed = copy all
   changed[index] = staying
-  changed[idle] = leaving
+  changed[spare] = taker
   changed
+}
+
+// Says whether the rider could leave with these bags now, and be back for their next trip.
+fn has_time_for(planner: Planner, shift: Shift, route: List<Bag>) -> Bool {
+  if not (shift.is_at_depot(planner.now) and shift.rider.can_carry(route)) { return false }
+
+  next = shift.trips.first() else return true
+  errand = shift.with_routes([route], planner.now, planner.times)
+  next.leaves_at > planner.now and errand.trips.all(trip => trip.back_at <= next.leaves_at)
 }
 
 // Returns the shift's routes without these bags.
@@ -277,6 +300,7 @@ fn rest_of(planner: Planner, shift: Shift, route: [Bag]) -> List<List<Bag>> {
 
 spec fn is_part_of(route: [Bag], shift: Shift, planner: Planner) -> Bool {
   not route.is_empty()
+    and route.all(bag => bag.ready_at <= planner.now)
     and are_expected(route, planner.line, planner.now)
     and every id: OrderId { copies(route, id) <= places(shift.trips, id) }
 }
