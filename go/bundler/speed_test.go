@@ -1,0 +1,97 @@
+package bundler
+
+import (
+	"syscall"
+	"testing"
+	"time"
+)
+
+// cost returns the processor time of a decision, which a busy machine hardly changes.
+func cost(t *testing.T, depot *Depot, now time.Time) time.Duration {
+	used := func() time.Duration {
+		var usage syscall.Rusage
+		expect(t, syscall.Getrusage(syscall.RUSAGE_SELF, &usage), nil)
+		return time.Duration(usage.Utime.Nano() + usage.Stime.Nano())
+	}
+	before := used()
+	_, err := depot.Decide(now)
+	expect(t, err, nil)
+	return used() - before
+}
+
+// expectQuick compares a decision with an ordinary one on 1,000 orders, made on the same machine.
+func expectQuick(t *testing.T, depot *Depot, now time.Time) {
+	t.Helper()
+	const most = 25
+	ordinary := cost(t, backlog(t, 1000), minute(0))
+	took := cost(t, depot, now)
+	t.Logf("took %v, and an ordinary decision %v", took, ordinary)
+	if took > most*ordinary {
+		t.Errorf("that's over %d times as long", most)
+	}
+}
+
+// outOfTurn returns a depot whose riders are all back at minute 9, each to leave with a late order
+// and then with a tight promise. The older orders are planned last, since nobody could carry them
+// until they were weighed again. Block 1 has to be 4 minutes away.
+func outOfTurn(t *testing.T, riders int, rides [][]time.Duration, older []Order) *Depot {
+	depot, err := New(settings, TravelTimes{Rides: rides, Handover: time.Minute})
+	if err != nil {
+		t.Fatal(err)
+	}
+	t.Cleanup(func() { depot.Close() })
+
+	next := OrderID(len(older))
+	addOneEach := func(due int) {
+		for range riders {
+			expect(t, depot.AddOrder(Order{ID: next, Block: 1, PromisedBy: minute(due)}, minute(0)), nil)
+			expect(t, depot.BagPacked(next, Load{Grams: 12_000}, minute(0)), nil)
+			next++
+		}
+	}
+	decide := func(now int) {
+		_, err := depot.Decide(minute(now))
+		expect(t, err, nil)
+	}
+
+	for id := range RiderID(riders) {
+		expect(t, depot.AddRider(id, Load{Grams: 12_000}, minute(0)), nil)
+	}
+	addOneEach(5)
+	decide(0)
+	for _, order := range older {
+		expect(t, depot.AddOrder(order, minute(0)), nil)
+		expect(t, depot.BagPacked(order.ID, Load{Grams: 15_000}, minute(0)), nil)
+	}
+	addOneEach(12)
+	addOneEach(22)
+	decide(1)
+	for _, order := range older {
+		expect(t, depot.BagPacked(order.ID, order.Load, minute(1)), nil)
+	}
+	for id := range RiderID(riders) {
+		expect(t, depot.RiderReturned(id, minute(9)), nil)
+	}
+	return depot
+}
+
+func TestADecisionIsQuickWhenLateOrdersAreFrozen(t *testing.T) {
+	const m = time.Minute
+	var older []Order
+	for id := range OrderID(900) {
+		older = append(older, Order{
+			ID: id, Block: 2, Load: Load{Grams: 10_000}, PromisedBy: minute(1), StaysFrozenFor: 4 * time.Hour,
+		})
+	}
+	rides := [][]time.Duration{{0, 4 * m, 8 * m}, {4 * m, 0, 8 * m}, {8 * m, 8 * m, 0}}
+	expectQuick(t, outOfTurn(t, 50, rides, older), minute(9))
+}
+
+func TestADecisionIsQuickWhenThereIsOneRider(t *testing.T) {
+	depot := depotWithRider(t)
+	for id := range OrderID(1000) {
+		expect(t, depot.AddOrder(Order{ID: id, Block: 1, PromisedBy: minute(10)}, minute(0)), nil)
+		expect(t, depot.BagPacked(id, twoBags, minute(0)), nil)
+	}
+	expectQuick(t, depot, minute(0))
+}
