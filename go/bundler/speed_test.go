@@ -1,6 +1,8 @@
 package bundler
 
 import (
+	"fmt"
+	"math/rand/v2"
 	"syscall"
 	"testing"
 	"time"
@@ -94,4 +96,57 @@ func TestADecisionIsQuickWhenThereIsOneRider(t *testing.T) {
 		expect(t, depot.BagPacked(id, twoBags, minute(0)), nil)
 	}
 	expectQuick(t, depot, minute(0))
+}
+
+// Whatever the orders, roads and riders, a backlog that's out of turn mustn't set off a long search.
+func TestADecisionIsQuickOnAnyKindOfBacklog(t *testing.T) {
+	kinds := map[string]func(*Order, *rand.Rand){
+		"late": func(*Order, *rand.Rand) {},
+		"frozen": func(order *Order, random *rand.Rand) {
+			order.StaysFrozenFor = time.Duration(1+random.IntN(400)) * time.Hour
+		},
+		"sharing with orders that are on time": func(order *Order, random *rand.Rand) {
+			if random.IntN(2) == 0 {
+				order.Load, order.PromisedBy = Load{Grams: 2000}, minute(60*400)
+			}
+		},
+		"mixed": func(order *Order, random *rand.Rand) {
+			order.Load = Load{Grams: 500 + random.Uint32N(11_000)}
+			order.PromisedBy = minute(random.IntN(2) * random.IntN(600))
+			order.StaysFrozenFor = time.Duration(random.IntN(2)*random.IntN(600)) * time.Minute
+		},
+	}
+	for kind, vary := range kinds {
+		for _, riders := range []int{1, 7, 50} {
+			t.Run(fmt.Sprint(kind, ", riders: ", riders), func(t *testing.T) {
+				random := rand.New(rand.NewPCG(uint64(riders), 0))
+				rides := farBlocks(random)
+				older := make([]Order, 1000-2*riders)
+				for at := range older {
+					block := Block(2 + random.IntN(len(rides)-2))
+					older[at] = Order{ID: OrderID(at), Block: block, Load: Load{Grams: 10_000}, PromisedBy: minute(1)}
+					vary(&older[at], random)
+				}
+				expectQuick(t, outOfTurn(t, riders, rides, older), minute(9))
+			})
+		}
+	}
+}
+
+// farBlocks returns rides in which block 1 is 4 minutes from the depot, and the rest are further.
+// There may be shortcuts.
+func farBlocks(random *rand.Rand) [][]time.Duration {
+	rides := make([][]time.Duration, 12)
+	for from := range rides {
+		for to := range rides {
+			minutes := random.IntN(6)
+			if from+to == 1 {
+				minutes = 4
+			} else if from == 0 || to == 0 {
+				minutes += 5
+			}
+			rides[from] = append(rides[from], time.Duration(minutes)*time.Minute)
+		}
+	}
+	return rides
 }
