@@ -133,14 +133,13 @@ pub fn Shift.with_trip(self, trip: Trip, start: Size, end: Size, times: TravelTi
     }
   }
 
-  var trips = copy @trips[..start], back_at = trip.back_at
-  trips.push(trip)
+  // Most offers fail here, so the earlier trips aren't copied until this one is known to work.
+  var trips: List<Trip> = [trip], back_at = trip.back_at
   for at, later in @trips[end..] {
-    invariant trips.size == start + 1 + at and back_at == trips[start + at].back_at
+    invariant trips.size == 1 + at and back_at == trips[at].back_at
 
     invariant every id: OrderId {
-      places(trips, id)
-        == places(@trips[..start], id) + visits(trip, id) + places(@trips[end..end + at], id)
+      places(trips, id) == visits(trip, id) + places(@trips[end..end + at], id)
     }
 
     held = try later.held_until(back_at, times)
@@ -148,5 +147,7 @@ pub fn Shift.with_trip(self, trip: Trip, start: Size, end: Size, times: TravelTi
     trips.push(held)
   }
 
-  Shift { rider: @rider, is_away: @is_away, free_at: @free_at, doubt: @doubt, trips }
+  var all = copy @trips[..start]
+  all.append(trips)
+  Shift { rider: @rider, is_away: @is_away, free_at: @free_at, doubt: @doubt, trips: all }
 }
