@@ -9,7 +9,8 @@
   may share that rider's next trip while another rider is idle, if that costs less time in all.
 - **How far must we look before saying that an older late order "would make another late"?** We put
   back the trips that save nothing, and seek a new place, with any rider, for the orders on a trip that
-  would suffer. We don't reshuffle other on-time orders to make room, so a way may exist that we miss.
+  would suffer. We don't reshuffle other on-time orders to make room, and after ten older orders have
+  failed for one departure we only try those that need no room made. So a way may exist that we miss.
 - **Should a rider wait for an unpacked late bag while an older late order could go?** The rule on
   turns is about leaving, so we say that they may, within rule 10. The older order takes its turn
   when the wait ends.

@@ -85,8 +85,8 @@ waiting orders. Any that they've left with stay theirs.
 ### Running it
 A `Depot` is safe for concurrent use. It saves nothing, so after a restart, report again only the
 orders that haven't left, and add each rider when they're next at the depot. With 50 riders, `Decide`
-takes about 0.5 ms for 50 waiting orders, 3 ms for 200 and 65 ms for 1,000, and up to twice that
-while much of the plan is delayed, or when many riders leave at once with late orders out of turn.
+takes about 0.5 ms for 50 waiting orders, 3 ms for 200 and 65 ms for 1,000. That can grow to half a
+second with only a few riders, or when many leave at once with late orders out of turn.
 It remembers every order that has left, in about 40 bytes each.
 
 ## What's proved

@@ -16,6 +16,10 @@ import ./shifts { Shift }
 import ./travel { depot_block }
 import ./trips { Trip }
 
+// Finding new places for the orders that an older one displaces takes a search of the whole plan.
+// After this many fail for one departure, only an order that displaces none may go instead.
+const most_searches = 10
+
 // Returns the plan with an older late order in place of each departure that saves nothing,
 // wherever that makes no order late and thaws none.
 pub fn enforced(planner: Planner, plan: [Shift]) -> List<Shift> {
@@ -59,15 +63,44 @@ fn with_older_order(planner: Planner, all: [Shift], index: Size) -> List<Shift>?
 
   // A backlog may have hundreds to try. If one from a trip that saves nothing can't go, that's
   // because the rider would be away too long, which rules out any such order that's as far.
-  var too_long: Duration? = none
+  var too_long: Duration? = none, tries = 0
   for passed in passed_by(planner, all, trip) {
     length = planner.times.round_trip(passed.bag.order.block)
     if not passed.is_on_saving_trip and too_long is some(limit) and length >= limit { continue }
+    if tries >= most_searches and displaces_any(planner, all, index, passed.bag) { continue }
     if leaving_with(planner, all, index, passed.bag) is some(changed) { return changed }
+    tries += 1
     if not passed.is_on_saving_trip { too_long = length }
   }
 
   none
+}
+
+// Says whether an on-time or frozen order would need a new place, if this rider took the bag.
+fn displaces_any(planner: Planner, all: [Shift], index: Size, bag: Bag) -> Bool {
+  require index < all.size
+  proved require planner.expects(bag), are_staying(all, bag.order.id, planner.now)
+  proved require planner.is_valid()
+  proved require planner.is_sound_plan(all)
+
+  if loses_any(all[index], making_way(planner, all[index], bag, takes_it: true), apart_from: bag) {
+    return true
+  }
+
+  // The bag may be another order's shortcut.
+  for at, shift in all {
+    if at == index or shift.arrival_of(bag.order.id) is none { continue }
+    return loses_any(shift, making_way(planner, shift, bag, takes_it: false), apart_from: bag)
+  }
+
+  false
+}
+
+fn loses_any(shift: Shift, kept: Shift, apart_from: Bag) -> Bool {
+  placed = stops_by_order([kept])
+  shift.trips.any(trip => trip.stops.any(was => {
+    was.is_saved() and was.bag != apart_from and not placed.has(was.bag.order.id)
+  }))
 }
 
 data Passed { bag: Bag, is_on_saving_trip: Bool }

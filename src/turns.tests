@@ -183,6 +183,28 @@ test "an order that's too far doesn't rule out the one that it would have thawed
   expect in_turn(bags, [Round { trips: [[3], [2], [1]] }])[0] == "r1 leaves 0: #2 at 3"
 }
 
+test "after many searches have failed, an older order only goes if it displaces nobody" {
+  count = each(most_searches - 1, most_searches)
+  too_far = List.filled_by(count, at => frozen(heavy(10 + at, block: 5), 9h))
+  rest = [
+    heavy(1, block: 3),
+    heavy(2),
+    heavy(3),
+    heavy(4, due: 7),
+    order(5, block: 2, due: 12, kilos: 11),
+  ]
+
+  // Order 1 can go if order 4 moves to rider 2, and order 2 can go as things stand.
+  rounds = [
+    Round { trips: [[3], [4], [5], [1], [2]], kilos: 11 },
+    Round { trips: [], due_back: 5 },
+    Round { trips: too_far.map(far => List.filled(1, Int(far.id))), due_back: 60 },
+  ]
+
+  expect in_turn((too_far + rest).map(packed), rounds)[0]
+    == if count < most_searches { "r1 leaves 0: #1 at 3" } else { "r1 leaves 0: #2 at 2" }
+}
+
 // Most of these are late. Any two of them fit any rider.
 fn random_bag(edit rng: random.Rng, id: Int) -> Bag {
   due = if rng.below(3) == 0 { rng.below(25) } else { 0 }
