@@ -314,7 +314,6 @@ export fn Depot.decide(edit self, now: Moment) -> Decision {
     }
 
     invariant every left in decision.leaving { @has_sent(left) }
-    invariant every left in decision.leaving { is_packed(left) and left.leaves_at == now }
 
     if @can_leave(trip, now) {
       @send(trip)

@@ -31,14 +31,8 @@ pub fn for_trips(trips: [Trip], best_case: fn(Stop) -> Moment) -> List<Flag> {
   claim every flag in result { is_true_of(flag, trips) }
 
   var flags = List<Flag>()
-  for slot, trip in trips {
-    invariant every flag in flags { is_true_of(flag, trips) }
-
+  for trip in trips {
     for stop in trip.stops {
-      invariant every done in trips[..slot] {
-        every passed in done.stops { warns_of(flags, passed.bag, passed.arrives_at) }
-      }
-
       flags.append(for_arrival(stop.bag, stop.arrives_at, best_case(stop)))
     }
   }

@@ -144,6 +144,7 @@ fn with_wait_ended(planner: Planner, all: [Shift], index: Size) -> List<Shift>? 
   if not waits_too_long(planner, shift) { return none }
 
   for slot, trip in shift.trips {
+    // A bag is only left waiting once it has been tried alone.
     invariant every done in shift.trips[..slot] {
       every stop in done.stops {
         if is_kept_too_long(stop.bag, shift, planner) { cannot_go(stop.bag, shift, all, planner) }
