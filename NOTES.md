@@ -1,12 +1,25 @@
 # Notes
 
 ## Open questions
+- **Should a return that's dated before the rider last left be refused?** It's accepted. So if
+  `RiderReturned` is repeated after the rider has gone out again, they're sent off with more orders
+  while on the road, and those can't be given to anyone else. Refusing it would need a new error, and
+  would rely on the reports' clocks agreeing.
+- **Should a promise be called lost on a guess about a rider?** It is, and the flag is withdrawn if
+  they're back sooner. In simulated rushes, about one in six orders that were flagged as lost left on
+  time. We could count an overdue rider as back now, which would say "at risk" for longer.
+- **Should a wait leave a margin?** It may run to the last moment that keeps a promise. If `Decide` is
+  then called half a second later, that order is half a second late. The caller has to pass the slack.
+- **May a newer order delay one that's late anyway, from one decision to the next?** It may, in a
+  fresh plan. For example, an unpacked order that can't make its promise is put behind a new one that
+  can, even on the same trip.
 - **May a rider be kept past `MaxWait` for a newer order?** The rule used to name only an earlier one,
   but the planner has always done it for any order that would otherwise be late or thaw. We kept that,
   since a promise matters more than a wait. An unpacked order that's late anyway doesn't keep a
   rider past it, so that order can get later.
 - **Should `MaxWait` also limit how long a bag waits for a rider who's away?** We say no. A late order
-  may share that rider's next trip while another rider is idle, if that costs less time in all.
+  may share that rider's next trip while another rider is idle, if that costs less time in all. One
+  that's on time may wait too, while the retimed plan is kept.
 - **How far must we look before saying that an older late order "would make another late"?** We put
   back the trips that save nothing, and seek a new place, with any rider, for the orders on a trip that
   would suffer. We don't reshuffle other on-time orders to make room, and after ten older orders have
@@ -17,7 +30,7 @@
 
 ## Rules that must always hold
 1. My order is never made late, at normal riding speed, by another that joins its trip. If it's
-   already late, that doesn't delay it at all.
+   already late, one that's placed after it doesn't delay it at all.
 2. My frozen goods never thaw because another order joined their trip.
 3. A rider is never given more than their weight limit, or more than fits in their bag space.
 4. Once a rider has left with my order, it's never given to anyone else, or sent again.
@@ -68,12 +81,13 @@
   wait that would pass it ends at once, and doesn't run to the limit.
 - When a wait is ended, the first packed bag in the rider's plan that can go leaves, with the others
   of its trip if they can. Its own rider takes it ahead of their other trips, or else a spare one does.
-- A spare rider is at the depot, and would be back for any trip of their own. They take the oldest
+- A spare rider is another at the depot, who'd be back for any trip of their own. They take the oldest
   packed order that they'd save from being late or thawing, or that's late anyway and waits for a
   trip of its own.
 - A rider who's overdue is assumed to need as long again, until the service reports otherwise. If
   their return keeps being put off, late orders choose a rider as though the first estimate stood and
   they were overdue. Planned times still follow the latest estimate.
+- `MaxDetour` is only checked as an order joins a trip. A retimed trip isn't broken up for it.
 - A tie goes to a rider at the depot, then to the lower weight limit, then to the longest wait.
 - A promise is met if the rider reaches the block at or before its time. It's lost if the order leaves
   too late, or if even the first rider who can carry it couldn't get it there by riding straight.

@@ -63,7 +63,8 @@ Call `Decide` after reports, and every second or so. It returns:
 - **`Planned`:** the trips that wait for a bag or a rider. These may still change, but an order
   whose trip would still bring it on time and frozen stays so. NOTES.md says when a bag loses its place.
 - **`Flags`:** slow bags, orders that nobody can carry, promises at risk or lost, and goods that will
-  thaw. A flag is repeated for as long as it holds, until its order has left.
+  thaw. A flag is repeated for as long as it holds, until its order has left. "Lost" goes by
+  when riders are expected, so it's withdrawn if one is back in time after all.
 
 Leave a little slack in what you pass. A bag is slow as soon as its estimate runs out, and a trip may
 wait until the last moment that keeps its promises.
@@ -83,11 +84,16 @@ assumed to need as long again. So if a rider is stuck, call `RiderExpected` with
 waiting orders. Any that they've left with stay theirs.
 
 ### Running it
-A `Depot` is safe for concurrent use. It saves nothing, so after a restart, report again only the
-orders that haven't left, and add each rider when they're next at the depot. With 50 riders, `Decide`
-takes about 0.5 ms for 50 waiting orders, 3 ms for 200 and 65 ms for 1,000. That can grow to half a
-second with only a few riders, or when many leave at once with late orders out of turn.
-It remembers every order that has left, in about 40 bytes each.
+A `Depot` is safe for concurrent use. Report each return only once. If it's repeated after the rider
+has left again, they're taken to be back, and may be sent off with more orders.
+
+It saves nothing, so after a restart, report again only the orders that haven't left, oldest first,
+and add each rider when they're next at the depot. Give `BagPacked` the time that each bag was really
+packed, or its frozen goods will seem fresher than they are.
+
+With 50 riders, `Decide` takes about 0.5 ms for 50 waiting orders, 3 ms for 200 and 65 ms for 1,000.
+That can grow to half a second with only a few riders, or when many leave at once with late orders
+out of turn. It remembers every order that has left, in about 40 bytes each.
 
 ## What's proved
 These hold for every call that returns, going by what's been reported. Their terms are in src/:
@@ -103,7 +109,7 @@ rules.stet, depot_rules.stet, carryover.stet and longest_wait.stet.
 - An order on a trip is flagged as late exactly when it will be, and likewise for thawing. Whether its
   promise is called lost or at risk is only tested.
 - Placing an order never makes an order that's already on a trip late, thaws it, or delays it if it's
-  past either limit.
+  past either limit. But each decision may place the orders afresh, so a late one can still get later.
 - A rider at the depot isn't kept past `MaxWait` while a bag that's planned for them is packed, unless
   taking it first would make some order late or thaw it, and no spare rider could take it harmlessly.
   A spare rider is another one at the depot, who'd be back for any trip of their own.

@@ -15,7 +15,7 @@ pub type Concern =
   | no_rider
   // It will be late as planned, but could be on time if it went ahead of other orders.
   | promise_at_risk
-  // It can no longer be on time.
+  // It would be late even if it went first, as things stand.
   | promise_lost
   // Its frozen goods will have thawed when it arrives.
   | will_thaw

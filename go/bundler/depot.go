@@ -122,7 +122,8 @@ func (d *Depot) RiderExpected(id RiderID, backAt time.Time) error {
 	}, backAt)
 }
 
-// RiderReturned reports that a rider is back at the depot.
+// RiderReturned reports that a rider is back at the depot. It mustn't be repeated once they've
+// left again, or they may be sent off while they're away.
 func (d *Depot) RiderReturned(id RiderID, now time.Time) error {
 	return d.report(func(out *outcome) status {
 		return C.bundler_try_Depot_rider_returned(&d.c.heap, &d.c.depot, C.int64_t(id), cMoment(now), out)

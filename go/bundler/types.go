@@ -56,7 +56,7 @@ const (
 	SlowBag       Concern = "slow bag"        // On no trip, since its bag is overdue.
 	NoRider       Concern = "no rider"        // On no trip, since nobody on duty can carry it.
 	PromiseAtRisk Concern = "promise at risk" // Late as planned, though not if it went first.
-	PromiseLost   Concern = "promise lost"    // It can no longer be on time.
+	PromiseLost   Concern = "promise lost"    // Late even if it went first, as things stand.
 	WillThaw      Concern = "will thaw"       // Its frozen goods will have thawed on arrival.
 )
 
