@@ -54,6 +54,8 @@ data OnDuty {
   free_at: Moment,
   // The first time that the service gave for their return from this trip.
   first_estimate: Moment? = none,
+  // The time of the latest decision that sent them off, if any has since they came on duty.
+  left_at: Moment? = none,
 }
 
 pub type Depot {
@@ -87,6 +89,13 @@ pub type Depot {
   claim every id, _ in @waiting { not @sent.has(id) }
   claim every method {
     every id, rider in old @sent { @sent.get(id) == rider }
+  }
+  // A rider who has left is only taken to be back at a later time. No report hides that they left.
+  claim every _, duty in @riders { duty.is_away or duty.has_not_left_since(duty.free_at) }
+  claim every pub method except [decide] {
+    every id, was in old @riders {
+      if @riders.get(id) is some(duty) { duty.left_at == was.left_at }
+    }
   }
 
 export fn Depot.new(settings: Settings, times: TravelTimes) -> Depot fails Refusal {
@@ -215,7 +224,7 @@ export fn Depot.remove_rider(edit self, id: RiderId) fails Refusal {
 
 // Reports a new estimate of when a rider who's away will be back.
 export fn Depot.rider_expected(edit self, id: RiderId, back_at: Moment) fails Refusal {
-  claim succeeds == ((old @riders).get(id)?.is_away == true)
+  claim succeeds == (old self).could_be_back(id, back_at)
   claim if succeeds {
     @has_rider(Rider { id, capacity: (old @riders)[id].capacity }, is_away: true, free_at: back_at)
   }
@@ -231,7 +240,7 @@ export fn Depot.rider_expected(edit self, id: RiderId, back_at: Moment) fails Re
 }
 
 export fn Depot.rider_returned(edit self, id: RiderId, now: Moment) fails Refusal {
-  claim succeeds == ((old @riders).get(id)?.is_away == true)
+  claim succeeds == (old self).could_be_back(id, now)
   claim if succeeds {
     @has_rider(Rider { id, capacity: (old @riders)[id].capacity }, is_away: false, free_at: now)
   }
@@ -278,6 +287,10 @@ export fn Depot.decide(edit self, now: Moment) -> Decision {
   claim every trip in result.leaving { (old @riders).get(trip.rider.id)?.is_away == false }
   claim every trip in result.leaving { is_packed(trip) and trip.leaves_at == now }
   claim every trip in result.leaving { @has_sent(trip) }
+
+  // Nobody is sent off twice without being reported back in between.
+  claim every trip in result.leaving { (old self).is_back_from_last_trip(trip.rider.id, now) }
+  claim result.leaving.all_distinct(trip => trip.rider.id)
 
   // An order only drops out of the line by leaving.
   claim every id, bag in old @waiting {
@@ -462,6 +475,7 @@ fn Depot.send(edit self, trip: Trip) {
     capacity: trip.rider.capacity,
     is_away: true,
     free_at: trip.back_at,
+    left_at: trip.leaves_at,
   }
 
   for stop in trip.stops {

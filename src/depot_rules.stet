@@ -15,6 +15,23 @@ spec fn Depot.has_rider(self, rider: Rider, is_away: Bool, free_at: Moment) -> B
     and duty.free_at == free_at
 }
 
+spec fn OnDuty.has_not_left_since(self, time: Moment) -> Bool {
+  if @left_at is some(left_at) { left_at < time }
+}
+
+// The rider is away, and this time could be the end of the trip that they're on.
+spec fn Depot.could_be_back(self, id: RiderId, time: Moment) -> Bool {
+  @riders.get(id) is some(duty) and duty.is_away and duty.has_not_left_since(time)
+}
+
+// The rider was reported at the depot by now, and after any departure since they came on duty.
+spec fn Depot.is_back_from_last_trip(self, id: RiderId, now: Moment) -> Bool {
+  @riders.get(id) is some(duty)
+    and not duty.is_away
+    and duty.free_at <= now
+    and duty.has_not_left_since(duty.free_at)
+}
+
 spec fn Depot.has_other_riders_of(self, before: Depot, id: RiderId) -> Bool {
   every other: RiderId {
     other == id or @riders.get(other) == before.riders.get(other)
@@ -100,5 +117,6 @@ spec fn Depot.is_on_duty(self, shift: Shift, now: Moment) -> Bool {
 
 spec fn Depot.has_sent(self, trip: Trip) -> Bool {
   @has_rider(trip.rider, is_away: true, free_at: trip.back_at)
+    and @riders.get(trip.rider.id)?.left_at == trip.leaves_at
     and every stop in trip.stops { @sent.get(stop.bag.order.id) == trip.rider.id }
 }
