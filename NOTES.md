@@ -1,10 +1,6 @@
 # Notes
 
 ## Open questions
-- **Should a return that's dated before the rider last left be refused?** It's accepted. So if
-  `RiderReturned` is repeated after the rider has gone out again, they're sent off with more orders
-  while on the road, and those can't be given to anyone else. Refusing it would need a new error, and
-  would rely on the reports' clocks agreeing.
 - **Should a promise be called lost on a guess about a rider?** It is, and the flag is withdrawn if
   they're back sooner. In simulated rushes, about one in six orders that were flagged as lost left on
   time. We could count an overdue rider as back now, which would say "at risk" for longer.
@@ -45,11 +41,14 @@
     sending it now would make some order late or thaw it.
 11. If my bag is packed and is planned to be late or thaw, no spare rider who could save it stays at
     the depot, unless sending it would make another order late or thaw.
+12. Once I've left with a trip, I'm not told to leave again until I'm reported back after that time,
+    or come on duty afresh.
 
 ## Other rules
 - An order is one bag, which is never split. If it has more, the service reports their total when the
   last one is packed. Frozen goods start to thaw when they're packed.
-- A rider has left as soon as the library says "leave now".
+- A rider has left as soon as the library says "leave now". Their departure is that decision's time.
+- A report on a rider who's unknown or at the depot is refused for that reason, however old it is.
 - Each decision retimes the last one's trips, with the same riders and stops. An order that was on
   time and still would be stays on time, on that trip or another, and likewise for staying frozen.
   This outranks first come, first served, and a delayed bag's going to the back of the line.

@@ -83,9 +83,18 @@ assumed to need as long again. So if a rider is stuck, call `RiderExpected` with
 `RemoveRider`, and `AddRider` once they're back. The next `Decide` then looks for other places for their
 waiting orders. Any that they've left with stay theirs.
 
+### Reports that come twice
+`RiderReturned` and `RiderExpected` refuse a time at or before the rider's latest departure, which is
+the time of the `Decide` that sent them. The error is `ErrStaleReport`, and you can ignore it. A repeat
+that comes while they're still at the depot gets `ErrRiderNotAway`.
+
+A repeat that carries a time after that departure can't be told from a real return. It's accepted, and
+the rider may be sent off with more orders while on the road. So pass `RiderReturned` the time that the
+rider got to the depot, on the same clock as `Decide`, and the same time whenever the report is resent.
+Don't pass the time that it reached you. An old estimate of a time after the departure is accepted too.
+
 ### Running it
-A `Depot` is safe for concurrent use. Report each return only once. If it's repeated after the rider
-has left again, they're taken to be back, and may be sent off with more orders.
+A `Depot` is safe for concurrent use.
 
 It saves nothing, so after a restart, report again only the orders that haven't left, oldest first,
 and add each rider when they're next at the depot. Give `BagPacked` the time that each bag was really
@@ -126,13 +135,17 @@ rules.stet, depot_rules.stet, carryover.stet and longest_wait.stet.
   and either that makes the wait too long or an order on that trip or a later one is newly late or
   thawed. Which bag is blamed, and that it stays if the harm isn't its doing, is only tested.
 - An order that has left stays with its rider, can't be added again, and is on no later decision's trips.
+- A rider who has left isn't told to again until they're reported back at a later time, or are removed
+  and added again.
 - An order only drops out of the line by leaving or being canceled.
 
 **Reports**
 - Each report records the loads and times that were given, and changes no other order or rider. Its
   effect on the order of the line is only tested.
-- A report on an order or a rider is only refused for a wrong id or block, or for coming at the wrong
-  stage. A refused call changes nothing.
+- A report on an order or a rider is only refused for a wrong id or block, for coming at the wrong
+  stage, or for being stale. A refused call changes nothing.
+- A return or an estimate is refused as stale exactly when the rider is away, and its time is at or
+  before their latest departure.
 
 **Checked on every call:** every block has travel times, the bags of a rebuilt trip fit its rider, a
 retimed bag was in the last plan, and an order that's being moved is on a trip in the plans that are

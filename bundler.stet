@@ -37,6 +37,8 @@ pub type Refusal =
   | duplicate_rider
   | unknown_rider
   | rider_not_away
+  // The return or estimate is at or before the rider's latest departure, so it's an old one.
+  | stale_report
 
 pub data Decision {
   // These riders leave now, and that's final.
@@ -225,13 +227,14 @@ export fn Depot.remove_rider(edit self, id: RiderId) fails Refusal {
 // Reports a new estimate of when a rider who's away will be back.
 export fn Depot.rider_expected(edit self, id: RiderId, back_at: Moment) fails Refusal {
   claim succeeds == (old self).could_be_back(id, back_at)
+  claim (fails :stale_report) == (fails and (old @riders).get(id)?.is_away == true)
   claim if succeeds {
     @has_rider(Rider { id, capacity: (old @riders)[id].capacity }, is_away: true, free_at: back_at)
   }
 
   claim @has_other_riders_of(old self, id)
 
-  duty = @away_rider(id)
+  duty = @away_rider(id, back_at)
   @riders[id] = OnDuty {
     ..duty,
     free_at: back_at,
@@ -239,20 +242,25 @@ export fn Depot.rider_expected(edit self, id: RiderId, back_at: Moment) fails Re
   }
 }
 
+// Reports that a rider got back at `now`. A report that's resent has to carry the same time.
 export fn Depot.rider_returned(edit self, id: RiderId, now: Moment) fails Refusal {
   claim succeeds == (old self).could_be_back(id, now)
+  claim (fails :stale_report) == (fails and (old @riders).get(id)?.is_away == true)
   claim if succeeds {
     @has_rider(Rider { id, capacity: (old @riders)[id].capacity }, is_away: false, free_at: now)
   }
 
   claim @has_other_riders_of(old self, id)
 
-  @riders[id] = OnDuty { ..@away_rider(id), is_away: false, free_at: now, first_estimate: none }
+  duty = @away_rider(id, back_at: now)
+  @riders[id] = OnDuty { ..duty, is_away: false, free_at: now, first_estimate: none }
 }
 
-fn Depot.away_rider(self, id: RiderId) -> OnDuty fails Refusal {
+// Returns the rider whom a report says is back at this time, or will be.
+fn Depot.away_rider(self, id: RiderId, back_at: Moment) -> OnDuty fails Refusal {
   duty = @riders.get(id) else fail :unknown_rider
   if not duty.is_away { fail :rider_not_away }
+  if duty.left_at is some(left_at) and back_at <= left_at { fail :stale_report }
   duty
 }
 

@@ -27,6 +27,7 @@ type Day {
   waiting: Map<OrderId, Bag> = Map(),
   capacities: Map<RiderId, Load> = Map(),
   back_at: Map<RiderId, Moment> = Map(),
+  left_at: Map<RiderId, Moment> = Map(),
   at_depot_since: Map<RiderId, Moment> = Map(),
   last_plan: List<Trip> = [],
 }
@@ -115,21 +116,36 @@ fn Day.remove_rider(edit self, id: RiderId) {
 }
 
 fn Day.expect_rider(edit self, id: RiderId, estimate: Moment) {
+  if estimate <= @left_at[id] {
+    expect @depot.rider_expected(id, estimate) fails :stale_report
+    return
+  }
+
   @depot.rider_expected(id, estimate)
   @back_at[id] = estimate
 }
 
 fn Day.bring_back(edit self, id: RiderId) {
+  if @now <= @left_at[id] {
+    expect @depot.rider_returned(id, @now) fails :stale_report
+    return
+  }
+
   @depot.rider_returned(id, @now)
   @back_at.swap_remove(id)
   @at_depot_since[id] = @now
+}
+
+// A phone sends the rider's last arrival again, now that they've left.
+fn Day.resend_return(edit self, id: RiderId) {
+  expect @depot.rider_returned(id, @at_depot_since[id]) fails :stale_report
 }
 
 fn Day.do_anything(edit self) {
   unpacked = @rng.choice(@waiting.filter((_, bag) => not bag.is_packed).keys())
   away = @rng.choice(@back_at.keys())
   estimate = @now + (@rng.below(12) - 2) * tick
-  match @rng.below(24) {
+  match @rng.below(26) {
     0..=5 => @add_order()
     6..=12 => if unpacked is some(id) { @pack(id, @random_load(8)) }
     13..=17 => if away is some(id) { @bring_back(id) }
@@ -138,6 +154,7 @@ fn Day.do_anything(edit self) {
     20 => if @rng.choice(@waiting.keys()) is some(id) { @cancel(id) }
     21 => @add_rider()
     22 => if @rng.choice(@capacities.keys()) is some(id) { @remove_rider(id) }
+    23 | 24 => if away is some(id) { @resend_return(id) }
     else => {
       @times = random_times(edit @rng)
       @depot.set_travel_times(@times)
@@ -189,6 +206,7 @@ fn Day.decide(edit self) -> Decision {
   @last_plan = decision.planned
   for trip in decision.leaving {
     expect trip.leaves_at == @now and not @back_at.has(trip.rider.id)
+    @left_at[trip.rider.id] = @now
     @back_at[trip.rider.id] = trip.back_at
     for stop in trip.stops {
       expect @waiting.get(stop.bag.order.id) is some(bag) and bag.is_packed
@@ -366,7 +384,7 @@ test "an order that's planned on time stays on time, while packers and riders ar
       }
     }
 
-    // A trip that takes no time brings its rider back within the same tick.
+    // Whenever riders leave, there's another decision within the same tick.
     loop {
       for id, back_at in copy day.back_at {
         if back_at <= day.now or day.rng.below(20) == 0 { day.bring_back(id) }
@@ -377,6 +395,13 @@ test "an order that's planned on time stays on time, while packers and riders ar
       expect not flagged.has_any(assured)
       assured.extend(day.waiting.keys().filter(id => not flagged.has(id)))
       if decision.leaving.is_empty() { break }
+    }
+
+    // A rider can't be punctual after a trip that takes no time, since that return is refused.
+    for trip in day.last_plan {
+      if day.left_at.get(trip.rider.id) == day.now and day.back_at.get(trip.rider.id) == day.now {
+        for stop in trip.stops { assured.swap_remove(stop.bag.order.id) }
+      }
     }
 
     day.now += tick

@@ -55,7 +55,7 @@ fn planned_departures(decision: Decision) -> List<(Int, Moment)> {
 test "a return that's repeated doesn't send off a rider who has left again" {
   left_at = each(9m, 9m + 1s)
   var depot = depot_after_second_departure(left_at)
-  depot.rider_returned(the_rider, at(9m)) catch _ {}
+  expect depot.rider_returned(the_rider, at(9m)) fails :stale_report
   decision = depot.decide(at(9m + 5s))
   expect departures(decision) == []
   expect planned_departures(decision) == [(3, at(left_at + 9m))]
@@ -66,7 +66,7 @@ test "a return that's repeated doesn't send off a rider who has left again" {
 
 test "an estimate from a rider's last trip doesn't change the plan" {
   var depot = depot_after_second_departure(left_at: 9m)
-  depot.rider_expected(the_rider, at(each(8m, 9m))) catch _ {}
+  expect depot.rider_expected(the_rider, at(each(8m, 9m))) fails :stale_report
   expect planned_departures(depot.decide(at(10m))) == [(3, at(18m))]
 }
 

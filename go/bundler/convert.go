@@ -25,6 +25,7 @@ var refusals = map[C.bundler_Refusal]error{
 	C.bundler_Refusal_duplicate_rider:  ErrDuplicateRider,
 	C.bundler_Refusal_unknown_rider:    ErrUnknownRider,
 	C.bundler_Refusal_rider_not_away:   ErrRiderNotAway,
+	C.bundler_Refusal_stale_report:     ErrStaleReport,
 }
 
 var concerns = [...]Concern{

@@ -115,19 +115,21 @@ func (d *Depot) RemoveRider(id RiderID) error {
 	})
 }
 
-// RiderExpected reports a new estimate of when a rider who's away will be back.
+// RiderExpected reports a new estimate of when a rider who's away will be back. A time at or before
+// their latest departure is refused with [ErrStaleReport], which can be ignored.
 func (d *Depot) RiderExpected(id RiderID, backAt time.Time) error {
 	return d.report(func(out *outcome) status {
 		return C.bundler_try_Depot_rider_expected(&d.c.heap, &d.c.depot, C.int64_t(id), cMoment(backAt), out)
 	}, backAt)
 }
 
-// RiderReturned reports that a rider is back at the depot. It mustn't be repeated once they've
-// left again, or they may be sent off while they're away.
-func (d *Depot) RiderReturned(id RiderID, now time.Time) error {
+// RiderReturned reports that a rider is back at the depot. Pass the time that they got there, and
+// the same time if the report is resent. One at or before their latest departure is refused with
+// [ErrStaleReport], which can be ignored. A repeat with a later time is taken for a real return.
+func (d *Depot) RiderReturned(id RiderID, backAt time.Time) error {
 	return d.report(func(out *outcome) status {
-		return C.bundler_try_Depot_rider_returned(&d.c.heap, &d.c.depot, C.int64_t(id), cMoment(now), out)
-	}, now)
+		return C.bundler_try_Depot_rider_returned(&d.c.heap, &d.c.depot, C.int64_t(id), cMoment(backAt), out)
+	}, backAt)
 }
 
 // Decide plans every waiting order, and sends off the riders who should leave now. Each departure

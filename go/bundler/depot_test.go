@@ -4,6 +4,7 @@ import (
 	"errors"
 	"reflect"
 	"sync"
+	"sync/atomic"
 	"testing"
 	"time"
 )
@@ -100,6 +101,11 @@ func TestRefusalsLeaveTheDepotUsable(t *testing.T) {
 	expect(t, depot.AddRider(7, twoBags, minute(1)), ErrDuplicateRider)
 	expect(t, depot.RemoveRider(8), ErrUnknownRider)
 	expect(t, depot.RiderReturned(7, minute(1)), ErrRiderNotAway)
+	_, err = depot.Decide(minute(1))
+	expect(t, err, nil)
+	expect(t, depot.RiderReturned(7, minute(1)), ErrStaleReport)
+	expect(t, depot.RiderExpected(7, minute(0)), ErrStaleReport)
+	expect(t, depot.RiderReturned(7, minute(2)), nil)
 	expect(t, depot.Close(), nil)
 	expect(t, depot.CancelOrder(1), ErrClosed)
 }
@@ -109,10 +115,14 @@ func TestGoroutinesRacingOnTheSameOrdersSendEachOnce(t *testing.T) {
 	depot := depotWithRider(t)
 	expect(t, depot.AddRider(8, twoBags, minute(0)), nil)
 
+	// Each reading is later than the last, since a return has to come after its departure.
+	var ticks atomic.Int64
+	clock := func() time.Time { return minute(0).Add(time.Duration(ticks.Add(1)) * time.Microsecond) }
+
 	var mu sync.Mutex
 	timesSent := map[OrderID]int{}
 	dispatch := func() (anyLeft bool) {
-		decision, err := depot.Decide(minute(0))
+		decision, err := depot.Decide(clock())
 		expect(t, err, nil)
 		mu.Lock()
 		defer mu.Unlock()
@@ -123,7 +133,7 @@ func TestGoroutinesRacingOnTheSameOrdersSendEachOnce(t *testing.T) {
 			for _, stop := range trip.Stops {
 				timesSent[stop.Order]++
 			}
-			expect(t, depot.RiderReturned(trip.Rider, minute(0)), nil)
+			expect(t, depot.RiderReturned(trip.Rider, clock()), nil)
 		}
 		return len(decision.Leaving) > 0
 	}
@@ -152,6 +162,41 @@ func TestGoroutinesRacingOnTheSameOrdersSendEachOnce(t *testing.T) {
 	for id := range OrderID(orders) {
 		if timesSent[id] != 1 {
 			t.Errorf("order %d was sent %d times", id, timesSent[id])
+		}
+	}
+}
+
+func TestGoroutinesRepeatingOneReturnSendTheRiderOnce(t *testing.T) {
+	const orders = 20
+	depot := depotWithRider(t)
+	for id := range OrderID(orders) {
+		expect(t, depot.AddOrder(Order{ID: id, Block: 1, PromisedBy: minute(600)}, minute(0)), nil)
+		expect(t, depot.BagPacked(id, twoBags, minute(0)), nil)
+	}
+	_, err := depot.Decide(minute(0))
+	expect(t, err, nil)
+
+	for trip := 1; trip < orders; trip++ {
+		now := minute(5 * trip)
+		var accepted, departures atomic.Int64
+		var callers sync.WaitGroup
+		for range 8 {
+			callers.Add(1)
+			go func() {
+				defer callers.Done()
+				if err := depot.RiderReturned(7, now); err == nil {
+					accepted.Add(1)
+				} else if !errors.Is(err, ErrRiderNotAway) {
+					expect(t, err, ErrStaleReport)
+				}
+				decision, err := depot.Decide(now)
+				expect(t, err, nil)
+				departures.Add(int64(len(decision.Leaving)))
+			}()
+		}
+		callers.Wait()
+		if accepted.Load() != 1 || departures.Load() != 1 {
+			t.Errorf("at %v, %d returns were accepted and the rider left %d times", now, accepted.Load(), departures.Load())
 		}
 	}
 }

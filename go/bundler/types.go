@@ -84,6 +84,7 @@ var (
 	ErrDuplicateRider = errors.New("bundler: the rider is already on duty")
 	ErrUnknownRider   = errors.New("bundler: no such rider is on duty")
 	ErrRiderNotAway   = errors.New("bundler: the rider is already at the depot")
+	ErrStaleReport    = errors.New("bundler: the time isn't after the rider's latest departure")
 )
 
 // ErrClosed means that the depot was closed, or was lost to a fault inside the library.
