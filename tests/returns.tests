@@ -1,6 +1,7 @@
-// What follows when a rider's return is reported twice.
+// What follows when a rider's return is reported twice, or is overdue.
 
 import /bundler { Decision, Depot }
+import /src/flags { Concern }
 import /src/orders { Order, OrderId }
 import /src/planner { Settings }
 import /src/samples { describe, load, minute, order }
@@ -84,4 +85,38 @@ test "an old report on a rider who's at the depot or off duty is refused for tha
   depot.remove_rider(the_rider)
   expect depot.rider_returned(the_rider, at(0m)) fails :unknown_rider
   expect depot.rider_expected(the_rider, at(0m)) fails :unknown_rider
+}
+
+fn concerns(decision: Decision) -> List<Concern> { decision.flags.map(flag => flag.concern) }
+
+test "a promise is only at risk while an overdue rider could keep it by coming back now" {
+  var depot = depot_with([heavy(2, due: 14m + 30s)])
+  overdue = depot.decide(at(10m))
+  expect overdue.planned.map(describe) == ["r1 leaves 11: #2 at 15"]
+  expect concerns(overdue) == [:promise_at_risk]
+
+  depot.rider_returned(the_rider, at(10m + 10s))
+  back = depot.decide(at(10m + 10s))
+  expect back.leaving.map(trip => trip.stops[0].arrives_at) == [at(14m + 10s)]
+  expect concerns(back) == []
+}
+
+test "a promise is lost once it's too late for an overdue rider to leave" {
+  var depot = depot_with([heavy(2, due: 14m + 30s)])
+  expect concerns(depot.decide(at(10m + 30s))) == [:promise_at_risk]
+  expect concerns(depot.decide(at(10m + 31s))) == [:promise_lost]
+}
+
+test "a promise is lost if the rider's latest estimate is too late for it" {
+  var depot = depot_with([heavy(2, due: 14m + 30s)])
+  depot.rider_expected(the_rider, at(12m))
+  decision = depot.decide(at(10m))
+  expect decision.planned.map(describe) == ["r1 leaves 12: #2 at 16"]
+  expect concerns(decision) == [:promise_lost]
+}
+
+test "a slow bag's promise isn't lost while an overdue rider could keep it" {
+  var depot = depot_with([heavy(2, due: 14m + 30s)], are_packed: false)
+  expect concerns(depot.decide(at(10m))) == [:slow_bag]
+  expect concerns(depot.decide(at(10m + 31s))) == [:slow_bag, :promise_lost]
 }
