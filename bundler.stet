@@ -16,9 +16,9 @@ import ./src/planner { Planner, Settings }
 import ./src/replanning
 import ./src/rules {
   carries, explains_absence, fits, has_each_order_once, has_each_rider_once, has_no_repeats,
-  has_same_riders, has_same_trips, honors_all, is_overdue, is_packed, is_planned, is_sound,
-  is_sound_shift, is_true_of, leaves_nobody_out, lets_nobody_down, never_overlap, places,
-  takes_no_negative_time, warns_of,
+  has_same_riders, has_same_trips, honors_all, is_flagged, is_late_at, is_overdue, is_packed,
+  is_planned, is_sound, is_sound_shift, is_true_of, leaves_nobody_out, lets_nobody_down,
+  never_overlap, places, ride, takes_no_negative_time, warns_of,
 }
 import ./src/shifts { Shift }
 import ./src/travel { TravelTimes }
@@ -274,6 +274,9 @@ export fn Depot.decide(edit self, now: Moment) -> Decision {
 
   // An order that will be late, will thaw or is on no trip is flagged, and no other is.
   claim (old self).is_flagged_rightly(result.leaving + result.planned, result.flags, now)
+
+  // A promise is only called lost if no rider could keep it, and only at risk if one could.
+  claim @tells_lost_from_at_risk(result, now)
 
   // If an order's last trip, retimed, would bring it on time or frozen, so does this decision.
   claim (old self).honors_last_plan(result.leaving + result.planned, now)

@@ -86,6 +86,29 @@ spec fn Depot.is_flagged_rightly(self, trips: [Trip], raised: [Flag], now: Momen
     }
 }
 
+// This is asked once the decision's riders have left, so their orders are no longer waiting.
+spec fn Depot.tells_lost_from_at_risk(self, decision: Decision, now: Moment) -> Bool {
+  (every flag in decision.flags {
+    is_lost = if @waiting.get(flag.order) is some(bag) { @is_past_saving(bag, now) } else { true }
+    flag.concern != if is_lost { :promise_at_risk } else { :promise_lost }
+  })
+    and every id, bag in @waiting {
+      if places(decision.planned, id) == 0 and @is_past_saving(bag, now) {
+        is_flagged(decision.flags, bag, :promise_lost)
+      }
+    }
+}
+
+// Riding straight there would be too late, either from now or for each rider who can carry the bag.
+// This goes by the reports alone, so a rider who's overdue could leave now.
+spec fn Depot.is_past_saving(self, bag: Bag, now: Moment) -> Bool {
+  straight = ride(@times, 0, bag.order.block)
+  is_late_at(bag, max(now, bag.ready_at) + straight)
+    or (@has_rider_for(bag) and every id, duty in @riders {
+      if fits(bag, Rider { id, capacity: duty.capacity }) { is_late_at(bag, duty.free_at + straight) }
+    })
+}
+
 spec fn Depot.has_rider_for(self, bag: Bag) -> Bool {
   any id, duty in @riders { fits(bag, Rider { id, capacity: duty.capacity }) }
 }

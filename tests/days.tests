@@ -306,7 +306,8 @@ fn Day.audit_lost_promises(self, decision: Decision) {
 
   planned = decision.planned.flat_map(trip => trip.stops)
   for id, bag in @waiting {
-    first_rider_at = @riders_for(bag).map(rider => @free_at(rider)).min() else @now
+    // A rider who's at the depot, or overdue, counts as back now.
+    first_rider_at = @riders_for(bag).map(rider => @back_at.get(rider) else @now).min() else @now
     straight = max(@now, max(first_rider_at, bag.ready_at)) + @times.rides[0][bag.order.block]
     arrival = planned.first_where(stop => stop.bag == bag)?.arrives_at else straight
     expect lost.has(id) == (min(straight, arrival) > bag.order.promised_by)
