@@ -1,9 +1,8 @@
 # Notes
 
 ## Open questions
-- **Should a promise be called lost on a guess about a rider?** It is, and the flag is withdrawn if
-  they're back sooner. In simulated rushes, about one in six orders that were flagged as lost left on
-  time. We could count an overdue rider as back now, which would say "at risk" for longer.
+- **Should a slow bag's "will thaw" also count an overdue rider as back now?** We say no, and use that
+  best case only for promises. Every warning of thawing assumes that the rider needs as long again.
 - **Should a wait leave a margin?** It may run to the last moment that keeps a promise. If `Decide` is
   then called half a second later, that order is half a second late. The caller has to pass the slack.
 - **May a newer order delay one that's late anyway, from one decision to the next?** It may, in a
@@ -43,6 +42,8 @@
     the depot, unless sending it would make another order late or thaw.
 12. Once I've left with a trip, I'm not told to leave again until I'm reported back after that time,
     or come on duty afresh.
+13. My waiting order isn't called lost if the first rider who can carry it, counted as back now if
+    overdue, could ride it straight there on time.
 
 ## Other rules
 - An order is one bag, which is never split. If it has more, the service reports their total when the
@@ -83,12 +84,13 @@
 - A spare rider is another at the depot, who'd be back for any trip of their own. They take the oldest
   packed order that they'd save from being late or thawing, or that's late anyway and waits for a
   trip of its own.
-- A rider who's overdue is assumed to need as long again, until the service reports otherwise. If
+- Plans assume that an overdue rider needs as long again, until the service reports otherwise. If
   their return keeps being put off, late orders choose a rider as though the first estimate stood and
   they were overdue. Planned times still follow the latest estimate.
 - `MaxDetour` is only checked as an order joins a trip. A retimed trip isn't broken up for it.
 - A tie goes to a rider at the depot, then to the lower weight limit, then to the longest wait.
-- A promise is met if the rider reaches the block at or before its time. It's lost if the order leaves
-  too late, or if even the first rider who can carry it couldn't get it there by riding straight.
+- A promise is met if the rider reaches the block at or before its time.
+- If no rider can carry an order, its promise is judged as though one were found at once. An order
+  that's on no trip may be called lost, but never at risk.
 - The id of an order that has left can never be used again, so a redelivery needs a new one. A
   canceled order's id can.

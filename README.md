@@ -63,14 +63,23 @@ Call `Decide` after reports, and every second or so. It returns:
 - **`Planned`:** the trips that wait for a bag or a rider. These may still change, but an order
   whose trip would still bring it on time and frozen stays so. NOTES.md says when a bag loses its place.
 - **`Flags`:** slow bags, orders that nobody can carry, promises at risk or lost, and goods that will
-  thaw. A flag is repeated for as long as it holds, until its order has left. "Lost" goes by
-  when riders are expected, so it's withdrawn if one is back in time after all.
+  thaw. A flag is repeated for as long as it holds, until its order has left.
 
 Leave a little slack in what you pass. A bag is slow as soon as its estimate runs out, and a trip may
 wait until the last moment that keeps its promises.
 
 A rider at the depot with a packed bag waits no more than `MaxWait` for another, unless leaving would
 make some order late or thaw it. Until they're there and the bag is packed, `Planned` may show longer.
+
+### Promises at risk or lost
+An order that leaves too late is lost. One that waits is only lost if even the first rider who can
+carry it couldn't ride it straight there on time. For this, a rider who's overdue counts as back now,
+and any other counts from their latest estimate. An order that's late as planned, but not lost, is at
+risk. Planned times still assume that an overdue rider needs as long again.
+
+"Lost" isn't final until the order has left. It can be withdrawn if a rider or a bag beats an estimate,
+or the roads get quicker. The same goes if another rider comes on duty, if the bag is weighed again and
+fits a rider who's back sooner, or if the order joins a trip that's a shortcut to its block.
 
 ### Late orders and stuck riders
 Late orders keep their turn among themselves. A newer trip leaves ahead of one only to keep somebody's
@@ -115,8 +124,10 @@ rules.stet, depot_rules.stet, carryover.stet and longest_wait.stet.
 - No trip is over its rider's weight limit or bag space.
 - A waiting order is on exactly one trip, unless its bag is slow or no rider on duty can carry it. Then
   it's flagged with that reason, and as lost if even riding straight there would be too late.
-- An order on a trip is flagged as late exactly when it will be, and likewise for thawing. Whether its
-  promise is called lost or at risk is only tested.
+- An order on a trip is flagged as late exactly when it will be, and likewise for thawing.
+- A waiting order is only called lost if riding straight there would be too late for every rider who
+  can carry it, counting an overdue one as back now, and is only called at risk if it wouldn't. One that
+  leaves too late is called lost. Whether an order on no trip will thaw is only tested.
 - Placing an order never makes an order that's already on a trip late, thaws it, or delays it if it's
   past either limit. But each decision may place the orders afresh, so a late one can still get later.
 - A rider at the depot isn't kept past `MaxWait` while a bag that's planned for them is packed, unless

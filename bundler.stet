@@ -15,10 +15,10 @@ import ./src/orders { Bag, Load, Order, OrderId }
 import ./src/planner { Planner, Settings }
 import ./src/replanning
 import ./src/rules {
-  carries, explains_absence, fits, has_each_order_once, has_each_rider_once, has_no_repeats,
+  agrees, carries, explains_absence, fits, has_each_order_once, has_each_rider_once, has_no_repeats,
   has_same_riders, has_same_trips, honors_all, is_flagged, is_late_at, is_overdue, is_packed,
-  is_planned, is_sound, is_sound_shift, is_true_of, leaves_nobody_out, lets_nobody_down,
-  never_overlap, places, ride, takes_no_negative_time, warns_of,
+  is_planned, is_sound, is_sound_shift, is_too_late_for, is_true_of, leaves_nobody_out,
+  lets_nobody_down, never_overlap, places, ride, takes_no_negative_time, warns_of,
 }
 import ./src/shifts { Shift }
 import ./src/travel { TravelTimes }
@@ -354,12 +354,24 @@ export fn Depot.decide(edit self, now: Moment) -> Decision {
       == places(decision.leaving, id) + places(decision.planned, id)
   }
 
+  prove every trip in decision.planned {
+    every stop in trip.stops {
+      places(decision.leaving, stop.bag.order.id) == 0
+        and (old @waiting).get(stop.bag.order.id) == stop.bag
+    }
+  }
+
   @last_plan = decision.planned
   decision.flags = @flags_for(decision, now)
   decision
 }
 
 fn Depot.flags_for(self, decision: Decision, now: Moment) -> List<Flag> {
+  proved require every trip in decision.leaving { @has_sent(trip) }
+  proved require every trip in decision.planned {
+    every stop in trip.stops { @waiting.get(stop.bag.order.id) == stop.bag }
+  }
+
   claim every trip in decision.leaving + decision.planned {
     every stop in trip.stops { warns_of(result, stop.bag, stop.arrives_at) }
   }
@@ -373,11 +385,36 @@ fn Depot.flags_for(self, decision: Decision, now: Moment) -> List<Flag> {
       or (@waiting.has(flag.order) and places(decision.planned, flag.order) == 0)
   }
 
+  claim @tells_lost_from_at_risk(Decision { ..decision, flags: result }, now)
+
   planner = @planner(now)
-  roster = @roster(now)
-  flags.for_trips(decision.leaving, stop => stop.arrives_at)
-    + flags.for_trips(decision.planned, stop => planner.best_case(roster, stop.bag))
-    + flags.for_those_left_out(planner, roster, decision.planned)
+  reported = @reported_roster()
+  leaving = flags.for_trips(decision.leaving, stop => stop.arrives_at)
+  planned = flags.for_trips(decision.planned, stop => planner.best_case(reported, stop.bag))
+  left_out = flags.for_those_left_out(planner, reported, @roster(now), decision.planned)
+  prove every flag in leaving { not @waiting.has(flag.order) }
+  prove every flag in leaving { flag.concern != :promise_at_risk }
+  prove every flag in planned {
+    @waiting.get(flag.order) is some(bag) and agrees(flag, bag, @is_past_saving(bag, now))
+  }
+
+  leaving + planned + left_out
+}
+
+// Returns an empty shift for each rider, with no guess added to their time. So in a best case, one
+// who's overdue is back now.
+fn Depot.reported_roster(self) -> List<Shift> {
+  claim every bag: Bag {
+    every now: Moment {
+      is_too_late_for(result, bag, now, @times) == @is_past_saving(bag, now)
+    }
+  }
+
+  @riders.entry_list().map(entry => Shift {
+    rider: Rider { id: entry.key, capacity: entry.value.capacity },
+    is_away: entry.value.is_away,
+    free_at: entry.value.free_at,
+  })
 }
 
 fn Depot.plan(self, now: Moment) -> List<Trip> {

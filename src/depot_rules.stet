@@ -105,7 +105,9 @@ spec fn Depot.is_past_saving(self, bag: Bag, now: Moment) -> Bool {
   straight = ride(@times, 0, bag.order.block)
   is_late_at(bag, max(now, bag.ready_at) + straight)
     or (@has_rider_for(bag) and every id, duty in @riders {
-      if fits(bag, Rider { id, capacity: duty.capacity }) { is_late_at(bag, duty.free_at + straight) }
+      if fits(bag, Rider { id, capacity: duty.capacity }) {
+        is_late_at(bag, duty.free_at + straight)
+      }
     })
 }
 

@@ -3,7 +3,8 @@
 import ./orders { Bag, OrderId }
 import ./planner { Planner }
 import ./rules {
-  explains_absence, is_flagged, is_late_at, is_overdue, is_true_at, is_true_of, places, warns_of,
+  agrees, explains_absence, is_flagged, is_late_at, is_overdue, is_too_late_for, is_true_at,
+  is_true_of, places, warns_of,
 }
 import ./shifts { Shift }
 import ./trips { Stop, Trip }
@@ -15,7 +16,7 @@ pub type Concern =
   | no_rider
   // It will be late as planned, but could be on time if it went ahead of other orders.
   | promise_at_risk
-  // It would be late even if it went first, as things stand.
+  // It would be late even if it went first, and any rider who's overdue were back now.
   | promise_lost
   // Its frozen goods will have thawed when it arrives.
   | will_thaw
@@ -40,8 +41,14 @@ pub fn for_trips(trips: [Trip], best_case: fn(Stop) -> Moment) -> List<Flag> {
   flags
 }
 
-// Flags the orders in line that are on none of these trips.
-pub fn for_those_left_out(planner: Planner, roster: [Shift], trips: [Trip]) -> List<Flag> {
+// Flags the orders in line that are on none of these trips. A promise goes by when the riders were
+// `reported` to be back, and thawing by when they're `likely` to be, as it does on a trip.
+pub fn for_those_left_out(
+  planner: Planner,
+  reported: [Shift],
+  likely: [Shift],
+  trips: [Trip],
+) -> List<Flag> {
   proved require planner.is_valid()
 
   claim every id, bag in planner.line {
@@ -52,10 +59,22 @@ pub fn for_those_left_out(planner: Planner, roster: [Shift], trips: [Trip]) -> L
     planner.line.has(flag.order) and places(trips, flag.order) == 0
   }
 
+  claim every flag in result {
+    planner.line.get(flag.order) is some(bag)
+      and agrees(flag, bag, is_too_late_for(reported, bag, planner.now, planner.times))
+  }
+
+  claim every id, bag in planner.line {
+    if places(trips, id) == 0 and is_too_late_for(reported, bag, planner.now, planner.times) {
+      is_flagged(result, bag, :promise_lost)
+    }
+  }
+
   var flags = List<Flag>()
   for id, bag in planner.line {
     if trips.any(trip => trip.stops.any(stop => stop.bag.order.id == id)) { continue }
-    flags.append(for_unplanned(bag, planner.best_case(roster, bag), planner.now))
+    arrival = planner.best_case(likely, bag)
+    flags.append(for_unplanned(bag, arrival, planner.best_case(reported, bag), planner.now))
   }
 
   flags
@@ -82,17 +101,23 @@ fn for_arrival(bag: Bag, arrival: Moment, best_case: Moment) -> List<Flag> {
   flags
 }
 
-// Flags an order that's on no trip.
-fn for_unplanned(bag: Bag, best_case: Moment, now: Moment) -> List<Flag> {
+// Flags an order that's on no trip. It has no planned time, so its promise is never just at risk.
+fn for_unplanned(bag: Bag, arrival: Moment, best_case: Moment, now: Moment) -> List<Flag> {
   claim is_flagged(result, bag, :slow_bag) == is_overdue(bag, now)
   claim is_flagged(result, bag, :no_rider) == not is_overdue(bag, now)
   claim is_flagged(result, bag, :promise_lost) == is_late_at(bag, best_case)
   claim every flag in result { flag.order == bag.order.id }
 
+  id = bag.order.id
   is_slow = bag.is_slow(now)
-  reason = Flag { order: bag.order.id, concern: if is_slow { :slow_bag } else { :no_rider } }
+  var flags: List<Flag> = [Flag { order: id, concern: if is_slow { :slow_bag } else { :no_rider } }]
+  if best_case > bag.order.promised_by { flags.push(Flag { order: id, concern: :promise_lost }) }
 
   // A slow bag's goods are still in the freezer.
   ready_at = if is_slow { now } else { bag.ready_at }
-  [reason] + for_arrival(Bag { ..bag, ready_at }, best_case, best_case)
+  if Bag { ..bag, ready_at }.thaws_at() is some(thaws_at) and arrival > thaws_at {
+    flags.push(Flag { order: id, concern: :will_thaw })
+  }
+
+  flags
 }

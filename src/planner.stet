@@ -6,9 +6,9 @@
 import ./lemmas
 import ./orders { Bag, OrderId }
 import ./rules {
-  fits, harms_no_trip, harms_nobody, has_no_repeats, has_same_riders, is_expected, is_planned,
-  is_same_rider, is_sound, is_sound_shift, lets_nobody_down, places, ride, takes_no_negative_time,
-  visits,
+  fits, harms_no_trip, harms_nobody, has_no_repeats, has_same_riders, is_expected, is_late_at,
+  is_planned, is_same_rider, is_sound, is_sound_shift, is_too_late_for, lets_nobody_down, places,
+  ride, takes_no_negative_time, visits,
 }
 import ./shifts { Shift }
 import ./travel { TravelTimes, depot_block }
@@ -127,6 +127,7 @@ fn Planner.best_offers_first(self, shifts: [Shift], bag: Bag) -> List<Offer> {
 // If there's no such rider, this supposes that one is found at once.
 pub fn Planner.best_case(self, shifts: [Shift], bag: Bag) -> Moment {
   claim result >= max(@now, bag.ready_at) + ride(@times, 0, bag.order.block)
+  claim is_late_at(bag, result) == is_too_late_for(shifts, bag, @now, @times)
 
   able = shifts.filter(shift => shift.rider.can_carry([bag]))
   free_at = able.min_by(shift => shift.free_at)?.free_at else @now

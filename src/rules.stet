@@ -320,6 +320,21 @@ pub spec fn explains_absence(flags: [Flag], bag: Bag, now: Moment, times: Travel
     and (is_flagged(flags, bag, :promise_lost) or not is_late_at(bag, soonest))
 }
 
+// Riding straight there would be too late, either from now or for each rider who can carry the bag.
+pub spec fn is_too_late_for(roster: [Shift], bag: Bag, now: Moment, times: TravelTimes) -> Bool {
+  straight = ride(times, 0, bag.order.block)
+  is_late_at(bag, max(now, bag.ready_at) + straight)
+    or ((any shift in roster { fits(bag, shift.rider) }) and every shift in roster {
+      if fits(bag, shift.rider) { is_late_at(bag, shift.free_at + straight) }
+    })
+}
+
+// The flag is about this order, and doesn't call a lost promise at risk, or the other way round.
+pub spec fn agrees(flag: Flag, bag: Bag, is_lost: Bool) -> Bool {
+  flag.order == bag.order.id
+    and flag.concern != if is_lost { :promise_at_risk } else { :promise_lost }
+}
+
 // The flag is about this order, and is true if it arrives then.
 pub spec fn is_true_at(flag: Flag, bag: Bag, arrival: Moment) -> Bool {
   flag.order == bag.order.id and match flag.concern {

@@ -4,7 +4,7 @@ import /bundler { Decision, Depot }
 import /src/flags { Concern }
 import /src/orders { Order, OrderId }
 import /src/planner { Settings }
-import /src/samples { describe, load, minute, order }
+import /src/samples { describe, frozen, load, minute, order }
 import /src/travel { TravelTimes }
 import /src/trips { Rider, RiderId }
 
@@ -119,4 +119,14 @@ test "a slow bag's promise isn't lost while an overdue rider could keep it" {
   var depot = depot_with([heavy(2, due: 14m + 30s)], are_packed: false)
   expect concerns(depot.decide(at(10m))) == [:slow_bag]
   expect concerns(depot.decide(at(10m + 31s))) == [:slow_bag, :promise_lost]
+}
+
+test "thawing still goes by the guess that an overdue rider needs as long again" {
+  kulfi = heavy(2, due: 14m + 30s)
+  var packed = depot_with([frozen(kulfi, 13m + 30s)])
+  expect concerns(packed.decide(at(10m))) == [:promise_at_risk, :will_thaw]
+
+  var slow = depot_with([frozen(kulfi, 4m + 30s)], are_packed: false)
+  expect concerns(slow.decide(at(9m + 30s))) == [:slow_bag]
+  expect concerns(slow.decide(at(10m))) == [:slow_bag, :will_thaw]
 }

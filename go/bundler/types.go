@@ -56,7 +56,7 @@ const (
 	SlowBag       Concern = "slow bag"        // On no trip, since its bag is overdue.
 	NoRider       Concern = "no rider"        // On no trip, since nobody on duty can carry it.
 	PromiseAtRisk Concern = "promise at risk" // Late as planned, though not if it went first.
-	PromiseLost   Concern = "promise lost"    // Late even if it went first, as things stand.
+	PromiseLost   Concern = "promise lost"    // Late even if it went first, with overdue riders back now.
 	WillThaw      Concern = "will thaw"       // Its frozen goods will have thawed on arrival.
 )
 
