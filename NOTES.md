@@ -3,25 +3,6 @@
 ## Open questions
 - **Should a slow bag's "will thaw" also count an overdue rider as back now?** We say no, and use that
   best case only for promises. Every warning of thawing assumes that the rider needs as long again.
-- **Should a wait leave a margin?** It may run to the last moment that keeps a promise. If `Decide` is
-  then called half a second later, that order is half a second late. The caller has to pass the slack.
-- **May a newer order delay one that's late anyway, from one decision to the next?** It may, in a
-  fresh plan. For example, an unpacked order that can't make its promise is put behind a new one that
-  can, even on the same trip.
-- **May a rider be kept past `MaxWait` for a newer order?** The rule used to name only an earlier one,
-  but the planner has always done it for any order that would otherwise be late or thaw. We kept that,
-  since a promise matters more than a wait. An unpacked order that's late anyway doesn't keep a
-  rider past it, so that order can get later.
-- **Should `MaxWait` also limit how long a bag waits for a rider who's away?** We say no. A late order
-  may share that rider's next trip while another rider is idle, if that costs less time in all. One
-  that's on time may wait too, while the retimed plan is kept.
-- **How far must we look before saying that an older late order "would make another late"?** We put
-  back the trips that save nothing, and seek a new place, with any rider, for the orders on a trip that
-  would suffer. We don't reshuffle other on-time orders to make room, and after ten older orders have
-  failed for one departure we only try those that need no room made. So a way may exist that we miss.
-- **Should a rider wait for an unpacked late bag while an older late order could go?** The rule on
-  turns is about leaving, so we say that they may, within rule 10. The older order takes its turn
-  when the wait ends.
 
 ## Rules that must always hold
 1. My order is never made late, at normal riding speed, by another that joins its trip. If it's
@@ -35,7 +16,8 @@
 8. If my order's trip would still bring it on time and frozen, no other order takes that away,
    whatever else is delayed.
 9. If my order is late, it still goes out. A newer trip goes ahead of it only to keep somebody's
-   promise or frozen goods, or when that rider couldn't bring mine sooner.
+   promise or frozen goods, when that rider couldn't bring mine sooner, or when the search for room
+   for mine reaches the limits that README.md gives.
 10. If my bag is packed and its rider is at the depot, they aren't kept there past `MaxWait`, unless
     sending it now would make some order late or thaw it.
 11. If my bag is packed and is planned to be late or thaw, no spare rider who could save it stays at
@@ -76,9 +58,16 @@
 - When an older order goes instead, the trips that save nothing are planned again in turn, for the
   riders concerned. Nearby orders may join it, but no rider who's leaving is held for them.
 - A late order may get later when a fresh plan is taken, so that an older late one can go first, or
-  to end a wait that's too long. One that's placed after it never delays it.
+  to end a wait that's too long. One that's placed after it never delays it, but a fresh plan may
+  place a newer order first, even on the same trip, within the rule on turns.
+- A rider may wait for an unpacked late bag, within `MaxWait`, before an older order takes its turn.
 - `MaxWait` counts from when the rider could first have left with any bag that's planned for them. A
   wait that would pass it ends at once, and doesn't run to the limit.
+- A rider may be kept past `MaxWait` for any order, older or newer, that would otherwise be late or
+  thaw, but not for an unpacked one that's late anyway.
+- `MaxWait` doesn't limit how long a bag waits for a rider who's away. A late order may share that
+  rider's next trip while another is idle, if that costs less time in all. One that's on time may wait
+  too, while the retimed plan is kept.
 - When a wait is ended, the first packed bag in the rider's plan that can go leaves, with the others
   of its trip if they can. Its own rider takes it ahead of their other trips, or else a spare one does.
 - A spare rider is another at the depot, who'd be back for any trip of their own. They take the oldest

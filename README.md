@@ -73,9 +73,9 @@ make some order late or thaw it. Until they're there and the bag is packed, `Pla
 
 ### Promises at risk or lost
 An order that leaves too late is lost. One that waits is only lost if even the first rider who can
-carry it couldn't ride it straight there on time. For this, a rider who's overdue counts as back now,
-and any other counts from their latest estimate. An order that's late as planned, but not lost, is at
-risk. Planned times still assume that an overdue rider needs as long again.
+carry it couldn't ride it straight there on time, once it's packed. For this, an overdue rider counts
+as back now, and any other who's away counts from their latest estimate. An order that's late as planned,
+but not lost, is at risk. Planned times still assume that an overdue rider needs as long again.
 
 "Lost" isn't final until the order has left. It can be withdrawn if a rider or a bag beats an estimate,
 or the roads get quicker. The same goes if another rider comes on duty, if the bag is weighed again and
@@ -85,6 +85,11 @@ fits a rider who's back sooner, or if the order joins a trip that's a shortcut t
 Late orders keep their turn among themselves. A newer trip leaves ahead of one only to keep somebody's
 promise or frozen goods, or when that rider couldn't bring it sooner. The turn is applied as a rider
 leaves, so until then `Planned` may show late orders out of turn.
+
+The search for room for an older late order has limits, so it may be passed though a way exists. The
+trips that save nothing are put back, and the orders on a trip that would suffer are offered to every
+rider, but other on-time orders aren't reshuffled. After ten older orders have failed for one departure,
+another only goes first if no on-time or frozen order would need a new place.
 
 There's no limit on how many trips that keep a promise may pass a late order. It can be passed several
 times while its overdue rider still looks its soonest way out, since a rider who's overdue is only
