@@ -1,8 +1,11 @@
 # Notes
 
 ## Open questions
-- **Should a slow bag's "will thaw" also count an overdue rider as back now?** We say no, and use that
-  best case only for promises. Every warning of thawing assumes that the rider needs as long again.
+- **May a quote keep a rider past `MaxWait`, for a bag that can't make the wanted time anyway?** We
+  say no, as for any unpacked order that's late anyway. The rider's packed bag goes first, though
+  holding it could have given the new customer an earlier promise.
+- **Should a booking also stop later decisions from delaying an order that's already late?** We say
+  no. Placing it delays none, but then it's an ordinary order, and a fresh plan may put it first.
 
 ## Rules that must always hold
 1. My order is never made late, at normal riding speed, by another that joins its trip. If it's
@@ -26,6 +29,11 @@
     or come on duty afresh.
 13. My waiting order isn't called lost if the first rider who can carry it, counted as back now if
     overdue, could ride it straight there on time.
+14. Once I'm booked or given a new promise, a decision at that same time, with nothing else reported,
+    has me on time, and frozen if I was told so.
+15. My order isn't made late, and doesn't thaw, so that somebody else can be booked or given a new
+    promise.
+16. Asking for a quote changes no later answer.
 
 ## Other rules
 - An order is one bag, which is never split. If it has more, the service reports their total when the
@@ -76,6 +84,8 @@
 - Plans assume that an overdue rider needs as long again, until the service reports otherwise. If
   their return keeps being put off, late orders choose a rider as though the first estimate stood and
   they were overdue. Planned times still follow the latest estimate.
+- Every warning of thawing, even a slow bag's, assumes that an overdue rider needs as long again. So
+  does every quote.
 - `MaxDetour` is only checked as an order joins a trip. A retimed trip isn't broken up for it.
 - A tie goes to a rider at the depot, then to the lower weight limit, then to the longest wait.
 - A promise is met if the rider reaches the block at or before its time.
@@ -83,3 +93,9 @@
   that's on no trip may be called lost, but never at risk.
 - The id of an order that has left can never be used again, so a redelivery needs a new one. A
   canceled order's id can.
+- A quoted order is placed after every other, even an unpacked bag that can't make its own promise.
+  It may join or hold a trip that a decision now would send off. If that starts a wait that a
+  decision would end, the quote is for after it's ended, unless ending it would delay a late order.
+- A booking, or a promise that changes, keeps the plan that it was made in, as a decision does. So
+  every order that's on time there is protected, and a bag that's slow just then loses its place.
+- Asking for a new promise for an order that isn't late changes nothing, even if its goods will thaw.
