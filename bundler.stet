@@ -13,6 +13,7 @@ import ./src/lemmas
 import ./src/longest_wait { keeps_longest_wait, wastes_no_rider }
 import ./src/orders { Bag, Load, Order, OrderId }
 import ./src/planner { Planner, Settings }
+import ./src/quotes { Quote, Request }
 import ./src/replanning
 import ./src/rules {
   agrees, carries, explains_absence, fits, has_each_order_once, has_each_rider_once, has_no_repeats,
@@ -39,6 +40,11 @@ pub type Refusal =
   | rider_not_away
   // The return or estimate is at or before the rider's latest departure, so it's an old one.
   | stale_report
+  | negative_margin
+  // The bag is unpacked and its ready time isn't after now, so there's no telling when it'll leave.
+  | slow_bag
+  // No rider on duty can carry the bag.
+  | no_rider
 
 pub data Decision {
   // These riders leave now, and that's final.
@@ -262,6 +268,39 @@ fn Depot.away_rider(self, id: RiderId, back_at: Moment) -> OnDuty fails Refusal 
   if not duty.is_away { fail :rider_not_away }
   if duty.left_at is some(left_at) and back_at <= left_at { fail :stale_report }
   duty
+}
+
+// Says what a new order could be promised now. It holds no place.
+export fn Depot.quote(self, request: Request, now: Moment) -> Quote fails Refusal {
+  id = @unused_id()
+  Quote.of(id, @plan_with(id, request, now)).promising(request.wanted_by, request.margin)
+}
+
+fn Depot.unused_id(self) -> OrderId {
+  for number in 0..=@waiting.size {
+    if not @waiting.has(OrderId(number)) { return OrderId(number) }
+  }
+
+  panic("there are more of these ids than waiting orders")
+}
+
+// Returns the plan that a decision now would make, with the requested order tried in it.
+fn Depot.plan_with(self, id: OrderId, request: Request, now: Moment) -> List<Shift> fails Refusal {
+  if not @times.has(request.block) { fail :unknown_block }
+  bag = request.trial_bag(id)
+  @check_can_promise(bag, request.margin, now)
+
+  var line = copy @waiting
+  line[id] = bag
+  quotes.with_new_bag(Planner { ..@planner(now), line }, @shifts(now), bag)
+}
+
+fn Depot.check_can_promise(self, bag: Bag, margin: Duration, now: Moment) fails Refusal {
+  if margin < 0s { fail :negative_margin }
+  if bag.is_slow(now) { fail :slow_bag }
+  if not @riders.any((id, duty) => Rider { id, capacity: duty.capacity }.can_carry([bag])) {
+    fail :no_rider
+  }
 }
 
 // Plans every waiting order, and sends off the riders who should leave now.

@@ -26,6 +26,9 @@ var refusals = map[C.bundler_Refusal]error{
 	C.bundler_Refusal_unknown_rider:    ErrUnknownRider,
 	C.bundler_Refusal_rider_not_away:   ErrRiderNotAway,
 	C.bundler_Refusal_stale_report:     ErrStaleReport,
+	C.bundler_Refusal_negative_margin:  ErrNegativeMargin,
+	C.bundler_Refusal_slow_bag:         ErrSlowBag,
+	C.bundler_Refusal_no_rider:         ErrNoRider,
 }
 
 var concerns = [...]Concern{
@@ -50,6 +53,15 @@ func isMoment(t time.Time) bool {
 	return t.After(time.UnixMicro(-1<<59)) && t.Before(time.UnixMicro(1<<59))
 }
 
+func areMoments(times []time.Time) bool {
+	for _, t := range times {
+		if !isMoment(t) {
+			return false
+		}
+	}
+	return true
+}
+
 func cMoment(t time.Time) C.bundler_Moment { return C.bundler_Moment(t.UnixMicro()) }
 
 func goTime(m C.bundler_Moment) time.Time { return time.UnixMicro(int64(m)).UTC() }
@@ -66,15 +78,27 @@ func cSettings(s Settings) *C.bundler_Settings {
 
 func cOrder(order Order) *C.bundler_Order {
 	return &C.bundler_Order{
-		id:          C.int64_t(order.ID),
-		block:       C.uint32_t(order.Block),
-		load:        *cLoad(order.Load),
-		promised_by: cMoment(order.PromisedBy),
-		stays_frozen_for: C.bundler_DurationOrNone{
-			is_some: order.StaysFrozenFor != 0,
-			value:   cDuration(order.StaysFrozenFor),
-		},
+		id:               C.int64_t(order.ID),
+		block:            C.uint32_t(order.Block),
+		load:             *cLoad(order.Load),
+		promised_by:      cMoment(order.PromisedBy),
+		stays_frozen_for: cFrozenTime(order.StaysFrozenFor),
 	}
+}
+
+func cRequest(request Request) *C.bundler_Request {
+	return &C.bundler_Request{
+		block:            C.uint32_t(request.Block),
+		load:             *cLoad(request.Load),
+		stays_frozen_for: cFrozenTime(request.StaysFrozenFor),
+		ready_by:         cMoment(request.ReadyBy),
+		wanted_by:        cMoment(request.WantedBy),
+		margin:           cDuration(request.Margin),
+	}
+}
+
+func cFrozenTime(d time.Duration) C.bundler_DurationOrNone {
+	return C.bundler_DurationOrNone{is_some: d != 0, value: cDuration(d)}
 }
 
 // cTravelTimes returns a value that points into Go's memory, and is good until pins is unpinned.
@@ -86,6 +110,15 @@ func cTravelTimes(times TravelTimes, pins *runtime.Pinner) *C.bundler_TravelTime
 	return &C.bundler_TravelTimes{
 		rides:    C.Rows{data: pin(rows, pins), size: C.size_t(len(rows))},
 		handover: cDuration(times.Handover),
+	}
+}
+
+func goQuote(quote C.bundler_Quote) Quote {
+	return Quote{
+		LeavesAt:   goTime(quote.leaves_at),
+		ArrivesAt:  goTime(quote.arrives_at),
+		WillThaw:   bool(quote.will_thaw),
+		PromisedBy: goTime(quote.promised_by),
 	}
 }
 

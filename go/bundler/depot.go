@@ -30,6 +30,7 @@ type Depot struct {
 type (
 	status  = C.bundler_TryStatus
 	outcome = C.bundler_NothingOrRefusal
+	answer  = C.bundler_QuoteOrRefusal
 )
 
 // New returns a depot with no orders or riders. Close it to free its memory.
@@ -132,6 +133,14 @@ func (d *Depot) RiderReturned(id RiderID, backAt time.Time) error {
 	}, backAt)
 }
 
+// Quote says what a new order could be promised now: the wanted time, or its planned arrival plus
+// the margin if that's later. It holds no place, and changes nothing.
+func (d *Depot) Quote(request Request, now time.Time) (Quote, error) {
+	return d.ask(func(out *answer) status {
+		return C.bundler_try_Depot_quote(&d.c.heap, &d.c.depot, cRequest(request), cMoment(now), out)
+	}, request.ReadyBy, request.WantedBy, now)
+}
+
 // Decide plans every waiting order, and sends off the riders who should leave now. Each departure
 // is returned only once, so the caller has to act on it. Call it after reports, and every second.
 func (d *Depot) Decide(now time.Time) (Decision, error) {
@@ -152,10 +161,8 @@ func (d *Depot) Decide(now time.Time) (Decision, error) {
 
 // report makes a call that the library may refuse, after checking the times that it passes.
 func (d *Depot) report(call func(*outcome) status, times ...time.Time) error {
-	for _, t := range times {
-		if !isMoment(t) {
-			return ErrBadTime
-		}
+	if !areMoments(times) {
+		return ErrBadTime
 	}
 	return d.locked(func() error {
 		var out outcome
@@ -167,6 +174,26 @@ func (d *Depot) report(call func(*outcome) status, times ...time.Time) error {
 		}
 		return nil
 	})
+}
+
+// ask is like report, for a call that answers with a quote.
+func (d *Depot) ask(call func(*answer) status, times ...time.Time) (Quote, error) {
+	if !areMoments(times) {
+		return Quote{}, ErrBadTime
+	}
+	var quote Quote
+	err := d.locked(func() error {
+		var out answer
+		if err := d.check(call(&out)); err != nil {
+			return err
+		}
+		if out.kind != C.bundler_QuoteOrRefusal_ok {
+			return goRefusal(unsafe.Pointer(&out.anon0))
+		}
+		quote = goQuote(*(*C.bundler_Quote)(unsafe.Pointer(&out.anon0)))
+		return nil
+	})
+	return quote, err
 }
 
 // locked runs work alone, and on one thread, since that's where the reason for a stop is kept.

@@ -36,6 +36,24 @@ type Order struct {
 	StaysFrozenFor time.Duration // From when it's packed. Zero means that nothing is frozen.
 }
 
+// Request is an order that hasn't been promised yet.
+type Request struct {
+	Block          Block
+	Load           Load
+	StaysFrozenFor time.Duration // From when it's packed. Zero means that nothing is frozen.
+	ReadyBy        time.Time     // When its bag would be packed.
+	WantedBy       time.Time     // The promise that you want to make.
+	Margin         time.Duration // How long before its promise it should be planned to arrive.
+}
+
+// Quote is an order's planned times, and what its customer can be promised.
+type Quote struct {
+	LeavesAt   time.Time
+	ArrivesAt  time.Time
+	WillThaw   bool
+	PromisedBy time.Time
+}
+
 type Stop struct {
 	Order     OrderID
 	Block     Block
@@ -85,6 +103,9 @@ var (
 	ErrUnknownRider   = errors.New("bundler: no such rider is on duty")
 	ErrRiderNotAway   = errors.New("bundler: the rider is already at the depot")
 	ErrStaleReport    = errors.New("bundler: the time isn't after the rider's latest departure")
+	ErrNegativeMargin = errors.New("bundler: the margin is negative")
+	ErrSlowBag        = errors.New("bundler: the bag is unpacked, and its ready time isn't after now")
+	ErrNoRider        = errors.New("bundler: no rider on duty can carry the bag")
 )
 
 // ErrClosed means that the depot was closed, or was lost to a fault inside the library.

@@ -1,0 +1,52 @@
+package bundler
+
+import (
+	"math"
+	"testing"
+	"time"
+)
+
+// request is for a bag that fills the rider, and is 5 minutes from the depot.
+func request() Request {
+	return Request{Block: 2, Load: twoBags, ReadyBy: minute(1), WantedBy: minute(15), Margin: 3 * time.Minute}
+}
+
+func expectQuote(t *testing.T, got Quote, err error, want Quote) {
+	t.Helper()
+	if err != nil || got != want {
+		t.Errorf("got %+v, %v\nwant %+v", got, err, want)
+	}
+}
+
+func TestAQuoteGivesTimesAndHoldsNoPlace(t *testing.T) {
+	depot := depotWithRider(t)
+	got, err := depot.Quote(request(), minute(0))
+	expectQuote(t, got, err, Quote{LeavesAt: minute(1), ArrivesAt: minute(6), PromisedBy: minute(15)})
+
+	kulfi := request()
+	kulfi.StaysFrozenFor, kulfi.WantedBy = 4*time.Minute, minute(7)
+	got, err = depot.Quote(kulfi, minute(0))
+	expectQuote(t, got, err, Quote{LeavesAt: minute(1), ArrivesAt: minute(6), WillThaw: true, PromisedBy: minute(9)})
+
+	kulfi.Margin = math.MaxInt64
+	got, err = depot.Quote(kulfi, minute(0))
+	farOff := minute(6).Add(kulfi.Margin).Truncate(time.Microsecond)
+	expectQuote(t, got, err, Quote{LeavesAt: minute(1), ArrivesAt: minute(6), WillThaw: true, PromisedBy: farOff})
+	expectDecision(t, depot, minute(0), Decision{})
+}
+
+func TestEachRefusalOfAQuoteHasItsError(t *testing.T) {
+	depot := depotWithRider(t)
+	for want, spoil := range map[error]func(*Request){
+		ErrBadTime:        func(r *Request) { r.WantedBy = minute(0).AddDate(1_000_000, 0, 0) },
+		ErrUnknownBlock:   func(r *Request) { r.Block = 3 },
+		ErrNegativeMargin: func(r *Request) { r.Margin = -time.Second },
+		ErrSlowBag:        func(r *Request) { r.ReadyBy = minute(0) },
+		ErrNoRider:        func(r *Request) { r.Load.Grams++ },
+	} {
+		spoiled := request()
+		spoil(&spoiled)
+		_, err := depot.Quote(spoiled, minute(0))
+		expect(t, err, want)
+	}
+}

@@ -1,0 +1,77 @@
+// Works out what a customer can be promised, by trying their order in a plan.
+
+import ./orders { Bag, Load, Order, OrderId }
+import ./planner { Planner }
+import ./replanning { stops_by_order }
+import ./shifts { Shift }
+import ./travel { Block }
+import ./waits
+
+// An order that hasn't been promised yet.
+pub data Request {
+  block: Block,
+  load: Load,
+  // How long its frozen goods last once they're packed, if it has any.
+  stays_frozen_for: Duration? = none,
+  // When its bag would be packed.
+  ready_by: Moment,
+  // The promise that the service wants to make.
+  wanted_by: Moment,
+  // How long before its promise the order should be planned to arrive.
+  margin: Duration,
+}
+
+pub data Quote { leaves_at: Moment, arrives_at: Moment, will_thaw: Bool, promised_by: Moment }
+
+// Returns the bag to try in the plan. It's due early, so that its place leaves room for the margin.
+pub fn Request.trial_bag(self, id: OrderId) -> Bag {
+  order = Order {
+    id,
+    block: @block,
+    load: @load,
+    promised_by: @wanted_by - @margin,
+    stays_frozen_for: @stays_frozen_for,
+  }
+
+  Bag { order, ready_at: @ready_by, is_packed: false }
+}
+
+// Returns the plan with the bag placed in it, as the last in line.
+pub fn with_new_bag(planner: Planner, plan: [Shift], bag: Bag) -> List<Shift> {
+  var placed = copy plan
+  planner.place(edit placed, bag)
+
+  // The place may keep a rider waiting for longer than a decision would allow. But a decision may
+  // delay a late order to end a wait, and a quote may not.
+  settled = waits.enforced(planner, placed)
+  if harms_none(settled, plan) { settled } else { placed }
+}
+
+fn harms_none(changed: [Shift], plan: [Shift]) -> Bool {
+  after = stops_by_order(changed)
+  plan.all(shift => shift.trips.all(trip => trip.stops.all(was => {
+    after.get(was.bag.order.id) is some(stop) and was.can_move_to(stop.arrives_at)
+  })))
+}
+
+// Returns the order's times in the plan, with the promise that it has there.
+pub fn Quote.of(id: OrderId, plan: [Shift]) -> Quote {
+  for shift in plan {
+    for trip in shift.trips {
+      stop = trip.stops.first_where(stop => stop.bag.order.id == id) else continue
+      return Quote {
+        leaves_at: trip.leaves_at,
+        arrives_at: stop.arrives_at,
+        will_thaw: stop.thaws(),
+        promised_by: stop.bag.order.promised_by,
+      }
+    }
+  }
+
+  panic("a bag is on a trip, unless it's slow or too much for every rider")
+}
+
+// Returns the quote with the wanted promise, or with its arrival plus the margin if that's later.
+pub fn Quote.promising(self, wanted_by: Moment, margin: Duration) -> Quote {
+  Quote { ..self, promised_by: max(wanted_by, @arrives_at + margin) }
+}
