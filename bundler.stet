@@ -45,6 +45,8 @@ pub type Refusal =
   | slow_bag
   // No rider on duty can carry the bag.
   | no_rider
+  // The promise would be later than the customer accepts.
+  | promise_too_late
 
 pub data Decision {
   // These riders leave now, and that's final.
@@ -74,6 +76,7 @@ pub type Depot {
   waiting: Map<OrderId, Bag> = Map(),
   // Who left with each order. It's kept for good, so a repeated report can't send an order twice.
   sent: Map<OrderId, RiderId> = Map(),
+  // The trips that wait since the last decision, or those of a booking that was made after it.
   last_plan: List<Trip> = [],
 }
   claim every id, bag in @waiting { bag.order.id == id }
@@ -82,14 +85,16 @@ pub type Depot {
   claim every method { @settings == old @settings }
   claim every method except [set_travel_times] { @times == old @times }
   // No other call changes an order or a rider.
-  claim every pub method except [add_order, bag_expected, bag_packed, cancel_order, decide] {
+  claim every pub method except [add_order, bag_expected, bag_packed, cancel_order, book, decide] {
     identical(@waiting, old @waiting)
   }
   claim every pub method except [add_rider, remove_rider, rider_expected, rider_returned, decide] {
     identical(@riders, old @riders)
   }
   // The last plan is kept for the next decision.
-  claim every method except [decide, cancel_order, remove_rider] { @last_plan == old @last_plan }
+  claim every method except [decide, book, keep_promise, cancel_order, remove_rider] {
+    @last_plan == old @last_plan
+  }
   claim every method {
     if fails { identical(self, old self) }
   }
@@ -274,6 +279,29 @@ fn Depot.away_rider(self, id: RiderId, back_at: Moment) -> OnDuty fails Refusal 
 export fn Depot.quote(self, request: Request, now: Moment) -> Quote fails Refusal {
   id = @unused_id()
   Quote.of(id, @plan_with(id, request, now)).promising(request.wanted_by, request.margin)
+}
+
+// Adds an order with the promise that a quote would give, unless that's after `accepted_by`.
+export fn Depot.book(
+  edit self,
+  id: OrderId,
+  request: Request,
+  accepted_by: Moment,
+  now: Moment,
+) -> Quote fails Refusal {
+  if @waiting.has(id) or @sent.has(id) { fail :duplicate_order }
+  plan = @plan_with(id, request, now)
+  quote = Quote.of(id, plan).promising(request.wanted_by, request.margin)
+  if quote.promised_by > accepted_by { fail :promise_too_late }
+  @keep_promise(request.trial_bag(id).with_promise(quote.promised_by), plan)
+  quote
+}
+
+// Records the bag's promise, with the plan that keeps it. The next decision then has to honor that
+// plan, where a fresh one might not have found room.
+fn Depot.keep_promise(edit self, bag: Bag, plan: [Shift]) {
+  @waiting[bag.order.id] = bag
+  @last_plan = plan.map(shift => shift.with_bag(bag)).flat_map(shift => shift.trips)
 }
 
 fn Depot.unused_id(self) -> OrderId {

@@ -29,6 +29,10 @@ pub fn Bag.is_slow(self, now: Moment) -> Bool { not @is_packed and now >= @ready
 
 pub fn Bag.is_ready(self, now: Moment) -> Bool { @is_packed and @ready_at <= now }
 
+pub fn Bag.with_promise(self, promised_by: Moment) -> Bag {
+  Bag { ..self, order: Order { ..@order, promised_by } }
+}
+
 pub fn Bag.thaws_at(self) -> Moment? { @order.stays_frozen_for.map(time => @ready_at + time) }
 
 // The latest arrival that's both on time and still frozen.

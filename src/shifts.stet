@@ -73,6 +73,10 @@ pub fn Shift.with_routes(self, routes: [List<Bag>], now: Moment, times: TravelTi
   shift
 }
 
+pub fn Shift.with_bag(self, bag: Bag) -> Shift {
+  Shift { ..self, trips: @trips.map(trip => trip.with_bag(bag)) }
+}
+
 pub fn Shift.without(self, id: OrderId, now: Moment, times: TravelTimes) -> Shift {
   claim is_same_rider(self, result)
   claim every line: Map<OrderId, Bag> {

@@ -124,6 +124,13 @@ pub fn Trip.held_until(self, time: Moment, times: TravelTimes) -> Trip? {
   held
 }
 
+// Returns the trip with this bag in place of its order's old one, and the same times.
+pub fn Trip.with_bag(self, bag: Bag) -> Trip {
+  stops =
+    @stops.map(stop => if stop.bag.order.id == bag.order.id { Stop { ..stop, bag } } else { stop })
+  Trip { ..self, stops }
+}
+
 pub fn Stop.moved_by(self, time: Duration) -> Stop {
   Stop { ..self, arrives_at: @arrives_at + time }
 }

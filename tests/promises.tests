@@ -142,3 +142,128 @@ test "a quote gets the first refusal that applies" {
     minute(1),
   ) fails :no_rider
 }
+
+// Books order 3, for a customer who accepts any time up to minute 30.
+fn Depot.book_third(edit self, wanted: Request = request(), now: Int = 1) -> Quote {
+  @book(OrderId(3), wanted, accepted_by: minute(30), minute(now))
+}
+
+// Returns the trips that wait after a decision, and then its flags.
+fn Depot.outlook_at(edit self, now: Int) -> List<Text> {
+  decision = @decide(minute(now))
+  decision.planned.map(describe)
+    + decision.flags.map(flag => "#{Int(flag.order)} {flag.concern.name}")
+}
+
+test "a booking is refused if its promise is later than the customer accepts" {
+  var depot = busy_depot()
+  expect depot.book(OrderId(3), request(), minute(24) - 1s, minute(1)) fails :promise_too_late
+  expect depot.cancel_order(OrderId(3)) fails :unknown_order
+
+  // That goes for the wanted time too, however soon the order could arrive.
+  expect depot.book_third(request(wanted: 31)) fails :promise_too_late
+}
+
+test "a booking takes its place at once" {
+  var depot = busy_depot()
+  expect depot.book(OrderId(3), request(), minute(24), minute(1))
+    == answer(leaves: 18, arrives: 22, promise: 24)
+  expect depot.quote(request(), minute(1)) == answer(leaves: 27, arrives: 31, promise: 33)
+  expect depot.outlook_at(1) == ["r1 leaves 9: #2 at 13", "r1 leaves 18: #3 at 22"]
+}
+
+test "a booking goes ahead of an order that can wait" {
+  var depot = busy_depot(heavy(2, due: 22))
+  expect depot.book_third() == answer(leaves: 9, arrives: 13, promise: 16)
+  expect depot.outlook_at(1) == ["r1 leaves 9: #3 at 13", "r1 leaves 18: #2 at 22"]
+}
+
+test "a booking doesn't make an order late, or delay one that is" {
+  due = each(21, 10)
+  var depot = busy_depot(heavy(2, due))
+  expect depot.book_third() == answer(leaves: 18, arrives: 22, promise: 24)
+  trips: List<Text> = ["r1 leaves 9: #2 at 13", "r1 leaves 18: #3 at 22"]
+  expect depot.outlook_at(1) == if due == 10 { trips + ["#2 promise_lost"] } else { trips }
+}
+
+test "goods that would thaw are still booked" {
+  var depot = busy_depot()
+  expect depot.book_third(Request { ..request(), stays_frozen_for: 18m })
+    == answer(leaves: 18, arrives: 22, promise: 24, will_thaw: true)
+  expect depot.outlook_at(1) == ["r1 leaves 9: #2 at 13", "r1 leaves 18: #3 at 22", "#3 will_thaw"]
+}
+
+test "a booking sends no rider" {
+  var depot = empty_depot()
+  depot.add_packed(heavy(2, due: 14), at: 0)
+  expect depot.book_third(request(ready: 2, wanted: 10), now: 0)
+    == answer(leaves: 9, arrives: 13, promise: 15)
+  if each(true, false) {
+    depot.cancel_order(OrderId(2))
+    expect depot.outlook_at(0) == ["r1 leaves 2: #3 at 6"]
+  } else {
+    expect depot.decide(minute(0)).leaving.map(describe) == ["r1 leaves 0: #2 at 4"]
+  }
+}
+
+test "a later booking may use up an earlier one's margin, but no more" {
+  margin = each(9m, 9m - 1s)
+  var depot = busy_depot()
+  expect depot.book(OrderId(3), Request { ..request(), margin }, minute(40), minute(1)).promised_by
+    == minute(22) + margin
+  expect depot.book(OrderId(4), request(), minute(40), minute(1)).arrives_at
+    == minute(if margin == 9m { 22 } else { 31 })
+  expect depot.decide(minute(1)).flags == []
+}
+
+test "a booking is protected before any decision has seen it" {
+  var depot = busy_depot()
+  depot.add_packed(order(4, block: 1, due: 24, kilos: 13), at: 1)
+  expect depot.book_third() == answer(leaves: 18, arrives: 22, promise: 24)
+
+  // Order 4 is ahead in the line, and can now be carried. A fresh plan would give it that trip.
+  depot.bag_packed(OrderId(4), load(10), minute(1))
+  expect depot.outlook_at(1) == [
+    "r1 leaves 9: #2 at 13",
+    "r1 leaves 18: #3 at 22",
+    "r1 leaves 27: #4 at 31",
+    "#4 promise_at_risk",
+  ]
+}
+
+test "a booking that's refused changes nothing" {
+  var depot = busy_depot()
+  _ = depot.book_third()
+  before = copy depot
+  hopeless = Request { ..request(ready: 1), load: load(13), margin: -1s }
+  for id in 1..=3 {
+    expect depot.book(
+      OrderId(id),
+      Request { ..hopeless, block: 3 },
+      minute(0),
+      minute(1),
+    ) fails :duplicate_order
+  }
+
+  expect depot.book(
+    OrderId(4),
+    Request { ..hopeless, block: 3 },
+    minute(0),
+    minute(1),
+  ) fails :unknown_block
+  expect depot.book(OrderId(4), hopeless, minute(0), minute(1)) fails :negative_margin
+  expect depot.book(
+    OrderId(4),
+    Request { ..hopeless, margin: 2m },
+    minute(0),
+    minute(1),
+  ) fails :slow_bag
+  expect depot.book(
+    OrderId(4),
+    Request { ..request(), load: load(13) },
+    minute(0),
+    minute(1),
+  ) fails :no_rider
+  expect depot.book(OrderId(4), request(), minute(0), minute(1)) fails :promise_too_late
+  expect depot == before
+}

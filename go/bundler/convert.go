@@ -29,6 +29,7 @@ var refusals = map[C.bundler_Refusal]error{
 	C.bundler_Refusal_negative_margin:  ErrNegativeMargin,
 	C.bundler_Refusal_slow_bag:         ErrSlowBag,
 	C.bundler_Refusal_no_rider:         ErrNoRider,
+	C.bundler_Refusal_promise_too_late: ErrPromiseTooLate,
 }
 
 var concerns = [...]Concern{

@@ -141,6 +141,14 @@ func (d *Depot) Quote(request Request, now time.Time) (Quote, error) {
 	}, request.ReadyBy, request.WantedBy, now)
 }
 
+// Book adds an order with the promise that Quote would give, in one step. If that's after
+// acceptedBy, it's refused with [ErrPromiseTooLate]. Goods that would thaw are still booked.
+func (d *Depot) Book(id OrderID, request Request, acceptedBy, now time.Time) (Quote, error) {
+	return d.ask(func(out *answer) status {
+		return C.bundler_try_Depot_book(&d.c.heap, &d.c.depot, C.int64_t(id), cRequest(request), cMoment(acceptedBy), cMoment(now), out)
+	}, request.ReadyBy, request.WantedBy, acceptedBy, now)
+}
+
 // Decide plans every waiting order, and sends off the riders who should leave now. Each departure
 // is returned only once, so the caller has to act on it. Call it after reports, and every second.
 func (d *Depot) Decide(now time.Time) (Decision, error) {

@@ -2,6 +2,7 @@ package bundler
 
 import (
 	"math"
+	"sync"
 	"testing"
 	"time"
 )
@@ -48,5 +49,58 @@ func TestEachRefusalOfAQuoteHasItsError(t *testing.T) {
 		spoil(&spoiled)
 		_, err := depot.Quote(spoiled, minute(0))
 		expect(t, err, want)
+	}
+}
+
+func TestABookingAddsTheOrderUnlessItsPromiseIsTooLate(t *testing.T) {
+	depot := depotWithRider(t)
+	_, err := depot.Book(1, request(), minute(14), minute(0))
+	expect(t, err, ErrPromiseTooLate)
+	_, err = depot.Book(1, request(), minute(0).AddDate(1_000_000, 0, 0), minute(0))
+	expect(t, err, ErrBadTime)
+
+	got, err := depot.Book(1, request(), minute(15), minute(0))
+	expectQuote(t, got, err, Quote{LeavesAt: minute(1), ArrivesAt: minute(6), PromisedBy: minute(15)})
+	_, err = depot.Book(1, request(), minute(15), minute(0))
+	expect(t, err, ErrDuplicateOrder)
+	stop := Stop{Order: 1, Block: 2, ArrivesAt: minute(6)}
+	expectDecision(t, depot, minute(0), Decision{
+		Planned: []Trip{{Rider: 7, LeavesAt: minute(1), Stops: []Stop{stop}, BackAt: minute(11)}},
+	})
+}
+
+// A trip takes 10 minutes, so only six can be promised by minute 59.
+func TestGoroutinesRacingToBookAreNeverSoldOnePlace(t *testing.T) {
+	depot := depotWithRider(t)
+	var mu sync.Mutex
+	sold := map[time.Time]int{}
+	var customers sync.WaitGroup
+	for id := range OrderID(16) {
+		customers.Add(1)
+		go func() {
+			defer customers.Done()
+			_, err := depot.Quote(request(), minute(0))
+			expect(t, err, nil)
+			booked, err := depot.Book(id, request(), minute(59), minute(0))
+			if err != nil {
+				expect(t, err, ErrPromiseTooLate)
+				return
+			}
+			mu.Lock()
+			defer mu.Unlock()
+			sold[booked.LeavesAt]++
+		}()
+	}
+	customers.Wait()
+
+	decision, err := depot.Decide(minute(0))
+	expect(t, err, nil)
+	if len(sold) != 6 || len(decision.Planned) != 6 || len(decision.Flags) != 0 {
+		t.Errorf("sold %v, and decided %+v", sold, decision)
+	}
+	for _, trip := range decision.Planned {
+		if sold[trip.LeavesAt] != 1 {
+			t.Errorf("the trip at %v was sold %d times", trip.LeavesAt, sold[trip.LeavesAt])
+		}
 	}
 }

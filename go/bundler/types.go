@@ -106,6 +106,7 @@ var (
 	ErrNegativeMargin = errors.New("bundler: the margin is negative")
 	ErrSlowBag        = errors.New("bundler: the bag is unpacked, and its ready time isn't after now")
 	ErrNoRider        = errors.New("bundler: no rider on duty can carry the bag")
+	ErrPromiseTooLate = errors.New("bundler: the promise would be later than the customer accepts")
 )
 
 // ErrClosed means that the depot was closed, or was lost to a fault inside the library.
