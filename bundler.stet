@@ -76,7 +76,7 @@ pub type Depot {
   waiting: Map<OrderId, Bag> = Map(),
   // Who left with each order. It's kept for good, so a repeated report can't send an order twice.
   sent: Map<OrderId, RiderId> = Map(),
-  // The trips that wait since the last decision, or those of a booking that was made after it.
+  // The trips that the last decision left waiting, or those that a later promise was based on.
   last_plan: List<Trip> = [],
 }
   claim every id, bag in @waiting { bag.order.id == id }
@@ -85,14 +85,20 @@ pub type Depot {
   claim every method { @settings == old @settings }
   claim every method except [set_travel_times] { @times == old @times }
   // No other call changes an order or a rider.
-  claim every pub method except [add_order, bag_expected, bag_packed, cancel_order, book, decide] {
-    identical(@waiting, old @waiting)
-  }
+  claim every pub method except [
+    add_order,
+    bag_expected,
+    bag_packed,
+    cancel_order,
+    book,
+    repromise,
+    decide,
+  ] { identical(@waiting, old @waiting) }
   claim every pub method except [add_rider, remove_rider, rider_expected, rider_returned, decide] {
     identical(@riders, old @riders)
   }
   // The last plan is kept for the next decision.
-  claim every method except [decide, book, keep_promise, cancel_order, remove_rider] {
+  claim every method except [decide, book, repromise, keep_promise, cancel_order, remove_rider] {
     @last_plan == old @last_plan
   }
   claim every method {
@@ -294,6 +300,20 @@ export fn Depot.book(
   quote = Quote.of(id, plan).promising(request.wanted_by, request.margin)
   if quote.promised_by > accepted_by { fail :promise_too_late }
   @keep_promise(request.trial_bag(id).with_promise(quote.promised_by), plan)
+  quote
+}
+
+// If a decision now would have the order late, promises its planned arrival plus the margin.
+export fn Depot.repromise(edit self, id: OrderId, margin: Duration, now: Moment) -> Quote
+    fails Refusal {
+  bag = @waiting_bag(id)
+  @check_can_promise(bag, margin, now)
+  plan = @shifts(now)
+  planned = Quote.of(id, plan)
+  if planned.arrives_at <= planned.promised_by { return planned }
+
+  quote = planned.promising(planned.promised_by, margin)
+  @keep_promise(bag.with_promise(quote.promised_by), plan)
   quote
 }
 

@@ -267,3 +267,82 @@ test "a booking that's refused changes nothing" {
   expect depot.book(OrderId(4), request(), minute(0), minute(1)) fails :promise_too_late
   expect depot == before
 }
+
+// It's minute 5. Order 3 was booked for minute 24, and the rider is now due back at minute 12.
+fn delayed_depot(second: Order = heavy(2, due: 14)) -> Depot {
+  var depot = busy_depot(second)
+  expect depot.book_third().promised_by == minute(24)
+  depot.bag_packed(OrderId(3), load(10), minute(3))
+  depot.rider_expected(the_rider, minute(12))
+  depot
+}
+
+const delayed_trips: List<Text> = ["r1 leaves 12: #2 at 16", "r1 leaves 21: #3 at 25"]
+
+test "a late order gets a new promise, which then stays" {
+  var depot = delayed_depot()
+  if each(true, false) {
+    expect depot.outlook_at(5) == delayed_trips + ["#2 promise_lost", "#3 promise_at_risk"]
+  }
+
+  second = answer(leaves: 12, arrives: 16, promise: 18)
+  expect depot.repromise(OrderId(2), 2m, minute(5)) == second
+  expect depot.repromise(OrderId(3), 2m, minute(5)) == answer(leaves: 21, arrives: 25, promise: 27)
+  expect depot.repromise(OrderId(2), 5m, minute(5)) == second
+  expect depot.outlook_at(5) == delayed_trips
+}
+
+test "a new promise doesn't change when the goods thaw" {
+  var depot = delayed_depot(frozen(heavy(2, due: 14), 14m))
+  expect depot.repromise(OrderId(2), 2m, minute(5))
+    == answer(leaves: 12, arrives: 16, promise: 18, will_thaw: true)
+  expect depot.repromise(OrderId(3), 2m, minute(5)).promised_by == minute(27)
+  expect depot.outlook_at(5) == delayed_trips + ["#2 will_thaw"]
+}
+
+test "asking for a new promise changes nothing if the order is due on the dot, or only thaws" {
+  var depot = busy_depot(frozen(heavy(2, due: 13), 1m))
+  depot.add_packed(heavy(3, due: 30), at: 1)
+  before = copy depot
+  expect depot.repromise(OrderId(2), 2m, minute(1))
+    == answer(leaves: 9, arrives: 13, promise: 13, will_thaw: true)
+  expect depot == before
+}
+
+test "an order with a new promise keeps its place in line, and no rider is sent" {
+  var depot = empty_depot()
+  depot.add_packed(heavy(1, due: 1), at: 0)
+  depot.add_packed(heavy(2, due: 60), at: 0)
+  expect depot.repromise(OrderId(1), 30m, minute(0)) == answer(leaves: 0, arrives: 4, promise: 34)
+  expect depot.decide(minute(0)).leaving.map(describe) == ["r1 leaves 0: #1 at 4"]
+}
+
+test "a new promise is protected from another bag's delay, before any decision has seen it" {
+  var depot = empty_depot()
+  depot.add_order(order(1, block: 2, due: 30), minute(1))
+  depot.add_order(order(2, block: 1, due: 2), minute(1))
+  promised_by = depot.repromise(OrderId(2), 0s, minute(0)).promised_by
+  expect promised_by == minute(5)
+
+  // Waiting for order 1 would have cost order 2 nothing, while it was late anyway.
+  depot.bag_expected(OrderId(1), minute(2))
+  depot.bag_packed(OrderId(2), load(1), minute(1))
+  expect depot.decide(minute(1)).leaving.map(describe) == ["r1 leaves 1: #2 at 5"]
+}
+
+test "a new promise that's refused changes nothing" {
+  var depot = busy_depot()
+  _ = depot.book_third()
+  depot.add_order(order(4, block: 1, due: 0, kilos: 13), minute(3))
+  before = copy depot
+  expect depot.repromise(OrderId(1), -1s, minute(1)) fails :order_has_left
+  expect depot.repromise(OrderId(9), -1s, minute(1)) fails :unknown_order
+  expect depot.repromise(OrderId(4), -1s, minute(3)) fails :negative_margin
+  expect depot.repromise(OrderId(4), 2m, minute(3)) fails :slow_bag
+  expect depot.repromise(OrderId(4), 2m, minute(1)) fails :no_rider
+  expect depot.repromise(OrderId(3), 2m, minute(3)) fails :slow_bag
+  expect depot == before
+
+  depot.bag_expected(OrderId(3), minute(4))
+  expect depot.repromise(OrderId(3), 2m, minute(3)) == answer(leaves: 18, arrives: 22, promise: 24)
+}

@@ -149,6 +149,14 @@ func (d *Depot) Book(id OrderID, request Request, acceptedBy, now time.Time) (Qu
 	}, request.ReadyBy, request.WantedBy, acceptedBy, now)
 }
 
+// Repromise returns the time to give a waiting order's customer. If a decision now would have it
+// late, its promise becomes its planned arrival plus the margin. If not, nothing changes.
+func (d *Depot) Repromise(id OrderID, margin time.Duration, now time.Time) (Quote, error) {
+	return d.ask(func(out *answer) status {
+		return C.bundler_try_Depot_repromise(&d.c.heap, &d.c.depot, C.int64_t(id), cDuration(margin), cMoment(now), out)
+	}, now)
+}
+
 // Decide plans every waiting order, and sends off the riders who should leave now. Each departure
 // is returned only once, so the caller has to act on it. Call it after reports, and every second.
 func (d *Depot) Decide(now time.Time) (Decision, error) {

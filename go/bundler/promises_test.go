@@ -69,6 +69,22 @@ func TestABookingAddsTheOrderUnlessItsPromiseIsTooLate(t *testing.T) {
 	})
 }
 
+func TestALateOrderGetsANewPromise(t *testing.T) {
+	depot := depotWithRider(t)
+	expect(t, depot.AddOrder(Order{ID: 1, Block: 2, PromisedBy: minute(3)}, minute(1)), nil)
+	_, err := depot.Repromise(2, time.Minute, minute(0))
+	expect(t, err, ErrUnknownOrder)
+	_, err = depot.Repromise(1, time.Minute, minute(0).AddDate(1_000_000, 0, 0))
+	expect(t, err, ErrBadTime)
+
+	got, err := depot.Repromise(1, time.Minute, minute(0))
+	expectQuote(t, got, err, Quote{LeavesAt: minute(1), ArrivesAt: minute(6), PromisedBy: minute(7)})
+	decision, err := depot.Decide(minute(0))
+	if err != nil || len(decision.Flags) != 0 {
+		t.Errorf("got %+v, %v", decision, err)
+	}
+}
+
 // A trip takes 10 minutes, so only six can be promised by minute 59.
 func TestGoroutinesRacingToBookAreNeverSoldOnePlace(t *testing.T) {
 	depot := depotWithRider(t)
