@@ -5,10 +5,11 @@ import random
 import ./assurances { Outlook }
 import ./holding { Forecourt, Standing }
 import ./passing { Departure }
-import /bundler { Decision, Depot }
+import /bundler { Decision, Depot, Refusal }
 import /src/flags { Concern, Flag }
 import /src/orders { Bag, Load, Order, OrderId }
 import /src/planner { Settings }
+import /src/quotes { Quote, Request }
 import /src/samples { load, minute }
 import /src/travel { TravelTimes }
 import /src/trips { Rider, RiderId, Trip }
@@ -314,6 +315,99 @@ fn Day.audit_lost_promises(self, decision: Decision) {
   }
 }
 
+// Returns what a decision now would be, without making it.
+fn Day.preview(self) -> Decision {
+  var twin = copy @depot
+  twin.decide(@now)
+}
+
+fn Day.refusal_for(self, bag: Bag, margin: Duration) -> Refusal? {
+  if margin < 0s { return :negative_margin }
+  if not bag.is_packed and bag.ready_at <= @now { return :slow_bag }
+  if @riders_for(bag).is_empty() { :no_rider } else { none }
+}
+
+fn Day.book(edit self) {
+  @last_id += 1
+  id = OrderId(@last_id)
+  request = Request {
+    block: u32(@rng.below(block_count)),
+    load: @random_load(6),
+    stays_frozen_for: if @rng.below(3) == 0 { @rng.below(24) * tick } else { none },
+    ready_by: @now + @rng.below(12) * tick,
+    wanted_by: @now + @rng.below(40) * tick,
+    margin: (@rng.below(10) - 1) * tick,
+  }
+
+  Request { block, load: needed, stays_frozen_for, ready_by, wanted_by, margin } = request
+  order = Order { id, block, load: needed, promised_by: wanted_by, stays_frozen_for }
+  bag = Bag { order, ready_at: ready_by, is_packed: false }
+  if @refusal_for(bag, margin) is some(refusal) {
+    expect @depot.quote(request, @now) fails refusal
+    expect @depot.book(id, request, wanted_by, @now) fails refusal
+    return
+  }
+
+  before = @preview()
+  quote = @depot.quote(request, @now)
+  expect ready_by <= quote.leaves_at <= quote.arrives_at
+  expect quote.promised_by == max(wanted_by, quote.arrives_at + margin)
+  expect @depot.book(id, request, quote.promised_by - 1us, @now) fails :promise_too_late
+  expect @preview() == before
+  expect @depot.book(id, request, quote.promised_by, @now) == quote
+  @audit_promise(bag, quote, before)
+}
+
+fn Day.repromise(edit self, id: OrderId) {
+  bag = @waiting[id]
+  margin = (@rng.below(10) - 1) * tick
+  if @refusal_for(bag, margin) is some(refusal) {
+    expect @depot.repromise(id, margin, @now) fails refusal
+    return
+  }
+
+  before = @preview()
+  quote = @depot.repromise(id, margin, @now)
+  expect (before.leaving + before.planned).any(trip => {
+    trip.leaves_at == quote.leaves_at
+      and trip.stops.any(stop => stop.bag == bag and stop.arrives_at == quote.arrives_at)
+  })
+
+  is_late = quote.arrives_at > bag.order.promised_by
+  expect quote.promised_by
+    == if is_late { quote.arrives_at + margin } else { bag.order.promised_by }
+  @audit_promise(bag, quote, before)
+}
+
+// Records the promise, and checks that a decision now would keep it at nobody's expense.
+fn Day.audit_promise(edit self, bag: Bag, quote: Quote, before: Decision) {
+  id = bag.order.id
+  @waiting[id] = Bag { ..bag, order: Order { ..bag.order, promised_by: quote.promised_by } }
+  expect quote.will_thaw
+    == (bag.order.stays_frozen_for is some(time) and quote.arrives_at - bag.ready_at > time)
+
+  after = @preview()
+  expect not is_called_late(after, id)
+  expect quote.will_thaw or not is_called_thawed(after, id)
+  for stop in (before.leaving + before.planned).flat_map(trip => trip.stops) {
+    other = stop.bag.order.id
+    expect is_called_late(before, other) or not is_called_late(after, other)
+    expect is_called_thawed(before, other) or not is_called_thawed(after, other)
+  }
+
+  // The depot may now carry forward a plan that it hasn't shown, so the next one can't be set
+  // beside it.
+  @last_plan = []
+}
+
+fn is_called_late(decision: Decision, id: OrderId) -> Bool {
+  decision.flags.any(flag => flag.order == id and flag.concern is :promise_lost | :promise_at_risk)
+}
+
+fn is_called_thawed(decision: Decision, id: OrderId) -> Bool {
+  decision.flags.has(Flag { order: id, concern: :will_thaw })
+}
+
 test "every decision keeps the rules, whatever happens" (seed: u32) {
   var day = Day.new(seed)
   for _ in 0..3 { day.add_rider() }
@@ -406,5 +500,21 @@ test "an order that's planned on time stays on time, while packers and riders ar
     }
 
     day.now += tick
+  }
+}
+
+test "a booking or a new promise is kept at nobody's expense, whatever happens" (seed: u32) {
+  var day = Day.new(seed)
+  for _ in 0..3 { day.add_rider() }
+  for _ in 0..60 {
+    for _ in 0..2 { day.do_anything() }
+    day.upset_plan()
+    if day.waiting.size < 12 and day.rng.below(2) == 0 { day.book() }
+    if day.rng.below(2) == 0 and day.rng.choice(day.waiting.keys()) is some(id) {
+      day.repromise(id)
+    }
+
+    if day.rng.below(2) == 0 { _ = day.decide() }
+    day.now += day.rng.below(3) * tick
   }
 }

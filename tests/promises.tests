@@ -319,13 +319,15 @@ test "an order with a new promise keeps its place in line, and no rider is sent"
 
 test "a new promise is protected from another bag's delay, before any decision has seen it" {
   var depot = empty_depot()
-  depot.add_order(order(1, block: 2, due: 30), minute(1))
+  depot.add_packed(order(3, block: 1, due: 5, kilos: 13), at: 0)
+  depot.add_order(order(1, block: 2, due: 8), minute(1))
   depot.add_order(order(2, block: 1, due: 2), minute(1))
   promised_by = depot.repromise(OrderId(2), 0s, minute(0)).promised_by
   expect promised_by == minute(5)
 
-  // Waiting for order 1 would have cost order 2 nothing, while it was late anyway.
+  // The last plan would now wait for order 1, and a fresh one would send order 3 first.
   depot.bag_expected(OrderId(1), minute(2))
+  depot.bag_packed(OrderId(3), load(12), minute(1))
   depot.bag_packed(OrderId(2), load(1), minute(1))
   expect depot.decide(minute(1)).leaving.map(describe) == ["r1 leaves 1: #2 at 5"]
 }
