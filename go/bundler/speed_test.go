@@ -8,15 +8,15 @@ import (
 	"time"
 )
 
-// cost returns the processor time of a decision, which a busy machine hardly changes.
-func cost(t *testing.T, depot *Depot, now time.Time) time.Duration {
+// cost returns the processor time of a call, which a busy machine hardly changes.
+func cost[T any](t *testing.T, call func(time.Time) (T, error), now time.Time) time.Duration {
 	used := func() time.Duration {
 		var usage syscall.Rusage
 		expect(t, syscall.Getrusage(syscall.RUSAGE_SELF, &usage), nil)
 		return time.Duration(usage.Utime.Nano() + usage.Stime.Nano())
 	}
 	before := used()
-	_, err := depot.Decide(now)
+	_, err := call(now)
 	expect(t, err, nil)
 	return used() - before
 }
@@ -25,8 +25,8 @@ func cost(t *testing.T, depot *Depot, now time.Time) time.Duration {
 func expectQuick(t *testing.T, depot *Depot, now time.Time) {
 	t.Helper()
 	const most = 25
-	ordinary := cost(t, backlog(t, 1000), minute(0))
-	took := cost(t, depot, now)
+	ordinary := cost(t, backlog(t, 1000).Decide, minute(0))
+	took := cost(t, depot.Decide, now)
 	t.Logf("took %v, and an ordinary decision %v", took, ordinary)
 	if took > most*ordinary {
 		t.Errorf("that's over %d times as long", most)
@@ -77,7 +77,8 @@ func outOfTurn(t *testing.T, riders int, rides [][]time.Duration, older []Order)
 	return depot
 }
 
-func TestADecisionIsQuickWhenLateOrdersAreFrozen(t *testing.T) {
+// frozenBacklog returns the kind of depot on which a decision at minute 9 takes longest.
+func frozenBacklog(t *testing.T) *Depot {
 	const m = time.Minute
 	var older []Order
 	for id := range OrderID(900) {
@@ -86,7 +87,39 @@ func TestADecisionIsQuickWhenLateOrdersAreFrozen(t *testing.T) {
 		})
 	}
 	rides := [][]time.Duration{{0, 4 * m, 8 * m}, {4 * m, 0, 8 * m}, {8 * m, 8 * m, 0}}
-	expectQuick(t, outOfTurn(t, 50, rides, older), minute(9))
+	return outOfTurn(t, 50, rides, older)
+}
+
+func TestADecisionIsQuickWhenLateOrdersAreFrozen(t *testing.T) {
+	expectQuick(t, frozenBacklog(t), minute(9))
+}
+
+func TestAPromiseTakesNoLongerThanAboutTwoDecisions(t *testing.T) {
+	const margin, late = 3 * time.Minute, OrderID(899)
+	asked := Request{Block: 1, Load: Load{Grams: 4000}, ReadyBy: minute(14), WantedBy: minute(24), Margin: margin}
+	calls := map[string]func(*Depot, time.Time) (Quote, error){
+		"Quote":     func(d *Depot, now time.Time) (Quote, error) { return d.Quote(asked, now) },
+		"Book":      func(d *Depot, now time.Time) (Quote, error) { return d.Book(-1, asked, minute(9999), now) },
+		"Repromise": func(d *Depot, now time.Time) (Quote, error) { return d.Repromise(late, margin, now) },
+	}
+	for kind, build := range map[string]func() *Depot{
+		"ordinary":    func() *Depot { return backlog(t, 1000) },
+		"out of turn": func() *Depot { return frozenBacklog(t) },
+	} {
+		decision := cost(t, build().Decide, minute(9))
+		for name, call := range calls {
+			// One reading can be well off, so the best of a few counts.
+			took, most := time.Hour, decision*5/2
+			for try := 0; try < 4 && took > most; try++ {
+				depot := build()
+				took = cost(t, func(now time.Time) (Quote, error) { return call(depot, now) }, minute(9))
+			}
+			t.Logf("%s on an %s backlog took %v, and a decision %v", name, kind, took, decision)
+			if took > most {
+				t.Error("that's too long")
+			}
+		}
+	}
 }
 
 func TestADecisionIsQuickWhenThereIsOneRider(t *testing.T) {
