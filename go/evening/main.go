@@ -3,6 +3,7 @@
 package main
 
 import (
+	"errors"
 	"flag"
 	"fmt"
 	"io"
@@ -17,18 +18,25 @@ import (
 const (
 	side = 5 // The neighborhood is a square of blocks, with the depot in the middle.
 	tick = 5 * time.Second
+
+	usualPromise = 15 * time.Minute
+	margin       = 3 * time.Minute  // A booking's promise is at least this long after its planned arrival.
+	patience     = 30 * time.Minute // Customers won't book for longer than this.
 )
 
 var opening = time.Date(2027, 1, 8, 18, 0, 0, 0, time.UTC)
 
 type tally struct {
-	orders, sent, late, trips int
-	worst                     time.Duration
+	orders, declined, sent, late, trips int
+	worst, promised                     time.Duration
 }
+
+func (t tally) averagePromise() time.Duration { return t.promised / time.Duration(t.sent) }
 
 type evening struct {
 	tally
 	depot    *bundler.Depot
+	books    bool
 	out      io.Writer
 	random   *rand.Rand
 	now      time.Time
@@ -41,20 +49,25 @@ func main() {
 	riders := flag.Int("riders", 8, "riders on duty")
 	orders := flag.Int("orders", 90, "orders in the hour")
 	seed := flag.Uint64("seed", 1, "which evening to play")
+	books := flag.Bool("book", false, "book each order for a time that the depot can keep")
 	flag.Parse()
 	if *riders < 1 || *orders < 0 {
 		log.Fatal("-riders has to be at least 1, and -orders at least 0")
 	}
 
-	total, err := play(os.Stdout, *riders, *orders, *seed)
+	total, err := play(os.Stdout, *riders, *orders, *seed, *books)
 	if err != nil {
 		log.Fatal(err)
 	}
 	fmt.Printf("%d orders went out on %d trips. %d will be late, by at most %v.\n",
 		total.sent, total.trips, total.late, total.worst)
+	if *books && total.sent > 0 {
+		fmt.Printf("The average promise was %v, and %d customers wouldn't wait.\n",
+			total.averagePromise().Round(time.Second), total.declined)
+	}
 }
 
-func play(out io.Writer, riders, orders int, seed uint64) (tally, error) {
+func play(out io.Writer, riders, orders int, seed uint64, books bool) (tally, error) {
 	settings := bundler.Settings{MaxWait: 90 * time.Second, MaxDetour: 3 * time.Minute}
 	depot, err := bundler.New(settings, travelTimes())
 	if err != nil {
@@ -63,7 +76,7 @@ func play(out io.Writer, riders, orders int, seed uint64) (tally, error) {
 	defer depot.Close()
 
 	e := evening{
-		depot: depot, out: out, random: rand.New(rand.NewPCG(seed, 0)), now: opening,
+		depot: depot, books: books, out: out, random: rand.New(rand.NewPCG(seed, 0)), now: opening,
 		agenda:   map[time.Time][]func() error{},
 		promises: map[bundler.OrderID]time.Time{},
 		shown:    map[bundler.Flag]bool{},
@@ -75,7 +88,7 @@ func play(out io.Writer, riders, orders int, seed uint64) (tally, error) {
 	for range orders {
 		e.after(e.upTo(time.Hour), e.takeOrder)
 	}
-	for e.sent < orders {
+	for e.sent+e.declined < orders {
 		if err := e.step(); err != nil {
 			return tally{}, err
 		}
@@ -115,19 +128,42 @@ func (e *evening) takeOrder() error {
 		ID:         bundler.OrderID(e.orders),
 		Block:      bundler.Block(e.random.IntN(side * side)),
 		Load:       bundler.Load{Grams: grams, Milliliters: 3 * grams},
-		PromisedBy: e.now.Add(15 * time.Minute),
+		PromisedBy: e.now.Add(usualPromise),
 	}
 	if e.random.IntN(5) == 0 {
 		order.StaysFrozenFor = 10 * time.Minute
 	}
-	e.promises[order.ID] = order.PromisedBy
 
 	packing := time.Minute + e.upTo(time.Minute)
 	if e.random.IntN(12) == 0 {
 		packing += e.upTo(8 * time.Minute) // Something is missing from its shelf.
 	}
+
+	promise, err := e.checkOut(order, e.now.Add(2*time.Minute))
+	if errors.Is(err, bundler.ErrPromiseTooLate) {
+		e.declined++
+		e.say("  #%d wouldn't wait", order.ID)
+		return nil
+	} else if err != nil {
+		return err
+	}
+	e.promises[order.ID] = promise
+	e.promised += promise.Sub(e.now)
 	e.after(packing, func() error { return e.depot.BagPacked(order.ID, order.Load, e.now) })
-	return e.depot.AddOrder(order, e.now.Add(2*time.Minute))
+	return nil
+}
+
+// checkOut adds the order, and returns its promise. A booking's may be later than the usual one.
+func (e *evening) checkOut(order bundler.Order, readyBy time.Time) (time.Time, error) {
+	if !e.books {
+		return order.PromisedBy, e.depot.AddOrder(order, readyBy)
+	}
+	request := bundler.Request{
+		Block: order.Block, Load: order.Load, StaysFrozenFor: order.StaysFrozenFor,
+		ReadyBy: readyBy, WantedBy: order.PromisedBy, Margin: margin,
+	}
+	booked, err := e.depot.Book(order.ID, request, e.now.Add(patience), e.now)
+	return booked.PromisedBy, err
 }
 
 func (e *evening) sendOff(trip bundler.Trip) {
