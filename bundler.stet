@@ -5,7 +5,7 @@
 // A panic would cost the caller its Depot.
 must only panic explicitly
 
-part src/depot_rules
+part src/depot_rules, src/proofs/promises
 
 import ./src/carryover { is_carried_over }
 import ./src/flags { Flag }
@@ -13,13 +13,18 @@ import ./src/lemmas
 import ./src/longest_wait { keeps_longest_wait, wastes_no_rider }
 import ./src/orders { Bag, Load, Order, OrderId }
 import ./src/planner { Planner, Settings }
+import ./src/quote_rules {
+  answers, harms_no_order, harms_no_other, has_trips_with, is_as_quoted, requested_bag, spares,
+  with_bag,
+}
 import ./src/quotes { Quote, Request }
 import ./src/replanning
 import ./src/rules {
-  agrees, carries, explains_absence, fits, has_each_order_once, has_each_rider_once, has_no_repeats,
-  has_same_riders, has_same_trips, honors_all, is_flagged, is_late_at, is_overdue, is_packed,
-  is_planned, is_sound, is_sound_shift, is_too_late_for, is_true_of, leaves_nobody_out,
-  lets_nobody_down, never_overlap, places, ride, takes_no_negative_time, warns_of,
+  agrees, are_in_sequence, can_be_ridden, is_expected, carries, explains_absence, fits,
+  has_each_order_once, has_each_rider_once, has_no_repeats, has_same_riders, has_same_trips,
+  honors_all, is_flagged, is_late_at, is_overdue, is_packed, is_planned, is_sound, is_sound_shift,
+  is_too_late_for, is_true_of, leaves_nobody_out, lets_nobody_down, never_overlap, places, ride,
+  takes_no_negative_time, warns_of,
 }
 import ./src/shifts { Shift }
 import ./src/travel { TravelTimes }
@@ -283,6 +288,10 @@ fn Depot.away_rider(self, id: RiderId, back_at: Moment) -> OnDuty fails Refusal 
 
 // Says what a new order could be promised now. It holds no place.
 export fn Depot.quote(self, request: Request, now: Moment) -> Quote fails Refusal {
+  spec refusal = @refusal_of_request(request, now)
+
+  claim if refusal is some(reason) { fails reason } else { succeeds and answers(result, request) }
+
   id = @unused_id()
   Quote.of(id, @plan_with(id, request, now)).promising(request.wanted_by, request.margin)
 }
@@ -295,36 +304,105 @@ export fn Depot.book(
   accepted_by: Moment,
   now: Moment,
 ) -> Quote fails Refusal {
+  spec refusal = (old self).refusal_of_booking(id, request, now)
+
+  claim if refusal is some(reason) { fails reason } else { succeeds or fails :promise_too_late }
+  claim if succeeds {
+    answers(result, request) and result.promised_by <= accepted_by
+  }
+
+  claim if succeeds {
+    bag = requested_bag(request, id, result.promised_by)
+    @waiting.get(id) == bag and is_as_quoted(@last_plan, bag, result)
+  }
+
+  claim @has_other_orders_of(old self, id)
+
+  // It delays no order that a decision now would have late or thawed, and makes none so.
+  claim if succeeds { harms_no_other((old self).shifts(now), @last_plan, id) }
+  claim if succeeds { @has_plan_for(now) }
+
   if @waiting.has(id) or @sent.has(id) { fail :duplicate_order }
   plan = @plan_with(id, request, now)
   quote = Quote.of(id, plan).promising(request.wanted_by, request.margin)
   if quote.promised_by > accepted_by { fail :promise_too_late }
-  @keep_promise(request.trial_bag(id).with_promise(quote.promised_by), plan)
+  @keep_promise(request.trial_bag(id), quote.promised_by, plan)
+  proof spares_the_others((old self).shifts(now), plan, @last_plan, @waiting[id])
   quote
 }
 
 // If a decision now would have the order late, promises its planned arrival plus the margin.
 export fn Depot.repromise(edit self, id: OrderId, margin: Duration, now: Moment) -> Quote
     fails Refusal {
+  spec refusal = (old self).refusal_of_new_promise(id, margin, now)
+
+  claim if refusal is some(reason) { fails reason } else { succeeds }
+  claim if succeeds {
+    was = (old @waiting)[id]
+    is_late = is_late_at(was, result.arrives_at)
+    (any shift in (old self).shifts(now) { is_as_quoted(shift.trips, was, result) })
+      and result.promised_by
+        == (if is_late { result.arrives_at + margin } else { was.order.promised_by })
+      and @waiting.get(id)
+        == Bag { ..was, order: Order { ..was.order, promised_by: result.promised_by } }
+  }
+
+  claim @has_other_orders_of(old self, id) and @waiting.keys() == (old @waiting).keys()
+  claim if succeeds and is_late_at((old @waiting)[id], result.arrives_at) {
+    is_as_quoted(@last_plan, @waiting[id], result)
+      and harms_no_other((old self).shifts(now), @last_plan, id)
+      and @has_plan_for(now)
+  } else {
+    identical(self, old self)
+  }
+
   bag = @waiting_bag(id)
   @check_can_promise(bag, margin, now)
   plan = @shifts(now)
   planned = Quote.of(id, plan)
+  proof has_a_place(self, plan, bag, now)
+  prove planned.promised_by == bag.order.promised_by
+  prove any shift in plan { is_as_quoted(shift.trips, bag, planned) }
   if planned.arrives_at <= planned.promised_by { return planned }
 
   quote = planned.promising(planned.promised_by, margin)
-  @keep_promise(bag.with_promise(quote.promised_by), plan)
+  @keep_promise(bag, quote.promised_by, plan)
+  proof same_plan_harms_no_order(plan)
+  proof spares_the_others(plan, plan, @last_plan, @waiting[id])
+  proof is_still_as_quoted(plan, @last_plan, bag, @waiting[id], planned, quote)
   quote
 }
 
 // Records the bag's promise, with the plan that keeps it. The next decision then has to honor that
 // plan, where a fresh one might not have found room.
-fn Depot.keep_promise(edit self, bag: Bag, plan: [Shift]) {
+fn Depot.keep_promise(edit self, was: Bag, promised_by: Moment, plan: [Shift]) {
+  proved require has_no_repeats(plan), not @sent.has(was.order.id)
+
+  spec promised = Bag { ..was, order: Order { ..was.order, promised_by } }
+
+  claim @waiting.get(was.order.id) == promised and @has_other_orders_of(old self, was.order.id)
+  claim if (old @waiting).has(was.order.id) { @waiting.keys() == (old @waiting).keys() }
+  claim identical(@riders, old @riders)
+  claim has_trips_with(@last_plan, plan, promised)
+
+  claim every now: Moment {
+    if (old self).is_plan_with(plan, was, now) { @has_plan_for(now) }
+  }
+
+  bag = was.with_promise(promised_by)
+  shifts = plan.map(shift => shift.with_bag(bag))
   @waiting[bag.order.id] = bag
-  @last_plan = plan.map(shift => shift.with_bag(bag)).flat_map(shift => shift.trips)
+  @last_plan = trips_in(shifts)
+  prove every now: Moment {
+    if (old self).is_plan_with(plan, was, now) { @has_plan_for(now) }
+  } by {
+    keeps_a_plan(old self, self, plan, shifts, was, bag, now)
+  }
 }
 
 fn Depot.unused_id(self) -> OrderId {
+  claim not @waiting.has(result)
+
   for number in 0..=@waiting.size {
     if not @waiting.has(OrderId(number)) { return OrderId(number) }
   }
@@ -334,16 +412,31 @@ fn Depot.unused_id(self) -> OrderId {
 
 // Returns the plan that a decision now would make, with the requested order tried in it.
 fn Depot.plan_with(self, id: OrderId, request: Request, now: Moment) -> List<Shift> fails Refusal {
+  proved require not @waiting.has(id)
+
+  spec tried = requested_bag(request, id, request.wanted_by - request.margin)
+  spec refusal = @refusal_of_request(request, now)
+
+  claim if refusal is some(reason) { fails reason } else { succeeds }
+  claim if succeeds { @is_plan_with(result, tried, now) and has_no_repeats(result) }
+  claim if succeeds { harms_no_order(@shifts(now), result) }
+
   if not @times.has(request.block) { fail :unknown_block }
   bag = request.trial_bag(id)
   @check_can_promise(bag, request.margin, now)
 
   var line = copy @waiting
   line[id] = bag
-  quotes.with_new_bag(Planner { ..@planner(now), line }, @shifts(now), bag)
+  plan = @shifts(now)
+  proof is_sound_with_one_more(self, plan, line, bag, now)
+  changed = quotes.with_new_bag(Planner { ..@planner(now), line }, plan, bag)
+  proof has_room_for(self, plan, changed, line, bag, now)
+  changed
 }
 
 fn Depot.check_can_promise(self, bag: Bag, margin: Duration, now: Moment) fails Refusal {
+  claim if @refusal_of_bag(bag, margin, now) is some(reason) { fails reason } else { succeeds }
+
   if margin < 0s { fail :negative_margin }
   if bag.is_slow(now) { fail :slow_bag }
   if not @riders.any((id, duty) => Rider { id, capacity: duty.capacity }.can_carry([bag])) {
@@ -550,13 +643,18 @@ fn by_departure(shifts: [Shift]) -> List<Trip> {
     if lets_nobody_down(before, shifts) { honors_all(result, before) }
   }
 
-  prove every id: OrderId {
-    places(shifts.flat_map(shift => shift.trips), id) == Int(is_planned(shifts, id))
-  } by {
+  trips_in(shifts).sorted_by(trip => trip.leaves_at)
+}
+
+fn trips_in(shifts: [Shift]) -> List<Trip> {
+  proved require has_no_repeats(shifts)
+
+  claim result == shifts.flat_map(shift => shift.trips)
+  claim every id: OrderId { places(result, id) == Int(is_planned(shifts, id)) } by {
     lemmas.places_add_up(shifts, id)
   }
 
-  shifts.flat_map(shift => shift.trips).sorted_by(trip => trip.leaves_at)
+  shifts.flat_map(shift => shift.trips)
 }
 
 fn Depot.planner(self, now: Moment) -> Planner {

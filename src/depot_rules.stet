@@ -145,3 +145,63 @@ spec fn Depot.has_sent(self, trip: Trip) -> Bool {
     and @riders.get(trip.rider.id)?.left_at == trip.leaves_at
     and every stop in trip.stops { @sent.get(stop.bag.order.id) == trip.rider.id }
 }
+
+// Returns the first reason that there is to refuse a quote.
+spec fn Depot.refusal_of_request(self, request: Request, now: Moment) -> Refusal? {
+  if request.block >= @times.rides.size { return :unknown_block }
+  @refusal_of_bag(requested_bag(request, OrderId(0), request.wanted_by), request.margin, now)
+}
+
+// This leaves out the last reason, which is that the customer won't accept the promise.
+spec fn Depot.refusal_of_booking(self, id: OrderId, request: Request, now: Moment) -> Refusal? {
+  if @waiting.has(id) or @sent.has(id) {
+    :duplicate_order
+  } else {
+    @refusal_of_request(request, now)
+  }
+}
+
+spec fn Depot.refusal_of_new_promise(self, id: OrderId, margin: Duration, now: Moment) -> Refusal? {
+  if @sent.has(id) { return :order_has_left }
+  bag = @waiting.get(id) else return :unknown_order
+  @refusal_of_bag(bag, margin, now)
+}
+
+spec fn Depot.refusal_of_bag(self, bag: Bag, margin: Duration, now: Moment) -> Refusal? {
+  if margin < 0s { return :negative_margin }
+  if is_overdue(bag, now) { return :slow_bag }
+  if @has_rider_for(bag) { none } else { :no_rider }
+}
+
+// The shifts have a place for the bag, and could be ridden if it were in line.
+spec fn Depot.is_plan_with(self, shifts: [Shift], bag: Bag, now: Moment) -> Bool {
+  @is_whole_roster(shifts, now)
+    and is_planned(shifts, bag.order.id)
+    and not is_overdue(bag, now)
+    and every shift in shifts {
+      are_in_sequence(shift.trips, shift.free_at) and every trip in shift.trips {
+        trip.rider == shift.rider
+          and can_be_ridden(trip, @times)
+          and trip.leaves_at >= now
+          and every stop in trip.stops {
+            if stop.bag.order.id == bag.order.id {
+              stop.bag == bag
+            } else {
+              is_expected(stop.bag, @waiting, now)
+            }
+          }
+      }
+    }
+}
+
+// The last plan could be ridden from now, just as it stands.
+spec fn Depot.has_plan_for(self, now: Moment) -> Bool {
+  opaque
+  any shifts: List<Shift> { @is_last_plan(shifts, now) }
+}
+
+spec fn Depot.is_last_plan(self, shifts: [Shift], now: Moment) -> Bool {
+  @is_whole_roster(shifts, now)
+    and @last_plan == shifts.flat_map(shift => shift.trips)
+    and every shift in shifts { is_sound_shift(shift, @waiting, now, @times) }
+}

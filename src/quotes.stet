@@ -2,6 +2,9 @@
 
 import ./orders { Bag, Load, Order, OrderId }
 import ./planner { Planner }
+import ./quote_rules { harms_no_order, is_as_quoted }
+import ./rules { fits, has_same_riders, is_planned }
+import ./lemmas
 import ./replanning { stops_by_order }
 import ./shifts { Shift }
 import ./travel { Block }
@@ -38,24 +41,46 @@ pub fn Request.trial_bag(self, id: OrderId) -> Bag {
 
 // Returns the plan with the bag placed in it, as the last in line.
 pub fn with_new_bag(planner: Planner, plan: [Shift], bag: Bag) -> List<Shift> {
+  proved require planner.is_valid(), planner.expects(bag)
+  proved require planner.is_sound_plan(plan), not is_planned(plan, bag.order.id)
+
+  claim has_same_riders(plan, result) and planner.is_sound_plan(result)
+  claim if any shift in plan { fits(bag, shift.rider) } { is_planned(result, bag.order.id) }
+  claim harms_no_order(plan, result)
+
   var placed = copy plan
   planner.place(edit placed, bag)
 
   // The place may keep a rider waiting for longer than a decision would allow. But a decision may
   // delay a late order to end a wait, and a quote may not.
   settled = waits.enforced(planner, placed)
+  proof lemmas.nobody_drops_out(placed, settled)
   if harms_none(settled, plan) { settled } else { placed }
 }
 
 fn harms_none(changed: [Shift], plan: [Shift]) -> Bool {
+  claim if result { harms_no_order(plan, changed) }
+
   after = stops_by_order(changed)
   plan.all(shift => shift.trips.all(trip => trip.stops.all(was => {
-    after.get(was.bag.order.id) is some(stop) and was.can_move_to(stop.arrives_at)
+    after.get(was.bag.order.id) is some(stop)
+      and stop.bag == was.bag
+      and was.can_move_to(stop.arrives_at)
   })))
 }
 
 // Returns the order's times in the plan, with the promise that it has there.
 pub fn Quote.of(id: OrderId, plan: [Shift]) -> Quote {
+  claim any shift in plan {
+    any trip in shift.trips {
+      any stop in trip.stops {
+        stop.bag.order.id == id
+          and stop.bag.order.promised_by == result.promised_by
+          and is_as_quoted([trip], stop.bag, result)
+      }
+    }
+  }
+
   for shift in plan {
     for trip in shift.trips {
       stop = trip.stops.first_where(stop => stop.bag.order.id == id) else continue

@@ -1,6 +1,7 @@
 // The trips that are planned for one rider.
 
 import ./orders { Bag, OrderId }
+import ./quote_rules
 import ./rules {
   are_expected, copies, follows, harms_no_trip, is_prompt, is_same_rider, is_sound, is_sound_shift,
   other_routes, places, visits,
@@ -74,6 +75,10 @@ pub fn Shift.with_routes(self, routes: [List<Bag>], now: Moment, times: TravelTi
 }
 
 pub fn Shift.with_bag(self, bag: Bag) -> Shift {
+  claim is_same_rider(self, result)
+  claim result.trips == @trips.map(trip => quote_rules.with_bag(trip, bag))
+  claim every id: OrderId { places(result.trips, id) == places(@trips, id) }
+
   Shift { ..self, trips: @trips.map(trip => trip.with_bag(bag)) }
 }
 

@@ -1,6 +1,7 @@
 // One trip from the depot and back, and the rules for changing it.
 
 import ./orders { Bag, Load, OrderId }
+import ./quote_rules
 import ./rules { can_be_ridden, copies, harms_nobody, is_as_good, is_worse, visits }
 import ./travel { TravelTimes, depot_block }
 
@@ -126,6 +127,9 @@ pub fn Trip.held_until(self, time: Moment, times: TravelTimes) -> Trip? {
 
 // Returns the trip with this bag in place of its order's old one, and the same times.
 pub fn Trip.with_bag(self, bag: Bag) -> Trip {
+  claim result == quote_rules.with_bag(self, bag)
+  claim every id: OrderId { visits(result, id) == visits(self, id) }
+
   stops =
     @stops.map(stop => if stop.bag.order.id == bag.order.id { Stop { ..stop, bag } } else { stop })
   Trip { ..self, stops }

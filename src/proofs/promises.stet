@@ -1,0 +1,110 @@
+// Why the plan that a promise is made in could be ridden.
+
+part of bundler
+
+spec fn Depot.is_line_with(self, line: Map<OrderId, Bag>, bag: Bag) -> Bool {
+  line.get(bag.order.id) == bag and every other: OrderId {
+    other == bag.order.id or line.get(other) == @waiting.get(other)
+  }
+}
+
+proof fn is_sound_with_one_more(
+  depot: Depot,
+  plan: [Shift],
+  line: Map<OrderId, Bag>,
+  bag: Bag,
+  now: Moment,
+) {
+  require not depot.waiting.has(bag.order.id), depot.is_line_with(line, bag)
+  require every shift in plan { is_sound_shift(shift, depot.waiting, now, depot.times) }
+
+  claim every shift in plan { is_sound_shift(shift, line, now, depot.times) }
+  claim not is_planned(plan, bag.order.id)
+}
+
+proof fn has_room_for(
+  depot: Depot,
+  plan: [Shift],
+  changed: [Shift],
+  line: Map<OrderId, Bag>,
+  bag: Bag,
+  now: Moment,
+) {
+  require depot.is_line_with(line, bag), not is_overdue(bag, now), is_planned(changed, bag.order.id)
+  require depot.is_whole_roster(plan, now), has_same_riders(plan, changed)
+  require every shift in changed { is_sound_shift(shift, line, now, depot.times) }
+
+  claim depot.is_plan_with(changed, bag, now)
+}
+
+proof fn has_a_place(depot: Depot, plan: [Shift], bag: Bag, now: Moment) {
+  require is_expected(bag, depot.waiting, now), depot.has_rider_for(bag)
+  require depot.is_whole_roster(plan, now), leaves_nobody_out(plan, depot.waiting, now)
+  require every shift in plan { is_sound_shift(shift, depot.waiting, now, depot.times) }
+
+  claim depot.is_plan_with(plan, bag, now)
+}
+
+proof fn keeps_a_plan(
+  before: Depot,
+  after: Depot,
+  plan: [Shift],
+  kept: [Shift],
+  was: Bag,
+  bag: Bag,
+  now: Moment,
+) {
+  require before.is_plan_with(plan, was, now), before.is_line_with(after.waiting, bag)
+  require bag == Bag { ..was, order: Order { ..was.order, promised_by: bag.order.promised_by } }
+  require identical(after.riders, before.riders), after.times == before.times
+  require has_same_riders(plan, kept), after.last_plan == kept.flat_map(shift => shift.trips)
+  require every at, shift in plan {
+    kept[at].trips == shift.trips.map(trip => with_bag(trip, bag))
+  }
+
+  claim after.has_plan_for(now)
+
+  prove every shift in plan {
+    every trip in shift.trips {
+      is_sound(with_bag(trip, bag), after.waiting, now, after.times)
+    }
+  } by {
+    is_ridden_the_same(trip, was, bag, after.times)
+  }
+
+  prove every at in 0..kept.size { is_sound_shift(kept[at], after.waiting, now, after.times) }
+  prove after.is_whole_roster(kept, now)
+  prove after.is_last_plan(kept, now)
+}
+
+proof fn is_ridden_the_same(trip: Trip, was: Bag, bag: Bag, times: TravelTimes) {
+  require can_be_ridden(trip, times)
+  require bag == Bag { ..was, order: Order { ..was.order, promised_by: bag.order.promised_by } }
+  require every stop in trip.stops { stop.bag.order.id != was.order.id or stop.bag == was }
+
+  claim can_be_ridden(with_bag(trip, bag), times)
+}
+
+proof fn is_still_as_quoted(
+  plan: [Shift],
+  kept: [Trip],
+  was: Bag,
+  bag: Bag,
+  planned: Quote,
+  quote: Quote,
+) {
+  require has_trips_with(kept, plan, bag),
+    any shift in plan { is_as_quoted(shift.trips, was, planned) }
+  require bag == Bag { ..was, order: Order { ..was.order, promised_by: bag.order.promised_by } }
+  require quote == Quote { ..planned, promised_by: quote.promised_by }
+
+  claim is_as_quoted(kept, bag, quote)
+}
+
+proof fn same_plan_harms_no_order(plan: [Shift]) { claim harms_no_order(plan, plan) }
+
+proof fn spares_the_others(plan: [Shift], changed: [Shift], kept: [Trip], bag: Bag) {
+  require harms_no_order(plan, changed), has_trips_with(kept, changed, bag)
+
+  claim harms_no_other(plan, kept, bag.order.id)
+}
