@@ -5,7 +5,7 @@
 // A panic would cost the caller its Depot.
 must only panic explicitly
 
-part src/depot_rules, src/proofs/promises
+part src/depot_rules, src/proved, src/proofs/promises
 
 import ./src/carryover { is_carried_over }
 import ./src/flags { Flag }
@@ -14,17 +14,17 @@ import ./src/longest_wait { keeps_longest_wait, wastes_no_rider }
 import ./src/orders { Bag, Load, Order, OrderId }
 import ./src/planner { Planner, Settings }
 import ./src/quote_rules {
-  answers, harms_no_order, harms_no_other, has_trips_with, is_as_quoted, requested_bag, spares,
-  with_bag,
+  answers, harms_no_order, harms_no_other, is_kept_on, lets_no_other_down, has_trips_with,
+  is_as_quoted, requested_bag, spares, with_bag,
 }
 import ./src/quotes { Quote, Request }
 import ./src/replanning
 import ./src/rules {
   agrees, are_in_sequence, can_be_ridden, is_expected, carries, explains_absence, fits,
-  has_each_order_once, has_each_rider_once, has_no_repeats, has_same_riders, has_same_trips,
-  honors_all, is_flagged, is_late_at, is_overdue, is_packed, is_planned, is_sound, is_sound_shift,
-  is_too_late_for, is_true_of, leaves_nobody_out, lets_nobody_down, never_overlap, places, ride,
-  takes_no_negative_time, warns_of,
+  has_each_order_once, has_each_rider_once, has_no_repeats, has_same_riders, has_same_trips, honors,
+  honors_all, is_same_rider, is_flagged, is_late_at, is_overdue, is_packed, is_planned, is_sound,
+  is_sound_shift, is_too_late_for, is_true_of, leaves_nobody_out, lets_nobody_down, never_overlap,
+  places, ride, takes_no_negative_time, warns_of,
 }
 import ./src/shifts { Shift }
 import ./src/travel { TravelTimes }
@@ -462,6 +462,9 @@ export fn Depot.decide(edit self, now: Moment) -> Decision {
   claim (old self).honors_last_plan(result.leaving + result.planned, now)
   claim @last_plan == result.planned
 
+  // These are the trips that a quote, a booking or a new promise would go by.
+  claim has_same_trips((old self).shifts(now), result.leaving + result.planned)
+
   // A rider at the depot isn't kept past the longest wait with a packed bag that could go, or
   // left idle while a late order needs them, and leaves when their trip is due.
   claim (old self).ends_needless_waits(result.leaving + result.planned, now)
@@ -603,6 +606,7 @@ fn Depot.plan(self, now: Moment) -> List<Trip> {
   claim @plans_each_order_once(result, now)
   claim @honors_last_plan(result, now)
   claim @ends_needless_waits(result, now)
+  claim has_same_trips(@shifts(now), result)
 
   shifts = @shifts(now)
   proof lemmas.shifts_never_overlap(shifts, @waiting, now, @times)

@@ -187,3 +187,27 @@ pub proof fn one_shift_is_shared_out(
 
   claim lets_nobody_down(shifts, shifts.with_item_at(index, kept).with_item_at(other, taker))
 }
+
+pub proof fn a_rider_has_their_own_trips(shifts: [Shift], own: Shift) {
+  require has_each_rider_once(shifts), shifts.has(own)
+  require every shift in shifts {
+    every trip in shift.trips { trip.rider.id == shift.rider.id }
+  }
+
+  claim trips_of(own.rider.id, shifts.flat_map(shift => shift.trips)) == own.trips
+
+  spec rest = shifts[..shifts.size - 1]
+  spec last = shifts[shifts.size - 1]
+  spec earlier = rest.flat_map(shift => shift.trips)
+  prove shifts.flat_map(shift => shift.trips) == earlier + last.trips
+  prove trips_of(own.rider.id, earlier + last.trips)
+    == trips_of(own.rider.id, earlier) + trips_of(own.rider.id, last.trips)
+  if last == own {
+    prove every trip in earlier { trip.rider.id != own.rider.id }
+    prove trips_of(own.rider.id, earlier).is_empty()
+      and trips_of(own.rider.id, last.trips) == own.trips
+  } else {
+    a_rider_has_their_own_trips(rest, own)
+    prove trips_of(own.rider.id, last.trips).is_empty()
+  }
+}

@@ -3,7 +3,7 @@
 
 import ./orders { Bag, Order, OrderId }
 import ./quotes { Quote, Request }
-import ./rules { has_thawed_at, is_unharmed }
+import ./rules { has_thawed_at, honors, is_unharmed }
 import ./shifts { Shift }
 import ./trips { Stop, Trip }
 
@@ -55,6 +55,32 @@ pub spec fn harms_no_other(before: [Shift], after: [Trip], id: OrderId) -> Bool 
     every trip in shift.trips {
       every was in trip.stops { was.bag.order.id == id or spares(after, was) }
     }
+  }
+}
+
+// The order has the quote's promise and arrives by then, frozen unless the quote said otherwise.
+pub spec fn is_kept_on(trips: [Trip], id: OrderId, quote: Quote) -> Bool {
+  any trip in trips {
+    any stop in trip.stops {
+      stop.bag.order.id == id
+        and stop.bag.order.promised_by == quote.promised_by
+        and stop.arrives_at <= quote.promised_by
+        and (quote.will_thaw or is_still_frozen(stop))
+    }
+  }
+}
+
+// Goods whose frozen time is negative have nothing to lose.
+spec fn is_still_frozen(stop: Stop) -> Bool {
+  if stop.bag.order.stays_frozen_for is some(time) and time >= 0s {
+    stop.arrives_at - stop.bag.ready_at <= time
+  }
+}
+
+// Apart from this one, every order that's on time or frozen on the first trips is so on the second.
+pub spec fn lets_no_other_down(before: [Trip], after: [Trip], id: OrderId) -> Bool {
+  every trip in before {
+    every was in trip.stops { was.bag.order.id == id or honors(after, was) }
   }
 }
 

@@ -58,3 +58,101 @@ pub proof fn is_retimed(
 
   claim is_retiming(shift, last, facts)
 }
+
+// If a rider's trips could still be ridden as they are, retiming keeps every bag and delays none.
+pub proof fn no_news_delays_nobody(shift: Shift, retimed: Shift, last: [Trip], facts: Planner) {
+  require is_same_rider(shift, retimed), is_retiming(retimed, last, facts)
+  require trips_of(shift.rider.id, last) == shift.trips
+  require is_sound_shift(shift, facts.line, facts.now, facts.times)
+  require every trip in last {
+    every was in trip.stops { facts.line.get(was.bag.order.id) == was.bag }
+  }
+
+  claim honors_all(retimed.trips, [shift])
+
+  spec routes = routes_of(shift.trips, facts)
+  prove every trip in shift.trips {
+    routes_of([trip], facts)[0] == trip.stops.map(stop => stop.bag)
+  } by {
+    expected_bags_all_stay(trip.stops, facts)
+  }
+
+  prove routes == shift.trips.map(trip => trip.stops.map(stop => stop.bag))
+  prove every trip in shift.trips {
+    are_within_limits(trip.stops.map(stop => stop.bag), retimed.rider)
+  } by {
+    bags_fit_as_their_trip_does(trip)
+  }
+
+  prove every bags in routes {
+    are_within_limits(bags, retimed.rider) and not bags.is_empty()
+  }
+
+  prove every id: OrderId { not may_come_off(id, routes, retimed, last, facts) } by {
+    nothing_comes_off(id, routes, retimed, last, facts)
+  }
+
+  prove every losses: Losses {
+    if are_excused(losses.ids, routes, retimed, last, facts) {
+      without(routes, losses.ids) == routes
+    }
+  } by {
+    prove without(routes, losses.ids[..0]) == routes
+    prove losses.ids.is_empty()
+  }
+
+  prove is_timetable(retimed, routes, facts.line, facts.now, facts.times)
+  prove routes.filter(bags => not bags.is_empty()) == routes
+  prompt_trips_are_no_later(shift, retimed, facts, shift.trips.size)
+}
+
+proof fn expected_bags_all_stay(stops: [Stop], facts: Planner) {
+  require every stop in stops { is_expected(stop.bag, facts.line, facts.now) }
+
+  claim stops
+      .filter_map(stop => facts.line.get(stop.bag.order.id))
+      .filter(bag => not is_overdue(bag, facts.now))
+    == stops.map(stop => stop.bag)
+}
+
+proof fn bags_fit_as_their_trip_does(trip: Trip) {
+  claim are_within_limits(trip.stops.map(stop => stop.bag), trip.rider) == is_within_limits(trip)
+}
+
+proof fn nothing_comes_off(
+  id: OrderId,
+  routes: [List<Bag>],
+  rider: Shift,
+  last: [Trip],
+  facts: Planner,
+) {
+  require every bags in routes { are_within_limits(bags, rider.rider) }
+  require every trip in last {
+    every was in trip.stops { facts.line.get(was.bag.order.id) == was.bag }
+  }
+
+  claim not may_come_off(id, routes, rider, last, facts)
+}
+
+// This covers the first `count` trips.
+proof fn prompt_trips_are_no_later(shift: Shift, prompt: Shift, facts: Planner, count: Int) {
+  require 0 <= count <= shift.trips.size, is_same_rider(shift, prompt), is_prompt(prompt, facts.now)
+  require is_sound_shift(shift, facts.line, facts.now, facts.times)
+  require is_sound_shift(prompt, facts.line, facts.now, facts.times)
+  require prompt.trips.map(trip => trip.stops.map(stop => stop.bag))
+    == shift.trips.map(trip => trip.stops.map(stop => stop.bag))
+
+  claim free_for(prompt, count) <= free_for(shift, count)
+  claim every slot in 0..count { harms_nobody(shift.trips[slot], prompt.trips[slot]) }
+
+  if count > 0 {
+    prompt_trips_are_no_later(shift, prompt, facts, count - 1)
+    spec trip = shift.trips[count - 1]
+    spec sooner = prompt.trips[count - 1]
+    prove sooner.stops.map(stop => stop.bag) == trip.stops.map(stop => stop.bag)
+    prove sooner.stops.size == trip.stops.size
+      and every at in 0..trip.stops.size { sooner.stops[at].bag == trip.stops[at].bag }
+    lemmas.sooner_throughout(sooner, trip, facts.times)
+    prove every at in 0..trip.stops.size { is_unharmed(trip.stops[at], sooner.stops[at]) }
+  }
+}

@@ -108,3 +108,92 @@ proof fn spares_the_others(plan: [Shift], changed: [Shift], kept: [Trip], bag: B
 
   claim harms_no_other(plan, kept, bag.order.id)
 }
+
+proof fn honors_a_current_plan(depot: Depot, trips: [Trip], now: Moment) {
+  require depot.has_plan_for(now), depot.honors_last_plan(trips, now)
+
+  claim honors_each(trips, depot.last_plan)
+
+  prove every plan: List<Shift> {
+    every retimed: List<Shift> {
+      if depot.is_last_plan(plan, now)
+          and depot.is_last_plan_retimed(retimed, now)
+          and honors_all(trips, retimed) {
+        honors_each(trips, depot.last_plan)
+      }
+    }
+  } by {
+    retiming_lets_nobody_down(depot, plan, retimed, now)
+    honoring_adds_up(depot.last_plan, plan, retimed, trips)
+  }
+}
+
+proof fn honoring_adds_up(last: [Trip], plan: [Shift], retimed: [Shift], trips: [Trip]) {
+  require last == plan.flat_map(shift => shift.trips),
+    lets_nobody_down(plan, retimed),
+    honors_all(trips, retimed)
+
+  claim honors_each(trips, last)
+
+  prove honors_all(trips, plan)
+}
+
+spec fn honors_each(trips: [Trip], last: [Trip]) -> Bool {
+  every trip in last {
+    every was in trip.stops { honors(trips, was) }
+  }
+}
+
+proof fn retiming_lets_nobody_down(depot: Depot, plan: [Shift], retimed: [Shift], now: Moment) {
+  require depot.is_last_plan(plan, now), depot.is_last_plan_retimed(retimed, now)
+
+  claim lets_nobody_down(plan, retimed)
+
+  prove every shift in plan {
+    any again in retimed { is_same_rider(shift, again) }
+  }
+
+  prove every shift in plan {
+    every again in retimed {
+      if is_same_rider(shift, again) { honors_all(again.trips, [shift]) }
+    }
+  } by {
+    lemmas.a_rider_has_their_own_trips(plan, shift)
+    carryover.no_news_delays_nobody(shift, again, depot.last_plan, depot.facts(now))
+  }
+}
+
+proof fn keeps_the_quote(kept: [Trip], trips: [Trip], bag: Bag, quote: Quote) {
+  require is_as_quoted(kept, bag, quote),
+    quote.arrives_at <= quote.promised_by == bag.order.promised_by
+  require honors_each(trips, kept)
+
+  claim is_kept_on(trips, bag.order.id, quote)
+}
+
+proof fn lets_no_other_down_in_turn(
+  plan: [Shift],
+  before: [Trip],
+  kept: [Trip],
+  after: [Trip],
+  id: OrderId,
+) {
+  require has_same_trips(plan, before), harms_no_other(plan, kept, id)
+  require honors_each(after, kept)
+
+  claim lets_no_other_down(before, after, id)
+}
+
+proof fn keeps_an_unchanged_promise(
+  plan: [Shift],
+  before: [Trip],
+  after: [Trip],
+  bag: Bag,
+  quote: Quote,
+) {
+  require has_same_trips(plan, before), has_same_trips(plan, after)
+  require any shift in plan { is_as_quoted(shift.trips, bag, quote) }
+  require quote.arrives_at <= quote.promised_by == bag.order.promised_by
+
+  claim is_kept_on(after, bag.order.id, quote) and lets_no_other_down(before, after, bag.order.id)
+}
