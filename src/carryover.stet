@@ -8,8 +8,8 @@ import ./orders { Bag, OrderId }
 import ./planner { Planner }
 import ./rules {
   are_within_limits, copies, harms_nobody, honors_all, is_expected, is_prompt, is_sound_shift,
-  is_unharmed, is_within_limits, free_for, has_thawed_at, is_late_at, is_overdue, is_same_rider,
-  is_timetable, places, trips_of, visits,
+  free_for, has_thawed_at, is_late_at, is_overdue, is_same_rider, is_timetable, places, trips_of,
+  visits,
 }
 import ./shifts { Shift }
 import ./trips { Stop, Trip }

@@ -199,15 +199,7 @@ pub proof fn a_rider_has_their_own_trips(shifts: [Shift], own: Shift) {
   spec rest = shifts[..shifts.size - 1]
   spec last = shifts[shifts.size - 1]
   spec earlier = rest.flat_map(shift => shift.trips)
-  prove shifts.flat_map(shift => shift.trips) == earlier + last.trips
   prove trips_of(own.rider.id, earlier + last.trips)
     == trips_of(own.rider.id, earlier) + trips_of(own.rider.id, last.trips)
-  if last == own {
-    prove every trip in earlier { trip.rider.id != own.rider.id }
-    prove trips_of(own.rider.id, earlier).is_empty()
-      and trips_of(own.rider.id, last.trips) == own.trips
-  } else {
-    a_rider_has_their_own_trips(rest, own)
-    prove trips_of(own.rider.id, last.trips).is_empty()
-  }
+  if last != own { a_rider_has_their_own_trips(rest, own) }
 }

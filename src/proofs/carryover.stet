@@ -80,8 +80,6 @@ pub proof fn no_news_delays_nobody(shift: Shift, retimed: Shift, last: [Trip], f
   prove routes == shift.trips.map(trip => trip.stops.map(stop => stop.bag))
   prove every trip in shift.trips {
     are_within_limits(trip.stops.map(stop => stop.bag), retimed.rider)
-  } by {
-    bags_fit_as_their_trip_does(trip)
   }
 
   prove every bags in routes {
@@ -101,8 +99,6 @@ pub proof fn no_news_delays_nobody(shift: Shift, retimed: Shift, last: [Trip], f
     prove losses.ids.is_empty()
   }
 
-  prove is_timetable(retimed, routes, facts.line, facts.now, facts.times)
-  prove routes.filter(bags => not bags.is_empty()) == routes
   prompt_trips_are_no_later(shift, retimed, facts, shift.trips.size)
 }
 
@@ -113,10 +109,6 @@ proof fn expected_bags_all_stay(stops: [Stop], facts: Planner) {
       .filter_map(stop => facts.line.get(stop.bag.order.id))
       .filter(bag => not is_overdue(bag, facts.now))
     == stops.map(stop => stop.bag)
-}
-
-proof fn bags_fit_as_their_trip_does(trip: Trip) {
-  claim are_within_limits(trip.stops.map(stop => stop.bag), trip.rider) == is_within_limits(trip)
 }
 
 proof fn nothing_comes_off(
@@ -150,9 +142,6 @@ proof fn prompt_trips_are_no_later(shift: Shift, prompt: Shift, facts: Planner, 
     spec trip = shift.trips[count - 1]
     spec sooner = prompt.trips[count - 1]
     prove sooner.stops.map(stop => stop.bag) == trip.stops.map(stop => stop.bag)
-    prove sooner.stops.size == trip.stops.size
-      and every at in 0..trip.stops.size { sooner.stops[at].bag == trip.stops[at].bag }
     lemmas.sooner_throughout(sooner, trip, facts.times)
-    prove every at in 0..trip.stops.size { is_unharmed(trip.stops[at], sooner.stops[at]) }
   }
 }

@@ -1,4 +1,4 @@
-// Why the plan that a promise is made in could be ridden.
+// Why the plan that a promise is made in could be ridden, and why the next decision honors it.
 
 part of bundler
 
@@ -74,7 +74,6 @@ proof fn keeps_a_plan(
 
   prove every at in 0..kept.size { is_sound_shift(kept[at], after.waiting, now, after.times) }
   prove after.is_whole_roster(kept, now)
-  prove after.is_last_plan(kept, now)
 }
 
 proof fn is_ridden_the_same(trip: Trip, was: Bag, bag: Bag, times: TravelTimes) {
