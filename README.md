@@ -3,6 +3,7 @@
 A library for a Go dispatch service. It groups a depot's orders into trips, orders the stops, and
 says whether each rider should leave now or wait for a nearby order. It allows for packing progress,
 frozen goods, weight and bag space, breaks up a trip when a bag is slow, and flags lost promises.
+At checkout, it says what time the depot can promise.
 
 ## Build and run
 You need Stet, Go 1.24 or later, and a C compiler for cgo.
@@ -10,7 +11,8 @@ You need Stet, Go 1.24 or later, and a C compiler for cgo.
 ```sh
 stet release bundler.stet --lib c -o go/bundler/lib
 cd go
-go run ./evening -riders 6   # a small caller, which plays a rush hour
+go run ./evening -riders 6         # a small caller, which plays a rush hour
+go run ./evening -riders 6 -book   # the same, booking each order
 go test ./...
 ```
 
@@ -53,7 +55,7 @@ for _, id := range []bundler.OrderID{1, 2} {
 
 | To report | Call |
 |-|-|
-| Orders | `AddOrder`, `CancelOrder` |
+| Orders | `AddOrder` with a fixed promise, or `Book` (below), and `CancelOrder` |
 | Packing | `BagExpected` with a new estimate, `BagPacked` with the real weight and bulk |
 | Riders | `AddRider`, `RemoveRider`, `RiderExpected`, `RiderReturned` |
 | Traffic or rain | `SetTravelTimes` |
@@ -71,6 +73,53 @@ wait until the last moment that keeps its promises.
 A rider at the depot with a packed bag waits no more than `MaxWait` for another, unless leaving would
 make some order late or thaw it. Until they're there and the bag is packed, `Planned` may show longer.
 
+### Checkout
+`Quote` says what a new order could be promised, and `Book` adds it with that promise. Here the depot
+above has its one rider, and no orders yet.
+
+```go
+request := bundler.Request{
+	Block: 1, Load: bundler.Load{Grams: 10_000, Milliliters: 20_000},
+	ReadyBy: now.Add(2 * m), WantedBy: now.Add(15 * m), Margin: 3 * m,
+}
+for _, id := range []bundler.OrderID{1, 2, 3} {
+	quote, err := depot.Quote(request, now)
+	must(err)
+
+	// The customer accepts the quote. By then its place may have been sold to another.
+	booked, err := depot.Book(id, request, quote.PromisedBy, now)
+	if errors.Is(err, bundler.ErrPromiseTooLate) {
+		fmt.Println("order", id, "needs a new quote")
+		continue
+	}
+	must(err)
+	fmt.Println("order", id, "is promised in", booked.PromisedBy.Sub(now))
+}
+// Output:
+// order 1 is promised in 15m0s
+// order 2 is promised in 15m0s
+// order 3 is promised in 27m0s
+```
+
+The order is tried in the plan that `Decide` would make now, last in line, as though promised for
+`WantedBy` less `Margin`. It may share a trip or go ahead of others, but never makes one late, thaws
+one, or delays one that's already late. Each of these calls says when the order would leave and arrive,
+whether its goods would thaw, and its promise. None of them sends a rider.
+- **`Quote`** promises `WantedBy`, or the arrival plus `Margin` if that's later. It holds no place.
+- **`Book`** gives the same answer and adds the order, in one step, unless the promise is later than the
+  customer accepts. Goods that would thaw are still booked, so look at `WillThaw` in the quote. From
+  then on it's an ordinary order, and is protected at once like any that's planned on time.
+- **`Repromise`** gives a dispatcher the time to tell a waiting order's customer. If `Decide` would have
+  it late now, its promise becomes its planned arrival plus the margin, and flags and protection go by
+  that. If not, its promise stays. It keeps its place in line, and its goods thaw when they would have.
+
+They're refused for the first of these that applies: a wrong id or block, or an order that has left;
+`ErrNegativeMargin`; `ErrSlowBag`, if the bag is unpacked and its ready time isn't after now; `ErrNoRider`,
+if nobody on duty can carry it; and for a booking, `ErrPromiseTooLate`.
+
+**A late rider or bag can still break a promise,** and it's then flagged like any other. The margin
+makes that rarer, but other orders may use it up, so tell the customer `PromisedBy` and not `ArrivesAt`.
+
 ### Promises at risk or lost
 An order that leaves too late is lost. One that waits is only lost if even the first rider who can
 carry it couldn't ride it straight there on time, once it's packed. For this, an overdue rider counts
@@ -79,7 +128,8 @@ but not lost, is at risk. Planned times still assume that an overdue rider needs
 
 "Lost" isn't final until the order has left. It can be withdrawn if a rider or a bag beats an estimate,
 or the roads get quicker. The same goes if another rider comes on duty, if the bag is weighed again and
-fits a rider who's back sooner, or if the order joins a trip that's a shortcut to its block.
+fits a rider who's back sooner, or if the order joins a trip that's a shortcut to its block. A new
+promise clears both flags, until the order is late for that too.
 
 ### Late orders and stuck riders
 Late orders keep their turn among themselves. A newer trip leaves ahead of one only to keep somebody's
@@ -112,15 +162,17 @@ A `Depot` is safe for concurrent use.
 
 It saves nothing, so after a restart, report again only the orders that haven't left, oldest first,
 and add each rider when they're next at the depot. Give `BagPacked` the time that each bag was really
-packed, or its frozen goods will seem fresher than they are.
+packed, or its frozen goods will seem fresher than they are. Use `AddOrder` for booked orders too, with
+the latest promise that each was given.
 
 With 50 riders, `Decide` takes about 0.5 ms for 50 waiting orders, 3 ms for 200 and 65 ms for 1,000.
 That can grow to half a second with only a few riders, or when many leave at once with late orders
-out of turn. It remembers every order that has left, in about 40 bytes each.
+out of turn. `Quote`, `Book` and `Repromise` each take about as long as `Decide`, and at worst about
+twice as long. A `Depot` remembers every order that has left, in about 40 bytes each.
 
 ## What's proved
 These hold for every call that returns, going by what's been reported. Their terms are in src/:
-rules.stet, depot_rules.stet, carryover.stet and longest_wait.stet.
+rules.stet, depot_rules.stet, carryover.stet, longest_wait.stet and quote_rules.stet.
 
 **Each decision**
 - The plan could be ridden. No trip is empty, has a slow bag, or leaves in the past or before its rider
@@ -147,6 +199,7 @@ rules.stet, depot_rules.stet, carryover.stet and longest_wait.stet.
 - If the last decision's trips, once retimed, would bring an order on time, so does the new decision.
   The same goes for staying frozen. Retimed trips have the same riders and stops, and leave as soon as
   they can. On them, no order that was on time or frozen loses that by waiting for another's delay.
+  After a booking or a changed promise, this goes for the plan that it was made in instead.
 - A bag only comes off a retimed trip if it's slow, if the trip overloads its rider, or if it's delayed
   and either that makes the wait too long or an order on that trip or a later one is newly late or
   thawed. Which bag is blamed, and that it stays if the harm isn't its doing, is only tested.
@@ -154,6 +207,21 @@ rules.stet, depot_rules.stet, carryover.stet and longest_wait.stet.
 - A rider who has left isn't told to again until they're reported back at a later time, or are removed
   and added again.
 - An order only drops out of the line by leaving or being canceled.
+
+**Quotes, bookings and new promises**
+- Once an order is booked or given a new promise, a decision at that same time, with nothing else
+  reported, has it on time, and frozen if the answer said so. Every other order that would have been
+  on time or frozen in that decision still is.
+- A quote changes nothing, and none of the three sends a rider or changes another order.
+- A quote's or a booking's promise is the wanted time, or its arrival plus the margin if that's later.
+  A booking's is never later than the customer accepts. Every answer is right about thawing at its arrival.
+- A booking's times are those of a plan that could be ridden, and that's kept for the next decision.
+  Beside the plan that a decision would have made, it delays no order that's late or thawing. The next
+  decision may, as it may for any new order.
+- A new promise's times are those that a decision would give. The promise only changes if the order
+  would be late, to its arrival plus the margin. Nothing else about the order or the line changes.
+- The refusals come in the order above, and change nothing. That a booking gives a quote's answer, and
+  is only refused as too late when that answer is, is only tested. So is which place an order gets.
 
 **Reports**
 - Each report records the loads and times that were given, and changes no other order or rider. Its
@@ -164,10 +232,10 @@ rules.stet, depot_rules.stet, carryover.stet and longest_wait.stet.
   before their latest departure.
 
 **Checked on every call:** every block has travel times, the bags of a rebuilt trip fit its rider, a
-retimed bag was in the last plan, and an order that's being moved is on a trip in the plans that are
-compared. Only a bug could fail these. That would close the depot, and return an error that wraps
-`ErrClosed`.
+retimed bag was in the last plan, an order that's being moved is on a trip in the plans that are
+compared, and a quoted order gets a spare id and a trip. Only a bug could fail these. That would close
+the depot, and return an error that wraps `ErrClosed`.
 
-**Only tested:** that `Decide` always returns; the choice of riders, trips, stop order and short waits;
+**Only tested:** that a call always returns; the choice of riders, trips, stop order and short waits;
 the longest detour; that late orders keep their turn, with no rider left idle for it; how long one
 waits for a stuck rider; and all the Go code. The planner is greedy, so a better plan may exist.

@@ -1,6 +1,7 @@
 package bundler_test
 
 import (
+	"errors"
 	"fmt"
 	"log"
 	"time"
@@ -45,4 +46,38 @@ func Example() {
 	// Output:
 	// rider 7 waits
 	// rider 7 leaves with 2 orders
+}
+
+func ExampleDepot_Book() {
+	const m = time.Minute
+	depot, err := bundler.New(
+		bundler.Settings{MaxWait: 2 * m, MaxDetour: 3 * m},
+		bundler.TravelTimes{Rides: [][]time.Duration{{0, 4 * m}, {4 * m, 0}}, Handover: m},
+	)
+	must(err)
+	defer depot.Close()
+
+	now := time.Now().Truncate(time.Second)
+	must(depot.AddRider(7, bundler.Load{Grams: 12_000, Milliliters: 45_000}, now))
+	request := bundler.Request{
+		Block: 1, Load: bundler.Load{Grams: 10_000, Milliliters: 20_000},
+		ReadyBy: now.Add(2 * m), WantedBy: now.Add(15 * m), Margin: 3 * m,
+	}
+	for _, id := range []bundler.OrderID{1, 2, 3} {
+		quote, err := depot.Quote(request, now)
+		must(err)
+
+		// The customer accepts the quote. By then its place may have been sold to another.
+		booked, err := depot.Book(id, request, quote.PromisedBy, now)
+		if errors.Is(err, bundler.ErrPromiseTooLate) {
+			fmt.Println("order", id, "needs a new quote")
+			continue
+		}
+		must(err)
+		fmt.Println("order", id, "is promised in", booked.PromisedBy.Sub(now))
+	}
+	// Output:
+	// order 1 is promised in 15m0s
+	// order 2 is promised in 15m0s
+	// order 3 is promised in 27m0s
 }
