@@ -14,15 +14,15 @@ import ./src/longest_wait { keeps_longest_wait, wastes_no_rider }
 import ./src/orders { Bag, Load, Order, OrderId }
 import ./src/planner { Planner, Settings }
 import ./src/quote_rules {
-  answers, harms_no_order, harms_no_other, is_kept_on, lets_no_other_down, has_trips_with,
-  is_as_quoted, requested_bag, spares, with_bag,
+  answers, harms_no_order, harms_no_other, has_trips_with, is_as_quoted, is_kept_on,
+  lets_no_other_down, requested_bag, with_bag,
 }
 import ./src/quotes { Quote, Request }
 import ./src/replanning
 import ./src/rules {
-  agrees, are_in_sequence, can_be_ridden, is_expected, carries, explains_absence, fits,
-  has_each_order_once, has_each_rider_once, has_no_repeats, has_same_riders, has_same_trips, honors,
-  honors_all, is_same_rider, is_flagged, is_late_at, is_overdue, is_packed, is_planned, is_sound,
+  agrees, are_in_sequence, can_be_ridden, carries, explains_absence, fits, has_each_order_once,
+  has_each_rider_once, has_no_repeats, has_same_riders, has_same_trips, honors, honors_all,
+  is_expected, is_flagged, is_late_at, is_overdue, is_packed, is_planned, is_same_rider, is_sound,
   is_sound_shift, is_too_late_for, is_true_of, leaves_nobody_out, lets_nobody_down, never_overlap,
   places, ride, takes_no_negative_time, warns_of,
 }

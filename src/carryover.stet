@@ -7,8 +7,8 @@ import ./lemmas
 import ./orders { Bag, OrderId }
 import ./planner { Planner }
 import ./rules {
-  are_within_limits, copies, harms_nobody, honors_all, is_expected, is_prompt, is_sound_shift,
-  free_for, has_thawed_at, is_late_at, is_overdue, is_same_rider, is_timetable, places, trips_of,
+  are_within_limits, copies, free_for, harms_nobody, has_thawed_at, honors_all, is_expected,
+  is_late_at, is_overdue, is_prompt, is_same_rider, is_sound_shift, is_timetable, places, trips_of,
   visits,
 }
 import ./shifts { Shift }

@@ -1,11 +1,11 @@
 // Works out what a customer can be promised, by trying their order in a plan.
 
+import ./lemmas
 import ./orders { Bag, Load, Order, OrderId }
 import ./planner { Planner }
 import ./quote_rules { harms_no_order, is_as_quoted }
-import ./rules { fits, has_same_riders, is_planned }
-import ./lemmas
 import ./replanning { stops_by_order }
+import ./rules { fits, has_same_riders, is_planned }
 import ./shifts { Shift }
 import ./travel { Block }
 import ./waits
