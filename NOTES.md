@@ -1,11 +1,11 @@
 # Notes
 
 ## Open questions
-- **May a quote keep a rider past `MaxWait`, for a bag that can't make the wanted time anyway?** We
-  say no, as for any unpacked order that's late anyway. The rider's packed bag goes first, though
-  holding it could have given the new customer an earlier promise.
-- **Should a booking also stop later decisions from delaying an order that's already late?** We say
-  no. Placing it delays none, but then it's an ordinary order, and a fresh plan may put it first.
+- **May a corrected order make a newer one late, since it keeps its place in line?** We say no, if the
+  newer one was planned on time, because of rule 8. The corrected order then goes later, and may be
+  flagged. It still goes ahead of newer orders that were late already.
+- **May a corrected order stay on a shared trip that it's now more than `MaxDetour` away from?** We say
+  yes, if that harms no other order, and moving it would break a promise or thaw something.
 
 ## Rules that must always hold
 1. My order is never made late, at normal riding speed, by another that joins its trip. If it's
@@ -34,6 +34,8 @@
 15. My order isn't made late, and doesn't thaw, so that somebody else can be booked or given a new
     promise.
 16. Asking for a quote changes no later answer.
+17. Once my address is corrected, no rider is sent to the old one with my order.
+18. Correcting it doesn't cost me my place in line, or change my promise or when my goods thaw.
 
 ## Other rules
 - An order is one bag, which is never split. If it has more, the service reports their total when the
@@ -47,6 +49,12 @@
   its rider is removed, or if its delay would pass the longest wait or make another order late or
   thaw. A delay isn't blamed for a wait that would be too long without it. An order that's canceled
   and added again is a new one.
+- A corrected order keeps its stop, at the new block. It loses it, but not its place in line, if the
+  longer ride would make another order late or thaw, or delay an older one that's late or thawing.
+  If several corrected orders could be blamed, the newest comes off first.
+- A correction is judged against the block that the order had in the last plan, so one that's undone
+  before the next plan costs nothing. If that block has no travel times any more, the whole stop
+  counts as extra riding. It isn't blamed for harm that a bag's or a rider's delay would do anyway.
 - If several bags could be blamed for breaking up a trip, the one whose load grew most comes off, or
   else the one that's ready last. The rest stay if they then can.
 - A delay doesn't "make another order late" if that was late in the last plan, or would be from its
@@ -86,7 +94,8 @@
   they were overdue. Planned times still follow the latest estimate.
 - Every warning of thawing, even a slow bag's, assumes that an overdue rider needs as long again. So
   does every quote.
-- `MaxDetour` is only checked as an order joins a trip. A retimed trip isn't broken up for it.
+- `MaxDetour` is only checked as an order joins a trip. A retimed trip isn't broken up for it, except
+  that a corrected order that's no longer nearby moves if it can do without its place.
 - A tie goes to a rider at the depot, then to the lower weight limit, then to the longest wait.
 - A promise is met if the rider reaches the block at or before its time.
 - If no rider can carry an order, its promise is judged as though one were found at once. An order
@@ -96,6 +105,9 @@
 - A quoted order is placed after every other, even an unpacked bag that can't make its own promise.
   It may join or hold a trip that a decision now would send off. If that starts a wait that a
   decision would end, the quote is for after it's ended, unless ending it would delay a late order.
+- A quote doesn't keep a rider past `MaxWait` for a bag that can't make the wanted time anyway.
+- Placing a booking delays no late order. In later decisions it's an ordinary order, so a fresh plan
+  may put it ahead of one.
 - A booking, or a promise that changes, keeps the plan that it was made in, as a decision does. So
   every order that's on time there is protected, and a bag that's slow just then loses its place.
 - Asking for a new promise for an order that isn't late changes nothing, even if its goods will thaw.
