@@ -56,6 +56,7 @@ for _, id := range []bundler.OrderID{1, 2} {
 | To report | Call |
 |-|-|
 | Orders | `AddOrder` with a fixed promise, or `Book` (below), and `CancelOrder` |
+| A wrong address | `CorrectAddress` with the new block |
 | Packing | `BagExpected` with a new estimate, `BagPacked` with the real weight and bulk |
 | Riders | `AddRider`, `RemoveRider`, `RiderExpected`, `RiderReturned` |
 | Traffic or rain | `SetTravelTimes` |

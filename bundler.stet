@@ -27,7 +27,7 @@ import ./src/rules {
   places, ride, takes_no_negative_time, warns_of,
 }
 import ./src/shifts { Shift }
-import ./src/travel { TravelTimes }
+import ./src/travel { Block, TravelTimes }
 import ./src/trips { Rider, RiderId, Trip }
 import ./src/waits
 
@@ -94,6 +94,7 @@ pub type Depot {
     add_order,
     bag_expected,
     bag_packed,
+    correct_address,
     cancel_order,
     book,
     repromise,
@@ -187,6 +188,24 @@ export fn Depot.bag_packed(edit self, id: OrderId, load: Load, now: Moment) fail
     ready_at: if bag.is_packed { bag.ready_at } else { now },
     is_packed: true,
   })
+}
+
+// Reports that a waiting order goes to another block. Nothing else about it changes.
+export fn Depot.correct_address(edit self, id: OrderId, block: Block) fails Refusal {
+  spec refusal = (old self).refusal_of_correction(id, block)
+
+  claim if refusal is some(reason) { fails reason } else { succeeds }
+  claim if succeeds {
+    was = (old @waiting)[id]
+    @waiting.get(id) == Bag { ..was, order: Order { ..was.order, block } }
+  }
+
+  claim @has_other_orders_of(old self, id) and @waiting.keys() == (old @waiting).keys()
+  claim if (old @waiting).get(id)?.order.block == block { identical(self, old self) }
+
+  bag = @waiting_bag(id)
+  if not @times.has(block) { fail :unknown_block }
+  @waiting[id] = Bag { ..bag, order: Order { ..bag.order, block } }
 }
 
 // A bag that's later than it was expected goes to the back of the line, so that its delay isn't

@@ -146,6 +146,12 @@ spec fn Depot.has_sent(self, trip: Trip) -> Bool {
     and every stop in trip.stops { @sent.get(stop.bag.order.id) == trip.rider.id }
 }
 
+spec fn Depot.refusal_of_correction(self, id: OrderId, block: Block) -> Refusal? {
+  if @sent.has(id) { return :order_has_left }
+  if not @waiting.has(id) { return :unknown_order }
+  if block >= @times.rides.size { :unknown_block } else { none }
+}
+
 // Returns the first reason that there is to refuse a quote.
 spec fn Depot.refusal_of_request(self, request: Request, now: Moment) -> Refusal? {
   if request.block >= @times.rides.size { return :unknown_block }

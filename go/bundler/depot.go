@@ -94,6 +94,14 @@ func (d *Depot) BagPacked(id OrderID, load Load, now time.Time) error {
 	}, now)
 }
 
+// CorrectAddress gives a new block to an order that hasn't left. It keeps its promise, its packing
+// and its place in line.
+func (d *Depot) CorrectAddress(id OrderID, block Block) error {
+	return d.report(func(out *outcome) status {
+		return C.bundler_try_Depot_correct_address(&d.c.heap, &d.c.depot, C.int64_t(id), C.uint32_t(block), out)
+	})
+}
+
 // CancelOrder forgets an order that hasn't left.
 func (d *Depot) CancelOrder(id OrderID) error {
 	return d.report(func(out *outcome) status {
