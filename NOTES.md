@@ -54,7 +54,8 @@
   If several corrected orders could be blamed, the newest comes off first.
 - A correction is judged against the block that the order had in the last plan, so one that's undone
   before the next plan costs nothing. If that block has no travel times any more, the whole stop
-  counts as extra riding. It isn't blamed for harm that a bag's or a rider's delay would do anyway.
+  counts as extra riding. It isn't blamed for making an order late or thaw if that was so in the last
+  plan, or would be from its rider's delay, or its own delay or correction.
 - If several bags could be blamed for breaking up a trip, the one whose load grew most comes off, or
   else the one that's ready last. The rest stay if they then can.
 - A delay doesn't "make another order late" if that was late in the last plan, or would be from its

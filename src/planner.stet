@@ -233,6 +233,15 @@ pub fn Planner.is_short_wait(self, trip: Trip, bag: Bag, rider_free_at: Moment) 
   trip.stops.all(stop => max(stop.bag.ready_at, rider_free_at) >= waited_since)
 }
 
+// Says whether the first order is ahead of the second in the line.
+pub fn Planner.is_older(self, id: OrderId, other: OrderId) -> Bool {
+  @place_in_line(id) < @place_in_line(other)
+}
+
+fn Planner.place_in_line(self, id: OrderId) -> Int {
+  @line.position(id) else panic("a planned order is in line")
+}
+
 // Returns the latest that a rider should leave with the bag, if they're waiting for another.
 pub fn Planner.wait_ends_at(self, bag: Bag, rider_free_at: Moment) -> Moment {
   max(@now, max(bag.ready_at, rider_free_at) + @settings.max_wait)

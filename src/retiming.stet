@@ -1,8 +1,8 @@
 // Brings the last plan up to date, with the same riders and stops.
 //
-// A bag loses its place only if it's slow, if its new load overloads the rider, or if its delay
-// passes the longest wait or makes another order late or thaw. Bags are taken off one at a time,
-// since that may be enough to let the others stay.
+// A bag loses its place only if it's slow, if its new load overloads the rider, if its new block
+// harms another order, or if its delay passes the longest wait or makes another order late or thaw.
+// Bags are taken off one at a time, since that may be enough to let the others stay.
 
 part proofs/retiming
 
@@ -20,6 +20,7 @@ import ./rules {
   runs_forward, trips_of,
 }
 import ./shifts { Shift }
+import ./travel { TravelTimes, depot_block }
 import ./trips { Rider, Stop, Trip }
 
 pub type LastPlan { pub readonly trips: [Trip], stops: Map<OrderId, Stop> }
@@ -89,7 +90,7 @@ fn LastPlan.retimed_shift(self, planner: Planner, empty: Shift) -> Shift {
         carryover.routes_repeat_nothing(trips_of(empty.rider.id, @trips), planner, other)
       }
 
-      @too_delayed(planner, shift) else return shift
+      @too_far(planner, shift) else @too_delayed(planner, shift) else return shift
     }
 
     prove may_come_off(id, routes, empty, @trips, planner)
@@ -135,6 +136,51 @@ fn LastPlan.too_heavy(self, rider: Rider, routes: [List<Bag>]) -> OrderId? {
   })
 
   grew_most?.order.id else panic("an empty trip fits any rider")
+}
+
+// Returns a corrected bag whose longer ride lets another order down, or delays an older one that's
+// late or thawing. Other bags' delays are left out, or the two could excuse each other.
+fn LastPlan.too_far(self, planner: Planner, shift: Shift) -> OrderId? {
+  // These are the rider's time if no address had been corrected, and the newest order to blame.
+  var free_at = max(shift.free_at, planner.now), suspect: OrderId? = none
+  for trip in @without_delays(shift, planner.now) {
+    leaves_at = @undelayed_departure(trip, free_at)
+    extra = @extra_riding(trip, planner.times)
+    for at, stop in trip.stops {
+      id = stop.bag.order.id
+      if suspect is some(blamed) {
+        held = stop.moved_by(max(stop.bag.ready_at - trip.leaves_at, 0s))
+        anyway = stop.moved_by(max(stop.bag.ready_at, leaves_at) - trip.leaves_at - extra[at])
+        is_passed = planner.is_older(id, blamed) and not anyway.can_move_to(held.arrives_at)
+        if is_passed or @is_let_down(held, anyway) { return blamed }
+      }
+
+      is_newest = suspect.map(blamed => planner.is_older(blamed, id)) else true
+      if extra[at + 1] > extra[at] and is_newest { suspect = id }
+    }
+
+    free_at = leaves_at + trip.duration() - extra[trip.stops.size]
+  }
+
+  none
+}
+
+// Returns how much longer it takes to reach each stop, and lastly the depot, than if the stops
+// before it were at their old blocks. One whose old block has no travel times now is all extra.
+fn LastPlan.extra_riding(self, trip: Trip, times: TravelTimes) -> List<Duration> {
+  var extra = List<Duration>()
+  var from = depot_block, sets_off_at = trip.leaves_at, back_at = trip.leaves_at
+  for stop in trip.stops {
+    extra.push(stop.arrives_at - (sets_off_at + times.ride(from, stop.bag.order.block)))
+    old_block = @stop_of(stop.bag).bag.order.block
+    if not times.has(old_block) { continue }
+    sets_off_at += times.ride(from, old_block) + times.handover
+    back_at = sets_off_at + times.ride(old_block, depot_block)
+    from = old_block
+  }
+
+  extra.push(trip.back_at - back_at)
+  extra
 }
 
 // Returns a bag that its trip can't wait for. The last trip is looked at first, so that no bag
@@ -203,22 +249,25 @@ fn LastPlan.without_delays(self, shift: Shift, now: Moment) -> List<Trip> {
       and every done in 0..slot { @is_undelayed(trips, shift, done, now) }
     invariant free_at == if slot == 0 { max(shift.free_at, now) } else { trips[slot - 1].back_at }
 
-    var leaves_at = free_at
-    for at, stop in trip.stops {
-      invariant free_at <= leaves_at <= trip.leaves_at
-      invariant every done in trip.stops[..at] { @undelayed_at(done.bag) <= leaves_at }
-      invariant leaves_at == free_at
-        or any done in trip.stops { @undelayed_at(done.bag) == leaves_at }
-
-      leaves_at = max(leaves_at, min(stop.bag.ready_at, @stop_of(stop.bag).bag.ready_at))
-    }
-
+    leaves_at = @undelayed_departure(trip, free_at)
     free_at = leaves_at + trip.duration()
     stops = trip.stops.map(stop => stop.moved_by(leaves_at - trip.leaves_at))
     trips.push(Trip { rider: trip.rider, leaves_at, stops, back_at: free_at })
   }
 
   trips
+}
+
+fn LastPlan.undelayed_departure(self, trip: Trip, free_at: Moment) -> Moment {
+  claim free_at <= result and every stop in trip.stops { @undelayed_at(stop.bag) <= result }
+  claim result == free_at or any stop in trip.stops { @undelayed_at(stop.bag) == result }
+
+  var leaves_at = free_at
+  for stop in trip.stops {
+    leaves_at = max(leaves_at, min(stop.bag.ready_at, @stop_of(stop.bag).bag.ready_at))
+  }
+
+  leaves_at
 }
 
 // Says whether holding the trip at `first` would make an order on it or a later one late, or thaw
@@ -238,15 +287,19 @@ fn LastPlan.wait_harms(self, undelayed: [Trip], first: Size, until: Moment) -> B
     for at, stop in trip.stops {
       invariant every done in trip.stops[..at] { not @is_harmed(done, trip.leaves_at, wait) }
 
-      was = @stop_of(stop.bag)
       anyway = stop.moved_by(max(stop.bag.ready_at - trip.leaves_at, 0s))
-      held = stop.moved_by(wait)
-      if held.is_late() and not (was.is_late() or anyway.is_late()) { return true }
-      if held.thaws() and not (was.thaws() or anyway.thaws()) { return true }
+      if @is_let_down(stop.moved_by(wait), anyway) { return true }
     }
 
     free_at = trip.back_at + wait
   }
 
   false
+}
+
+// Says whether the order is late or thaws, though it wasn't so in the last plan or `anyway`.
+fn LastPlan.is_let_down(self, held: Stop, anyway: Stop) -> Bool {
+  was = @stop_of(held.bag)
+  (held.is_late() and not (was.is_late() or anyway.is_late()))
+    or (held.thaws() and not (was.thaws() or anyway.thaws()))
 }

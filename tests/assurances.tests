@@ -61,6 +61,10 @@ fn Outlook.bags_to_blame(self) -> List<OrderId> {
 
   var to_blame = @routes.flat_map(route => route.filter(was => @overloads(route, was)))
   if to_blame.is_empty() {
+    to_blame = @routes.flat_map(route => @longer_rides(route)).filter(was => @correction_harms(was))
+  }
+
+  if to_blame.is_empty() {
     for slot, route in @routes {
       to_blame.append(route.filter(was => @passes_longest_wait(slot, was) or @delay_harms(was)))
     }
@@ -97,13 +101,64 @@ fn Outlook.delay_harms(self, was: Stop) -> Bool {
   })
 }
 
+// Returns the stops whose correction lengthens the trip, if those after it are corrected too.
+fn Outlook.longer_rides(self, route: [Stop]) -> List<Stop> {
+  var longer = List<Stop>()
+  for at, was in route {
+    if @length(route, corrected_from: at) > @length(route, corrected_from: at + 1) {
+      longer.push(was)
+    }
+  }
+
+  longer
+}
+
+fn Outlook.length(self, route: [Stop], corrected_from: Size) -> Duration {
+  old_blocks = route[..corrected_from].map(was => was.bag.order.block)
+  blocks = old_blocks.filter(block => block < @times.rides.size)
+    + route[corrected_from..].map(was => @bag(was).order.block)
+  var time = 0s, from = 0
+  for block in blocks {
+    time += @times.rides[from][block] + @times.handover
+    from = block
+  }
+
+  if blocks.is_empty() { 0s } else { time + @times.rides[from][0] }
+}
+
+// An order that's behind this one suffers from the others' corrections.
+fn Outlook.correction_harms(self, was: Stop) -> Bool {
+  stops = @stops()
+  line = @waiting.keys()
+  position = stops.find(was) else panic("the bag is on a route")
+  stops[position + 1..].any(other => {
+    id = other.bag.order.id
+    alone = @corrected_only(id).timetable([id]).arrivals[id]
+    actual = @timetable([id]).arrivals[id]
+    is_older = line.first_where(each_id => each_id == id or each_id == was.bag.order.id) == id
+    is_missed = is_late(@bag(other), actual) or thaws(@bag(other), actual)
+    @is_let_down(other, alone, actual) or (is_older and is_missed and actual > alone)
+  })
+}
+
+// Puts every other order back at its old block.
+fn Outlook.corrected_only(self, id: OrderId) -> Outlook {
+  var outlook = copy self
+  for was in @stops() {
+    if was.bag.order.id == id { continue }
+    outlook.waiting[was.bag.order.id].order.block = was.bag.order.block
+  }
+
+  outlook
+}
+
 data Timetable {
   rider_free_at: List<Moment> = [],
   leaves_at: List<Moment> = [],
   arrivals: Map<OrderId, Moment> = Map(),
 }
 
-// Times the trips as though only these bags had been delayed.
+// Times the trips as though only these bags had been delayed. It skips a block that's gone.
 fn Outlook.timetable(self, delayed: [OrderId]) -> Timetable {
   var timetable = Timetable {}, clock = @free_at
   for route in @routes {
@@ -115,15 +170,16 @@ fn Outlook.timetable(self, delayed: [OrderId]) -> Timetable {
     }
 
     timetable.leaves_at.push(clock)
+    stops = route.filter(was => @bag(was).order.block < @times.rides.size)
     var block = 0
-    for was in route {
-      clock += @times.rides[block][was.bag.order.block]
+    for was in stops {
+      clock += @times.rides[block][@bag(was).order.block]
       timetable.arrivals[was.bag.order.id] = clock
       clock += @times.handover
-      block = was.bag.order.block
+      block = @bag(was).order.block
     }
 
-    if not route.is_empty() { clock += @times.rides[block][0] }
+    if not stops.is_empty() { clock += @times.rides[block][0] }
   }
 
   timetable

@@ -156,3 +156,127 @@ test "new travel times have to cover the new block, and not the old one" {
   depot.set_travel_times(roads_without_block_3())
   expect depot.outlook() == ["r1 leaves 9: #2 at 13"]
 }
+
+// Two of these can share a trip.
+fn light(id: Int, block: Block, due: Int) -> Order { order(id, block, due, kilos: 5) }
+
+test "a corrected order gives way if it would make a later trip late, or thaw it" {
+  var depot = depot_with([heavy(2, due: 20), each(heavy(3, due: 29), frozen(heavy(3, 60), 28m))])
+  depot.correct(2, block: 3)
+  expect depot.outlook()
+    == ["r1 leaves 9: #3 at 13", "r1 leaves 18: #2 at 26", "#2 promise_at_risk"]
+}
+
+test "a corrected order may use up all of another's slack" {
+  var depot = depot_with([heavy(2, due: 20), each(heavy(3, due: 30), frozen(heavy(3, 60), 29m))])
+  depot.correct(2, block: 3)
+  expect depot.outlook() == ["r1 leaves 9: #2 at 17", "r1 leaves 26: #3 at 30"]
+}
+
+test "a corrected order comes off a shared trip that it would make late" {
+  var depot = depot_with([light(2, block: 1, due: 17), light(3, block: 2, due: 15)])
+  expect depot.outlook(now: 1) == ["r1 leaves 9: #2 at 13, #3 at 15"]
+  depot.correct(2, block: 3)
+  expect depot.outlook()
+    == ["r1 leaves 9: #3 at 13", "r1 leaves 18: #2 at 26", "#2 promise_at_risk"]
+}
+
+test "a corrected order stays ahead of a newer one that was already late" {
+  var depot = depot_with([heavy(2, due: 17), heavy(3, due: 15)])
+  depot.correct(2, block: 3)
+  expect depot.outlook()
+    == ["r1 leaves 9: #2 at 17", "r1 leaves 26: #3 at 30", "#3 promise_at_risk"]
+}
+
+// Order 3 went ahead of order 2, which had the time. Then the rider was put off until minute 10.
+fn depot_with_older_order_late() -> Depot {
+  var depot = depot_with([heavy(2, due: 22), heavy(3, due: 18)])
+  depot.rider_expected(the_rider, minute(10))
+  expect depot.outlook()
+    == ["r1 leaves 10: #3 at 14", "r1 leaves 19: #2 at 23", "#2 promise_at_risk"]
+  depot
+}
+
+test "a corrected order doesn't delay an older one that's late" {
+  var depot = depot_with_older_order_late()
+  depot.correct(3, block: 3)
+  expect depot.outlook()
+    == ["r1 leaves 10: #2 at 14", "r1 leaves 19: #3 at 27", "#3 promise_at_risk"]
+}
+
+test "a correction that's no further, or is undone, costs an order nothing" {
+  var depot = depot_with_older_order_late()
+  depot.correct(3, block: 3)
+  depot.correct(3, block: each(1, 2))
+  expect depot.outlook()
+    == ["r1 leaves 10: #3 at 14", "r1 leaves 19: #2 at 23", "#2 promise_at_risk"]
+}
+
+test "a correction isn't blamed for an order that the rider's delay makes late" {
+  var depot = depot_with([heavy(2, due: 18), heavy(3, due: 22)])
+  depot.rider_expected(the_rider, minute(10))
+  depot.correct(2, block: 3)
+  expect depot.outlook()
+    == ["r1 leaves 10: #2 at 18", "r1 leaves 27: #3 at 31", "#3 promise_at_risk"]
+}
+
+test "a correction and a bag's delay don't excuse each other" {
+  var depot = depot_with([heavy(2, due: 17)])
+  depot.add_order(heavy(3, due: 23), minute(18))
+  depot.add_packed(heavy(4, due: 31), at: 1)
+  expect depot.outlook()
+    == ["r1 leaves 9: #2 at 13", "r1 leaves 18: #3 at 22", "r1 leaves 27: #4 at 31"]
+
+  // Either of these alone would make order 4 late.
+  depot.bag_expected(OrderId(3), minute(40))
+  depot.correct(2, block: 3)
+  expect depot.outlook() == [
+    "r1 leaves 9: #2 at 17",
+    "r1 leaves 26: #4 at 30",
+    "r1 leaves 40: #3 at 44",
+    "#3 promise_lost",
+  ]
+}
+
+test "a corrected order is protected from another's correction" {
+  var depot = depot_with([heavy(2, due: 17), heavy(3, due: 26)])
+  for id in [2, 3] { depot.correct(id, block: 3) }
+  expect depot.outlook()
+    == ["r1 leaves 9: #3 at 17", "r1 leaves 26: #2 at 34", "#2 promise_at_risk"]
+}
+
+test "of two corrections, only the one that adds riding is blamed" {
+  var depot = depot_with([heavy(2, due: 17), heavy(3, due: 22), heavy(4, due: 31)])
+  depot.correct(2, block: 3)
+  depot.correct(3, block: 2)
+  expect depot.outlook() == [
+    "r1 leaves 9: #3 at 13",
+    "r1 leaves 18: #4 at 22",
+    "r1 leaves 27: #2 at 35",
+    "#2 promise_at_risk",
+  ]
+}
+
+test "if there's only time for one of two corrections, the older order keeps its trip" {
+  var depot = depot_with([heavy(2, due: 17), heavy(3, due: 34), heavy(4, due: 39)])
+  for id in [3, 2] { depot.correct(id, block: 3) }
+  expect depot.outlook() == [
+    "r1 leaves 9: #2 at 17",
+    "r1 leaves 26: #4 at 30",
+    "r1 leaves 35: #3 at 43",
+    "#3 promise_at_risk",
+  ]
+}
+
+test "a correction makes no other order late when its old block has no travel times" {
+  var depot = depot_with([order(2, block: 3, due: 20, kilos: 10), heavy(3, due: 30)])
+  depot.correct(2, block: 2)
+
+  // The way back from block 2 is now slow. It doesn't matter how slow the depot's own block is.
+  var times = roads_without_block_3()
+  times.rides[2][0] = 13m
+  times.rides[0][0] = each(0m, 18m)
+  depot.set_travel_times(times)
+  expect depot.outlook()
+    == ["r1 leaves 9: #3 at 13", "r1 leaves 18: #2 at 22", "#2 promise_at_risk"]
+}

@@ -97,6 +97,27 @@ fn Day.cancel(edit self, id: OrderId) {
   for edit trip in @last_plan { trip.stops.retain(stop => stop.bag.order.id != id) }
 }
 
+fn Day.correct(edit self, id: OrderId, blocks: Int = block_count) {
+  block = u32(@rng.below(blocks))
+  @depot.correct_address(id, block)
+  @waiting[id].order.block = block
+}
+
+// Makes a decision while the last block has no travel times, once its orders have been corrected.
+fn Day.decide_without_last_block(edit self) {
+  last = block_count - 1
+  for id, bag in copy @waiting {
+    if bag.order.block == last { @correct(id, blocks: last) }
+  }
+
+  all = @times
+  @times.rides = all.rides[..last].map(row => copy row[..last])
+  @depot.set_travel_times(@times)
+  _ = @decide()
+  @times = all
+  @depot.set_travel_times(@times)
+}
+
 fn Day.add_rider(edit self) {
   @last_id += 1
   @add_rider_as(RiderId(@last_id))
@@ -515,6 +536,32 @@ test "a booking or a new promise is kept at nobody's expense, whatever happens" 
     }
 
     if day.rng.below(2) == 0 { _ = day.decide() }
+    day.now += day.rng.below(3) * tick
+  }
+}
+
+test "a corrected order goes to its new block, and lets no other down" (seed: u32) {
+  var day = Day.new(seed)
+  for _ in 0..3 { day.add_rider() }
+  for _ in 0..60 {
+    if day.waiting.size < 12 { day.add_order() }
+    for id, bag in copy day.waiting {
+      if not bag.is_packed and bag.ready_at <= day.now { day.pack(id, bag.order.load) }
+    }
+
+    day.do_anything()
+    for _ in 0..day.rng.below(3) { day.upset_plan() }
+    for _ in 0..day.rng.below(4) {
+      if day.rng.choice(day.waiting.keys()) is some(id) { day.correct(id) }
+    }
+
+    match day.rng.below(10) {
+      0 => day.book()
+      1 => if day.rng.choice(day.waiting.keys()) is some(id) { day.repromise(id) }
+      2 => day.decide_without_last_block()
+      else => _ = day.decide()
+    }
+
     day.now += day.rng.below(3) * tick
   }
 }
