@@ -5,7 +5,7 @@
   newer one was planned on time, because of rule 8. The corrected order then goes later, and may be
   flagged. It still goes ahead of newer orders that were late already.
 - **May a corrected order stay on a shared trip that it's now more than `MaxDetour` away from?** We say
-  yes, if that harms no other order, and moving it would break a promise or thaw something.
+  yes, if that harms no other order. It moves if it would be on time and frozen either way.
 
 ## Rules that must always hold
 1. My order is never made late, at normal riding speed, by another that joins its trip. If it's
@@ -96,7 +96,7 @@
 - Every warning of thawing, even a slow bag's, assumes that an overdue rider needs as long again. So
   does every quote.
 - `MaxDetour` is only checked as an order joins a trip. A retimed trip isn't broken up for it, except
-  that a corrected order that's no longer nearby moves if it can do without its place.
+  that a corrected order that's no longer nearby moves if it's on time and frozen either way.
 - A tie goes to a rider at the depot, then to the lower weight limit, then to the longest wait.
 - A promise is met if the rider reaches the block at or before its time.
 - If no rider can carry an order, its promise is judged as though one were found at once. An order

@@ -220,6 +220,14 @@ fn Planner.is_nearby(self, trip: Trip, bag: Bag, position: Size) -> Bool {
   by_way_of_bag - @times.ride(from, to) <= @settings.max_detour
 }
 
+// Says whether the bag shares this trip, but isn't near enough to have joined it.
+pub fn Planner.is_out_of_the_way(self, trip: Trip, bag: Bag) -> Bool {
+  position = trip.stops.find_where(stop => stop.bag.order.id == bag.order.id) else return false
+  var others = copy trip
+  _ = others.stops.remove(position)
+  not others.stops.is_empty() and not @is_nearby(others, bag, position)
+}
+
 fn Planner.can_wait(self, trip: Trip, bag: Bag, rider_free_at: Moment) -> Bool {
   if bag.ready_at <= trip.leaves_at { return true }
 

@@ -41,9 +41,10 @@ pub fn plan(planner: Planner, roster: [Shift], last: [Trip]) -> List<Shift> {
 
 // Returns the shifts with some bags moved, where that makes no order late and thaws none.
 //
-// A delayed bag gives up its place if it doesn't need it. An order that's late or thawing, and that
-// the fresh plan would bring sooner, moves if there's a sooner place. It picks before new orders
-// do, or they'd pass it for as long as its rider was away.
+// A delayed bag gives up its place if it doesn't need it, and so does a corrected one that's no
+// longer nearby, unless it's late or thawing. An order that is, and that the fresh plan would bring
+// sooner, moves if there's a sooner place. It picks before new orders do, or they'd pass it for as
+// long as its rider was away.
 fn reconsidered(planner: Planner, last: LastPlan, retimed: [Shift], fresh: [Shift]) -> List<Shift> {
   proved require planner.is_valid()
   proved require planner.is_sound_plan(retimed)
@@ -56,12 +57,15 @@ fn reconsidered(planner: Planner, last: LastPlan, retimed: [Shift], fresh: [Shif
   var all = copy retimed
   for bag in in_turn(planner) {
     stop = stops.get(bag.order.id) else continue
-    is_delayed = last.is_delayed(bag)
+    is_astray = last.is_corrected(bag)
+      and stop.misses() == 0
+      and all.any(shift => shift.trips.any(trip => planner.is_out_of_the_way(trip, bag)))
+    should_go = is_astray or last.is_delayed(bag)
     is_behind = stop.misses() > 0 and brings_sooner(fresh, all, bag)
-    if not (is_delayed or is_behind) { continue }
+    if not (should_go or is_behind) { continue }
 
     moved = placed_again(planner, all, bag)
-    if (is_delayed or brings_sooner(moved, all, bag)) and is_no_worse(moved, all) { all = moved }
+    if (should_go or brings_sooner(moved, all, bag)) and is_no_worse(moved, all) { all = moved }
   }
 
   all

@@ -30,3 +30,25 @@ test "a late order moves off a carried trip if its rider's return keeps being pu
   expect carried_forward([late], [Shift { ..away(1, back: 5), doubt: 6m }, away(2, back: 10)], last)
     == ["r2 leaves 10: #1 at 12"]
 }
+
+test "a corrected order leaves a carried trip that it's no longer near, if it can" {
+  first = packed(order(1, block: 2, due: 7))
+  last = trips_for(away(1, back: 5), [[first, packed(order(2, block: 2, due: 60))]])
+  block = each(u32(3), 4)
+  due = each(13, 14)
+  expect carried_forward([first, packed(order(2, block, due))], [away(1, back: 5)], last)
+    == match (block, due) {
+      (3, _) => ["r1 leaves 5: #1 at 7, #2 at 9"]
+      (_, 13) => ["r1 leaves 5: #1 at 7, #2 at 10"]
+      else => ["r1 leaves 5: #1 at 7", "r1 leaves 10: #2 at 14"]
+    }
+}
+
+test "a corrected order keeps its turn in a carried plan" {
+  due = each(0, 60)
+  newer = packed(order(2, block: 2, due, kilos: 10))
+  last = trips_for(away(1, back: 5), [[packed(order(1, block: 2, due, kilos: 10))], [newer]])
+  corrected = packed(order(1, block: 8, due, kilos: 10))
+  expect carried_forward([corrected, newer], [away(1, back: 5)], last)
+    == ["r1 leaves 5: #1 at 8", "r1 leaves 12: #2 at 14"]
+}

@@ -102,6 +102,10 @@ fn LastPlan.retimed_shift(self, planner: Planner, empty: Shift) -> Shift {
 
 pub fn LastPlan.is_delayed(self, bag: Bag) -> Bool { bag.ready_at > @stop_of(bag).bag.ready_at }
 
+pub fn LastPlan.is_corrected(self, bag: Bag) -> Bool {
+  bag.order.block != @stop_of(bag).bag.order.block
+}
+
 fn LastPlan.stop_of(self, bag: Bag) -> Stop {
   @stops.get(bag.order.id) else panic("the bag was in the last plan")
 }
