@@ -131,6 +131,43 @@ func TestADecisionIsQuickWhenThereIsOneRider(t *testing.T) {
 	expectQuick(t, depot, minute(0))
 }
 
+func TestADecisionIsQuickWhenEveryAddressIsCorrected(t *testing.T) {
+	const orders = 1000
+	promises := map[string]func(OrderID) time.Time{
+		"late":  func(OrderID) time.Time { return minute(1) },
+		"tight": func(id OrderID) time.Time { return minute(5 * int(id)) },
+		"loose": func(OrderID) time.Time { return minute(60 * 400) },
+	}
+	for kind, promise := range promises {
+		for _, riders := range []int{1, 50} {
+			t.Run(fmt.Sprint(kind, ", riders: ", riders), func(t *testing.T) {
+				random := rand.New(rand.NewPCG(uint64(riders), 0))
+				rides := farBlocks(random)
+				depot, err := New(settings, TravelTimes{Rides: rides, Handover: time.Minute})
+				if err != nil {
+					t.Fatal(err)
+				}
+				defer depot.Close()
+
+				for id := range RiderID(riders) {
+					expect(t, depot.AddRider(id, twoBags, minute(0)), nil)
+				}
+				for id := range OrderID(orders) {
+					order := Order{ID: id, Block: 1, Load: oneBag, PromisedBy: promise(1 + id/OrderID(riders))}
+					expect(t, depot.AddOrder(order, minute(1)), nil)
+					expect(t, depot.BagPacked(id, oneBag, minute(1)), nil)
+				}
+				_, err = depot.Decide(minute(0))
+				expect(t, err, nil)
+				for id := range OrderID(orders) {
+					expect(t, depot.CorrectAddress(id, Block(2+random.IntN(len(rides)-2))), nil)
+				}
+				expectQuick(t, depot, minute(0))
+			})
+		}
+	}
+}
+
 // Whatever the orders, roads and riders, a backlog that's out of turn mustn't set off a long search.
 func TestADecisionIsQuickOnAnyKindOfBacklog(t *testing.T) {
 	kinds := map[string]func(*Order, *rand.Rand){
