@@ -201,7 +201,7 @@ export fn Depot.correct_address(edit self, id: OrderId, block: Block) fails Refu
   }
 
   claim @has_other_orders_of(old self, id) and @waiting.keys() == (old @waiting).keys()
-  claim if (old @waiting).get(id)?.order.block == block { identical(self, old self) }
+  claim if (old @waiting).get(id)?.order.block == block { self == old self }
 
   bag = @waiting_bag(id)
   if not @times.has(block) { fail :unknown_block }

@@ -4,12 +4,14 @@
 // harms another order, or if its delay passes the longest wait or makes another order late or thaw.
 // Bags are taken off one at a time, since that may be enough to let the others stay.
 
-part proofs/retiming
+part proofs/corrections, proofs/retiming
 
 import ./carryover {
   Losses, are_excused, are_possible_without_delays, cannot_wait_for, is_any_let_down,
   is_carried_over, is_delayed, is_newly_long_wait, is_retiming, is_spared, may_come_off,
-  passes_on_no_delay, routes_of, without,
+  passes_on_no_delay, routes_of, without, as_planned, cannot_reroute, is_corrected_before,
+  is_no_worse_at, old_blocks, old_length, outranks, passes_on_no_correction, time_to,
+  undisturbed_arrival, undisturbed_departure,
 }
 import ./lemmas
 import ./orders { Bag, OrderId }
@@ -17,10 +19,10 @@ import ./planner { Planner }
 import ./rules {
   are_expected, are_in_sequence, are_within_limits, free_for, has_each_order_once,
   has_each_rider_once, has_same_riders, has_thawed_at, is_late_at, is_prompt, is_same_rider, places,
-  runs_forward, trips_of,
+  runs_forward, takes_no_negative_time, trips_of, can_be_ridden, ride,
 }
 import ./shifts { Shift }
-import ./travel { TravelTimes, depot_block }
+import ./travel { Block, TravelTimes, depot_block }
 import ./trips { Rider, Stop, Trip }
 
 pub type LastPlan { pub readonly trips: [Trip], stops: Map<OrderId, Stop> }
@@ -72,6 +74,7 @@ fn LastPlan.retimed_shift(self, planner: Planner, empty: Shift) -> Shift {
   }
 
   claim is_retiming(result, @trips, planner) and passes_on_no_delay(result, @trips, planner.now)
+  claim passes_on_no_correction(result, @trips, planner)
 
   var routes = @routes_for(planner, empty.rider)
   spec first = routes
@@ -107,6 +110,8 @@ pub fn LastPlan.is_corrected(self, bag: Bag) -> Bool {
 }
 
 fn LastPlan.stop_of(self, bag: Bag) -> Stop {
+  claim result.bag == as_planned(bag, @trips)
+
   @stops.get(bag.order.id) else panic("the bag was in the last plan")
 }
 
@@ -145,45 +150,109 @@ fn LastPlan.too_heavy(self, rider: Rider, routes: [List<Bag>]) -> OrderId? {
 // Returns a corrected bag whose longer ride lets another order down, or delays an older one that's
 // late or thawing. Other bags' delays are left out, or the two could excuse each other.
 fn LastPlan.too_far(self, planner: Planner, shift: Shift) -> OrderId? {
-  // These are the rider's time if no address had been corrected, and the newest order to blame.
-  var free_at = max(shift.free_at, planner.now), suspect: OrderId? = none
-  for trip in @without_delays(shift, planner.now) {
-    leaves_at = @undelayed_departure(trip, free_at)
-    extra = @extra_riding(trip, planner.times)
-    for at, stop in trip.stops {
-      id = stop.bag.order.id
-      if suspect is some(blamed) {
-        held = stop.moved_by(max(stop.bag.ready_at - trip.leaves_at, 0s))
-        anyway = stop.moved_by(max(stop.bag.ready_at, leaves_at) - trip.leaves_at - extra[at])
-        is_passed = planner.is_older(id, blamed) and not anyway.can_move_to(held.arrives_at)
-        if is_passed or @is_let_down(held, anyway) { return blamed }
-      }
+  proved require planner.is_valid(), planner.is_sound(shift)
 
-      is_newest = suspect.map(blamed => planner.is_older(blamed, id)) else true
-      if extra[at + 1] > extra[at] and is_newest { suspect = id }
-    }
-
-    free_at = leaves_at + trip.duration() - extra[trip.stops.size]
+  claim if result is some(id) { cannot_reroute(id, shift, @trips, planner) }
+  claim if result is none and passes_on_no_delay(shift, @trips, planner.now) {
+    passes_on_no_correction(shift, @trips, planner)
   }
 
+  prove every trip in shift.trips { runs_forward(trip) } by {
+    lemmas.trip_runs_forward(trip, planner.times)
+  }
+
+  undelayed = @without_delays(shift, planner.now)
+
+  // These are the rider's time if no address had been corrected, and the newest order to blame.
+  var free_at = max(shift.free_at, planner.now), suspect: OrderId? = none
+  for slot, trip in undelayed {
+    invariant free_at == @undisturbed_return(shift, slot, planner)
+    invariant if suspect is some(id) {
+      is_corrected_before(id, shift, slot, 0, @trips)
+    } else {
+      slot == 0 or undelayed[slot - 1].back_at <= free_at
+    }
+
+    invariant every done in 0..slot {
+      @spares(undelayed, shift, done, undelayed[done].stops.size, planner)
+    }
+
+    leaves_at = @undelayed_departure(shift.trips[slot], free_at)
+    proof leaves_undisturbed(self, shift, slot, leaves_at, planner)
+    extra = @extra_riding(shift.trips[slot], planner.times)
+    proof only_corrections_add_riding(self, shift.trips[slot], planner.times)
+    for at, stop in trip.stops {
+      invariant if suspect is some(id) {
+        is_corrected_before(id, shift, slot, at, @trips)
+      } else {
+        trip.leaves_at <= leaves_at and extra[at] <= 0s
+      }
+
+      invariant @spares(undelayed, shift, slot, at, planner)
+
+      id = stop.bag.order.id
+      held = stop.moved_by(max(stop.bag.ready_at - trip.leaves_at, 0s))
+      old_ride = stop.arrives_at - trip.leaves_at - extra[at]
+      anyway = Stop { ..stop, arrives_at: max(stop.bag.ready_at, leaves_at) + old_ride }
+      prove anyway.arrives_at == undisturbed_arrival(shift, slot, at, @trips, planner)
+      prove held.arrives_at <= shift.trips[slot].stops[at].arrives_at
+      if suspect is some(blamed) and @gives_way(planner, blamed, held, anyway) {
+        prove outranks(shift.trips[slot].stops[at], blamed, @trips, planner)
+        return blamed
+      }
+
+      prove is_no_worse_at(held, anyway.arrives_at, @trips)
+      is_newest = suspect.map(blamed => planner.is_older(blamed, id)) else true
+      if @is_corrected(stop.bag) and extra[at + 1] > extra[at] and is_newest { suspect = id }
+    }
+
+    free_at = leaves_at + (trip.duration() - extra[trip.stops.size])
+  }
+
+  proof no_correction_is_passed_on(self, shift, undelayed, planner)
   none
+}
+
+// Says whether a corrected order mustn't put this other one off from `anyway` until `held`.
+fn LastPlan.gives_way(
+  self,
+  planner: Planner,
+  corrected: OrderId,
+  held: Stop,
+  anyway: Stop,
+) -> Bool {
+  proved require held.bag == anyway.bag
+
+  claim if result { outranks(held, corrected, @trips, planner) }
+  claim result or is_no_worse_at(held, anyway.arrives_at, @trips)
+
+  @is_let_down(held, anyway)
+    or (planner.is_older(held.bag.order.id, corrected) and not anyway.can_move_to(held.arrives_at))
 }
 
 // Returns how much longer it takes to reach each stop, and lastly the depot, than if the stops
 // before it were at their old blocks. One whose old block has no travel times now is all extra.
 fn LastPlan.extra_riding(self, trip: Trip, times: TravelTimes) -> List<Duration> {
-  var extra = List<Duration>()
-  var from = depot_block, sets_off_at = trip.leaves_at, back_at = trip.leaves_at
-  for stop in trip.stops {
-    extra.push(stop.arrives_at - (sets_off_at + times.ride(from, stop.bag.order.block)))
+  claim result.size == trip.stops.size + 1
+  claim every at in 0..result.size { result[at] == @extra_to(trip, at, times) }
+
+  var extra = List<Duration>(), from = depot_block, so_far = 0s, length = 0s
+  for at, stop in trip.stops {
+    invariant extra.size == at
+      and every done in 0..at { extra[done] == @extra_to(trip, done, times) }
+    invariant length == old_length(trip.stops[..at], @trips, times)
+    invariant is_setting_off(from, so_far, old_blocks(trip.stops[..at], @trips, times), times)
+
+    proof one_more_old_block(self, trip.stops, at, times)
+    extra.push(stop.arrives_at - trip.leaves_at - (so_far + times.ride(from, stop.bag.order.block)))
     old_block = @stop_of(stop.bag).bag.order.block
-    if not times.has(old_block) { continue }
-    sets_off_at += times.ride(from, old_block) + times.handover
-    back_at = sets_off_at + times.ride(old_block, depot_block)
+    if @is_corrected(stop.bag) and not times.has(old_block) { continue }
+    so_far = so_far + times.ride(from, old_block) + times.handover
+    length = so_far + times.ride(old_block, depot_block)
     from = old_block
   }
 
-  extra.push(trip.back_at - back_at)
+  extra.push(trip.duration() - length)
   extra
 }
 
