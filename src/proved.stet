@@ -1,5 +1,5 @@
-// Rules about a promise and the next decision. Each makes the real calls, and sets that decision
-// beside the one that would have been made without the promise.
+// Rules about a call and the next decision. Each makes the real calls. Those about a promise set
+// that decision beside the one that would have been made without it.
 
 part of bundler
 
@@ -70,5 +70,28 @@ pub fn a_new_promise_is_kept(
 
   proof_only(
     is_kept_on(trips, id, quote) and lets_no_other_down(before.leaving + before.planned, trips, id)
+  )
+}
+
+pub fn a_corrected_order_goes_to_its_new_block(
+  depot: Depot,
+  id: OrderId,
+  block: Block,
+  now: Moment,
+) -> ProofOnly<Bool> {
+  claim result
+
+  var corrected = copy depot
+  corrected.correct_address(id, block) catch _ { return proof_only(true) }
+  after = corrected.decide(now)
+  spec was = depot.waiting[id]
+  proof_only(
+    every trip in after.leaving + after.planned {
+      every stop in trip.stops {
+        if stop.bag.order.id == id {
+          stop.bag == Bag { ..was, order: Order { ..was.order, block } }
+        }
+      }
+    }
   )
 }
