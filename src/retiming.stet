@@ -318,6 +318,7 @@ fn LastPlan.without_delays(self, shift: Shift, now: Moment) -> List<Trip> {
 
   var trips = List<Trip>(), free_at = max(shift.free_at, now)
   for slot, trip in shift.trips {
+    // Each trip so far has been moved up as far as it can go.
     invariant trips.size == slot
       and every done in 0..slot { @is_undelayed(trips, shift, done, now) }
     invariant free_at == if slot == 0 { max(shift.free_at, now) } else { trips[slot - 1].back_at }

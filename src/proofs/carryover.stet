@@ -77,7 +77,6 @@ pub proof fn no_news_delays_nobody(shift: Shift, retimed: Shift, last: [Trip], f
     expected_bags_all_stay(trip.stops, facts)
   }
 
-  prove routes == shift.trips.map(trip => trip.stops.map(stop => stop.bag))
   prove every trip in shift.trips {
     are_within_limits(trip.stops.map(stop => stop.bag), retimed.rider)
   }

@@ -40,8 +40,6 @@ proof fn only_corrections_add_riding(last: LastPlan, trip: Trip, times: TravelTi
     if stop.bag.order.block == as_planned(stop.bag, last.trips).order.block {
       last.extra_to(trip, at, times) > 0s or last.extra_to(trip, at + 1, times) <= 0s
     }
-  } by {
-    one_more_old_block(last, trip.stops, at, times)
   }
 }
 
@@ -71,10 +69,6 @@ proof fn leaves_undisturbed(
   prove every stop in stops {
     last.undelayed_at(stop.bag) == min(stop.bag.ready_at, as_planned(stop.bag, last.trips).ready_at)
   }
-
-  spec ready = stops.map(stop => min(stop.bag.ready_at, as_planned(stop.bag, last.trips).ready_at))
-  prove every at, stop in stops { ready[at] == last.undelayed_at(stop.bag) }
-  prove leaves_at == max(free_at, ready.max() else free_at)
 }
 
 // With no delay but its own, none of the trip's first `count` orders is let down by a correction.
