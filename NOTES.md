@@ -2,8 +2,8 @@
 
 ## Open questions
 - **May a corrected order make a newer one late, since it keeps its place in line?** We say no, if the
-  newer one was planned on time, because of rule 8. The corrected order then goes later, and may be
-  flagged. It still goes ahead of newer orders that were late already.
+  newer one was planned on time, because of rule 8. The corrected order then comes off its trip, the
+  orders behind it move up, and it takes the best place that harms none of them. It may be flagged.
 - **May a corrected order stay on a shared trip that it's now more than `MaxDetour` away from?** We say
   yes, if that harms no other order. It moves if it would be on time and frozen either way.
 

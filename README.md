@@ -121,6 +121,17 @@ if nobody on duty can carry it; and for a booking, `ErrPromiseTooLate`.
 **A late rider or bag can still break a promise,** and it's then flagged like any other. The margin
 makes that rarer, but other orders may use it up, so tell the customer `PromisedBy` and not `ArrivesAt`.
 
+### Corrected addresses
+`CorrectAddress` gives a new block to any order that hasn't left. It keeps its id, promise, load, packing
+and place in line, and its goods thaw when they would have. The report sends no rider. The next `Decide`,
+`Quote`, `Book` or `Repromise` goes by the new block, and new travel times needn't cover the old one.
+
+The order loses its planned trip if the longer ride would make another order late, thaw one, or delay an
+older one that's already late. Otherwise it's protected like any order that's planned on time. If its
+promise can't be kept, it's flagged like any other, and `Repromise` gives a new one.
+
+It's refused for the first of these that applies: `ErrOrderHasLeft`, `ErrUnknownOrder`, `ErrUnknownBlock`.
+
 ### Promises at risk or lost
 An order that leaves too late is lost. One that waits is only lost if even the first rider who can
 carry it couldn't ride it straight there on time, once it's packed. For this, an overdue rider counts
@@ -199,11 +210,14 @@ rules.stet, depot_rules.stet, carryover.stet, longest_wait.stet and quote_rules.
 **From one decision to the next**
 - If the last decision's trips, once retimed, would bring an order on time, so does the new decision.
   The same goes for staying frozen. Retimed trips have the same riders and stops, and leave as soon as
-  they can. On them, no order that was on time or frozen loses that by waiting for another's delay.
+  they can. On them, no order that was on time or frozen loses that by waiting for another's delay, or
+  by going to another's corrected address first. It can if a bag that came off was its shortcut.
   After a booking or a changed promise, this goes for the plan that it was made in instead.
 - A bag only comes off a retimed trip if it's slow, if the trip overloads its rider, or if it's delayed
   and either that makes the wait too long or an order on that trip or a later one is newly late or
-  thawed. Which bag is blamed, and that it stays if the harm isn't its doing, is only tested.
+  thawed. It may also if it's corrected, and an order after it is newly late or thawed, or is older and
+  late or thawed. Which bag is blamed, that it stays if the harm isn't its doing, and that a corrected
+  one comes off for an older late order, are only tested.
 - An order that has left stays with its rider, can't be added again, and is on no later decision's trips.
 - A rider who has left isn't told to again until they're reported back at a later time, or are removed
   and added again.
@@ -226,16 +240,19 @@ rules.stet, depot_rules.stet, carryover.stet, longest_wait.stet and quote_rules.
 
 **Reports**
 - Each report records the loads and times that were given, and changes no other order or rider. Its
-  effect on the order of the line is only tested.
+  effect on the order of the line is only tested, except for a correction.
+- A correction changes the order's block and nothing else about it, and leaves the line in the same
+  order. Its refusals come in the order above. No decision sends or plans the order for any block but
+  its latest.
 - A report on an order or a rider is only refused for a wrong id or block, for coming at the wrong
   stage, or for being stale. A refused call changes nothing.
 - A return or an estimate is refused as stale exactly when the rider is away, and its time is at or
   before their latest departure.
 
 **Checked on every call:** every block has travel times, the bags of a rebuilt trip fit its rider, a
-retimed bag was in the last plan, an order that's being moved is on a trip in the plans that are
-compared, and a quoted order gets a spare id and a trip. Only a bug could fail these. That would close
-the depot, and return an error that wraps `ErrClosed`.
+retimed bag was in the last plan and is in line, an order that's being moved is on a trip in the plans
+that are compared, and a quoted order gets a spare id and a trip. Only a bug could fail these. That would
+close the depot, and return an error that wraps `ErrClosed`.
 
 **Only tested:** that a call always returns; the choice of riders, trips, stop order and short waits;
 the longest detour; that late orders keep their turn, with no rider left idle for it; how long one
