@@ -199,25 +199,30 @@ rules.stet, depot_rules.stet, carryover.stet, longest_wait.stet and quote_rules.
   leaves too late is called lost. Whether an order on no trip will thaw is only tested.
 - Placing an order never makes an order that's already on a trip late, thaws it, or delays it if it's
   past either limit. But each decision may place the orders afresh, so a late one can still get later.
-- A rider at the depot isn't kept past `MaxWait` while a bag that's planned for them is packed, unless
-  taking it first would make some order late or thaw it, and no spare rider could take it harmlessly.
-  A spare rider is another one at the depot, who'd be back for any trip of their own.
+- A rider at the depot with a packed bag is only kept past `MaxWait` if sending that bag now would make
+  some order late or thaw it, whether they took it or a spare rider did. A spare rider is another one at
+  the depot, who'd be back for any trip of their own.
 - No spare rider stays at the depot who could save a packed order's promise or frozen goods by leaving
   with it now, and harm no other. Which bags leave, here and when a wait is ended, is only tested.
 - A rider who's told to leave was at the depot, with every bag packed. One who's at the depot is told
   to as soon as their trip is due.
 
 **From one decision to the next**
-- If the last decision's trips, once retimed, would bring an order on time, so does the new decision.
-  The same goes for staying frozen. Retimed trips have the same riders and stops, and leave as soon as
-  they can. On them, no order that was on time or frozen loses that by waiting for another's delay, or
-  by going to another's corrected address first. It can if a bag that came off was its shortcut.
-  After a booking or a changed promise, this goes for the plan that it was made in instead.
-- A bag only comes off a retimed trip if it's slow, if the trip overloads its rider, or if it's delayed
-  and either that makes the wait too long or an order on that trip or a later one is newly late or
-  thawed. It may also if it's corrected, and an order after it is newly late or thawed, or is older and
-  late or thawed. Which bag is blamed, that it stays if the harm isn't its doing, and that a corrected
-  one comes off for an older late order, are only tested.
+
+Each decision starts by retiming the last plan: the same riders take the same stops, as soon as they now
+can. The last plan is the last decision's, or the one that a later booking or new promise was made in.
+- An order that the retimed plan would bring on time is on time in the new decision. The same goes for
+  staying frozen.
+- An order that stays in the retimed plan isn't made late or thawed by another bag's delay, or by
+  another's corrected address. It can be if a bag that came off its trip was its shortcut.
+- A bag only comes off its trip in the retimed plan, and so loses this protection, if:
+  - it's slow, the trip now overloads its rider, or its rider was removed;
+  - it's delayed, and either the wait is now too long, or an order on that trip or the rider's later
+    ones is newly late or thawed; or
+  - its address was corrected, and an order that the rider delivers after it is newly late or thawed,
+    or is an older one that's late or thawed.
+
+  It isn't proved that the bag that comes off is the one to blame, or where it goes next.
 - An order that has left stays with its rider, can't be added again, and is on no later decision's trips.
 - A rider who has left isn't told to again until they're reported back at a later time, or are removed
   and added again.
@@ -230,24 +235,28 @@ rules.stet, depot_rules.stet, carryover.stet, longest_wait.stet and quote_rules.
 - A quote changes nothing, and none of the three sends a rider or changes another order.
 - A quote's or a booking's promise is the wanted time, or its arrival plus the margin if that's later.
   A booking's is never later than the customer accepts. Every answer is right about thawing at its arrival.
-- A booking's times are those of a plan that could be ridden, and that's kept for the next decision.
-  Beside the plan that a decision would have made, it delays no order that's late or thawing. The next
-  decision may, as it may for any new order.
-- A new promise's times are those that a decision would give. The promise only changes if the order
-  would be late, to its arrival plus the margin. Nothing else about the order or the line changes.
-- The refusals come in the order above, and change nothing. That a booking gives a quote's answer, and
-  is only refused as too late when that answer is, is only tested. So is which place an order gets.
+- A booking's times come from a plan that could be ridden, which is kept for the next decision. Fitting
+  the booking in delays no order that's late or thawing. A later decision may, as for any new order.
+- A new promise's times are those that a decision would plan. The promise only changes if the order
+  would be late there, to its arrival plus the margin. Nothing else about the order changes.
+- The refusals come in the order above, and change nothing.
+
+It's only tested that a booking gives the same answer as a quote, and gets `ErrPromiseTooLate` only when
+that answer is later than the customer accepts.
 
 **Reports**
-- Each report records the loads and times that were given, and changes no other order or rider. Its
-  effect on the order of the line is only tested, except for a correction.
-- A correction changes the order's block and nothing else about it, and leaves the line in the same
-  order. Its refusals come in the order above. No decision sends or plans the order for any block but
-  its latest.
+- Each report records the loads and times that were given, and changes no other order or rider.
+- A correction changes the order's block and nothing else about it. Its refusals come in the order
+  above. No decision sends or plans the order for any block but its latest.
 - A report on an order or a rider is only refused for a wrong id or block, for coming at the wrong
   stage, or for being stale. A refused call changes nothing.
 - A return or an estimate is refused as stale exactly when the rider is away, and its time is at or
   before their latest departure.
+
+**Keeping your place in line is only partly proved.** A correction or a new promise is proved to leave
+the list of waiting orders in the same order. It isn't proved that orders are planned or sent in that
+order. A corrected order can end up behind newer ones that are late anyway, and then thaw or be given
+a needlessly late new promise. REVIEWS.md has the cases.
 
 **Checked on every call:** every block has travel times, the bags of a rebuilt trip fit its rider, a
 retimed bag was in the last plan and is in line, an order that's being moved is on a trip in the plans
@@ -255,5 +264,6 @@ that are compared, and a quoted order gets a spare id and a trip. Only a bug cou
 close the depot, and return an error that wraps `ErrClosed`.
 
 **Only tested:** that a call always returns; the choice of riders, trips, stop order and short waits;
-the longest detour; that late orders keep their turn, with no rider left idle for it; how long one
-waits for a stuck rider; and all the Go code. The planner is greedy, so a better plan may exist.
+the longest detour; how the other calls affect the line; that late orders keep their turn, with no rider
+left idle for it; that a corrected order gives way to an older late one; how long a late order waits
+for a stuck rider; and all the Go code. The planner is greedy, so a better plan may exist.
