@@ -53,3 +53,73 @@ README.md or NOTES.md names each of these gaps. Each was seen, and could hurt a 
    that was already lost was planned to wait 14 minutes, with a rider at the depot who had no trips.
 5. **A resent return with a later time sends off a rider who's on the road.** `RiderReturned` for
    18:00:01, a second after the rider left, is accepted, and they're told to leave again at 18:01.
+
+## 2027-01-08, at 1cac589
+Two bugs were found, and neither needs a corrected address. The bug above is still there, as no code has
+changed. Everything was tried from Go, against a release build. This review mostly played each day to
+its end, and compared when orders really arrived with and without one call.
+
+- About 180,000 random days with late bags, new weights, cancellations, and delayed or replaced riders.
+  No late order was passed out of turn when nothing on time or frozen was waiting. No rider stood idle
+  who could have saved a promise, or brought a late order sooner by more than its round trip.
+- Over 100,000 days with and without one last booking or new promise, and 40,000 with and without a
+  restart. These led to the cases below.
+- 3 million decisions on one depot grew the process by 4 MB. 5,000 depots at once, closing one during
+  other calls, 3,000 blocks, and changing the caller's travel times after passing them were all fine.
+- With 1,000 orders and 3, 8 or 50 riders, no decision took over a second on a quiet machine, even with
+  very light bags, every bag put off or weighed again, or all the roads slowed.
+
+The cases use the depot of TICKET.md. Unless a case says otherwise, rider 1 left at 18:00 with order 1
+and is due back at 18:09. Each other order is 10 kg, is for block 1, and was added and packed at 18:01.
+A decision followed at 18:01, the later calls are at 18:02, and the margin is 2 minutes. From then on,
+every rider and bag is on time, and there's a decision each minute.
+
+### Bug 1: a new promise or a booking makes somebody else's order late, or thaws it
+**Input.** Riders 1 and 2 left at 18:00 with orders 1 and 2, and are due back at 18:09. Order 3 is for
+block 3 by 18:31, order 4 for block 3 by 18:22, and order 5 is promised by 18:10, so it's lost. Rider 1
+is put off until 18:18, and a decision follows. The dispatcher then asks for order 5's new promise.
+
+**Right answer.** Order 3 arrives on time at 18:26, order 4 at 18:17, and order 5 at 18:30. The library
+rides these very trips if the new promise isn't asked for. Order 3 is the oldest, and rule 15 in NOTES.md
+says that it isn't made late, and doesn't thaw, so that somebody else can be booked or given a new promise.
+
+**What it did.** After the delay, `Decide` plans order 5 for 18:22 and order 3 for 18:34, at risk.
+`Repromise` gives order 5 a promise of 18:24. It then goes first, and order 3 arrives late at 18:34.
+- **A booking does the same.** Instead of the new promise, book 2 kg for block 1, ready at 18:04 and
+  wanted by 18:17. It's promised 18:25 and shares order 5's trip, and order 3 is again late, at 18:34.
+- **Goods thaw.** Let order 3 be promised by 19:00 and stay frozen for 30 minutes. With neither call, it
+  arrives frozen at 18:26. After either, it arrives thawed at 18:34.
+- **So does asking for order 3's own new promise.** That gives 18:36, and it arrives at 18:34, behind the
+  lost order 5, where it would have kept 18:31. Removing a rider can set up the same cases as a delay.
+
+README.md's proved rule on this still holds, since it only covers orders that the decision at that time
+shows on time or frozen. A reader would take it, and "never makes one late", to rule these cases out.
+
+### Bug 2: a new promise sends an unpacked late order to the back of the line
+**Input.** Order 2 is promised by 18:08, and is unpacked and expected at 18:05, well before the rider is
+back. Orders 3 to 7 are newer, and are promised by 18:12. All six are flagged as lost. The dispatcher
+asks for order 2's new promise, and its bag is packed at 18:05.
+
+**Right answer.** Order 2 arrives at 18:13, so its new promise is 18:15. It's first in line, the others
+are lost anyway, and README.md says that an order with a new promise "keeps its place in line". It does
+arrive at 18:13 if nobody asks, and asking just after it's packed does give 18:15.
+
+**What it did.** `Repromise` gives 19:00. All five newer lost orders then go first, and order 2 arrives
+at 18:58. So phoning the customer costs them 45 minutes, and more in a longer backlog. Canceling the order
+and booking it again gives the same times. NOTES.md does say that such a bag is planned last, but without
+the call that only lasts until it's packed.
+
+### For the owner to decide
+Each was seen, and could hurt a customer.
+1. **A restart can break a booking that was on time,** and README.md doesn't warn of it. Two riders are
+   at the depot, and order 1 hasn't left. Orders 1 and 2 are booked for 18:24, and order 3 for block 3 by
+   18:15, all ready at 18:02. Rider 2 leaves at 18:01 with order 4, which is due at 18:06. All arrive on
+   time. After a restart at 18:01, done as README.md says, order 3 arrives late at 18:19, and not at 18:10.
+2. **A bag that's packed early can thaw behind a newer order.** Order 2 is booked for 18:20, is 2 kg,
+   stays frozen for 10 minutes, and is expected at 18:05. Order 3 is 2 kg, for block 2 by 18:13, and joins
+   in front of it. Order 2 is packed at 18:04, and arrives thawed at 18:15. Alone, it's frozen at 18:13.
+   Rules 2 and 8 conflict here, and README.md only warns of riders and bags that are late.
+3. **While a rider is overdue, README.md's checkout can be refused again and again.** At 18:13, with rider 1
+   not back, a quote for a bag that's ready at 18:14 and wanted by 18:20 promises 18:23. Booking with that
+   promise 5 seconds later gets `ErrPromiseTooLate`, and so does each new try, though no place was sold.
+   The quote slips 2 seconds for each that passes, so the caller has to accept more than it was quoted.
