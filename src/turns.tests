@@ -3,7 +3,7 @@ import ./orders { Order }
 import ./planner { Settings }
 import ./samples { describe, frozen, minute, order, packed, packing, rider, street }
 import ./travel { TravelTimes }
-import /tests/passing { Departure }
+import /tests/passing { Availability, Schedule }
 
 // A rider, who's at the depot or else is due back, and the orders on each of their trips.
 data Round { trips: List<List<Int>>, due_back: Int? = none, kilos: u32 = 10, doubt: Duration = 0s }
@@ -240,12 +240,14 @@ test "turns are kept on any plan, and every rider who was to leave still does" (
     expect after.flat_map(shift => shift.stops()).map(stop => stop.bag.order.id).sorted() == line
     planned =
       after.flat_map(shift => shift.trips[if departure_of(shift) is none { 0 } else { 1 }..])
+    riders = Map.of(
+      after,
+      shift => (shift.rider.id, Availability { from: shift.free_at, doubt: shift.doubt }),
+    )
+    leaving = after.filter_map(departure_of)
+    expect Schedule { leaving, planned, riders, line, times }.wrongly_passed() == []
     for at, shift in after {
-      if departure_of(shift) is some(trip) {
-        expect Departure { trip, planned, line, times }.wrongly_passed() == []
-      } else {
-        expect departure_of(before[at]) is none
-      }
+      expect departure_of(shift) is not none or departure_of(before[at]) is none
     }
   }
 }

@@ -4,7 +4,7 @@
 import random
 import ./assurances { Outlook }
 import ./holding { Forecourt, Standing }
-import ./passing { Departure }
+import ./passing { Availability, Schedule }
 import /bundler { Decision, Depot, Refusal }
 import /src/flags { Concern, Flag }
 import /src/orders { Bag, Load, Order, OrderId }
@@ -28,6 +28,8 @@ type Day {
   waiting: Map<OrderId, Bag> = Map(),
   capacities: Map<RiderId, Load> = Map(),
   back_at: Map<RiderId, Moment> = Map(),
+  // The first time that was reported for each rider's return from their latest trip.
+  first_estimate: Map<RiderId, Moment> = Map(),
   left_at: Map<RiderId, Moment> = Map(),
   at_depot_since: Map<RiderId, Moment> = Map(),
   last_plan: List<Trip> = [],
@@ -145,6 +147,7 @@ fn Day.expect_rider(edit self, id: RiderId, estimate: Moment) {
 
   @depot.rider_expected(id, estimate)
   @back_at[id] = estimate
+  if not @first_estimate.has(id) { @first_estimate[id] = estimate }
 }
 
 fn Day.bring_back(edit self, id: RiderId) {
@@ -220,16 +223,14 @@ fn Day.decide(edit self) -> Decision {
 
   @audit_flags(trips, decision.flags)
   for id, capacity in @capacities { expect @outlook(Rider { id, capacity }).is_honored_by(trips) }
-  for trip in decision.leaving {
-    departure = Departure { trip, planned: decision.planned, line: @waiting.keys(), times: @times }
-    expect departure.wrongly_passed() == []
-  }
+  expect @schedule(decision).wrongly_passed() == []
 
   @last_plan = decision.planned
   for trip in decision.leaving {
     expect trip.leaves_at == @now and not @back_at.has(trip.rider.id)
     @left_at[trip.rider.id] = @now
     @back_at[trip.rider.id] = trip.back_at
+    @first_estimate.swap_remove(trip.rider.id)
     for stop in trip.stops {
       expect @waiting.get(stop.bag.order.id) is some(bag) and bag.is_packed
       @leave_line(stop.bag.order.id)
@@ -260,6 +261,22 @@ fn Day.forecourt(self) -> Forecourt {
 fn Day.free_at(self, id: RiderId) -> Moment {
   due = @back_at.get(id) else return @at_depot_since[id]
   max(due, @now + (@now - due))
+}
+
+fn Day.schedule(self, decision: Decision) -> Schedule {
+  Schedule {
+    leaving: decision.leaving,
+    planned: decision.planned,
+    riders: Map.of(@capacities.keys(), id => (id, @availability(id))),
+    line: @waiting.keys(),
+    times: @times,
+  }
+}
+
+fn Day.availability(self, id: RiderId) -> Availability {
+  from = max(@now, @free_at(id))
+  first = if @back_at.has(id) { @first_estimate.get(id) else @now } else { @now }
+  Availability { from, doubt: max(@now + (@now - first) - from, 0s) }
 }
 
 fn Day.outlook(self, rider: Rider) -> Outlook {
@@ -408,6 +425,7 @@ fn Day.audit_promise(edit self, bag: Bag, quote: Quote, before: Decision) {
     == (bag.order.stays_frozen_for is some(time) and quote.arrives_at - bag.ready_at > time)
 
   after = @preview()
+  expect @schedule(after).wrongly_passed() == []
   expect not is_called_late(after, id)
   expect quote.will_thaw or not is_called_thawed(after, id)
   for stop in (before.leaving + before.planned).flat_map(trip => trip.stops) {

@@ -1,57 +1,91 @@
-// A slow model of when a trip may pass a late order, which uses none of the library's helpers.
+// A slow model of when a trip may pass an order, which uses none of the library's helpers.
 //
-// A trip that saves nothing doesn't leave an older late order behind, if the rider could bring that
-// one sooner and harm nobody.
+// A trip that saves nothing doesn't go ahead of an older order that's late or will thaw, if that
+// one would gain by taking its place and harm nobody. It makes no difference when the trip leaves.
 
 import /src/orders { Bag, OrderId }
 import /src/travel { TravelTimes }
-import /src/trips { Stop, Trip }
+import /src/trips { RiderId, Stop, Trip }
 
-// A trip that leaves now, and what its decision left behind.
-pub data Departure {
-  trip: Trip,
+// When a rider can first leave, and how much longer they may well be if that keeps being put off.
+pub data Availability { from: Moment, doubt: Duration }
+
+// The trips of one decision. Each rider's are in the order that they're ridden.
+pub data Schedule {
+  leaving: List<Trip>,
   planned: List<Trip>,
+  riders: Map<RiderId, Availability>,
   // The orders that were waiting, from the oldest to the newest.
   line: List<OrderId>,
   times: TravelTimes,
 }
 
-pub fn Departure.wrongly_passed(self) -> List<OrderId> {
-  if @trip.stops.any(is_saved) { return [] }
+pub fn Schedule.wrongly_passed(self) -> List<OrderId> {
+  trips = @leaving + @planned
+  var passed = List<OrderId>()
+  for at, trip in trips {
+    if trip.stops.any(is_saved) { continue }
 
-  @planned
-    .flat_map(trip => trip.stops)
-    .filter(stop => @has_the_turn(stop) and @is_harmless_to_take(stop.bag))
-    .map(stop => stop.bag.order.id)
+    before = trips[..at].last_where(other => other.rider == trip.rider)
+    behind = if at < @leaving.size {
+      @planned
+    } else {
+      trips[at + 1..].filter(other => other.rider == trip.rider)
+        + @planned.filter(other => other.rider != trip.rider and other.leaves_at > trip.leaves_at)
+    }
+
+    place = Place { trip, free_at: before?.back_at else @riders[trip.rider.id].from, behind }
+    for later in behind {
+      for stop in later.stops {
+        if @has_the_turn(stop, later, place) and @is_harmless_to_take(stop.bag, place) {
+          passed.push(stop.bag.order.id)
+        }
+      }
+    }
+  }
+
+  passed
 }
 
-fn Departure.has_the_turn(self, stop: Stop) -> Bool {
+// A trip that saves nothing, when its rider is free for it, and the trips that it goes ahead of.
+data Place { trip: Trip, free_at: Moment, behind: List<Trip> }
+
+fn Schedule.arrival_in(self, place: Place, bag: Bag) -> Moment {
+  max(place.free_at, bag.ready_at) + @times.rides[0][bag.order.block]
+}
+
+fn Schedule.has_the_turn(self, stop: Stop, own: Trip, place: Place) -> Bool {
+  trip = place.trip
   order = stop.bag.order
-  is_late(stop)
-    and @trip.stops.all(other => @position_of(stop) < @position_of(other))
-    and stop.bag.is_packed
-    and order.load.grams <= @trip.rider.capacity.grams
-    and order.load.milliliters <= @trip.rider.capacity.milliliters
-    and @trip.leaves_at + @times.rides[0][order.block] < stop.arrives_at
+  moved = Stop { ..stop, arrives_at: @arrival_in(place, stop.bag) }
+  is_sooner =
+    moved.arrives_at + @riders[trip.rider.id].doubt < stop.arrives_at + @riders[own.rider.id].doubt
+  gains = (is_late(stop) and (is_sooner or not is_late(moved)))
+    or (is_frozen(moved) and not is_frozen(stop))
+  gains
+    and not is_let_down(stop, moved)
+    and trip.stops.all(other => @position_of(stop) < @position_of(other))
+    and stop.bag.ready_at <= trip.leaves_at
+    and order.load.grams <= trip.rider.capacity.grams
+    and order.load.milliliters <= trip.rider.capacity.milliliters
 }
 
-fn Departure.position_of(self, stop: Stop) -> Int {
+fn Schedule.position_of(self, stop: Stop) -> Int {
   @line.find(stop.bag.order.id) else panic("a planned order was waiting")
 }
 
 // The rider takes the bag alone, and the trips that save nothing go last, where it can't harm them.
 // The other trips stay as they are, so the library may find a way where this doesn't.
-fn Departure.is_harmless_to_take(self, bag: Bag) -> Bool {
-  block = bag.order.block
-  back_at = @trip.leaves_at + @times.rides[0][block] + @times.handover + @times.rides[block][0]
-  @planned.map(trip => trip.rider).all(rider => {
-    trips = @planned.filter(trip => trip.rider == rider)
-    free_at = if rider == @trip.rider { back_at } else { trips[0].leaves_at }
+fn Schedule.is_harmless_to_take(self, bag: Bag, place: Place) -> Bool {
+  back_at = @arrival_in(place, bag) + @times.handover + @times.rides[bag.order.block][0]
+  place.behind.map(trip => trip.rider).all(rider => {
+    trips = place.behind.filter(trip => trip.rider == rider)
+    free_at = if rider == place.trip.rider { back_at } else { trips[0].leaves_at }
     @stay_saved(trips.filter(trip => trip.stops.any(is_saved)), free_at, without: bag)
   })
 }
 
-fn Departure.stay_saved(self, trips: [Trip], free_at: Moment, without: Bag) -> Bool {
+fn Schedule.stay_saved(self, trips: [Trip], free_at: Moment, without: Bag) -> Bool {
   var clock = free_at
   for trip in trips {
     stops = trip.stops.filter(stop => stop.bag != without)
@@ -61,9 +95,7 @@ fn Departure.stay_saved(self, trips: [Trip], free_at: Moment, without: Bag) -> B
     var block = 0
     for was in stops {
       clock += @times.rides[block][was.bag.order.block]
-      stop = Stop { ..was, arrives_at: clock }
-      if is_late(stop) and not is_late(was) { return false }
-      if is_frozen(was) and not is_frozen(stop) { return false }
+      if is_let_down(was, Stop { ..was, arrives_at: clock }) { return false }
       clock += @times.handover
       block = was.bag.order.block
     }
@@ -72,6 +104,10 @@ fn Departure.stay_saved(self, trips: [Trip], free_at: Moment, without: Bag) -> B
   }
 
   true
+}
+
+fn is_let_down(was: Stop, stop: Stop) -> Bool {
+  (is_late(stop) and not is_late(was)) or (is_frozen(was) and not is_frozen(stop))
 }
 
 fn is_saved(stop: Stop) -> Bool { not is_late(stop) or is_frozen(stop) }
