@@ -1,11 +1,14 @@
 # Notes
 
 ## Open questions
-- **May a corrected order make a newer one late, since it keeps its place in line?** We say no, if the
-  newer one was planned on time, because of rule 8. The corrected order then comes off its trip, the
-  orders behind it move up, and it takes the best place that harms none of them. It may be flagged.
-- **May a corrected order stay on a shared trip that it's now more than `MaxDetour` away from?** We say
-  yes, if that harms no other order. It moves if it would be on time and frozen either way.
+- **Does a trip go ahead of an older order that leaves no later, but arrives later?** We say no, as for
+  riders who leave now. Otherwise most shared trips in a backlog would be broken up.
+- **Does an older late order take a place with a rider whose return keeps being put off?** We say only
+  if that saves it, or is sooner even though their first estimate stood and they were overdue. So
+  `Planned` may show that rider with a newer lost order, ahead of an older one that has a surer rider.
+- **May a quote go out of turn, if giving way would delay another late order?** We say yes, because of
+  rule 1. It takes a quote that can't make its wanted time, and an older late order that could have
+  had its place. Once it's booked it's on time, so its trip saves something.
 
 ## Rules that must always hold
 1. My order is never made late, at normal riding speed, by another that joins its trip. If it's
@@ -18,9 +21,9 @@
 7. If my order is going to be late, the dispatcher is told.
 8. If my order's trip would still bring it on time and frozen, no other order takes that away,
    whatever else is delayed.
-9. If my order is late, it still goes out. A newer trip goes ahead of it only to keep somebody's
-   promise or frozen goods, when that rider couldn't bring mine sooner, or when the search for room
-   for mine reaches the limits that README.md gives.
+9. If my order is late or will thaw, it still goes out. If it could go in its place, a newer trip that
+   saves nothing isn't sent or planned ahead of it, unless that protects another order or the search
+   reaches the limits that README.md gives.
 10. If my bag is packed and its rider is at the depot, they aren't kept there past `MaxWait`, unless
     sending it now would make some order late or thaw it.
 11. If my bag is packed and is planned to be late or thaw, no spare rider who could save it stays at
@@ -32,7 +35,7 @@
 14. Once I'm booked or given a new promise, a decision at that same time, with nothing else reported,
     has me on time, and frozen if I was told so.
 15. My order isn't made late, and doesn't thaw, so that somebody else can be booked or given a new
-    promise.
+    promise. That goes by the plan at the time, with turns kept.
 16. Asking for a quote changes no later answer.
 17. Once my address is corrected, no rider is sent to the old one with my order.
 18. Correcting it doesn't cost me my place in line, or change my promise or when my goods thaw.
@@ -51,7 +54,8 @@
   and added again is a new one.
 - A corrected order keeps its stop, at the new block. It loses it, but not its place in line, if the
   longer ride would make another order late or thaw, or delay an older one that's late or thawing.
-  If several corrected orders could be blamed, the newest comes off first.
+  If several corrected orders could be blamed, the newest comes off first. It may not make a newer
+  order late that was planned on time, and then takes the best place that harms nobody.
 - A correction is judged against the block that the order had in the last plan, so one that's undone
   before the next plan costs nothing. If that block has no travel times any more, the whole stop
   counts as extra riding. It isn't blamed for making an order late or thaw if that was so in the last
@@ -63,21 +67,21 @@
 - Orders are served first come, first served. A newer one goes ahead only if that makes nobody late.
   So in a long rush many orders are somewhat late, and none is given up to save the others.
 - A bag that's packed or re-estimated later than expected goes to the back of the line. An unpacked
-  bag that can't make its own promise is planned last.
+  bag that can't make its own promise is placed last, and then has its turn like any late order.
 - An order that can't be on time is still sent, and so are goods that will thaw. They're flagged.
 - Each decision plans afresh, but keeps the retimed plan if the fresh one would break a promise or
   thaw something. An order that's late in both may move either way. When the retimed plan is kept, a
   late order that the fresh one would bring sooner may move up, and picks before new orders do.
-- A trip saves nothing if all its orders are late and it brings no frozen goods still frozen. It
-  doesn't leave while a late order waits that's ahead of all of them in the line, is packed, fits the
-  rider, and would arrive sooner if they took it now. The rider leaves at once with the oldest such
-  order that makes no other late or thaw, or with the trip if there's none.
-- When an older order goes instead, the trips that save nothing are planned again in turn, for the
-  riders concerned. Nearby orders may join it, but no rider who's leaving is held for them.
+- A trip saves nothing if all its orders are late and it brings no frozen goods still frozen. Whether
+  it leaves now or later, it doesn't go before an order that's ahead of all of them in the line, fits
+  the rider, is packed or expected by then, and in its place would be less late or stay frozen. The
+  oldest such order that makes no other late or thaw goes instead, or the trip if there's none.
+- When an older order goes instead, the later trips that save nothing are planned again in turn: for
+  the riders concerned if it leaves now, and otherwise for all. Nearby orders may join it or an earlier
+  trip, but none of those is held for them.
 - A late order may get later when a fresh plan is taken, so that an older late one can go first, or
   to end a wait that's too long. One that's placed after it never delays it, but a fresh plan may
   place a newer order first, even on the same trip, within the rule on turns.
-- A rider may wait for an unpacked late bag, within `MaxWait`, before an older order takes its turn.
 - `MaxWait` counts from when the rider could first have left with any bag that's planned for them. A
   wait that would pass it ends at once, and doesn't run to the limit.
 - A rider may be kept past `MaxWait` for any order, older or newer, that would otherwise be late or
@@ -97,6 +101,7 @@
   does every quote.
 - `MaxDetour` is only checked as an order joins a trip. A retimed trip isn't broken up for it, except
   that a corrected order that's no longer nearby moves if it's on time and frozen either way.
+  Otherwise it may stay, if that harms nobody.
 - A tie goes to a rider at the depot, then to the lower weight limit, then to the longest wait.
 - A promise is met if the rider reaches the block at or before its time.
 - If no rider can carry an order, its promise is judged as though one were found at once. An order

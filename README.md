@@ -103,9 +103,9 @@ for _, id := range []bundler.OrderID{1, 2, 3} {
 ```
 
 The order is tried in the plan that `Decide` would make now, last in line, as though promised for
-`WantedBy` less `Margin`. It may share a trip or go ahead of others, but never makes one late, thaws
-one, or delays one that's already late. Each of these calls says when the order would leave and arrive,
-whether its goods would thaw, and its promise. None of them sends a rider.
+`WantedBy` less `Margin`. It may share a trip or go ahead of others, but in that plan it never makes one
+late, thaws one, or delays one that's already late. Each of these calls says when the order would leave
+and arrive, whether its goods would thaw, and its promise. None of them sends a rider.
 - **`Quote`** promises `WantedBy`, or the arrival plus `Margin` if that's later. It holds no place.
 - **`Book`** gives the same answer and adds the order, in one step, unless the promise is later than the
   customer accepts. Goods that would thaw are still booked, so look at `WillThaw` in the quote. From
@@ -117,6 +117,9 @@ whether its goods would thaw, and its promise. None of them sends a rider.
 They're refused for the first of these that applies: a wrong id or block, or an order that has left;
 `ErrNegativeMargin`; `ErrSlowBag`, if the bag is unpacked and its ready time isn't after now; `ErrNoRider`,
 if nobody on duty can carry it; and for a booking, `ErrPromiseTooLate`.
+
+**A booking or a new promise only answers for the plan at that time.** A later decision might have found
+a better one, in which this order came sooner, or another that's late or thawing now was saved.
 
 **A late rider or bag can still break a promise,** and it's then flagged like any other. The margin
 makes that rarer, but other orders may use it up, so tell the customer `PromisedBy` and not `ArrivesAt`.
@@ -144,14 +147,21 @@ fits a rider who's back sooner, or if the order joins a trip that's a shortcut t
 promise clears both flags, until the order is late for that too.
 
 ### Late orders and stuck riders
-Late orders keep their turn among themselves. A newer trip leaves ahead of one only to keep somebody's
-promise or frozen goods, or when that rider couldn't bring it sooner. The turn is applied as a rider
-leaves, so until then `Planned` may show late orders out of turn.
+An order that's late or will thaw keeps its turn. A newer trip that saves nothing, because its orders
+are all late and none is still frozen, isn't sent or planned ahead of it if it could take that trip's
+place and arrive sooner, or stay frozen. It has to fit the rider, be packed or expected by then, and
+make no other order late or thaw. No rider is held or left idle for this. Planned times, flags, quotes,
+bookings and new promises all go by it.
 
-The search for room for an older late order has limits, so it may be passed though a way exists. The
-trips that save nothing are put back, and the orders on a trip that would suffer are offered to every
-rider, but other on-time orders aren't reshuffled. After ten older orders have failed for one departure,
-another only goes first if no on-time or frozen order would need a new place.
+The search for room for an older order has limits, so it may be passed though a way exists:
+- The later trips that save nothing are put back, and the orders on a trip that would suffer are offered
+  to every rider. But earlier trips keep their departures, and other on-time orders aren't reshuffled.
+- After ten older orders have failed for one trip, another only goes first if no on-time or frozen order
+  would need a new place.
+- Trips are looked at from the first to leave to the last. Once a decision has taken 3 million steps
+  divided by the number of waiting orders, it only looks at those that leave now, and the others may be
+  planned out of turn. Considering an older order is one step, searching for room for it is ten more, and
+  placing an order again is one. It typically takes several hundred waiting orders to get that far.
 
 There's no limit on how many trips that keep a promise may pass a late order. It can be passed several
 times while its overdue rider still looks its soonest way out, since a rider who's overdue is only
@@ -255,8 +265,7 @@ that answer is later than the customer accepts.
 
 **Keeping your place in line is only partly proved.** A correction or a new promise is proved to leave
 the list of waiting orders in the same order. It isn't proved that orders are planned or sent in that
-order. A corrected order can end up behind newer ones that are late anyway, and then thaw or be given
-a needlessly late new promise. REVIEWS.md has the cases.
+order. That an order has its turn, in the plan and as riders leave, is only tested.
 
 **Checked on every call:** every block has travel times, the bags of a rebuilt trip fit its rider, a
 retimed bag was in the last plan and is in line, an order that's being moved is on a trip in the plans
@@ -264,6 +273,6 @@ that are compared, and a quoted order gets a spare id and a trip. Only a bug cou
 close the depot, and return an error that wraps `ErrClosed`.
 
 **Only tested:** that a call always returns; the choice of riders, trips, stop order and short waits;
-the longest detour; how the other calls affect the line; that late orders keep their turn, with no rider
+the longest detour; how the other calls affect the line; that orders keep their turn, with no rider
 left idle for it; that a corrected order gives way to an older late one; how long a late order waits
 for a stuck rider; and all the Go code. The planner is greedy, so a better plan may exist.

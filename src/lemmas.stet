@@ -2,9 +2,9 @@
 
 import ./orders { Bag, OrderId }
 import ./rules {
-  are_in_sequence, are_staying, can_be_ridden, carries, copies, harms_no_trip, has_each_order_once,
-  has_each_rider_once, has_no_repeats, honors, is_planned, is_sound_shift, lets_nobody_down,
-  never_overlap, places, runs_forward, takes_no_negative_time, trips_of, visits,
+  are_in_sequence, can_be_ridden, carries, copies, harms_no_trip, has_each_order_once,
+  has_each_rider_once, has_no_repeats, honors, is_behind, is_planned, is_sound_shift,
+  lets_nobody_down, never_overlap, places, runs_forward, takes_no_negative_time, trips_of, visits,
 }
 import ./shifts { Shift }
 import ./travel { TravelTimes }
@@ -96,15 +96,26 @@ pub proof fn looking_up_repeats_nothing(stops: [Stop], line: Map<OrderId, Bag>) 
   }
 }
 
-pub proof fn is_on_no_departure(shifts: [Shift], index: Int, slot: Int, id: OrderId, now: Moment) {
-  require has_no_repeats(shifts), 0 <= index < shifts.size, 0 <= slot < shifts[index].trips.size
+pub proof fn is_on_no_earlier_trip(
+  shifts: [Shift],
+  ahead: [Size],
+  index: Int,
+  slot: Int,
+  id: OrderId,
+) {
+  require has_no_repeats(shifts), ahead.size == shifts.size
+  require every at, shift in shifts { ahead[at] <= shift.trips.size }
+  require 0 <= index < shifts.size, ahead[index] <= slot < shifts[index].trips.size
   require carries(shifts[index].trips[slot], id)
-  require slot > 0 or shifts[index].is_away or shifts[index].trips[0].leaves_at > now
 
-  claim are_staying(shifts, id, now)
+  claim is_behind(shifts, ahead, id)
 
-  spec trips = shifts[index].trips
-  prove places(trips, id) == places(trips[..slot], id) + places(trips[slot..], id)
+  prove every at, shift in shifts {
+    places(shift.trips, id)
+      == places(shift.trips[..ahead[at]], id) + places(shift.trips[ahead[at]..], id)
+  }
+
+  prove places(shifts[index].trips[ahead[index]..], id) > 0
 }
 
 pub proof fn same_plan_lets_nobody_down(shifts: [Shift]) { claim lets_nobody_down(shifts, shifts) }

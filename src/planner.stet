@@ -10,7 +10,7 @@ import ./rules {
   is_planned, is_same_rider, is_sound, is_sound_shift, is_too_late_for, lets_nobody_down, places,
   ride, takes_no_negative_time, visits,
 }
-import ./shifts { Shift }
+import ./shifts { Departure, Shift }
 import ./travel { TravelTimes, depot_block }
 import ./trips { Trip }
 
@@ -28,8 +28,8 @@ pub data Planner {
   line: read Map<OrderId, Bag>,
   times: read TravelTimes,
   settings: Settings,
-  // A trip that's ready to leave may be joined, but it isn't held and no other goes in front of it.
-  keeps_departures: Bool = false,
+  // A trip that leaves by then may be joined, but it isn't held and no other goes in front of it.
+  keeps_until: Departure? = none,
 }
 
 pub spec fn Planner.is_valid(self) -> Bool {
@@ -166,7 +166,7 @@ fn Planner.joins(self, index: Size, shift: Shift, bag: Bag) -> List<Offer> {
 
   var offers = List<Offer>()
   for slot, planned in shift.trips {
-    if @must_leave(shift, slot) and bag.ready_at > @now { continue }
+    if @must_leave(shift, slot) and bag.ready_at > planned.leaves_at { continue }
     if not @can_wait(planned, bag, shift.free_for(slot)) { continue }
 
     // The trip may be the one that keeps the bag waiting. Past the longest wait it gets no credit
@@ -209,8 +209,17 @@ fn Planner.new_trips(self, index: Size, shift: Shift, bag: Bag) -> List<Offer> {
   offers
 }
 
+// Returns how many of the shift's first trips have to leave when they do.
+pub fn Planner.trips_kept(self, shift: Shift) -> Size {
+  claim result <= shift.trips.size
+
+  var count = 0
+  while @must_leave(shift, count) { count += 1 }
+  count
+}
+
 fn Planner.must_leave(self, shift: Shift, slot: Size) -> Bool {
-  @keeps_departures and shift.leaves_now(slot, @now)
+  @keeps_until is some(last) and shift.departure(slot, @now) is some(own) and own <= last
 }
 
 fn Planner.is_nearby(self, trip: Trip, bag: Bag, position: Size) -> Bool {

@@ -143,7 +143,10 @@ fn in_turn(planner: Planner) -> List<Bag> {
 }
 
 // A bag that won't be packed in time for its own promise mustn't hold a rider back from others.
+// It can't, if it's expected before the trips that are being planned.
 fn goes_last(planner: Planner, bag: Bag) -> Bool {
+  if planner.keeps_until is some(kept) and bag.ready_at <= kept.at { return false }
+
   ride = planner.times.ride(depot_block, bag.order.block)
   not bag.is_packed and bag.ready_at + ride > bag.order.promised_by
 }

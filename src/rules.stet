@@ -270,14 +270,11 @@ pub spec fn leaves_nobody_out(shifts: [Shift], line: Map<OrderId, Bag>, now: Mom
   }
 }
 
-// The order isn't on a trip that's about to leave.
-pub spec fn is_staying(shift: Shift, id: OrderId, now: Moment) -> Bool {
-  shift.is_away
-    or if shift.trips.first() is some(trip) { trip.leaves_at > now or visits(trip, id) == 0 }
-}
-
-pub spec fn are_staying(shifts: [Shift], id: OrderId, now: Moment) -> Bool {
-  every shift in shifts { is_staying(shift, id, now) }
+// The order is on none of the first trips of any shift, which `ahead` counts.
+pub spec fn is_behind(shifts: [Shift], ahead: [Size], id: OrderId) -> Bool {
+  ahead.size == shifts.size and every at, shift in shifts {
+    ahead[at] <= shift.trips.size and places(shift.trips[..ahead[at]], id) == 0
+  }
 }
 
 // No order has two places, either with one rider or with two.

@@ -19,6 +19,11 @@ pub data Shift {
   trips: List<Trip> = [],
 }
 
+// When a trip leaves. One that leaves now comes before one whose rider is only due back now.
+pub data Departure { at: Moment, is_pending: Bool }
+
+Departure is Ordered
+
 pub fn Shift.stops(self) -> List<Stop> { @trips.flat_map(trip => trip.stops) }
 
 pub fn Shift.arrival_of(self, id: OrderId) -> Moment? {
@@ -44,9 +49,10 @@ pub fn Shift.is_at_depot(self, now: Moment) -> Bool { not @is_away and @free_at 
 
 pub fn Shift.is_idle(self, now: Moment) -> Bool { @is_at_depot(now) and @trips.is_empty() }
 
-// Says whether there's a trip at `slot` that leaves now. No plan has a slow bag, so it's packed.
-pub fn Shift.leaves_now(self, slot: Size, now: Moment) -> Bool {
-  slot == 0 and not @is_away and @trips.first() is some(trip) and trip.leaves_at <= now
+// No plan has a slow bag, so a trip that's due now only ever waits for its rider.
+pub fn Shift.departure(self, slot: Size, now: Moment) -> Departure? {
+  at = try @trips.get(slot)?.leaves_at
+  Departure { at, is_pending: slot > 0 or @is_away or at > now }
 }
 
 // Returns the shift with a trip for each list of bags, which leaves as soon as it can.

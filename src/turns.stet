@@ -1,28 +1,41 @@
-// Keeps late orders in turn among themselves.
+// Keeps orders that are late or will thaw in turn, ahead of newer trips that save nothing.
 //
 // Placing an order never delays a late one, so an older order that needs a new place can end up
-// behind newer ones that are late too. That's put right when a rider is about to leave, whichever
-// way the plan was made.
+// behind newer ones that are late too. That's put right for each trip, from the first to leave to
+// the last, whichever way the plan was made. A promise that's based on the plan then goes by it.
 
 import ./lemmas
 import ./orders { Bag, OrderId }
 import ./planner { Planner }
 import ./replanning { completed, is_no_worse, stops_by_order }
 import ./rules {
-  are_staying, has_same_riders, is_planned, is_same_rider, is_staying, lets_nobody_down, places,
-  visits,
+  has_same_riders, is_behind, is_planned, is_same_rider, lets_nobody_down, places, visits,
 }
-import ./shifts { Shift }
+import ./shifts { Departure, Shift }
 import ./travel { depot_block }
-import ./trips { Trip }
+import ./trips { Stop, Trip }
 
 // Finding new places for the orders that an older one displaces takes a search of the whole plan.
-// After this many fail for one departure, only an order that displaces none may go instead.
+// After this many fail for one trip, only an order that displaces none may go instead.
 const most_searches = 10
 
-// Returns the plan with an older late order in place of each departure that saves nothing,
-// wherever that makes no order late and thaws none.
-pub fn enforced(planner: Planner, plan: [Shift]) -> List<Shift> {
+// How much one decision has searched. Considering an older order for a trip is a step, and so is
+// placing an order again.
+pub data Effort { steps: Int = 0 }
+
+const steps_per_search = 10
+
+// A step takes longer in a larger plan, so this limits the steps times the waiting orders.
+const most_work = 3_000_000
+
+fn Effort.is_spent(self, planner: Planner) -> Bool {
+  @steps >= most_work / max(planner.line.size, 1)
+}
+
+// Returns the plan with an older order in place of each trip that saves nothing, wherever that
+// makes no order late and thaws none. Once the effort is spent, only those that leave now are
+// tried.
+pub fn enforced(planner: Planner, plan: [Shift], edit effort: Effort) -> List<Shift> {
   proved require planner.is_valid()
   proved require planner.is_sound_plan(plan)
 
@@ -35,9 +48,15 @@ pub fn enforced(planner: Planner, plan: [Shift]) -> List<Shift> {
   var all = copy plan, is_settled = false
   while not is_settled {
     is_settled = true
-    for index in 0..plan.size {
-      all = with_older_order(Planner { ..planner, keeps_departures: true }, all, index)
-        else continue
+    var missed = missed_orders(planner, all), slots = List.filled(plan.size, Size(0))
+    loop {
+      place = next_to_leave(all, slots, planner.now) else break
+      if place.departure.is_pending and effort.is_spent(planner) { break }
+      slots[place.index] = place.slot + 1
+
+      keeping = Planner { ..planner, keeps_until: place.departure }
+      all = with_older_order(keeping, all, place, missed, edit effort) else continue
+      missed = missed_orders(planner, all)
       is_settled = false
     }
   }
@@ -45,9 +64,63 @@ pub fn enforced(planner: Planner, plan: [Shift]) -> List<Shift> {
   all
 }
 
-// Returns the plan with the oldest order that should replace this rider's departure, if any should.
-fn with_older_order(planner: Planner, all: [Shift], index: Size) -> List<Shift>? {
-  require index < all.size
+// The trip at `slot` of the shift at `index`.
+data Place { index: Size, slot: Size, departure: Departure }
+
+spec fn Place.is_in(self, all: [Shift]) -> Bool {
+  @index < all.size and @slot < all[@index].trips.size
+}
+
+// Returns the trip that leaves first, among those at each rider's slot.
+fn next_to_leave(all: [Shift], slots: [Size], now: Moment) -> Place? {
+  require slots.size == all.size
+
+  claim if result is some(place) { place.is_in(all) }
+
+  var first: Place? = none
+  for index, slot in slots {
+    departure = all[index].departure(slot, now) else continue
+    if first is some(place) and place.departure <= departure { continue }
+    first = Place { index, slot, departure }
+  }
+
+  first
+}
+
+// An order that's planned to be late or to thaw, on the trip at `slot` of the shift at `index`.
+data Missed { stop: Stop, index: Size, slot: Size, is_on_saving_trip: Bool }
+
+spec fn Missed.is_in(self, all: [Shift]) -> Bool {
+  @index < all.size and @slot < all[@index].trips.size and all[@index].trips[@slot].stops.has(@stop)
+}
+
+// Returns them from the oldest to the newest.
+fn missed_orders(planner: Planner, all: [Shift]) -> List<Missed> {
+  claim every older in result { older.is_in(all) }
+
+  var missed = Map<OrderId, Missed>()
+  for index, shift in all {
+    for slot, trip in shift.trips {
+      is_on_saving_trip = trip.saves_something()
+      for stop in trip.stops {
+        if stop.misses() == 0 { continue }
+        missed[stop.bag.order.id] = Missed { stop, index, slot, is_on_saving_trip }
+      }
+    }
+  }
+
+  planner.line.keys().filter_map(id => missed.get(id))
+}
+
+// Returns the plan with the oldest order that should replace the trip at `place`, if any should.
+fn with_older_order(
+  planner: Planner,
+  all: [Shift],
+  place: Place,
+  missed: [Missed],
+  edit effort: Effort,
+) -> List<Shift>? {
+  proved require place.is_in(all), every older in missed { older.is_in(all) }
   proved require planner.is_valid()
   proved require planner.is_sound_plan(all)
 
@@ -57,40 +130,70 @@ fn with_older_order(planner: Planner, all: [Shift], index: Size) -> List<Shift>?
       and planner.is_sound_plan(changed)
   }
 
-  if not all[index].leaves_now(0, planner.now) { return none }
-  trip = all[index].trips[0]
-  if trip.saves_something() { return none }
+  shift = all[place.index]
+  if shift.trips[place.slot].saves_something() { return none }
+
+  // This many of each rider's trips are no later than that one, and stay as they are.
+  var ahead = all.map(other => planner.trips_kept(other))
+  ahead[place.index] = place.slot
 
   // A backlog may have hundreds to try. If one from a trip that saves nothing can't go, that's
-  // because the rider would be away too long, which rules out any such order that's as far.
-  var too_long: Duration? = none, tries = 0
-  for passed in passed_by(planner, all, trip) {
-    length = planner.times.round_trip(passed.bag.order.block)
-    if not passed.is_on_saving_trip and too_long is some(limit) and length >= limit { continue }
-    if tries >= most_searches and displaces_any(planner, all, index, passed.bag) { continue }
-    if leaving_with(planner, all, index, passed.bag) is some(changed) { return changed }
-    tries += 1
-    if not passed.is_on_saving_trip { too_long = length }
+  // because the rider would be back too late, which rules out any such order that's as far.
+  var too_late: Moment? = none, searches = 0
+  for older in missed {
+    // The trip's own orders are all late, so this stops at the oldest of them.
+    if older.index == place.index and older.slot == place.slot { break }
+    if older.slot < ahead[older.index] { continue }
+
+    bag = older.stop.bag
+    if bag.ready_at > place.departure.at or not shift.rider.can_carry([bag]) { continue }
+    leaves_at = max(planner.now, max(shift.free_for(place.slot), bag.ready_at))
+    if not would_gain(planner, older.stop, all[older.index], leaves_at, shift) { continue }
+
+    back_at = leaves_at + planner.times.round_trip(bag.order.block)
+    if not older.is_on_saving_trip and too_late is some(limit) and back_at >= limit { continue }
+    if place.departure.is_pending and effort.is_spent(planner) { break }
+
+    proof lemmas.is_on_no_earlier_trip(all, ahead, older.index, older.slot, bag.order.id)
+    effort.steps += 1
+    if searches >= most_searches and displaces_any(planner, all, ahead, place, older) { continue }
+    if leaving_with(planner, all, ahead, place, bag, edit effort) is some(changed) {
+      return changed
+    }
+
+    searches += 1
+    if not older.is_on_saving_trip { too_late = back_at }
   }
 
   none
 }
 
-// Says whether an on-time or frozen order would need a new place, if this rider took the bag.
-fn displaces_any(planner: Planner, all: [Shift], index: Size, bag: Bag) -> Bool {
-  require index < all.size
-  proved require planner.expects(bag), are_staying(all, bag.order.id, planner.now)
+// Says whether leaving then with the taker would save the order, or bring it sooner if it's late.
+fn would_gain(planner: Planner, was: Stop, own: Shift, leaves_at: Moment, taker: Shift) -> Bool {
+  ride = planner.times.ride(depot_block, was.bag.order.block)
+  taken = Stop { ..was, arrives_at: leaves_at + ride }
+  is_sooner = taken.arrives_at + taker.doubt < was.arrives_at + own.doubt
+  taken.misses() < was.misses() or (was.is_late() and is_sooner)
+}
+
+// Says whether an on-time or frozen order would need a new place, if the older one took this place.
+fn displaces_any(
+  planner: Planner,
+  all: [Shift],
+  ahead: [Size],
+  place: Place,
+  older: Missed,
+) -> Bool {
+  proved require place.is_in(all), older.is_in(all)
+  proved require planner.expects(older.stop.bag), is_behind(all, ahead, older.stop.bag.order.id)
   proved require planner.is_valid()
   proved require planner.is_sound_plan(all)
 
-  if loses_any(all[index], making_way(planner, all[index], bag, takes_it: true), apart_from: bag) {
-    return true
-  }
-
-  // The bag may be another order's shortcut.
-  for at, shift in all {
-    if at == index or shift.arrival_of(bag.order.id) is none { continue }
-    return loses_any(shift, making_way(planner, shift, bag, takes_it: false), apart_from: bag)
+  // The bag may be another order's shortcut, so its own rider counts too.
+  bag = older.stop.bag
+  for index in [place.index, older.index] {
+    kept = making_way(planner, all[index], ahead[index], bag, takes_it: index == place.index)
+    if loses_any(all[index], kept, apart_from: bag) { return true }
   }
 
   false
@@ -103,49 +206,17 @@ fn loses_any(shift: Shift, kept: Shift, apart_from: Bag) -> Bool {
   }))
 }
 
-data Passed { bag: Bag, is_on_saving_trip: Bool }
-
-// Returns the older late orders that the trip leaves behind, and that its rider could bring sooner.
-fn passed_by(planner: Planner, all: [Shift], trip: Trip) -> List<Passed> {
-  proved require planner.is_valid(), planner.is_sound_plan(all)
-
-  claim every passed in result {
-    planner.expects(passed.bag) and are_staying(all, passed.bag.order.id, planner.now)
-  }
-
-  // For each order that would gain, whether its own trip saves something.
-  var could_gain = Map<OrderId, Bool>()
-  for index, shift in all {
-    invariant every id, _ in could_gain { are_staying(all, id, planner.now) }
-
-    for slot, later in shift.trips {
-      if shift.leaves_now(slot, planner.now) { continue }
-      for stop in later.stops {
-        proof lemmas.is_on_no_departure(all, index, slot, stop.bag.order.id, planner.now)
-        if_taken = planner.now + planner.times.ride(depot_block, stop.bag.order.block)
-        if stop.is_late() and if_taken < stop.arrives_at + shift.doubt {
-          could_gain[stop.bag.order.id] = later.saves_something()
-        }
-      }
-    }
-  }
-
-  var older = List<Passed>()
-  for id, bag in planner.line {
-    if trip.stops.any(stop => stop.bag.order.id == id) { break }
-    is_on_saving_trip = could_gain.get(id) else continue
-    if bag.is_ready(planner.now) and trip.rider.can_carry([bag]) {
-      older.push(Passed { bag, is_on_saving_trip })
-    }
-  }
-
-  older
-}
-
-// Returns the plan in which this rider leaves with the bag, unless that would harm another order.
-fn leaving_with(planner: Planner, all: [Shift], index: Size, bag: Bag) -> List<Shift>? {
-  require index < all.size
-  proved require planner.expects(bag), are_staying(all, bag.order.id, planner.now)
+// Returns the plan in which the bag leaves from this place, unless that would harm another order.
+fn leaving_with(
+  planner: Planner,
+  all: [Shift],
+  ahead: [Size],
+  place: Place,
+  bag: Bag,
+  edit effort: Effort,
+) -> List<Shift>? {
+  proved require place.is_in(all)
+  proved require planner.expects(bag), is_behind(all, ahead, bag.order.id)
   proved require planner.is_valid()
   proved require planner.is_sound_plan(all)
 
@@ -155,11 +226,16 @@ fn leaving_with(planner: Planner, all: [Shift], index: Size, bag: Bag) -> List<S
       and planner.is_sound_plan(changed)
   }
 
-  var cleared = all.map(shift => making_way(planner, shift, bag, takes_it: false))
-  cleared[index] = making_way(planner, all[index], bag, takes_it: true)
-  var begun = try with_saved_orders(planner, cleared, all)
+  effort.steps += steps_per_search
+  index = place.index
+  cleared = List.filled_by(
+    all.size,
+    at => making_way(planner, all[at], ahead[at], bag, takes_it: at == index),
+  )
+  var begun = try with_saved_orders(planner, cleared, all, edit effort)
 
-  // Only the riders whose trips had to change have their late orders planned again.
+  // Many riders may leave now, so only those whose trips had to change have their late orders
+  // planned again. For a later trip they all do, which puts most of the rest in turn at one go.
   for at, shift in all {
     invariant planner.is_sound_plan(begun) and has_same_riders(all, begun)
     invariant every id: OrderId {
@@ -172,19 +248,22 @@ fn leaving_with(planner: Planner, all: [Shift], index: Size, bag: Bag) -> List<S
       }
     }
 
-    is_involved = at == index or shift.arrival_of(bag.order.id) is not none
+    is_involved =
+      place.departure.is_pending or at == index or shift.arrival_of(bag.order.id) is not none
     if not is_involved and begun[at] == cleared[at] { begun[at] = shift }
   }
 
   changed = completed(planner, begun)
+  effort.steps += stops_by_order(changed).size - stops_by_order(begun).size
   if is_no_worse(changed, all) { changed } else { none }
 }
 
-// Returns the shift with the bag as its departure if the rider takes it, and otherwise without it.
-// Of the trips that wait, this keeps only those that save something and lose nothing by the change.
-fn making_way(planner: Planner, shift: Shift, bag: Bag, takes_it: Bool) -> Shift {
+// Returns the shift with the bag as its trip at `from` if the rider takes it, and otherwise without
+// it. From there on, this keeps only the trips that save something and lose nothing by the change.
+fn making_way(planner: Planner, shift: Shift, from: Size, bag: Bag, takes_it: Bool) -> Shift {
+  require from <= shift.trips.size
   proved require planner.is_valid(), planner.expects(bag), planner.is_sound(shift)
-  proved require is_staying(shift, bag.order.id, planner.now)
+  proved require places(shift.trips[..from], bag.order.id) == 0
 
   claim is_same_rider(shift, result) and planner.is_sound(result)
   claim places(result.trips, bag.order.id) == Int(takes_it)
@@ -202,9 +281,11 @@ fn making_way(planner: Planner, shift: Shift, bag: Bag, takes_it: Bool) -> Shift
   }
 
   spec is_spared = not takes_it and places(shift.trips, bag.order.id) == 0
-  var kept = shift.with_routes(if takes_it { [[bag]] } else { [] }, planner.now, planner.times)
-  for slot, trip in shift.trips {
-    invariant slot > 0 or takes_it or kept.trips.is_empty()
+  var kept = Shift { ..shift, trips: copy shift.trips[..from] }
+  if takes_it { kept.trips.push(next_trip(planner, kept, [bag])) }
+  for slot in from..shift.trips.size {
+    invariant is_same_rider(shift, kept) and planner.is_sound(kept)
+    invariant places(kept.trips, bag.order.id) == Int(takes_it)
     invariant every id: OrderId {
       id == bag.order.id or places(kept.trips, id) <= places(shift.trips[..slot], id)
     }
@@ -218,19 +299,12 @@ fn making_way(planner: Planner, shift: Shift, bag: Bag, takes_it: Bool) -> Shift
       }
     }
 
+    trip = shift.trips[slot]
     proof lemmas.trip_runs_forward(trip, planner.times)
-
-    if shift.leaves_now(slot, planner.now) {
-      if not takes_it { kept.trips.push(trip) }
-      continue
-    }
-
     if not trip.saves_something() { continue }
 
     others = trip.stops.filter(stop => stop.bag.order.id != bag.order.id)
-    free_at = max(kept.free_for(kept.trips.size), planner.now)
-    moved = Trip.of(shift.rider, others.map(stop => stop.bag), free_at, planner.times)
-      else panic("a trip's bags fit its rider")
+    moved = next_trip(planner, kept, others.map(stop => stop.bag))
     prove every id: OrderId {
       visits(moved, id) == if id == bag.order.id { 0 } else { visits(trip, id) }
     }
@@ -246,6 +320,11 @@ fn making_way(planner: Planner, shift: Shift, bag: Bag, takes_it: Bool) -> Shift
   kept
 }
 
+fn next_trip(planner: Planner, shift: Shift, bags: [Bag]) -> Trip {
+  free_at = max(shift.free_for(shift.trips.size), planner.now)
+  Trip.of(shift.rider, bags, free_at, planner.times) else panic("a trip's bags fit its rider")
+}
+
 spec fn is_saved_in(all: [Shift], id: OrderId) -> Bool {
   any shift in all {
     any trip in shift.trips {
@@ -256,7 +335,12 @@ spec fn is_saved_in(all: [Shift], id: OrderId) -> Bool {
 
 // Places the orders that were on time or frozen in `all` and are missing from `cleared`. Returns
 // none if one of them can't be so again.
-fn with_saved_orders(planner: Planner, cleared: [Shift], all: [Shift]) -> List<Shift>? {
+fn with_saved_orders(
+  planner: Planner,
+  cleared: [Shift],
+  all: [Shift],
+  edit effort: Effort,
+) -> List<Shift>? {
   proved require planner.is_sound_plan(cleared)
   proved require planner.is_sound_plan(all)
 
@@ -280,6 +364,7 @@ fn with_saved_orders(planner: Planner, cleared: [Shift], all: [Shift]) -> List<S
     for trip in shift.trips {
       for was in trip.stops {
         if not was.is_saved() or placed.has(was.bag.order.id) { continue }
+        effort.steps += 1
         planner.place(edit shifts, was.bag)
         placed = stops_by_order(shifts)
         stop = try placed.get(was.bag.order.id)

@@ -27,11 +27,12 @@ fn plan_of(bags: [Bag], rounds: [Round], times: TravelTimes) -> List<Shift> {
   plan
 }
 
-// Keeps turns at minute 0, where `bags` is the line.
-fn with_turns(bags: [Bag], plan: [Shift], times: TravelTimes) -> List<Shift> {
+// Keeps turns at minute 0, where `bags` is the line and this many steps have been taken.
+fn with_turns(bags: [Bag], plan: [Shift], times: TravelTimes, steps: Int = 0) -> List<Shift> {
   line = Map.of(bags, bag => (bag.order.id, bag))
   settings = Settings { max_wait: 2m, max_detour: 2m }
-  enforced(Planner { now: minute(0), line, times, settings }, plan)
+  var effort = Effort { steps }
+  enforced(Planner { now: minute(0), line, times, settings }, plan, edit effort)
 }
 
 fn in_turn(bags: [Bag], rounds: [Round], times: TravelTimes = street()) -> List<Text> {
@@ -150,8 +151,70 @@ test "an on-time order changes rider to let an older one go first, if it stays o
 
 test "the trips of a rider who isn't needed for the change stay as they are" {
   bags = [1, 2, 3, 4].map(id => packed(heavy(id)))
-  rounds = [Round { trips: [[2], [1]] }, Round { trips: [[4], [3]], due_back: 30 }]
-  expect in_turn(bags, rounds)[2..] == ["r2 leaves 30: #4 at 32", "r2 leaves 35: #3 at 37"]
+  rounds = [Round { trips: [[2], [1]] }, Round { trips: [[3], [4]], due_back: 30 }]
+  expect in_turn(bags, rounds)[2..] == ["r2 leaves 30: #3 at 32", "r2 leaves 35: #4 at 37"]
+}
+
+test "a trip that leaves later gives way too, and the trips before it stay as they are" {
+  bags = [heavy(1), heavy(2), heavy(3), heavy(4, due: 60)].map(packed)
+  expect in_turn(bags, [Round { trips: [[4], [3], [2], [1]], due_back: 5 }]) == [
+    "r1 leaves 5: #4 at 7",
+    "r1 leaves 10: #1 at 12",
+    "r1 leaves 15: #2 at 17",
+    "r1 leaves 20: #3 at 22",
+  ]
+}
+
+test "a later trip doesn't pass an older order that leaves no later, however long its ride" {
+  bags = [packed(heavy(1)), packed(heavy(2)), packed(order(3, block: 5, due: 20))]
+  due_back = each(5, 6)
+  rounds = [Round { trips: [[2]], due_back }, Round { trips: [[3, 1]], due_back: 5 }]
+  expect in_turn(bags, rounds)
+    == ["r1 leaves {due_back}: #2 at {due_back + 2}", "r2 leaves 5: #3 at 10, #1 at 14"]
+}
+
+test "an order that would thaw only takes a trip's place if it then stays frozen" {
+  lasts = each(2m, 2m - 1s)
+  bags = [packed(frozen(heavy(1, due: 60), lasts)), packed(heavy(2))]
+  expect in_turn(bags, [Round { trips: [[2], [1]] }])[0]
+    == if lasts == 2m { "r1 leaves 0: #1 at 2" } else { "r1 leaves 0: #2 at 2" }
+}
+
+test "an unpacked order takes the first place that it's expected in time for" {
+  ready = each(5, 6)
+  bags = [packing(heavy(1), ready)] + [2, 3, 4].map(id => packed(heavy(id)))
+  expect in_turn(bags, [Round { trips: [[2], [3], [4], [1]] }])[1..3]
+    == if ready == 5 {
+      ["r1 leaves 5: #1 at 7", "r1 leaves 10: #3 at 12"]
+    } else {
+      ["r1 leaves 5: #3 at 7", "r1 leaves 10: #1 at 12"]
+    }
+}
+
+test "a rider doesn't wait for an unpacked late bag while an older one could go" {
+  bags = [packed(heavy(1)), packing(heavy(2), ready: 1)]
+  expect in_turn(bags, [Round { trips: [[2], [1]] }])
+    == ["r1 leaves 0: #1 at 2", "r1 leaves 5: #2 at 7"]
+}
+
+test "an older order only moves to a rider whose return keeps being put off if that saves it" {
+  due = each(6, 7)
+  bags = [packed(heavy(1, due: due)), packed(heavy(2))]
+  rounds = [Round { trips: [[2]], due_back: 5, doubt: 2m }, Round { trips: [[1]], due_back: 7 }]
+  expect in_turn(bags, rounds)[0]
+    == if due == 7 { "r1 leaves 5: #1 at 7" } else { "r1 leaves 5: #2 at 7" }
+}
+
+test "once the effort is spent, only a trip that leaves now gives way" {
+  bags = [1, 2, 3, 4].map(id => packed(heavy(id)))
+  rounds = [
+    Round { trips: [[2], [1]], due_back: each(none, 1) },
+    Round { trips: [[4], [3]], due_back: 30 },
+  ]
+  plan = plan_of(bags, rounds, street())
+  after = with_turns(bags, plan, street(), steps: most_work / bags.size)
+  expect after[1] == plan[1] and (after[0] == plan[0]) == plan[0].is_away
+  expect with_turns(bags, plan, street(), steps: most_work / bags.size - 1)[0] != plan[0]
 }
 
 test "if the oldest order would make another late or thaw it, the next oldest goes" {
@@ -217,9 +280,10 @@ fn random_bag(edit rng: random.Rng, id: Int) -> Bag {
 fn random_rounds(edit rng: random.Rng, bags: [Bag]) -> List<Round> {
   var ids = bags.map(bag => Int(bag.order.id))
   rng.shuffle(edit ids)
-  ids.chunks(5).map(share => Round {
-    trips: share.chunks(1 + rng.below(2)).map(trip => copy trip),
-    due_back: if rng.below(3) == 0 { rng.below(8) } else { none },
+  ids.chunks(5).map(share => {
+    trips = share.chunks(1 + rng.below(2)).map(trip => copy trip)
+    if rng.below(3) > 0 { return Round { trips } }
+    Round { trips, due_back: rng.below(8), doubt: rng.below(3) * 2m }
   })
 }
 

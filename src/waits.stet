@@ -20,9 +20,9 @@ import ./rules {
 import ./shifts { Shift }
 import ./travel { depot_block }
 import ./trips { Stop, Trip }
-import ./turns
+import ./turns { Effort }
 
-// Returns the plan with late orders in turn, and no needless wait.
+// Returns the plan with its orders in turn, and no needless wait.
 pub fn enforced(planner: Planner, plan: [Shift]) -> List<Shift> {
   proved require planner.is_valid()
   proved require planner.is_sound_plan(plan)
@@ -35,9 +35,9 @@ pub fn enforced(planner: Planner, plan: [Shift]) -> List<Shift> {
 
   // A new departure may be out of turn, and putting that right may start another wait. This ends,
   // since each wait that's ended gets one more rider away, and turns keep nobody back.
-  var all = copy plan, is_settled = false
+  var all = copy plan, effort = Effort {}, is_settled = false
   while not is_settled {
-    all = turns.enforced(planner, all)
+    all = turns.enforced(planner, all, edit effort)
     is_settled = true
     loop {
       all = with_late_order_taken(planner, all) else break

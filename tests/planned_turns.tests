@@ -136,6 +136,26 @@ test "a booking that shares a lost order's trip doesn't make an older one late, 
   expect evening.deliveries() == [(4, 17), (3, 26), (5, 30), (6, 31)]
 }
 
+test "a quote that can't make the wanted time doesn't go ahead of an older late order" {
+  var evening = Evening.new(riders: 2)
+  evening.depot.add_order(order(3, block: 1, due: 16, kilos: 5), minute(11))
+  evening.add_packed([order(4, block: 1, due: 5, kilos: 5)])
+  expect evening.outlook() == ["r1 leaves 11: #4 at 15, #3 at 16", "#4 promise_lost"]
+
+  // Rider 2 is free at minute 9, and order 4 would gain by that trip too.
+  wanted = each(14, 15)
+  request = Request {
+    block: 1,
+    load: load(10),
+    ready_by: minute(4),
+    wanted_by: minute(wanted),
+    margin: 2m,
+  }
+
+  expect evening.depot.quote(request, minute(2)).arrives_at
+    == minute(if wanted == 15 { 13 } else { 22 })
+}
+
 // Order 2 is the oldest, and won't be packed in time for its promise. Orders 4 to 7 are lost.
 fn with_an_unpacked_order(ready: Int, third: Order) -> Evening {
   var evening = Evening.new(riders: 1)
