@@ -209,15 +209,6 @@ fn Planner.new_trips(self, index: Size, shift: Shift, bag: Bag) -> List<Offer> {
   offers
 }
 
-// Returns how many of the shift's first trips have to leave when they do.
-pub fn Planner.trips_kept(self, shift: Shift) -> Size {
-  claim result <= shift.trips.size
-
-  var count = 0
-  while @must_leave(shift, count) { count += 1 }
-  count
-}
-
 fn Planner.must_leave(self, shift: Shift, slot: Size) -> Bool {
   @keeps_until is some(last) and shift.departure(slot, @now) is some(own) and own <= last
 }

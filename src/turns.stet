@@ -133,9 +133,7 @@ fn with_older_order(
   shift = all[place.index]
   if shift.trips[place.slot].saves_something() { return none }
 
-  // This many of each rider's trips are no later than that one, and stay as they are.
-  var ahead = all.map(other => planner.trips_kept(other))
-  ahead[place.index] = place.slot
+  ahead = List.filled_by(all.size, index => trips_ahead(place, all, index, planner.now))
 
   // A backlog may have hundreds to try. If one from a trip that saves nothing can't go, that's
   // because the rider would be back too late, which rules out any such order that's as far.
@@ -143,12 +141,15 @@ fn with_older_order(
   for older in missed {
     // The trip's own orders are all late, so this stops at the oldest of them.
     if older.index == place.index and older.slot == place.slot { break }
-    if older.slot < ahead[older.index] { continue }
+    own = all[older.index]
+    is_level =
+      older.index != place.index and own.departure(older.slot, planner.now) == place.departure
+    if older.slot < ahead[older.index] or is_level { continue }
 
     bag = older.stop.bag
     if bag.ready_at > place.departure.at or not shift.rider.can_carry([bag]) { continue }
     leaves_at = max(planner.now, max(shift.free_for(place.slot), bag.ready_at))
-    if not would_gain(planner, older.stop, all[older.index], leaves_at, shift) { continue }
+    if not would_gain(planner, older.stop, own, leaves_at, shift) { continue }
 
     back_at = leaves_at + planner.times.round_trip(bag.order.block)
     if not older.is_on_saving_trip and too_late is some(limit) and back_at >= limit { continue }
@@ -166,6 +167,25 @@ fn with_older_order(
   }
 
   none
+}
+
+// Returns how many of this rider's trips stay as they are, if an older order takes the place. Those
+// that leave now all do. Of later ones that leave together, the first riders' have had their turn.
+fn trips_ahead(place: Place, all: [Shift], index: Size, now: Moment) -> Size {
+  require index < all.size
+
+  claim if place.is_in(all) { result <= all[index].trips.size }
+
+  if index == place.index { return place.slot }
+
+  keeps_ties = index < place.index or not place.departure.is_pending
+  var count = 0
+  while all[index].departure(count, now) is some(own)
+      and (own < place.departure or (keeps_ties and own == place.departure)) {
+    count += 1
+  }
+
+  count
 }
 
 // Says whether leaving then with the taker would save the order, or bring it sooner if it's late.

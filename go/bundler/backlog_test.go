@@ -135,6 +135,43 @@ func TestALargeBacklogOfLateOrdersKeepsItsTurn(t *testing.T) {
 	}
 }
 
+// Every order is lost, and the older half won't be packed until the first trips have left.
+func TestALargeBacklogIsPlannedInTurn(t *testing.T) {
+	const orders, m = 1000, time.Minute
+	rides := [][]time.Duration{{0, 4 * m}, {4 * m, 0}}
+	for _, riders := range []int{1, 50} {
+		depot, err := New(settings, TravelTimes{Rides: rides, Handover: m})
+		if err != nil {
+			t.Fatal(err)
+		}
+		defer depot.Close()
+
+		for id := range RiderID(riders) {
+			expect(t, depot.AddRider(id, twoBags, minute(0)), nil)
+		}
+		for id := range OrderID(orders) {
+			expect(t, depot.AddOrder(Order{ID: id, Block: 1, Load: twoBags, PromisedBy: minute(1)}, minute(5)), nil)
+			if id >= orders/2 {
+				expect(t, depot.BagPacked(id, twoBags, minute(0)), nil)
+			}
+		}
+
+		decision, err := depot.Decide(minute(0))
+		expect(t, err, nil)
+		if len(decision.Leaving) != riders {
+			t.Errorf("%d of %d riders left", len(decision.Leaving), riders)
+		}
+		for _, trip := range decision.Planned {
+			id := int(trip.Stops[0].Order)
+			if turn := 1 + id/riders; id < orders/2 && !trip.LeavesAt.Equal(minute(9*turn)) {
+				t.Fatalf("with %d riders, order %d leaves at %v", riders, id, trip.LeavesAt)
+			}
+		}
+		got, err := depot.Repromise(0, 2*m, minute(0))
+		expectQuote(t, got, err, Quote{LeavesAt: minute(9), ArrivesAt: minute(13), PromisedBy: minute(15)})
+	}
+}
+
 // Each rider is planned for an order that's minutes from being packed, and 950 others are packed.
 func TestALargeBacklogIsOnlyKeptWaitingToSaveAPromise(t *testing.T) {
 	const riders, m = 50, time.Minute
