@@ -166,6 +166,7 @@ fn Planner.joins(self, index: Size, shift: Shift, bag: Bag) -> List<Offer> {
 
   var offers = List<Offer>()
   for slot, planned in shift.trips {
+    if not planned.has_room_for(bag) { continue }
     if @must_leave(shift, slot) and bag.ready_at > planned.leaves_at { continue }
     if not @can_wait(planned, bag, shift.free_for(slot)) { continue }
 
@@ -194,10 +195,17 @@ fn Planner.new_trips(self, index: Size, shift: Shift, bag: Bag) -> List<Offer> {
     any offer in result { offer.slot == shift.trips.size }
   }
 
+  round_trip = @times.round_trip(bag.order.block)
   var offers = List<Offer>()
   for slot in 0..shift.trips.size + 1 {
     if @must_leave(shift, slot) { continue }
-    trip = Trip.of(shift.rider, [bag], max(shift.free_for(slot), @now), @times) else break
+
+    // In a backlog nearly every slot fails this, and it's much cheaper than making the offer.
+    free_at = max(shift.free_for(slot), @now)
+    back_at = max(free_at, bag.ready_at) + round_trip
+    if shift.trips.get(slot) is some(next) and not next.can_be_held_until(back_at) { continue }
+
+    trip = Trip.of(shift.rider, [bag], free_at, @times) else break
     rank = Rank {
       ..@rank(trip, 0, shift.doubt, added_time: trip.duration(), is_shared: false),
       cuts_in: shift.trips.get(slot) is some(next) and trip.leaves_at >= next.leaves_at,
@@ -232,7 +240,7 @@ fn Planner.can_wait(self, trip: Trip, bag: Bag, rider_free_at: Moment) -> Bool {
   if bag.ready_at <= trip.leaves_at { return true }
 
   // The bag may never come, so the others have to be on time without it too.
-  @is_short_wait(trip, bag, rider_free_at) and trip.held_until(bag.ready_at, @times) is not none
+  @is_short_wait(trip, bag, rider_free_at) and trip.can_be_held_until(bag.ready_at)
 }
 
 // The wait counts from the first bag and not from now, or a run of orders could hold it forever.

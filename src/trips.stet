@@ -63,6 +63,18 @@ pub fn Trip.duration(self) -> Duration { @back_at - @leaves_at }
 
 pub fn Trip.saves_something(self) -> Bool { @stops.any(stop => stop.is_saved()) }
 
+pub fn Trip.has_room_for(self, bag: Bag) -> Bool {
+  grams = @stops.sum(stop => i128(stop.bag.order.load.grams))
+  milliliters = @stops.sum(stop => i128(stop.bag.order.load.milliliters))
+  grams + bag.order.load.grams <= @rider.capacity.grams
+    and milliliters + bag.order.load.milliliters <= @rider.capacity.milliliters
+}
+
+// Says whether `held_until` would succeed, without building the trip.
+pub fn Trip.can_be_held_until(self, time: Moment) -> Bool {
+  @stops.all(stop => stop.can_move_to(stop.arrives_at + (time - @leaves_at)))
+}
+
 // Returns the trip with the bag as its stop at `position`, or none if that would overload the
 // rider or make one of its other orders late.
 pub fn Trip.joined_by(self, bag: Bag, position: Size, times: TravelTimes) -> Trip? {

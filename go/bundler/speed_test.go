@@ -168,6 +168,34 @@ func TestADecisionIsQuickWhenEveryAddressIsCorrected(t *testing.T) {
 	}
 }
 
+// Each older bag is expected after the next, so nearly every planned trip has to give way to one.
+func TestADecisionIsQuickWhenLaterTripsAreOutOfTurn(t *testing.T) {
+	const orders = 1000
+	for _, grams := range []uint32{500, 8000} {
+		for _, riders := range []int{1, 7, 50} {
+			t.Run(fmt.Sprint(grams, " g, riders: ", riders), func(t *testing.T) {
+				random := rand.New(rand.NewPCG(uint64(riders), 0))
+				rides := farBlocks(random)
+				depot, err := New(settings, TravelTimes{Rides: rides, Handover: time.Minute})
+				if err != nil {
+					t.Fatal(err)
+				}
+				defer depot.Close()
+
+				for id := range RiderID(riders) {
+					expect(t, depot.AddRider(id, twoBags, minute(0)), nil)
+				}
+				for id := range orders {
+					block := Block(1 + random.IntN(len(rides)-1))
+					order := Order{ID: OrderID(id), Block: block, Load: Load{Grams: grams}, PromisedBy: minute(1)}
+					expect(t, depot.AddOrder(order, minute(1+4*(orders-id)/riders)), nil)
+				}
+				expectQuick(t, depot, minute(0))
+			})
+		}
+	}
+}
+
 // Whatever the orders, roads and riders, a backlog that's out of turn mustn't set off a long search.
 func TestADecisionIsQuickOnAnyKindOfBacklog(t *testing.T) {
 	kinds := map[string]func(*Order, *rand.Rand){
