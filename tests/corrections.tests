@@ -280,3 +280,12 @@ test "a correction makes no other order late when its old block has no travel ti
   expect depot.outlook()
     == ["r1 leaves 9: #3 at 13", "r1 leaves 18: #2 at 22", "#2 promise_at_risk"]
 }
+
+test "dropping a corrected order's old block from the travel times doesn't cost it its promise" {
+  var depot = depot_with([order(2, block: 3, due: 24, kilos: 10), heavy(3, due: 30)])
+  depot.correct(2, block: 2)
+  depot.rider_expected(the_rider, minute(19))
+  if each(false, true) { depot.set_travel_times(roads_without_block_3()) }
+  expect depot.outlook()
+    == ["r1 leaves 19: #2 at 23", "r1 leaves 28: #3 at 32", "#3 promise_at_risk"]
+}
