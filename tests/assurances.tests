@@ -114,8 +114,7 @@ fn Outlook.longer_rides(self, route: [Stop]) -> List<Stop> {
 }
 
 fn Outlook.length(self, route: [Stop], corrected_from: Size) -> Duration {
-  old_blocks = route[..corrected_from].map(was => was.bag.order.block)
-  blocks = old_blocks.filter(block => block < @times.rides.size)
+  blocks = route[..corrected_from].map(was => was.bag.order.block)
     + route[corrected_from..].map(was => @bag(was).order.block)
   var time = 0s, from = 0
   for block in blocks {
@@ -158,7 +157,7 @@ data Timetable {
   arrivals: Map<OrderId, Moment> = Map(),
 }
 
-// Times the trips as though only these bags had been delayed. It skips a block that's gone.
+// Times the trips as though only these bags had been delayed.
 fn Outlook.timetable(self, delayed: [OrderId]) -> Timetable {
   var timetable = Timetable {}, clock = @free_at
   for route in @routes {
@@ -170,16 +169,15 @@ fn Outlook.timetable(self, delayed: [OrderId]) -> Timetable {
     }
 
     timetable.leaves_at.push(clock)
-    stops = route.filter(was => @bag(was).order.block < @times.rides.size)
     var block = 0
-    for was in stops {
+    for was in route {
       clock += @times.rides[block][@bag(was).order.block]
       timetable.arrivals[was.bag.order.id] = clock
       clock += @times.handover
       block = @bag(was).order.block
     }
 
-    if not stops.is_empty() { clock += @times.rides[block][0] }
+    if not route.is_empty() { clock += @times.rides[block][0] }
   }
 
   timetable

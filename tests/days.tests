@@ -106,18 +106,37 @@ fn Day.correct(edit self, id: OrderId, blocks: Int = block_count) {
 }
 
 // Makes a decision while the last block has no travel times, once its orders have been corrected.
+// Every answer has to be that of a depot that still has them.
 fn Day.decide_without_last_block(edit self) {
   last = block_count - 1
   for id, bag in copy @waiting {
     if bag.order.block == last { @correct(id, blocks: last) }
   }
 
-  all = @times
-  @times.rides = all.rides[..last].map(row => copy row[..last])
+  var whole = copy @depot
+  rides = @times.rides[..last].map(row => copy row[..last])
+  @depot.set_travel_times(TravelTimes { ..@times, rides })
+  if @rng.choice(@waiting.keys()) is some(id) {
+    expect promises(@depot, id, @now) == promises(whole, id, @now)
+  }
+
+  expect @decide() == whole.decide(@now)
   @depot.set_travel_times(@times)
-  _ = @decide()
-  @times = all
-  @depot.set_travel_times(@times)
+}
+
+// Returns a quote, and the order's new promise, or none for each that's refused.
+fn promises(take depot: Depot, id: OrderId, now: Moment) -> (Quote?, Quote?) {
+  request = Request {
+    block: 1,
+    load: load(1),
+    ready_by: now + tick,
+    wanted_by: now + 5m,
+    margin: tick,
+  }
+
+  quote: Quote? = depot.quote(request, now) catch _ { none }
+  new_promise: Quote? = depot.repromise(id, tick, now) catch _ { none }
+  (quote, new_promise)
 }
 
 fn Day.add_rider(edit self) {
@@ -580,6 +599,24 @@ test "a corrected order goes to its new block, and lets no other down" (seed: u3
       else => _ = day.decide()
     }
 
+    day.now += day.rng.below(3) * tick
+  }
+}
+
+test "dropping a block that no waiting order is for changes no trip, flag or promise" (seed: u32) {
+  var day = Day.new(seed)
+  for _ in 0..2 { day.add_rider() }
+  for _ in 0..40 {
+    if day.waiting.size < 8 { day.add_order() }
+    for id, bag in copy day.waiting {
+      if not bag.is_packed and bag.ready_at <= day.now { day.pack(id, bag.order.load) }
+    }
+
+    day.do_anything()
+    day.upset_plan()
+    day.decide_without_last_block()
+    if day.rng.choice(day.waiting.keys()) is some(id) { day.correct(id) }
+    _ = day.decide()
     day.now += day.rng.below(3) * tick
   }
 }
