@@ -39,6 +39,7 @@
 16. Asking for a quote changes no later answer.
 17. Once my address is corrected, no rider is sent to the old one with my order.
 18. Correcting it doesn't cost me my place in line, or change my promise or when my goods thaw.
+19. Dropping a block that no waiting order is for changes nothing for my order.
 
 ## Other rules
 - An order is one bag, which is never split. If it has more, the service reports their total when the
@@ -57,8 +58,8 @@
   If several corrected orders could be blamed, the newest comes off first. It may not make a newer
   order late that was planned on time, and then takes the best place that harms nobody.
 - A correction is judged against the block that the order had in the last plan, so one that's undone
-  before the next plan costs nothing. If that block has no travel times any more, the whole stop
-  counts as extra riding. It isn't blamed for making an order late or thaw if that was so in the last
+  before the next plan costs nothing. If the travel times now leave that block out, its last known
+  times count. It isn't blamed for making an order late or thaw if that was so in the last
   plan, or would be from its rider's delay, or its own delay or correction.
 - If several bags could be blamed for breaking up a trip, the one whose load grew most comes off, or
   else the one that's ready last. The rest stay if they then can.

@@ -128,6 +128,7 @@ makes that rarer, but other orders may use it up, so tell the customer `Promised
 `CorrectAddress` gives a new block to any order that hasn't left. It keeps its id, promise, load, packing
 and place in line, and its goods thaw when they would have. The report sends no rider. The next `Decide`,
 `Quote`, `Book` or `Repromise` goes by the new block, and new travel times needn't cover the old one.
+Leaving out a block that no waiting order is for changes no trip, flag or promise.
 
 The order loses its planned trip if the longer ride would make another order late, thaw one, or delay an
 older one that's already late. Otherwise it's protected like any order that's planned on time. If its

@@ -23,8 +23,8 @@ import ./src/rules {
   agrees, are_in_sequence, can_be_ridden, carries, explains_absence, fits, has_each_order_once,
   has_each_rider_once, has_no_repeats, has_same_riders, has_same_trips, honors, honors_all,
   is_expected, is_flagged, is_late_at, is_overdue, is_packed, is_planned, is_same_rider, is_sound,
-  is_sound_shift, is_too_late_for, is_true_of, leaves_nobody_out, lets_nobody_down, never_overlap,
-  places, ride, takes_no_negative_time, warns_of,
+  is_sound_shift, is_too_late_for, is_true_of, is_updated_by, leaves_nobody_out, lets_nobody_down,
+  never_overlap, places, ride, takes_no_negative_time, warns_of,
 }
 import ./src/shifts { Shift }
 import ./src/travel { Block, TravelTimes }
@@ -75,7 +75,11 @@ data OnDuty {
 
 pub type Depot {
   settings: Settings,
+  // The latest times for each block that has ever had any. One that's since been left out may still
+  // be a corrected order's old block, which the correction is judged against.
   times: TravelTimes,
+  // How many blocks the latest travel times cover. No order can be for any other.
+  block_count: Size,
   riders: Map<RiderId, OnDuty> = Map(),
   // The line of orders that haven't left, from first to last.
   waiting: Map<OrderId, Bag> = Map(),
@@ -86,9 +90,12 @@ pub type Depot {
 }
   claim every id, bag in @waiting { bag.order.id == id }
   claim takes_no_negative_time(@times)
+  claim every _, bag in @waiting { bag.order.block < @block_count }
   claim has_each_order_once(@last_plan)
   claim every method { @settings == old @settings }
-  claim every method except [set_travel_times] { @times == old @times }
+  claim every method except [set_travel_times] {
+    @times == old @times and @block_count == old @block_count
+  }
   // No other call changes an order or a rider.
   claim every pub method except [
     add_order,
@@ -124,26 +131,31 @@ pub type Depot {
   }
 
 export fn Depot.new(settings: Settings, times: TravelTimes) -> Depot fails Refusal {
-  claim if succeeds { result.settings == settings and result.times == times }
+  claim if succeeds {
+    result.settings == settings and result.times == times and result.block_count == times.rides.size
+  }
 
   if not settings.is_valid() { fail :bad_settings }
   if not times.is_valid() { fail :bad_travel_times }
-  Depot { settings, times }
+  Depot { settings, times, block_count: times.rides.size }
 }
 
 // Replaces the travel times, which have to cover every waiting order's block.
 export fn Depot.set_travel_times(edit self, times: TravelTimes) fails Refusal {
-  claim if succeeds { @times == times }
+  claim if succeeds {
+    is_updated_by(times, old @times, @times) and @block_count == times.rides.size
+  }
 
   if not times.is_valid() { fail :bad_travel_times }
   if not @waiting.all((_, bag) => times.has(bag.order.block)) { fail :unknown_block }
-  @times = times
+  @times = @times.updated_by(times)
+  @block_count = times.rides.size
 }
 
 // Reports a new order, whose bag should be packed before `ready_by`.
 export fn Depot.add_order(edit self, order: Order, ready_by: Moment) fails Refusal {
   claim fails
-    == ((old @waiting).has(order.id) or @sent.has(order.id) or order.block >= @times.rides.size)
+    == ((old @waiting).has(order.id) or @sent.has(order.id) or order.block >= @block_count)
   claim if succeeds {
     @waiting.get(order.id) == Bag { order, ready_at: ready_by, is_packed: false }
   }
@@ -151,7 +163,7 @@ export fn Depot.add_order(edit self, order: Order, ready_by: Moment) fails Refus
   claim @has_other_orders_of(old self, order.id)
 
   if @waiting.has(order.id) or @sent.has(order.id) { fail :duplicate_order }
-  if not @times.has(order.block) { fail :unknown_block }
+  if order.block >= @block_count { fail :unknown_block }
   @waiting[order.id] = Bag { order, ready_at: ready_by, is_packed: false }
 }
 
@@ -204,14 +216,14 @@ export fn Depot.correct_address(edit self, id: OrderId, block: Block) fails Refu
   claim if (old @waiting).get(id)?.order.block == block { self == old self }
 
   bag = @waiting_bag(id)
-  if not @times.has(block) { fail :unknown_block }
+  if block >= @block_count { fail :unknown_block }
   @waiting[id] = Bag { ..bag, order: Order { ..bag.order, block } }
 }
 
 // A bag that's later than it was expected goes to the back of the line, so that its delay isn't
 // passed on to the orders that were planned around it. It may still keep its place on a trip.
 fn Depot.update_bag(edit self, bag: Bag) {
-  require @waiting.has(bag.order.id)
+  require @waiting.has(bag.order.id), bag.order.block < @block_count
 
   if bag.ready_at > @waiting[bag.order.id].ready_at { @leave_line(bag.order.id) }
   @waiting[bag.order.id] = bag
@@ -395,7 +407,7 @@ export fn Depot.repromise(edit self, id: OrderId, margin: Duration, now: Moment)
 // Records the bag's promise, with the plan that keeps it. The next decision then has to honor that
 // plan, where a fresh one might not have found room.
 fn Depot.keep_promise(edit self, was: Bag, promised_by: Moment, plan: [Shift]) {
-  proved require has_no_repeats(plan), not @sent.has(was.order.id)
+  proved require has_no_repeats(plan), not @sent.has(was.order.id), was.order.block < @block_count
 
   spec promised = Bag { ..was, order: Order { ..was.order, promised_by } }
 
@@ -440,7 +452,7 @@ fn Depot.plan_with(self, id: OrderId, request: Request, now: Moment) -> List<Shi
   claim if succeeds { @is_plan_with(result, tried, now) and has_no_repeats(result) }
   claim if succeeds { harms_no_order(@shifts(now), result) }
 
-  if not @times.has(request.block) { fail :unknown_block }
+  if request.block >= @block_count { fail :unknown_block }
   bag = request.trial_bag(id)
   @check_can_promise(bag, request.margin, now)
 

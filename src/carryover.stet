@@ -248,7 +248,7 @@ pub spec fn undisturbed_arrival(
   trip = shift.trips.get(slot) else return facts.now
   bag = trip.stops.get(at)?.bag else return facts.now
   max(undisturbed_departure(shift, slot, last, facts), bag.ready_at)
-    + time_to(bag.order.block, old_blocks(trip.stops[..at], last, facts.times), facts.times)
+    + time_to(bag.order.block, old_blocks(trip.stops[..at], last), facts.times)
 }
 
 // Returns when the trip at `slot` would leave, if no order had been corrected or delayed.
@@ -268,18 +268,13 @@ pub spec fn undisturbed_departure(shift: Shift, slot: Int, last: [Trip], facts: 
 }
 
 pub spec fn old_length(stops: [Stop], last: [Trip], times: TravelTimes) -> Duration {
-  blocks = old_blocks(stops, last, times)
+  blocks = old_blocks(stops, last)
   if blocks.is_empty() { 0s } else { time_to(0, blocks, times) }
 }
 
-// Returns the blocks that the last plan had for these orders, apart from any with no travel times.
-pub spec fn old_blocks(stops: [Stop], last: [Trip], times: TravelTimes) -> [Block] {
-  stops.filter_map(stop => old_block(stop.bag, last, times))
-}
-
-pub spec fn old_block(bag: Bag, last: [Trip], times: TravelTimes) -> Block? {
-  block = as_planned(bag, last).order.block
-  if block == bag.order.block or block < times.rides.size { block } else { none }
+// Returns the blocks that the last plan had for these orders.
+pub spec fn old_blocks(stops: [Stop], last: [Trip]) -> [Block] {
+  stops.map(stop => as_planned(stop.bag, last).order.block)
 }
 
 // Returns how long it takes from the depot to `end`, with a handover at each of these blocks.

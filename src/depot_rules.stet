@@ -149,12 +149,12 @@ spec fn Depot.has_sent(self, trip: Trip) -> Bool {
 spec fn Depot.refusal_of_correction(self, id: OrderId, block: Block) -> Refusal? {
   if @sent.has(id) { return :order_has_left }
   if not @waiting.has(id) { return :unknown_order }
-  if block >= @times.rides.size { :unknown_block } else { none }
+  if block >= @block_count { :unknown_block } else { none }
 }
 
 // Returns the first reason that there is to refuse a quote.
 spec fn Depot.refusal_of_request(self, request: Request, now: Moment) -> Refusal? {
-  if request.block >= @times.rides.size { return :unknown_block }
+  if request.block >= @block_count { return :unknown_block }
   @refusal_of_bag(requested_bag(request, OrderId(0), request.wanted_by), request.margin, now)
 }
 

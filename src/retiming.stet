@@ -231,7 +231,7 @@ fn LastPlan.gives_way(
 }
 
 // Returns how much longer it takes to reach each stop, and lastly the depot, than if the stops
-// before it were at their old blocks. One whose old block has no travel times now is all extra.
+// before it were at their old blocks.
 fn LastPlan.extra_riding(self, trip: Trip, times: TravelTimes) -> List<Duration> {
   claim result.size == trip.stops.size + 1
   claim every at in 0..result.size { result[at] == @extra_to(trip, at, times) }
@@ -241,12 +241,11 @@ fn LastPlan.extra_riding(self, trip: Trip, times: TravelTimes) -> List<Duration>
     invariant extra.size == at
       and every done in 0..at { extra[done] == @extra_to(trip, done, times) }
     invariant length == old_length(trip.stops[..at], @trips, times)
-    invariant is_setting_off(from, so_far, old_blocks(trip.stops[..at], @trips, times), times)
+    invariant is_setting_off(from, so_far, old_blocks(trip.stops[..at], @trips), times)
 
-    proof one_more_old_block(self, trip.stops, at, times)
+    proof one_more_old_block(self, trip.stops, at)
     extra.push(stop.arrives_at - trip.leaves_at - (so_far + times.ride(from, stop.bag.order.block)))
     old_block = @stop_of(stop.bag).bag.order.block
-    if @is_corrected(stop.bag) and not times.has(old_block) { continue }
     so_far = so_far + times.ride(from, old_block) + times.handover
     length = so_far + times.ride(old_block, depot_block)
     from = old_block

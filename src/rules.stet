@@ -59,6 +59,17 @@ pub spec fn ride(times: TravelTimes, from: Block, to: Block) -> Duration {
   times.rides.get(from)?.get(to) else 0s
 }
 
+// The times are the newer ones, except that a block that they leave out keeps its earlier rides.
+pub spec fn is_updated_by(newer: TravelTimes, before: TravelTimes, after: TravelTimes) -> Bool {
+  size = max(before.rides.size, newer.rides.size)
+  after.handover == newer.handover and after.rides.size == size and every from in 0..size {
+    every to in 0..size {
+      latest = if max(from, to) < newer.rides.size { newer } else { before }
+      after.rides[from].get(to) == latest.rides[from].get(to)
+    }
+  }
+}
+
 // The order arrives no later than it would have, or else it's still on time and frozen.
 pub spec fn is_unharmed(before: Stop, after: Stop) -> Bool {
   bag = before.bag

@@ -1,6 +1,6 @@
 // How long it takes to get around the neighborhood, at normal riding speed.
 
-import ./rules { takes_no_negative_time }
+import ./rules { is_updated_by, takes_no_negative_time }
 
 // Blocks are numbered from 0.
 pub type Block = u32
@@ -21,6 +21,22 @@ pub fn TravelTimes.is_valid(self) -> Bool {
   @has(depot_block)
     and @handover >= 0s
     and @rides.all(row => row.size == @rides.size and row.all(ride => ride >= 0s))
+}
+
+// Returns the newer times, along with these for any block that they leave out.
+pub fn TravelTimes.updated_by(self, newer: TravelTimes) -> TravelTimes {
+  proved require takes_no_negative_time(self), newer.is_valid()
+
+  claim is_updated_by(newer, self, result) and takes_no_negative_time(result)
+
+  size = @rides.size
+  if newer.rides.size >= size { return newer }
+
+  rides = List.filled_by(size, from => List.filled_by(size, to => {
+    newer.rides.get(from)?.get(to) else @rides[from].get(to) else panic("the rides are square")
+  }))
+
+  TravelTimes { rides, handover: newer.handover }
 }
 
 pub fn TravelTimes.has(self, block: Block) -> Bool { block < @rides.size }

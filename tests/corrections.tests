@@ -157,6 +157,20 @@ test "new travel times have to cover the new block, and not the old one" {
   expect depot.outlook() == ["r1 leaves 9: #2 at 13"]
 }
 
+test "a block that's been dropped is unknown, until new travel times have it again" {
+  var depot = depot_with([heavy(2, due: 20)])
+  depot.set_travel_times(roads_without_block_3())
+  expect depot.correct(2, block: 3) fails :unknown_block
+  expect depot.add_order(order(3, block: 3, due: 60), minute(5)) fails :unknown_block
+  expect depot.quote(Request { ..request(), block: 3 }, minute(2)) fails :unknown_block
+
+  var times = roads()
+  times.rides[0][3] = 5m
+  depot.set_travel_times(times)
+  depot.correct(2, block: 3)
+  expect depot.outlook() == ["r1 leaves 9: #2 at 14"]
+}
+
 // Two of these can share a trip.
 fn light(id: Int, block: Block, due: Int) -> Order { order(id, block, due, kilos: 5) }
 

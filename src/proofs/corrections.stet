@@ -7,7 +7,7 @@ spec fn LastPlan.extra_to(self, trip: Trip, at: Int, times: TravelTimes) -> Dura
     else return trip.back_at - trip.leaves_at - old_length(trip.stops, @trips, times)
   stop.arrives_at
     - trip.leaves_at
-    - time_to(stop.bag.order.block, old_blocks(trip.stops[..at], @trips, times), times)
+    - time_to(stop.bag.order.block, old_blocks(trip.stops[..at], @trips), times)
 }
 
 // A rider who has been to these blocks sets off from here, this long after leaving.
@@ -19,17 +19,11 @@ spec fn is_setting_off(from: Block, after: Duration, blocks: [Block], times: Tra
   }
 }
 
-proof fn one_more_old_block(last: LastPlan, stops: [Stop], at: Int, times: TravelTimes) {
+proof fn one_more_old_block(last: LastPlan, stops: [Stop], at: Int) {
   require 0 <= at < stops.size
 
-  spec before = old_blocks(stops[..at], last.trips, times)
-
-  claim old_blocks(stops[..at + 1], last.trips, times)
-    == if carryover.old_block(stops[at].bag, last.trips, times) is some(block) {
-      before + [block]
-    } else {
-      before
-    }
+  claim old_blocks(stops[..at + 1], last.trips)
+    == old_blocks(stops[..at], last.trips) + [as_planned(stops[at].bag, last.trips).order.block]
 }
 
 proof fn only_corrections_add_riding(last: LastPlan, trip: Trip, times: TravelTimes) {
