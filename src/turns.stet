@@ -28,6 +28,10 @@ const steps_per_search = 10
 // A step takes longer in a larger plan, so this limits the steps times the waiting orders.
 const most_work = 3_000_000
 
+fn Effort.add(edit self, steps: Int) {
+  @steps = @steps.checked_add(steps) else panic("no decision lasts long enough for that many steps")
+}
+
 fn Effort.is_spent(self, planner: Planner) -> Bool {
   @steps >= most_work / max(planner.line.size, 1)
 }
@@ -156,7 +160,7 @@ fn with_older_order(
     if place.departure.is_pending and effort.is_spent(planner) { break }
 
     proof lemmas.is_on_no_earlier_trip(all, ahead, older.index, older.slot, bag.order.id)
-    effort.steps += 1
+    effort.add(1)
     if searches >= most_searches and displaces_any(planner, all, ahead, place, older) { continue }
     if leaving_with(planner, all, ahead, place, bag, edit effort) is some(changed) {
       return changed
@@ -246,7 +250,7 @@ fn leaving_with(
       and planner.is_sound_plan(changed)
   }
 
-  effort.steps += steps_per_search
+  effort.add(steps_per_search)
   index = place.index
   cleared = List.filled_by(
     all.size,
@@ -274,7 +278,7 @@ fn leaving_with(
   }
 
   changed = completed(planner, begun)
-  effort.steps += stops_by_order(changed).size - stops_by_order(begun).size
+  effort.add(stops_by_order(changed).size - stops_by_order(begun).size)
   if is_no_worse(changed, all) { changed } else { none }
 }
 
@@ -384,7 +388,7 @@ fn with_saved_orders(
     for trip in shift.trips {
       for was in trip.stops {
         if not was.is_saved() or placed.has(was.bag.order.id) { continue }
-        effort.steps += 1
+        effort.add(1)
         planner.place(edit shifts, was.bag)
         placed = stops_by_order(shifts)
         stop = try placed.get(was.bag.order.id)
