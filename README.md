@@ -75,8 +75,23 @@ A rider at the depot with a packed bag waits no more than `MaxWait` for another,
 make some order late or thaw it. Until they're there and the bag is packed, `Planned` may show longer.
 
 ### Checkout
-`Quote` says what a new order could be promised, and `Book` adds it with that promise. Here the depot
-above has its one rider, and no orders yet.
+`Quote` says what a new order could be promised, and `Book` adds it with that promise.
+
+```go
+// checkOut quotes an order, and books it once the customer has accepted.
+func checkOut(depot *bundler.Depot, id bundler.OrderID, request bundler.Request,
+	clock func() time.Time) (bundler.Quote, error) {
+	quote, err := depot.Quote(request, clock())
+	if err != nil {
+		return quote, err
+	}
+
+	// The customer accepts the quote. By then its place may have been sold to another.
+	return depot.Book(id, request, quote.PromisedBy, clock())
+}
+```
+
+Here the depot above has its one rider, and no orders yet.
 
 ```go
 request := bundler.Request{
@@ -84,11 +99,7 @@ request := bundler.Request{
 	ReadyBy: now.Add(2 * m), WantedBy: now.Add(15 * m), Margin: 3 * m,
 }
 for _, id := range []bundler.OrderID{1, 2, 3} {
-	quote, err := depot.Quote(request, now)
-	must(err)
-
-	// The customer accepts the quote. By then its place may have been sold to another.
-	booked, err := depot.Book(id, request, quote.PromisedBy, now)
+	booked, err := checkOut(depot, id, request, func() time.Time { return now })
 	if errors.Is(err, bundler.ErrPromiseTooLate) {
 		fmt.Println("order", id, "needs a new quote")
 		continue

@@ -48,6 +48,18 @@ func Example() {
 	// rider 7 leaves with 2 orders
 }
 
+// checkOut quotes an order, and books it once the customer has accepted.
+func checkOut(depot *bundler.Depot, id bundler.OrderID, request bundler.Request,
+	clock func() time.Time) (bundler.Quote, error) {
+	quote, err := depot.Quote(request, clock())
+	if err != nil {
+		return quote, err
+	}
+
+	// The customer accepts the quote. By then its place may have been sold to another.
+	return depot.Book(id, request, quote.PromisedBy, clock())
+}
+
 func ExampleDepot_Book() {
 	const m = time.Minute
 	depot, err := bundler.New(
@@ -64,11 +76,7 @@ func ExampleDepot_Book() {
 		ReadyBy: now.Add(2 * m), WantedBy: now.Add(15 * m), Margin: 3 * m,
 	}
 	for _, id := range []bundler.OrderID{1, 2, 3} {
-		quote, err := depot.Quote(request, now)
-		must(err)
-
-		// The customer accepts the quote. By then its place may have been sold to another.
-		booked, err := depot.Book(id, request, quote.PromisedBy, now)
+		booked, err := checkOut(depot, id, request, func() time.Time { return now })
 		if errors.Is(err, bundler.ErrPromiseTooLate) {
 			fmt.Println("order", id, "needs a new quote")
 			continue
