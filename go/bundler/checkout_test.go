@@ -2,6 +2,9 @@ package bundler_test
 
 import (
 	"errors"
+	"os"
+	"regexp"
+	"strings"
 	"testing"
 	"time"
 
@@ -62,5 +65,36 @@ func TestTheCheckoutBooksWhileARiderIsOverdue(t *testing.T) {
 	booked, err := checkOut(depot, 2, requestAt(now), ticking(now, pause))
 	if err != nil || !booked.PromisedBy.Equal(quote.PromisedBy.Add(2*pause)) {
 		t.Errorf("booked %+v, %v", booked, err)
+	}
+}
+
+// A quote slips by at most two seconds for each that passes, so a minute covers half a minute.
+func TestTheCheckoutAllowsHalfAMinuteHoweverOverdueTheRiderIs(t *testing.T) {
+	for overdue := -3 * time.Minute; overdue < time.Hour; overdue += 50 * time.Second {
+		for pause := time.Duration(0); pause <= 31*time.Second; pause += time.Second {
+			depot, now := depotWithRiderAway(t), dueBack.Add(overdue)
+			_, err := checkOut(depot, 2, requestAt(now), ticking(now, pause))
+			depot.Close()
+
+			var want error
+			if pause > 30*time.Second && overdue >= time.Minute {
+				want = bundler.ErrPromiseTooLate
+			}
+			if !errors.Is(err, want) {
+				t.Fatalf("with the rider %v overdue, booking %v after the quote got %v", overdue, pause, err)
+			}
+		}
+	}
+}
+
+func TestTheReadmeShowsTheCheckoutThatIsTested(t *testing.T) {
+	source, err := os.ReadFile("example_test.go")
+	must(err)
+	readme, err := os.ReadFile("../../README.md")
+	must(err)
+
+	tested := regexp.MustCompile(`(?s)func checkOut\(.*?\n}\n`).FindString(string(source))
+	if tested == "" || !strings.Contains(string(readme), tested) {
+		t.Errorf("README.md should have this:\n%s", tested)
 	}
 }
