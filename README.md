@@ -86,10 +86,14 @@ func checkOut(depot *bundler.Depot, id bundler.OrderID, request bundler.Request,
 		return quote, err
 	}
 
-	// The customer accepts the quote. By then its place may have been sold to another.
-	return depot.Book(id, request, quote.PromisedBy, clock())
+	// The customer accepts up to 1 minute more than was quoted, since a quote slips as time passes.
+	return depot.Book(id, request, quote.PromisedBy.Add(time.Minute), clock())
 }
 ```
+
+**A quote slips as time passes,** and faster while a rider is overdue, when it can slip 2 seconds for each
+one. So have the customer accept up to 1 minute more than was quoted, and tell them the booking's promise.
+A booking can still be refused, if the quote has slipped further or its place has been sold. Then quote again.
 
 Here the depot above has its one rider, and no orders yet.
 

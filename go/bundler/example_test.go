@@ -56,8 +56,8 @@ func checkOut(depot *bundler.Depot, id bundler.OrderID, request bundler.Request,
 		return quote, err
 	}
 
-	// The customer accepts the quote. By then its place may have been sold to another.
-	return depot.Book(id, request, quote.PromisedBy, clock())
+	// The customer accepts up to 1 minute more than was quoted, since a quote slips as time passes.
+	return depot.Book(id, request, quote.PromisedBy.Add(time.Minute), clock())
 }
 
 func ExampleDepot_Book() {
