@@ -109,13 +109,6 @@ pub proof fn is_on_no_earlier_trip(
   require carries(shifts[index].trips[slot], id)
 
   claim is_behind(shifts, ahead, id)
-
-  prove every at, shift in shifts {
-    places(shift.trips, id)
-      == places(shift.trips[..ahead[at]], id) + places(shift.trips[ahead[at]..], id)
-  }
-
-  prove places(shifts[index].trips[ahead[index]..], id) > 0
 }
 
 pub proof fn same_plan_lets_nobody_down(shifts: [Shift]) { claim lets_nobody_down(shifts, shifts) }

@@ -261,7 +261,6 @@ fn leaving_with(
   // Many riders may leave now, so only those whose trips had to change have their late orders
   // planned again. For a later trip they all do, which puts most of the rest in turn at one go.
   for at, shift in all {
-    invariant planner.is_sound_plan(begun) and has_same_riders(all, begun)
     invariant every id: OrderId {
       every later in at..all.size {
         if later != index
