@@ -6,9 +6,9 @@
 - **Does an older late order take a place with a rider whose return keeps being put off?** We say only
   if that saves it, or is sooner even though their first estimate stood and they were overdue. So
   `Planned` may show that rider with a newer lost order, ahead of an older one that has a surer rider.
-- **May a quote go out of turn, if giving way would delay another late order?** We say yes, because of
-  rule 1. It takes a quote that can't make its wanted time, and an older late order that could have
-  had its place. Once it's booked it's on time, so its trip saves something.
+- **May a quote go out of turn, if planning again would delay another late order?** We say yes, because
+  of rule 1. It takes a quote that can't make its wanted time, and an older late order that could
+  have had its place. Once it's booked it's on time, so its trip saves something.
 
 ## Rules that must always hold
 1. My order is never made late, at normal riding speed, by another that joins its trip. If it's
@@ -111,7 +111,8 @@
   canceled order's id can.
 - A quoted order is placed after every other, even an unpacked bag that can't make its own promise.
   It may join or hold a trip that a decision now would send off. If that starts a wait that a
-  decision would end, the quote is for after it's ended, unless ending it would delay a late order.
+  decision would end, or passes an order out of turn, the quote is for after that's put right, unless
+  doing so would delay a late order.
 - A quote doesn't keep a rider past `MaxWait` for a bag that can't make the wanted time anyway.
 - Placing a booking delays no late order. In later decisions it's an ordinary order, so a fresh plan
   may put it ahead of one.

@@ -167,7 +167,7 @@ An order that's late or will thaw keeps its turn. A newer trip that saves nothin
 are all late and none is still frozen, isn't sent or planned ahead of it if it could take that trip's
 place and arrive sooner, or stay frozen. It has to fit the rider, be packed or expected by then, and
 make no other order late or thaw. No rider is held or left idle for this. Planned times, flags, quotes,
-bookings and new promises all go by it.
+bookings and new promises all go by it. NOTES.md's open questions have the finer points.
 
 The search for room for an older order has limits, so it may be passed though a way exists:
 - The later trips that save nothing are put back, and the orders on a trip that would suffer are offered
@@ -203,10 +203,11 @@ and add each rider when they're next at the depot. Give `BagPacked` the time tha
 packed, or its frozen goods will seem fresher than they are. Use `AddOrder` for booked orders too, with
 the latest promise that each was given.
 
-With 50 riders, `Decide` takes about 0.5 ms for 50 waiting orders, 3 ms for 200 and 65 ms for 1,000.
-That can grow to half a second with only a few riders, or when many leave at once with late orders
-out of turn. `Quote`, `Book` and `Repromise` each take about as long as `Decide`, and at worst about
-twice as long. A `Depot` remembers every order that has left, in about 40 bytes each.
+With 50 riders, `Decide` takes about 0.5 ms for 50 waiting orders, 3 ms for 200 and 50 ms for 1,000.
+That can grow to about half a second with only a few riders, or when many orders are out of turn.
+`Quote`, `Book` and `Repromise` each take about as long as `Decide`, and at worst about twice as long.
+A `Depot` remembers every order that has left, in about 40 bytes each, and the last travel times of
+every block that it's been given.
 
 ## What's proved
 These hold for every call that returns, going by what's been reported. Their terms are in src/:
@@ -272,6 +273,8 @@ that answer is later than the customer accepts.
 
 **Reports**
 - Each report records the loads and times that were given, and changes no other order or rider.
+- A block that new travel times leave out keeps its last known times, and no waiting order is for it.
+  It's only tested that leaving one out changes no trip, flag or promise.
 - A correction changes the order's block and nothing else about it. Its refusals come in the order
   above. No decision sends or plans the order for any block but its latest.
 - A report on an order or a rider is only refused for a wrong id or block, for coming at the wrong
@@ -285,8 +288,9 @@ order. That an order has its turn, in the plan and as riders leave, is only test
 
 **Checked on every call:** every block has travel times, the bags of a rebuilt trip fit its rider, a
 retimed bag was in the last plan and is in line, an order that's being moved is on a trip in the plans
-that are compared, and a quoted order gets a spare id and a trip. Only a bug could fail these. That would
-close the depot, and return an error that wraps `ErrClosed`.
+that are compared, a quoted order gets a spare id and a trip, and a search's count of steps doesn't
+overflow. Only a bug could fail these. That would close the depot, and return an error that wraps
+`ErrClosed`.
 
 **Only tested:** that a call always returns; the choice of riders, trips, stop order and short waits;
 the longest detour; how the other calls affect the line; that orders keep their turn, with no rider
