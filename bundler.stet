@@ -608,6 +608,16 @@ fn Depot.flags_for(self, decision: Decision, now: Moment) -> List<Flag> {
   left_out = flags.for_those_left_out(planner, reported, @roster(now), decision.planned)
   prove every flag in leaving { not @waiting.has(flag.order) }
   prove every flag in leaving { flag.concern != :promise_at_risk }
+
+  // Without this step, the next one is slow to prove.
+  prove every flag in planned {
+    any trip in decision.planned {
+      any stop in trip.stops {
+        agrees(flag, stop.bag, is_too_late_for(reported, stop.bag, now, @times))
+      }
+    }
+  }
+
   prove every flag in planned {
     @waiting.get(flag.order) is some(bag) and agrees(flag, bag, @is_past_saving(bag, now))
   }
