@@ -167,7 +167,7 @@ An order that's late or will thaw keeps its turn. A newer trip that saves nothin
 are all late and none is still frozen, isn't sent or planned ahead of it if it could take that trip's
 place and arrive sooner, or stay frozen. It has to fit the rider, be packed or expected by then, and
 make no other order late or thaw. No rider is held or left idle for this. Planned times, flags, quotes,
-bookings and new promises all go by it. NOTES.md's open questions have the finer points.
+bookings and new promises all go by it. NOTES.md has the finer points.
 
 The search for room for an older order has limits, so it may be passed though a way exists:
 - The later trips that save nothing are put back, and the orders on a trip that would suffer are offered
