@@ -1,4 +1,4 @@
-// Values that the tests share.
+// Values that the tests share. tests/depots.tests builds whole depots from them.
 
 import ./orders { Bag, Load, Order, OrderId }
 import ./travel { Block, TravelTimes }
@@ -25,6 +25,14 @@ pub fn order(id: Int, block: Block, due: Int, kilos: u32 = 1, liters: u32 = 1) -
   Order { id: OrderId(id), block, load: load(kilos, liters), promised_by: minute(due) }
 }
 
+// A rider can carry only one of these at a time, unless they take 20 kg or more.
+pub fn heavy(id: Int, due: Int, block: Block = 1) -> Order { order(id, block, due, kilos: 10) }
+
+// This is for a promise that isn't on a whole minute.
+pub fn due_later(contents: Order, time: Duration) -> Order {
+  Order { ..contents, promised_by: contents.promised_by + time }
+}
+
 pub fn frozen(contents: Order, lasts: Duration) -> Order {
   Order { ..contents, stays_frozen_for: lasts }
 }
@@ -38,10 +46,18 @@ pub fn packing(contents: Order, ready: Int) -> Bag {
   Bag { order: contents, ready_at: minute(ready), is_packed: false }
 }
 
-// "r1 leaves 2: #7 at 5" says that rider 1 leaves at minute 2, and reaches order 7 at minute 5.
+// "r1 leaves 2: #7 at 5:30" says that rider 1 leaves at minute 2, and reaches order 7 at 30 seconds
+// past minute 5.
 pub fn describe(trip: Trip) -> Text {
-  stops = trip.stops.map(stop => "#{Int(stop.bag.order.id)} at {minutes(stop.arrives_at)}")
-  "r{Int(trip.rider.id)} leaves {minutes(trip.leaves_at)}: {stops.join(", ")}"
+  stops = trip.stops.map(stop => "#{Int(stop.bag.order.id)} at {clock(stop.arrives_at)}")
+  "r{Int(trip.rider.id)} leaves {clock(trip.leaves_at)}: {stops.join(", ")}"
 }
 
-fn minutes(time: Moment) -> F64 { (time - minute(0)).float_seconds() / 60.0 }
+fn clock(time: Moment) -> Text {
+  minutes = (time - minute(0)) / 1m
+  rest = time - minute(minutes)
+  if rest == 0s { return "{minutes}" }
+
+  padding = if rest < 10s { "0" } else { "" }
+  "{minutes}:{padding}{rest.float_seconds()}"
+}
