@@ -1,47 +1,29 @@
 // An order's turn shows in the plan, so a new promise, a booking or a correction doesn't cost it.
 
+import ./depots { add_packed, depot_with_riders_away, outlook, request }
 import /bundler { Depot }
 import /src/orders { Order, OrderId }
-import /src/planner { Settings }
 import /src/quotes { Request }
-import /src/samples { describe, frozen, load, minute, order }
-import /src/travel { Block, TravelTimes }
-import /src/trips { Rider, RiderId, Trip }
+import /src/samples { frozen, heavy, load, minute, order }
+import /src/trips { RiderId, Trip }
 
 // A depot whose riders and bags keep their times.
 type Evening {
   depot: Depot,
-  back_at: Map<RiderId, Moment> = Map(),
+  back_at: Map<RiderId, Moment>,
   // The bags that are being packed, and when each will be.
   packing: List<(Order, Moment)> = [],
 }
 
-// A rider can carry only one of these at a time.
-fn heavy(id: Int, due: Int, block: Block = 1) -> Order { order(id, block, due, kilos: 10) }
-
-// Each rider left at minute 0, and is due back at minute 9. Blocks 1 and 2 are 4 minutes away, and
-// a minute apart. Block 3 is 8 away, and 10 from each.
-fn Evening.new(riders: Int) -> Evening {
-  times = TravelTimes {
-    rides: [[0m, 4m, 4m, 8m], [4m, 0m, 1m, 10m], [4m, 1m, 0m, 10m], [8m, 10m, 10m, 0m]],
-    handover: 1m,
-  }
-
-  var evening = Evening { depot: Depot.new(Settings { max_wait: 2m, max_detour: 3m }, times) }
-  for id in 1..=riders {
-    evening.depot.add_rider(Rider { id: RiderId(id), capacity: load(12, 45) }, minute(0))
-    evening.add_packed([heavy(id, due: 12)], at: 0)
-  }
-
-  expect evening.decide(0).size == riders
+// Each rider is due back at minute 9.
+fn Evening.new(riders: Size) -> Evening {
+  var evening = Evening { depot: depot_with_riders_away(riders), back_at: Map() }
+  for id in 1..=riders { evening.back_at[RiderId(id)] = minute(9) }
   evening
 }
 
-fn Evening.add_packed(edit self, waiting: [Order], at: Int = 1) {
-  for contents in waiting {
-    @depot.add_order(contents, minute(at))
-    @depot.bag_packed(contents.id, contents.load, minute(at))
-  }
+fn Evening.pack_at_minute_1(edit self, waiting: [Order]) {
+  for contents in waiting { add_packed(edit @depot, contents, at: 1) }
 }
 
 fn Evening.put_off_rider_1(edit self, until: Int) {
@@ -54,14 +36,6 @@ fn Evening.decide(edit self, now: Int) -> List<Trip> {
   leaving = @depot.decide(minute(now)).leaving
   for trip in leaving { @back_at[trip.rider.id] = trip.back_at }
   leaving
-}
-
-// Returns the trips that wait after a decision at minute 2, and then its flags.
-fn Evening.outlook(edit self) -> List<Text> {
-  decision = @depot.decide(minute(2))
-  expect decision.leaving == []
-  decision.planned.map(describe)
-    + decision.flags.map(flag => "#{Int(flag.order)} {flag.concern.name}")
 }
 
 fn Evening.new_promise(edit self, id: Int) -> Moment {
@@ -92,10 +66,10 @@ fn Evening.deliveries(edit self) -> List<(Int, Int)> {
 // them, ahead of order 5, which is lost.
 fn after_a_delay(third: Order) -> Evening {
   var evening = Evening.new(riders: 2)
-  evening.add_packed([third, heavy(4, due: 22, block: 3), heavy(5, due: 10)])
+  evening.pack_at_minute_1([third, heavy(4, due: 22, block: 3), heavy(5, due: 10)])
   _ = evening.decide(1)
   evening.put_off_rider_1(until: 18)
-  expect evening.outlook() == [
+  expect outlook(edit evening.depot) == [
     "r2 leaves 9: #4 at 17",
     "r1 leaves 18: #3 at 26",
     "r2 leaves 26: #5 at 30",
@@ -122,16 +96,9 @@ test "an order keeps a promise that it makes by taking its turn" {
 
 test "a booking that shares a lost order's trip doesn't make an older one late, or thaw it" {
   var evening = after_a_delay(due_or_thawing_at_31())
-  request = Request {
-    block: 1,
-    load: load(2),
-    ready_by: minute(4),
-    wanted_by: minute(17),
-    margin: 2m,
-  }
-
-  expect evening.depot.quote(request, minute(2)).promised_by == minute(33)
-  expect evening.depot.book(OrderId(6), request, minute(60), minute(2)).promised_by == minute(33)
+  small = Request { ..request(ready: 4, wanted: 17), load: load(2) }
+  expect evening.depot.quote(small, minute(2)).promised_by == minute(33)
+  expect evening.depot.book(OrderId(6), small, minute(60), minute(2)).promised_by == minute(33)
   evening.packing.push((order(6, block: 1, due: 33, kilos: 2), minute(4)))
   expect evening.deliveries() == [(4, 17), (3, 26), (5, 30), (6, 31)]
 }
@@ -139,20 +106,12 @@ test "a booking that shares a lost order's trip doesn't make an older one late, 
 test "a quote that can't make the wanted time doesn't go ahead of an older late order" {
   var evening = Evening.new(riders: 2)
   evening.depot.add_order(order(3, block: 1, due: 16, kilos: 5), minute(11))
-  evening.add_packed([order(4, block: 1, due: 5, kilos: 5)])
-  expect evening.outlook() == ["r1 leaves 11: #4 at 15, #3 at 16", "#4 promise_lost"]
+  evening.pack_at_minute_1([order(4, block: 1, due: 5, kilos: 5)])
+  expect outlook(edit evening.depot) == ["r1 leaves 11: #4 at 15, #3 at 16", "#4 promise_lost"]
 
   // Rider 2 is free at minute 9, and order 4 would gain by that trip too.
   wanted = each(14, 15)
-  request = Request {
-    block: 1,
-    load: load(10),
-    ready_by: minute(4),
-    wanted_by: minute(wanted),
-    margin: 2m,
-  }
-
-  expect evening.depot.quote(request, minute(2)).arrives_at
+  expect evening.depot.quote(request(ready: 4, wanted), minute(2)).arrives_at
     == minute(if wanted == 15 { 13 } else { 22 })
 }
 
@@ -161,7 +120,7 @@ fn with_an_unpacked_order(ready: Int, third: Order) -> Evening {
   var evening = Evening.new(riders: 1)
   evening.depot.add_order(heavy(2, due: 8), minute(ready))
   evening.packing.push((heavy(2, due: 8), minute(ready)))
-  evening.add_packed([third] + [4, 5, 6, 7].map(id => heavy(id, due: 12)))
+  evening.pack_at_minute_1([third] + [4, 5, 6, 7].map(id => heavy(id, due: 12)))
   _ = evening.decide(1)
   evening
 }
@@ -181,7 +140,7 @@ test "an unpacked late order doesn't hold a rider, or go ahead of a trip that sa
 
 fn with_order_2_corrected(waiting: [Order]) -> Evening {
   var evening = Evening.new(riders: 1)
-  evening.add_packed(waiting)
+  evening.pack_at_minute_1(waiting)
   _ = evening.decide(1)
   evening.depot.correct_address(OrderId(2), 3)
   evening
@@ -191,7 +150,7 @@ test "a corrected order stays on time or frozen, ahead of a newer one that's los
   second = each(heavy(2, due: 20), frozen(heavy(2, due: 60), 16m))
   var evening = with_order_2_corrected([second, heavy(3, due: 12), heavy(4, due: 35)])
   if each(true, false) {
-    expect evening.outlook() == [
+    expect outlook(edit evening.depot) == [
       "r1 leaves 9: #2 at 17",
       "r1 leaves 26: #4 at 30",
       "r1 leaves 35: #3 at 39",

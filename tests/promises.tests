@@ -1,49 +1,17 @@
 // Quotes, bookings and new promises, at a depot with one rider.
 
+import ./depots { add_packed, depot_with_riders_away, idle_depot, outlook, request, the_rider }
 import /bundler { Decision, Depot }
 import /src/orders { Load, Order, OrderId }
-import /src/planner { Settings }
 import /src/quotes { Quote, Request }
-import /src/samples { describe, frozen, load, minute, order }
-import /src/travel { TravelTimes }
-import /src/trips { Rider, RiderId }
-
-const the_rider = RiderId(1)
-
-// Blocks 1 and 2 are 4 minutes away, and a minute apart. The rider comes on duty at minute 0.
-fn empty_depot() -> Depot {
-  times = TravelTimes { rides: [[0m, 4m, 4m], [4m, 0m, 1m], [4m, 1m, 0m]], handover: 1m }
-  var depot = Depot.new(Settings { max_wait: 2m, max_detour: 3m }, times)
-  depot.add_rider(Rider { id: the_rider, capacity: load(12, 45) }, minute(0))
-  depot
-}
-
-// The rider can carry only one of these at a time.
-fn heavy(id: Int, due: Int) -> Order { order(id, block: 1, due, kilos: 10) }
-
-fn Depot.add_packed(edit self, contents: Order, at: Int) {
-  @add_order(contents, minute(at))
-  @bag_packed(contents.id, contents.load, minute(at))
-}
+import /src/samples { describe, frozen, heavy, load, minute, order }
 
 // It's minute 1. The rider has left with order 1, and is due back at minute 9 for the second.
-fn busy_depot(second: Order = heavy(2, due: 14)) -> Depot {
-  var depot = empty_depot()
-  depot.add_packed(heavy(1, due: 30), at: 0)
-  expect depot.decide(minute(0)).leaving.map(describe) == ["r1 leaves 0: #1 at 4"]
-  depot.add_packed(second, at: 1)
+fn depot_with_second(second: Order = heavy(2, due: 14)) -> Depot {
+  var depot = depot_with_riders_away()
+  add_packed(edit depot, second, at: 1)
   expect depot.decide(minute(1)).planned.map(describe) == ["r1 leaves 9: #2 at 13"]
   depot
-}
-
-fn request(ready: Int = 3, wanted: Int = 16) -> Request {
-  Request {
-    block: 1,
-    load: load(10),
-    ready_by: minute(ready),
-    wanted_by: minute(wanted),
-    margin: 2m,
-  }
 }
 
 fn answer(leaves: Int, arrives: Int, promise: Int, will_thaw: Bool = false) -> Quote {
@@ -56,7 +24,7 @@ fn answer(leaves: Int, arrives: Int, promise: Int, will_thaw: Bool = false) -> Q
 }
 
 test "a quote promises the wanted time, or the arrival plus the margin if that's later" {
-  var depot = empty_depot()
+  var depot = idle_depot()
   for (wanted, promise) in [(15, 15), (8, 8), (7, 8)] {
     expect depot.quote(request(ready: 2, wanted), minute(0))
       == answer(leaves: 2, arrives: 6, promise)
@@ -66,7 +34,7 @@ test "a quote promises the wanted time, or the arrival plus the margin if that's
 }
 
 test "a quote waits its turn for a busy rider, and holds no place" {
-  depot = busy_depot()
+  depot = depot_with_second()
   for _ in 0..2 {
     expect depot.quote(request(), minute(1)) == answer(leaves: 18, arrives: 22, promise: 24)
   }
@@ -74,12 +42,12 @@ test "a quote waits its turn for a busy rider, and holds no place" {
 
 test "a quote says whether the goods would thaw" {
   lasts = each(19m, 19m - 1s)
-  expect busy_depot().quote(Request { ..request(), stays_frozen_for: lasts }, minute(1))
+  expect depot_with_second().quote(Request { ..request(), stays_frozen_for: lasts }, minute(1))
     == answer(leaves: 18, arrives: 22, promise: 24, will_thaw: lasts < 19m)
 }
 
 test "a quote shares a trip if the bag fits" {
-  depot = busy_depot()
+  depot = depot_with_second()
   small = Request { ..request(), block: 2, load: load(2) }
   expect depot.quote(small, minute(1)) == answer(leaves: 9, arrives: 15, promise: 17)
   expect depot.quote(Request { ..small, margin: 0s }, minute(1))
@@ -89,30 +57,30 @@ test "a quote shares a trip if the bag fits" {
 }
 
 test "a quote goes ahead of another order for the sake of its margin" {
-  depot = busy_depot(heavy(2, due: 22))
+  depot = depot_with_second(heavy(2, due: 22))
   expect depot.quote(request(wanted: 24), minute(1)) == answer(leaves: 18, arrives: 22, promise: 24)
   expect depot.quote(request(wanted: 23), minute(1)) == answer(leaves: 9, arrives: 13, promise: 23)
 }
 
 test "a quote doesn't go ahead of goods that would then thaw" {
-  depot = busy_depot(frozen(heavy(2, due: 22), 21m - 1s))
+  depot = depot_with_second(frozen(heavy(2, due: 22), 21m - 1s))
   expect depot.quote(request(), minute(1)) == answer(leaves: 18, arrives: 22, promise: 24)
 }
 
 test "a quote counts an order that no decision has seen, whatever its id" {
-  var depot = empty_depot()
-  depot.add_packed(heavy(each(-1, 0, 1), due: 4), at: 0)
+  var depot = idle_depot()
+  add_packed(edit depot, heavy(each(-1, 0, 1), due: 4), at: 0)
   expect depot.quote(request(), minute(0)) == answer(leaves: 9, arrives: 13, promise: 16)
 }
 
 test "a quote assumes that an overdue rider needs as long again" {
-  expect busy_depot().quote(request(ready: 12), minute(10))
+  expect depot_with_second().quote(request(ready: 12), minute(10))
     == answer(leaves: 20, arrives: 24, promise: 26)
 }
 
 test "a quote only keeps a rider past the longest wait if that gets it the wanted time" {
-  var depot = empty_depot()
-  depot.add_packed(heavy(2, due: 40), at: 0)
+  var depot = idle_depot()
+  add_packed(edit depot, heavy(2, due: 40), at: 0)
   expect depot.quote(request(ready: 5, wanted: 11), minute(0))
     == answer(leaves: 5, arrives: 9, promise: 11)
   expect depot.quote(request(ready: 5, wanted: 10), minute(0))
@@ -121,9 +89,9 @@ test "a quote only keeps a rider past the longest wait if that gets it the wante
 
 test "a quote doesn't count on ending a wait, if that would delay a late order" {
   // Order 2 is about to leave, order 3 has had its longest wait, and order 4 is late.
-  var depot = empty_depot()
-  depot.add_packed(heavy(2, due: 60), at: 5)
-  depot.add_packed(order(3, block: 1, due: 60, kilos: 12), at: 0)
+  var depot = idle_depot()
+  add_packed(edit depot, heavy(2, due: 60), at: 5)
+  add_packed(edit depot, order(3, block: 1, due: 60, kilos: 12), at: 0)
   depot.add_order(order(4, block: 1, due: 10, kilos: 12), minute(26))
 
   // If order 2 left without this bag, its own trip would put order 4 off until minute 32.
@@ -132,9 +100,9 @@ test "a quote doesn't count on ending a wait, if that would delay a late order" 
 }
 
 test "a quote gets the first refusal that applies" {
-  depot = busy_depot()
+  depot = depot_with_second()
   hopeless = Request { ..request(ready: 1), load: load(13), margin: -1s }
-  expect depot.quote(Request { ..hopeless, block: 3 }, minute(1)) fails :unknown_block
+  expect depot.quote(Request { ..hopeless, block: 4 }, minute(1)) fails :unknown_block
   expect depot.quote(hopeless, minute(1)) fails :negative_margin
   expect depot.quote(Request { ..hopeless, margin: 2m }, minute(1)) fails :slow_bag
   expect depot.quote(
@@ -148,15 +116,8 @@ fn Depot.book_third(edit self, wanted: Request = request(), now: Int = 1) -> Quo
   @book(OrderId(3), wanted, accepted_by: minute(30), minute(now))
 }
 
-// Returns the trips that wait after a decision, and then its flags.
-fn Depot.outlook_at(edit self, now: Int) -> List<Text> {
-  decision = @decide(minute(now))
-  decision.planned.map(describe)
-    + decision.flags.map(flag => "#{Int(flag.order)} {flag.concern.name}")
-}
-
 test "a booking is refused if its promise is later than the customer accepts" {
-  var depot = busy_depot()
+  var depot = depot_with_second()
   expect depot.book(OrderId(3), request(), minute(24) - 1s, minute(1)) fails :promise_too_late
   expect depot.cancel_order(OrderId(3)) fails :unknown_order
 
@@ -165,42 +126,43 @@ test "a booking is refused if its promise is later than the customer accepts" {
 }
 
 test "a booking takes its place at once" {
-  var depot = busy_depot()
+  var depot = depot_with_second()
   expect depot.book(OrderId(3), request(), minute(24), minute(1))
     == answer(leaves: 18, arrives: 22, promise: 24)
   expect depot.quote(request(), minute(1)) == answer(leaves: 27, arrives: 31, promise: 33)
-  expect depot.outlook_at(1) == ["r1 leaves 9: #2 at 13", "r1 leaves 18: #3 at 22"]
+  expect outlook(edit depot, now: 1) == ["r1 leaves 9: #2 at 13", "r1 leaves 18: #3 at 22"]
 }
 
 test "a booking goes ahead of an order that can wait" {
-  var depot = busy_depot(heavy(2, due: 22))
+  var depot = depot_with_second(heavy(2, due: 22))
   expect depot.book_third() == answer(leaves: 9, arrives: 13, promise: 16)
-  expect depot.outlook_at(1) == ["r1 leaves 9: #3 at 13", "r1 leaves 18: #2 at 22"]
+  expect outlook(edit depot, now: 1) == ["r1 leaves 9: #3 at 13", "r1 leaves 18: #2 at 22"]
 }
 
 test "a booking doesn't make an order late, or delay one that is" {
   due = each(21, 10)
-  var depot = busy_depot(heavy(2, due))
+  var depot = depot_with_second(heavy(2, due))
   expect depot.book_third() == answer(leaves: 18, arrives: 22, promise: 24)
   trips: List<Text> = ["r1 leaves 9: #2 at 13", "r1 leaves 18: #3 at 22"]
-  expect depot.outlook_at(1) == if due == 10 { trips + ["#2 promise_lost"] } else { trips }
+  expect outlook(edit depot, now: 1) == if due == 10 { trips + ["#2 promise_lost"] } else { trips }
 }
 
 test "goods that would thaw are still booked" {
-  var depot = busy_depot()
+  var depot = depot_with_second()
   expect depot.book_third(Request { ..request(), stays_frozen_for: 18m })
     == answer(leaves: 18, arrives: 22, promise: 24, will_thaw: true)
-  expect depot.outlook_at(1) == ["r1 leaves 9: #2 at 13", "r1 leaves 18: #3 at 22", "#3 will_thaw"]
+  expect outlook(edit depot, now: 1)
+    == ["r1 leaves 9: #2 at 13", "r1 leaves 18: #3 at 22", "#3 will_thaw"]
 }
 
 test "a booking sends no rider" {
-  var depot = empty_depot()
-  depot.add_packed(heavy(2, due: 14), at: 0)
+  var depot = idle_depot()
+  add_packed(edit depot, heavy(2, due: 14), at: 0)
   expect depot.book_third(request(ready: 2, wanted: 10), now: 0)
     == answer(leaves: 9, arrives: 13, promise: 15)
   if each(true, false) {
     depot.cancel_order(OrderId(2))
-    expect depot.outlook_at(0) == ["r1 leaves 2: #3 at 6"]
+    expect outlook(edit depot, now: 0) == ["r1 leaves 2: #3 at 6"]
   } else {
     expect depot.decide(minute(0)).leaving.map(describe) == ["r1 leaves 0: #2 at 4"]
   }
@@ -208,7 +170,7 @@ test "a booking sends no rider" {
 
 test "a later booking may use up an earlier one's margin, but no more" {
   margin = each(9m, 9m - 1s)
-  var depot = busy_depot()
+  var depot = depot_with_second()
   expect depot.book(OrderId(3), Request { ..request(), margin }, minute(40), minute(1)).promised_by
     == minute(22) + margin
   expect depot.book(OrderId(4), request(), minute(40), minute(1)).arrives_at
@@ -217,13 +179,13 @@ test "a later booking may use up an earlier one's margin, but no more" {
 }
 
 test "a booking is protected before any decision has seen it" {
-  var depot = busy_depot()
-  depot.add_packed(order(4, block: 1, due: 24, kilos: 13), at: 1)
+  var depot = depot_with_second()
+  add_packed(edit depot, order(4, block: 1, due: 24, kilos: 13), at: 1)
   expect depot.book_third() == answer(leaves: 18, arrives: 22, promise: 24)
 
   // Order 4 is ahead in the line, and can now be carried. A fresh plan would give it that trip.
   depot.bag_packed(OrderId(4), load(10), minute(1))
-  expect depot.outlook_at(1) == [
+  expect outlook(edit depot, now: 1) == [
     "r1 leaves 9: #2 at 13",
     "r1 leaves 18: #3 at 22",
     "r1 leaves 27: #4 at 31",
@@ -232,14 +194,14 @@ test "a booking is protected before any decision has seen it" {
 }
 
 test "a booking that's refused changes nothing" {
-  var depot = busy_depot()
+  var depot = depot_with_second()
   _ = depot.book_third()
   before = copy depot
   hopeless = Request { ..request(ready: 1), load: load(13), margin: -1s }
   for id in 1..=3 {
     expect depot.book(
       OrderId(id),
-      Request { ..hopeless, block: 3 },
+      Request { ..hopeless, block: 4 },
       minute(0),
       minute(1),
     ) fails :duplicate_order
@@ -247,7 +209,7 @@ test "a booking that's refused changes nothing" {
 
   expect depot.book(
     OrderId(4),
-    Request { ..hopeless, block: 3 },
+    Request { ..hopeless, block: 4 },
     minute(0),
     minute(1),
   ) fails :unknown_block
@@ -270,7 +232,7 @@ test "a booking that's refused changes nothing" {
 
 // It's minute 5. Order 3 was booked for minute 24, and the rider is now due back at minute 12.
 fn delayed_depot(second: Order = heavy(2, due: 14)) -> Depot {
-  var depot = busy_depot(second)
+  var depot = depot_with_second(second)
   expect depot.book_third().promised_by == minute(24)
   depot.bag_packed(OrderId(3), load(10), minute(3))
   depot.rider_expected(the_rider, minute(12))
@@ -282,14 +244,14 @@ const delayed_trips: List<Text> = ["r1 leaves 12: #2 at 16", "r1 leaves 21: #3 a
 test "a late order gets a new promise, which then stays" {
   var depot = delayed_depot()
   if each(true, false) {
-    expect depot.outlook_at(5) == delayed_trips + ["#2 promise_lost", "#3 promise_at_risk"]
+    expect outlook(edit depot, now: 5) == delayed_trips + ["#2 promise_lost", "#3 promise_at_risk"]
   }
 
   second = answer(leaves: 12, arrives: 16, promise: 18)
   expect depot.repromise(OrderId(2), 2m, minute(5)) == second
   expect depot.repromise(OrderId(3), 2m, minute(5)) == answer(leaves: 21, arrives: 25, promise: 27)
   expect depot.repromise(OrderId(2), 5m, minute(5)) == second
-  expect depot.outlook_at(5) == delayed_trips
+  expect outlook(edit depot, now: 5) == delayed_trips
 }
 
 test "a new promise doesn't change when the goods thaw" {
@@ -297,12 +259,12 @@ test "a new promise doesn't change when the goods thaw" {
   expect depot.repromise(OrderId(2), 2m, minute(5))
     == answer(leaves: 12, arrives: 16, promise: 18, will_thaw: true)
   expect depot.repromise(OrderId(3), 2m, minute(5)).promised_by == minute(27)
-  expect depot.outlook_at(5) == delayed_trips + ["#2 will_thaw"]
+  expect outlook(edit depot, now: 5) == delayed_trips + ["#2 will_thaw"]
 }
 
 test "asking for a new promise changes nothing if the order is due on the dot, or only thaws" {
-  var depot = busy_depot(frozen(heavy(2, due: 13), 1m))
-  depot.add_packed(heavy(3, due: 30), at: 1)
+  var depot = depot_with_second(frozen(heavy(2, due: 13), 1m))
+  add_packed(edit depot, heavy(3, due: 30), at: 1)
   before = copy depot
   expect depot.repromise(OrderId(2), 2m, minute(1))
     == answer(leaves: 9, arrives: 13, promise: 13, will_thaw: true)
@@ -310,16 +272,16 @@ test "asking for a new promise changes nothing if the order is due on the dot, o
 }
 
 test "an order with a new promise keeps its place in line, and no rider is sent" {
-  var depot = empty_depot()
-  depot.add_packed(heavy(1, due: 1), at: 0)
-  depot.add_packed(heavy(2, due: 60), at: 0)
+  var depot = idle_depot()
+  add_packed(edit depot, heavy(1, due: 1), at: 0)
+  add_packed(edit depot, heavy(2, due: 60), at: 0)
   expect depot.repromise(OrderId(1), 30m, minute(0)) == answer(leaves: 0, arrives: 4, promise: 34)
   expect depot.decide(minute(0)).leaving.map(describe) == ["r1 leaves 0: #1 at 4"]
 }
 
 test "a new promise is protected from another bag's delay, before any decision has seen it" {
-  var depot = empty_depot()
-  depot.add_packed(order(3, block: 1, due: 5, kilos: 13), at: 0)
+  var depot = idle_depot()
+  add_packed(edit depot, order(3, block: 1, due: 5, kilos: 13), at: 0)
   depot.add_order(order(1, block: 2, due: 8), minute(1))
   depot.add_order(order(2, block: 1, due: 2), minute(1))
   promised_by = depot.repromise(OrderId(2), 0s, minute(0)).promised_by
@@ -333,7 +295,7 @@ test "a new promise is protected from another bag's delay, before any decision h
 }
 
 test "a new promise that's refused changes nothing" {
-  var depot = busy_depot()
+  var depot = depot_with_second()
   _ = depot.book_third()
   depot.add_order(order(4, block: 1, due: 0, kilos: 13), minute(3))
   before = copy depot

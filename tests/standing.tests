@@ -1,29 +1,15 @@
 // What a rider who's standing at the depot takes from other riders.
 
+import ./depots { add_packed, depot_with }
 import /bundler { Depot }
 import /src/orders { Order, OrderId }
-import /src/planner { Settings }
-import /src/samples { describe, frozen, load, minute, order, rider }
-import /src/travel { TravelTimes }
+import /src/samples { describe, frozen, heavy, load, minute, order, rider }
 import /src/trips { Rider, RiderId }
 
-// Rider 1 can carry 12 kg, and rider 2 can carry 10. The longest wait is 2 minutes, and a trip to
-// block 1 takes 4 minutes to get there and 9 in all.
-fn depot_with_two_riders() -> Depot {
-  times = TravelTimes { rides: [[0m, 4m], [4m, 0m]], handover: 1m }
-  var depot = Depot.new(Settings { max_wait: 2m, max_detour: 3m }, times)
-  depot.add_rider(rider(1, kilos: 12), minute(0))
-  depot.add_rider(rider(2), minute(0))
-  depot
-}
+// Rider 1 can carry 12 kg, and rider 2 can carry 10.
+fn depot_with_two_riders() -> Depot { depot_with([rider(1, kilos: 12), rider(2)]) }
 
-// A rider can carry only one of these at a time.
-fn heavy(id: Int, due: Int, kilos: u32 = 10) -> Order { order(id, block: 1, due, kilos) }
-
-fn add_packed(edit depot: Depot, contents: Order) {
-  depot.add_order(contents, minute(0))
-  depot.bag_packed(contents.id, contents.load, minute(0))
-}
+fn only_for_rider_1(id: Int, due: Int) -> Order { order(id, block: 1, due, kilos: 12) }
 
 // Both riders are due back at minute 9, to bring orders 3 and 4 at minute 13. A fresh plan would
 // give order 5's place to order 6, so the last one is carried forward.
@@ -33,7 +19,7 @@ fn depot_with_a_carried_plan(fourth: Order) -> Depot {
     add_packed(edit depot, contents)
   }
 
-  for id in 5..=6 { depot.add_order(heavy(id, due: 35, kilos: 12), minute(30)) }
+  for id in 5..=6 { depot.add_order(only_for_rider_1(id, due: 35), minute(30)) }
   expect depot.decide(minute(0)).planned.map(describe)[..2]
     == ["r2 leaves 9: #3 at 13", "r1 leaves 9: #4 at 13"]
   depot.bag_expected(OrderId(5), minute(31))
@@ -56,7 +42,7 @@ test "a bag isn't kept past the longest wait if another rider would be back for 
   ready = each(8, 9)
   var depot = depot_with_two_riders()
   add_packed(edit depot, heavy(1, due: 60))
-  depot.add_order(heavy(2, due: ready + 4, kilos: 12), minute(ready))
+  depot.add_order(only_for_rider_1(2, due: ready + 4), minute(ready))
   depot.add_order(heavy(3, due: 11), minute(7))
   expect depot.decide(minute(0)).leaving.map(describe)
     == if ready == 9 { ["r1 leaves 0: #1 at 4"] } else { [] }

@@ -1,36 +1,10 @@
 // Which late order goes first, when a rider is removed or held up.
 
+import ./depots { busy_depot }
 import /bundler { Depot }
-import /src/orders { Order, OrderId }
-import /src/planner { Settings }
-import /src/samples { describe, frozen, load, minute, order }
-import /src/travel { Block, TravelTimes }
-import /src/trips { Rider, RiderId }
-
-// A rider can carry only one of these at a time.
-fn heavy(id: Int, due: Int, block: Block = 1) -> Order { order(id, block, due, kilos: 10) }
-
-fn add_packed(edit depot: Depot, contents: Order, at: Int) {
-  depot.add_order(contents, minute(at))
-  depot.bag_packed(contents.id, contents.load, minute(at))
-}
-
-// Riders 1 and 2 are due back at minute 9, and these orders are packed and planned at minute 1.
-// Block 1 is 4 minutes from the depot, and block 2 is 8 minutes from both.
-fn depot_with(waiting: [Order]) -> Depot {
-  times = TravelTimes { rides: [[0m, 4m, 8m], [4m, 0m, 8m], [8m, 8m, 0m]], handover: 1m }
-  var depot = Depot.new(Settings { max_wait: 2m, max_detour: 3m }, times)
-  for id in 1..=2 {
-    depot.add_rider(Rider { id: RiderId(id), capacity: load(12, 45) }, minute(0))
-    add_packed(edit depot, heavy(id, due: 12), at: 0)
-  }
-
-  expect depot.decide(minute(0)).leaving.map(describe)
-    == ["r1 leaves 0: #1 at 4", "r2 leaves 0: #2 at 4"]
-  for contents in waiting { add_packed(edit depot, contents, at: 1) }
-  _ = depot.decide(minute(1))
-  depot
-}
+import /src/orders { Order }
+import /src/samples { describe, frozen, heavy, minute }
+import /src/trips { RiderId }
 
 data Outcome { delivered: List<Int> = [], minutes: List<Int> = [], flagged: Set<Int> = Set() }
 
@@ -53,7 +27,7 @@ fn play(edit depot: Depot) -> Outcome {
 }
 
 fn play_without_rider_1(waiting: [Order]) -> Outcome {
-  var depot = depot_with(waiting)
+  var depot = busy_depot(waiting, riders: 2)
   depot.remove_rider(RiderId(1))
   play(edit depot)
 }
@@ -64,7 +38,8 @@ fn rush(fourth: Order = heavy(4, due: 12), eighth: Order = heavy(8, due: 12)) ->
 }
 
 test "late orders keep their turn around one that's on time or frozen" {
-  var depot = depot_with(rush(eighth: each(heavy(8, due: 31), frozen(heavy(8, due: 120), 30m))))
+  eighth = each(heavy(8, due: 31), frozen(heavy(8, due: 120), 30m))
+  var depot = busy_depot(rush(eighth: eighth), riders: 2)
   expect depot.decide(minute(1)).planned.map(describe) == [
     "r1 leaves 9: #3 at 13",
     "r2 leaves 9: #4 at 13",
@@ -98,7 +73,7 @@ test "orders that are all late go in turn" {
 
 test "an older late order waits if its longer trip would make another late" {
   outcome =
-    play_without_rider_1([heavy(3, due: 12, block: 2), heavy(4, due: 12), heavy(5, due: 22)])
+    play_without_rider_1([heavy(3, due: 12, block: 3), heavy(4, due: 12), heavy(5, due: 22)])
   expect outcome.delivered == [4, 5, 3] and outcome.minutes == [13, 22, 35]
   expect not outcome.flagged.has(5)
 }
