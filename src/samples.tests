@@ -1,6 +1,7 @@
 // Values that the tests share. tests/depots.tests builds whole depots from them.
 
 import ./orders { Bag, Load, Order, OrderId }
+import ./planner { Settings }
 import ./travel { Block, TravelTimes }
 import ./trips { Rider, RiderId, Trip }
 
@@ -12,6 +13,8 @@ pub fn street() -> TravelTimes {
   places = [0, 1, 2, 3, 4, 5, -1, -2, -3, -4, -5]
   TravelTimes { rides: places.map(from => places.map(to => (to - from).abs() * 1m)), handover: 1m }
 }
+
+pub const street_settings = Settings { max_wait: 2m, max_detour: 2m }
 
 pub fn load(kilos: u32, liters: u32 = 1) -> Load {
   Load { grams: kilos * 1000, milliliters: liters * 1000 }
