@@ -1,17 +1,14 @@
-import ./samples { describe, frozen, minute, order, packed, packing, rider, street }
+import ./samples {
+  describe, frozen, line_of, minute, order, packed, packing, rider, street, street_settings,
+}
 
 fn shift(id: Int, free: Int = 0, kilos: u32 = 10) -> Shift {
   Shift { rider: rider(id, kilos), free_at: minute(free) }
 }
 
 fn plan(roster: [Shift], bags: [Bag], now: Int = 0, times: TravelTimes = street()) -> List<Text> {
-  line = Map.of(bags, bag => (bag.order.id, bag))
-  planner = Planner {
-    now: minute(now),
-    line,
-    times,
-    settings: Settings { max_wait: 2m, max_detour: 2m },
-  }
+  line = line_of(bags)
+  planner = Planner { now: minute(now), line, times, settings: street_settings }
 
   var shifts = copy roster
   for bag in bags { planner.place(edit shifts, bag) }

@@ -1,5 +1,4 @@
-import ./planner { Settings }
-import ./samples { describe, minute, order, packed, rider, street }
+import ./samples { describe, heavy, line_of, minute, order, packed, rider, street, street_settings }
 
 fn away(id: Int, back: Int, kilos: u32 = 10) -> Shift {
   Shift { rider: rider(id, kilos), is_away: true, free_at: minute(back) }
@@ -14,10 +13,9 @@ fn trips_for(shift: Shift, routes: [List<Bag>]) -> List<Trip> {
 fn carried_forward(bags: [Bag], roster: [Shift], last: [Trip]) -> List<Text> {
   rivals = [8, 9].map(id => packed(order(id, block: 5, due: 95, kilos: 20)))
   truck = away(9, back: 90, kilos: 20)
-  line = Map.of(rivals + bags, bag => (bag.order.id, bag))
+  line = line_of(rivals + bags)
   times = street()
-  settings = Settings { max_wait: 2m, max_detour: 2m }
-  planner = Planner { now: minute(0), line, times, settings }
+  planner = Planner { now: minute(0), line, times, settings: street_settings }
   shifts = plan(planner, roster + [truck], last + trips_for(truck, [[rivals[1]]]))
   shifts[..roster.size].flat_map(shift => shift.trips.map(describe))
 }
@@ -46,9 +44,9 @@ test "a corrected order leaves a carried trip that it's no longer near, if it ca
 
 test "a corrected order keeps its turn in a carried plan" {
   due = each(0, 60)
-  newer = packed(order(2, block: 2, due, kilos: 10))
-  last = trips_for(away(1, back: 5), [[packed(order(1, block: 2, due, kilos: 10))], [newer]])
-  corrected = packed(order(1, block: 8, due, kilos: 10))
+  newer = packed(heavy(2, due, block: 2))
+  last = trips_for(away(1, back: 5), [[packed(heavy(1, due, block: 2))], [newer]])
+  corrected = packed(heavy(1, due, block: 8))
   expect carried_forward([corrected, newer], [away(1, back: 5)], last)
     == ["r1 leaves 5: #1 at 8", "r1 leaves 12: #2 at 14"]
 }

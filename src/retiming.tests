@@ -1,5 +1,6 @@
-import ./planner { Settings }
-import ./samples { describe, frozen, minute, order, packed, packing, rider, street }
+import ./samples {
+  describe, frozen, line_of, minute, order, packed, packing, rider, street, street_settings,
+}
 
 // Orders 1 and 2 were to leave together at minute 5, and order 1 only just stayed frozen. Order 2
 // is now expected at minute 7.
@@ -10,9 +11,8 @@ fn retimed_with(rider_back: Int) -> List<Text> {
   shift = Shift { rider: rider(1), is_away: true, free_at: minute(5) }
   last = shift.with_routes([[kulfi, expected]], minute(0), times).trips
 
-  line = Map.of([kulfi, Bag { ..expected, ready_at: minute(7) }], bag => (bag.order.id, bag))
-  settings = Settings { max_wait: 2m, max_detour: 2m }
-  planner = Planner { now: minute(0), line, times, settings }
+  line = line_of([kulfi, Bag { ..expected, ready_at: minute(7) }])
+  planner = Planner { now: minute(0), line, times, settings: street_settings }
   retimed = LastPlan.of(last).retimed(planner, [Shift { ..shift, free_at: minute(rider_back) }])
   retimed[0].trips.map(describe)
 }

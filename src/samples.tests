@@ -49,6 +49,8 @@ pub fn packing(contents: Order, ready: Int) -> Bag {
   Bag { order: contents, ready_at: minute(ready), is_packed: false }
 }
 
+pub fn line_of(bags: [Bag]) -> Map<OrderId, Bag> { Map.of(bags, bag => (bag.order.id, bag)) }
+
 // "r1 leaves 2: #7 at 5:30" says that rider 1 leaves at minute 2, and reaches order 7 at 30 seconds
 // past minute 5.
 pub fn describe(trip: Trip) -> Text {

@@ -1,15 +1,15 @@
-import ./planner { Settings }
-import ./samples { describe, frozen, minute, order, packed, packing, rider, street }
+import ./samples {
+  describe, frozen, line_of, minute, order, packed, packing, rider, street, street_settings,
+}
 
 // Rider 1 has been at the depot since minute 0, and is to ride these routes. The line is in the
 // order of the ids.
 fn enforced_at(now: Int, routes: [List<Bag>], others: [Shift] = []) -> List<Text> {
   times = street()
   bags = routes.flat_map(route => route).sorted_by(bag => bag.order.id)
-  line = Map.of(bags, bag => (bag.order.id, bag))
-  settings = Settings { max_wait: 2m, max_detour: 2m }
+  line = line_of(bags)
   first = Shift { rider: rider(1), free_at: minute(0) }.with_routes(routes, minute(now), times)
-  enforced(Planner { now: minute(now), line, times, settings }, [first] + others)
+  enforced(Planner { now: minute(now), line, times, settings: street_settings }, [first] + others)
     .flat_map(shift => shift.trips.map(describe))
 }
 
