@@ -4,7 +4,7 @@ import ./samples {
   describe, frozen, heavy, line_of, minute, order, packed, packing, rider, street, street_settings,
 }
 import ./travel { TravelTimes }
-import /tests/passing { Availability, Schedule }
+import /tests/slow_models/turns { Availability, TurnModel }
 
 // A rider, who's at the depot or else is due back, and the orders on each of their trips.
 data Round { trips: List<List<Int>>, due_back: Int? = none, kilos: u32 = 12, doubt: Duration = 0s }
@@ -319,7 +319,7 @@ test "turns are kept on any plan, and every rider who was to leave still does" (
       shift => (shift.rider.id, Availability { from: shift.free_at, doubt: shift.doubt }),
     )
     leaving = after.filter_map(departure_of)
-    expect Schedule { leaving, planned, riders, line, times }.wrongly_passed() == []
+    expect TurnModel { leaving, planned, riders, line, times }.wrongly_passed() == []
     for at, shift in after {
       expect departure_of(shift) is not none or departure_of(before[at]) is none
     }

@@ -2,9 +2,9 @@
 // uses none of the library's helpers.
 
 import random
-import ./assurances { Outlook }
-import ./holding { Forecourt, Standing }
-import ./passing { Availability, Schedule }
+import ./slow_models/carryover { CarryoverModel }
+import ./slow_models/turns { Availability, TurnModel }
+import ./slow_models/waits { Standing, WaitModel }
 import /bundler { Decision, Depot, Refusal }
 import /src/flags { Concern, Flag }
 import /src/orders { Bag, Load, Order, OrderId }
@@ -79,6 +79,25 @@ fn Day.pack(edit self, id: OrderId, weighed: Load) {
     ready_at: if @waiting[id].is_packed { @waiting[id].ready_at } else { @now },
     is_packed: true,
   })
+}
+
+type Packers = punctual | sometimes_late | sometimes_early
+
+// Packs the bags that are done by now, each with the load that was estimated.
+fn Day.pack_bags(edit self, packers: Packers) {
+  for id, bag in copy @waiting {
+    if bag.is_packed { continue }
+
+    is_due = bag.ready_at <= @now
+    is_done = match packers {
+      :punctual => is_due
+      :sometimes_late => is_due and @rng.below(4) > 0
+      // Frozen goods that are packed early would also thaw early.
+      :sometimes_early => is_due or (bag.order.stays_frozen_for is none and @rng.below(6) == 0)
+    }
+
+    if is_done { @pack(id, bag.order.load) }
+  }
 }
 
 fn Day.expect_bag(edit self, id: OrderId, estimate: Moment) {
@@ -241,8 +260,11 @@ fn Day.decide(edit self) -> Decision {
   }
 
   @audit_flags(trips, decision.flags)
-  for id, capacity in @capacities { expect @outlook(Rider { id, capacity }).is_honored_by(trips) }
-  expect @schedule(decision).wrongly_passed() == []
+  for id, capacity in @capacities {
+    expect @carryover_model(Rider { id, capacity }).is_kept_by(trips)
+  }
+
+  expect @turn_model(decision).wrongly_passed() == []
 
   @last_plan = decision.planned
   for trip in decision.leaving {
@@ -256,25 +278,25 @@ fn Day.decide(edit self) -> Decision {
     }
   }
 
-  forecourt = @forecourt()
-  expect forecourt.wrongly_held() == []
+  waits = @wait_model()
+  expect waits.wrongly_held() == []
   for id, _ in @capacities {
     own = decision.planned.filter(trip => trip.rider.id == id)
-    expect forecourt.wrongly_left(own, @free_at(id)) == []
+    expect waits.wrongly_left(own, @free_at(id)) == []
   }
 
   @audit_lost_promises(decision)
   decision
 }
 
-fn Day.forecourt(self) -> Forecourt {
+fn Day.wait_model(self) -> WaitModel {
   riders = @capacities.filter((id, _) => not @back_at.has(id)).map((id, capacity) => Standing {
     rider: Rider { id, capacity },
     since: @at_depot_since[id],
     trips: @last_plan.filter(trip => trip.rider.id == id),
   })
 
-  Forecourt { riders, now: @now, times: @times, max_wait: @max_wait }
+  WaitModel { riders, now: @now, times: @times, max_wait: @max_wait }
 }
 
 fn Day.free_at(self, id: RiderId) -> Moment {
@@ -282,8 +304,8 @@ fn Day.free_at(self, id: RiderId) -> Moment {
   max(due, @now + (@now - due))
 }
 
-fn Day.schedule(self, decision: Decision) -> Schedule {
-  Schedule {
+fn Day.turn_model(self, decision: Decision) -> TurnModel {
+  TurnModel {
     leaving: decision.leaving,
     planned: decision.planned,
     riders: Map.of(@capacities.keys(), id => (id, @availability(id))),
@@ -298,8 +320,8 @@ fn Day.availability(self, id: RiderId) -> Availability {
   Availability { from, doubt: max(@now + (@now - first) - from, 0s) }
 }
 
-fn Day.outlook(self, rider: Rider) -> Outlook {
-  Outlook {
+fn Day.carryover_model(self, rider: Rider) -> CarryoverModel {
+  CarryoverModel {
     rider,
     routes: @last_plan.filter(trip => trip.rider.id == rider.id).map(trip => trip.stops),
     free_at: @free_at(rider.id),
@@ -444,7 +466,7 @@ fn Day.audit_promise(edit self, bag: Bag, quote: Quote, before: Decision) {
     == (bag.order.stays_frozen_for is some(time) and quote.arrives_at - bag.ready_at > time)
 
   after = @preview()
-  expect @schedule(after).wrongly_passed() == []
+  expect @turn_model(after).wrongly_passed() == []
   expect not is_called_late(after, id)
   expect quote.will_thaw or not is_called_thawed(after, id)
   for stop in (before.leaving + before.planned).flat_map(trip => trip.stops) {
@@ -481,11 +503,7 @@ test "no order takes away another's promise or frozen goods, whatever is delayed
   for _ in 0..3 { day.add_rider() }
   for _ in 0..60 {
     if day.waiting.size < 12 and day.rng.below(3) > 0 { day.add_order() }
-    for id, bag in copy day.waiting {
-      is_done = not bag.is_packed and bag.ready_at <= day.now and day.rng.below(4) > 0
-      if is_done { day.pack(id, bag.order.load) }
-    }
-
+    day.pack_bags(:sometimes_late)
     for id, back_at in copy day.back_at {
       if back_at <= day.now and day.rng.below(2) == 0 { day.bring_back(id) }
     }
@@ -504,10 +522,7 @@ test "late orders keep their turn in a rush, whoever is removed or held up" (see
       if day.waiting.size < 16 { day.add_order() }
     }
 
-    for id, bag in copy day.waiting {
-      if not bag.is_packed and bag.ready_at <= day.now { day.pack(id, bag.order.load) }
-    }
-
+    day.pack_bags(:punctual)
     for id, back_at in copy day.back_at {
       if back_at <= day.now and day.rng.below(4) > 0 { day.bring_back(id) }
     }
@@ -529,13 +544,7 @@ test "an order that's planned on time stays on time, while packers and riders ar
   for _ in 0..3 { day.add_rider() }
   for _ in 0..80 {
     if day.rng.below(2) == 0 { day.add_order() }
-    for id, bag in copy day.waiting {
-      // Frozen goods that are packed early would also thaw early.
-      is_early = bag.order.stays_frozen_for is none and day.rng.below(6) == 0
-      if not bag.is_packed and (is_early or bag.ready_at <= day.now) {
-        day.pack(id, bag.order.load)
-      }
-    }
+    day.pack_bags(:sometimes_early)
 
     // Whenever riders leave, there's another decision within the same tick.
     loop {
@@ -582,10 +591,7 @@ test "a corrected order goes to its new block, and lets no other down" (seed: u3
   for _ in 0..3 { day.add_rider() }
   for _ in 0..60 {
     if day.waiting.size < 12 { day.add_order() }
-    for id, bag in copy day.waiting {
-      if not bag.is_packed and bag.ready_at <= day.now { day.pack(id, bag.order.load) }
-    }
-
+    day.pack_bags(:punctual)
     day.do_anything()
     for _ in 0..day.rng.below(3) { day.upset_plan() }
     for _ in 0..day.rng.below(4) {
@@ -608,10 +614,7 @@ test "dropping a block that no waiting order is for changes no trip, flag or pro
   for _ in 0..2 { day.add_rider() }
   for _ in 0..40 {
     if day.waiting.size < 8 { day.add_order() }
-    for id, bag in copy day.waiting {
-      if not bag.is_packed and bag.ready_at <= day.now { day.pack(id, bag.order.load) }
-    }
-
+    day.pack_bags(:punctual)
     day.do_anything()
     day.upset_plan()
     day.decide_without_last_block()

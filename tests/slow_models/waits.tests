@@ -11,9 +11,9 @@ import /src/trips { Rider, Stop, Trip }
 // A rider who's at the depot and wasn't told to leave.
 pub data Standing { rider: Rider, since: Moment, trips: List<Trip> }
 
-pub data Forecourt { riders: List<Standing>, now: Moment, times: TravelTimes, max_wait: Duration }
+pub data WaitModel { riders: List<Standing>, now: Moment, times: TravelTimes, max_wait: Duration }
 
-pub fn Forecourt.wrongly_held(self) -> List<OrderId> {
+pub fn WaitModel.wrongly_held(self) -> List<OrderId> {
   @riders.flat_map(kept => {
     kept.trips
       .flat_map(trip => trip.stops.map(stop => stop.bag))
@@ -23,7 +23,7 @@ pub fn Forecourt.wrongly_held(self) -> List<OrderId> {
 }
 
 // Returns the orders on one rider's trips that a spare rider should have left with.
-pub fn Forecourt.wrongly_left(self, trips: [Trip], free_at: Moment) -> List<OrderId> {
+pub fn WaitModel.wrongly_left(self, trips: [Trip], free_at: Moment) -> List<OrderId> {
   trips
     .flat_map(trip => trip.stops.filter(stop => {
       others = trips.map(planned => planned.stops.filter(other => other != stop))
@@ -36,7 +36,7 @@ pub fn Forecourt.wrongly_left(self, trips: [Trip], free_at: Moment) -> List<Orde
     .map(stop => stop.bag.order.id)
 }
 
-fn Forecourt.is_worth_a_trip(self, stop: Stop, is_alone: Bool) -> Bool {
+fn WaitModel.is_worth_a_trip(self, stop: Stop, is_alone: Bool) -> Bool {
   order = stop.bag.order
   if_taken = @now + @times.rides[0][order.block]
   thaws_at = order.stays_frozen_for.map(time => stop.bag.ready_at + time) else order.promised_by
@@ -46,7 +46,7 @@ fn Forecourt.is_worth_a_trip(self, stop: Stop, is_alone: Bool) -> Bool {
 }
 
 // Another rider is here, can carry the bag, and would be back for any trip of their own.
-fn Forecourt.has_spare_rider_for(self, bag: Bag, own: Rider) -> Bool {
+fn WaitModel.has_spare_rider_for(self, bag: Bag, own: Rider) -> Bool {
   block = bag.order.block
   back_at = @now + @times.rides[0][block] + @times.handover + @times.rides[block][0]
   @riders.any(spare => {
@@ -57,7 +57,7 @@ fn Forecourt.has_spare_rider_for(self, bag: Bag, own: Rider) -> Bool {
   })
 }
 
-fn Forecourt.is_held_too_long(self, kept: Standing, bag: Bag) -> Bool {
+fn WaitModel.is_held_too_long(self, kept: Standing, bag: Bag) -> Bool {
   leaves_at = kept.trips[0].leaves_at
   bag.is_packed
     and leaves_at > @now
@@ -65,7 +65,7 @@ fn Forecourt.is_held_too_long(self, kept: Standing, bag: Bag) -> Bool {
     and leaves_at - kept.since > @max_wait
 }
 
-fn Forecourt.could_go(self, kept: Standing, bag: Bag) -> Bool {
+fn WaitModel.could_go(self, kept: Standing, bag: Bag) -> Bool {
   alone = kept.trips.flat_map(trip => trip.stops).filter(stop => stop.bag == bag)
   others = kept.trips.map(trip => trip.stops.filter(stop => stop.bag != bag))
   @is_harmless([alone] + others, @now)
@@ -75,7 +75,7 @@ fn Forecourt.could_go(self, kept: Standing, bag: Bag) -> Bool {
 }
 
 // Says whether one rider could ride these routes, from `start`, and let no order down.
-fn Forecourt.is_harmless(self, routes: [List<Stop>], start: Moment) -> Bool {
+fn WaitModel.is_harmless(self, routes: [List<Stop>], start: Moment) -> Bool {
   var clock = start
   for route in routes {
     if route.is_empty() { continue }

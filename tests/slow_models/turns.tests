@@ -11,7 +11,7 @@ import /src/trips { RiderId, Stop, Trip }
 pub data Availability { from: Moment, doubt: Duration }
 
 // The trips of one decision. Each rider's are in the order that they're ridden.
-pub data Schedule {
+pub data TurnModel {
   leaving: List<Trip>,
   planned: List<Trip>,
   riders: Map<RiderId, Availability>,
@@ -20,7 +20,7 @@ pub data Schedule {
   times: TravelTimes,
 }
 
-pub fn Schedule.wrongly_passed(self) -> List<OrderId> {
+pub fn TurnModel.wrongly_passed(self) -> List<OrderId> {
   trips = @leaving + @planned
   var passed = List<OrderId>()
   for at, trip in trips {
@@ -50,11 +50,11 @@ pub fn Schedule.wrongly_passed(self) -> List<OrderId> {
 // A trip that saves nothing, when its rider is free for it, and the trips that it goes ahead of.
 data Place { trip: Trip, free_at: Moment, behind: List<Trip> }
 
-fn Schedule.arrival_in(self, place: Place, bag: Bag) -> Moment {
+fn TurnModel.arrival_in(self, place: Place, bag: Bag) -> Moment {
   max(place.free_at, bag.ready_at) + @times.rides[0][bag.order.block]
 }
 
-fn Schedule.has_the_turn(self, stop: Stop, own: Trip, place: Place) -> Bool {
+fn TurnModel.has_the_turn(self, stop: Stop, own: Trip, place: Place) -> Bool {
   trip = place.trip
   order = stop.bag.order
   moved = Stop { ..stop, arrives_at: @arrival_in(place, stop.bag) }
@@ -70,13 +70,13 @@ fn Schedule.has_the_turn(self, stop: Stop, own: Trip, place: Place) -> Bool {
     and order.load.milliliters <= trip.rider.capacity.milliliters
 }
 
-fn Schedule.position_of(self, stop: Stop) -> Int {
+fn TurnModel.position_of(self, stop: Stop) -> Int {
   @line.find(stop.bag.order.id) else panic("a planned order was waiting")
 }
 
 // The rider takes the bag alone, and the trips that save nothing go last, where it can't harm them.
 // The other trips stay as they are, so the library may find a way where this doesn't.
-fn Schedule.is_harmless_to_take(self, bag: Bag, place: Place) -> Bool {
+fn TurnModel.is_harmless_to_take(self, bag: Bag, place: Place) -> Bool {
   back_at = @arrival_in(place, bag) + @times.handover + @times.rides[bag.order.block][0]
   place.behind.map(trip => trip.rider).all(rider => {
     trips = place.behind.filter(trip => trip.rider == rider)
@@ -85,7 +85,7 @@ fn Schedule.is_harmless_to_take(self, bag: Bag, place: Place) -> Bool {
   })
 }
 
-fn Schedule.stay_saved(self, trips: [Trip], free_at: Moment, without: Bag) -> Bool {
+fn TurnModel.stay_saved(self, trips: [Trip], free_at: Moment, without: Bag) -> Bool {
   var clock = free_at
   for trip in trips {
     stops = trip.stops.filter(stop => stop.bag != without)

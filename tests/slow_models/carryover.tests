@@ -8,7 +8,7 @@ import /src/travel { TravelTimes }
 import /src/trips { Rider, Stop, Trip }
 
 // One rider's trips from the last decision, and how things stand now.
-pub data Outlook {
+pub data CarryoverModel {
   rider: Rider,
   routes: List<List<Stop>>,
   free_at: Moment,
@@ -19,9 +19,9 @@ pub data Outlook {
 }
 
 // If several bags could be blamed for breaking up a trip, the library may pick any of them.
-pub fn Outlook.is_honored_by(self, trips: [Trip]) -> Bool {
+pub fn CarryoverModel.is_kept_by(self, trips: [Trip]) -> Bool {
   to_blame = @bags_to_blame()
-  if not to_blame.is_empty() { return to_blame.any(id => @without(id).is_honored_by(trips)) }
+  if not to_blame.is_empty() { return to_blame.any(id => @without(id).is_kept_by(trips)) }
 
   stops = trips.flat_map(trip => trip.stops)
   arrivals = @timetable(@ids()).arrivals
@@ -32,14 +32,17 @@ pub fn Outlook.is_honored_by(self, trips: [Trip]) -> Bool {
   })
 }
 
-fn Outlook.stops(self) -> List<Stop> { @routes.flat_map(route => route) }
+fn CarryoverModel.stops(self) -> List<Stop> { @routes.flat_map(route => route) }
 
-fn Outlook.ids(self) -> List<OrderId> { @stops().map(was => was.bag.order.id) }
+fn CarryoverModel.ids(self) -> List<OrderId> { @stops().map(was => was.bag.order.id) }
 
-fn Outlook.bag(self, was: Stop) -> Bag { @waiting[was.bag.order.id] }
+fn CarryoverModel.bag(self, was: Stop) -> Bag { @waiting[was.bag.order.id] }
 
-fn Outlook.without(self, id: OrderId) -> Outlook {
-  Outlook { ..self, routes: @routes.map(route => route.filter(was => was.bag.order.id != id)) }
+fn CarryoverModel.without(self, id: OrderId) -> CarryoverModel {
+  CarryoverModel {
+    ..self,
+    routes: @routes.map(route => route.filter(was => was.bag.order.id != id)),
+  }
 }
 
 fn is_late(bag: Bag, arrival: Moment) -> Bool { arrival > bag.order.promised_by }
@@ -49,13 +52,13 @@ fn thaws(bag: Bag, arrival: Moment) -> Bool {
 }
 
 // The order was fine in the last plan, and would be at `possible`, but isn't at `actual`.
-fn Outlook.is_let_down(self, was: Stop, possible: Moment, actual: Moment) -> Bool {
+fn CarryoverModel.is_let_down(self, was: Stop, possible: Moment, actual: Moment) -> Bool {
   bag = @bag(was)
   (is_late(bag, actual) and not is_late(bag, possible) and not is_late(was.bag, was.arrives_at))
     or (thaws(bag, actual) and not thaws(bag, possible) and not thaws(was.bag, was.arrives_at))
 }
 
-fn Outlook.bags_to_blame(self) -> List<OrderId> {
+fn CarryoverModel.bags_to_blame(self) -> List<OrderId> {
   slow = @stops().first_where(was => not @bag(was).is_packed and @bag(was).ready_at <= @now)
   if slow is some(was) { return [was.bag.order.id] }
 
@@ -73,7 +76,7 @@ fn Outlook.bags_to_blame(self) -> List<OrderId> {
   to_blame.map(was => was.bag.order.id)
 }
 
-fn Outlook.overloads(self, route: [Stop], was: Stop) -> Bool {
+fn CarryoverModel.overloads(self, route: [Stop], was: Stop) -> Bool {
   loads = route.map(stop => @bag(stop).order.load)
   is_heavy = loads.sum(load => Int(load.grams)) > @rider.capacity.grams
   is_bulky = loads.sum(load => Int(load.milliliters)) > @rider.capacity.milliliters
@@ -83,7 +86,7 @@ fn Outlook.overloads(self, route: [Stop], was: Stop) -> Bool {
 }
 
 // A wait that would be too long with no delays isn't the fault of any.
-fn Outlook.passes_longest_wait(self, slot: Size, was: Stop) -> Bool {
+fn CarryoverModel.passes_longest_wait(self, slot: Size, was: Stop) -> Bool {
   route = @routes[slot]
   rider_free_at = @timetable(@ids()).rider_free_at[slot]
   waiting_since = route.map(other => max(@bag(other).ready_at, rider_free_at)).min()
@@ -93,7 +96,7 @@ fn Outlook.passes_longest_wait(self, slot: Size, was: Stop) -> Bool {
     and route.all(other => min(@bag(other).ready_at, other.bag.ready_at) <= limit)
 }
 
-fn Outlook.delay_harms(self, was: Stop) -> Bool {
+fn CarryoverModel.delay_harms(self, was: Stop) -> Bool {
   @bag(was).ready_at > was.bag.ready_at and @stops().any(other => {
     id = other.bag.order.id
     delayed = @timetable([id, was.bag.order.id])
@@ -102,7 +105,7 @@ fn Outlook.delay_harms(self, was: Stop) -> Bool {
 }
 
 // Returns the stops whose correction lengthens the trip, if those after it are corrected too.
-fn Outlook.longer_rides(self, route: [Stop]) -> List<Stop> {
+fn CarryoverModel.longer_rides(self, route: [Stop]) -> List<Stop> {
   var longer = List<Stop>()
   for at, was in route {
     if @length(route, corrected_from: at) > @length(route, corrected_from: at + 1) {
@@ -113,7 +116,7 @@ fn Outlook.longer_rides(self, route: [Stop]) -> List<Stop> {
   longer
 }
 
-fn Outlook.length(self, route: [Stop], corrected_from: Size) -> Duration {
+fn CarryoverModel.length(self, route: [Stop], corrected_from: Size) -> Duration {
   blocks = route[..corrected_from].map(was => was.bag.order.block)
     + route[corrected_from..].map(was => @bag(was).order.block)
   var time = 0s, from = 0
@@ -126,7 +129,7 @@ fn Outlook.length(self, route: [Stop], corrected_from: Size) -> Duration {
 }
 
 // An order that's behind this one suffers from the others' corrections.
-fn Outlook.correction_harms(self, was: Stop) -> Bool {
+fn CarryoverModel.correction_harms(self, was: Stop) -> Bool {
   stops = @stops()
   line = @waiting.keys()
   position = stops.find(was) else panic("the bag is on a route")
@@ -141,14 +144,14 @@ fn Outlook.correction_harms(self, was: Stop) -> Bool {
 }
 
 // Puts every other order back at its old block.
-fn Outlook.corrected_only(self, id: OrderId) -> Outlook {
-  var outlook = copy self
+fn CarryoverModel.corrected_only(self, id: OrderId) -> CarryoverModel {
+  var model = copy self
   for was in @stops() {
     if was.bag.order.id == id { continue }
-    outlook.waiting[was.bag.order.id].order.block = was.bag.order.block
+    model.waiting[was.bag.order.id].order.block = was.bag.order.block
   }
 
-  outlook
+  model
 }
 
 data Timetable {
@@ -158,7 +161,7 @@ data Timetable {
 }
 
 // Times the trips as though only these bags had been delayed.
-fn Outlook.timetable(self, delayed: [OrderId]) -> Timetable {
+fn CarryoverModel.timetable(self, delayed: [OrderId]) -> Timetable {
   var timetable = Timetable {}, clock = @free_at
   for route in @routes {
     timetable.rider_free_at.push(clock)
