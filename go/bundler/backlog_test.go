@@ -16,27 +16,49 @@ func backlog(t testing.TB, orders int) *Depot {
 			rides[from] = append(rides[from], time.Duration(random.IntN(480))*time.Second)
 		}
 	}
-	depot, err := New(settings, TravelTimes{Rides: rides, Handover: time.Minute})
-	if err != nil {
-		t.Fatal(err)
-	}
-	t.Cleanup(func() { depot.Close() })
-
-	for id := range RiderID(50) {
-		expect(t, depot.AddRider(id, Load{Grams: 15_000, Milliliters: 45_000}, minute(0)), nil)
-	}
+	depot := newDepot(t, rides, 50, Load{Grams: 15_000, Milliliters: 45_000})
 	for id := range OrderID(orders) {
 		order := Order{ID: id, Block: Block(random.IntN(len(rides))), PromisedBy: minute(10 + random.IntN(30))}
-		expect(t, depot.AddOrder(order, minute(0)), nil)
-		expect(t, depot.BagPacked(id, Load{Grams: 500 + random.Uint32N(5000)}, minute(0)), nil)
+		addPacked(t, depot, order, Load{Grams: 500 + random.Uint32N(5000)}, minute(0))
+	}
+	return depot
+}
+
+// outOfTurn returns a depot whose riders are all back at minute 9, each to leave with a late order
+// and then with a tight promise. The older orders are planned last, since nobody could carry them
+// until they were weighed again. Their ids have to count from 0, and those of the late orders and
+// then the tight ones follow. Block 1 has to be 4 minutes away.
+func outOfTurn(t *testing.T, riders int, rides [][]time.Duration, older []Order) *Depot {
+	full := Load{Grams: 12_000}
+	depot := newDepot(t, rides, riders, full)
+	addOneEach := func(firstID, due int) {
+		for at := range riders {
+			order := Order{ID: OrderID(firstID + at), Block: 1, PromisedBy: minute(due)}
+			addPacked(t, depot, order, full, minute(0))
+		}
+	}
+
+	late, tight, gone := len(older), len(older)+riders, len(older)+2*riders
+	addOneEach(gone, 5)
+	decide(t, depot, minute(0))
+	for _, order := range older {
+		addPacked(t, depot, order, Load{Grams: 15_000}, minute(0))
+	}
+	addOneEach(late, 12)
+	addOneEach(tight, 22)
+	decide(t, depot, minute(1))
+	for _, order := range older {
+		expect(t, depot.BagPacked(order.ID, order.Load, minute(1)), nil)
+	}
+	for id := range RiderID(riders) {
+		expect(t, depot.RiderReturned(id, minute(9)), nil)
 	}
 	return depot
 }
 
 func TestEveryOrderOfALargeBacklogIsPlanned(t *testing.T) {
 	const orders = 1000
-	decision, err := backlog(t, orders).Decide(minute(0))
-	expect(t, err, nil)
+	decision := decide(t, backlog(t, orders), minute(0))
 	stops := 0
 	for _, trip := range append(decision.Planned, decision.Leaving...) {
 		stops += len(trip.Stops)
@@ -49,13 +71,11 @@ func TestEveryOrderOfALargeBacklogIsPlanned(t *testing.T) {
 func TestALargeBacklogKeepsItsPromisesWhenOtherRidersAreDelayed(t *testing.T) {
 	const delayed = 25
 	depot := backlog(t, 1000)
-	before, err := depot.Decide(minute(0))
-	expect(t, err, nil)
+	before := decide(t, depot, minute(0))
 	for id := range RiderID(delayed) {
 		expect(t, depot.RiderExpected(id, minute(60)), nil)
 	}
-	after, err := depot.Decide(minute(0))
-	expect(t, err, nil)
+	after := decide(t, depot, minute(0))
 
 	wasLate, isLate, assured := flagged(before), flagged(after), 0
 	for _, trip := range before.Planned {
@@ -77,49 +97,17 @@ func TestALargeBacklogKeepsItsPromisesWhenOtherRidersAreDelayed(t *testing.T) {
 // Each rider has a late trip and then a tight promise, and 900 older orders are late too. Those in
 // block 1 are as near as the rest, and those in block 2 would take the rider away for too long.
 func TestALargeBacklogOfLateOrdersKeepsItsTurn(t *testing.T) {
-	const riders, m = 50, time.Minute
-	rides := [][]time.Duration{{0, 4 * m, 8 * m}, {4 * m, 0, 8 * m}, {8 * m, 8 * m, 0}}
-	depot, err := New(settings, TravelTimes{Rides: rides, Handover: m})
-	if err != nil {
-		t.Fatal(err)
-	}
-	defer depot.Close()
-
-	var next OrderID
-	add := func(count int, block Block, grams uint32, due int) (first OrderID) {
-		for first = next; next < first+OrderID(count); next++ {
-			order := Order{ID: next, Block: block, PromisedBy: minute(due)}
-			expect(t, depot.AddOrder(order, minute(0)), nil)
-			expect(t, depot.BagPacked(next, Load{Grams: grams}, minute(0)), nil)
+	const riders, near, late = 50, 890, 900
+	const tight = late + riders
+	older := make([]Order, late)
+	for id := range older {
+		older[id] = Order{ID: OrderID(id), Block: 2, Load: Load{Grams: 10_000}, PromisedBy: minute(1)}
+		if id >= near {
+			older[id].Block = 1
 		}
-		return first
-	}
-	decide := func(now int) Decision {
-		decision, err := depot.Decide(minute(now))
-		expect(t, err, nil)
-		return decision
 	}
 
-	for id := range RiderID(riders) {
-		expect(t, depot.AddRider(id, Load{Grams: 12_000}, minute(0)), nil)
-	}
-	add(riders, 1, 10_000, 5)
-	decide(0)
-
-	// The older orders are planned last, since nobody can carry them until they're weighed again.
-	far := add(890, 2, 15_000, 1)
-	near := add(10, 1, 15_000, 1)
-	newer := add(riders, 1, 10_000, 12)
-	tight := add(riders, 1, 10_000, 22)
-	decide(1)
-	for id := far; id < newer; id++ {
-		expect(t, depot.BagPacked(id, Load{Grams: 10_000}, minute(1)), nil)
-	}
-	for id := range RiderID(riders) {
-		expect(t, depot.RiderReturned(id, minute(9)), nil)
-	}
-
-	decision := decide(9)
+	decision := decide(t, outOfTurn(t, riders, nearAndFar, older), minute(9))
 	if len(decision.Leaving) != riders {
 		t.Errorf("%d riders left", len(decision.Leaving))
 	}
@@ -137,18 +125,9 @@ func TestALargeBacklogOfLateOrdersKeepsItsTurn(t *testing.T) {
 
 // Every order is lost, and the older half won't be packed until the first trips have left.
 func TestALargeBacklogIsPlannedInTurn(t *testing.T) {
-	const orders, m = 1000, time.Minute
-	rides := [][]time.Duration{{0, 4 * m}, {4 * m, 0}}
+	const orders = 1000
 	for _, riders := range []int{1, 50} {
-		depot, err := New(settings, TravelTimes{Rides: rides, Handover: m})
-		if err != nil {
-			t.Fatal(err)
-		}
-		defer depot.Close()
-
-		for id := range RiderID(riders) {
-			expect(t, depot.AddRider(id, twoBags, minute(0)), nil)
-		}
+		depot := newDepot(t, nearAndFar, riders, twoBags)
 		for id := range OrderID(orders) {
 			expect(t, depot.AddOrder(Order{ID: id, Block: 1, Load: twoBags, PromisedBy: minute(1)}, minute(5)), nil)
 			if id >= orders/2 {
@@ -156,8 +135,7 @@ func TestALargeBacklogIsPlannedInTurn(t *testing.T) {
 			}
 		}
 
-		decision, err := depot.Decide(minute(0))
-		expect(t, err, nil)
+		decision := decide(t, depot, minute(0))
 		if len(decision.Leaving) != riders {
 			t.Errorf("%d of %d riders left", len(decision.Leaving), riders)
 		}
@@ -174,27 +152,18 @@ func TestALargeBacklogIsPlannedInTurn(t *testing.T) {
 
 // Each rider is planned for an order that's minutes from being packed, and 950 others are packed.
 func TestALargeBacklogIsOnlyKeptWaitingToSaveAPromise(t *testing.T) {
-	const riders, m = 50, time.Minute
-	rides := [][]time.Duration{{0, 4 * m}, {4 * m, 0}}
+	const riders = 50
 	for due, wantLeaving := range map[int]int{7: 0, 6: riders} {
-		depot, err := New(settings, TravelTimes{Rides: rides, Handover: m})
-		if err != nil {
-			t.Fatal(err)
-		}
-		defer depot.Close()
-
-		for id := range RiderID(riders) {
-			expect(t, depot.AddRider(id, Load{Grams: 12_000}, minute(0)), nil)
+		depot := newDepot(t, nearAndFar, riders, Load{Grams: 12_000})
+		for id := range riders {
 			awaited := Order{ID: OrderID(id), Block: 1, Load: Load{Grams: 12_000}, PromisedBy: minute(due)}
 			expect(t, depot.AddOrder(awaited, minute(3)), nil)
 		}
 		for id := OrderID(riders); id < 1000; id++ {
-			expect(t, depot.AddOrder(Order{ID: id, Block: 1, PromisedBy: minute(600)}, minute(0)), nil)
-			expect(t, depot.BagPacked(id, Load{Grams: 4000}, minute(0)), nil)
+			addPacked(t, depot, Order{ID: id, Block: 1, PromisedBy: minute(600)}, Load{Grams: 4000}, minute(0))
 		}
 
-		decision, err := depot.Decide(minute(0))
-		expect(t, err, nil)
+		decision := decide(t, depot, minute(0))
 		if len(decision.Leaving) != wantLeaving {
 			t.Errorf("%d riders left when the awaited orders were due at %d", len(decision.Leaving), due)
 		}

@@ -8,8 +8,7 @@ import (
 
 func TestACorrectedOrderLeavesForItsNewBlock(t *testing.T) {
 	depot := depotWithRider(t)
-	expect(t, depot.AddOrder(Order{ID: 1, Block: 1, PromisedBy: minute(9)}, minute(0)), nil)
-	expect(t, depot.BagPacked(1, oneBag, minute(0)), nil)
+	addPacked(t, depot, Order{ID: 1, Block: 1, PromisedBy: minute(9)}, oneBag, minute(0))
 	expect(t, depot.CorrectAddress(2, 3), ErrUnknownOrder)
 	expect(t, depot.CorrectAddress(1, 3), ErrUnknownBlock)
 	expect(t, depot.CorrectAddress(1, 2), nil)
@@ -27,8 +26,7 @@ func TestACorrectionThatRacesADepartureIsHonoredOrRefused(t *testing.T) {
 	depot := depotWithRider(t)
 	for id := range OrderID(orders) {
 		now := minute(int(id))
-		expect(t, depot.AddOrder(Order{ID: id, Block: 1, PromisedBy: minute(600)}, now), nil)
-		expect(t, depot.BagPacked(id, oneBag, now), nil)
+		addPacked(t, depot, Order{ID: id, Block: 1, PromisedBy: minute(600)}, oneBag, now)
 
 		var refusal error
 		var decision Decision

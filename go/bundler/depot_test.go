@@ -2,53 +2,11 @@ package bundler
 
 import (
 	"errors"
-	"reflect"
 	"sync"
 	"sync/atomic"
 	"testing"
 	"time"
 )
-
-var (
-	settings = Settings{MaxWait: 2 * time.Minute, MaxDetour: 3 * time.Minute}
-	oneBag   = Load{Grams: 4000, Milliliters: 9000}
-	twoBags  = Load{Grams: 8000, Milliliters: 40000}
-	times    = TravelTimes{
-		Rides: [][]time.Duration{
-			{0, 2 * time.Minute, 5 * time.Minute},
-			{2 * time.Minute, 0, time.Minute},
-			{4 * time.Minute, time.Minute, 0},
-		},
-		Handover: time.Minute,
-	}
-)
-
-func minute(n int) time.Time { return time.Date(2027, 1, 8, 18, n, 0, 0, time.UTC) }
-
-func expect(t testing.TB, got, want error) {
-	t.Helper()
-	if !errors.Is(got, want) {
-		t.Errorf("got error %v, want %v", got, want)
-	}
-}
-
-func expectDecision(t *testing.T, depot *Depot, now time.Time, want Decision) {
-	t.Helper()
-	got, err := depot.Decide(now)
-	if err != nil || !reflect.DeepEqual(got, want) {
-		t.Errorf("got %+v, %v\nwant %+v", got, err, want)
-	}
-}
-
-func depotWithRider(t *testing.T) *Depot {
-	depot, err := New(settings, times)
-	if err != nil {
-		t.Fatal(err)
-	}
-	t.Cleanup(func() { depot.Close() })
-	expect(t, depot.AddRider(7, twoBags, minute(0)), nil)
-	return depot
-}
 
 func TestRiderWaitsAndThenLeavesWithoutASlowBag(t *testing.T) {
 	depot := depotWithRider(t)
@@ -82,7 +40,7 @@ func TestFrozenOrderWithNoRiderThawsInTheRain(t *testing.T) {
 }
 
 func TestRefusalsLeaveTheDepotUsable(t *testing.T) {
-	_, err := New(Settings{MaxWait: -time.Second}, times)
+	_, err := New(Settings{MaxWait: -time.Second}, TravelTimes{Rides: smallTown})
 	expect(t, err, ErrBadSettings)
 
 	depot := depotWithRider(t)
@@ -101,8 +59,7 @@ func TestRefusalsLeaveTheDepotUsable(t *testing.T) {
 	expect(t, depot.AddRider(7, twoBags, minute(1)), ErrDuplicateRider)
 	expect(t, depot.RemoveRider(8), ErrUnknownRider)
 	expect(t, depot.RiderReturned(7, minute(1)), ErrRiderNotAway)
-	_, err = depot.Decide(minute(1))
-	expect(t, err, nil)
+	decide(t, depot, minute(1))
 	expect(t, depot.RiderReturned(7, minute(1)), ErrStaleReport)
 	expect(t, depot.RiderExpected(7, minute(0)), ErrStaleReport)
 	expect(t, depot.RiderReturned(7, minute(2)), nil)
@@ -122,8 +79,7 @@ func TestGoroutinesRacingOnTheSameOrdersSendEachOnce(t *testing.T) {
 	var mu sync.Mutex
 	timesSent := map[OrderID]int{}
 	dispatch := func() (anyLeft bool) {
-		decision, err := depot.Decide(clock())
-		expect(t, err, nil)
+		decision := decide(t, depot, clock())
 		mu.Lock()
 		defer mu.Unlock()
 		for _, trip := range decision.Leaving {
@@ -170,11 +126,9 @@ func TestGoroutinesRepeatingOneReturnSendTheRiderOnce(t *testing.T) {
 	const orders = 20
 	depot := depotWithRider(t)
 	for id := range OrderID(orders) {
-		expect(t, depot.AddOrder(Order{ID: id, Block: 1, PromisedBy: minute(600)}, minute(0)), nil)
-		expect(t, depot.BagPacked(id, twoBags, minute(0)), nil)
+		addPacked(t, depot, Order{ID: id, Block: 1, PromisedBy: minute(600)}, twoBags, minute(0))
 	}
-	_, err := depot.Decide(minute(0))
-	expect(t, err, nil)
+	decide(t, depot, minute(0))
 
 	for trip := 1; trip < orders; trip++ {
 		now := minute(5 * trip)
@@ -189,8 +143,7 @@ func TestGoroutinesRepeatingOneReturnSendTheRiderOnce(t *testing.T) {
 				} else if !errors.Is(err, ErrRiderNotAway) {
 					expect(t, err, ErrStaleReport)
 				}
-				decision, err := depot.Decide(now)
-				expect(t, err, nil)
+				decision := decide(t, depot, now)
 				departures.Add(int64(len(decision.Leaving)))
 			}()
 		}

@@ -12,13 +12,6 @@ func request() Request {
 	return Request{Block: 2, Load: twoBags, ReadyBy: minute(1), WantedBy: minute(15), Margin: 3 * time.Minute}
 }
 
-func expectQuote(t *testing.T, got Quote, err error, want Quote) {
-	t.Helper()
-	if err != nil || got != want {
-		t.Errorf("got %+v, %v\nwant %+v", got, err, want)
-	}
-}
-
 func TestAQuoteGivesTimesAndHoldsNoPlace(t *testing.T) {
 	depot := depotWithRider(t)
 	got, err := depot.Quote(request(), minute(0))
@@ -109,8 +102,7 @@ func TestGoroutinesRacingToBookAreNeverSoldOnePlace(t *testing.T) {
 	}
 	customers.Wait()
 
-	decision, err := depot.Decide(minute(0))
-	expect(t, err, nil)
+	decision := decide(t, depot, minute(0))
 	if len(sold) != 6 || len(decision.Planned) != 6 || len(decision.Flags) != 0 {
 		t.Errorf("sold %v, and decided %+v", sold, decision)
 	}

@@ -33,61 +33,15 @@ func expectQuick(t *testing.T, depot *Depot, now time.Time) {
 	}
 }
 
-// outOfTurn returns a depot whose riders are all back at minute 9, each to leave with a late order
-// and then with a tight promise. The older orders are planned last, since nobody could carry them
-// until they were weighed again. Block 1 has to be 4 minutes away.
-func outOfTurn(t *testing.T, riders int, rides [][]time.Duration, older []Order) *Depot {
-	depot, err := New(settings, TravelTimes{Rides: rides, Handover: time.Minute})
-	if err != nil {
-		t.Fatal(err)
-	}
-	t.Cleanup(func() { depot.Close() })
-
-	next := OrderID(len(older))
-	addOneEach := func(due int) {
-		for range riders {
-			expect(t, depot.AddOrder(Order{ID: next, Block: 1, PromisedBy: minute(due)}, minute(0)), nil)
-			expect(t, depot.BagPacked(next, Load{Grams: 12_000}, minute(0)), nil)
-			next++
-		}
-	}
-	decide := func(now int) {
-		_, err := depot.Decide(minute(now))
-		expect(t, err, nil)
-	}
-
-	for id := range RiderID(riders) {
-		expect(t, depot.AddRider(id, Load{Grams: 12_000}, minute(0)), nil)
-	}
-	addOneEach(5)
-	decide(0)
-	for _, order := range older {
-		expect(t, depot.AddOrder(order, minute(0)), nil)
-		expect(t, depot.BagPacked(order.ID, Load{Grams: 15_000}, minute(0)), nil)
-	}
-	addOneEach(12)
-	addOneEach(22)
-	decide(1)
-	for _, order := range older {
-		expect(t, depot.BagPacked(order.ID, order.Load, minute(1)), nil)
-	}
-	for id := range RiderID(riders) {
-		expect(t, depot.RiderReturned(id, minute(9)), nil)
-	}
-	return depot
-}
-
 // frozenBacklog returns the kind of depot on which a decision at minute 9 takes longest.
 func frozenBacklog(t *testing.T) *Depot {
-	const m = time.Minute
 	var older []Order
 	for id := range OrderID(900) {
 		older = append(older, Order{
 			ID: id, Block: 2, Load: Load{Grams: 10_000}, PromisedBy: minute(1), StaysFrozenFor: 4 * time.Hour,
 		})
 	}
-	rides := [][]time.Duration{{0, 4 * m, 8 * m}, {4 * m, 0, 8 * m}, {8 * m, 8 * m, 0}}
-	return outOfTurn(t, 50, rides, older)
+	return outOfTurn(t, 50, nearAndFar, older)
 }
 
 func TestADecisionIsQuickWhenLateOrdersAreFrozen(t *testing.T) {
@@ -125,8 +79,7 @@ func TestAPromiseTakesNoLongerThanAboutTwoDecisions(t *testing.T) {
 func TestADecisionIsQuickWhenThereIsOneRider(t *testing.T) {
 	depot := depotWithRider(t)
 	for id := range OrderID(1000) {
-		expect(t, depot.AddOrder(Order{ID: id, Block: 1, PromisedBy: minute(10)}, minute(0)), nil)
-		expect(t, depot.BagPacked(id, twoBags, minute(0)), nil)
+		addPacked(t, depot, Order{ID: id, Block: 1, PromisedBy: minute(10)}, twoBags, minute(0))
 	}
 	expectQuick(t, depot, minute(0))
 }
@@ -143,22 +96,12 @@ func TestADecisionIsQuickWhenEveryAddressIsCorrected(t *testing.T) {
 			t.Run(fmt.Sprint(kind, ", riders: ", riders), func(t *testing.T) {
 				random := rand.New(rand.NewPCG(uint64(riders), 0))
 				rides := farBlocks(random)
-				depot, err := New(settings, TravelTimes{Rides: rides, Handover: time.Minute})
-				if err != nil {
-					t.Fatal(err)
-				}
-				defer depot.Close()
-
-				for id := range RiderID(riders) {
-					expect(t, depot.AddRider(id, twoBags, minute(0)), nil)
-				}
+				depot := newDepot(t, rides, riders, twoBags)
 				for id := range OrderID(orders) {
 					order := Order{ID: id, Block: 1, Load: oneBag, PromisedBy: promise(1 + id/OrderID(riders))}
-					expect(t, depot.AddOrder(order, minute(1)), nil)
-					expect(t, depot.BagPacked(id, oneBag, minute(1)), nil)
+					addPacked(t, depot, order, oneBag, minute(1))
 				}
-				_, err = depot.Decide(minute(0))
-				expect(t, err, nil)
+				decide(t, depot, minute(0))
 				for id := range OrderID(orders) {
 					expect(t, depot.CorrectAddress(id, Block(2+random.IntN(len(rides)-2))), nil)
 				}
@@ -176,15 +119,7 @@ func TestADecisionIsQuickWhenLaterTripsAreOutOfTurn(t *testing.T) {
 			t.Run(fmt.Sprint(grams, " g, riders: ", riders), func(t *testing.T) {
 				random := rand.New(rand.NewPCG(uint64(riders), 0))
 				rides := farBlocks(random)
-				depot, err := New(settings, TravelTimes{Rides: rides, Handover: time.Minute})
-				if err != nil {
-					t.Fatal(err)
-				}
-				defer depot.Close()
-
-				for id := range RiderID(riders) {
-					expect(t, depot.AddRider(id, twoBags, minute(0)), nil)
-				}
+				depot := newDepot(t, rides, riders, twoBags)
 				for id := range orders {
 					block := Block(1 + random.IntN(len(rides)-1))
 					order := Order{ID: OrderID(id), Block: block, Load: Load{Grams: grams}, PromisedBy: minute(1)}
