@@ -51,7 +51,7 @@ data Offer { shift: Size, slot: Size, is_new_trip: Bool, trip: Trip, rank: Rank 
 
 // Puts the bag on a trip, unless it's too much for every rider.
 pub fn Planner.place(self, edit shifts: [Shift], bag: Bag) {
-  proved require @expects(bag)
+  proved require @is_valid(), @expects(bag)
   proved require @is_sound_plan(shifts), not is_planned(shifts, bag.order.id)
 
   claim every at, was in old shifts { harms_no_trip(was.trips, shifts[at].trips) }
@@ -80,7 +80,7 @@ pub fn Planner.place(self, edit shifts: [Shift], bag: Bag) {
 
 // Returns the shift with the offer's trip in it, unless that would make a later trip late.
 fn Planner.accept(self, offer: Offer, shift: Shift) -> Shift? {
-  proved require @is_fair(offer, shift), @is_sound(shift)
+  proved require @is_valid(), @is_fair(offer, shift), @is_sound(shift)
 
   claim if result is some(changed) {
     is_same_rider(shift, changed)
@@ -96,7 +96,7 @@ fn Planner.accept(self, offer: Offer, shift: Shift) -> Shift? {
   }
 
   end = if offer.is_new_trip { offer.slot } else { offer.slot + 1 }
-  shift.with_trip(offer.trip, offer.slot, end, @times)
+  shift.with_trip(offer.trip, offer.slot, end)
 }
 
 fn Planner.best_offers_first(self, shifts: [Shift], bag: Bag) -> List<Offer> {
@@ -166,7 +166,7 @@ fn Planner.joins(self, index: Size, shift: Shift, bag: Bag) -> List<Offer> {
 
   var offers = List<Offer>()
   for slot, planned in shift.trips {
-    if not planned.has_room_for(bag) { continue }
+    if not planned.rider.can_carry([bag], along_with: planned.stops) { continue }
     if @must_leave(shift, slot) and bag.ready_at > planned.leaves_at { continue }
     if not @can_wait(planned, bag, shift.free_for(slot)) { continue }
 

@@ -72,7 +72,7 @@ fn reconsidered(planner: Planner, last: LastPlan, retimed: [Shift], fresh: [Shif
 }
 
 fn placed_again(planner: Planner, shifts: [Shift], bag: Bag) -> List<Shift> {
-  proved require planner.expects(bag)
+  proved require planner.is_valid(), planner.expects(bag)
   proved require planner.is_sound_plan(shifts)
 
   claim has_same_riders(shifts, result)

@@ -322,10 +322,9 @@ fn LastPlan.without_delays(self, shift: Shift, now: Moment) -> List<Trip> {
       and every done in 0..slot { @is_undelayed(trips, shift, done, now) }
     invariant free_at == if slot == 0 { max(shift.free_at, now) } else { trips[slot - 1].back_at }
 
-    leaves_at = @undelayed_departure(trip, free_at)
-    free_at = leaves_at + trip.duration()
-    stops = trip.stops.map(stop => stop.moved_by(leaves_at - trip.leaves_at))
-    trips.push(Trip { rider: trip.rider, leaves_at, stops, back_at: free_at })
+    moved = trip.moved_to(@undelayed_departure(trip, free_at))
+    free_at = moved.back_at
+    trips.push(moved)
   }
 
   trips

@@ -4,7 +4,7 @@ import ./orders { Bag, OrderId }
 import ./quote_rules
 import ./rules {
   are_expected, copies, follows, harms_no_trip, is_prompt, is_same_rider, is_sound, is_sound_shift,
-  other_routes, places, visits,
+  other_routes, places, takes_no_negative_time, visits,
 }
 import ./travel { TravelTimes }
 import ./trips { Rider, Stop, Trip }
@@ -47,8 +47,6 @@ pub fn Shift.free_for(self, slot: Size) -> Moment {
 
 pub fn Shift.is_at_depot(self, now: Moment) -> Bool { not @is_away and @free_at <= now }
 
-pub fn Shift.is_idle(self, now: Moment) -> Bool { @is_at_depot(now) and @trips.is_empty() }
-
 // No plan has a slow bag, so a trip that's due now only ever waits for its rider.
 pub fn Shift.departure(self, slot: Size, now: Moment) -> Departure? {
   at = try @trips.get(slot)?.leaves_at
@@ -70,7 +68,7 @@ pub fn Shift.with_routes(self, routes: [List<Bag>], now: Moment, times: TravelTi
 
   claim follows(result.trips, routes) and is_prompt(result, now)
 
-  var shift = Shift { rider: @rider, is_away: @is_away, free_at: @free_at, doubt: @doubt }
+  var shift = Shift { ..self, trips: [] }
   for bags in routes {
     if bags.is_empty() { continue }
     free_at = max(shift.free_for(shift.trips.size), now)
@@ -120,7 +118,7 @@ pub fn Shift.routes_without(self, ids: [OrderId]) -> List<List<Bag>> {
 
 // Returns the shift with `trip` in place of `trips[start..end]`, and the later trips held until
 // the rider is back for them. Returns none if that would make one of their orders late.
-pub fn Shift.with_trip(self, trip: Trip, start: Size, end: Size, times: TravelTimes) -> Shift? {
+pub fn Shift.with_trip(self, trip: Trip, start: Size, end: Size) -> Shift? {
   require start <= end <= @trips.size
 
   claim if result is some(shift) {
@@ -130,12 +128,15 @@ pub fn Shift.with_trip(self, trip: Trip, start: Size, end: Size, times: TravelTi
 
   claim every line: Map<OrderId, Bag> {
     every now: Moment {
-      if result is some(shift)
-          and is_sound_shift(self, line, now, times)
-          and trip.rider == @rider
-          and trip.leaves_at >= @free_for(start)
-          and is_sound(trip, line, now, times) {
-        is_sound_shift(shift, line, now, times)
+      every times: TravelTimes {
+        if result is some(shift)
+            and takes_no_negative_time(times)
+            and is_sound_shift(self, line, now, times)
+            and trip.rider == @rider
+            and trip.leaves_at >= @free_for(start)
+            and is_sound(trip, line, now, times) {
+          is_sound_shift(shift, line, now, times)
+        }
       }
     }
   }
@@ -157,12 +158,12 @@ pub fn Shift.with_trip(self, trip: Trip, start: Size, end: Size, times: TravelTi
       places(trips, id) == visits(trip, id) + places(@trips[end..end + at], id)
     }
 
-    held = try later.held_until(back_at, times)
+    held = try later.held_until(back_at)
     back_at = held.back_at
     trips.push(held)
   }
 
   var all = copy @trips[..start]
   all.append(trips)
-  Shift { rider: @rider, is_away: @is_away, free_at: @free_at, doubt: @doubt, trips: all }
+  Shift { ..self, trips: all }
 }

@@ -2,7 +2,9 @@
 
 import ./orders { Bag, Load, OrderId }
 import ./quote_rules
-import ./rules { can_be_ridden, copies, harms_nobody, is_as_good, is_worse, visits }
+import ./rules {
+  can_be_ridden, copies, harms_nobody, is_as_good, is_worse, takes_no_negative_time, visits,
+}
 import ./travel { TravelTimes, depot_block }
 
 pub type RiderId = distinct Int
@@ -11,9 +13,16 @@ pub data Rider { id: RiderId, capacity: Load }
 pub data Stop { bag: Bag, arrives_at: Moment }
 pub data Trip { rider: Rider, leaves_at: Moment, stops: List<Stop>, back_at: Moment }
 
-pub fn Rider.can_carry(self, bags: [Bag]) -> Bool {
-  bags.sum(bag => i128(bag.order.load.grams)) <= @capacity.grams
-    and bags.sum(bag => i128(bag.order.load.milliliters)) <= @capacity.milliliters
+// Says whether the rider has room for the bags, along with those of any stops that they already
+// have.
+pub fn Rider.can_carry(self, bags: [Bag], along_with: [Stop] = []) -> Bool {
+  total(bags, along_with, load => load.grams) <= @capacity.grams
+    and total(bags, along_with, load => load.milliliters) <= @capacity.milliliters
+}
+
+fn total(bags: [Bag], stops: [Stop], measure: fn(Load) -> u32) -> i128 {
+  bags.sum(bag => i128(measure(bag.order.load)))
+    + stops.sum(stop => i128(measure(stop.bag.order.load)))
 }
 
 // Returns the trip that delivers the bags in this order, and leaves once they're all ready and
@@ -63,14 +72,7 @@ pub fn Trip.duration(self) -> Duration { @back_at - @leaves_at }
 
 pub fn Trip.saves_something(self) -> Bool { @stops.any(stop => stop.is_saved()) }
 
-pub fn Trip.has_room_for(self, bag: Bag) -> Bool {
-  grams = @stops.sum(stop => i128(stop.bag.order.load.grams))
-  milliliters = @stops.sum(stop => i128(stop.bag.order.load.milliliters))
-  grams + bag.order.load.grams <= @rider.capacity.grams
-    and milliliters + bag.order.load.milliliters <= @rider.capacity.milliliters
-}
-
-// Says whether `held_until` would succeed, without building the trip.
+// Says whether the trip could leave at this later time, and make none of its orders late.
 pub fn Trip.can_be_held_until(self, time: Moment) -> Bool {
   @stops.all(stop => stop.can_move_to(stop.arrives_at + (time - @leaves_at)))
 }
@@ -113,28 +115,33 @@ pub fn Trip.joined_by(self, bag: Bag, position: Size, times: TravelTimes) -> Tri
 }
 
 // Returns the trip held until `time`, or none if that would make one of its orders late.
-pub fn Trip.held_until(self, time: Moment, times: TravelTimes) -> Trip? {
+pub fn Trip.held_until(self, time: Moment) -> Trip? {
   claim if result is some(trip) { harms_nobody(self, trip) }
 
   claim if result is some(trip) {
-    trip.rider == @rider
-      and trip.leaves_at >= max(@leaves_at, time)
-      and (@stops.is_empty() or can_be_ridden(trip, times))
-      and every stop in trip.stops {
-        any was in @stops { was.bag == stop.bag }
-      }
+    trip.rider == @rider and trip.leaves_at >= max(@leaves_at, time) and every stop in trip.stops {
+      any was in @stops { was.bag == stop.bag }
+    }
+  }
+
+  claim every times: TravelTimes {
+    if result is some(trip) and takes_no_negative_time(times) and can_be_ridden(self, times) {
+      can_be_ridden(trip, times)
+    }
   }
 
   claim if result is some(trip) {
     every id: OrderId { visits(trip, id) == visits(self, id) }
   }
 
-  held = try Trip.of(@rider, @bags(), max(@leaves_at, time), times)
-  for at, stop in @stops {
-    if not stop.can_move_to(held.stops[at].arrives_at) { return none }
-  }
+  if not @can_be_held_until(time) { return none }
+  @moved_to(max(@leaves_at, time))
+}
 
-  held
+// Returns the trip with the same rides, leaving at another time.
+pub fn Trip.moved_to(self, leaves_at: Moment) -> Trip {
+  stops = @stops.map(stop => stop.moved_by(leaves_at - @leaves_at))
+  Trip { rider: @rider, leaves_at, stops, back_at: leaves_at + @duration() }
 }
 
 // Returns the trip with this bag in place of its order's old one, and the same times.

@@ -43,7 +43,7 @@ test "the largest loads don't overflow" {
 
 test "a trip is held only while its orders stay on time" {
   trip = trip_of([packed(order(1, block: 3, due: 5))])
-  expect trip.held_until(minute(-1), street()) == trip
-  expect trip.held_until(minute(2), street()).map(describe) == "r1 leaves 2: #1 at 5"
-  expect trip.held_until(minute(3), street()) is none
+  expect trip.held_until(minute(-1)) == trip
+  expect trip.held_until(minute(2)).map(describe) == "r1 leaves 2: #1 at 5"
+  expect trip.held_until(minute(3)) is none
 }

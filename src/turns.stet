@@ -364,6 +364,7 @@ fn with_saved_orders(
   all: [Shift],
   edit effort: Effort,
 ) -> List<Shift>? {
+  proved require planner.is_valid()
   proved require planner.is_sound_plan(cleared)
   proved require planner.is_sound_plan(all)
 
