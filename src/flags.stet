@@ -33,9 +33,7 @@ pub fn for_trips(trips: [Trip], best_case: fn(Stop) -> Moment) -> List<Flag> {
 
   var flags = List<Flag>()
   for trip in trips {
-    for stop in trip.stops {
-      flags.append(for_arrival(stop.bag, stop.arrives_at, best_case(stop)))
-    }
+    for stop in trip.stops { flags.append(for_stop(stop, best_case(stop))) }
   }
 
   flags
@@ -80,24 +78,21 @@ pub fn for_those_left_out(
   flags
 }
 
-// Flags an order that will arrive at `arrival`, and could arrive by `best_case` if it went first.
-fn for_arrival(bag: Bag, arrival: Moment, best_case: Moment) -> List<Flag> {
-  claim warns_of(result, bag, arrival) and every flag in result { is_true_at(flag, bag, arrival) }
-  claim is_flagged(result, bag, :promise_lost) == is_late_at(bag, min(arrival, best_case))
+// Flags an order that's on a trip, and could arrive by `best_case` if it went first.
+fn for_stop(stop: Stop, best_case: Moment) -> List<Flag> {
+  claim warns_of(result, stop.bag, stop.arrives_at)
+  claim every flag in result { is_true_at(flag, stop.bag, stop.arrives_at) }
+  claim is_flagged(result, stop.bag, :promise_lost)
+    == is_late_at(stop.bag, min(stop.arrives_at, best_case))
 
+  id = stop.bag.order.id
   var flags = List<Flag>()
-  if arrival > bag.order.promised_by {
-    is_lost = best_case > bag.order.promised_by
-    flags.push(Flag {
-      order: bag.order.id,
-      concern: if is_lost { :promise_lost } else { :promise_at_risk },
-    })
+  if stop.is_late() {
+    is_lost = Stop { ..stop, arrives_at: best_case }.is_late()
+    flags.push(Flag { order: id, concern: if is_lost { :promise_lost } else { :promise_at_risk } })
   }
 
-  if bag.thaws_at() is some(thaws_at) and arrival > thaws_at {
-    flags.push(Flag { order: bag.order.id, concern: :will_thaw })
-  }
-
+  if stop.thaws() { flags.push(Flag { order: id, concern: :will_thaw }) }
   flags
 }
 
@@ -111,11 +106,13 @@ fn for_unplanned(bag: Bag, arrival: Moment, best_case: Moment, now: Moment) -> L
   id = bag.order.id
   is_slow = bag.is_slow(now)
   var flags: List<Flag> = [Flag { order: id, concern: if is_slow { :slow_bag } else { :no_rider } }]
-  if best_case > bag.order.promised_by { flags.push(Flag { order: id, concern: :promise_lost }) }
+  if Stop { bag, arrives_at: best_case }.is_late() {
+    flags.push(Flag { order: id, concern: :promise_lost })
+  }
 
   // A slow bag's goods are still in the freezer.
   ready_at = if is_slow { now } else { bag.ready_at }
-  if Bag { ..bag, ready_at }.thaws_at() is some(thaws_at) and arrival > thaws_at {
+  if Stop { bag: Bag { ..bag, ready_at }, arrives_at: arrival }.thaws() {
     flags.push(Flag { order: id, concern: :will_thaw })
   }
 

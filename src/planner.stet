@@ -12,7 +12,7 @@ import ./rules {
 }
 import ./shifts { Departure, Shift }
 import ./travel { TravelTimes, depot_block }
-import ./trips { Trip }
+import ./trips { Stop, Trip }
 
 pub data Settings {
   // How long a rider who could leave may be kept waiting for another order.
@@ -131,7 +131,7 @@ pub fn Planner.best_case(self, shifts: [Shift], bag: Bag) -> Moment {
 
   able = shifts.filter(shift => shift.rider.can_carry([bag]))
   free_at = able.min_by(shift => shift.free_at)?.free_at else @now
-  max(@now, max(free_at, bag.ready_at)) + @times.ride(depot_block, bag.order.block)
+  Stop.straight(bag, max(@now, max(free_at, bag.ready_at)), @times).arrives_at
 }
 
 spec fn Planner.is_fair(self, offer: Offer, shift: Shift) -> Bool {

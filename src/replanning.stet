@@ -14,7 +14,6 @@ import ./rules {
   is_planned, leaves_nobody_out, lets_nobody_down, makes_any_worse,
 }
 import ./shifts { Shift }
-import ./travel { depot_block }
 import ./trips { Stop, Trip }
 
 // Returns the riders' shifts, given their empty ones and the last plan.
@@ -147,8 +146,7 @@ fn in_turn(planner: Planner) -> List<Bag> {
 fn goes_last(planner: Planner, bag: Bag) -> Bool {
   if planner.keeps_until is some(kept) and bag.ready_at <= kept.at { return false }
 
-  ride = planner.times.ride(depot_block, bag.order.block)
-  not bag.is_packed and bag.ready_at + ride > bag.order.promised_by
+  not bag.is_packed and Stop.straight(bag, bag.ready_at, planner.times).is_late()
 }
 
 pub fn is_no_worse(changed: [Shift], shifts: [Shift]) -> Bool {

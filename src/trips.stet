@@ -154,6 +154,11 @@ pub fn Trip.with_bag(self, bag: Bag) -> Trip {
   Trip { ..self, stops }
 }
 
+// Returns the bag's stop if a rider leaves at this time and takes it straight there.
+pub fn Stop.straight(bag: Bag, leaves_at: Moment, times: TravelTimes) -> Stop {
+  Stop { bag, arrives_at: leaves_at + times.ride(depot_block, bag.order.block) }
+}
+
 pub fn Stop.moved_by(self, time: Duration) -> Stop {
   Stop { ..self, arrives_at: @arrives_at + time }
 }

@@ -12,7 +12,6 @@ import ./rules {
   has_same_riders, is_behind, is_planned, is_same_rider, lets_nobody_down, places, visits,
 }
 import ./shifts { Departure, Shift }
-import ./travel { depot_block }
 import ./trips { Stop, Trip }
 
 // Finding new places for the orders that an older one displaces takes a search of the whole plan.
@@ -194,8 +193,7 @@ fn trips_ahead(place: Place, all: [Shift], index: Size, now: Moment) -> Size {
 
 // Says whether leaving then with the taker would save the order, or bring it sooner if it's late.
 fn would_gain(planner: Planner, was: Stop, own: Shift, leaves_at: Moment, taker: Shift) -> Bool {
-  ride = planner.times.ride(depot_block, was.bag.order.block)
-  taken = Stop { ..was, arrives_at: leaves_at + ride }
+  taken = Stop.straight(was.bag, leaves_at, planner.times)
   is_sooner = taken.arrives_at + taker.doubt < was.arrives_at + own.doubt
   taken.misses() < was.misses() or (was.is_late() and is_sooner)
 }

@@ -18,7 +18,6 @@ import ./rules {
   lets_nobody_down, other_routes, places, visits,
 }
 import ./shifts { Shift }
-import ./travel { depot_block }
 import ./trips { Stop, Trip }
 import ./turns { Effort }
 
@@ -121,8 +120,7 @@ fn is_in_need(planner: Planner, stop: Stop, trip: Trip) -> Bool {
 
   if stop.misses() == 0 or not stop.bag.is_ready(planner.now) { return false }
 
-  ride = planner.times.ride(depot_block, stop.bag.order.block)
-  taken = Stop { ..stop, arrives_at: planner.now + ride }
+  taken = Stop.straight(stop.bag, planner.now, planner.times)
   taken.misses() < stop.misses() or (trip.stops.size == 1 and taken.arrives_at < stop.arrives_at)
 }
 
