@@ -9,22 +9,22 @@ part src/depot_rules, src/proved, src/proofs/promises
 
 import ./src/carryover { is_carried_over }
 import ./src/flags { Flag }
+import ./src/guarantees { flat_plan_has, plan_has, trips_have }
 import ./src/lemmas
 import ./src/longest_wait { keeps_longest_wait, wastes_no_rider }
 import ./src/orders { Bag, Load, Order, OrderId }
 import ./src/planner { Planner, Settings }
 import ./src/quote_rules {
-  answers, harms_no_order, harms_no_other, has_trips_with, is_as_quoted, is_kept_on,
-  lets_no_other_down, requested_bag, with_bag,
+  answers, has_trips_with, is_as_quoted, is_kept_on, requested_bag, with_bag,
 }
 import ./src/quotes { Quote, Request }
 import ./src/replanning
 import ./src/rules {
   agrees, are_in_sequence, can_be_ridden, carries, explains_absence, fits, has_each_order_once,
-  has_each_rider_once, has_no_repeats, has_same_riders, has_same_trips, honors, honors_all,
-  is_expected, is_flagged, is_late_at, is_overdue, is_packed, is_planned, is_same_rider, is_sound,
-  is_sound_shift, is_too_late_for, is_true_of, is_updated_by, leaves_nobody_out, lets_nobody_down,
-  never_overlap, places, ride, takes_no_negative_time, warns_of,
+  has_each_rider_once, has_no_repeats, has_same_riders, has_same_trips, is_expected, is_flagged,
+  is_late_at, is_overdue, is_packed, is_planned, is_same_rider, is_sound, is_sound_shift,
+  is_too_late_for, is_true_of, is_updated_by, leaves_nobody_out, never_overlap, places, ride,
+  takes_no_negative_time, warns_of,
 }
 import ./src/shifts { Shift }
 import ./src/travel { Block, TravelTimes }
@@ -350,7 +350,10 @@ export fn Depot.book(
   claim @has_other_orders_of(old self, id)
 
   // It delays no order that a decision now would have late or thawed, and makes none so.
-  claim if succeeds { harms_no_other((old self).shifts(now), @last_plan, id) }
+  claim if succeeds {
+    flat_plan_has(:no_new_or_later_miss, (old self).shifts(now), @last_plan, apart_from: id)
+  }
+
   claim if succeeds { @has_plan_for(now) }
 
   if @waiting.has(id) or @sent.has(id) { fail :duplicate_order }
@@ -358,7 +361,7 @@ export fn Depot.book(
   quote = Quote.of(id, plan).promising(request.wanted_by, request.margin)
   if quote.promised_by > accepted_by { fail :promise_too_late }
   @keep_promise(request.trial_bag(id), quote.promised_by, plan)
-  proof spares_the_others((old self).shifts(now), plan, @last_plan, @waiting[id])
+  proof the_others_miss_no_more((old self).shifts(now), plan, @last_plan, @waiting[id])
   quote
 }
 
@@ -381,7 +384,7 @@ export fn Depot.repromise(edit self, id: OrderId, margin: Duration, now: Moment)
   claim @has_other_orders_of(old self, id) and @waiting.keys() == (old @waiting).keys()
   claim if succeeds and is_late_at((old @waiting)[id], result.arrives_at) {
     is_as_quoted(@last_plan, @waiting[id], result)
-      and harms_no_other((old self).shifts(now), @last_plan, id)
+      and flat_plan_has(:no_new_or_later_miss, (old self).shifts(now), @last_plan, apart_from: id)
       and @has_plan_for(now)
   } else {
     identical(self, old self)
@@ -398,8 +401,8 @@ export fn Depot.repromise(edit self, id: OrderId, margin: Duration, now: Moment)
 
   quote = planned.promising(planned.promised_by, margin)
   @keep_promise(bag, quote.promised_by, plan)
-  proof same_plan_harms_no_order(plan)
-  proof spares_the_others(plan, plan, @last_plan, @waiting[id])
+  proof same_plan_has_no_new_or_later_miss(plan)
+  proof the_others_miss_no_more(plan, plan, @last_plan, @waiting[id])
   proof is_still_as_quoted(plan, @last_plan, bag, @waiting[id], planned, quote)
   quote
 }
@@ -450,7 +453,7 @@ fn Depot.plan_with(self, id: OrderId, request: Request, now: Moment) -> List<Shi
 
   claim if refusal is some(reason) { fails reason } else { succeeds }
   claim if succeeds { @is_plan_with(result, tried, now) and has_no_repeats(result) }
-  claim if succeeds { harms_no_order(@shifts(now), result) }
+  claim if succeeds { plan_has(:no_new_or_later_miss, @shifts(now), result) }
 
   if request.block >= @block_count { fail :unknown_block }
   bag = request.trial_bag(id)
@@ -490,7 +493,7 @@ export fn Depot.decide(edit self, now: Moment) -> Decision {
   claim @tells_lost_from_at_risk(result, now)
 
   // If an order's last trip, retimed, would bring it on time or frozen, so does this decision.
-  claim (old self).honors_last_plan(result.leaving + result.planned, now)
+  claim (old self).has_no_new_miss_since_last_plan(result.leaving + result.planned, now)
   claim @last_plan == result.planned
 
   // These are the trips that a quote, a booking or a new promise would go by.
@@ -645,7 +648,7 @@ fn Depot.plan(self, now: Moment) -> List<Trip> {
   claim every trip in result { @is_true_to_reports(trip, now) }
   claim never_overlap(result)
   claim @plans_each_order_once(result, now)
-  claim @honors_last_plan(result, now)
+  claim @has_no_new_miss_since_last_plan(result, now)
   claim @ends_needless_waits(result, now)
   claim has_same_trips(@shifts(now), result)
 
@@ -660,7 +663,7 @@ fn Depot.shifts(self, now: Moment) -> List<Shift> {
   claim leaves_nobody_out(result, @waiting, now)
   claim keeps_longest_wait(result, @facts(now)) and wastes_no_rider(result, @facts(now))
   claim any retimed: List<Shift> {
-    @is_last_plan_retimed(retimed, now) and lets_nobody_down(retimed, result)
+    @is_last_plan_retimed(retimed, now) and plan_has(:no_new_miss, retimed, result)
   }
 
   planner = @planner(now)
@@ -685,7 +688,9 @@ fn by_departure(shifts: [Shift]) -> List<Trip> {
   claim has_same_trips(shifts, result)
 
   claim every before: List<Shift> {
-    if lets_nobody_down(before, shifts) { honors_all(result, before) }
+    if plan_has(:no_new_miss, before, shifts) {
+      flat_plan_has(:no_new_miss, before, result, apart_from: none)
+    }
   }
 
   trips_in(shifts).sorted_by(trip => trip.leaves_at)

@@ -3,13 +3,14 @@
 
 part proofs/carryover
 
+import ./guarantees { flat_plan_has, trip_has }
 import ./lemmas
 import ./orders { Bag, OrderId }
 import ./planner { Planner }
 import ./rules {
-  are_within_limits, carries, copies, free_for, harms_nobody, has_thawed_at, honors_all,
-  is_expected, is_late_at, is_overdue, is_prompt, is_same_rider, is_sound_shift, is_timetable,
-  places, ride, takes_no_negative_time, trips_of, visits,
+  are_within_limits, carries, copies, free_for, has_thawed_at, is_expected, is_late_at, is_overdue,
+  is_prompt, is_same_rider, is_sound_shift, is_timetable, places, ride, takes_no_negative_time,
+  trips_of, visits,
 }
 import ./shifts { Shift }
 import ./travel { Block, TravelTimes }

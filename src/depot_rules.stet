@@ -38,9 +38,10 @@ spec fn Depot.has_other_riders_of(self, before: Depot, id: RiderId) -> Bool {
   }
 }
 
-spec fn Depot.honors_last_plan(self, trips: [Trip], now: Moment) -> Bool {
+spec fn Depot.has_no_new_miss_since_last_plan(self, trips: [Trip], now: Moment) -> Bool {
   any retimed: List<Shift> {
-    @is_last_plan_retimed(retimed, now) and honors_all(trips, retimed)
+    @is_last_plan_retimed(retimed, now)
+      and flat_plan_has(:no_new_miss, retimed, trips, apart_from: none)
   }
 }
 

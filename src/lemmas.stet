@@ -1,10 +1,11 @@
 // Facts about the terms in rules.stet, which the proofs use.
 
+import ./guarantees { each_trip_has, order_has, plan_has }
 import ./orders { Bag, OrderId }
 import ./rules {
-  are_in_sequence, can_be_ridden, carries, copies, harms_no_trip, has_each_order_once,
-  has_each_rider_once, has_no_repeats, honors, is_behind, is_planned, is_sound_shift,
-  lets_nobody_down, never_overlap, places, runs_forward, takes_no_negative_time, trips_of, visits,
+  are_in_sequence, can_be_ridden, carries, copies, has_each_order_once, has_each_rider_once,
+  has_no_repeats, is_behind, is_planned, is_sound_shift, never_overlap, places, runs_forward,
+  takes_no_negative_time, trips_of, visits,
 }
 import ./shifts { Shift }
 import ./travel { TravelTimes }
@@ -60,7 +61,7 @@ pub proof fn riders_share_out_places(trips: [Trip], one: RiderId, other: RiderId
 }
 
 pub proof fn nobody_drops_out(before: [Shift], after: [Shift]) {
-  require lets_nobody_down(before, after)
+  require plan_has(:no_new_miss, before, after)
 
   claim every id: OrderId {
     if is_planned(before, id) { is_planned(after, id) }
@@ -111,23 +112,25 @@ pub proof fn is_on_no_earlier_trip(
   claim is_behind(shifts, ahead, id)
 }
 
-pub proof fn same_plan_lets_nobody_down(shifts: [Shift]) { claim lets_nobody_down(shifts, shifts) }
+pub proof fn same_plan_has_no_new_miss(shifts: [Shift]) {
+  claim plan_has(:no_new_miss, shifts, shifts)
+}
 
-pub proof fn harming_no_trip_honors_all(before: [Trip], after: [Trip]) {
-  require harms_no_trip(before, after)
+pub proof fn no_later_miss_is_no_new_one(before: [Trip], after: [Trip]) {
+  require each_trip_has(:no_new_or_later_miss, before, after)
 
   claim every trip in before {
-    every was in trip.stops { honors(after, was) }
+    every was in trip.stops { order_has(:no_new_miss, was, after) }
   }
 }
 
 pub proof fn one_shift_changes(shifts: [Shift], index: Int, changed: Shift) {
   require 0 <= index < shifts.size
   require every trip in shifts[index].trips {
-    every was in trip.stops { honors(changed.trips, was) }
+    every was in trip.stops { order_has(:no_new_miss, was, changed.trips) }
   }
 
-  claim lets_nobody_down(shifts, shifts.with_item_at(index, changed))
+  claim plan_has(:no_new_miss, shifts, shifts.with_item_at(index, changed))
 }
 
 pub proof fn an_order_has_one_stop(trips: [Trip]) {
@@ -171,9 +174,9 @@ pub proof fn an_order_has_one_stop(trips: [Trip]) {
 }
 
 pub proof fn one_shift_is_replaced(shifts: [Shift], index: Int, changed: Shift) {
-  require 0 <= index < shifts.size, lets_nobody_down([shifts[index]], [changed])
+  require 0 <= index < shifts.size, plan_has(:no_new_miss, [shifts[index]], [changed])
 
-  claim lets_nobody_down(shifts, shifts.with_item_at(index, changed))
+  claim plan_has(:no_new_miss, shifts, shifts.with_item_at(index, changed))
 }
 
 // Some orders of the shift at `index` are given to another rider, who keeps their own trips too.
@@ -186,10 +189,10 @@ pub proof fn one_shift_is_shared_out(
   taker: Shift,
 ) {
   require 0 <= index < shifts.size, 0 <= other < shifts.size, other != index
-  require lets_nobody_down([shifts[index]], [given, kept])
+  require plan_has(:no_new_miss, [shifts[index]], [given, kept])
   require taker.trips == given.trips + shifts[other].trips
 
-  claim lets_nobody_down(shifts, shifts.with_item_at(index, kept).with_item_at(other, taker))
+  claim plan_has(:no_new_miss, shifts, shifts.with_item_at(index, kept).with_item_at(other, taker))
 }
 
 pub proof fn a_rider_has_their_own_trips(shifts: [Shift], own: Shift) {

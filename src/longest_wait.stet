@@ -1,11 +1,10 @@
 // The terms for the rules on how long a packed bag waits. Like those in rules.stet, they call none
 // of the code, and a Planner only stands for what's been reported.
 
+import ./guarantees { shows_new_miss }
 import ./orders { Bag }
 import ./planner { Planner }
-import ./rules {
-  fits, has_thawed_at, is_late_at, ride, is_same_rider, is_timetable, makes_any_worse, other_routes,
-}
+import ./rules { fits, has_thawed_at, is_late_at, is_same_rider, is_timetable, other_routes, ride }
 import ./shifts { Shift }
 import ./trips { Stop, Trip }
 
@@ -60,13 +59,13 @@ pub spec fn needs_a_rider(stop: Stop, trip: Trip, facts: Planner) -> Bool {
 // It would make an order late or thaw it if the rider took the bag first, or if a spare one did.
 pub spec fn cannot_go(bag: Bag, shift: Shift, all: [Shift], facts: Planner) -> Bool {
   opaque
-  harms_to_go_first([bag], shift, facts) and cannot_hand_over(bag, shift, all, facts)
+  cannot_go_first([bag], shift, facts) and cannot_hand_over(bag, shift, all, facts)
 }
 
-pub spec fn harms_to_go_first(route: List<Bag>, shift: Shift, facts: Planner) -> Bool {
+pub spec fn cannot_go_first(route: List<Bag>, shift: Shift, facts: Planner) -> Bool {
   rest = other_routes(shift, route.map(bag => bag.order.id))
   any ahead: Shift {
-    rides(ahead, shift, [route] + rest, facts) and makes_any_worse([shift], [ahead])
+    rides(ahead, shift, [route] + rest, facts) and shows_new_miss([shift], [ahead])
   }
 }
 
@@ -81,7 +80,7 @@ pub spec fn cannot_hand_over(bag: Bag, shift: Shift, all: [Shift], facts: Planne
         any staying: Shift {
           rides(leaving, spare, [[bag]], facts)
             and rides(staying, shift, rest, facts)
-            and makes_any_worse([shift], [leaving, staying])
+            and shows_new_miss([shift], [leaving, staying])
         }
       }
     }

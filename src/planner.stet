@@ -3,12 +3,12 @@
 // Orders are placed one at a time, first come, first served. Each takes the best place that makes
 // none of those before it late, either on the trip that it joins or on that rider's later trips.
 
+import ./guarantees { each_trip_has, plan_has, trip_has }
 import ./lemmas
 import ./orders { Bag, OrderId }
 import ./rules {
-  fits, harms_no_trip, harms_nobody, has_no_repeats, has_same_riders, is_expected, is_late_at,
-  is_planned, is_same_rider, is_sound, is_sound_shift, is_too_late_for, lets_nobody_down, places,
-  ride, takes_no_negative_time, visits,
+  fits, has_no_repeats, has_same_riders, is_expected, is_late_at, is_planned, is_same_rider,
+  is_sound, is_sound_shift, is_too_late_for, places, ride, takes_no_negative_time, visits,
 }
 import ./shifts { Departure, Shift }
 import ./travel { TravelTimes, depot_block }
@@ -54,8 +54,11 @@ pub fn Planner.place(self, edit shifts: [Shift], bag: Bag) {
   proved require @is_valid(), @expects(bag)
   proved require @is_sound_plan(shifts), not is_planned(shifts, bag.order.id)
 
-  claim every at, was in old shifts { harms_no_trip(was.trips, shifts[at].trips) }
-  claim lets_nobody_down(old shifts, shifts)
+  claim every at, was in old shifts {
+    each_trip_has(:no_new_or_later_miss, was.trips, shifts[at].trips)
+  }
+
+  claim plan_has(:no_new_miss, old shifts, shifts)
   claim has_same_riders(old shifts, shifts)
   claim @is_sound_plan(shifts)
   claim if any shift in old shifts { fits(bag, shift.rider) } { is_planned(shifts, bag.order.id) }
@@ -65,12 +68,12 @@ pub fn Planner.place(self, edit shifts: [Shift], bag: Bag) {
     }
   }
 
-  proof lemmas.same_plan_lets_nobody_down(shifts)
+  proof lemmas.same_plan_has_no_new_miss(shifts)
 
   // A new trip at the end of a shift delays nobody, so some offer is taken if there are any.
   for offer in @best_offers_first(shifts, bag) {
     if @accept(offer, shifts[offer.shift]) is some(changed) {
-      proof lemmas.harming_no_trip_honors_all(shifts[offer.shift].trips, changed.trips)
+      proof lemmas.no_later_miss_is_no_new_one(shifts[offer.shift].trips, changed.trips)
       proof lemmas.one_shift_changes(shifts, offer.shift, changed)
       shifts[offer.shift] = changed
       return
@@ -84,7 +87,7 @@ fn Planner.accept(self, offer: Offer, shift: Shift) -> Shift? {
 
   claim if result is some(changed) {
     is_same_rider(shift, changed)
-      and harms_no_trip(shift.trips, changed.trips)
+      and each_trip_has(:no_new_or_later_miss, shift.trips, changed.trips)
       and @is_sound(changed)
   }
 
@@ -140,7 +143,8 @@ spec fn Planner.is_fair(self, offer: Offer, shift: Shift) -> Bool {
     and offer.slot <= shift.trips.size
     and offer.trip.leaves_at >= shift.free_for(offer.slot)
     and if not offer.is_new_trip {
-      offer.slot < shift.trips.size and harms_nobody(shift.trips[offer.slot], offer.trip)
+      offer.slot < shift.trips.size
+        and trip_has(:no_new_or_later_miss, shift.trips[offer.slot], offer.trip)
     }
 }
 

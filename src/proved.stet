@@ -18,9 +18,9 @@ pub fn a_booking_is_kept(
   after = booked.decide(now)
   before = untouched.decide(now)
   spec trips = after.leaving + after.planned
-  proof honors_a_current_plan(kept, trips, now)
+  proof keeps_a_current_plan(kept, trips, now)
   proof keeps_the_quote(kept.last_plan, trips, kept.waiting[id], quote)
-  proof lets_no_other_down_in_turn(
+  proof no_other_is_newly_missed(
     depot.shifts(now),
     before.leaving + before.planned,
     kept.last_plan,
@@ -28,7 +28,8 @@ pub fn a_booking_is_kept(
     id,
   )
   proof_only(
-    is_kept_on(trips, id, quote) and lets_no_other_down(before.leaving + before.planned, trips, id)
+    is_kept_on(trips, id, quote)
+      and trips_have(:no_new_miss, before.leaving + before.planned, trips, apart_from: id)
   )
 }
 
@@ -48,9 +49,9 @@ pub fn a_new_promise_is_kept(
   spec trips = after.leaving + after.planned
   proof {
     if is_late_at(depot.waiting[id], quote.arrives_at) {
-      honors_a_current_plan(kept, trips, now)
+      keeps_a_current_plan(kept, trips, now)
       keeps_the_quote(kept.last_plan, trips, kept.waiting[id], quote)
-      lets_no_other_down_in_turn(
+      no_other_is_newly_missed(
         depot.shifts(now),
         before.leaving + before.planned,
         kept.last_plan,
@@ -69,7 +70,8 @@ pub fn a_new_promise_is_kept(
   }
 
   proof_only(
-    is_kept_on(trips, id, quote) and lets_no_other_down(before.leaving + before.planned, trips, id)
+    is_kept_on(trips, id, quote)
+      and trips_have(:no_new_miss, before.leaving + before.planned, trips, apart_from: id)
   )
 }
 

@@ -3,7 +3,7 @@
 
 import ./orders { Bag, Order, OrderId }
 import ./quotes { Quote, Request }
-import ./rules { has_thawed_at, honors, is_unharmed }
+import ./rules { has_thawed_at }
 import ./shifts { Shift }
 import ./trips { Stop, Trip }
 
@@ -32,32 +32,6 @@ pub spec fn is_as_quoted(trips: [Trip], bag: Bag, quote: Quote) -> Bool {
   }
 }
 
-pub spec fn spares(trips: [Trip], was: Stop) -> Bool {
-  any trip in trips {
-    any stop in trip.stops { is_unharmed(was, stop) }
-  }
-}
-
-// No order of the first shifts is made late or thawed in the second, or delayed if it's either.
-pub spec fn harms_no_order(before: [Shift], after: [Shift]) -> Bool {
-  every earlier in before {
-    every trip in earlier.trips {
-      every was in trip.stops {
-        any shift in after { spares(shift.trips, was) }
-      }
-    }
-  }
-}
-
-// Every order of the shifts is unharmed on these trips, apart from this one.
-pub spec fn harms_no_other(before: [Shift], after: [Trip], id: OrderId) -> Bool {
-  every shift in before {
-    every trip in shift.trips {
-      every was in trip.stops { was.bag.order.id == id or spares(after, was) }
-    }
-  }
-}
-
 // The order has the quote's promise and arrives by then, frozen unless the quote said otherwise.
 pub spec fn is_kept_on(trips: [Trip], id: OrderId, quote: Quote) -> Bool {
   any trip in trips {
@@ -74,13 +48,6 @@ pub spec fn is_kept_on(trips: [Trip], id: OrderId, quote: Quote) -> Bool {
 spec fn is_still_frozen(stop: Stop) -> Bool {
   if stop.bag.order.stays_frozen_for is some(time) and time >= 0s {
     stop.arrives_at - stop.bag.ready_at <= time
-  }
-}
-
-// Apart from this one, every order that's on time or frozen on the first trips is so on the second.
-pub spec fn lets_no_other_down(before: [Trip], after: [Trip], id: OrderId) -> Bool {
-  every trip in before {
-    every was in trip.stops { was.bag.order.id == id or honors(after, was) }
   }
 }
 

@@ -1,9 +1,10 @@
 // Works out what a customer can be promised, by trying their order in a plan.
 
+import ./guarantees { plan_has }
 import ./lemmas
 import ./orders { Bag, Load, Order, OrderId }
 import ./planner { Planner }
-import ./quote_rules { harms_no_order, is_as_quoted }
+import ./quote_rules { is_as_quoted }
 import ./replanning { stops_by_order }
 import ./rules { fits, has_same_riders, is_planned }
 import ./shifts { Shift }
@@ -46,7 +47,7 @@ pub fn with_new_bag(planner: Planner, plan: [Shift], bag: Bag) -> List<Shift> {
 
   claim has_same_riders(plan, result) and planner.is_sound_plan(result)
   claim if any shift in plan { fits(bag, shift.rider) } { is_planned(result, bag.order.id) }
-  claim harms_no_order(plan, result)
+  claim plan_has(:no_new_or_later_miss, plan, result)
 
   var placed = copy plan
   planner.place(edit placed, bag)
@@ -55,11 +56,11 @@ pub fn with_new_bag(planner: Planner, plan: [Shift], bag: Bag) -> List<Shift> {
   // delay a late order to end a wait, and a quote may not.
   settled = waits.enforced(planner, placed)
   proof lemmas.nobody_drops_out(placed, settled)
-  if harms_none(settled, plan) { settled } else { placed }
+  if has_no_new_or_later_miss(settled, plan) { settled } else { placed }
 }
 
-fn harms_none(changed: [Shift], plan: [Shift]) -> Bool {
-  claim if result { harms_no_order(plan, changed) }
+fn has_no_new_or_later_miss(changed: [Shift], plan: [Shift]) -> Bool {
+  claim if result { plan_has(:no_new_or_later_miss, plan, changed) }
 
   after = stops_by_order(changed)
   plan.all(shift => shift.trips.all(trip => trip.stops.all(was => {

@@ -6,12 +6,13 @@
 // thaws none.
 
 import ./carryover { is_carried_over }
+import ./guarantees { plan_has, shows_new_miss }
 import ./orders { Bag, OrderId }
 import ./planner { Planner }
 import ./retiming { LastPlan }
 import ./rules {
   are_as_reported, fits, has_each_order_once, has_each_rider_once, has_same_riders, is_overdue,
-  is_planned, leaves_nobody_out, lets_nobody_down, makes_any_worse,
+  is_planned, leaves_nobody_out,
 }
 import ./shifts { Shift }
 import ./trips { Stop, Trip }
@@ -28,14 +29,14 @@ pub fn plan(planner: Planner, roster: [Shift], last: [Trip]) -> List<Shift> {
   claim any retimed: List<Shift> {
     has_same_riders(roster, retimed)
       and is_carried_over(retimed, last, planner)
-      and lets_nobody_down(retimed, result)
+      and plan_has(:no_new_miss, retimed, result)
   }
 
   last_plan = LastPlan.of(last)
   fresh = completed(planner, roster)
   retimed = last_plan.retimed(planner, roster)
   carried = completed(planner, reconsidered(planner, last_plan, retimed, fresh))
-  if is_no_worse(fresh, carried) { fresh } else { carried }
+  if has_no_new_miss(fresh, carried) { fresh } else { carried }
 }
 
 // Returns the shifts with some bags moved, where that makes no order late and thaws none.
@@ -50,7 +51,7 @@ fn reconsidered(planner: Planner, last: LastPlan, retimed: [Shift], fresh: [Shif
 
   claim has_same_riders(retimed, result)
   claim planner.is_sound_plan(result)
-  claim lets_nobody_down(retimed, result)
+  claim plan_has(:no_new_miss, retimed, result)
 
   stops = stops_by_order(retimed)
   var all = copy retimed
@@ -64,7 +65,7 @@ fn reconsidered(planner: Planner, last: LastPlan, retimed: [Shift], fresh: [Shif
     if not (should_go or is_behind) { continue }
 
     moved = placed_again(planner, all, bag)
-    if (should_go or brings_sooner(moved, all, bag)) and is_no_worse(moved, all) { all = moved }
+    if (should_go or brings_sooner(moved, all, bag)) and has_no_new_miss(moved, all) { all = moved }
   }
 
   all
@@ -107,7 +108,7 @@ pub fn completed(planner: Planner, begun: [Shift]) -> List<Shift> {
 
   claim has_same_riders(begun, result)
   claim planner.is_sound_plan(result)
-  claim lets_nobody_down(begun, result)
+  claim plan_has(:no_new_miss, begun, result)
   claim leaves_nobody_out(result, planner.line, planner.now)
 
   placed = stops_by_order(begun)
@@ -149,15 +150,15 @@ fn goes_last(planner: Planner, bag: Bag) -> Bool {
   not bag.is_packed and Stop.straight(bag, bag.ready_at, planner.times).is_late()
 }
 
-pub fn is_no_worse(changed: [Shift], shifts: [Shift]) -> Bool {
-  claim if result { lets_nobody_down(shifts, changed) }
+pub fn has_no_new_miss(changed: [Shift], shifts: [Shift]) -> Bool {
+  claim if result { plan_has(:no_new_miss, shifts, changed) }
   claim every line: Map<OrderId, Bag> {
     if are_as_reported(shifts, line)
         and are_as_reported(changed, line)
         and (every id: OrderId {
           if is_planned(shifts, id) { is_planned(changed, id) }
         }) {
-      result or makes_any_worse(shifts, changed)
+      result or shows_new_miss(shifts, changed)
     }
   }
 
@@ -171,7 +172,7 @@ pub fn is_no_worse(changed: [Shift], shifts: [Shift]) -> Bool {
   shifts.all(
     shift => shift.trips.all(
       trip => trip.stops.all(
-        was => after.get(was.bag.order.id) is some(stop) and stop.is_no_worse_than(was)
+        was => after.get(was.bag.order.id) is some(stop) and stop.has_no_new_miss_since(was)
       )
     )
   )

@@ -17,9 +17,9 @@ import ./lemmas
 import ./orders { Bag, OrderId }
 import ./planner { Planner }
 import ./rules {
-  are_expected, are_in_sequence, are_within_limits, free_for, has_each_order_once,
+  are_expected, are_in_sequence, are_within_limits, can_be_ridden, has_each_order_once,
   has_each_rider_once, has_same_riders, has_thawed_at, is_late_at, is_prompt, is_same_rider, places,
-  runs_forward, takes_no_negative_time, trips_of, can_be_ridden, ride,
+  runs_forward, takes_no_negative_time, trips_of,
 }
 import ./shifts { Shift }
 import ./travel { Block, TravelTimes, depot_block }

@@ -70,70 +70,6 @@ pub spec fn is_updated_by(newer: TravelTimes, before: TravelTimes, after: Travel
   }
 }
 
-// The order arrives no later than it would have, or else it's still on time and frozen.
-pub spec fn is_unharmed(before: Stop, after: Stop) -> Bool {
-  bag = before.bag
-  thaws = bag.order.stays_frozen_for is some(time) and after.arrives_at - bag.ready_at > time
-  is_on_time = after.arrives_at <= bag.order.promised_by and not thaws
-  after.bag == bag and (after.arrives_at <= before.arrives_at or is_on_time)
-}
-
-// Every order of the first trip is on the second, unharmed.
-pub spec fn harms_nobody(before: Trip, after: Trip) -> Bool {
-  every was in before.stops {
-    any stop in after.stops { is_unharmed(was, stop) }
-  }
-}
-
-pub spec fn harms_no_trip(before: [Trip], after: [Trip]) -> Bool {
-  every was in before {
-    any trip in after { harms_nobody(was, trip) }
-  }
-}
-
-// The order is on time if it was before, and frozen if it was before.
-pub spec fn is_as_good(before: Stop, after: Stop) -> Bool {
-  bag = before.bag
-  after.bag == bag
-    and (before.arrives_at > bag.order.promised_by or after.arrives_at <= bag.order.promised_by)
-    and if bag.order.stays_frozen_for is some(time) {
-      before.arrives_at - bag.ready_at > time or after.arrives_at - bag.ready_at <= time
-    }
-}
-
-pub spec fn honors(trips: [Trip], was: Stop) -> Bool {
-  any trip in trips {
-    any stop in trip.stops { is_as_good(was, stop) }
-  }
-}
-
-pub spec fn honors_all(trips: [Trip], shifts: [Shift]) -> Bool {
-  every shift in shifts {
-    every trip in shift.trips {
-      every was in trip.stops { honors(trips, was) }
-    }
-  }
-}
-
-// Every order of the first shifts has as good a place in the second, with any rider.
-pub spec fn lets_nobody_down(before: [Shift], after: [Shift]) -> Bool {
-  opaque
-  every earlier in before {
-    every trip in earlier.trips {
-      every was in trip.stops {
-        any shift in after { honors(shift.trips, was) }
-      }
-    }
-  }
-}
-
-proof fn letting_nobody_down_adds_up(first: [Shift], second: [Shift], third: [Shift]) {
-  about lets_nobody_down(first, second), lets_nobody_down(second, third)
-  claim if lets_nobody_down(first, second) and lets_nobody_down(second, third) {
-    lets_nobody_down(first, third)
-  }
-}
-
 pub spec fn is_overdue(bag: Bag, now: Moment) -> Bool { not bag.is_packed and bag.ready_at <= now }
 
 // The bag is as it was last reported, and is either packed or still expected.
@@ -356,28 +292,6 @@ pub spec fn is_true_of(flag: Flag, trips: [Trip]) -> Bool {
   any trip in trips {
     any stop in trip.stops { is_true_at(flag, stop.bag, stop.arrives_at) }
   }
-}
-
-// Some order is late or thawed in the second shifts, and wasn't in the first.
-pub spec fn makes_any_worse(before: [Shift], after: [Shift]) -> Bool {
-  any earlier in before {
-    any trip in earlier.trips {
-      any was in trip.stops { is_worse_in(after, was) }
-    }
-  }
-}
-
-pub spec fn is_worse_in(shifts: [Shift], was: Stop) -> Bool {
-  any shift in shifts {
-    any trip in shift.trips {
-      any stop in trip.stops { stop.bag == was.bag and is_worse(was, stop) }
-    }
-  }
-}
-
-pub spec fn is_worse(was: Stop, stop: Stop) -> Bool {
-  (is_late_at(stop.bag, stop.arrives_at) and not is_late_at(was.bag, was.arrives_at))
-    or (has_thawed_at(stop.bag, stop.arrives_at) and not has_thawed_at(was.bag, was.arrives_at))
 }
 
 pub spec fn are_as_reported(shifts: [Shift], line: Map<OrderId, Bag>) -> Bool {

@@ -1,10 +1,11 @@
 // The trips that are planned for one rider.
 
+import ./guarantees { each_trip_has }
 import ./orders { Bag, OrderId }
 import ./quote_rules
 import ./rules {
-  are_expected, copies, follows, harms_no_trip, is_prompt, is_same_rider, is_sound, is_sound_shift,
-  other_routes, places, takes_no_negative_time, visits,
+  are_expected, copies, follows, is_prompt, is_same_rider, is_sound, is_sound_shift, other_routes,
+  places, takes_no_negative_time, visits,
 }
 import ./travel { TravelTimes }
 import ./trips { Rider, Stop, Trip }
@@ -123,7 +124,9 @@ pub fn Shift.with_trip(self, trip: Trip, start: Size, end: Size) -> Shift? {
 
   claim if result is some(shift) {
     is_same_rider(self, shift)
-      and if harms_no_trip(@trips[start..end], [trip]) { harms_no_trip(@trips, shift.trips) }
+      and if each_trip_has(:no_new_or_later_miss, @trips[start..end], [trip]) {
+        each_trip_has(:no_new_or_later_miss, @trips, shift.trips)
+      }
   }
 
   claim every line: Map<OrderId, Bag> {

@@ -1,10 +1,9 @@
 // One trip from the depot and back, and the rules for changing it.
 
+import ./guarantees { is_new_miss, stop_has, trip_has }
 import ./orders { Bag, Load, OrderId }
 import ./quote_rules
-import ./rules {
-  can_be_ridden, copies, harms_nobody, is_as_good, is_worse, takes_no_negative_time, visits,
-}
+import ./rules { can_be_ridden, copies, takes_no_negative_time, visits }
 import ./travel { TravelTimes, depot_block }
 
 pub type RiderId = distinct Int
@@ -83,7 +82,7 @@ pub fn Trip.joined_by(self, bag: Bag, position: Size, times: TravelTimes) -> Tri
   require position <= @stops.size
 
   claim if result is some(trip) {
-    harms_nobody(self, trip)
+    trip_has(:no_new_or_later_miss, self, trip)
       and trip.stops.size == @stops.size + 1
       and trip.stops[position].bag == bag
   }
@@ -116,7 +115,7 @@ pub fn Trip.joined_by(self, bag: Bag, position: Size, times: TravelTimes) -> Tri
 
 // Returns the trip held until `time`, or none if that would make one of its orders late.
 pub fn Trip.held_until(self, time: Moment) -> Trip? {
-  claim if result is some(trip) { harms_nobody(self, trip) }
+  claim if result is some(trip) { trip_has(:no_new_or_later_miss, self, trip) }
 
   claim if result is some(trip) {
     trip.rider == @rider and trip.leaves_at >= max(@leaves_at, time) and every stop in trip.stops {
@@ -175,9 +174,9 @@ pub fn Stop.is_saved(self) -> Bool {
 // Counts a broken promise and thawed goods apart, since one may be avoided when the other can't.
 pub fn Stop.misses(self) -> Int { [@is_late(), @thaws()].count(is_missed => is_missed) }
 
-pub fn Stop.is_no_worse_than(self, was: Stop) -> Bool {
-  claim if result { is_as_good(was, self) }
-  claim result or @bag != was.bag or is_worse(was, self)
+pub fn Stop.has_no_new_miss_since(self, was: Stop) -> Bool {
+  claim if result { stop_has(:no_new_miss, was, self) }
+  claim result or @bag != was.bag or is_new_miss(was, self)
 
   @bag == was.bag and @misses() <= was.misses()
 }

@@ -4,13 +4,12 @@
 // behind newer ones that are late too. That's put right for each trip, from the first to leave to
 // the last, whichever way the plan was made. A promise that's based on the plan then goes by it.
 
+import ./guarantees { plan_has }
 import ./lemmas
 import ./orders { Bag, OrderId }
 import ./planner { Planner }
-import ./replanning { completed, is_no_worse, stops_by_order }
-import ./rules {
-  has_same_riders, is_behind, is_planned, is_same_rider, lets_nobody_down, places, visits,
-}
+import ./replanning { completed, has_no_new_miss, stops_by_order }
+import ./rules { has_same_riders, is_behind, is_planned, is_same_rider, places, visits }
 import ./shifts { Departure, Shift }
 import ./trips { Stop, Trip }
 
@@ -44,7 +43,7 @@ pub fn enforced(planner: Planner, plan: [Shift], edit effort: Effort) -> List<Sh
 
   claim has_same_riders(plan, result)
   claim planner.is_sound_plan(result)
-  claim lets_nobody_down(plan, result)
+  claim plan_has(:no_new_miss, plan, result)
 
   // One change may call for another. This ends, since each gets an order away that's older than
   // any that it keeps back.
@@ -129,7 +128,7 @@ fn with_older_order(
 
   claim if result is some(changed) {
     has_same_riders(all, changed)
-      and lets_nobody_down(all, changed)
+      and plan_has(:no_new_miss, all, changed)
       and planner.is_sound_plan(changed)
   }
 
@@ -244,7 +243,7 @@ fn leaving_with(
 
   claim if result is some(changed) {
     has_same_riders(all, changed)
-      and lets_nobody_down(all, changed)
+      and plan_has(:no_new_miss, all, changed)
       and planner.is_sound_plan(changed)
   }
 
@@ -276,7 +275,7 @@ fn leaving_with(
 
   changed = completed(planner, begun)
   effort.add(stops_by_order(changed).size - stops_by_order(begun).size)
-  if is_no_worse(changed, all) { changed } else { none }
+  if has_no_new_miss(changed, all) { changed } else { none }
 }
 
 // Returns the shift with the bag as its trip at `from` if the rider takes it, and otherwise without
@@ -334,8 +333,8 @@ fn making_way(planner: Planner, shift: Shift, from: Size, bag: Bag, takes_it: Bo
       if is_spared { lemmas.sooner_throughout(moved, trip, planner.times) }
     }
 
-    is_unharmed = every at, was in others { moved.stops[at].is_no_worse_than(was) }
-    if is_unharmed and moved.saves_something() { kept.trips.push(moved) }
+    adds_no_miss = every at, was in others { moved.stops[at].has_no_new_miss_since(was) }
+    if adds_no_miss and moved.saves_something() { kept.trips.push(moved) }
   }
 
   kept
@@ -390,7 +389,7 @@ fn with_saved_orders(
         planner.place(edit shifts, was.bag)
         placed = stops_by_order(shifts)
         stop = try placed.get(was.bag.order.id)
-        if not stop.is_no_worse_than(was) { return none }
+        if not stop.has_no_new_miss_since(was) { return none }
       }
     }
   }

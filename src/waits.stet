@@ -5,17 +5,18 @@
 // have one because a rider is back early, or a bag was packed early. So every rider who's at the
 // depot is looked at, whichever way the plan was made.
 
+import ./guarantees { plan_has }
 import ./lemmas
 import ./longest_wait {
-  cannot_go, cannot_hand_over, harms_to_go_first, has_no_needless_wait, is_kept_too_long,
+  cannot_go, cannot_hand_over, cannot_go_first, has_no_needless_wait, is_kept_too_long,
   keeps_longest_wait, needs_a_rider, rides, wastes_no_rider,
 }
 import ./orders { Bag, OrderId }
 import ./planner { Planner }
-import ./replanning { is_no_worse }
+import ./replanning { has_no_new_miss }
 import ./rules {
   are_as_reported, are_expected, copies, has_each_order_once, has_same_riders, is_planned,
-  lets_nobody_down, other_routes, places, visits,
+  other_routes, places, visits,
 }
 import ./shifts { Shift }
 import ./trips { Stop, Trip }
@@ -28,7 +29,7 @@ pub fn enforced(planner: Planner, plan: [Shift]) -> List<Shift> {
 
   claim has_same_riders(plan, result)
   claim planner.is_sound_plan(result)
-  claim lets_nobody_down(plan, result)
+  claim plan_has(:no_new_miss, plan, result)
   claim keeps_longest_wait(result, planner)
   claim wastes_no_rider(result, planner)
 
@@ -64,7 +65,7 @@ fn with_late_order_taken(planner: Planner, all: [Shift]) -> List<Shift>? {
 
   claim if result is some(changed) {
     has_same_riders(all, changed)
-      and lets_nobody_down(all, changed)
+      and plan_has(:no_new_miss, all, changed)
       and planner.is_sound_plan(changed)
   }
 
@@ -132,7 +133,7 @@ fn with_wait_ended(planner: Planner, all: [Shift], index: Size) -> List<Shift>? 
 
   claim if result is some(changed) {
     has_same_riders(all, changed)
-      and lets_nobody_down(all, changed)
+      and plan_has(:no_new_miss, all, changed)
       and planner.is_sound_plan(changed)
   }
 
@@ -191,7 +192,7 @@ fn with_departure(planner: Planner, all: [Shift], index: Size, route: List<Bag>)
 
   claim if result is some(changed) {
     has_same_riders(all, changed)
-      and lets_nobody_down(all, changed)
+      and plan_has(:no_new_miss, all, changed)
       and planner.is_sound_plan(changed)
   }
 
@@ -206,11 +207,11 @@ fn going_first(planner: Planner, all: [Shift], index: Size, route: List<Bag>) ->
 
   claim if result is some(changed) {
     has_same_riders(all, changed)
-      and lets_nobody_down(all, changed)
+      and plan_has(:no_new_miss, all, changed)
       and planner.is_sound_plan(changed)
   }
 
-  claim if result is none { harms_to_go_first(route, all[index], planner) }
+  claim if result is none { cannot_go_first(route, all[index], planner) }
 
   shift = all[index]
   routes = [route] + rest_of(planner, shift, route)
@@ -218,7 +219,7 @@ fn going_first(planner: Planner, all: [Shift], index: Size, route: List<Bag>) ->
   prove every id: OrderId { places(ahead.trips, id) == places(shift.trips, id) }
   prove are_as_reported([shift], planner.line) and are_as_reported([ahead], planner.line)
   prove rides(ahead, shift, routes, planner)
-  if not is_no_worse([ahead], [shift]) { return none }
+  if not has_no_new_miss([ahead], [shift]) { return none }
 
   proof lemmas.one_shift_is_replaced(all, index, ahead)
   var changed = copy all
@@ -232,7 +233,7 @@ fn handed_over(planner: Planner, all: [Shift], index: Size, route: List<Bag>) ->
 
   claim if result is some(changed) {
     has_same_riders(all, changed)
-      and lets_nobody_down(all, changed)
+      and plan_has(:no_new_miss, all, changed)
       and planner.is_sound_plan(changed)
   }
 
@@ -257,7 +258,7 @@ fn handed_over(planner: Planner, all: [Shift], index: Size, route: List<Bag>) ->
   }
 
   prove rides(leaving, all[spare], [route], planner) and rides(staying, shift, rest, planner)
-  if not is_no_worse([leaving, staying], [shift]) { return none }
+  if not has_no_new_miss([leaving, staying], [shift]) { return none }
 
   spec given = leaving
   taker = Shift { ..leaving, trips: leaving.trips + all[spare].trips }

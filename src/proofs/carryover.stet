@@ -68,7 +68,7 @@ pub proof fn no_news_delays_nobody(shift: Shift, retimed: Shift, last: [Trip], f
     every was in trip.stops { facts.line.get(was.bag.order.id) == was.bag }
   }
 
-  claim honors_all(retimed.trips, [shift])
+  claim flat_plan_has(:no_new_miss, [shift], retimed.trips, apart_from: none)
 
   spec routes = routes_of(shift.trips, facts)
   prove every trip in shift.trips {
@@ -134,7 +134,9 @@ proof fn prompt_trips_are_no_later(shift: Shift, prompt: Shift, facts: Planner, 
     == shift.trips.map(trip => trip.stops.map(stop => stop.bag))
 
   claim free_for(prompt, count) <= free_for(shift, count)
-  claim every slot in 0..count { harms_nobody(shift.trips[slot], prompt.trips[slot]) }
+  claim every slot in 0..count {
+    trip_has(:no_new_or_later_miss, shift.trips[slot], prompt.trips[slot])
+  }
 
   if count > 0 {
     prompt_trips_are_no_later(shift, prompt, facts, count - 1)

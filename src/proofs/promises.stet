@@ -100,53 +100,49 @@ proof fn is_still_as_quoted(
   claim is_as_quoted(kept, bag, quote)
 }
 
-proof fn same_plan_harms_no_order(plan: [Shift]) { claim harms_no_order(plan, plan) }
-
-proof fn spares_the_others(plan: [Shift], changed: [Shift], kept: [Trip], bag: Bag) {
-  require harms_no_order(plan, changed), has_trips_with(kept, changed, bag)
-
-  claim harms_no_other(plan, kept, bag.order.id)
+proof fn same_plan_has_no_new_or_later_miss(plan: [Shift]) {
+  claim plan_has(:no_new_or_later_miss, plan, plan)
 }
 
-proof fn honors_a_current_plan(depot: Depot, trips: [Trip], now: Moment) {
-  require depot.has_plan_for(now), depot.honors_last_plan(trips, now)
+proof fn the_others_miss_no_more(plan: [Shift], changed: [Shift], kept: [Trip], bag: Bag) {
+  require plan_has(:no_new_or_later_miss, plan, changed), has_trips_with(kept, changed, bag)
 
-  claim honors_each(trips, depot.last_plan)
+  claim flat_plan_has(:no_new_or_later_miss, plan, kept, apart_from: bag.order.id)
+}
+
+proof fn keeps_a_current_plan(depot: Depot, trips: [Trip], now: Moment) {
+  require depot.has_plan_for(now), depot.has_no_new_miss_since_last_plan(trips, now)
+
+  claim trips_have(:no_new_miss, depot.last_plan, trips, apart_from: none)
 
   prove every plan: List<Shift> {
     every retimed: List<Shift> {
       if depot.is_last_plan(plan, now)
           and depot.is_last_plan_retimed(retimed, now)
-          and honors_all(trips, retimed) {
-        honors_each(trips, depot.last_plan)
+          and flat_plan_has(:no_new_miss, retimed, trips, apart_from: none) {
+        trips_have(:no_new_miss, depot.last_plan, trips, apart_from: none)
       }
     }
   } by {
-    retiming_lets_nobody_down(depot, plan, retimed, now)
-    honoring_adds_up(depot.last_plan, plan, retimed, trips)
+    retiming_adds_no_miss(depot, plan, retimed, now)
+    kept_plans_add_up(depot.last_plan, plan, retimed, trips)
   }
 }
 
-proof fn honoring_adds_up(last: [Trip], plan: [Shift], retimed: [Shift], trips: [Trip]) {
+proof fn kept_plans_add_up(last: [Trip], plan: [Shift], retimed: [Shift], trips: [Trip]) {
   require last == plan.flat_map(shift => shift.trips),
-    lets_nobody_down(plan, retimed),
-    honors_all(trips, retimed)
+    plan_has(:no_new_miss, plan, retimed),
+    flat_plan_has(:no_new_miss, retimed, trips, apart_from: none)
 
-  claim honors_each(trips, last)
+  claim trips_have(:no_new_miss, last, trips, apart_from: none)
 
-  prove honors_all(trips, plan)
+  prove flat_plan_has(:no_new_miss, plan, trips, apart_from: none)
 }
 
-spec fn honors_each(trips: [Trip], last: [Trip]) -> Bool {
-  every trip in last {
-    every was in trip.stops { honors(trips, was) }
-  }
-}
-
-proof fn retiming_lets_nobody_down(depot: Depot, plan: [Shift], retimed: [Shift], now: Moment) {
+proof fn retiming_adds_no_miss(depot: Depot, plan: [Shift], retimed: [Shift], now: Moment) {
   require depot.is_last_plan(plan, now), depot.is_last_plan_retimed(retimed, now)
 
-  claim lets_nobody_down(plan, retimed)
+  claim plan_has(:no_new_miss, plan, retimed)
 
   prove every shift in plan {
     any again in retimed { is_same_rider(shift, again) }
@@ -154,7 +150,9 @@ proof fn retiming_lets_nobody_down(depot: Depot, plan: [Shift], retimed: [Shift]
 
   prove every shift in plan {
     every again in retimed {
-      if is_same_rider(shift, again) { honors_all(again.trips, [shift]) }
+      if is_same_rider(shift, again) {
+        flat_plan_has(:no_new_miss, [shift], again.trips, apart_from: none)
+      }
     }
   } by {
     lemmas.a_rider_has_their_own_trips(plan, shift)
@@ -165,22 +163,23 @@ proof fn retiming_lets_nobody_down(depot: Depot, plan: [Shift], retimed: [Shift]
 proof fn keeps_the_quote(kept: [Trip], trips: [Trip], bag: Bag, quote: Quote) {
   require is_as_quoted(kept, bag, quote),
     quote.arrives_at <= quote.promised_by == bag.order.promised_by
-  require honors_each(trips, kept)
+  require trips_have(:no_new_miss, kept, trips, apart_from: none)
 
   claim is_kept_on(trips, bag.order.id, quote)
 }
 
-proof fn lets_no_other_down_in_turn(
+proof fn no_other_is_newly_missed(
   plan: [Shift],
   before: [Trip],
   kept: [Trip],
   after: [Trip],
   id: OrderId,
 ) {
-  require has_same_trips(plan, before), harms_no_other(plan, kept, id)
-  require honors_each(after, kept)
+  require has_same_trips(plan, before),
+    flat_plan_has(:no_new_or_later_miss, plan, kept, apart_from: id)
+  require trips_have(:no_new_miss, kept, after, apart_from: none)
 
-  claim lets_no_other_down(before, after, id)
+  claim trips_have(:no_new_miss, before, after, apart_from: id)
 }
 
 proof fn keeps_an_unchanged_promise(
@@ -194,5 +193,6 @@ proof fn keeps_an_unchanged_promise(
   require any shift in plan { is_as_quoted(shift.trips, bag, quote) }
   require quote.arrives_at <= quote.promised_by == bag.order.promised_by
 
-  claim is_kept_on(after, bag.order.id, quote) and lets_no_other_down(before, after, bag.order.id)
+  claim is_kept_on(after, bag.order.id, quote)
+    and trips_have(:no_new_miss, before, after, apart_from: bag.order.id)
 }
