@@ -182,14 +182,19 @@ pub spec fn passes_on_no_delay(shift: Shift, last: [Trip], now: Moment) -> Bool 
   every departures: List<Moment> {
     if are_possible_without_delays(departures, shift, last, now) {
       every slot, trip in shift.trips {
-        every stop in trip.stops { is_spared(stop, trip, departures[slot], last) }
+        every stop in trip.stops { is_no_worse_leaving_at(stop, trip, departures[slot], last) }
       }
     }
   }
 }
 
 // If the order is newly late or thawed, it would be even if its trip could leave at `departure`.
-pub spec fn is_spared(stop: Stop, trip: Trip, departure: Moment, last: [Trip]) -> Bool {
+pub spec fn is_no_worse_leaving_at(
+  stop: Stop,
+  trip: Trip,
+  departure: Moment,
+  last: [Trip],
+) -> Bool {
   is_no_worse_at(stop, max(departure, stop.bag.ready_at) + (stop.arrives_at - trip.leaves_at), last)
 }
 

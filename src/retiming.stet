@@ -7,11 +7,11 @@
 part proofs/corrections, proofs/retiming
 
 import ./carryover {
-  Losses, are_excused, are_possible_without_delays, cannot_wait_for, is_any_let_down,
-  is_carried_over, is_delayed, is_newly_long_wait, is_retiming, is_spared, may_come_off,
-  passes_on_no_delay, routes_of, without, as_planned, cannot_reroute, is_corrected_before,
-  is_no_worse_at, old_blocks, old_length, outranks, passes_on_no_correction, time_to,
-  undisturbed_arrival, undisturbed_departure,
+  Losses, are_excused, are_possible_without_delays, as_planned, cannot_reroute, cannot_wait_for,
+  is_any_let_down, is_carried_over, is_corrected_before, is_delayed, is_newly_long_wait,
+  is_no_worse_at, is_no_worse_leaving_at, is_retiming, may_come_off, old_blocks, old_length,
+  outranks, passes_on_no_correction, passes_on_no_delay, routes_of, time_to, undisturbed_arrival,
+  undisturbed_departure, without,
 }
 import ./lemmas
 import ./orders { Bag, OrderId }
@@ -174,7 +174,7 @@ fn LastPlan.too_far(self, planner: Planner, shift: Shift) -> OrderId? {
     }
 
     invariant every done in 0..slot {
-      @spares(undelayed, shift, done, undelayed[done].stops.size, planner)
+      @corrections_let_none_down(undelayed, shift, done, undelayed[done].stops.size, planner)
     }
 
     leaves_at = @undelayed_departure(shift.trips[slot], free_at)
@@ -188,7 +188,7 @@ fn LastPlan.too_far(self, planner: Planner, shift: Shift) -> OrderId? {
         trip.leaves_at <= leaves_at and extra[at] <= 0s
       }
 
-      invariant @spares(undelayed, shift, slot, at, planner)
+      invariant @corrections_let_none_down(undelayed, shift, slot, at, planner)
 
       id = stop.bag.order.id
       held = stop.moved_by(max(stop.bag.ready_at - trip.leaves_at, 0s))
@@ -271,16 +271,16 @@ fn LastPlan.too_delayed(self, planner: Planner, shift: Shift) -> OrderId? {
   for slot, trip in reverse shift.trips {
     // That's enough, since a trip is only ever held by one of its bags or by the trip before.
     invariant every later in slot..undelayed.size {
-      @is_harmless_if_held_by_a_bag(shift.trips[later], undelayed, later)
+      @own_bags_let_none_down(shift.trips[later], undelayed, later)
     }
 
     last = trip.stops.max_by(stop => stop.bag.ready_at) else continue
     if last.bag.ready_at <= undelayed[slot].leaves_at { continue }
 
     is_too_long = @passes_longest_wait(planner, trip, last.bag, shift.free_for(slot))
-    if is_too_long or @wait_harms(undelayed, slot, last.bag.ready_at) {
+    if is_too_long or @wait_lets_any_down(undelayed, slot, last.bag.ready_at) {
       prove is_delayed(last.bag, @trips)
-      proof harm_is_real(self, shift, undelayed, slot, last.bag.ready_at, planner.now)
+      proof an_order_is_let_down(self, shift, undelayed, slot, last.bag.ready_at, planner.now)
       return last.bag.order.id
     }
   }
@@ -344,20 +344,23 @@ fn LastPlan.undelayed_departure(self, trip: Trip, free_at: Moment) -> Moment {
 
 // Says whether holding the trip at `first` would make an order on it or a later one late, or thaw
 // it. That doesn't count if it was so in the last plan, or would be by its own bag's delay.
-fn LastPlan.wait_harms(self, undelayed: [Trip], first: Size, until: Moment) -> Bool {
+fn LastPlan.wait_lets_any_down(self, undelayed: [Trip], first: Size, until: Moment) -> Bool {
   require first <= undelayed.size
 
-  claim result == @harms(undelayed, first, until)
+  claim result == @hold_lets_any_down(undelayed, first, until)
 
   var free_at = until
   for slot in first..undelayed.size {
-    invariant @harms(undelayed, first, until) == @harms(undelayed, slot, free_at)
+    invariant @hold_lets_any_down(undelayed, first, until)
+      == @hold_lets_any_down(undelayed, slot, free_at)
 
     trip = undelayed[slot]
     wait = free_at - trip.leaves_at
     if wait <= 0s { break }
     for at, stop in trip.stops {
-      invariant every done in trip.stops[..at] { not @is_harmed(done, trip.leaves_at, wait) }
+      invariant every done in trip.stops[..at] {
+        not @is_let_down_by_wait(done, trip.leaves_at, wait)
+      }
 
       anyway = stop.moved_by(max(stop.bag.ready_at - trip.leaves_at, 0s))
       if @is_let_down(stop.moved_by(wait), anyway) { return true }

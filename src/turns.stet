@@ -300,7 +300,7 @@ fn making_way(planner: Planner, shift: Shift, from: Size, bag: Bag, takes_it: Bo
     }
   }
 
-  spec is_spared = not takes_it and places(shift.trips, bag.order.id) == 0
+  spec is_uninvolved = not takes_it and places(shift.trips, bag.order.id) == 0
   var kept = Shift { ..shift, trips: copy shift.trips[..from] }
   if takes_it { kept.trips.push(next_trip(planner, kept, [bag])) }
   for slot in from..shift.trips.size {
@@ -310,8 +310,8 @@ fn making_way(planner: Planner, shift: Shift, from: Size, bag: Bag, takes_it: Bo
       id == bag.order.id or places(kept.trips, id) <= places(shift.trips[..slot], id)
     }
 
-    invariant if is_spared { kept.free_for(kept.trips.size) <= shift.free_for(slot) }
-    invariant if is_spared {
+    invariant if is_uninvolved { kept.free_for(kept.trips.size) <= shift.free_for(slot) }
+    invariant if is_uninvolved {
       every done in shift.trips[..slot] {
         every was in done.stops {
           if was.is_saved() { places(kept.trips, was.bag.order.id) > 0 }
@@ -330,7 +330,7 @@ fn making_way(planner: Planner, shift: Shift, from: Size, bag: Bag, takes_it: Bo
     }
 
     proof {
-      if is_spared { lemmas.sooner_throughout(moved, trip, planner.times) }
+      if is_uninvolved { lemmas.sooner_throughout(moved, trip, planner.times) }
     }
 
     adds_no_miss = every at, was in others { moved.stops[at].has_no_new_miss_since(was) }

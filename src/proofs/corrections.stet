@@ -66,7 +66,7 @@ proof fn leaves_undisturbed(
 }
 
 // With no delay but its own, none of the trip's first `count` orders is let down by a correction.
-spec fn LastPlan.spares(
+spec fn LastPlan.corrections_let_none_down(
   self,
   undelayed: [Trip],
   shift: Shift,
@@ -94,7 +94,7 @@ proof fn no_correction_is_passed_on(
   require is_orderly(shift, facts.now), undelayed.size == shift.trips.size
   require every at in 0..undelayed.size { last.is_undelayed(undelayed, shift, at, facts.now) }
   require every at in 0..undelayed.size {
-    last.spares(undelayed, shift, at, undelayed[at].stops.size, facts)
+    last.corrections_let_none_down(undelayed, shift, at, undelayed[at].stops.size, facts)
   }
 
   claim if passes_on_no_delay(shift, last.trips, facts.now) {

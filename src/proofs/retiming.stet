@@ -37,7 +37,9 @@ spec fn is_moved(trip: Trip, actual: Trip) -> Bool {
     }
 }
 
-spec fn LastPlan.is_harmed(self, stop: Stop, leaves_at: Moment, wait: Duration) -> Bool {
+// The wait gives the order a miss that it didn't have in the last plan, and wouldn't have from its
+// own bag's delay.
+spec fn LastPlan.is_let_down_by_wait(self, stop: Stop, leaves_at: Moment, wait: Duration) -> Bool {
   was = @stops.get(stop.bag.order.id) else return false
   anyway = stop.arrives_at + max(stop.bag.ready_at - leaves_at, 0s)
   held = stop.arrives_at + wait
@@ -49,29 +51,24 @@ spec fn LastPlan.is_harmed(self, stop: Stop, leaves_at: Moment, wait: Duration) 
       and not has_thawed_at(stop.bag, anyway))
 }
 
-spec fn LastPlan.harms(self, trips: [Trip], slot: Int, until: Moment) -> Bool {
+spec fn LastPlan.hold_lets_any_down(self, trips: [Trip], slot: Int, until: Moment) -> Bool {
   decreases trips.size - slot
 
   if slot < 0 or slot >= trips.size { return false }
   trip = trips[slot]
   wait = until - trip.leaves_at
   wait > 0s
-    and ((any stop in trip.stops { @is_harmed(stop, trip.leaves_at, wait) })
-      or @harms(trips, slot + 1, trip.back_at + wait))
+    and ((any stop in trip.stops { @is_let_down_by_wait(stop, trip.leaves_at, wait) })
+      or @hold_lets_any_down(trips, slot + 1, trip.back_at + wait))
 }
 
-spec fn LastPlan.is_harmless_if_held_by_a_bag(
-  self,
-  actual: Trip,
-  undelayed: [Trip],
-  slot: Int,
-) -> Bool {
+spec fn LastPlan.own_bags_let_none_down(self, actual: Trip, undelayed: [Trip], slot: Int) -> Bool {
   if any stop in actual.stops { actual.leaves_at <= stop.bag.ready_at } {
-    not @harms(undelayed, slot, actual.leaves_at)
+    not @hold_lets_any_down(undelayed, slot, actual.leaves_at)
   }
 }
 
-proof fn harm_is_real(
+proof fn an_order_is_let_down(
   last: LastPlan,
   shift: Shift,
   undelayed: [Trip],
@@ -84,31 +81,39 @@ proof fn harm_is_real(
   require 0 <= slot < undelayed.size, until <= shift.trips[slot].leaves_at
   decreases undelayed.size - slot
 
-  claim if last.harms(undelayed, slot, until) { is_any_let_down(shift.trips, slot, last.trips) }
+  claim if last.hold_lets_any_down(undelayed, slot, until) {
+    is_any_let_down(shift.trips, slot, last.trips)
+  }
 
   trip = undelayed[slot]
   wait = until - trip.leaves_at
   if wait > 0s {
     if slot + 1 < undelayed.size {
-      harm_is_real(last, shift, undelayed, slot + 1, trip.back_at + wait, now)
+      an_order_is_let_down(last, shift, undelayed, slot + 1, trip.back_at + wait, now)
     }
   }
 }
 
 // A trip is held either by one of its own bags, or by the wait of the trip before it.
-proof fn no_wait_harms(last: LastPlan, shift: Shift, undelayed: [Trip], slot: Int, now: Moment) {
+proof fn no_wait_lets_any_down(
+  last: LastPlan,
+  shift: Shift,
+  undelayed: [Trip],
+  slot: Int,
+  now: Moment,
+) {
   require is_orderly(shift, now), is_prompt(shift, now), undelayed.size == shift.trips.size
   require every at in 0..undelayed.size { last.is_undelayed(undelayed, shift, at, now) }
   require every at in 0..undelayed.size {
-    last.is_harmless_if_held_by_a_bag(shift.trips[at], undelayed, at)
+    last.own_bags_let_none_down(shift.trips[at], undelayed, at)
   }
 
   require 0 <= slot < undelayed.size
   decreases slot
 
-  claim not last.harms(undelayed, slot, shift.trips[slot].leaves_at)
+  claim not last.hold_lets_any_down(undelayed, slot, shift.trips[slot].leaves_at)
 
-  if slot > 0 { no_wait_harms(last, shift, undelayed, slot - 1, now) }
+  if slot > 0 { no_wait_lets_any_down(last, shift, undelayed, slot - 1, now) }
 }
 
 proof fn undelayed_is_soonest(
@@ -131,21 +136,25 @@ proof fn undelayed_is_soonest(
   }
 }
 
-proof fn stop_is_spared(last: LastPlan, trip: Trip, actual: Trip, at: Int, departure: Moment) {
+proof fn stop_is_no_worse(last: LastPlan, trip: Trip, actual: Trip, at: Int, departure: Moment) {
   require is_moved(trip, actual), runs_forward(actual), 0 <= at < trip.stops.size
   require trip.leaves_at <= min(departure, actual.leaves_at),
     actual.stops[at].bag.ready_at <= actual.leaves_at
   require trip.leaves_at == actual.leaves_at
-    or not last.is_harmed(trip.stops[at], trip.leaves_at, actual.leaves_at - trip.leaves_at)
+    or not last.is_let_down_by_wait(
+      trip.stops[at],
+      trip.leaves_at,
+      actual.leaves_at - trip.leaves_at,
+    )
 
-  claim is_spared(actual.stops[at], actual, departure, last.trips)
+  claim is_no_worse_leaving_at(actual.stops[at], actual, departure, last.trips)
 }
 
 proof fn no_delay_is_passed_on(last: LastPlan, shift: Shift, undelayed: [Trip], now: Moment) {
   require is_orderly(shift, now), is_prompt(shift, now), undelayed.size == shift.trips.size
   require every at in 0..undelayed.size { last.is_undelayed(undelayed, shift, at, now) }
   require every at in 0..undelayed.size {
-    last.is_harmless_if_held_by_a_bag(shift.trips[at], undelayed, at)
+    last.own_bags_let_none_down(shift.trips[at], undelayed, at)
   }
 
   claim passes_on_no_delay(shift, last.trips, now)
@@ -154,13 +163,13 @@ proof fn no_delay_is_passed_on(last: LastPlan, shift: Shift, undelayed: [Trip], 
     every slot, trip in shift.trips {
       every at, stop in trip.stops {
         if are_possible_without_delays(departures, shift, last.trips, now) {
-          is_spared(stop, trip, departures[slot], last.trips)
+          is_no_worse_leaving_at(stop, trip, departures[slot], last.trips)
         }
       }
     }
   } by {
     undelayed_is_soonest(last, shift, undelayed, departures, slot, now)
-    no_wait_harms(last, shift, undelayed, slot, now)
-    stop_is_spared(last, undelayed[slot], trip, at, departures[slot])
+    no_wait_lets_any_down(last, shift, undelayed, slot, now)
+    stop_is_no_worse(last, undelayed[slot], trip, at, departures[slot])
   }
 }
