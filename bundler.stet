@@ -26,10 +26,10 @@ import ./src/rules {
   is_too_late_for, is_true_of, is_updated_by, leaves_nobody_out, never_overlap, places, ride,
   takes_no_negative_time, warns_of,
 }
+import ./src/settling
 import ./src/shifts { Shift }
 import ./src/travel { Block, TravelTimes }
 import ./src/trips { Rider, RiderId, Trip }
-import ./src/waits
 
 // Why a call was refused. A refused call changes nothing.
 pub type Refusal =
@@ -676,7 +676,7 @@ fn Depot.shifts(self, now: Moment) -> List<Shift> {
   }
 
   proposed = replanning.plan(planner, roster, @last_plan)
-  shifts = waits.enforced(planner, proposed)
+  shifts = settling.settled(planner, proposed)
   proof lemmas.nobody_drops_out(proposed, shifts)
   shifts
 }

@@ -28,8 +28,6 @@ pub data Planner {
   line: read Map<OrderId, Bag>,
   times: read TravelTimes,
   settings: Settings,
-  // A trip that leaves by then may be joined, but it isn't held and no other goes in front of it.
-  keeps_until: Departure? = none,
 }
 
 pub spec fn Planner.is_valid(self) -> Bool {
@@ -46,11 +44,38 @@ pub spec fn Planner.is_sound_plan(self, shifts: [Shift]) -> Bool {
   has_no_repeats(shifts) and every shift in shifts { @is_sound(shift) }
 }
 
+// The trips of a plan whose departures are already settled. A bag may join one, but doesn't hold it
+// or go in front of it.
+pub type Fixed = no_trips | trips_until(Departure)
+
+fn Fixed.includes(self, shift: Shift, slot: Size, now: Moment) -> Bool {
+  self is :trips_until(last) and shift.departure(slot, now) is some(own) and own <= last
+}
+
+// Returns the line in the order that it's placed.
+pub fn Planner.placing_order(self, fixed: Fixed) -> List<Bag> {
+  proved require @is_valid()
+
+  claim result.all_distinct(bag => bag.order.id)
+  claim every bag in result { @line.get(bag.order.id) == bag }
+  claim every _, bag in @line { result.has(bag) }
+
+  @line.values().sorted_by(bag => @goes_last(bag, fixed))
+}
+
+// A bag that won't be packed in time for its own promise mustn't hold a rider back from others.
+// It can't, if it's expected by the time that the last fixed trip leaves.
+fn Planner.goes_last(self, bag: Bag, fixed: Fixed) -> Bool {
+  if fixed is :trips_until(last) and bag.ready_at <= last.at { return false }
+
+  not bag.is_packed and Stop.straight(bag, bag.ready_at, @times).is_late()
+}
+
 // A place for a bag: on `trip`, which would be at `slot` in a shift.
 data Offer { shift: Size, slot: Size, is_new_trip: Bool, trip: Trip, rank: Rank }
 
 // Puts the bag on a trip, unless it's too much for every rider.
-pub fn Planner.place(self, edit shifts: [Shift], bag: Bag) {
+pub fn Planner.place(self, edit shifts: [Shift], bag: Bag, fixed: Fixed) {
   proved require @is_valid(), @expects(bag)
   proved require @is_sound_plan(shifts), not is_planned(shifts, bag.order.id)
 
@@ -71,7 +96,7 @@ pub fn Planner.place(self, edit shifts: [Shift], bag: Bag) {
   proof lemmas.same_plan_has_no_new_miss(shifts)
 
   // A new trip at the end of a shift delays nobody, so some offer is taken if there are any.
-  for offer in @best_offers_first(shifts, bag) {
+  for offer in @best_offers_first(shifts, bag, fixed) {
     if @accept(offer, shifts[offer.shift]) is some(changed) {
       proof lemmas.no_later_miss_is_no_new_one(shifts[offer.shift].trips, changed.trips)
       proof lemmas.one_shift_changes(shifts, offer.shift, changed)
@@ -102,7 +127,7 @@ fn Planner.accept(self, offer: Offer, shift: Shift) -> Shift? {
   shift.with_trip(offer.trip, offer.slot, end)
 }
 
-fn Planner.best_offers_first(self, shifts: [Shift], bag: Bag) -> List<Offer> {
+fn Planner.best_offers_first(self, shifts: [Shift], bag: Bag, fixed: Fixed) -> List<Offer> {
   proved require @expects(bag)
   proved require @is_sound_plan(shifts)
 
@@ -118,8 +143,8 @@ fn Planner.best_offers_first(self, shifts: [Shift], bag: Bag) -> List<Offer> {
 
   var offers = List<Offer>()
   for index, shift in shifts {
-    offers.append(@joins(index, shift, bag))
-    offers.append(@new_trips(index, shift, bag))
+    offers.append(@joins(index, shift, bag, fixed))
+    offers.append(@new_trips(index, shift, bag, fixed))
   }
 
   offers.sort_by(offer => offer.rank)
@@ -163,7 +188,7 @@ spec fn Planner.is_fair_for(self, offer: Offer, shift: Shift, bag: Bag) -> Bool 
     and every id: OrderId { added(offer, shift, id) == Int(id == bag.order.id) }
 }
 
-fn Planner.joins(self, index: Size, shift: Shift, bag: Bag) -> List<Offer> {
+fn Planner.joins(self, index: Size, shift: Shift, bag: Bag, fixed: Fixed) -> List<Offer> {
   proved require @expects(bag), @is_sound(shift)
 
   claim every offer in result { offer.shift == index and @is_fair_for(offer, shift, bag) }
@@ -171,7 +196,7 @@ fn Planner.joins(self, index: Size, shift: Shift, bag: Bag) -> List<Offer> {
   var offers = List<Offer>()
   for slot, planned in shift.trips {
     if not planned.rider.can_carry([bag], along_with: planned.stops) { continue }
-    if @must_leave(shift, slot) and bag.ready_at > planned.leaves_at { continue }
+    if fixed.includes(shift, slot, @now) and bag.ready_at > planned.leaves_at { continue }
     if not @can_wait(planned, bag, shift.free_for(slot)) { continue }
 
     // The trip may be the one that keeps the bag waiting. Past the longest wait it gets no credit
@@ -191,7 +216,7 @@ fn Planner.joins(self, index: Size, shift: Shift, bag: Bag) -> List<Offer> {
   offers
 }
 
-fn Planner.new_trips(self, index: Size, shift: Shift, bag: Bag) -> List<Offer> {
+fn Planner.new_trips(self, index: Size, shift: Shift, bag: Bag, fixed: Fixed) -> List<Offer> {
   proved require @expects(bag)
 
   claim every offer in result { offer.shift == index and @is_fair_for(offer, shift, bag) }
@@ -202,7 +227,7 @@ fn Planner.new_trips(self, index: Size, shift: Shift, bag: Bag) -> List<Offer> {
   round_trip = @times.round_trip(bag.order.block)
   var offers = List<Offer>()
   for slot in 0..shift.trips.size + 1 {
-    if @must_leave(shift, slot) { continue }
+    if fixed.includes(shift, slot, @now) { continue }
 
     // In a backlog nearly every slot fails this, and it's much cheaper than making the offer.
     free_at = max(shift.free_for(slot), @now)
@@ -219,10 +244,6 @@ fn Planner.new_trips(self, index: Size, shift: Shift, bag: Bag) -> List<Offer> {
   }
 
   offers
-}
-
-fn Planner.must_leave(self, shift: Shift, slot: Size) -> Bool {
-  @keeps_until is some(last) and shift.departure(slot, @now) is some(own) and own <= last
 }
 
 fn Planner.is_nearby(self, trip: Trip, bag: Bag, position: Size) -> Bool {

@@ -11,7 +11,7 @@ fn plan(roster: [Shift], bags: [Bag], now: Int = 0, times: TravelTimes = street(
   planner = Planner { now: minute(now), line, times, settings: street_settings }
 
   var shifts = copy roster
-  for bag in bags { planner.place(edit shifts, bag) }
+  for bag in bags { planner.place(edit shifts, bag, fixed: :no_trips) }
   shifts.flat_map(planned => planned.trips.map(describe))
 }
 

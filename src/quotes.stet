@@ -7,9 +7,9 @@ import ./planner { Planner }
 import ./quote_rules { is_as_quoted }
 import ./replanning { stops_by_order }
 import ./rules { fits, has_same_riders, is_planned }
+import ./settling
 import ./shifts { Shift }
 import ./travel { Block }
-import ./waits
 
 // An order that hasn't been promised yet.
 pub data Request {
@@ -50,11 +50,11 @@ pub fn with_new_bag(planner: Planner, plan: [Shift], bag: Bag) -> List<Shift> {
   claim plan_has(:no_new_or_later_miss, plan, result)
 
   var placed = copy plan
-  planner.place(edit placed, bag)
+  planner.place(edit placed, bag, fixed: :no_trips)
 
   // The place may keep a rider waiting for longer than a decision would allow. But a decision may
   // delay a late order to end a wait, and a quote may not.
-  settled = waits.enforced(planner, placed)
+  settled = settling.settled(planner, placed)
   proof lemmas.nobody_drops_out(placed, settled)
   if has_no_new_or_later_miss(settled, plan) { settled } else { placed }
 }

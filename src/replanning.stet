@@ -8,7 +8,7 @@
 import ./carryover { is_carried_over }
 import ./guarantees { plan_has, shows_new_miss }
 import ./orders { Bag, OrderId }
-import ./planner { Planner }
+import ./planner { Fixed, Planner }
 import ./retiming { LastPlan }
 import ./rules {
   are_as_reported, fits, has_each_order_once, has_each_rider_once, has_same_riders, is_overdue,
@@ -33,9 +33,9 @@ pub fn plan(planner: Planner, roster: [Shift], last: [Trip]) -> List<Shift> {
   }
 
   last_plan = LastPlan.of(last)
-  fresh = completed(planner, roster)
+  fresh = completed(planner, roster, fixed: :no_trips)
   retimed = last_plan.retimed(planner, roster)
-  carried = completed(planner, reconsidered(planner, last_plan, retimed, fresh))
+  carried = completed(planner, reconsidered(planner, last_plan, retimed, fresh), fixed: :no_trips)
   if has_no_new_miss(fresh, carried) { fresh } else { carried }
 }
 
@@ -55,7 +55,7 @@ fn reconsidered(planner: Planner, last: LastPlan, retimed: [Shift], fresh: [Shif
 
   stops = stops_by_order(retimed)
   var all = copy retimed
-  for bag in in_turn(planner) {
+  for bag in planner.placing_order(fixed: :no_trips) {
     stop = stops.get(bag.order.id) else continue
     is_astray = last.is_corrected(bag)
       and stop.misses() == 0
@@ -85,7 +85,7 @@ fn placed_again(planner: Planner, shifts: [Shift], bag: Bag) -> List<Shift> {
     }
   }
 
-  planner.place(edit all, bag)
+  planner.place(edit all, bag, fixed: :no_trips)
   all
 }
 
@@ -102,7 +102,7 @@ fn likely_arrival(bag: Bag, all: [Shift]) -> Moment {
 }
 
 // Returns the shifts with the rest of the line added, apart from its slow bags.
-pub fn completed(planner: Planner, begun: [Shift]) -> List<Shift> {
+pub fn completed(planner: Planner, begun: [Shift], fixed: Fixed) -> List<Shift> {
   proved require planner.is_valid()
   proved require planner.is_sound_plan(begun)
 
@@ -113,7 +113,7 @@ pub fn completed(planner: Planner, begun: [Shift]) -> List<Shift> {
 
   placed = stops_by_order(begun)
   var all = copy begun
-  bags = in_turn(planner)
+  bags = planner.placing_order(fixed)
   for at, bag in bags {
     invariant every later in at..bags.size {
       is_planned(all, bags[later].order.id) == placed.has(bags[later].order.id)
@@ -126,28 +126,10 @@ pub fn completed(planner: Planner, begun: [Shift]) -> List<Shift> {
     }
 
     if placed.has(bag.order.id) or bag.is_slow(planner.now) { continue }
-    planner.place(edit all, bag)
+    planner.place(edit all, bag, fixed)
   }
 
   all
-}
-
-fn in_turn(planner: Planner) -> List<Bag> {
-  proved require planner.is_valid()
-
-  claim result.all_distinct(bag => bag.order.id)
-  claim every bag in result { planner.line.get(bag.order.id) == bag }
-  claim every _, bag in planner.line { result.has(bag) }
-
-  planner.line.values().sorted_by(bag => goes_last(planner, bag))
-}
-
-// A bag that won't be packed in time for its own promise mustn't hold a rider back from others.
-// It can't, if it's expected before the trips that are being planned.
-fn goes_last(planner: Planner, bag: Bag) -> Bool {
-  if planner.keeps_until is some(kept) and bag.ready_at <= kept.at { return false }
-
-  not bag.is_packed and Stop.straight(bag, bag.ready_at, planner.times).is_late()
 }
 
 pub fn has_no_new_miss(changed: [Shift], shifts: [Shift]) -> Bool {

@@ -290,7 +290,7 @@ fn LastPlan.too_delayed(self, planner: Planner, shift: Shift) -> OrderId? {
 }
 
 // Says whether the wait for the bag is too long because of a delay. One that was too long already
-// may be for this bag's sake, and `waits.enforced` ends it if it isn't.
+// may be for this bag's sake, and `settling.settled` ends it if it isn't.
 fn LastPlan.passes_longest_wait(
   self,
   planner: Planner,

@@ -7,7 +7,7 @@
 import ./guarantees { plan_has }
 import ./lemmas
 import ./orders { Bag, OrderId }
-import ./planner { Planner }
+import ./planner { Fixed, Planner }
 import ./replanning { completed, has_no_new_miss, stops_by_order }
 import ./rules { has_same_riders, is_behind, is_planned, is_same_rider, places, visits }
 import ./shifts { Departure, Shift }
@@ -56,8 +56,7 @@ pub fn enforced(planner: Planner, plan: [Shift], edit effort: Effort) -> List<Sh
       if place.departure.is_pending and effort.is_spent(planner) { break }
       slots[place.index] = place.slot + 1
 
-      keeping = Planner { ..planner, keeps_until: place.departure }
-      all = with_older_order(keeping, all, place, missed, edit effort) else continue
+      all = with_older_order(planner, all, place, missed, edit effort) else continue
       missed = missed_orders(planner, all)
       is_settled = false
     }
@@ -249,11 +248,12 @@ fn leaving_with(
 
   effort.add(steps_per_search)
   index = place.index
+  fixed = Fixed.trips_until(place.departure)
   cleared = List.filled_by(
     all.size,
     at => making_way(planner, all[at], ahead[at], bag, takes_it: at == index),
   )
-  var begun = try with_saved_orders(planner, cleared, all, edit effort)
+  var begun = try with_saved_orders(planner, cleared, all, fixed, edit effort)
 
   // Many riders may leave now, so only those whose trips had to change have their late orders
   // planned again. For a later trip they all do, which puts most of the rest in turn at one go.
@@ -273,7 +273,7 @@ fn leaving_with(
     if not is_involved and begun[at] == cleared[at] { begun[at] = shift }
   }
 
-  changed = completed(planner, begun)
+  changed = completed(planner, begun, fixed)
   effort.add(stops_by_order(changed).size - stops_by_order(begun).size)
   if has_no_new_miss(changed, all) { changed } else { none }
 }
@@ -359,6 +359,7 @@ fn with_saved_orders(
   planner: Planner,
   cleared: [Shift],
   all: [Shift],
+  fixed: Fixed,
   edit effort: Effort,
 ) -> List<Shift>? {
   proved require planner.is_valid()
@@ -386,7 +387,7 @@ fn with_saved_orders(
       for was in trip.stops {
         if not was.is_saved() or placed.has(was.bag.order.id) { continue }
         effort.add(1)
-        planner.place(edit shifts, was.bag)
+        planner.place(edit shifts, was.bag, fixed)
         placed = stops_by_order(shifts)
         stop = try placed.get(was.bag.order.id)
         if not stop.has_no_new_miss_since(was) { return none }

@@ -1,15 +1,11 @@
 // Ends a packed bag's wait if it passes the longest one, or if the order is late and a rider is
 // spare, unless that would make an order late or thaw it.
-//
-// Placing an order isn't the only way to come by such a wait. A plan that's carried forward may
-// have one because a rider is back early, or a bag was packed early. So every rider who's at the
-// depot is looked at, whichever way the plan was made.
 
 import ./guarantees { plan_has }
 import ./lemmas
 import ./longest_wait {
-  cannot_go, cannot_hand_over, cannot_go_first, has_no_needless_wait, is_kept_too_long,
-  keeps_longest_wait, needs_a_rider, rides, wastes_no_rider,
+  cannot_go, cannot_go_first, cannot_hand_over, has_no_needless_wait, is_kept_too_long,
+  needs_a_rider, rides, wastes_no_rider,
 }
 import ./orders { Bag, OrderId }
 import ./planner { Planner }
@@ -20,46 +16,9 @@ import ./rules {
 }
 import ./shifts { Shift }
 import ./trips { Stop, Trip }
-import ./turns { Effort }
-
-// Returns the plan with its orders in turn, and no needless wait.
-pub fn enforced(planner: Planner, plan: [Shift]) -> List<Shift> {
-  proved require planner.is_valid()
-  proved require planner.is_sound_plan(plan)
-
-  claim has_same_riders(plan, result)
-  claim planner.is_sound_plan(result)
-  claim plan_has(:no_new_miss, plan, result)
-  claim keeps_longest_wait(result, planner)
-  claim wastes_no_rider(result, planner)
-
-  // A new departure may be out of turn, and putting that right may start another wait. This ends,
-  // since each wait that's ended gets one more rider away, and turns keep nobody back.
-  var all = copy plan, effort = Effort {}, is_settled = false
-  while not is_settled {
-    all = turns.enforced(planner, all, edit effort)
-    is_settled = true
-    loop {
-      all = with_late_order_taken(planner, all) else break
-      is_settled = false
-    }
-
-    for index in 0..plan.size {
-      invariant if is_settled {
-        wastes_no_rider(all, planner)
-          and every done in 0..index { has_no_needless_wait(all[done], all, planner) }
-      }
-
-      all = with_wait_ended(planner, all, index) else continue
-      is_settled = false
-    }
-  }
-
-  all
-}
 
 // Returns the plan in which a spare rider leaves with the oldest order that needs one, if any can.
-fn with_late_order_taken(planner: Planner, all: [Shift]) -> List<Shift>? {
+pub fn with_late_order_taken(planner: Planner, all: [Shift]) -> List<Shift>? {
   proved require planner.is_valid()
   proved require planner.is_sound_plan(all)
 
@@ -127,7 +86,7 @@ fn is_in_need(planner: Planner, stop: Stop, trip: Trip) -> Bool {
 
 // If this rider is kept too long, returns the plan with a departure for the first of their bags
 // that can go. The other packed bags of its trip go too, if they can.
-fn with_wait_ended(planner: Planner, all: [Shift], index: Size) -> List<Shift>? {
+pub fn with_wait_ended(planner: Planner, all: [Shift], index: Size) -> List<Shift>? {
   require index < all.size
   proved require planner.is_sound_plan(all)
 
