@@ -4,6 +4,8 @@
 // behind newer ones that are late too. That's put right for each trip, from the first to leave to
 // the last, whichever way the plan was made. A promise that's based on the plan then goes by it.
 
+part turn_limits
+
 import ./guarantees { plan_has }
 import ./lemmas
 import ./orders { Bag, OrderId }
@@ -12,27 +14,6 @@ import ./replanning { completed, has_no_new_miss, stops_by_order }
 import ./rules { has_same_riders, is_behind, is_planned, is_same_rider, places, visits }
 import ./shifts { Departure, Shift }
 import ./trips { Stop, Trip }
-
-// Finding new places for the orders that an older one displaces takes a search of the whole plan.
-// After this many fail for one trip, only an order that displaces none may go instead.
-const most_searches = 10
-
-// How much one decision has searched. Considering an older order for a trip is a step, and so is
-// placing an order again.
-pub data Effort { steps: Int = 0 }
-
-const steps_per_search = 10
-
-// A step takes longer in a larger plan, so this limits the steps times the waiting orders.
-const most_work = 3_000_000
-
-fn Effort.add(edit self, steps: Int) {
-  @steps = @steps.checked_add(steps) else panic("no decision lasts long enough for that many steps")
-}
-
-fn Effort.is_spent(self, planner: Planner) -> Bool {
-  @steps >= most_work / max(planner.line.size, 1)
-}
 
 // Returns the plan with an older order in place of each trip that saves nothing, wherever that
 // makes no order late and thaws none. Once the effort is spent, only those that leave now are
@@ -52,11 +33,13 @@ pub fn enforced(planner: Planner, plan: [Shift], edit effort: Effort) -> List<Sh
     is_settled = true
     var missed = missed_orders(planner, all), slots = List.filled(plan.size, Size(0))
     loop {
-      place = next_to_leave(all, slots, planner.now) else break
-      if place.departure.is_pending and effort.is_spent(planner) { break }
-      slots[place.index] = place.slot + 1
+      (position, departure) = next_to_leave(all, slots, planner.now) else break
+      if effort.is_spent_for(departure, planner) { break }
+      slots[position.index] = position.slot + 1
+      if all[position.index].trips[position.slot].saves_something() { continue }
 
-      all = with_older_order(planner, all, place, missed, edit effort) else continue
+      opening = Opening.new(planner, all, position, departure)
+      all = opening.with_older_order(missed, edit effort) else continue
       missed = missed_orders(planner, all)
       is_settled = false
     }
@@ -66,33 +49,33 @@ pub fn enforced(planner: Planner, plan: [Shift], edit effort: Effort) -> List<Sh
 }
 
 // The trip at `slot` of the shift at `index`.
-data Place { index: Size, slot: Size, departure: Departure }
+data Position { index: Size, slot: Size }
 
-spec fn Place.is_in(self, all: [Shift]) -> Bool {
+spec fn Position.is_in(self, all: [Shift]) -> Bool {
   @index < all.size and @slot < all[@index].trips.size
 }
 
 // Returns the trip that leaves first, among those at each rider's slot.
-fn next_to_leave(all: [Shift], slots: [Size], now: Moment) -> Place? {
+fn next_to_leave(all: [Shift], slots: [Size], now: Moment) -> (Position, Departure)? {
   require slots.size == all.size
 
-  claim if result is some(place) { place.is_in(all) }
+  claim if result is some((position, _)) { position.is_in(all) }
 
-  var first: Place? = none
+  var first: (Position, Departure)? = none
   for index, slot in slots {
     departure = all[index].departure(slot, now) else continue
-    if first is some(place) and place.departure <= departure { continue }
-    first = Place { index, slot, departure }
+    if first is some((_, soonest)) and soonest <= departure { continue }
+    first = (Position { index, slot }, departure)
   }
 
   first
 }
 
-// An order that's planned to be late or to thaw, on the trip at `slot` of the shift at `index`.
-data Missed { stop: Stop, index: Size, slot: Size, is_on_saving_trip: Bool }
+// An order that's planned to be late or to thaw.
+data Missed { stop: Stop, position: Position, is_on_saving_trip: Bool }
 
 spec fn Missed.is_in(self, all: [Shift]) -> Bool {
-  @index < all.size and @slot < all[@index].trips.size and all[@index].trips[@slot].stops.has(@stop)
+  @position.is_in(all) and all[@position.index].trips[@position.slot].stops.has(@stop)
 }
 
 // Returns them from the oldest to the newest.
@@ -102,10 +85,11 @@ fn missed_orders(planner: Planner, all: [Shift]) -> List<Missed> {
   var missed = Map<OrderId, Missed>()
   for index, shift in all {
     for slot, trip in shift.trips {
+      position = Position { index, slot }
       is_on_saving_trip = trip.saves_something()
       for stop in trip.stops {
         if stop.misses() == 0 { continue }
-        missed[stop.bag.order.id] = Missed { stop, index, slot, is_on_saving_trip }
+        missed[stop.bag.order.id] = Missed { stop, position, is_on_saving_trip }
       }
     }
   }
@@ -113,110 +97,144 @@ fn missed_orders(planner: Planner, all: [Shift]) -> List<Missed> {
   planner.line.keys().filter_map(id => missed.get(id))
 }
 
-// Returns the plan with the oldest order that should replace the trip at `place`, if any should.
-fn with_older_order(
+// The place of a trip that saves nothing, which an older order may take.
+type Opening {
   planner: Planner,
-  all: [Shift],
-  place: Place,
-  missed: [Missed],
-  edit effort: Effort,
-) -> List<Shift>? {
-  proved require place.is_in(all), every older in missed { older.is_in(all) }
-  proved require planner.is_valid()
-  proved require planner.is_sound_plan(all)
+  plan: [Shift],
+  position: Position,
+  departure: Departure,
+  // How many of each rider's trips stay as they are, if an older order does take it.
+  ahead: List<Size>,
+}
+  claim @planner.is_valid() and @planner.is_sound_plan(@plan) and @position.is_in(@plan)
+  claim @ahead.size == @plan.size
+    and every index, shift in @plan { @ahead[index] <= shift.trips.size }
 
-  claim if result is some(changed) {
-    has_same_riders(all, changed)
-      and plan_has(:no_new_miss, all, changed)
-      and planner.is_sound_plan(changed)
-  }
+fn Opening.new(
+  planner: Planner,
+  plan: [Shift],
+  position: Position,
+  departure: Departure,
+) -> Opening {
+  proved require planner.is_valid(), planner.is_sound_plan(plan), position.is_in(plan)
 
-  shift = all[place.index]
-  if shift.trips[place.slot].saves_something() { return none }
+  // The trips that leave now all stay. Of later ones that leave together, the first riders' have
+  // had their turn.
+  ahead = List.filled_by(plan.size, index => {
+    if index == position.index { return position.slot }
+    keeps_ties = index < position.index or not departure.is_pending
+    trips_before(departure, plan[index], keeps_ties, planner.now)
+  })
 
-  ahead = List.filled_by(all.size, index => trips_ahead(place, all, index, planner.now))
-
-  // A backlog may have hundreds to try. If one from a trip that saves nothing can't go, that's
-  // because the rider would be back too late, which rules out any such order that's as far.
-  var too_late: Moment? = none, searches = 0
-  for older in missed {
-    // The trip's own orders are all late, so this stops at the oldest of them.
-    if older.index == place.index and older.slot == place.slot { break }
-    own = all[older.index]
-    is_level =
-      older.index != place.index and own.departure(older.slot, planner.now) == place.departure
-    if older.slot < ahead[older.index] or is_level { continue }
-
-    bag = older.stop.bag
-    if bag.ready_at > place.departure.at or not shift.rider.can_carry([bag]) { continue }
-    leaves_at = max(planner.now, max(shift.free_for(place.slot), bag.ready_at))
-    if not would_gain(planner, older.stop, own, leaves_at, shift) { continue }
-
-    back_at = leaves_at + planner.times.round_trip(bag.order.block)
-    if not older.is_on_saving_trip and too_late is some(limit) and back_at >= limit { continue }
-    if place.departure.is_pending and effort.is_spent(planner) { break }
-
-    proof lemmas.is_on_no_earlier_trip(all, ahead, older.index, older.slot, bag.order.id)
-    effort.add(1)
-    if searches >= most_searches and displaces_any(planner, all, ahead, place, older) { continue }
-    if leaving_with(planner, all, ahead, place, bag, edit effort) is some(changed) {
-      return changed
-    }
-
-    searches += 1
-    if not older.is_on_saving_trip { too_late = back_at }
-  }
-
-  none
+  Opening { planner, plan, position, departure, ahead }
 }
 
-// Returns how many of this rider's trips stay as they are, if an older order takes the place. Those
-// that leave now all do. Of later ones that leave together, the first riders' have had their turn.
-fn trips_ahead(place: Place, all: [Shift], index: Size, now: Moment) -> Size {
-  require index < all.size
+fn trips_before(departure: Departure, shift: Shift, counts_ties: Bool, now: Moment) -> Size {
+  claim result <= shift.trips.size
 
-  claim if place.is_in(all) { result <= all[index].trips.size }
-
-  if index == place.index { return place.slot }
-
-  keeps_ties = index < place.index or not place.departure.is_pending
   var count = 0
-  while all[index].departure(count, now) is some(own)
-      and (own < place.departure or (keeps_ties and own == place.departure)) {
+  while shift.departure(count, now) is some(own)
+      and (own < departure or (counts_ties and own == departure)) {
     count += 1
   }
 
   count
 }
 
-// Says whether leaving then with the taker would save the order, or bring it sooner if it's late.
-fn would_gain(planner: Planner, was: Stop, own: Shift, leaves_at: Moment, taker: Shift) -> Bool {
-  taken = Stop.straight(was.bag, leaves_at, planner.times)
-  is_sooner = taken.arrives_at + taker.doubt < was.arrives_at + own.doubt
+// The order is on none of the trips that stay as they are.
+spec fn Opening.could_take(self, bag: Bag) -> Bool {
+  @planner.expects(bag) and is_behind(@plan, @ahead, bag.order.id)
+}
+
+// Returns the plan with the oldest order that should take the opening, if any should.
+fn Opening.with_older_order(self, missed: [Missed], edit effort: Effort) -> List<Shift>? {
+  proved require every older in missed { older.is_in(@plan) }
+
+  claim if result is some(changed) {
+    has_same_riders(@plan, changed)
+      and plan_has(:no_new_miss, @plan, changed)
+      and @planner.is_sound_plan(changed)
+  }
+
+  var failures = Failures {}
+  for older in missed {
+    // The trip's own orders are all late, so this stops at the oldest of them.
+    if older.position == @position { break }
+    if not @is_turn_of(older) { continue }
+
+    proof lemmas.is_on_no_earlier_trip(
+      @plan, @ahead, older.position.index, older.position.slot, older.stop.bag.order.id,
+    )
+    if not is_worth_a_search(self, older, failures, edit effort) { continue }
+    if @taken_by(older.stop.bag, edit effort) is some(changed) { return changed }
+    failures.add(self, older)
+  }
+
+  none
+}
+
+// An older order has the turn if it's planned to leave after the opening's trip, could leave in its
+// place, and would gain by that.
+fn Opening.is_turn_of(self, older: Missed) -> Bool {
+  proved require older.is_in(@plan)
+
+  claim if result { @ahead[older.position.index] <= older.position.slot }
+
+  bag = older.stop.bag
+  @goes_ahead_of(older.position)
+    and bag.ready_at <= @departure.at
+    and @plan[@position.index].rider.can_carry([bag])
+    and @would_gain(older)
+}
+
+// A trip doesn't go ahead of another rider's that leaves at the same time.
+fn Opening.goes_ahead_of(self, other: Position) -> Bool {
+  proved require other.is_in(@plan)
+
+  other.slot >= @ahead[other.index]
+    and (other.index == @position.index
+      or @plan[other.index].departure(other.slot, @planner.now) != @departure)
+}
+
+// Says whether taking the opening would save the order, or bring it sooner if it's late.
+fn Opening.would_gain(self, older: Missed) -> Bool {
+  proved require older.is_in(@plan)
+
+  was = older.stop
+  taken = Stop.straight(was.bag, @leaves_at(was.bag), @planner.times)
+  is_sooner = taken.arrives_at + @plan[@position.index].doubt
+    < was.arrives_at + @plan[older.position.index].doubt
   taken.misses() < was.misses() or (was.is_late() and is_sooner)
 }
 
-// Says whether an on-time or frozen order would need a new place, if the older one took this place.
-fn displaces_any(
-  planner: Planner,
-  all: [Shift],
-  ahead: [Size],
-  place: Place,
-  older: Missed,
-) -> Bool {
-  proved require place.is_in(all), older.is_in(all)
-  proved require planner.expects(older.stop.bag), is_behind(all, ahead, older.stop.bag.order.id)
-  proved require planner.is_valid()
-  proved require planner.is_sound_plan(all)
+// Returns when the rider would leave, if they took just this bag.
+fn Opening.leaves_at(self, bag: Bag) -> Moment {
+  max(@planner.now, max(@plan[@position.index].free_for(@position.slot), bag.ready_at))
+}
+
+fn Opening.back_at(self, bag: Bag) -> Moment {
+  @leaves_at(bag) + @planner.times.round_trip(bag.order.block)
+}
+
+// Says whether an on-time or frozen order would need a new place, if the older one took this one.
+fn Opening.displaces_any(self, older: Missed) -> Bool {
+  proved require older.is_in(@plan), @could_take(older.stop.bag)
 
   // The bag may be another order's shortcut, so its own rider counts too.
   bag = older.stop.bag
-  for index in [place.index, older.index] {
-    kept = making_way(planner, all[index], ahead[index], bag, takes_it: index == place.index)
-    if loses_any(all[index], kept, apart_from: bag) { return true }
+  for index in [@position.index, older.position.index] {
+    if loses_any(@plan[index], @cleared_for(bag, index), apart_from: bag) { return true }
   }
 
   false
+}
+
+// Returns the shift at `index`, once it has made way for the bag to take the opening.
+fn Opening.cleared_for(self, bag: Bag, index: Size) -> Shift {
+  require index < @plan.size
+  proved require @could_take(bag)
+
+  making_way(@planner, @plan[index], @ahead[index], bag, takes_it: index == @position.index)
 }
 
 fn loses_any(shift: Shift, kept: Shift, apart_from: Bag) -> Bool {
@@ -226,56 +244,43 @@ fn loses_any(shift: Shift, kept: Shift, apart_from: Bag) -> Bool {
   }))
 }
 
-// Returns the plan in which the bag leaves from this place, unless that would harm another order.
-fn leaving_with(
-  planner: Planner,
-  all: [Shift],
-  ahead: [Size],
-  place: Place,
-  bag: Bag,
-  edit effort: Effort,
-) -> List<Shift>? {
-  proved require place.is_in(all)
-  proved require planner.expects(bag), is_behind(all, ahead, bag.order.id)
-  proved require planner.is_valid()
-  proved require planner.is_sound_plan(all)
+// Returns the plan in which the bag takes the opening, unless that would make another order late or
+// thaw it.
+fn Opening.taken_by(self, bag: Bag, edit effort: Effort) -> List<Shift>? {
+  proved require @could_take(bag)
 
   claim if result is some(changed) {
-    has_same_riders(all, changed)
-      and plan_has(:no_new_miss, all, changed)
-      and planner.is_sound_plan(changed)
+    has_same_riders(@plan, changed)
+      and plan_has(:no_new_miss, @plan, changed)
+      and @planner.is_sound_plan(changed)
   }
 
   effort.add(steps_per_search)
-  index = place.index
-  fixed = Fixed.trips_until(place.departure)
-  cleared = List.filled_by(
-    all.size,
-    at => making_way(planner, all[at], ahead[at], bag, takes_it: at == index),
-  )
-  var begun = try with_saved_orders(planner, cleared, all, fixed, edit effort)
+  fixed = Fixed.trips_until(@departure)
+  cleared = List.filled_by(@plan.size, index => @cleared_for(bag, index))
+  var begun = try with_saved_orders(@planner, cleared, @plan, fixed, edit effort)
 
   // Many riders may leave now, so only those whose trips had to change have their late orders
   // planned again. For a later trip they all do, which puts most of the rest in turn at one go.
-  for at, shift in all {
+  for at, shift in @plan {
     invariant every id: OrderId {
-      every later in at..all.size {
-        if later != index
-            and places(all[later].trips, bag.order.id) == 0
-            and places(all[later].trips, id) > 0 {
-          every other in 0..all.size { other == later or places(begun[other].trips, id) == 0 }
+      every later in at..@plan.size {
+        if later != @position.index
+            and places(@plan[later].trips, bag.order.id) == 0
+            and places(@plan[later].trips, id) > 0 {
+          every other in 0..@plan.size { other == later or places(begun[other].trips, id) == 0 }
         }
       }
     }
 
     is_involved =
-      place.departure.is_pending or at == index or shift.arrival_of(bag.order.id) is not none
+      @departure.is_pending or at == @position.index or shift.arrival_of(bag.order.id) is not none
     if not is_involved and begun[at] == cleared[at] { begun[at] = shift }
   }
 
-  changed = completed(planner, begun, fixed)
+  changed = completed(@planner, begun, fixed)
   effort.add(stops_by_order(changed).size - stops_by_order(begun).size)
-  if has_no_new_miss(changed, all) { changed } else { none }
+  if has_no_new_miss(changed, @plan) { changed } else { none }
 }
 
 // Returns the shift with the bag as its trip at `from` if the rider takes it, and otherwise without
