@@ -17,9 +17,9 @@ import ./lemmas
 import ./orders { Bag, OrderId }
 import ./planner { Planner }
 import ./rules {
-  are_expected, are_in_sequence, are_within_limits, can_be_ridden, has_each_order_once,
-  has_each_rider_once, has_same_riders, has_thawed_at, is_late_at, is_prompt, is_same_rider, places,
-  runs_forward, takes_no_negative_time, trips_of,
+  are_expected, are_in_sequence, are_within_limits, can_be_ridden, copies, has_each_order_once,
+  has_each_rider_once, has_same_riders, has_thawed_at, is_late_at, is_prompt, is_same_rider,
+  is_timetable, places, runs_forward, takes_no_negative_time, trips_of,
 }
 import ./shifts { Shift }
 import ./travel { Block, TravelTimes, depot_block }
@@ -83,24 +83,51 @@ fn LastPlan.retimed_shift(self, planner: Planner, empty: Shift) -> Shift {
     invariant routes == without(first, lost) and are_excused(lost, first, empty, @trips, planner)
     invariant every bags in routes { are_expected(bags, planner.line, planner.now) }
 
-    id = @too_heavy(empty.rider, routes) else {
-      shift = empty.with_routes(routes, planner.now, planner.times)
-      proof carryover.is_retimed(Losses { ids: lost }, first, empty, shift, @trips, planner)
-      prove every other: OrderId {
-        places(shift.trips, other) <= places(trips_of(empty.rider.id, @trips), other)
-      } by {
-        carryover.taking_off_repeats_nothing(first, lost, other)
-        carryover.routes_repeat_nothing(trips_of(empty.rider.id, @trips), planner, other)
+    match @try_routes(planner, empty, routes) {
+      :take_off(id) => {
+        proof carryover.one_more_comes_off(lost, id, first, empty, @trips, planner)
+        routes = routes.map(bags => bags.filter(bag => bag.order.id != id))
+        spec lost = lost + [id]
       }
+      :keep(shift) => {
+        proof carryover.is_retimed(Losses { ids: lost }, first, empty, shift, @trips, planner)
+        prove every other: OrderId {
+          places(shift.trips, other) <= places(trips_of(empty.rider.id, @trips), other)
+        } by {
+          carryover.taking_off_repeats_nothing(first, lost, other)
+          carryover.routes_repeat_nothing(trips_of(empty.rider.id, @trips), planner, other)
+        }
 
-      @too_far(planner, shift) else @too_delayed(planner, shift) else return shift
+        return shift
+      }
     }
-
-    prove may_come_off(id, routes, empty, @trips, planner)
-    proof carryover.one_more_comes_off(lost, id, first, empty, @trips, planner)
-    routes = routes.map(bags => bags.filter(bag => bag.order.id != id))
-    spec lost = lost + [id]
   }
+}
+
+type Verdict = keep(Shift) | take_off(OrderId)
+
+// Returns the shift that rides these routes, unless there's a reason to take a bag off them.
+fn LastPlan.try_routes(self, planner: Planner, empty: Shift, routes: [List<Bag>]) -> Verdict {
+  proved require planner.is_valid()
+  proved require every bags in routes { are_expected(bags, planner.line, planner.now) }
+
+  claim if result is :take_off(id) { may_come_off(id, routes, empty, @trips, planner) }
+  claim if result is :keep(shift) {
+    is_same_rider(empty, shift)
+      and is_timetable(shift, routes, planner.line, planner.now, planner.times)
+      and passes_on_no_delay(shift, @trips, planner.now)
+      and passes_on_no_correction(shift, @trips, planner)
+      and every id: OrderId {
+        places(shift.trips, id) == routes.sum(bags => copies(bags, id))
+      }
+  }
+
+  if @too_heavy(empty.rider, routes) is some(id) { return :take_off(id) }
+
+  shift = empty.with_routes(routes, planner.now, planner.times)
+  if @too_far(planner, shift) is some(id) { return :take_off(id) }
+  if @too_delayed(planner, shift) is some(id) { return :take_off(id) }
+  :keep(shift)
 }
 
 pub fn LastPlan.is_delayed(self, bag: Bag) -> Bool { bag.ready_at > @stop_of(bag).bag.ready_at }
