@@ -4,7 +4,7 @@
 // harms another order, or if its delay passes the longest wait or makes another order late or thaw.
 // Bags are taken off one at a time, since that may be enough to let the others stay.
 
-part proofs/corrections, proofs/retiming
+part rerouting, proofs/corrections, proofs/retiming
 
 import ./carryover {
   Losses, are_excused, are_possible_without_delays, as_planned, cannot_reroute, cannot_wait_for,
@@ -174,114 +174,6 @@ fn LastPlan.too_heavy(self, rider: Rider, routes: [List<Bag>]) -> OrderId? {
   grew_most?.order.id else panic("an empty trip fits any rider")
 }
 
-// Returns a corrected bag whose longer ride lets another order down, or delays an older one that's
-// late or thawing. Other bags' delays are left out, or the two could excuse each other.
-fn LastPlan.too_far(self, planner: Planner, shift: Shift) -> OrderId? {
-  proved require planner.is_valid(), planner.is_sound(shift)
-
-  claim if result is some(id) { cannot_reroute(id, shift, @trips, planner) }
-  claim if result is none and passes_on_no_delay(shift, @trips, planner.now) {
-    passes_on_no_correction(shift, @trips, planner)
-  }
-
-  prove every trip in shift.trips { runs_forward(trip) } by {
-    lemmas.trip_runs_forward(trip, planner.times)
-  }
-
-  undelayed = @without_delays(shift, planner.now)
-
-  // These are the rider's time if no address had been corrected, and the newest order to blame.
-  var free_at = max(shift.free_at, planner.now), suspect: OrderId? = none
-  for slot, trip in undelayed {
-    invariant free_at == @undisturbed_return(shift, slot, planner)
-    invariant if suspect is some(id) {
-      is_corrected_before(id, shift, slot, 0, @trips)
-    } else {
-      slot == 0 or undelayed[slot - 1].back_at <= free_at
-    }
-
-    invariant every done in 0..slot {
-      @corrections_let_none_down(undelayed, shift, done, undelayed[done].stops.size, planner)
-    }
-
-    leaves_at = @undelayed_departure(shift.trips[slot], free_at)
-    proof leaves_undisturbed(self, shift, slot, leaves_at, planner)
-    extra = @extra_riding(shift.trips[slot], planner.times)
-    proof only_corrections_add_riding(self, shift.trips[slot], planner.times)
-    for at, stop in trip.stops {
-      invariant if suspect is some(id) {
-        is_corrected_before(id, shift, slot, at, @trips)
-      } else {
-        trip.leaves_at <= leaves_at and extra[at] <= 0s
-      }
-
-      invariant @corrections_let_none_down(undelayed, shift, slot, at, planner)
-
-      id = stop.bag.order.id
-      held = stop.moved_by(max(stop.bag.ready_at - trip.leaves_at, 0s))
-      old_ride = stop.arrives_at - trip.leaves_at - extra[at]
-      anyway = Stop { ..stop, arrives_at: max(stop.bag.ready_at, leaves_at) + old_ride }
-      prove anyway.arrives_at == undisturbed_arrival(shift, slot, at, @trips, planner)
-      prove held.arrives_at <= shift.trips[slot].stops[at].arrives_at
-      if suspect is some(blamed) and @gives_way(planner, blamed, held, anyway) {
-        prove outranks(shift.trips[slot].stops[at], blamed, @trips, planner)
-        return blamed
-      }
-
-      prove is_no_worse_at(held, anyway.arrives_at, @trips)
-      is_newest = suspect.map(blamed => planner.is_older(blamed, id)) else true
-      if @is_corrected(stop.bag) and extra[at + 1] > extra[at] and is_newest { suspect = id }
-    }
-
-    free_at = leaves_at + (trip.duration() - extra[trip.stops.size])
-  }
-
-  proof no_correction_is_passed_on(self, shift, undelayed, planner)
-  none
-}
-
-// Says whether a corrected order mustn't put this other one off from `anyway` until `held`.
-fn LastPlan.gives_way(
-  self,
-  planner: Planner,
-  corrected: OrderId,
-  held: Stop,
-  anyway: Stop,
-) -> Bool {
-  proved require held.bag == anyway.bag
-
-  claim if result { outranks(held, corrected, @trips, planner) }
-  claim result or is_no_worse_at(held, anyway.arrives_at, @trips)
-
-  @is_let_down(held, anyway)
-    or (planner.is_older(held.bag.order.id, corrected) and not anyway.can_move_to(held.arrives_at))
-}
-
-// Returns how much longer it takes to reach each stop, and lastly the depot, than if the stops
-// before it were at their old blocks.
-fn LastPlan.extra_riding(self, trip: Trip, times: TravelTimes) -> List<Duration> {
-  claim result.size == trip.stops.size + 1
-  claim every at in 0..result.size { result[at] == @extra_to(trip, at, times) }
-
-  var extra = List<Duration>(), from = depot_block, so_far = 0s, length = 0s
-  for at, stop in trip.stops {
-    invariant extra.size == at
-      and every done in 0..at { extra[done] == @extra_to(trip, done, times) }
-    invariant length == old_length(trip.stops[..at], @trips, times)
-    invariant is_setting_off(from, so_far, old_blocks(trip.stops[..at], @trips), times)
-
-    proof one_more_old_block(self, trip.stops, at)
-    extra.push(stop.arrives_at - trip.leaves_at - (so_far + times.ride(from, stop.bag.order.block)))
-    old_block = @stop_of(stop.bag).bag.order.block
-    so_far = so_far + times.ride(from, old_block) + times.handover
-    length = so_far + times.ride(old_block, depot_block)
-    from = old_block
-  }
-
-  extra.push(trip.duration() - length)
-  extra
-}
-
 // Returns a bag that its trip can't wait for. The last trip is looked at first, so that no bag
 // loses its place for the sake of an order that then loses its own.
 fn LastPlan.too_delayed(self, planner: Planner, shift: Shift) -> OrderId? {
@@ -290,10 +182,7 @@ fn LastPlan.too_delayed(self, planner: Planner, shift: Shift) -> OrderId? {
   claim if result is some(id) { cannot_wait_for(id, shift, @trips, planner) }
   claim if result is none { passes_on_no_delay(shift, @trips, planner.now) }
 
-  prove every trip in shift.trips { runs_forward(trip) } by {
-    lemmas.trip_runs_forward(trip, planner.times)
-  }
-
+  proof a_sound_shift_is_orderly(shift, planner)
   undelayed = @without_delays(shift, planner.now)
   for slot, trip in reverse shift.trips {
     // That's enough, since a trip is only ever held by one of its bags or by the trip before.
@@ -389,14 +278,18 @@ fn LastPlan.wait_lets_any_down(self, undelayed: [Trip], first: Size, until: Mome
         not @is_let_down_by_wait(done, trip.leaves_at, wait)
       }
 
-      anyway = stop.moved_by(max(stop.bag.ready_at - trip.leaves_at, 0s))
-      if @is_let_down(stop.moved_by(wait), anyway) { return true }
+      if @is_let_down(stop.moved_by(wait), anyway: with_own_delay(stop, trip)) { return true }
     }
 
     free_at = trip.back_at + wait
   }
 
   false
+}
+
+// Returns the stop of an undelayed trip, as it would be if the trip waited for just this bag.
+fn with_own_delay(stop: Stop, trip: Trip) -> Stop {
+  stop.moved_by(max(stop.bag.ready_at - trip.leaves_at, 0s))
 }
 
 // Says whether the order is late or thaws, though it wasn't so in the last plan or `anyway`.

@@ -10,6 +10,16 @@ spec fn is_orderly(shift: Shift, now: Moment) -> Bool {
   }
 }
 
+proof fn a_sound_shift_is_orderly(shift: Shift, facts: Planner) {
+  require facts.is_valid(), facts.is_sound(shift)
+
+  claim is_orderly(shift, facts.now)
+
+  prove every trip in shift.trips { runs_forward(trip) } by {
+    lemmas.trip_runs_forward(trip, facts.times)
+  }
+}
+
 spec fn LastPlan.undelayed_at(self, bag: Bag) -> Moment {
   min(bag.ready_at, @stops.get(bag.order.id)?.bag.ready_at else bag.ready_at)
 }
