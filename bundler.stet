@@ -8,6 +8,8 @@ must only panic explicitly
 part src/depot_rules, src/proved, src/proofs/promises
 
 import ./src/carryover { is_carried_over }
+import ./src/duty { OnDuty, likely_roster, reported_roster }
+import ./src/duty_rules { has_not_left_since, has_rider_for, is_past_saving, is_whole_roster }
 import ./src/flags { Flag }
 import ./src/guarantees { flat_plan_has, plan_has, trips_have }
 import ./src/lemmas
@@ -20,11 +22,10 @@ import ./src/quote_rules {
 import ./src/quotes { Quote, Request }
 import ./src/replanning
 import ./src/rules {
-  agrees, are_in_sequence, can_be_ridden, carries, explains_absence, fits, has_each_order_once,
-  has_each_rider_once, has_no_repeats, has_same_riders, has_same_trips, is_expected, is_flagged,
-  is_late_at, is_overdue, is_packed, is_planned, is_same_rider, is_sound, is_sound_shift,
-  is_too_late_for, is_true_of, is_updated_by, leaves_nobody_out, never_overlap, places, ride,
-  takes_no_negative_time, warns_of,
+  agrees, are_in_sequence, can_be_ridden, carries, explains_absence, has_each_order_once,
+  has_no_repeats, has_same_riders, has_same_trips, is_expected, is_flagged, is_late_at, is_overdue,
+  is_packed, is_planned, is_same_rider, is_sound, is_sound_shift, is_too_late_for, is_true_of,
+  is_updated_by, leaves_nobody_out, never_overlap, places, takes_no_negative_time, warns_of,
 }
 import ./src/settling
 import ./src/shifts { Shift }
@@ -60,17 +61,6 @@ pub data Decision {
   planned: List<Trip> = [],
   // What's wrong with the orders that leave now or are still waiting.
   flags: List<Flag> = [],
-}
-
-data OnDuty {
-  capacity: Load,
-  is_away: Bool,
-  // When the rider got to the depot or, if they're away, when they should be back.
-  free_at: Moment,
-  // The first time that the service gave for their return from this trip.
-  first_estimate: Moment? = none,
-  // The time of the latest decision that sent them off, if any has since they came on duty.
-  left_at: Moment? = none,
 }
 
 pub type Depot {
@@ -123,7 +113,7 @@ pub type Depot {
     every id, rider in old @sent { @sent.get(id) == rider }
   }
   // A rider who has left is only taken to be back at a later time. No report hides that they left.
-  claim every _, duty in @riders { duty.is_away or duty.has_not_left_since(duty.free_at) }
+  claim every _, duty in @riders { duty.is_away or has_not_left_since(duty, duty.free_at) }
   claim every pub method except [decide] {
     every id, was in old @riders {
       if @riders.get(id) is some(duty) { duty.left_at == was.left_at }
@@ -605,10 +595,11 @@ fn Depot.flags_for(self, decision: Decision, now: Moment) -> List<Flag> {
   claim @tells_lost_from_at_risk(Decision { ..decision, flags: result }, now)
 
   planner = @planner(now)
-  reported = @reported_roster()
+  reported = reported_roster(@riders)
   leaving = flags.for_trips(decision.leaving, stop => stop.arrives_at)
   planned = flags.for_trips(decision.planned, stop => planner.best_case(reported, stop.bag))
-  left_out = flags.for_those_left_out(planner, reported, @roster(now), decision.planned)
+  left_out =
+    flags.for_those_left_out(planner, reported, likely_roster(@riders, now), decision.planned)
   prove every flag in leaving { not @waiting.has(flag.order) }
   prove every flag in leaving { flag.concern != :promise_at_risk }
 
@@ -622,26 +613,11 @@ fn Depot.flags_for(self, decision: Decision, now: Moment) -> List<Flag> {
   }
 
   prove every flag in planned {
-    @waiting.get(flag.order) is some(bag) and agrees(flag, bag, @is_past_saving(bag, now))
+    @waiting.get(flag.order) is some(bag)
+      and agrees(flag, bag, is_past_saving(bag, @riders, now, @times))
   }
 
   leaving + planned + left_out
-}
-
-// Returns an empty shift for each rider, with no guess added to their time. So in a best case, one
-// who's overdue is back now.
-fn Depot.reported_roster(self) -> List<Shift> {
-  claim every bag: Bag {
-    every now: Moment {
-      is_too_late_for(result, bag, now, @times) == @is_past_saving(bag, now)
-    }
-  }
-
-  @riders.entry_list().map(entry => Shift {
-    rider: Rider { id: entry.key, capacity: entry.value.capacity },
-    is_away: entry.value.is_away,
-    free_at: entry.value.free_at,
-  })
 }
 
 fn Depot.plan(self, now: Moment) -> List<Trip> {
@@ -658,7 +634,7 @@ fn Depot.plan(self, now: Moment) -> List<Trip> {
 }
 
 fn Depot.shifts(self, now: Moment) -> List<Shift> {
-  claim @is_whole_roster(result, now) and has_no_repeats(result)
+  claim is_whole_roster(result, @riders, now) and has_no_repeats(result)
   claim every shift in result { is_sound_shift(shift, @waiting, now, @times) }
   claim leaves_nobody_out(result, @waiting, now)
   claim keeps_longest_wait(result, @facts(now)) and wastes_no_rider(result, @facts(now))
@@ -667,12 +643,12 @@ fn Depot.shifts(self, now: Moment) -> List<Shift> {
   }
 
   planner = @planner(now)
-  roster = @roster(now)
+  roster = likely_roster(@riders, now)
 
   // Each later step keeps the riders as they are. Without these two, the proof is slow.
   prove identical(planner, @facts(now))
   prove every other: List<Shift> {
-    if has_same_riders(roster, other) { @is_whole_roster(other, now) }
+    if has_same_riders(roster, other) { is_whole_roster(other, @riders, now) }
   }
 
   proposed = replanning.plan(planner, roster, @last_plan)
@@ -709,33 +685,6 @@ fn trips_in(shifts: [Shift]) -> List<Trip> {
 
 fn Depot.planner(self, now: Moment) -> Planner {
   Planner { now, line: @waiting, times: @times, settings: @settings }
-}
-
-// Returns an empty shift for each rider, in the order that settles ties. The smaller of two riders
-// comes first, which keeps the other free for a heavy order.
-fn Depot.roster(self, now: Moment) -> List<Shift> {
-  claim @is_whole_roster(result, now) and every shift in result { shift.trips.is_empty() }
-
-  @riders.entry_list()
-    .sorted_by(entry => (entry.value.is_away, entry.value.capacity.grams, entry.value.free_at))
-    .map(entry => Shift {
-      rider: Rider { id: entry.key, capacity: entry.value.capacity },
-      is_away: entry.value.is_away,
-      free_at: entry.value.likely_free_at(now),
-      doubt: entry.value.doubt(now),
-    })
-}
-
-// A rider who's overdue is assumed to need as long again, so orders soon stop waiting for them.
-fn OnDuty.likely_free_at(self, now: Moment) -> Moment {
-  if @is_away and @free_at < now { now + (now - @free_at) } else { @free_at }
-}
-
-// Late orders assume the same of a rider whose return keeps being put off. Otherwise one who's
-// always five minutes away would keep them waiting while newer orders took every other rider.
-fn OnDuty.doubt(self, now: Moment) -> Duration {
-  first = @first_estimate else return 0s
-  if first < now { max(now + (now - first) - @likely_free_at(now), 0s) } else { 0s }
 }
 
 fn Depot.can_leave(self, trip: Trip, now: Moment) -> Bool {

@@ -15,13 +15,9 @@ spec fn Depot.has_rider(self, rider: Rider, is_away: Bool, free_at: Moment) -> B
     and duty.free_at == free_at
 }
 
-spec fn OnDuty.has_not_left_since(self, time: Moment) -> Bool {
-  if @left_at is some(left_at) { left_at < time }
-}
-
 // The rider is away, and this time could be the end of the trip that they're on.
 spec fn Depot.could_be_back(self, id: RiderId, time: Moment) -> Bool {
-  @riders.get(id) is some(duty) and duty.is_away and duty.has_not_left_since(time)
+  @riders.get(id) is some(duty) and duty.is_away and has_not_left_since(duty, time)
 }
 
 // The rider was reported at the depot by now, and after any departure since they came on duty.
@@ -29,7 +25,7 @@ spec fn Depot.is_back_from_last_trip(self, id: RiderId, now: Moment) -> Bool {
   @riders.get(id) is some(duty)
     and not duty.is_away
     and duty.free_at <= now
-    and duty.has_not_left_since(duty.free_at)
+    and has_not_left_since(duty, duty.free_at)
 }
 
 spec fn Depot.has_other_riders_of(self, before: Depot, id: RiderId) -> Bool {
@@ -46,7 +42,7 @@ spec fn Depot.has_no_new_miss_since_last_plan(self, trips: [Trip], now: Moment) 
 }
 
 spec fn Depot.is_last_plan_retimed(self, shifts: [Shift], now: Moment) -> Bool {
-  @is_whole_roster(shifts, now) and is_carried_over(shifts, @last_plan, @facts(now))
+  is_whole_roster(shifts, @riders, now) and is_carried_over(shifts, @last_plan, @facts(now))
 }
 
 spec fn Depot.ends_needless_waits(self, trips: [Trip], now: Moment) -> Bool {
@@ -59,7 +55,7 @@ spec fn Depot.ends_needless_waits(self, trips: [Trip], now: Moment) -> Bool {
 
 // The shifts have just these trips, each rider's in the order that they're ridden.
 spec fn Depot.are_by_rider(self, shifts: [Shift], trips: [Trip], now: Moment) -> Bool {
-  @is_whole_roster(shifts, now)
+  is_whole_roster(shifts, @riders, now)
     and has_same_trips(shifts, trips)
     and every shift in shifts { is_sound_shift(shift, @waiting, now, @times) }
 }
@@ -71,7 +67,7 @@ spec fn Depot.facts(self, now: Moment) -> Planner {
 // A waiting order is on exactly one trip, unless its bag is overdue or is too much for every rider.
 spec fn Depot.plans_each_order_once(self, trips: [Trip], now: Moment) -> Bool {
   has_each_order_once(trips) and every id, bag in @waiting {
-    is_overdue(bag, now) or not @has_rider_for(bag) or places(trips, id) == 1
+    is_overdue(bag, now) or not has_rider_for(bag, @riders) or places(trips, id) == 1
   }
 }
 
@@ -90,30 +86,19 @@ spec fn Depot.is_flagged_rightly(self, trips: [Trip], raised: [Flag], now: Momen
 // This is asked once the decision's riders have left, so their orders are no longer waiting.
 spec fn Depot.tells_lost_from_at_risk(self, decision: Decision, now: Moment) -> Bool {
   (every flag in decision.flags {
-    is_lost = if @waiting.get(flag.order) is some(bag) { @is_past_saving(bag, now) } else { true }
+    is_lost = if @waiting.get(flag.order) is some(bag) {
+      is_past_saving(bag, @riders, now, @times)
+    } else {
+      true
+    }
+
     flag.concern != if is_lost { :promise_at_risk } else { :promise_lost }
   })
     and every id, bag in @waiting {
-      if places(decision.planned, id) == 0 and @is_past_saving(bag, now) {
+      if places(decision.planned, id) == 0 and is_past_saving(bag, @riders, now, @times) {
         is_flagged(decision.flags, bag, :promise_lost)
       }
     }
-}
-
-// Riding straight there would be too late, either from now or for each rider who can carry the bag.
-// This goes by the reports alone, so a rider who's overdue could leave now.
-spec fn Depot.is_past_saving(self, bag: Bag, now: Moment) -> Bool {
-  straight = ride(@times, 0, bag.order.block)
-  is_late_at(bag, max(now, bag.ready_at) + straight)
-    or (@has_rider_for(bag) and every id, duty in @riders {
-      if fits(bag, Rider { id, capacity: duty.capacity }) {
-        is_late_at(bag, duty.free_at + straight)
-      }
-    })
-}
-
-spec fn Depot.has_rider_for(self, bag: Bag) -> Bool {
-  any id, duty in @riders { fits(bag, Rider { id, capacity: duty.capacity }) }
 }
 
 spec fn Depot.is_true_to_reports(self, trip: Trip, now: Moment) -> Bool {
@@ -121,24 +106,6 @@ spec fn Depot.is_true_to_reports(self, trip: Trip, now: Moment) -> Bool {
     and @riders.get(trip.rider.id) is some(duty)
     and trip.rider.capacity == duty.capacity
     and trip.leaves_at >= duty.free_at
-}
-
-// There's one shift for each rider who's on duty.
-spec fn Depot.is_whole_roster(self, shifts: [Shift], now: Moment) -> Bool {
-  has_each_rider_once(shifts)
-    and (every shift in shifts { @is_on_duty(shift, now) })
-    and every id, _ in @riders {
-      any shift in shifts { shift.rider.id == id }
-    }
-}
-
-// The shift's rider is as reported, and is assumed to need as long again if they're overdue.
-spec fn Depot.is_on_duty(self, shift: Shift, now: Moment) -> Bool {
-  @riders.get(shift.rider.id) is some(duty)
-    and shift.rider.capacity == duty.capacity
-    and shift.is_away == duty.is_away
-    and shift.free_at
-      == if duty.is_away { max(duty.free_at, now + (now - duty.free_at)) } else { duty.free_at }
 }
 
 spec fn Depot.has_sent(self, trip: Trip) -> Bool {
@@ -177,12 +144,12 @@ spec fn Depot.refusal_of_new_promise(self, id: OrderId, margin: Duration, now: M
 spec fn Depot.refusal_of_bag(self, bag: Bag, margin: Duration, now: Moment) -> Refusal? {
   if margin < 0s { return :negative_margin }
   if is_overdue(bag, now) { return :slow_bag }
-  if @has_rider_for(bag) { none } else { :no_rider }
+  if has_rider_for(bag, @riders) { none } else { :no_rider }
 }
 
 // The shifts have a place for the bag, and could be ridden if it were in line.
 spec fn Depot.is_plan_with(self, shifts: [Shift], bag: Bag, now: Moment) -> Bool {
-  @is_whole_roster(shifts, now)
+  is_whole_roster(shifts, @riders, now)
     and is_planned(shifts, bag.order.id)
     and not is_overdue(bag, now)
     and every shift in shifts {
@@ -208,7 +175,7 @@ spec fn Depot.has_plan_for(self, now: Moment) -> Bool {
 }
 
 spec fn Depot.is_last_plan(self, shifts: [Shift], now: Moment) -> Bool {
-  @is_whole_roster(shifts, now)
+  is_whole_roster(shifts, @riders, now)
     and @last_plan == shifts.flat_map(shift => shift.trips)
     and every shift in shifts { is_sound_shift(shift, @waiting, now, @times) }
 }

@@ -31,15 +31,15 @@ proof fn has_room_for(
   now: Moment,
 ) {
   require depot.is_line_with(line, bag), not is_overdue(bag, now), is_planned(changed, bag.order.id)
-  require depot.is_whole_roster(plan, now), has_same_riders(plan, changed)
+  require is_whole_roster(plan, depot.riders, now), has_same_riders(plan, changed)
   require every shift in changed { is_sound_shift(shift, line, now, depot.times) }
 
   claim depot.is_plan_with(changed, bag, now)
 }
 
 proof fn has_a_place(depot: Depot, plan: [Shift], bag: Bag, now: Moment) {
-  require is_expected(bag, depot.waiting, now), depot.has_rider_for(bag)
-  require depot.is_whole_roster(plan, now), leaves_nobody_out(plan, depot.waiting, now)
+  require is_expected(bag, depot.waiting, now), has_rider_for(bag, depot.riders)
+  require is_whole_roster(plan, depot.riders, now), leaves_nobody_out(plan, depot.waiting, now)
   require every shift in plan { is_sound_shift(shift, depot.waiting, now, depot.times) }
 
   claim depot.is_plan_with(plan, bag, now)
@@ -73,7 +73,7 @@ proof fn keeps_a_plan(
   }
 
   prove every at in 0..kept.size { is_sound_shift(kept[at], after.waiting, now, after.times) }
-  prove after.is_whole_roster(kept, now)
+  prove is_whole_roster(kept, after.riders, now)
 }
 
 proof fn is_ridden_the_same(trip: Trip, was: Bag, bag: Bag, times: TravelTimes) {
