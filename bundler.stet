@@ -65,10 +65,10 @@ pub data Decision {
 
 pub type Depot {
   settings: Settings,
-  // The latest times for each block that has ever had any. One that's since been left out may still
+  // The latest times for each block that has ever had any. One that's since been dropped may still
   // be a corrected order's old block, which the correction is judged against.
   times: TravelTimes,
-  // How many blocks the latest travel times cover. No order can be for any other.
+  // How many blocks the latest travel times cover. Only those are known.
   block_count: Size,
   riders: Map<RiderId, OnDuty> = Map(),
   // The line of orders that haven't left, from first to last.
@@ -130,16 +130,24 @@ export fn Depot.new(settings: Settings, times: TravelTimes) -> Depot fails Refus
   Depot { settings, times, block_count: times.rides.size }
 }
 
-// Replaces the travel times, which have to cover every waiting order's block.
+// Reports new travel times, which have to cover every waiting order's block. A block that they
+// leave out is unknown until later ones cover it, so no order can be for it. But its last times are
+// kept, to judge the correction of an order that was planned for it.
 export fn Depot.set_travel_times(edit self, times: TravelTimes) fails Refusal {
   claim if succeeds {
     is_updated_by(times, old @times, @times) and @block_count == times.rides.size
   }
 
   if not times.is_valid() { fail :bad_travel_times }
-  if not @waiting.all((_, bag) => times.has(bag.order.block)) { fail :unknown_block }
+  block_count = times.rides.size
+  for _, bag in @waiting { check_is_known(bag.order.block, block_count) }
   @times = @times.updated_by(times)
-  @block_count = times.rides.size
+  @block_count = block_count
+}
+
+// This goes by the count, since a Depot's `times` also has the blocks that were dropped.
+fn check_is_known(block: Block, block_count: Size) fails Refusal {
+  if block >= block_count { fail :unknown_block }
 }
 
 // Reports a new order, whose bag should be packed before `ready_by`.
@@ -153,7 +161,7 @@ export fn Depot.add_order(edit self, order: Order, ready_by: Moment) fails Refus
   claim @has_other_orders_of(old self, order.id)
 
   if @waiting.has(order.id) or @sent.has(order.id) { fail :duplicate_order }
-  if order.block >= @block_count { fail :unknown_block }
+  check_is_known(order.block, @block_count)
   @waiting[order.id] = Bag { order, ready_at: ready_by, is_packed: false }
 }
 
@@ -206,7 +214,7 @@ export fn Depot.correct_address(edit self, id: OrderId, block: Block) fails Refu
   claim if (old @waiting).get(id)?.order.block == block { self == old self }
 
   bag = @waiting_bag(id)
-  if block >= @block_count { fail :unknown_block }
+  check_is_known(block, @block_count)
   @waiting[id] = Bag { ..bag, order: Order { ..bag.order, block } }
 }
 

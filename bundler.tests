@@ -91,6 +91,7 @@ test "reports that make no sense are refused" {
   add_packed(edit depot, order(1, block: 2, due: 10))
   expect depot.add_order(order(1, block: 3, due: 10), minute(0)) fails :duplicate_order
   expect depot.add_order(order(2, block: 11, due: 10), minute(0)) fails :unknown_block
+  depot.add_order(order(3, block: 10, due: 10), minute(0))  // That's the last block there is.
   expect depot.bag_packed(OrderId(2), load(1), minute(0)) fails :unknown_order
   expect depot.cancel_order(OrderId(2)) fails :unknown_order
   expect depot.add_rider(rider(1), minute(0)) fails :duplicate_rider

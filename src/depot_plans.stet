@@ -82,7 +82,7 @@ fn Depot.plan_with(self, id: OrderId, request: Request, now: Moment) -> List<Shi
   claim if succeeds { @is_plan_with(result, tried, now) and has_no_repeats(result) }
   claim if succeeds { plan_has(:no_new_or_later_miss, @shifts(now), result) }
 
-  if request.block >= @block_count { fail :unknown_block }
+  check_is_known(request.block, @block_count)
   bag = request.trial_bag(id)
   @check_can_promise(bag, request.margin, now)
 

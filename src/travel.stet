@@ -18,7 +18,7 @@ pub data TravelTimes {
 pub fn TravelTimes.is_valid(self) -> Bool {
   claim if result { takes_no_negative_time(self) }
 
-  @has(depot_block)
+  depot_block < @rides.size
     and @handover >= 0s
     and @rides.all(row => row.size == @rides.size and row.all(ride => ride >= 0s))
 }
@@ -38,8 +38,6 @@ pub fn TravelTimes.updated_by(self, newer: TravelTimes) -> TravelTimes {
 
   TravelTimes { rides, handover: newer.handover }
 }
-
-pub fn TravelTimes.has(self, block: Block) -> Bool { block < @rides.size }
 
 pub fn TravelTimes.ride(self, from: Block, to: Block) -> Duration {
   @rides.get(from)?.get(to) else panic("a block is checked when its order comes in")

@@ -2,7 +2,6 @@ test "a ride may take longer one way than the other" {
   times = TravelTimes { rides: [[0s, 2m], [3m, 10s]], handover: 0s }
   expect times.is_valid()
   expect times.ride(0, 1) == 2m and times.ride(1, 0) == 3m and times.ride(1, 1) == 10s
-  expect times.has(1) and not times.has(2)
 }
 
 test "travel times have to be square, include the depot and not be negative" {

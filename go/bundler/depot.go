@@ -63,7 +63,9 @@ func (d *Depot) Close() error {
 	return d.locked(func() error { d.free(); return nil })
 }
 
-// SetTravelTimes replaces the travel times, which have to cover every waiting order's block.
+// SetTravelTimes reports new travel times, which have to cover every waiting order's block. A block
+// that they leave out gets [ErrUnknownBlock] until later ones cover it. But its last times are kept,
+// to judge the correction of an order that was planned for it.
 func (d *Depot) SetTravelTimes(times TravelTimes) error {
 	var pins runtime.Pinner
 	defer pins.Unpin()
