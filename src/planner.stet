@@ -188,7 +188,8 @@ spec fn Planner.is_fair_for(self, offer: Offer, shift: Shift, bag: Bag) -> Bool 
     and every id: OrderId { added(offer, shift, id) == Int(id == bag.order.id) }
 }
 
-fn Planner.joins(self, index: Size, shift: Shift, bag: Bag, fixed: Fixed) -> List<Offer> {
+// This runs for every rider each time that a bag is placed, so the cost of a call shows.
+inline fn Planner.joins(self, index: Size, shift: Shift, bag: Bag, fixed: Fixed) -> List<Offer> {
   proved require @expects(bag), @is_sound(shift)
 
   claim every offer in result { offer.shift == index and @is_fair_for(offer, shift, bag) }
