@@ -124,15 +124,6 @@ pub proof fn no_later_miss_is_no_new_one(before: [Trip], after: [Trip]) {
   }
 }
 
-pub proof fn one_shift_changes(shifts: [Shift], index: Int, changed: Shift) {
-  require 0 <= index < shifts.size
-  require every trip in shifts[index].trips {
-    every was in trip.stops { order_has(:no_new_miss, was, changed.trips) }
-  }
-
-  claim plan_has(:no_new_miss, shifts, shifts.with_item_at(index, changed))
-}
-
 pub proof fn an_order_has_one_stop(trips: [Trip]) {
   require has_each_order_once(trips)
 

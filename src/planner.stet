@@ -99,7 +99,6 @@ pub fn Planner.place(self, edit shifts: [Shift], bag: Bag, fixed: Fixed) {
   for offer in @best_offers_first(shifts, bag, fixed) {
     if @accept(offer, shifts[offer.shift]) is some(changed) {
       proof lemmas.no_later_miss_is_no_new_one(shifts[offer.shift].trips, changed.trips)
-      proof lemmas.one_shift_changes(shifts, offer.shift, changed)
       shifts[offer.shift] = changed
       return
     }

@@ -4,7 +4,7 @@
 import ./guarantees { plan_has }
 import ./lemmas
 import ./longest_wait {
-  cannot_go, cannot_go_first, cannot_hand_over, has_no_needless_wait, is_kept_too_long,
+  cannot_go, cannot_go_first, cannot_hand_over, could_take, has_no_needless_wait, is_kept_too_long,
   needs_a_rider, rides, wastes_no_rider,
 }
 import ./orders { Bag, OrderId }
@@ -217,6 +217,14 @@ fn handed_over(planner: Planner, all: [Shift], index: Size, route: List<Bag>) ->
   }
 
   prove rides(leaving, all[spare], [route], planner) and rides(staying, shift, rest, planner)
+
+  // Without this step, the claim that the bag can't be handed over is slow to prove.
+  prove if route.size == 1 {
+    route == [route[0]]
+      and could_take(all[spare], route[0], shift, planner)
+      and rest == other_routes(shift, [route[0].order.id])
+  }
+
   if not has_no_new_miss([leaving, staying], [shift]) { return none }
 
   spec given = leaving
