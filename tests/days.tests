@@ -6,7 +6,7 @@ import ./slow_models/carryover { CarryoverModel }
 import ./slow_models/turns { Availability, TurnModel }
 import ./slow_models/waits { Standing, WaitModel }
 import /bundler { Decision, Depot, Refusal }
-import /src/flags { Concern, Flag }
+import /src/flags { Flag }
 import /src/orders { Bag, Load, Order, OrderId }
 import /src/planner { Settings }
 import /src/quotes { Quote, Request }

@@ -4,8 +4,7 @@ import ./depots {
   add_packed, busy_depot, depot_with, depot_with_riders_away, describe_flags, idle_depot, outlook,
   request, roads, the_rider,
 }
-import /bundler { Depot }
-import /src/orders { Order, OrderId }
+import /src/orders { OrderId }
 import /src/samples { describe, frozen, heavy, load, minute, order }
 import /src/trips { Rider }
 

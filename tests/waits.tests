@@ -3,7 +3,7 @@
 
 import ./depots { add_packed, idle_depot }
 import /src/orders { Order, OrderId }
-import /src/samples { describe, due_later, frozen, heavy, minute, order }
+import /src/samples { describe, due_later, frozen, minute, order }
 import /src/trips { RiderId }
 
 // Even if it leaves at minute 0, this order is late or thaws, by a second.
